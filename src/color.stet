@@ -1,0 +1,83 @@
+// Colors as people write them (sRGB), and as the matching compares them (Oklab).
+
+import arrays
+
+// An sRGB color, as 0xRRGGBB.
+pub type Rgb = u32 where it < 1 << 24
+
+pub fn rgb(red: u8, green: u8, blue: u8) -> Rgb {
+  u32(red) * 0x10000 + u32(green) * 0x100 + u32(blue)
+}
+
+// Returns the red, green and blue, in that order.
+pub fn channels(color: Rgb) -> [u8; 3] { [u8(color >> 16), u8.wrap(color >> 8), u8.wrap(color)] }
+
+// Reads a color such as "#1a2B3c". The # may be left out.
+pub fn parse_hex(text: Str) -> Rgb? {
+  digits = text.trim_prefix("#")
+  if digits.size != 6 { return none }
+  Rgb.of(try digits.parse_digits(16))
+}
+
+// One coordinate of Oklab, in thousandths.
+pub type Level = i32 where 0 <= it < 1024
+
+// Oklab's a and b lie within 0.32 of zero, so they're stored with this added.
+const neutral = 512
+
+// A color in Oklab, where equal distances look about equally different. Its three coordinates take
+// ten bits each, so that a color and an id fit in eight bytes.
+pub data Color { bits: u32 }
+
+pub fn Color.new(lightness: Level, a: Level, b: Level) -> Color {
+  Color { bits: (u32(lightness) << 20) | (u32(a) << 10) | u32(b) }
+}
+
+pub fn Color.lightness(self) -> Level { i32((@bits >> 20) & 1023) }
+pub fn Color.a(self) -> Level { i32((@bits >> 10) & 1023) }
+pub fn Color.b(self) -> Level { i32(@bits & 1023) }
+
+const linear_light: List<F32> =
+  List.filled_by(256, channel => F32(undo_gamma(F64(channel) / 255.0)))
+
+fn undo_gamma(value: F64) -> F64 {
+  if value <= 0.04045 { value / 12.92 } else { ((value + 0.055) / 1.055).pow(2.4) }
+}
+
+fn level(coordinate: F32, zero: F32) -> Level {
+  i32((coordinate * 1000.0 + zero + 0.5).to_int(0, 1023) else panic("sRGB lies inside this range"))
+}
+
+// The coefficients are from Björn Ottosson's definition of Oklab.
+pub fn Color.of_rgb(color: Rgb) -> Color {
+  [red, green, blue] = arrays.map(channels(color), channel => linear_light[channel])
+  long = (0.4122214708 * red + 0.5363325363 * green + 0.0514459929 * blue).cbrt()
+  medium = (0.2119034982 * red + 0.6806995451 * green + 0.1073969566 * blue).cbrt()
+  short = (0.0883024619 * red + 0.2817188376 * green + 0.6299787005 * blue).cbrt()
+  Color(
+    level(0.2104542553 * long + 0.7936177850 * medium - 0.0040720468 * short, 0.0),
+    level(1.9779984951 * long - 2.4285922050 * medium + 0.4505937099 * short, F32(neutral)),
+    level(0.0259040371 * long + 0.7827717662 * medium - 0.8086757660 * short, F32(neutral)),
+  )
+}
+
+// The color error of showing one color in place of the other: their squared distance.
+pub fn error_between(first: Color, second: Color) -> Int {
+  lightness = Int(first.lightness()) - second.lightness()
+  a = Int(first.a()) - second.a()
+  b = Int(first.b()) - second.b()
+  lightness * lightness + a * a + b * b
+}
+
+// An item of either main array. A tile has its own color and the number of its lot in the stock. A
+// position has the color that the picture wants there, and its number on the wall, row by row.
+pub data Swatch { color: Color, id: u32 }
+
+// The wall's color error, when each tile is set in the position that has the same index.
+pub fn total_error(tiles: [Swatch], positions: [Swatch]) -> Int {
+  require tiles.size == positions.size
+
+  var total = 0
+  for i, tile in tiles { total += error_between(tile.color, positions[i].color) }
+  total
+}

@@ -1,0 +1,43 @@
+import colors
+
+test parse_hex {
+  "#1a2B3c"  => 0x1a2b3c
+  "ffffff"   => 0xffffff
+  "#fff"     => none
+  "#1a2b3c4" => none
+  "#+a2b3c"  => none
+  "orange"   => none
+  ""         => none
+}
+
+test "channels undoes rgb" (red: u8, green: u8, blue: u8) {
+  expect channels(rgb(red, green, blue)) == [red, green, blue]
+}
+
+test "a color keeps its coordinates" (lightness: Level, a: Level, b: Level) {
+  color = Color(lightness, a, b)
+  expect (color.lightness(), color.a(), color.b()) == (lightness, a, b)
+}
+
+test "black, white and the primaries have their published coordinates" {
+  expect Color.of_rgb(0x000000) == Color(0, 512, 512)
+  expect Color.of_rgb(0xffffff) == Color(1000, 512, 512)
+  expect Color.of_rgb(0xff0000) == Color(628, 512 + 225, 512 + 126)
+  expect Color.of_rgb(0x00ff00) == Color(866, 512 - 234, 512 + 179)
+  expect Color.of_rgb(0x0000ff) == Color(452, 512 - 32, 512 - 312)
+}
+
+test "a color is the standard library's Oklab, to the nearest thousandth" (value: Rgb) {
+  reference = colors.parse("#{value.hex(6)}") else panic("it's a hex color")
+  (lightness, a, b) = reference.to_oklab()
+  color = Color.of_rgb(value)
+  expect (F64(color.lightness()) - lightness * 1000.0).abs() < 0.51
+  expect (F64(color.a() - 512) - a * 1000.0).abs() < 0.51
+  expect (F64(color.b() - 512) - b * 1000.0).abs() < 0.51
+}
+
+test "the total error adds up squared distances" {
+  tiles = [Swatch { color: Color(1, 2, 3), id: 0 }, Swatch { color: Color(1000, 0, 0), id: 1 }]
+  positions = [Swatch { color: Color(3, 5, 9), id: 0 }, Swatch { color: Color(0, 0, 0), id: 1 }]
+  expect total_error(tiles, positions) == 4 + 9 + 36 + 1_000_000
+}
