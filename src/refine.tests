@@ -1,0 +1,64 @@
+import ./color { Color, total_error }
+import ./samples
+import ./split
+
+test "a swap is accepted exactly when it lowers the total error" (seed: u16) {
+  stock = samples.swatches(seed, 3, 3)
+  positions = samples.swatches(Int(seed) + 1, 3, 3)
+  (first, second) = (each(0..3), each(0..3))
+  var swapped = copy stock, tiles = copy stock
+  swapped.swap(first, second)
+  is_better = total_error(swapped, positions) < total_error(stock, positions)
+  expect swap_if_better(edit tiles, positions, first, second) == is_better
+  expect tiles == if is_better { swapped } else { stock }
+}
+
+test "refining keeps every tile, and each swap lowers the error" (seed: u16, count: u8) {
+  stock = samples.swatches(seed, count, each(2, 300))
+  positions = samples.swatches(Int(seed) + 1, count, 300)
+  var tiles = copy stock
+  swaps = refine(edit tiles, positions, 5)
+  expect samples.by_id(tiles) == stock
+  expect total_error(tiles, positions) <= total_error(stock, positions) - swaps
+  expect (swaps == 0) == (tiles == stock)
+}
+
+test "every batch of blocks is refined" {
+  // Half of the tiles are dark and half are light, and each starts where the other kind belongs.
+  size = blocks.block_size * blocks_per_batch * (batches_at_once + 2)
+  shade = [Color(0, 512, 512), Color(1000, 512, 512)]
+  var tiles = List.filled_by(size, i => Swatch { color: shade[i * 2 / size], id: 0 })
+  positions = tiles.reversed()
+  before = total_error(tiles, positions)
+  _ = refine(edit tiles, positions, 1)
+  expect total_error(tiles, positions) < before / 30
+}
+
+// The least error of any matching, by trying every subset of tiles on the first few positions.
+fn least_error(tiles: [Swatch], positions: [Swatch]) -> Int {
+  var least = List.filled(1 << tiles.size, Int.max_value())
+  least[0] = 0
+  for used in 0..least.size - 1 {
+    position = positions[u32(used).count_ones()]
+    for i, tile in tiles {
+      next = used | (1 << i)
+      if next == used { continue }
+      least[next] = min(least[next], least[used] + error_between(tile.color, position.color))
+    }
+  }
+
+  least[least.size - 1]
+}
+
+test "small walls come within 2% of the best matching, on average" {
+  var found = 0, best = 0
+  for seed in 0..30 {
+    var tiles = samples.swatches(seed, 11, 100), positions = samples.swatches(seed + 50, 11, 100)
+    best += least_error(tiles, positions)
+    split.match_by_medians(edit tiles, edit positions)
+    _ = refine(edit tiles, positions, 12)
+    found += total_error(tiles, positions)
+  }
+
+  expect best <= found <= best * 102 / 100
+}
