@@ -1,11 +1,7 @@
 // Reads a CSV file that has a header, a row at a time.
 import csv
 import io
-
-// What's wrong with an input file, in words for the person who made it.
-pub data Problem { message: Text }
-
-pub fn refuse(take message: Text) -> never { fail Problem { message } }
+import ./problem { Problem, refuse }
 
 // A column that a reader wants. An optional one has the text that stands in when it's absent.
 pub data Column { name: Str, fallback: Str? = none }
@@ -28,7 +24,7 @@ pub fn each_row(take input: io.Reader, columns: [Column; 3], handle: fn([Str; 3]
         cell(rows.row, found[2], columns[2]),
       ]
 
-      handle(cells) catch problem { refuse("line {rows.line}: {problem.message}") }
+      handle(cells) catch e { refuse("line {rows.line}: {e.message}") }
     }
   })
 

@@ -3,7 +3,8 @@ import io
 import parallel
 import xxh
 import ./color { Rgb }
-import ./sheet { Column, refuse }
+import ./problem { refuse }
+import ./sheet { Column }
 
 pub data Lot { color: Rgb, count: u32, name_end: Size }
 

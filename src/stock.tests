@@ -1,5 +1,5 @@
 import system { FakeDisk }
-import ./sheet { Problem }
+import ./problem { Problem }
 
 with Fs, Disk, FileInfo, FileControl = FakeDisk.new()
 

@@ -1,0 +1,34 @@
+// The target picture, which has one pixel for each position on the wall.
+import ./color { Rgb }
+import ./problem { refuse }
+
+// Positions are numbered in 32 bits.
+pub const max_positions = (1 << 32) - 1
+
+pub type Side = Int where 1 <= it <= max_positions
+
+// The width and height of a picture, a wall or a panel.
+pub data Shape { width: Side, height: Side } where height <= max_positions / width
+
+pub fn Shape.of(width: Int, height: Int) -> Shape? {
+  if width < 1 or height < 1 or height > max_positions / width { return none }
+  Shape { width, height }
+}
+
+pub fn Shape.area(self) -> Int { @width * @height }
+
+// The pixels are row by row, from the top left.
+pub data Picture { shape: Shape, pixels: List<Rgb> } where pixels.size == shape.area()
+
+// Checks the size that a picture's header gives.
+pub fn declared_shape(width: Int, height: Int) -> Shape {
+  Shape.of(width, height)
+    else refuse("it's {width} by {height}, and a picture needs from 1 to 4,294,967,295 pixels")
+}
+
+// Converts a sample in `0..=brightest` to the nearest of 256 levels.
+pub fn to_eight_bits(sample: Int, brightest: Int) -> u8 {
+  require 0 <= sample <= brightest, 1 <= brightest <= 65_535
+
+  u8(if brightest == 255 { sample } else { (sample * 255 + brightest / 2) / brightest })
+}
