@@ -1,0 +1,98 @@
+// Turns a stock and a picture into a finished wall.
+import parallel
+import ./color { Color, Swatch }
+import ./picture { Picture, Shape }
+import ./refine
+import ./split
+import ./stock { Stock }
+
+pub data Mismatch { tiles: Int, shape: Shape }
+
+// How the matching went. Errors are totals over the wall.
+pub data Progress { error_after_split: Int, error_after_refining: Int, swaps: Int }
+
+// The tiles are row by row, from the top left. Only `arrange` makes a Wall.
+pub type Wall {
+  pub readonly shape: Shape,
+  pub readonly tiles: List<Swatch>,
+  pub readonly progress: Progress,
+}
+
+// The number of the lot whose tile goes here. Rows and columns count from 0.
+pub fn Wall.lot_at(self, row: Size, column: Size) -> u32 {
+  require row < @shape.height, column < @shape.width
+
+  @tiles[row * @shape.width + column].id
+}
+
+pub fn arrange(lots: Stock, take target: Picture, rounds: Size) -> Wall {
+  shape = target.shape
+  if lots.tile_count() != shape.area() { fail Mismatch { tiles: lots.tile_count(), shape } }
+
+  var positions = list_positions(target)
+  var tiles = list_tiles(lots)
+  progress = match_tiles(edit tiles, edit positions, rounds)
+  put_in_wall_order(edit tiles, edit positions)
+  if not uses_every_tile_once(tiles, lots) { panic("the arranged wall doesn't match the stock") }
+  Wall { shape, tiles, progress }
+}
+
+// It takes the picture so that its memory is free again before the tiles are listed.
+fn list_positions(take target: Picture) -> List<Swatch> {
+  parallel.filled_by(target.pixels.size, i => Swatch {
+    color: Color.of_rgb(target.pixels[i]),
+    id: u32(i),
+  })
+}
+
+fn list_tiles(lots: Stock) -> List<Swatch> {
+  var tiles = List<Swatch>()
+  tiles.reserve(lots.tile_count())
+  for number, lot in lots.lots {
+    tiles.grow_by(lot.count, Swatch { color: Color.of_rgb(lot.color), id: u32(number) })
+  }
+
+  tiles
+}
+
+fn match_tiles(edit tiles: [Swatch], edit positions: [Swatch], rounds: Size) -> Progress {
+  require tiles.size == positions.size
+
+  split.match_by_medians(edit tiles, edit positions)
+  error_after_split = color.total_error(tiles, positions)
+  swaps = refine.refine(edit tiles, positions, rounds)
+  Progress { error_after_split, error_after_refining: color.total_error(tiles, positions), swaps }
+}
+
+// Moves each position to the index that's its id, and its tile with it.
+//
+// Every swap sends one pair home for good. Following a cycle to its end would wait for one cache
+// miss after another, so each sweep moves on at once instead, which lets the misses overlap. A
+// sweep sends at least half of the remaining pairs home.
+fn put_in_wall_order(edit tiles: [Swatch], edit positions: [Swatch]) {
+  require tiles.size == positions.size
+
+  loop {
+    var is_ordered = true
+    for at in 0..positions.size {
+      home = positions[at].id
+      if home == at { continue }
+      if positions[home].id == home { panic("two positions have the same number") }
+      positions.swap(at, home)
+      tiles.swap(at, home)
+      is_ordered = false
+    }
+
+    if is_ordered { return }
+  }
+}
+
+fn uses_every_tile_once(tiles: [Swatch], lots: Stock) -> Bool {
+  var used = List.filled(lots.lots.size, u32(0))
+  for tile in tiles {
+    if tile.id >= used.size { return false }
+    used[tile.id] += 1
+  }
+
+  every number, lot in lots.lots { used[number] == lot.count }
+}
