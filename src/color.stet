@@ -19,6 +19,13 @@ pub fn parse_hex(text: Str) -> Rgb? {
   Rgb.of(try digits.parse_digits(16))
 }
 
+// Returns the bytes of a text such as "#1a2b3c".
+pub fn to_hex(color: Rgb) -> [u8; 7] {
+  var text = [u8('#'); 7]
+  for i in 0..6 { text[6 - i] = "0123456789abcdef"[(color >> (4 * i)) & 15] }
+  text
+}
+
 // One coordinate of Oklab, in thousandths.
 pub type Level = i32 where 0 <= it < 1024
 

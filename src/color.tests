@@ -10,6 +10,8 @@ test parse_hex {
   ""         => none
 }
 
+test "to_hex writes six digits" (value: Rgb) { expect to_hex(value) == "#{value.hex(6)}".bytes }
+
 test "channels undoes rgb" (red: u8, green: u8, blue: u8) {
   expect channels(rgb(red, green, blue)) == [red, green, blue]
 }

@@ -1,0 +1,57 @@
+import csv
+import ./samples
+
+type Small = Int where 1 <= it <= 9
+
+test "each position is on exactly one panel" (
+  width: Small,
+  height: Small,
+  across: Small,
+  down: Small,
+) {
+  grid = Grid { wall: Shape { width, height }, panel: Shape { width: across, height: down } }
+  var seen = List.filled(width * height, 0)
+  for row in 0..grid.down() {
+    for column in 0..grid.across() {
+      panel = grid.panel_at(row, column)
+      expect 0 < panel.bottom - panel.top <= down and 0 < panel.right - panel.left <= across
+      for y in panel.top..panel.bottom {
+        for x in panel.left..panel.right { seen[y * width + x] += 1 }
+      }
+    }
+  }
+
+  expect seen.all(times => times == 1)
+}
+
+test "file names are padded to sort in order" {
+  grid = Grid { wall: Shape { width: 1000, height: 91 }, panel: Shape { width: 10, height: 10 } }
+  expect grid.file_name(0, 0) == "r01-c001.csv" and grid.file_name(9, 99) == "r10-c100.csv"
+}
+
+test "a long list with awkward names reads back as the wall has it" {
+  var lots = Stock()
+  lots.add("blue, \"deep\"", 0x0000aa, 1500)
+  lots.add("grès", 0xc0b0a0, 1500)
+  plan = wall.arrange(lots, samples.noise(1, 60, 50), 0)
+  var written = List<u8>()
+  write_list(
+    plan,
+    lots,
+    Panel { top: 2, left: 1, bottom: 50, right: 60 },
+    piece => written.extend(piece),
+  )
+  rows = csv.rows(written.utf8() else panic("a list is text"), ',')
+  expect written.size > flush_size and rows.size == 1 + 48 * 59
+  for i, cells in rows[1..] {
+    (row, column) = (i / 59, i % 59)
+    tile: List<Text> = if plan.lot_at(row + 2, column + 1) == 0 {
+      ["blue, \"deep\"", "#0000aa"]
+    } else {
+      ["grès", "#c0b0a0"]
+    }
+
+    expect cells[..4].join(" ") == "{row + 3} {column + 2} {row + 1} {column + 1}"
+      and cells[4..] == tile
+  }
+}
