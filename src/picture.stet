@@ -15,6 +15,19 @@ pub fn Shape.of(width: Int, height: Int) -> Shape? {
   Shape { width, height }
 }
 
+pub Shape is Shown {
+  fn text(self) -> Text { "{@width}x{@height}" }
+}
+
+pub Shape is FromText {
+  misfit = "must be a width and a height, such as 32x24"
+
+  fn read(text: Str) -> Shape? {
+    (width, height) = text.cut('x')
+    Shape.of(try width.parse_digits(10), try (try height).parse_digits(10))
+  }
+}
+
 pub fn Shape.area(self) -> Int { @width * @height }
 
 // The pixels are row by row, from the top left.
