@@ -2,6 +2,7 @@
 import file_trees
 import system
 import ./panels { Grid }
+import ./preview
 import ./stock { Stock }
 import ./wall { Wall }
 
@@ -15,6 +16,7 @@ pub fn save(folder: Path, plan: Wall, lots: Stock, grid: Grid) {
   }
 
   file_trees.save_tree_with(folder, options, (edit tree) => {
+    tree.add_file("preview.png", add => preview.write(plan, lots, add))
     for row in 0..grid.down() {
       for column in 0..grid.across() {
         tree.add_file("panels/{grid.file_name(row, column)}", add => {

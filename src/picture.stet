@@ -2,8 +2,8 @@
 import ./color { Rgb }
 import ./problem { refuse }
 
-// Positions are numbered in 32 bits.
-pub const max_positions = (1 << 32) - 1
+// Positions are numbered in 32 bits, and no side of the preview, as a PNG file, can be longer.
+pub const max_positions = (1 << 31) - 1
 
 pub type Side = Int where 1 <= it <= max_positions
 
@@ -36,7 +36,7 @@ pub data Picture { shape: Shape, pixels: List<Rgb> } where pixels.size == shape.
 // Checks the size that a picture's header gives.
 pub fn declared_shape(width: Int, height: Int) -> Shape {
   Shape.of(width, height)
-    else refuse("it's {width} by {height}, and a picture needs from 1 to 4,294,967,295 pixels")
+    else refuse("it's {width} by {height}, and a picture needs from 1 to 2,147,483,647 pixels")
 }
 
 // Converts a sample in `0..=brightest` to the nearest of 256 levels.

@@ -25,6 +25,6 @@ test refusal {
   "P6 1 1 255\nab"                  => "it has 2 bytes of pixels, and its header calls for 3"
   "P6 1 1 255\nabcd"                => "it has 4 bytes of pixels, and its header calls for 3"
   "P6 1 1 98\nabc"                  => "a pixel is brighter than its header allows"
-  "P6 0 1 255\n"                    => "it's 0 by 1, and a picture needs from 1 to 4,294,967,295 pixels"
-  "P6 65536 65536 255\n"            => "it's 65536 by 65536, and a picture needs from 1 to 4,294,967,295 pixels"
+  "P6 0 1 255\n"                    => "it's 0 by 1, and a picture needs from 1 to 2,147,483,647 pixels"
+  "P6 65536 65536 255\n"            => "it's 65536 by 65536, and a picture needs from 1 to 2,147,483,647 pixels"
 }

@@ -18,3 +18,7 @@ code=0
 [ "$code" = 1 ]
 grep -q '1 too many' message
 [ ! -e refused ]
+
+# Another reader accepts the preview, and finds the setting lists' tiles in it.
+sed -i.old '$d' stock.csv
+PYTHONPATH=$(dirname "$0") python3 -B -c 'from check_plan import *; check_plan("plan", "stock.csv", 2, 1)'

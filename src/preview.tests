@@ -1,0 +1,27 @@
+import ./picture { Picture }
+import ./samples
+
+test "a small wall is enlarged, and a large one has a pixel for each tile" {
+  expect cell_size(Shape { width: 3, height: 2 }) == 24
+  expect cell_size(Shape { width: 100, height: 200 }) == 8
+  expect cell_size(Shape { width: 4000, height: 1 }) == 1
+}
+
+fn painted(cell: Int, y: Size) -> List<u32> {
+  lots = samples.stock_of([(0x0000aa, 2), (0xbb0000, 2)])
+  target = Picture {
+    shape: Shape { width: 2, height: 2 },
+    pixels: [0xff, 0xff0000, 0xff0000, 0xff],
+  }
+
+  var line = List.filled(2 * cell * 3, u8(0))
+  paint_line(wall.arrange(lots, target, 0), lots, cell, y, edit line)
+  line.chunks(3).map(pixel => color.rgb(pixel[0], pixel[1], pixel[2]))
+}
+
+test "tiles are drawn where they go, with grout only between large ones" {
+  (blue, red) = (u32(0x0000aa), u32(0xbb0000))
+  expect painted(2, 1) == [blue, blue, red, red] and painted(2, 2) == [red, red, blue, blue]
+  expect painted(8, 6) == List.filled(7, blue) + [grout] + List.filled(7, red) + [grout]
+  expect painted(8, 7).all(pixel => pixel == grout)
+}

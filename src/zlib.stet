@@ -1,0 +1,45 @@
+// The zlib format (RFC 1950), which holds a PNG file's pixels.
+
+// Returns the Adler-32 checksum of the earlier bytes followed by these. It starts at 1.
+pub fn adler32(earlier: u32, bytes: [u8]) -> u32 {
+  var low = Int(earlier & 0xffff), high = Int(earlier >> 16)
+  for run in bytes.chunks(1 << 16) {
+    for byte in run {
+      low += byte
+      high += low
+    }
+
+    (low, high) = (low % 65_521, high % 65_521)
+  }
+
+  u32(high * 0x10000 + low)
+}
+
+const max_stored_block = 0xffff
+
+// Makes a zlib stream a piece at a time, without compressing it.
+pub type Writer { checksum: u32 = 1 }
+
+pub fn Writer.start(edit out: List<u8>) -> Writer {
+  out.extend([0x78, 0x01])
+  Writer {}
+}
+
+pub fn Writer.add(edit self, edit out: List<u8>, bytes: [u8]) {
+  @checksum = adler32(@checksum, bytes)
+  for block in bytes.chunks(max_stored_block) { add_stored_block(edit out, block, false) }
+}
+
+pub fn Writer.finish(self, edit out: List<u8>) {
+  add_stored_block(edit out, [], true)
+  out.put_be32(@checksum)
+}
+
+fn add_stored_block(edit out: List<u8>, block: [u8], is_last: Bool) {
+  require block.size <= max_stored_block
+
+  out.push(u8(Int(is_last)))
+  out.put_le16(u16(block.size))
+  out.put_le16(~u16(block.size))
+  out.extend(block)
+}

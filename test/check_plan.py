@@ -1,0 +1,54 @@
+"""Checks a saved plan against its inputs, with none of the program's code."""
+import collections
+import csv
+import pathlib
+import struct
+import zlib
+
+
+def read_preview(path):
+    """Returns the width, the height and the rows of an unfiltered RGB PNG file."""
+    data = pathlib.Path(path).read_bytes()
+    assert data[:8] == b"\x89PNG\r\n\x1a\n"
+    at, chunks = 8, []
+    while at < len(data):
+        (size,) = struct.unpack_from(">I", data, at)
+        chunk = data[at + 4 : at + 8 + size]
+        assert struct.unpack_from(">I", data, at + 8 + size) == (zlib.crc32(chunk),)
+        chunks.append((chunk[:4], chunk[4:]))
+        at += 12 + size
+    assert chunks[0][0] == b"IHDR" and chunks[-1] == (b"IEND", b"")
+    width, height, *kind = struct.unpack(">IIBBBBB", chunks[0][1])
+    assert kind == [8, 2, 0, 0, 0]
+    lines = zlib.decompress(b"".join(body for name, body in chunks if name == b"IDAT"))
+    stride = 1 + 3 * width
+    assert len(lines) == stride * height and not any(lines[::stride])
+    return width, height, [lines[y * stride + 1 : (y + 1) * stride] for y in range(height)]
+
+
+def read_rows(path):
+    with open(path, newline="", encoding="utf-8") as file:
+        yield from csv.DictReader(file)
+
+
+def check_plan(folder, stock_path, width, height):
+    preview_width, preview_height, lines = read_preview(f"{folder}/preview.png")
+    cell = preview_width // width
+    assert (preview_width, preview_height) == (width * cell, height * cell)
+
+    colors, counts = {}, {}
+    for lot in read_rows(stock_path):
+        colors[lot["tile"]] = lot["color"]
+        counts[lot["tile"]] = int(lot.get("count", 1))
+
+    wall = [None] * (width * height)
+    for path in pathlib.Path(folder, "panels").iterdir():
+        for line in read_rows(path):
+            row, column = int(line["row"]) - 1, int(line["column"]) - 1
+            assert 0 <= row < height and 0 <= column < width, line
+            assert wall[row * width + column] is None, f"listed twice: {line}"
+            wall[row * width + column] = line["tile"]
+            shown = lines[row * cell][column * cell * 3 : column * cell * 3 + 3]
+            assert line["color"] == colors[line["tile"]] == "#" + shown.hex(), line
+
+    assert collections.Counter(wall) == collections.Counter(counts), "the tiles differ from the stock"
