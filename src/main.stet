@@ -7,9 +7,10 @@ import system
 import ./output
 import ./panels { Grid }
 import ./picture { Picture, Shape }
+import ./pins { Pins }
 import ./ppm
 import ./problem { Problem, refuse }
-import ./stock { NameIndex }
+import ./stock { NameIndex, Stock }
 import ./wall { Mismatch, Wall }
 
 // Arranges a stock of tiles into a picture, using every tile exactly once.
@@ -17,12 +18,17 @@ data Options {
   stock: cli.File,  // a CSV file with the columns tile, color and, if you like, count
   picture: cli.File,  // a PPM file with one pixel for each position
   out: cli.File,  // a new folder for the plan
+  pins: List<cli.File>,  // a CSV file with the columns row, column and tile
   panel: Shape = Shape { width: 32, height: 32 },  // a panel's size, in tiles
   rounds: Size = 12,  // rounds of refining swaps
 }
 
 Options is cli.Cli {
-  stock as "STOCK", picture as "PICTURE", out as "OUT", panel as "--panel WxH"
+  stock as "STOCK",
+  picture as "PICTURE",
+  out as "OUT",
+  pins as "--pins FILE",
+  panel as "--panel WxH"
 }
 
 table Reason | exit_code: u8 {
@@ -46,6 +52,17 @@ fn reading<T: Owned>(file: cli.File, work: fn() -> T fails Problem | io.Error) -
 fn decode_picture(file: [u8]) -> Picture {
   if file.starts_with(ppm.signature) { return ppm.decode(file) }
   refuse("it isn't a binary PPM file")
+}
+
+// Even with no pins, indexing the names checks that each is listed once.
+fn read_pins(options: Options, lots: Stock, shape: Shape) -> Pins {
+  names = reading(options.stock, () => NameIndex(lots))
+  var fixed = Pins(lots)
+  for file in options.pins {
+    reading(file, () => fixed.add_file(io.reader(file.path()), lots, names, shape))
+  }
+
+  fixed
 }
 
 fn describe(mismatch: Mismatch) -> Text {
@@ -78,9 +95,9 @@ fn print_summary(plan: Wall, grid: Grid) {
 
 fn run(options: Options) {
   lots = reading(options.stock, () => stock.read_stock(io.reader(options.stock.path())))
-  _ = reading(options.stock, () => NameIndex(lots))
   target = reading(options.picture, () => decode_picture(io.read(options.picture.path())))
-  plan = wall.arrange(lots, target, options.rounds) catch Mismatch(mismatch) {
+  fixed = read_pins(options, lots, target.shape)
+  plan = wall.arrange(lots, target, fixed, options.rounds) catch Mismatch(mismatch) {
     fail Failure { reason: :refused, message: describe(mismatch) }
   }
 

@@ -28,18 +28,18 @@ test "it writes a setting list for each panel" with scenarios {
     }
 
     expect read_file("plan/panels/r1-c1.csv") == """
-      row,column,panel_row,panel_column,tile,color
-      1,1,1,1,stone,#808080
-      1,2,1,2,ash,#505050
-      2,1,2,1,stone,#808080
-      2,2,2,2,ash,#505050
+      row,column,panel_row,panel_column,tile,color,pinned
+      1,1,1,1,stone,#808080,no
+      1,2,1,2,ash,#505050,no
+      2,1,2,1,stone,#808080,no
+      2,2,2,2,ash,#505050,no
 
       """
 
     expect read_file("plan/panels/r1-c2.csv") == """
-      row,column,panel_row,panel_column,tile,color
-      1,3,1,1,slate,#202020
-      2,3,2,1,slate,#202020
+      row,column,panel_row,panel_column,tile,color,pinned
+      1,3,1,1,slate,#202020,no
+      2,3,2,1,slate,#202020,no
 
       """
   })
@@ -54,6 +54,24 @@ test "a stock that doesn't match is refused, and nothing is written" with scenar
     expect run_command("many.csv wall.ppm plan")
       == failure(1, "{start} 7 tiles, which is 1 too many")
     expect read_file("plan/panels/r1-c1.csv") is none
+  })
+}
+
+test "pins stay put, and a finished panel's list can be pinned for a new picture" with scenarios {
+  with_tool(() => {
+    write_file("pins.csv", "row,column,tile\n1,1,slate\n")
+    expect run_command("stock.csv wall.ppm plan --pins pins.csv --panel 1x2").exit_code == 0
+    header = "row,column,panel_row,panel_column,tile,color,pinned\n"
+    expect read_file("plan/panels/r1-c1.csv")
+      == "{header}1,1,1,1,slate,#202020,yes\n2,1,2,1,stone,#808080,no\n"
+
+    write_file("new.ppm", "P6 3 2 255\n~~~~~~PPP!!!!!!PPP")
+    both = "--pins pins.csv --pins plan/panels/r1-c1.csv"
+    expect run_command("stock.csv new.ppm second {both} --panel 1x2").exit_code == 0
+    expect read_file("second/panels/r1-c1.csv")
+      == "{header}1,1,1,1,slate,#202020,yes\n2,1,2,1,stone,#808080,yes\n"
+    expect run_command("stock.csv wall.ppm third --pins stock.csv")
+      == failure(1, "stock.csv: the header has no column \"row\"")
   })
 }
 

@@ -30,7 +30,7 @@ pub fn Grid.file_name(self, row: Size, column: Size) -> Text {
   "r{(row + 1).zero_pad("{@down()}".size)}-c{(column + 1).zero_pad("{@across()}".size)}.csv"
 }
 
-const header = "row,column,panel_row,panel_column,tile,color\n"
+const header = "row,column,panel_row,panel_column,tile,color,pinned\n"
 const flush_size = 1 << 16
 
 // Passes `add` the panel's list in pieces: a line for each position, in reading order.
@@ -47,7 +47,7 @@ pub fn write_list<E>(plan: Wall, lots: Stock, panel: Panel, add: fn([u8]) fails 
       add_cell(edit out, lots.name(lot))
       out.push(',')
       out.extend(color.to_hex(lots.lots[lot].color))
-      out.push('\n')
+      out.extend(if plan.is_pinned(row, column) { ",yes\n" } else { ",no\n" })
       if out.size >= flush_size {
         add(out)
         out.clear()

@@ -1,4 +1,5 @@
 import csv
+import ./pins { Pins }
 import ./samples
 
 type Small = Int where 1 <= it <= 9
@@ -33,7 +34,7 @@ test "a long list with awkward names reads back as the wall has it" {
   var lots = Stock()
   lots.add("blue, \"deep\"", 0x0000aa, 1500)
   lots.add("grès", 0xc0b0a0, 1500)
-  plan = wall.arrange(lots, samples.noise(1, 60, 50), 0)
+  plan = wall.arrange(lots, samples.noise(1, 60, 50), Pins(lots), 0)
   var written = List<u8>()
   write_list(
     plan,
@@ -46,9 +47,9 @@ test "a long list with awkward names reads back as the wall has it" {
   for i, cells in rows[1..] {
     (row, column) = (i / 59, i % 59)
     tile: List<Text> = if plan.lot_at(row + 2, column + 1) == 0 {
-      ["blue, \"deep\"", "#0000aa"]
+      ["blue, \"deep\"", "#0000aa", "no"]
     } else {
-      ["grès", "#c0b0a0"]
+      ["grès", "#c0b0a0", "no"]
     }
 
     expect cells[..4].join(" ") == "{row + 3} {column + 2} {row + 1} {column + 1}"

@@ -1,4 +1,5 @@
 import ./picture { Picture }
+import ./pins { Pins }
 import ./samples
 
 test "a small wall is enlarged, and a large one has a pixel for each tile" {
@@ -15,7 +16,7 @@ fn painted(cell: Int, y: Size) -> List<u32> {
   }
 
   var line = List.filled(2 * cell * 3, u8(0))
-  paint_line(wall.arrange(lots, target, 0), lots, cell, y, edit line)
+  paint_line(wall.arrange(lots, target, Pins(lots), 0), lots, cell, y, edit line)
   line.chunks(3).map(pixel => color.rgb(pixel[0], pixel[1], pixel[2]))
 }
 

@@ -1,7 +1,9 @@
 // Turns a stock and a picture into a finished wall.
+import bitset { BitSet }
 import parallel
 import ./color { Color, Swatch }
 import ./picture { Picture, Shape }
+import ./pins { Pins }
 import ./refine
 import ./split
 import ./stock { Stock }
@@ -16,6 +18,7 @@ pub type Wall {
   pub readonly shape: Shape,
   pub readonly tiles: List<Swatch>,
   pub readonly progress: Progress,
+  pinned: BitSet,
 }
 
 // The number of the lot whose tile goes here. Rows and columns count from 0.
@@ -25,42 +28,67 @@ pub fn Wall.lot_at(self, row: Size, column: Size) -> u32 {
   @tiles[row * @shape.width + column].id
 }
 
-pub fn arrange(lots: Stock, take target: Picture, rounds: Size) -> Wall {
+pub fn Wall.is_pinned(self, row: Size, column: Size) -> Bool {
+  @pinned.has(row * @shape.width + column)
+}
+
+// The pins have to be for this stock and this picture.
+pub fn arrange(lots: Stock, take target: Picture, fixed: Pins, rounds: Size) -> Wall {
   shape = target.shape
   if lots.tile_count() != shape.area() { fail Mismatch { tiles: lots.tile_count(), shape } }
 
-  var positions = list_positions(target)
-  var tiles = list_tiles(lots)
-  progress = match_tiles(edit tiles, edit positions, rounds)
+  // Both arrays start with the pinned pairs, in this order.
+  pinned = fixed.lot_by_position.keys().sorted()
+  var positions = list_positions(target, pinned)
+  var tiles = list_tiles(lots, fixed, pinned)
+  progress = match_tiles(edit tiles, edit positions, pinned.size, rounds)
   put_in_wall_order(edit tiles, edit positions)
   if not uses_every_tile_once(tiles, lots) { panic("the arranged wall doesn't match the stock") }
-  Wall { shape, tiles, progress }
+  if not keeps_every_pin(tiles, fixed) { panic("a pinned tile has moved") }
+  Wall { shape, tiles, progress, pinned: BitSet.of(pinned.map(position => Size(position))) }
 }
 
 // It takes the picture so that its memory is free again before the tiles are listed.
-fn list_positions(take target: Picture) -> List<Swatch> {
-  parallel.filled_by(target.pixels.size, i => Swatch {
-    color: Color.of_rgb(target.pixels[i]),
-    id: u32(i),
+fn list_positions(take target: Picture, pinned: [u32]) -> List<Swatch> {
+  var positions = parallel.filled_by(target.pixels.size, i => {
+    Swatch { color: Color.of_rgb(target.pixels[i]), id: u32(i) }
   })
+
+  // As `pinned` is sorted, no swap disturbs a position that a later one fetches.
+  for at, position in pinned { positions.swap(at, position) }
+  positions
 }
 
-fn list_tiles(lots: Stock) -> List<Swatch> {
+fn list_tiles(lots: Stock, fixed: Pins, pinned: [u32]) -> List<Swatch> {
   var tiles = List<Swatch>()
   tiles.reserve(lots.tile_count())
+  for position in pinned {
+    tiles.push(tile_from(lots, fixed.lot_by_position.get(position) else panic("it's a key")))
+  }
+
   for number, lot in lots.lots {
-    tiles.grow_by(lot.count, Swatch { color: Color.of_rgb(lot.color), id: u32(number) })
+    tiles.grow_by(lot.count - fixed.count_from(u32(number)), tile_from(lots, u32(number)))
   }
 
   tiles
 }
 
-fn match_tiles(edit tiles: [Swatch], edit positions: [Swatch], rounds: Size) -> Progress {
-  require tiles.size == positions.size
+fn tile_from(lots: Stock, lot: u32) -> Swatch {
+  Swatch { color: Color.of_rgb(lots.lots[lot].color), id: lot }
+}
 
-  split.match_by_medians(edit tiles, edit positions)
+// Splitting and refining never see the first `pinned` pairs.
+fn match_tiles(
+  edit tiles: [Swatch],
+  edit positions: [Swatch],
+  pinned: Size,
+  rounds: Size,
+) -> Progress {
+  require tiles.size == positions.size, pinned <= tiles.size
+
+  split.match_by_medians(edit tiles[pinned..], edit positions[pinned..])
   error_after_split = color.total_error(tiles, positions)
-  swaps = refine.refine(edit tiles, positions, rounds)
+  swaps = refine.refine(edit tiles[pinned..], positions[pinned..], rounds)
   Progress { error_after_split, error_after_refining: color.total_error(tiles, positions), swaps }
 }
 
@@ -95,4 +123,8 @@ fn uses_every_tile_once(tiles: [Swatch], lots: Stock) -> Bool {
   }
 
   every number, lot in lots.lots { used[number] == lot.count }
+}
+
+fn keeps_every_pin(tiles: [Swatch], fixed: Pins) -> Bool {
+  fixed.lot_by_position.all((position, lot) => position < tiles.size and tiles[position].id == lot)
 }

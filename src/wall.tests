@@ -12,19 +12,29 @@ fn random_stock(seed: Int, size: Int) -> Stock {
   samples.stock_of(lots)
 }
 
-test "every tile is set once, and the error reported is the wall's" (
+test "every tile is set once, pins stay, and the error reported is the wall's" (
   seed: u16,
   width: Small,
   height: Small,
+  wishes: [(u8, u8)],
 ) {
   lots = random_stock(seed, width * height)
   target = samples.noise(Int(seed) + 1, width, height)
-  wall = arrange(lots, target, 4)
+  var fixed = Pins(lots), expected_pins = List<u32?>.filled(width * height, none)
+  for (place, choice) in wishes {
+    (position, lot) = (Int(place) % (width * height), u32(choice % 5))
+    fixed.add(lots, u32(position), lot) catch _ { continue }
+    expected_pins[position] = lot
+  }
+
+  wall = arrange(lots, target, fixed, 4)
   var used = [0; 5], error = 0
   for row in 0..height {
     for column in 0..width {
       lot = wall.lot_at(row, column)
       used[lot] += 1
+      pin = expected_pins[row * width + column]
+      expect pin == if wall.is_pinned(row, column) { lot } else { none }
       wanted = Color.of_rgb(target.pixels[row * width + column])
       error += color.error_between(Color.of_rgb(lots.lots[lot].color), wanted)
     }
@@ -36,7 +46,8 @@ test "every tile is set once, and the error reported is the wall's" (
 
 test "a stock with too few tiles or too many is refused" {
   size = each(0, 5, 7)
-  expect arrange(random_stock(1, size), samples.noise(1, 3, 2), 4) fails Mismatch {
+  lots = random_stock(1, size)
+  expect arrange(lots, samples.noise(1, 3, 2), Pins(lots), 4) fails Mismatch {
     tiles: size,
     shape: Shape { width: 3, height: 2 },
   }
@@ -44,7 +55,16 @@ test "a stock with too few tiles or too many is refused" {
 
 test "counts that only match modulo 2^32 are refused" {
   lots = samples.stock_of([(0, u32.max_value()), (0, 7)])
-  expect arrange(lots, samples.noise(1, 3, 2), 4) fails Mismatch { .. }
+  expect arrange(lots, samples.noise(1, 3, 2), Pins(lots), 4) fails Mismatch { .. }
+}
+
+test "a wall may be pinned all over, even in the worst places" {
+  lots = samples.stock_of([(0x000000, 1), (0xffffff, 1)])
+  var fixed = Pins(lots)
+  fixed.add(lots, 1, 0)
+  fixed.add(lots, 0, 1)
+  target = Picture { shape: Shape { width: 2, height: 1 }, pixels: [0x000000, 0xffffff] }
+  expect arrange(lots, target, fixed, 4).tiles.map(tile => tile.id) == [1, 0]
 }
 
 test "ordering the wall keeps each tile with its position" (seed: u16, count: u8) {
@@ -64,4 +84,12 @@ test "the final check notices a lost, repeated or unknown tile" {
   expect not uses_every_tile_once(tiles_from([0, 1]), lots)
   expect not uses_every_tile_once(tiles_from([0, 1, 1]), lots)
   expect not uses_every_tile_once(tiles_from([0, 1, 0, 2]), lots)
+}
+
+test "the final check notices a pinned tile that has moved" {
+  lots = samples.stock_of([(0, 1), (0, 1)])
+  var fixed = Pins(lots)
+  fixed.add(lots, 1, 0)
+  expect keeps_every_pin(tiles_from([1, 0]), fixed)
+    and not keeps_every_pin(tiles_from([0, 1]), fixed)
 }
