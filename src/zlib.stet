@@ -1,4 +1,5 @@
 // The zlib format (RFC 1950), which holds a PNG file's pixels.
+import ./inflate { Damaged }
 
 // Returns the Adler-32 checksum of the earlier bytes followed by these. It starts at 1.
 pub fn adler32(earlier: u32, bytes: [u8]) -> u32 {
@@ -13,6 +14,16 @@ pub fn adler32(earlier: u32, bytes: [u8]) -> u32 {
   }
 
   u32(high * 0x10000 + low)
+}
+
+// Fails unless the stream is intact and holds exactly `size` bytes.
+pub fn decompress(stream: [u8], size: Size) -> List<u8> {
+  header = stream.be16(0) else fail Damaged {}
+  is_deflate_without_dictionary = (header & 0x8f20) == 0x0800
+  if not is_deflate_without_dictionary or header % 31 != 0 { fail Damaged {} }
+  (bytes, rest) = inflate.inflate(stream[2..], size)
+  if rest.be32(0) != adler32(1, bytes) { fail Damaged {} }
+  bytes
 }
 
 const max_stored_block = 0xffff
