@@ -8,6 +8,8 @@ import ./output
 import ./panels { Grid }
 import ./picture { Picture, Shape }
 import ./pins { Pins }
+import ./png
+import ./png_reader
 import ./ppm
 import ./problem { Problem, refuse }
 import ./stock { NameIndex, Stock }
@@ -16,7 +18,7 @@ import ./wall { Mismatch, Wall }
 // Arranges a stock of tiles into a picture, using every tile exactly once.
 data Options {
   stock: cli.File,  // a CSV file with the columns tile, color and, if you like, count
-  picture: cli.File,  // a PPM file with one pixel for each position
+  picture: cli.File,  // a PNG or PPM file with one pixel for each position
   out: cli.File,  // a new folder for the plan
   pins: List<cli.File>,  // a CSV file with the columns row, column and tile
   panel: Shape = Shape { width: 32, height: 32 },  // a panel's size, in tiles
@@ -50,8 +52,9 @@ fn reading<T: Owned>(file: cli.File, work: fn() -> T fails Problem | io.Error) -
 }
 
 fn decode_picture(file: [u8]) -> Picture {
+  if file.starts_with(png.signature) { return png_reader.decode(file) }
   if file.starts_with(ppm.signature) { return ppm.decode(file) }
-  refuse("it isn't a binary PPM file")
+  refuse("it isn't a PNG or a binary PPM file")
 }
 
 // Even with no pins, indexing the names checks that each is listed once.

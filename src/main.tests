@@ -81,7 +81,7 @@ test "a bad input is named" with scenarios {
     expect run_command("twice.csv wall.ppm plan")
       == failure(1, "twice.csv: the tile \"ash\" is listed twice")
     expect run_command("stock.csv stock.csv plan")
-      == failure(1, "stock.csv: it isn't a binary PPM file")
+      == failure(1, "stock.csv: it isn't a PNG or a binary PPM file")
     expect run_command("none.csv wall.ppm plan") == failure(2, "none.csv: no such file or folder")
     option = each("--panel 0x4", "--panel 4", "--rounds -1")
     expect run_command("stock.csv wall.ppm plan {option}").exit_code == 2

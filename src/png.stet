@@ -1,4 +1,4 @@
-// PNG files.
+// Writes PNG files.
 import crc
 import ./picture { Shape }
 import ./zlib
