@@ -31,7 +31,7 @@ def read_rows(path):
         yield from csv.DictReader(file)
 
 
-def check_plan(folder, stock_path, width, height):
+def check_plan(folder, stock_path, width, height, pins_path=None):
     preview_width, preview_height, lines = read_preview(f"{folder}/preview.png")
     cell = preview_width // width
     assert (preview_width, preview_height) == (width * cell, height * cell)
@@ -41,6 +41,7 @@ def check_plan(folder, stock_path, width, height):
         colors[lot["tile"]] = lot["color"]
         counts[lot["tile"]] = int(lot.get("count", 1))
 
+    pins = {(pin["row"], pin["column"]): pin["tile"] for pin in read_rows(pins_path)} if pins_path else {}
     wall = [None] * (width * height)
     for path in pathlib.Path(folder, "panels").iterdir():
         for line in read_rows(path):
@@ -50,5 +51,7 @@ def check_plan(folder, stock_path, width, height):
             wall[row * width + column] = line["tile"]
             shown = lines[row * cell][column * cell * 3 : column * cell * 3 + 3]
             assert line["color"] == colors[line["tile"]] == "#" + shown.hex(), line
+            pin = pins.get((line["row"], line["column"]))
+            assert pin == (line["tile"] if line["pinned"] == "yes" else None), line
 
     assert collections.Counter(wall) == collections.Counter(counts), "the tiles differ from the stock"
