@@ -23,7 +23,7 @@ test "grays are matched in order of lightness, which is the best there is" (pair
 }
 
 test "a picture is rebuilt exactly from its own shuffled pixels" {
-  var positions = samples.swatches(1, 3000, 1000)
+  var positions = samples.swatches(1, smallest_shared_group * 2 + 1, 1000)
   var tiles = copy positions, rng = random.new(2)
   rng.shuffle(edit tiles)
   match_by_medians(edit tiles, edit positions)
