@@ -37,7 +37,14 @@ pub fn refine(edit tiles: [Swatch], positions: [Swatch], rounds: Size) -> Int {
       })
 
       for batch in batches {
-        for swap in batch {
+        for at, swap in batch {
+          if batch.get(at + 16) is some(later) {
+            tiles.prefetch(later.first)
+            tiles.prefetch(later.second)
+            positions.prefetch(later.first)
+            positions.prefetch(later.second)
+          }
+
           if swap_if_better(edit tiles, positions, swap.first, swap.second) { accepted += 1 }
         }
       }

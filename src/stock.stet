@@ -2,7 +2,7 @@
 import io
 import parallel
 import xxh
-import ./color { Rgb }
+import ./color { Rgb, Swatch }
 import ./problem { refuse }
 import ./sheet { Column }
 
@@ -27,6 +27,17 @@ pub fn Stock.add(edit self, name: Str, color: Rgb, count: u32) {
 pub fn Stock.name(self, lot: u32) -> Str {
   start = if lot == 0 { 0 } else { @lots[lot - 1].name_end }
   @names[start..@lots[lot].name_end]
+}
+
+// Starts loading these tiles' lots and names. A wall's tiles come from all over a large stock, and
+// fetching them together is several times faster than waiting for each in turn.
+pub fn Stock.prefetch(self, tiles: [Swatch]) {
+  for tile in tiles {
+    @lots.prefetch(Int(tile.id) - 1)
+    @lots.prefetch(tile.id)
+  }
+
+  for tile in tiles { @names.bytes.prefetch(@lots[tile.id].name_end - 1) }
 }
 
 pub fn Stock.tile_count(self) -> Int { @lots.sum(lot => Int(lot.count)) }
