@@ -68,8 +68,16 @@ pub fn Color.of_rgb(color: Rgb) -> Color {
   )
 }
 
-// The color error of showing one color in place of the other: their squared distance.
+pub spec fn squared_distance(first: Color, second: Color) -> Int {
+  (first.lightness() - second.lightness()) * (first.lightness() - second.lightness())
+    + (first.a() - second.a()) * (first.a() - second.a())
+    + (first.b() - second.b()) * (first.b() - second.b())
+}
+
+// The color error of showing one color in place of the other.
 pub fn error_between(first: Color, second: Color) -> Int {
+  claim result == squared_distance(first, second)
+
   lightness = Int(first.lightness()) - second.lightness()
   a = Int(first.a()) - second.a()
   b = Int(first.b()) - second.b()
@@ -81,8 +89,14 @@ pub fn error_between(first: Color, second: Color) -> Int {
 pub data Swatch { color: Color, id: u32 }
 
 // The wall's color error, when each tile is set in the position that has the same index.
+pub spec fn wall_error(tiles: [Swatch], positions: [Swatch]) -> Int {
+  range_list(0, min(tiles.size, positions.size))
+    .sum(i => squared_distance(tiles[i].color, positions[i].color))
+}
+
 pub fn total_error(tiles: [Swatch], positions: [Swatch]) -> Int {
   require tiles.size == positions.size
+  claim result == wall_error(tiles, positions)
 
   var total = 0
   for i, tile in tiles { total += error_between(tile.color, positions[i].color) }
