@@ -1,8 +1,8 @@
 // The first matching of tiles to positions, by splitting both arrays at their medians.
 import parallel
-import sorted
 import ./color { Swatch }
 import ./direction { Direction }
+import ./median
 
 // A smaller group isn't worth handing to another core.
 const smallest_shared_group = 1 << 13
@@ -11,7 +11,7 @@ const smallest_shared_group = 1 << 13
 fn halve(edit swatches: [Swatch], along: Direction) {
   require swatches.size > 0
 
-  sorted.select_nth(edit swatches, swatches.size / 2, (a, b) => along.key(a) < along.key(b))
+  median.select(edit swatches, 0, swatches.size, swatches.size / 2, along)
 }
 
 // Reorders both arrays in place, so that each tile suits the position that has the same index.
