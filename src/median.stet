@@ -12,6 +12,7 @@ const smallest_sampled = 256
 // branch.
 fn partition(edit swatches: [Swatch], low: Size, high: Size, along: Direction, limit: Int) -> Size {
   require low <= high <= swatches.size
+  claim is_permutation(swatches, old swatches)
 
   var end = low
   for at in low..high {
@@ -32,6 +33,7 @@ fn choose_pivot(
   along: Direction,
 ) -> Size {
   require low <= rank < high <= swatches.size
+  claim is_permutation(swatches, old swatches)
 
   size = high - low
   if size < smallest_sampled {
@@ -42,19 +44,26 @@ fn choose_pivot(
   }
 
   count = size.isqrt()
-  for i in 0..count { swatches.swap(low + i, low + i * count) }
+  for i in 0..count {
+    invariant is_permutation(swatches, old swatches)
+
+    swatches.swap(low + i, low + i * count)
+  }
 
   // Aiming a little toward the middle leaves `rank` in the smaller part.
   var aim = (rank - low) * count / size
   margin = count.isqrt() / 2
   if aim < count / 4 { aim += margin } else if aim > count - count / 4 { aim -= margin }
+  spec sampled = swatches
   select(edit swatches, low, low + count, low + aim, along)
+  proof permutation_transitive(swatches, sampled, old swatches)
   low + aim
 }
 
 // Reorders `from..to` so that no key before `rank` is above the one there, and none after is below.
 pub fn select(edit swatches: [Swatch], from: Size, to: Size, rank: Size, along: Direction) {
   require from <= rank < to <= swatches.size
+  claim is_permutation(swatches, old swatches)
 
   var low = from, high = to
   while high - low > 1 {

@@ -32,8 +32,27 @@ pub fn Wall.is_pinned(self, row: Size, column: Size) -> Bool {
   @pinned.has(row * @shape.width + column)
 }
 
+// Each lot has as many tiles among these as it has in the stock, and there are no others.
+pub spec fn is_exactly_the_stock(tiles: [Swatch], lots: Stock) -> Bool {
+  (every tile in tiles { tile.id < lots.lots.size })
+    and every number, lot in lots.lots { tiles.count(tile => tile.id == number) == lot.count }
+}
+
 // The pins have to be for this stock and this picture.
 pub fn arrange(lots: Stock, take target: Picture, fixed: Pins, rounds: Size) -> Wall {
+  claim fails
+    == (lots.lots.sum(lot => Int(lot.count)) != old target.shape.width * old target.shape.height)
+  claim if succeeds {
+    result.shape == old target.shape and result.tiles.size == old target.pixels.size
+  }
+
+  claim if succeeds { is_exactly_the_stock(result.tiles, lots) }
+  claim if succeeds {
+    every position, lot in fixed.lot_by_position {
+      position < result.tiles.size and result.tiles[position].id == lot
+    }
+  }
+
   shape = target.shape
   if lots.tile_count() != shape.area() { fail Mismatch { tiles: lots.tile_count(), shape } }
 
@@ -85,6 +104,10 @@ fn match_tiles(
   rounds: Size,
 ) -> Progress {
   require tiles.size == positions.size, pinned <= tiles.size
+  claim tiles[..pinned] == (old tiles)[..pinned]
+    and positions[..pinned] == (old positions)[..pinned]
+  claim is_permutation(tiles, old tiles) and is_permutation(positions, old positions)
+  claim result.error_after_refining == color.wall_error(tiles, positions)
 
   split.match_by_medians(edit tiles[pinned..], edit positions[pinned..])
   error_after_split = color.total_error(tiles, positions)
@@ -99,6 +122,8 @@ fn match_tiles(
 // sweep sends at least half of the remaining pairs home.
 fn put_in_wall_order(edit tiles: [Swatch], edit positions: [Swatch]) {
   require tiles.size == positions.size
+  claim is_permutation(tiles, old tiles)
+  claim every at, position in positions { position.id == at }
 
   loop {
     var is_ordered = true
@@ -116,6 +141,8 @@ fn put_in_wall_order(edit tiles: [Swatch], edit positions: [Swatch]) {
 }
 
 fn uses_every_tile_once(tiles: [Swatch], lots: Stock) -> Bool {
+  claim if result { is_exactly_the_stock(tiles, lots) }
+
   var used = List.filled(lots.lots.size, u32(0))
   for tile in tiles {
     if tile.id >= used.size { return false }
