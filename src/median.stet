@@ -54,9 +54,7 @@ fn choose_pivot(
   var aim = (rank - low) * count / size
   margin = count.isqrt() / 2
   if aim < count / 4 { aim += margin } else if aim > count - count / 4 { aim -= margin }
-  spec sampled = swatches
   select(edit swatches, low, low + count, low + aim, along)
-  proof permutation_transitive(swatches, sampled, old swatches)
   low + aim
 }
 

@@ -35,6 +35,8 @@ fn swap_if_better(edit tiles: [Swatch], positions: [Swatch], first: Size, second
     + error_between(tiles[second].color, positions[second].color)
   after = error_between(tiles[second].color, positions[first].color)
     + error_between(tiles[first].color, positions[second].color)
+
+  // A swap is two replacements, so these two positions account for the whole change.
   proof error_after_replacing(tiles, positions, first, tiles[second])
   proof error_after_replacing(
     tiles.with_item_at(first, tiles[second]),

@@ -65,9 +65,4 @@ proof fn reordered_by_halves(last: [Swatch], halved: [Swatch], first: [Swatch], 
   require last.size == halved.size, 0 <= half <= last.size, is_permutation(halved, first)
   require is_permutation(last[..half], halved[..half]), is_permutation(last[half..], halved[half..])
   claim is_permutation(last, first)
-
-  prove last == last[..half] + last[half..] and halved == halved[..half] + halved[half..]
-  prove is_permutation(last, halved)
-
-  permutation_transitive(last, halved, first)
 }
