@@ -12,3 +12,15 @@
 4. A refining swap is accepted only if it lowers the total color error.
 5. The preview and the setting lists show the same wall, and each position is on exactly one list.
 6. A run never overwrites anything, and never leaves part of a plan that could pass for a whole one.
+
+## Other rules
+- The same inputs give the same plan, on any number of cores.
+- Where the picture is one flat color, the tiles that fall there are scattered, not banded.
+- A CSV file is UTF-8, separated by commas, with each row on one line of at most 1 MiB. Headers may be in any order or case, other columns are ignored, and cells are trimmed.
+- A tile's name can't be empty, have a control character or be listed twice. Lists give it as written, even if a spreadsheet would take it for a formula or a number.
+- A count is from 0 to 4,294,967,295, and a wall or a panel has at most 2,147,483,647 positions, since both are kept in 32 bits.
+- A pin is refused if it's off the wall, names an unknown tile, needs more of a tile than the stock has, or disagrees with another pin. The same pin twice counts once.
+- A picture's colors are taken to be sRGB, whatever profile it has, and are rounded to eight bits a channel.
+- Panels are laid from the top left, so those at the right and bottom edges may be smaller.
+- OUT may also be an empty folder, but not `.`. The folder that holds it has to exist.
+- The preview enlarges a small wall toward 1,600 pixels, at up to 24 for a tile, and shows grout from 8 up. It isn't compressed.
