@@ -1,7 +1,5 @@
 // Colors as people write them (sRGB), and as the matching compares them (Oklab).
 
-import arrays
-
 // An sRGB color, as 0xRRGGBB.
 pub type Rgb = u32 where it < 1 << 24
 
@@ -57,7 +55,8 @@ fn level(coordinate: F32, zero: F32) -> Level {
 
 // The coefficients are from Björn Ottosson's definition of Oklab.
 pub fn Color.of_rgb(color: Rgb) -> Color {
-  [red, green, blue] = arrays.map(channels(color), channel => linear_light[channel])
+  [r, g, b] = channels(color)
+  (red, green, blue) = (linear_light[r], linear_light[g], linear_light[b])
   long = (0.4122214708 * red + 0.5363325363 * green + 0.0514459929 * blue).cbrt()
   medium = (0.2119034982 * red + 0.6806995451 * green + 0.1073969566 * blue).cbrt()
   short = (0.0883024619 * red + 0.2817188376 * green + 0.6299787005 * blue).cbrt()

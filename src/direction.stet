@@ -1,5 +1,4 @@
 // Picks the color direction along which a group of tiles and positions is split.
-import arrays
 import ./color { Swatch }
 
 const unit = 1024
@@ -78,11 +77,16 @@ pub fn widest(tiles: [Swatch], positions: [Swatch]) -> Direction {
 
   if spread[axis][axis] == 0.0 { return Direction { lightness: unit, a: 0, b: 0 } }
   var vector = spread[axis]
-  for _ in 0..3 { vector = arrays.map(spread, row => dot(row, vector)) }
+  for _ in 0..3 {
+    vector = [dot(spread[0], vector), dot(spread[1], vector), dot(spread[2], vector)]
+  }
 
   longest = max(vector[0].abs(), max(vector[1].abs(), vector[2].abs()))
-  [lightness, a, b] = arrays.map(vector, part => weight(part / longest))
-  Direction { lightness, a, b }
+  Direction {
+    lightness: weight(vector[0] / longest),
+    a: weight(vector[1] / longest),
+    b: weight(vector[2] / longest),
+  }
 }
 
 fn weight(fraction: F32) -> Weight {
