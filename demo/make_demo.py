@@ -54,7 +54,8 @@ def write_picture(path, width, height):
         file.write(b"P6 %d %d 255\n" % (width, height))
         for y in range(height):
             if y % step == 0:
-                colors = (sunset(x / width, y / height, width / height) for x in range(0, width, step))
+                columns = range(0, width, step)
+                colors = (sunset(x / width, y / height, width / height) for x in columns)
                 line = b"".join(bytes(map(int, color)) * step for color in colors)
             file.write(line[: width * 3])
 
@@ -63,7 +64,7 @@ def write_stock(path, tiles, lots):
     """Each lot is one of the glazes, fired a little differently. t1 is a lot of white tiles."""
     draw = random.Random(1).getrandbits
     darkest = [
-        int.from_bytes(bytes(min(max(part - 16, 0), 224) for part in glaze.to_bytes(3, "big")), "big")
+        int.from_bytes(bytes(min(max(c - 16, 0), 224) for c in glaze.to_bytes(3, "big")), "big")
         for glaze in GLAZES
     ]
     with open(path, "w") as file:
@@ -77,7 +78,8 @@ def write_pins(path, width, height, available):
     """Pins white tiles as stars, in the top of the sky."""
     draw = random.Random(2).randint
     stars = {(draw(1, (height + 5) // 6), draw(1, width)) for _ in range(min(available, 14))}
-    path.write_text("row,column,tile\n" + "".join(f"{row},{column},t1\n" for row, column in sorted(stars)))
+    lines = "".join(f"{row},{column},t1\n" for row, column in sorted(stars))
+    path.write_text("row,column,tile\n" + lines)
 
 
 def main(folder, width=150, height=100, lots=600):

@@ -41,7 +41,8 @@ def check_plan(folder, stock_path, width, height, pins_path=None):
         colors[lot["tile"]] = lot["color"]
         counts[lot["tile"]] = int(lot.get("count", 1))
 
-    pins = {(pin["row"], pin["column"]): pin["tile"] for pin in read_rows(pins_path)} if pins_path else {}
+    pin_rows = read_rows(pins_path) if pins_path else []
+    pins = {(pin["row"], pin["column"]): pin["tile"] for pin in pin_rows}
     wall = [None] * (width * height)
     for path in pathlib.Path(folder, "panels").iterdir():
         for line in read_rows(path):
@@ -54,4 +55,4 @@ def check_plan(folder, stock_path, width, height, pins_path=None):
             pin = pins.get((line["row"], line["column"]))
             assert pin == (line["tile"] if line["pinned"] == "yes" else None), line
 
-    assert collections.Counter(wall) == collections.Counter(counts), "the tiles differ from the stock"
+    assert collections.Counter(wall) == collections.Counter(counts), "these aren't the stock"

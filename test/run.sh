@@ -21,4 +21,5 @@ grep -q '1 too many' message
 
 # Another reader accepts the preview, and finds the setting lists' tiles in it.
 sed -i.old '$d' stock.csv
-PYTHONPATH=$(dirname "$0") python3 -B -c 'from check_plan import *; check_plan("plan", "stock.csv", 2, 1)'
+PYTHONPATH=$(dirname "$0") python3 -B -c \
+  'from check_plan import *; check_plan("plan", "stock.csv", 2, 1)'
