@@ -14,3 +14,8 @@ awk 'NR == 2 { split_error = $NF } NR == 3 { exit !($NF < split_error && $NF < 6
 # The plan doesn't depend on the number of cores.
 STET_CORES=1 "$PROGRAM" stock.csv sunset.ppm one_core --pins pins.csv --panel 48x64 | diff - summary
 diff -rq plan one_core
+
+# Nor does it depend on the version. This is the checksum of what the program wrote before tuning.
+export LC_ALL=C
+grep -q 'after 5,879,349 swaps' summary
+[ "$(cat plan/preview.png plan/panels/* | cksum)" = "4160029205 72943989" ]
