@@ -61,7 +61,7 @@ inline fn Lanes.load(edit self, swatches: [Swatch], indexes: [u32]) {
   for lane, index in indexes {
     // Later blocks take the next items of each strip, and the processor can't follow so many.
     swatches.prefetch(Int(index) + 16)
-    color = swatches[index].color
+    color = swatches[index].color()
     (@lightness[lane], @a[lane], @b[lane]) = (color.lightness(), color.a(), color.b())
   }
 }

@@ -53,8 +53,8 @@ test "the vector search proposes what a plain one does" {
 }
 
 test "the most distant colors don't overflow the search" {
-  low = Swatch { color: Color(0, 0, 0), id: 0 }
-  high = Swatch { color: Color(1023, 1023, 1023), id: 1 }
+  low = Swatch(Color(0, 0, 0), 0)
+  high = Swatch(Color(1023, 1023, 1023), 1)
   blocks = Blocks.for_round(2, 0)
   expect blocks.propose([low, high], [high, low], 0, 1).size == 1
   expect blocks.propose([low, high], [low, high], 0, 1).is_empty()

@@ -85,12 +85,20 @@ pub fn error_between(first: Color, second: Color) -> Int {
 
 // An item of either main array. A tile has its own color and the number of its lot in the stock. A
 // position has the color that the picture wants there, and its number on the wall, row by row.
-pub data Swatch { color: Color, id: u32 }
+// It's one word, so that vector code can move it as one lane.
+pub data Swatch { bits: u64 }
+
+pub fn Swatch.new(color: Color, id: u32) -> Swatch {
+  Swatch { bits: (u64(color.bits) << 32) | u64(id) }
+}
+
+pub fn Swatch.color(self) -> Color { Color { bits: u32(@bits >> 32) } }
+pub fn Swatch.id(self) -> u32 { u32.wrap(@bits) }
 
 // The wall's color error, when each tile is set in the position that has the same index.
 pub spec fn wall_error(tiles: [Swatch], positions: [Swatch]) -> Int {
   range_list(0, min(tiles.size, positions.size))
-    .sum(i => squared_distance(tiles[i].color, positions[i].color))
+    .sum(i => squared_distance(tiles[i].color(), positions[i].color()))
 }
 
 pub fn total_error(tiles: [Swatch], positions: [Swatch]) -> Int {
@@ -98,6 +106,6 @@ pub fn total_error(tiles: [Swatch], positions: [Swatch]) -> Int {
   claim result == wall_error(tiles, positions)
 
   var total = 0
-  for i, tile in tiles { total += error_between(tile.color, positions[i].color) }
+  for i, tile in tiles { total += error_between(tile.color(), positions[i].color()) }
   total
 }

@@ -39,7 +39,7 @@ test "a color is the standard library's Oklab, to the nearest thousandth" (value
 }
 
 test "the total error adds up squared distances" {
-  tiles = [Swatch { color: Color(1, 2, 3), id: 0 }, Swatch { color: Color(1000, 0, 0), id: 1 }]
-  positions = [Swatch { color: Color(3, 5, 9), id: 0 }, Swatch { color: Color(0, 0, 0), id: 1 }]
+  tiles = [Swatch(Color(1, 2, 3), 0), Swatch(Color(1000, 0, 0), 1)]
+  positions = [Swatch(Color(3, 5, 9), 0), Swatch(Color(0, 0, 0), 1)]
   expect total_error(tiles, positions) == 4 + 9 + 36 + 1_000_000
 }

@@ -11,9 +11,9 @@ pub data Direction { lightness: Weight, a: Weight, b: Weight }
 // Orders swatches along the direction. Ties are broken by a hash of the id, so that where the
 // picture is flat, unlike tiles are scattered evenly and don't form bands.
 pub fn Direction.key(self, swatch: Swatch) -> Int {
-  color = swatch.color
+  color = swatch.color()
   along = @lightness * color.lightness() + @a * color.a() + @b * color.b()
-  Int(along) * (1 << 32) + scramble(swatch.id)
+  Int(along) * (1 << 32) + scramble(swatch.id())
 }
 
 // Each step can be undone, so different ids never tie.
@@ -34,7 +34,7 @@ fn covariance(swatches: [Swatch]) -> Matrix {
 
   var count = 0, sums = [0; 3], products = [[0; 3]; 3]
   for at in 0..swatches.size by swatches.size.ceil_div(sample_size) {
-    color = swatches[at].color
+    color = swatches[at].color()
     levels = [Int(color.lightness()), Int(color.a()), Int(color.b())]
     count += 1
     for i in 0..3 {

@@ -1,8 +1,6 @@
 import ./color { Color, Level }
 
-fn swatch(lightness: Level, a: Level, b: Level) -> Swatch {
-  Swatch { color: Color(lightness, a, b), id: 0 }
-}
+fn swatch(lightness: Level, a: Level, b: Level) -> Swatch { Swatch(Color(lightness, a, b), 0) }
 
 test "the direction follows the colors" {
   gray = [swatch(500, 512, 512)]
@@ -24,7 +22,7 @@ test "there's a direction for the widest spread, the narrowest and none" {
 
 test "color comes before the id, and different ids don't tie" (first: u32, second: u32) {
   direction = Direction { lightness: 1, a: 0, b: 0 }
-  dark = Swatch { color: Color(7, 0, 0), id: first }
-  expect direction.key(dark) < direction.key(Swatch { color: Color(8, 0, 0), id: second })
-  expect (direction.key(dark) == direction.key(Swatch { ..dark, id: second })) == (first == second)
+  dark = Swatch(Color(7, 0, 0), first)
+  expect direction.key(dark) < direction.key(Swatch(Color(8, 0, 0), second))
+  expect (direction.key(dark) == direction.key(Swatch(dark.color(), second))) == (first == second)
 }

@@ -20,7 +20,7 @@ test "it copes with large lots, and with ordered or periodic input" {
   pattern = each(0..6)
   swatches = List.filled_by(size, i => {
     level = [7, Int(i == 9), i % 2, i % 64, i / 4, min(i, size - i) / 4][pattern]
-    Swatch { color: Color(i32(level), 0, 0), id: 0 }
+    Swatch(Color(i32(level), 0, 0), 0)
   })
 
   along = Direction { lightness: each(i32(-1), 1), a: 0, b: 0 }

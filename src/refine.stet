@@ -12,14 +12,14 @@ const batches_at_once = 32
 proof fn error_after_replacing(tiles: [Swatch], positions: [Swatch], at: Int, tile: Swatch) {
   require tiles.size == positions.size, 0 <= at < tiles.size
   claim wall_error(tiles.with_item_at(at, tile), positions)
-      - squared_distance(tile.color, positions[at].color)
-    == wall_error(tiles, positions) - squared_distance(tiles[at].color, positions[at].color)
+      - squared_distance(tile.color(), positions[at].color())
+    == wall_error(tiles, positions) - squared_distance(tiles[at].color(), positions[at].color())
 
   sum_differs_at(
     range_list(0, tiles.size),
     at,
-    i => squared_distance(tiles.with_item_at(at, tile)[i].color, positions[i].color),
-    i => squared_distance(tiles[i].color, positions[i].color),
+    i => squared_distance(tiles.with_item_at(at, tile)[i].color(), positions[i].color()),
+    i => squared_distance(tiles[i].color(), positions[i].color()),
   )
 }
 
@@ -31,10 +31,10 @@ fn swap_if_better(edit tiles: [Swatch], positions: [Swatch], first: Size, second
       < wall_error(old tiles, positions))
   claim tiles == if result { (old tiles).swapped(first, second) } else { old tiles }
 
-  before = error_between(tiles[first].color, positions[first].color)
-    + error_between(tiles[second].color, positions[second].color)
-  after = error_between(tiles[second].color, positions[first].color)
-    + error_between(tiles[first].color, positions[second].color)
+  before = error_between(tiles[first].color(), positions[first].color())
+    + error_between(tiles[second].color(), positions[second].color())
+  after = error_between(tiles[second].color(), positions[first].color())
+    + error_between(tiles[first].color(), positions[second].color())
 
   // A swap is two replacements, so these two positions account for the whole change.
   proof error_after_replacing(tiles, positions, first, tiles[second])

@@ -27,7 +27,7 @@ test "every batch of blocks is refined" {
   // Half of the tiles are dark and half are light, and each starts where the other kind belongs.
   size = blocks.block_size * blocks_per_batch * (batches_at_once + 2)
   shade = [Color(0, 512, 512), Color(1000, 512, 512)]
-  var tiles = List.filled_by(size, i => Swatch { color: shade[i * 2 / size], id: 0 })
+  var tiles = List.filled_by(size, i => Swatch(shade[i * 2 / size], 0))
   positions = tiles.reversed()
   before = total_error(tiles, positions)
   _ = refine(edit tiles, positions, 1)
@@ -43,7 +43,7 @@ fn least_error(tiles: [Swatch], positions: [Swatch]) -> Int {
     for i, tile in tiles {
       next = used | (1 << i)
       if next == used { continue }
-      least[next] = min(least[next], least[used] + error_between(tile.color, position.color))
+      least[next] = min(least[next], least[used] + error_between(tile.color(), position.color()))
     }
   }
 

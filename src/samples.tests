@@ -8,10 +8,10 @@ import ./stock { Stock }
 pub fn swatches(seed: Int, count: Size, palette_size: Size) -> List<Swatch> {
   var rng = random.new(seed)
   palette = List.filled_by(palette_size, _ => Color.of_rgb(u32(rng.below(1 << 24))))
-  List.filled_by(count, i => Swatch { color: palette[rng.below(palette_size)], id: u32(i) })
+  List.filled_by(count, i => Swatch(palette[rng.below(palette_size)], u32(i)))
 }
 
-pub fn by_id(items: [Swatch]) -> List<Swatch> { items.sorted_by(item => item.id) }
+pub fn by_id(items: [Swatch]) -> List<Swatch> { items.sorted_by(item => item.id()) }
 
 // Returns a stock with these colors and counts, whose lots are named t0, t1 and so on.
 pub fn stock_of(lots: [(Rgb, u32)]) -> Stock {

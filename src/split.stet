@@ -21,7 +21,7 @@ pub fn match_by_medians(edit tiles: [Swatch], edit positions: [Swatch]) {
   claim is_permutation(tiles, old tiles) and is_permutation(positions, old positions)
 
   // Tiles of one color can go anywhere in their group.
-  if tiles.size < 2 or tiles.all(tile => tile.color == tiles[0].color) { return }
+  if tiles.size < 2 or tiles.all(tile => tile.color() == tiles[0].color()) { return }
   along = direction.widest(tiles, positions)
   half = tiles.size / 2
   if tiles.size >= smallest_shared_group {

@@ -11,11 +11,11 @@ test "splitting loses no tile and no position" (seed: u16, count: u8) {
 }
 
 test "grays are matched in order of lightness, which is the best there is" (pairs: [(u8, u8)]) {
-  var tiles = pairs.map(((level, _)) => Swatch { color: Color(level, 512, 512), id: 0 })
-  var positions = pairs.map(((_, level)) => Swatch { color: Color(level, 512, 512), id: 0 })
+  var tiles = pairs.map(((level, _)) => Swatch(Color(level, 512, 512), 0))
+  var positions = pairs.map(((_, level)) => Swatch(Color(level, 512, 512), 0))
   best = total_error(
-    tiles.sorted_by(tile => tile.color.lightness()),
-    positions.sorted_by(position => position.color.lightness()),
+    tiles.sorted_by(tile => tile.color().lightness()),
+    positions.sorted_by(position => position.color().lightness()),
   )
 
   match_by_medians(edit tiles, edit positions)
@@ -31,12 +31,12 @@ test "a picture is rebuilt exactly from its own shuffled pixels" {
 }
 
 test "where the picture is flat, two colors are mixed and not banded" {
-  var tiles = List.filled_by(1000, i => Swatch { color: Color(i32(i % 2), 0, 0), id: u32(i % 2) })
+  var tiles = List.filled_by(1000, i => Swatch(Color(i32(i % 2), 0, 0), u32(i % 2)))
   var positions = samples.swatches(1, 1000, 1)
   match_by_medians(edit tiles, edit positions)
   var dark_by_band = [0; 10]
   for i, tile in tiles {
-    if tile.id == 0 { dark_by_band[positions[i].id / 100] += 1 }
+    if tile.id() == 0 { dark_by_band[positions[i].id() / 100] += 1 }
   }
 
   expect dark_by_band.all(count => 35 <= count <= 65)

@@ -33,11 +33,11 @@ pub fn Stock.name(self, lot: u32) -> Str {
 // fetching them together is several times faster than waiting for each in turn.
 pub fn Stock.prefetch(self, tiles: [Swatch]) {
   for tile in tiles {
-    @lots.prefetch(Int(tile.id) - 1)
-    @lots.prefetch(tile.id)
+    @lots.prefetch(Int(tile.id()) - 1)
+    @lots.prefetch(tile.id())
   }
 
-  for tile in tiles { @names.bytes.prefetch(@lots[tile.id].name_end - 1) }
+  for tile in tiles { @names.bytes.prefetch(@lots[tile.id()].name_end - 1) }
 }
 
 pub fn Stock.tile_count(self) -> Int { @lots.sum(lot => Int(lot.count)) }

@@ -25,7 +25,7 @@ pub type Wall {
 pub fn Wall.lot_at(self, row: Size, column: Size) -> u32 {
   require row < @shape.height, column < @shape.width
 
-  @tiles[row * @shape.width + column].id
+  @tiles[row * @shape.width + column].id()
 }
 
 pub fn Wall.is_pinned(self, row: Size, column: Size) -> Bool {
@@ -34,8 +34,8 @@ pub fn Wall.is_pinned(self, row: Size, column: Size) -> Bool {
 
 // Each lot has as many tiles among these as it has in the stock, and there are no others.
 pub spec fn is_exactly_the_stock(tiles: [Swatch], lots: Stock) -> Bool {
-  (every tile in tiles { tile.id < lots.lots.size })
-    and every number, lot in lots.lots { tiles.count(tile => tile.id == number) == lot.count }
+  (every tile in tiles { tile.id() < lots.lots.size })
+    and every number, lot in lots.lots { tiles.count(tile => tile.id() == number) == lot.count }
 }
 
 // The pins have to be for this stock and this picture.
@@ -49,7 +49,7 @@ pub fn arrange(lots: Stock, take target: Picture, fixed: Pins, rounds: Size) -> 
   claim if succeeds { is_exactly_the_stock(result.tiles, lots) }
   claim if succeeds {
     every position, lot in fixed.lot_by_position {
-      position < result.tiles.size and result.tiles[position].id == lot
+      position < result.tiles.size and result.tiles[position].id() == lot
     }
   }
 
@@ -69,9 +69,8 @@ pub fn arrange(lots: Stock, take target: Picture, fixed: Pins, rounds: Size) -> 
 
 // It takes the picture so that its memory is free again before the tiles are listed.
 fn list_positions(take target: Picture, pinned: [u32]) -> List<Swatch> {
-  var positions = parallel.filled_by(target.pixels.size, i => {
-    Swatch { color: Color.of_rgb(target.pixels[i]), id: u32(i) }
-  })
+  var positions =
+    parallel.filled_by(target.pixels.size, i => { Swatch(Color.of_rgb(target.pixels[i]), u32(i)) })
 
   // As `pinned` is sorted, no swap disturbs a position that a later one fetches.
   for at, position in pinned { positions.swap(at, position) }
@@ -92,9 +91,7 @@ fn list_tiles(lots: Stock, fixed: Pins, pinned: [u32]) -> List<Swatch> {
   tiles
 }
 
-fn tile_from(lots: Stock, lot: u32) -> Swatch {
-  Swatch { color: Color.of_rgb(lots.lots[lot].color), id: lot }
-}
+fn tile_from(lots: Stock, lot: u32) -> Swatch { Swatch(Color.of_rgb(lots.lots[lot].color), lot) }
 
 // Splitting and refining never see the first `pinned` pairs.
 fn match_tiles(
@@ -123,14 +120,14 @@ fn match_tiles(
 fn put_in_wall_order(edit tiles: [Swatch], edit positions: [Swatch]) {
   require tiles.size == positions.size
   claim is_permutation(tiles, old tiles)
-  claim every at, position in positions { position.id == at }
+  claim every at, position in positions { position.id() == at }
 
   loop {
     var is_ordered = true
     for at in 0..positions.size {
-      home = positions[at].id
+      home = positions[at].id()
       if home == at { continue }
-      if positions[home].id == home { panic("two positions have the same number") }
+      if positions[home].id() == home { panic("two positions have the same number") }
       positions.swap(at, home)
       tiles.swap(at, home)
       is_ordered = false
@@ -145,13 +142,15 @@ fn uses_every_tile_once(tiles: [Swatch], lots: Stock) -> Bool {
 
   var used = List.filled(lots.lots.size, u32(0))
   for tile in tiles {
-    if tile.id >= used.size { return false }
-    used[tile.id] += 1
+    if tile.id() >= used.size { return false }
+    used[tile.id()] += 1
   }
 
   every number, lot in lots.lots { used[number] == lot.count }
 }
 
 fn keeps_every_pin(tiles: [Swatch], fixed: Pins) -> Bool {
-  fixed.lot_by_position.all((position, lot) => position < tiles.size and tiles[position].id == lot)
+  fixed.lot_by_position.all(
+    (position, lot) => position < tiles.size and tiles[position].id() == lot
+  )
 }

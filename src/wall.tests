@@ -64,7 +64,7 @@ test "a wall may be pinned all over, even in the worst places" {
   fixed.add(lots, 1, 0)
   fixed.add(lots, 0, 1)
   target = Picture { shape: Shape { width: 2, height: 1 }, pixels: [0x000000, 0xffffff] }
-  expect arrange(lots, target, fixed, 4).tiles.map(tile => tile.id) == [1, 0]
+  expect arrange(lots, target, fixed, 4).tiles.map(tile => tile.id()) == [1, 0]
 }
 
 test "ordering the wall keeps each tile with its position" (seed: u16, count: u8) {
@@ -76,7 +76,7 @@ test "ordering the wall keeps each tile with its position" (seed: u16, count: u8
   expect tiles == ordered and positions == ordered
 }
 
-fn tiles_from(ids: [u32]) -> List<Swatch> { ids.map(id => Swatch { color: Color(0, 0, 0), id }) }
+fn tiles_from(ids: [u32]) -> List<Swatch> { ids.map(id => Swatch(Color(0, 0, 0), id)) }
 
 test "the final check notices a lost, repeated or unknown tile" {
   lots = samples.stock_of([(0, 2), (0, 1)])
