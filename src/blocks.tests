@@ -1,61 +1,30 @@
-import ./color { Color, total_error }
-import ./samples
+import ./plain_refine
 
-fn members_of(blocks: Blocks, block: Size) -> List<u32> {
-  var indexes = [u32(0); block_size]
-  size = blocks.members(block, edit indexes)
-  copy indexes[..size]
+// Each block's indexes, found from the runs of spans of this many blocks.
+fn members_by_runs(blocks: Blocks, span_size: Int) -> List<List<Int>> {
+  count = blocks.region_count() * blocks.strip_size
+  var members = List.filled(count, List<Int>())
+  for first in 0..count by span_size {
+    span = blocks.span(first, min(span_size, count - first))
+    for strip in 0..blocks.strips_used(span) {
+      blocks.each_run(span, strip, (done, place, size) => {
+        for at in place..min(place + size, blocks.item_count) {
+          members[first + done + at - place].push((at + blocks.rotation) % blocks.item_count)
+        }
+      })
+    }
+  }
+
+  members
 }
 
 test "a round's blocks hold each index exactly once" {
   size = each(1, 2, 63, 64, 65, 511, 513, 4097, 33_000)
   blocks = Blocks.for_round(size, each(0..5))
+  members = members_by_runs(blocks, 16)
   var seen = List.filled(size, 0)
-  for block in 0..blocks.count() {
-    for index in members_of(blocks, block) { seen[index] += 1 }
-  }
-
+  for index in members.flatten() { seen[index] += 1 }
   expect seen.all(times => times == 1)
-}
-
-// Tries every swap in turn, and measures the block's error again for each.
-fn plain_proposals(stock: [Swatch], picture: [Swatch], indexes: [u32]) -> List<Swap> {
-  var tiles = indexes.map(index => stock[index]), swaps = List<Swap>()
-  positions = indexes.map(index => picture[index])
-  for lane in 0..indexes.size {
-    var best = lane, least = total_error(tiles, positions)
-    for other in 0..indexes.size {
-      tiles.swap(lane, other)
-      error = total_error(tiles, positions)
-      if error < least { (best, least) = (other, error) }
-      tiles.swap(lane, other)
-    }
-
-    if best == lane { continue }
-    tiles.swap(lane, best)
-    swaps.push(Swap { first: indexes[lane], second: indexes[best] })
-  }
-
-  swaps
-}
-
-test "the vector search proposes what a plain one does" {
-  size = each(1, 9, 64, 150)
-  tiles = samples.swatches(1, size, each(3, 200))
-  positions = samples.swatches(2, size, 200)
-  blocks = Blocks.for_round(size, each(0, 1))
-  var expected = List<Swap>()
-  for block in 0..blocks.count() {
-    expected.append(plain_proposals(tiles, positions, members_of(blocks, block)))
-  }
-
-  expect blocks.propose(tiles, positions, 0, blocks.count()) == expected
-}
-
-test "the most distant colors don't overflow the search" {
-  low = Swatch(Color(0, 0, 0), 0)
-  high = Swatch(Color(1023, 1023, 1023), 1)
-  blocks = Blocks.for_round(2, 0)
-  expect blocks.propose([low, high], [high, low], 0, 1).size == 1
-  expect blocks.propose([low, high], [low, high], 0, 1).is_empty()
+  expect members
+    == List.filled_by(plain_refine.block_count(blocks), i => plain_refine.members(blocks, i))
 }

@@ -1,16 +1,34 @@
-import ./color { Color, total_error }
+import ./color { Color, error_between, total_error }
+import ./plain_refine
 import ./samples
 import ./split
 
-test "a swap is accepted exactly when it lowers the total error" (seed: u16) {
-  stock = samples.swatches(seed, 3, 3)
-  positions = samples.swatches(Int(seed) + 1, 3, 3)
-  (first, second) = (each(0..3), each(0..3))
-  var swapped = copy stock, tiles = copy stock
-  swapped.swap(first, second)
-  is_better = total_error(swapped, positions) < total_error(stock, positions)
-  expect swap_if_better(edit tiles, positions, first, second) == is_better
-  expect tiles == if is_better { swapped } else { stock }
+test "it makes the plain version's swaps" (seed: u16, count: u8) {
+  var tiles = samples.swatches(seed, count, each(2, 300))
+  var expected = copy tiles
+  positions = samples.swatches(Int(seed) + 1, count, 300)
+  expect refine(edit tiles, positions, 4) == plain_refine.refine(edit expected, positions, 4)
+  expect tiles == expected
+}
+
+test "it makes them with long strips, and regions on several cores" {
+  set_time_limit(120s)
+  var tiles = samples.swatches(1, 9001, 500)
+  var expected = copy tiles
+  positions = samples.swatches(2, tiles.size, 500)
+  expect refine(edit tiles, positions, 4) == plain_refine.refine(edit expected, positions, 4)
+  expect tiles == expected
+}
+
+test "it makes them when one region takes several turns of batches" {
+  set_time_limit(120s)
+  var tiles = samples.swatches(1, block_size * (blocks_per_batch * 2 + 5) - 70, 500)
+  var expected = copy tiles
+  positions = samples.swatches(2, tiles.size, 500)
+  layout = Blocks.for_round(tiles.size, 0)
+  expect refine_one_region(layout, edit tiles, whole_stretch(positions, layout), 2)
+    == plain_refine.refine_round(layout, edit expected, positions)
+  expect tiles == expected
 }
 
 test "refining keeps every tile, and each swap lowers the error" (seed: u16, count: u8) {
@@ -25,7 +43,7 @@ test "refining keeps every tile, and each swap lowers the error" (seed: u16, cou
 
 test "every batch of blocks is refined" {
   // Half of the tiles are dark and half are light, and each starts where the other kind belongs.
-  size = blocks.block_size * blocks_per_batch * (batches_at_once + 2)
+  size = block_size * blocks_per_batch * 34
   shade = [Color(0, 512, 512), Color(1000, 512, 512)]
   var tiles = List.filled_by(size, i => Swatch(shade[i * 2 / size], 0))
   positions = tiles.reversed()

@@ -1,0 +1,59 @@
+// Refining as it was before tuning: one block at a time, and one pair of tiles at a time. The fast
+// code has to make exactly these swaps.
+import ./blocks { Blocks, block_size }
+import ./color { Swatch, error_between }
+
+pub fn block_count(layout: Blocks) -> Int {
+  layout.item_count.ceil_div(layout.strip_size * block_size) * layout.strip_size
+}
+
+// A block's indexes. Only the last region has short blocks.
+pub fn members(layout: Blocks, block: Int) -> List<Int> {
+  column = block % layout.strip_size
+  var indexes = List<Int>()
+  for strip, offset in layout.offsets {
+    at = (block - column) * block_size
+      + strip * layout.strip_size
+      + (column + offset) % layout.strip_size
+    if at < layout.item_count { indexes.push((at + layout.rotation) % layout.item_count) }
+  }
+
+  indexes
+}
+
+// How much lower the error would be if these two tiles changed places.
+pub fn gain(tiles: [Swatch], positions: [Swatch], first: Int, second: Int) -> Int {
+  error_between(tiles[first].color(), positions[first].color())
+    + error_between(tiles[second].color(), positions[second].color())
+    - error_between(tiles[second].color(), positions[first].color())
+    - error_between(tiles[first].color(), positions[second].color())
+}
+
+pub fn refine_round(layout: Blocks, edit tiles: [Swatch], positions: [Swatch]) -> Int {
+  var made = 0
+  for block in 0..block_count(layout) {
+    indexes = members(layout, block)
+    for first in indexes {
+      var partner = first, best = 0
+      for second in indexes {
+        offer = gain(tiles, positions, first, second)
+        if offer > best { (partner, best) = (second, offer) }
+      }
+
+      tiles.swap(first, partner)
+      made += Int(best > 0)
+    }
+  }
+
+  made
+}
+
+pub fn refine(edit tiles: [Swatch], positions: [Swatch], rounds: Int) -> Int {
+  if tiles.size < 2 { return 0 }
+  var made = 0
+  for round in 0..rounds {
+    made += refine_round(Blocks.for_round(tiles.size, round), edit tiles, positions)
+  }
+
+  made
+}
