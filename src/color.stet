@@ -86,14 +86,12 @@ pub fn error_between(first: Color, second: Color) -> Int {
 // An item of either main array. A tile has its own color and the number of its lot in the stock. A
 // position has the color that the picture wants there, and its number on the wall, row by row.
 // It's one word, so that vector code can move it as one lane.
-pub data Swatch { bits: u64 }
+pub type Swatch = distinct u64
 
-pub fn Swatch.new(color: Color, id: u32) -> Swatch {
-  Swatch { bits: (u64(color.bits) << 32) | u64(id) }
-}
+pub fn Color.with_id(self, id: u32) -> Swatch { Swatch((u64(@bits) << 32) | u64(id)) }
 
-pub fn Swatch.color(self) -> Color { Color { bits: u32(@bits >> 32) } }
-pub fn Swatch.id(self) -> u32 { u32.wrap(@bits) }
+pub fn Swatch.color(self) -> Color { Color { bits: u32(u64(self) >> 32) } }
+pub fn Swatch.id(self) -> u32 { u32.wrap(u64(self)) }
 
 // The wall's color error, when each tile is set in the position that has the same index.
 pub spec fn wall_error(tiles: [Swatch], positions: [Swatch]) -> Int {

@@ -39,7 +39,7 @@ test "a color is the standard library's Oklab, to the nearest thousandth" (value
 }
 
 test "the total error adds up squared distances" {
-  tiles = [Swatch(Color(1, 2, 3), 0), Swatch(Color(1000, 0, 0), 1)]
-  positions = [Swatch(Color(3, 5, 9), 0), Swatch(Color(0, 0, 0), 1)]
+  tiles = [Color(1, 2, 3).with_id(0), Color(1000, 0, 0).with_id(1)]
+  positions = [Color(3, 5, 9).with_id(0), Color(0, 0, 0).with_id(1)]
   expect total_error(tiles, positions) == 4 + 9 + 36 + 1_000_000
 }

@@ -1,7 +1,8 @@
 // Picks the color direction along which a group of tiles and positions is split.
 import ./color { Swatch }
+import ./lane_direction { Moments, lanes, middle_color }
 
-const unit = 1024
+pub const unit = 1024
 
 pub type Weight = i32 where -unit <= it <= unit
 
@@ -17,7 +18,7 @@ pub fn Direction.key(self, swatch: Swatch) -> Int {
 }
 
 // Each step can be undone, so different ids never tie.
-fn scramble(id: u32) -> u32 {
+pub fn scramble(id: u32) -> u32 {
   mixed = id *% 0x9e3779b1
   (mixed ^ (mixed >> 15)) *% 0x85ebca6b
 }
@@ -29,29 +30,33 @@ type Matrix = [Vector; 3]
 const sample_size = 256
 
 // Estimates how the colors vary, from evenly spaced swatches.
-fn covariance(swatches: [Swatch]) -> Matrix {
+simd fn covariance(swatches: [Swatch]) -> Matrix {
   require swatches.size > 0
 
-  var count = 0, sums = [0; 3], products = [[0; 3]; 3]
-  for at in 0..swatches.size by swatches.size.ceil_div(sample_size) {
-    color = swatches[at].color()
-    levels = [Int(color.lightness()), Int(color.a()), Int(color.b())]
-    count += 1
-    for i in 0..3 {
-      sums[i] += levels[i]
-      for j in 0..3 { products[i][j] += levels[i] * levels[j] }
+  // The middle color adds nothing, so it fills the spare lanes.
+  stride = swatches.size.ceil_div(sample_size)
+  count = swatches.size.ceil_div(stride)
+  var moments = Moments(), colors = [u32(0); lanes]
+  if stride == 1 and count >= lanes {
+    for start in 0..count by lanes {
+      at = min(start, count - lanes)
+      for k in 0..lanes { colors[k] = swatches[at + k].color().bits }
+      for k in 0..lanes {
+        colors[k] = if i32(k) >= i32(start - at) { colors[k] } else { middle_color.bits }
+      }
+
+      moments.add(colors)
+    }
+  } else {
+    var sample = [middle_color.bits; sample_size]
+    for i in 0..count { sample[i] = swatches[i * stride].color().bits }
+    for start in 0..count by lanes {
+      for k in 0..lanes { colors[k] = sample[start + k] }
+      moments.add(colors)
     }
   }
 
-  var result = [[F32(0); 3]; 3]
-  scale = 1.0 / F32(count * count)
-  for i in 0..3 {
-    for j in 0..3 {
-      result[i][j] = F32(products[i][j] * count - sums[i] * sums[j]) * scale
-    }
-  }
-
-  result
+  moments.covariance(count)
 }
 
 fn dot(first: Vector, second: Vector) -> F32 {

@@ -1,6 +1,8 @@
 import ./color { Color, Level }
+import ./plain_split
+import ./samples
 
-fn swatch(lightness: Level, a: Level, b: Level) -> Swatch { Swatch(Color(lightness, a, b), 0) }
+fn swatch(lightness: Level, a: Level, b: Level) -> Swatch { Color(lightness, a, b).with_id(0) }
 
 test "the direction follows the colors" {
   gray = [swatch(500, 512, 512)]
@@ -22,7 +24,14 @@ test "there's a direction for the widest spread, the narrowest and none" {
 
 test "color comes before the id, and different ids don't tie" (first: u32, second: u32) {
   direction = Direction { lightness: 1, a: 0, b: 0 }
-  dark = Swatch(Color(7, 0, 0), first)
-  expect direction.key(dark) < direction.key(Swatch(Color(8, 0, 0), second))
-  expect (direction.key(dark) == direction.key(Swatch(dark.color(), second))) == (first == second)
+  dark = Color(7, 0, 0).with_id(first)
+  expect direction.key(dark) < direction.key(Color(8, 0, 0).with_id(second))
+  expect (direction.key(dark) == direction.key(dark.color().with_id(second))) == (first == second)
+}
+
+test "it's the plain version's direction" (seed: u16, extra: u16) {
+  size = 1 + Int(extra) % each(40, 256, 1500)
+  tiles = samples.lots_of_tiles(seed, size, each(2, 300), each(3, 1024))
+  positions = samples.swatches(seed, size, 100)
+  expect widest(tiles, positions) == plain_split.widest(tiles, positions)
 }

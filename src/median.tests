@@ -1,9 +1,12 @@
 import ./color { Color }
+import ./plain_split
 import ./samples
 
 fn expect_selects(original: [Swatch], rank: Size, along: Direction) {
-  var swatches = copy original
-  select(edit swatches, 0, swatches.size, rank, along)
+  var swatches = copy original, expected = copy original
+  select(edit swatches, rank, along)
+  plain_split.select(edit expected, 0, expected.size, rank, along)
+  expect swatches == expected
   keys = swatches.map(swatch => along.key(swatch))
   in_order = original.map(swatch => along.key(swatch)).sorted()
   expect keys[rank] == in_order[rank]
@@ -20,7 +23,7 @@ test "it copes with large lots, and with ordered or periodic input" {
   pattern = each(0..6)
   swatches = List.filled_by(size, i => {
     level = [7, Int(i == 9), i % 2, i % 64, i / 4, min(i, size - i) / 4][pattern]
-    Swatch(Color(i32(level), 0, 0), 0)
+    Color(i32(level), 0, 0).with_id(0)
   })
 
   along = Direction { lightness: each(i32(-1), 1), a: 0, b: 0 }

@@ -126,10 +126,7 @@ fn refine_one_region(
   batch_count = min(batches_at_once, layout.strip_size.ceil_div(blocks_per_batch))
   var made = 0
   var batches = List.filled_by(batch_count, _ => {
-    Batch {
-      span: layout.span(0, 0),
-      tiles: List.filled(blocks_per_batch * block_size, Swatch { bits: 0 }),
-    }
+    Batch { span: layout.span(0, 0), tiles: List.filled(blocks_per_batch * block_size, Swatch(0)) }
   })
 
   for first in 0..layout.strip_size by blocks_per_batch * batches_at_once {

@@ -45,7 +45,7 @@ test "every batch of blocks is refined" {
   // Half of the tiles are dark and half are light, and each starts where the other kind belongs.
   size = block_size * blocks_per_batch * 34
   shade = [Color(0, 512, 512), Color(1000, 512, 512)]
-  var tiles = List.filled_by(size, i => Swatch(shade[i * 2 / size], 0))
+  var tiles = List.filled_by(size, i => shade[i * 2 / size].with_id(0))
   positions = tiles.reversed()
   before = total_error(tiles, positions)
   _ = refine(edit tiles, positions, 1)

@@ -8,7 +8,7 @@ import ./stock { Stock }
 pub fn swatches(seed: Int, count: Size, palette_size: Size) -> List<Swatch> {
   var rng = random.new(seed)
   palette = List.filled_by(palette_size, _ => Color.of_rgb(u32(rng.below(1 << 24))))
-  List.filled_by(count, i => Swatch(palette[rng.below(palette_size)], u32(i)))
+  List.filled_by(count, i => palette[rng.below(palette_size)].with_id(u32(i)))
 }
 
 pub fn by_id(items: [Swatch]) -> List<Swatch> { items.sorted_by(item => item.id()) }
@@ -24,4 +24,19 @@ pub fn noise(seed: Int, width: Int, height: Int) -> Picture {
   var rng = random.new(seed)
   pixels = List<Rgb>.filled_by(width * height, _ => u32(rng.below(1 << 24)))
   Picture { shape: Shape { width, height }, pixels }
+}
+
+// Returns tiles from this many lots, so that some are identical. Their colors are within `spread`
+// levels of each other, and 1024 reaches every corner of the color space.
+pub fn lots_of_tiles(seed: Int, count: Size, lots: Size, spread: Int) -> List<Swatch> {
+  var rng = random.new(seed)
+  kinds = List.filled_by(lots, lot => {
+    levels = List.filled_by(
+      3,
+      _ => i32([0, spread - 1, rng.below(spread), rng.below(spread)][rng.below(4)]),
+    )
+    Color(levels[0], levels[1], levels[2]).with_id(u32(lot))
+  })
+
+  List.filled_by(count, _ => kinds[rng.below(lots)])
 }

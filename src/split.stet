@@ -2,40 +2,45 @@
 import parallel
 import ./color { Swatch }
 import ./direction { Direction }
+import ./lane_direction { lanes }
+import ./lane_split { Groups, largest_group }
 import ./median
 
 // A smaller group isn't worth handing to another core.
-const smallest_shared_group = 1 << 13
+const smallest_shared_group = 1 << 15
 
 // Moves the half that comes first along the direction to the front.
 fn halve(edit swatches: [Swatch], along: Direction) {
   require swatches.size > 0
-  claim is_permutation(swatches, old swatches)
+  tested claim is_permutation(swatches, old swatches)
 
-  median.select(edit swatches, 0, swatches.size, swatches.size / 2, along)
+  median.select(edit swatches, swatches.size / 2, along)
 }
 
-// Reorders both arrays in place, so that each tile suits the position that has the same index.
-pub fn match_by_medians(edit tiles: [Swatch], edit positions: [Swatch]) {
-  require tiles.size == positions.size
-  claim is_permutation(tiles, old tiles) and is_permutation(positions, old positions)
+// Tiles of one color can go anywhere in their group.
+fn is_settled(tiles: [Swatch]) -> Bool { tiles.all(tile => tile.color() == tiles[0].color()) }
 
-  // Tiles of one color can go anywhere in their group.
-  if tiles.size < 2 or tiles.all(tile => tile.color() == tiles[0].color()) { return }
+// Reorders both arrays in place, so that each tile suits the position that has the same index.
+pub fn match_by_medians(
+  edit tiles: [Swatch],
+  edit positions: [Swatch],
+  smallest_shared: Size = smallest_shared_group,
+) {
+  require tiles.size == positions.size
+  tested claim is_permutation(tiles, old tiles) and is_permutation(positions, old positions)
+
+  if tiles.size < smallest_shared { return match_on_one_core(edit tiles, edit positions) }
+  if is_settled(tiles) { return }
   along = direction.widest(tiles, positions)
   half = tiles.size / 2
-  if tiles.size >= smallest_shared_group {
-    _ = parallel.both_complete(() => halve(edit tiles, along), () => halve(edit positions, along))
-  } else {
-    halve(edit tiles, along)
-    halve(edit positions, along)
-  }
-
-  spec halved_tiles = tiles
-  spec halved_positions = positions
-  match_both(edit tiles[..half], edit positions[..half], edit tiles[half..], edit positions[half..])
-  proof reordered_by_halves(tiles, halved_tiles, old tiles, half)
-  proof reordered_by_halves(positions, halved_positions, old positions, half)
+  _ = parallel.both_complete(() => halve(edit tiles, along), () => halve(edit positions, along))
+  match_both(
+    edit tiles[..half],
+    edit positions[..half],
+    edit tiles[half..],
+    edit positions[half..],
+    smallest_shared,
+  )
 }
 
 fn match_both(
@@ -43,26 +48,38 @@ fn match_both(
   edit low_positions: [Swatch],
   edit high_tiles: [Swatch],
   edit high_positions: [Swatch],
+  smallest_shared: Size,
 ) {
-  claim is_permutation(low_tiles, old low_tiles)
-    and is_permutation(low_positions, old low_positions)
-  claim is_permutation(high_tiles, old high_tiles)
-    and is_permutation(high_positions, old high_positions)
+  _ = parallel.both_complete(
+    () => match_by_medians(edit low_tiles, edit low_positions, smallest_shared),
+    () => match_by_medians(edit high_tiles, edit high_positions, smallest_shared),
+  )
+}
 
-  if low_tiles.size + high_tiles.size >= smallest_shared_group {
-    _ = parallel.both_complete(
-      () => match_by_medians(edit low_tiles, edit low_positions),
-      () => match_by_medians(edit high_tiles, edit high_positions),
-    )
-  } else {
-    match_by_medians(edit low_tiles, edit low_positions)
-    match_by_medians(edit high_tiles, edit high_positions)
+fn match_on_one_core(edit tiles: [Swatch], edit positions: [Swatch]) {
+  require tiles.size == positions.size
+
+  var starts_by_size = List.filled(largest_group + 1, List<Size>()), groups = Groups()
+  split_until_small(edit tiles, edit positions, 0, tiles.size, edit starts_by_size)
+  for size, starts in starts_by_size {
+    for batch in starts.chunks(lanes) { groups.match_all(edit tiles, edit positions, batch, size) }
   }
 }
 
-// Reordering a whole array, and then each of its halves, reorders it.
-proof fn reordered_by_halves(last: [Swatch], halved: [Swatch], first: [Swatch], half: Int) {
-  require last.size == halved.size, 0 <= half <= last.size, is_permutation(halved, first)
-  require is_permutation(last[..half], halved[..half]), is_permutation(last[half..], halved[half..])
-  claim is_permutation(last, first)
+// Splits the group `from..to`, and notes where each group starts that's small enough for a lane.
+fn split_until_small(
+  edit tiles: [Swatch],
+  edit positions: [Swatch],
+  from: Size,
+  to: Size,
+  edit starts_by_size: [List<Size>],
+) {
+  if is_settled(tiles[from..to]) { return }
+  if to - from <= largest_group { return starts_by_size[to - from].push(from) }
+  along = direction.widest(tiles[from..to], positions[from..to])
+  halve(edit tiles[from..to], along)
+  halve(edit positions[from..to], along)
+  half = from + (to - from) / 2
+  split_until_small(edit tiles, edit positions, from, half, edit starts_by_size)
+  split_until_small(edit tiles, edit positions, half, to, edit starts_by_size)
 }

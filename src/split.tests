@@ -1,5 +1,6 @@
 import random
 import ./color { Color, total_error }
+import ./plain_split
 import ./samples
 
 test "splitting loses no tile and no position" (seed: u16, count: u8) {
@@ -10,9 +11,19 @@ test "splitting loses no tile and no position" (seed: u16, count: u8) {
   expect samples.by_id(tiles) == stock and samples.by_id(positions) == picture
 }
 
+test "both arrays end up in the plain version's order" (seed: u16, extra: u16) {
+  size = Int(extra) % each(70, 1100)
+  var tiles = samples.lots_of_tiles(seed, size, each(5, 2000), [3, 20, 1024][seed % 3])
+  var positions = samples.swatches(seed, size, [1, 30, 1000][extra % 3])
+  var expected_tiles = copy tiles, expected_positions = copy positions
+  match_by_medians(edit tiles, edit positions, smallest_shared: 400)
+  plain_split.match_by_medians(edit expected_tiles, edit expected_positions)
+  expect tiles == expected_tiles and positions == expected_positions
+}
+
 test "grays are matched in order of lightness, which is the best there is" (pairs: [(u8, u8)]) {
-  var tiles = pairs.map(((level, _)) => Swatch(Color(level, 512, 512), 0))
-  var positions = pairs.map(((_, level)) => Swatch(Color(level, 512, 512), 0))
+  var tiles = pairs.map(((level, _)) => Color(level, 512, 512).with_id(0))
+  var positions = pairs.map(((_, level)) => Color(level, 512, 512).with_id(0))
   best = total_error(
     tiles.sorted_by(tile => tile.color().lightness()),
     positions.sorted_by(position => position.color().lightness()),
@@ -23,15 +34,15 @@ test "grays are matched in order of lightness, which is the best there is" (pair
 }
 
 test "a picture is rebuilt exactly from its own shuffled pixels" {
-  var positions = samples.swatches(1, smallest_shared_group * 2 + 1, 1000)
+  var positions = samples.swatches(1, (1 << 14) + 1, 1000)
   var tiles = copy positions, rng = random.new(2)
   rng.shuffle(edit tiles)
-  match_by_medians(edit tiles, edit positions)
+  match_by_medians(edit tiles, edit positions, smallest_shared: 1 << 13)
   expect total_error(tiles, positions) == 0
 }
 
 test "where the picture is flat, two colors are mixed and not banded" {
-  var tiles = List.filled_by(1000, i => Swatch(Color(i32(i % 2), 0, 0), u32(i % 2)))
+  var tiles = List.filled_by(1000, i => Color(i32(i % 2), 0, 0).with_id(u32(i % 2)))
   var positions = samples.swatches(1, 1000, 1)
   match_by_medians(edit tiles, edit positions)
   var dark_by_band = [0; 10]

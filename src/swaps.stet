@@ -39,7 +39,7 @@ inline fn Stretch.prefetch_row(self, place: Place) {
 
 // Sixteen blocks, or fewer.
 pub type Bundle {
-  pub readonly tiles: [Row; block_size] = [[Swatch { bits: 0 }; lanes]; block_size],
+  pub readonly tiles: [Row; block_size] = [[Swatch(0); lanes]; block_size],
   terms: [Terms; block_size] = [Terms {}; block_size],
 }
 
@@ -158,7 +158,7 @@ simd fn Bundle.load(
   tiles: Stretch,
   positions: Stretch,
 ) -> [Place; block_size] {
-  var following: [Place; block_size] = [0; block_size], wanted = [Swatch { bits: 0 }; lanes]
+  var following: [Place; block_size] = [0; block_size], wanted = [Swatch(0); lanes]
   used = layout.strips_used(span)
   for strip in 0..used {
     var present: u32 = 0

@@ -57,7 +57,7 @@ test "a swap is accepted exactly when it lowers the total error" (seed: u16) {
 }
 
 test "the most distant colors don't overflow the search" {
-  (low, high) = (Swatch(Color(0, 0, 0), 0), Swatch(Color(1023, 1023, 1023), 1))
+  (low, high) = (Color(0, 0, 0).with_id(0), Color(1023, 1023, 1023).with_id(1))
   expect expect_plain_swaps([low, high], [high, low], 0) == 1
   expect expect_plain_swaps([low, high], [low, high], 0) == 0
   expect expect_plain_swaps([high, high], [high, high], 0) == 0

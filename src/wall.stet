@@ -70,7 +70,7 @@ pub fn arrange(lots: Stock, take target: Picture, fixed: Pins, rounds: Size) -> 
 // It takes the picture so that its memory is free again before the tiles are listed.
 fn list_positions(take target: Picture, pinned: [u32]) -> List<Swatch> {
   var positions =
-    parallel.filled_by(target.pixels.size, i => { Swatch(Color.of_rgb(target.pixels[i]), u32(i)) })
+    parallel.filled_by(target.pixels.size, i => { Color.of_rgb(target.pixels[i]).with_id(u32(i)) })
 
   // As `pinned` is sorted, no swap disturbs a position that a later one fetches.
   for at, position in pinned { positions.swap(at, position) }
@@ -91,7 +91,7 @@ fn list_tiles(lots: Stock, fixed: Pins, pinned: [u32]) -> List<Swatch> {
   tiles
 }
 
-fn tile_from(lots: Stock, lot: u32) -> Swatch { Swatch(Color.of_rgb(lots.lots[lot].color), lot) }
+fn tile_from(lots: Stock, lot: u32) -> Swatch { Color.of_rgb(lots.lots[lot].color).with_id(lot) }
 
 // Splitting and refining never see the first `pinned` pairs.
 fn match_tiles(

@@ -76,7 +76,7 @@ test "ordering the wall keeps each tile with its position" (seed: u16, count: u8
   expect tiles == ordered and positions == ordered
 }
 
-fn tiles_from(ids: [u32]) -> List<Swatch> { ids.map(id => Swatch(Color(0, 0, 0), id)) }
+fn tiles_from(ids: [u32]) -> List<Swatch> { ids.map(id => Color(0, 0, 0).with_id(id)) }
 
 test "the final check notices a lost, repeated or unknown tile" {
   lots = samples.stock_of([(0, 2), (0, 1)])
