@@ -11,10 +11,23 @@ pub fn rgb(red: u8, green: u8, blue: u8) -> Rgb {
 pub fn channels(color: Rgb) -> [u8; 3] { [u8(color >> 16), u8.wrap(color >> 8), u8.wrap(color)] }
 
 // Reads a color such as "#1a2B3c". The # may be left out.
-pub fn parse_hex(text: Str) -> Rgb? {
-  digits = text.trim_prefix("#")
+pub inline fn parse_hex(text: [u8]) -> Rgb? {
+  digits = if text.size > 0 and text[0] == '#' { text[1..] } else { text }
   if digits.size != 6 { return none }
-  Rgb.of(try digits.parse_digits(16))
+  var value: u32 = 0, seen: u8 = 0
+  for i in 0..6 {
+    digit = hex_values[digits[i]]
+    (value, seen) = (value | (u32(digit & 15) << (20 - 4 * i)), seen | digit)
+  }
+
+  if seen < 16 { value } else { none }
+}
+
+// It's 16 for a byte that isn't a digit.
+const hex_values: [u8; 256] = {
+  var values = [u8(16); 256]
+  for byte in 0..256 { values[byte] = u8(u8(byte).to_digit(16) else 16) }
+  values
 }
 
 // Returns the bytes of a text such as "#1a2b3c".

@@ -4,6 +4,7 @@
 import cli
 import io
 import system
+import ./names { NameIndex }
 import ./output
 import ./panels { Grid }
 import ./picture { Picture, Shape }
@@ -12,7 +13,7 @@ import ./png
 import ./png_reader
 import ./ppm
 import ./problem { Problem, refuse }
-import ./stock { NameIndex, Stock }
+import ./stock { Stock }
 import ./wall { Mismatch, Wall }
 
 // Arranges a stock of tiles into a picture, using every tile exactly once.
@@ -59,10 +60,10 @@ fn decode_picture(file: [u8]) -> Picture {
 
 // Even with no pins, indexing the names checks that each is listed once.
 fn read_pins(options: Options, lots: Stock, shape: Shape) -> Pins {
-  names = reading(options.stock, () => NameIndex(lots))
+  index = reading(options.stock, () => NameIndex(lots))
   var fixed = Pins(lots)
   for file in options.pins {
-    reading(file, () => fixed.add_file(io.reader(file.path()), lots, names, shape))
+    reading(file, () => fixed.add_file(io.reader(file.path()), lots, index, shape))
   }
 
   fixed

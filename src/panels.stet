@@ -37,17 +37,18 @@ const flush_size = 1 << 16
 pub fn write_list<E>(plan: Wall, lots: Stock, panel: Panel, add: fn([u8]) fails E) {
   var out = copy header.bytes
   for row in panel.top..panel.bottom {
-    lots.prefetch(plan.tiles.chunk(row, plan.shape.width)[panel.left..panel.right])
+    tiles = plan.tiles.chunk(row, plan.shape.width)[panel.left..panel.right]
+    records = lots.fetch(tiles.map(tile => tile.id()))
     for column in panel.left..panel.right {
       for number in [row, column, row - panel.top, column - panel.left] {
         out.extend_number(number + 1, 10)
         out.push(',')
       }
 
-      lot = plan.lot_at(row, column)
-      add_cell(edit out, lots.name(lot))
+      record = records[column - panel.left]
+      add_cell(edit out, record.name())
       out.push(',')
-      out.extend(color.to_hex(lots.lots[lot].color))
+      out.extend(color.to_hex(record.color()))
       out.extend(if plan.is_pinned(row, column) { ",yes\n" } else { ",no\n" })
       if out.size >= flush_size {
         add(out)
@@ -60,10 +61,10 @@ pub fn write_list<E>(plan: Wall, lots: Stock, panel: Panel, add: fn([u8]) fails 
 }
 
 // A name has no line breaks, so only a comma or a quote calls for quoting.
-fn add_cell(edit out: List<u8>, name: Str) {
-  if name.find_in(ascii_set(",\"")) is none {
+fn add_cell(edit out: List<u8>, name: [u8]) {
+  if name.find_in(stock.quoted_characters) is none {
     out.extend(name)
   } else {
-    out.extend("\"{name.replace("\"", "\"\"")}\"")
+    out.extend(concat(["\"", name.replace("\"", "\"\""), "\""]))
   }
 }

@@ -2,12 +2,13 @@
 import io
 import ./picture { Shape }
 import ./problem { refuse }
-import ./sheet { Column }
-import ./stock { NameIndex, Stock }
+import ./names { NameIndex }
+import ./sheet { Column, Sheet }
+import ./stock { Stock }
 
 pub type Pins { pub readonly lot_by_position: Map<u32, u32> = Map(), count_by_lot: List<u32> }
 
-pub fn Pins.new(lots: Stock) -> Pins { Pins { count_by_lot: List.filled(lots.lots.size, 0) } }
+pub fn Pins.new(lots: Stock) -> Pins { Pins { count_by_lot: List.filled(lots.lot_count, 0) } }
 
 // How many of this lot's tiles are pinned.
 pub fn Pins.count_from(self, lot: u32) -> u32 { @count_by_lot[lot] }
@@ -19,7 +20,7 @@ pub fn Pins.add(edit self, lots: Stock, position: u32, lot: u32) {
     refuse("\"{lots.name(earlier)}\" is already pinned there")
   }
 
-  in_stock = lots.lots[lot].count
+  in_stock = lots.count(lot)
   if @count_by_lot[lot] >= in_stock {
     refuse("\"{lots.name(lot)}\" is pinned more often than the {in_stock} in the stock")
   }
@@ -36,16 +37,20 @@ pub fn Pins.add_file(
   shape: Shape,
 ) {
   columns = [Column { name: "row" }, Column { name: "column" }, Column { name: "tile" }]
-  sheet.each_row(input, columns, ([row, column, name]) => {
-    position =
-      coordinate(row, "row", shape.height) * shape.width + coordinate(column, "column", shape.width)
-    lot = names.find(lots, name) else refuse("the stock has no tile \"{name}\"")
-    @add(lots, u32(position), lot)
-  })
+  var source = Sheet(input, columns)
+  while source.next_piece() is some(piece) {
+    piece.each_row(columns, each => {
+      [row, column, name] = each.cells
+      position = coordinate(row, "row", shape.height) * shape.width
+        + coordinate(column, "column", shape.width)
+      lot = names.find(lots, name) else refuse("the stock has no tile \"{name.utf8_lossy()}\"")
+      @add(lots, u32(position), lot)
+    })
+  }
 }
 
 // People count from 1, and the result counts from 0.
-fn coordinate(text: Str, kind: Str, last: Int) -> Int {
+fn coordinate(text: [u8], kind: Str, last: Int) -> Int {
   if text.to_int() is some(number) and 1 <= number <= last { return number - 1 }
-  refuse("\"{text}\" isn't a {kind} from 1 to {last}")
+  refuse("\"{text.utf8_lossy()}\" isn't a {kind} from 1 to {last}")
 }

@@ -1,39 +1,66 @@
-// Reads a CSV file that has a header, a row at a time.
+// Reads a CSV file that has a header, in pieces that any core can parse.
+//
+// No cell that we read may span lines, so a piece is some whole lines. Nearly every line is plain
+// text with commas in it. The csv library reads the header and any other line, so it has the last
+// word on quoting and on what's wrong with a row.
 import csv
 import io
+import masks
 import ./problem { Problem, refuse }
 
 // A column that a reader wants. An optional one has the text that stands in when it's absent.
 pub data Column { name: Str, fallback: Str? = none }
 
-// Calls `handle` with each row's cells in the three columns, trimmed. Other columns are ignored.
-pub fn each_row(take input: io.Reader, columns: [Column; 3], handle: fn([Str; 3]) fails Problem) {
-  var rows = csv.named_line_reader(','), places: [Int?; 3]? = none
-  input.each_line(line => match rows.add_line(line) {
-    :need_input => {
-      // No cell that we read may span lines, so an open quote is reported where it starts.
-      if rows.is_mid_row() { refuse("line {rows.line}: a quote isn't closed") }
-      if places is none and not rows.names.is_empty() { places = locate(columns, rows.names) }
-    }
-    :invalid(reason) => refuse("line {rows.error_line()}: {reason.message()}")
-    :row => {
-      found = places else panic("the header comes before any row")
-      cells = [
-        cell(rows.row, found[0], columns[0]),
-        cell(rows.row, found[1], columns[1]),
-        cell(rows.row, found[2], columns[2]),
-      ]
+// `places` says which of a row's `width` cells are in the three columns.
+type Header { line: List<u8>, line_number: Size, width: Size, places: [Size?; 3] }
 
-      handle(cells) catch e { refuse("line {rows.line}: {e.message}") }
-    }
-  })
+// Small enough to stay in a core's cache.
+pub const piece_size = 1 << 18
 
-  if places is none { refuse("it's empty") }
+// Lines are scanned in blocks, so a piece's text is followed by a block of zeros.
+const block_size = 64
+
+// The csv library refuses a row of about twice this size.
+const longest_plain_line = 1 << 19
+
+pub type Piece { header: Header, first_line: Size, text: List<u8> }
+
+pub type Sheet { input: io.Reader, header: Header, lines_read: Size, piece_size: Size }
+
+// Reads the header.
+pub fn Sheet.new(take input: io.Reader, columns: [Column; 3], size: Size = piece_size) -> Sheet {
+  require size > 0
+
+  var rows = csv.named_line_reader(','), line_number = 0
+  loop {
+    line = input.read_line() else refuse("it's empty")
+    line_number += 1
+    _ = add_line(edit rows, line, line_number)
+    if rows.names.is_empty() { continue }
+    header = Header {
+      line,
+      line_number,
+      width: rows.names.size,
+      places: locate(columns, rows.names),
+    }
+
+    return Sheet { input, header, lines_read: line_number, piece_size: size }
+  }
 }
 
-fn locate(columns: [Column; 3], header: [Text]) -> [Int?; 3] {
+// Returns whether the line is a row.
+fn add_line(edit rows: csv.LineReader, line: [u8], line_number: Size) -> Bool {
+  match rows.add_line(line) {
+    :need_input if rows.is_mid_row() => refuse("line {line_number}: a quote isn't closed")
+    :need_input => false
+    :invalid(reason) => refuse("line {line_number}: {reason.message()}")
+    :row => true
+  }
+}
+
+fn locate(columns: [Column; 3], header: [Text]) -> [Size?; 3] {
   names = header.map(name => name.trim().lower_ascii())
-  var places: [Int?; 3] = [none; 3]
+  var places: [Size?; 3] = [none; 3]
   for i, column in columns {
     times = names.count(name => name == column.name)
     if times > 1 { refuse("the header has the column \"{column.name}\" twice") }
@@ -41,13 +68,158 @@ fn locate(columns: [Column; 3], header: [Text]) -> [Int?; 3] {
       refuse("the header has no column \"{column.name}\"")
     }
 
-    places[i] = names.find_where(name => name == column.name)
+    if names.find_where(name => name == column.name) is some(place) { places[i] = place }
   }
 
   places
 }
 
-fn cell(row: [Text], place: Int?, column: Column) -> Str {
-  if place is some(at) { return row[at].trim() }
-  column.fallback else panic("only an optional column can be absent")
+simd fn count_lines(text: [u8]) -> Int {
+  var count = 0, at: Size = 0
+  while at + block_size <= text.size {
+    count += masks.bitmask_x64(k => text[at + k] == '\n').count_ones()
+    at += block_size
+  }
+
+  count
+}
+
+// Returns none at the end of the file.
+pub fn Sheet.next_piece(edit self) -> Piece? {
+  var wanted = @piece_size
+  loop {
+    available = @input.fill(wanted)
+    if available == 0 { return none }
+    buffered = @input.buffered().first_items(wanted)
+    size = if available < wanted { available } else { (buffered.find_last('\n') else -1) + 1 }
+    if size == 0 {
+      wanted *= 2
+      continue
+    }
+
+    var text = List<u8>()
+    text.reserve_exact(size + block_size)
+    text.extend(buffered[..size])
+    text.grow_by(block_size, 0)
+    @input.skip(size)
+    first_line = @lines_read + 1
+    @lines_read += count_lines(text)
+    return Piece { header: @header, first_line, text }
+  }
+}
+
+// The piece's size in bytes.
+pub fn Piece.size(self) -> Int { @text.size - block_size }
+
+// A row's cells in the three columns, trimmed. They're valid UTF-8. If it `is_plain`, they have no
+// control character, comma or quote.
+pub data Row { cells: [[u8]; 3], line_number: Size, is_plain: Bool }
+
+// If the line at `start` is plain and has the right number of cells, this sets `bounds` to where
+// each of them starts, and then one more than where the last ends. It returns the next line's
+// start.
+inline fn split_plain_line(text: [u8], start: Size, edit bounds: [Size]) -> Size? {
+  var at = start, count = 1
+  bounds[0] = start
+  while at + block_size <= text.size and at - start < longest_plain_line {
+    special = masks.bitmask_x64(k => {
+      byte = text[at + k]
+      (byte < ' ') | (byte == '"') | (byte == 0x7f)
+    })
+
+    var commas = masks.bitmask_x64(k => text[at + k] == ',') & (special ^ (special -% 1))
+    if count + commas.count_ones() >= bounds.size { return none }
+    while commas != 0 {
+      bounds[count] = at + masks.first_set_bit(commas) + 1
+      (count, commas) = (count + 1, masks.clear_first_set_bit(commas))
+    }
+
+    if special == 0 {
+      at += block_size
+      continue
+    }
+
+    if count != bounds.size - 1 { return none }
+    end = at + masks.first_set_bit(special)
+    bounds[count] = end + 1
+    if text[end] == '\n' { return end + 1 }
+    return if text[end..].starts_with("\r\n") { end + 2 } else { none }
+  }
+
+  none
+}
+
+inline fn plain_cell(text: [u8], bounds: [Size], place: Size?, column: Column) -> [u8] {
+  at = place else return fallback(column)
+  cell = text[bounds[at]..bounds[at + 1] - 1]
+  if cell.size > 0 and cell[0] != ' ' and cell[cell.size - 1] != ' ' { cell } else { cell.trim() }
+}
+
+fn parsed_cell(row: [Text], place: Size?, column: Column) -> [u8] {
+  if place is some(at) { row[at].trim().bytes } else { fallback(column) }
+}
+
+inline fn fallback(column: Column) -> [u8] {
+  (column.fallback else panic("only an optional column can be absent")).bytes
+}
+
+// Returns a reader that has been given the header, as the file's own reader was.
+fn Header.reader(self) -> csv.LineReader {
+  var rows = csv.named_line_reader(',')
+  if @line_number > 1 { _ = rows.add_line("") }
+  _ = rows.add_line(@line)
+  rows
+}
+
+// Passes `rows` the line at `start`. Returns whether it's a row, and where the next line starts.
+fn Piece.parse_line(
+  self,
+  start: Size,
+  line_number: Size,
+  edit rows: csv.LineReader,
+) -> (Bool, Size) {
+  (line, rest) = @text[start..@size()].cut('\n')
+  content = if rest is none { line } else { line.strip_suffix("\r") else line }
+  (add_line(edit rows, content, line_number), start + line.size + 1)
+}
+
+// Calls `handle` with each row, and adds the line's number to any problem. Call it in a `simd fn`.
+pub inline fn Piece.each_row(self, columns: [Column; 3], handle: fn(Row) fails Problem) {
+  (text, places) = (@text[..], @header.places)
+  is_utf8 = text.utf8() is not none
+  var bounds = List<Size>.filled(@header.width + 1, 0), parser: csv.LineReader? = none
+  var start: Size = 0, line_number = @first_line
+  while start < @size() {
+    if is_utf8 and split_plain_line(text, start, edit bounds) is some(next) {
+      cells = [
+        plain_cell(text, bounds, places[0], columns[0]),
+        plain_cell(text, bounds, places[1], columns[1]),
+        plain_cell(text, bounds, places[2], columns[2]),
+      ]
+
+      handle(Row { cells, line_number, is_plain: true }) catch e { refuse_line(line_number, e) }
+      start = next
+    } else {
+      if parser is none { parser = @header.reader() }
+      edit rows = parser else panic("it has just been made")
+      (is_row, next) = @parse_line(start, line_number, edit rows)
+      if is_row {
+        cells = [
+          parsed_cell(rows.row, places[0], columns[0]),
+          parsed_cell(rows.row, places[1], columns[1]),
+          parsed_cell(rows.row, places[2], columns[2]),
+        ]
+
+        handle(Row { cells, line_number, is_plain: false }) catch e { refuse_line(line_number, e) }
+      }
+
+      start = next
+    }
+
+    line_number += 1
+  }
+}
+
+pub fn refuse_line(line_number: Size, problem: Problem) -> never {
+  refuse("line {line_number}: {problem.message}")
 }

@@ -1,95 +1,207 @@
 // The donated tiles. A lot is one line of the stock: some tiles that share a name and a color.
+//
+// There may be millions of lots of one tile each. So a lot's *record* is just the three bytes of
+// its color and then its name, the records are kept end to end, and nothing else is kept for each
+// lot unless the lots differ in it.
+import cores
 import io
-import parallel
-import xxh
-import ./color { Rgb, Swatch }
+import ./color { Rgb }
 import ./problem { refuse }
-import ./sheet { Column }
+import ./sheet { Column, Piece, Sheet }
 
-pub data Lot { color: Rgb, count: u32, name_end: Size }
+const color_size = 3
 
-// There may be millions of lots of one tile each, so their names are kept end to end in one text.
-pub type Stock { pub readonly lots: List<Lot> = [], names: Text = "" }
+// Some lots that have been read, and not yet added to the stock. `ends` is where each record ends.
+type Batch {
+  records: List<u8> = [],
+  ends: List<u32> = [],
+  counts: List<u32> = [],
+  needs_quotes: Bool = false,
+}
+
+inline fn Batch.add(edit self, name: [u8], measured: Rgb, count: u32, is_plain: Bool) {
+  if name.is_empty() { refuse("the tile has no name") }
+  if not is_plain {
+    if name.any(byte => byte < ' ' or byte == 0x7f) {
+      refuse("the tile's name has a control character")
+    }
+
+    if name.find_in(quoted_characters) is not none { @needs_quotes = true }
+  }
+
+  @records.extend(color.channels(measured))
+  @records.extend(name)
+  @ends.push(u32(@records.size))
+  @counts.push(count)
+}
+
+// A name has no line breaks, so only a comma or a quote calls for quoting.
+pub const quoted_characters = ascii_set(",\"")
+
+// Successive lots, whose records start at `start`. Either they all have the size `stride`, or that
+// is 0, and their bounds are in the stock's list from `first_bound` on.
+type Page { first_lot: Size, end_lot: Size, start: Size, stride: Size, first_bound: Size }
+
+const lots_per_shortcut = 1024
+
+pub type Stock {
+  pub readonly lot_count: Size = 0,
+  pub readonly tile_count: Int = 0,
+  pub readonly needs_quotes: Bool = false,  // whether any name does
+  records: List<u8> = [],
+  bounds: List<u32> = [],
+  pages: List<Page> = [],
+  shortcuts: List<u32> = [],  // the page that has every 1,024th lot
+  counts: List<u32> = [],     // empty if every lot is one tile
+}
 
 pub fn Stock.new() -> Stock { Stock {} }
 
-pub fn Stock.add(edit self, name: Str, color: Rgb, count: u32) {
-  if name.is_empty() { refuse("the tile has no name") }
-  if name.bytes.any(byte => byte < ' ' or byte == 0x7f) {
-    refuse("the tile's name has a control character")
+pub fn Stock.add(edit self, name: Str, measured: Rgb, count: u32) {
+  var batch = Batch {}
+  batch.add(name, measured, count, false)
+  @append(batch)
+}
+
+simd fn Stock.append(edit self, batch: Batch) {
+  first_size = batch.ends.first() else return
+  end_lot = @lot_count + batch.ends.size
+  if end_lot > 1 << 32 { refuse("there are too many lines to number in 32 bits") }
+
+  var unevenness: u32 = 0, not_single: u32 = 0
+  for i in 1..batch.ends.size {
+    unevenness |= (batch.ends[i] - batch.ends[i - 1]) ^ first_size
   }
 
-  if @lots.size > u32.max_value() { refuse("there are too many lines to number in 32 bits") }
-  @names.add(name)
-  @lots.push(Lot { color, count, name_end: @names.size })
-}
-
-pub fn Stock.name(self, lot: u32) -> Str {
-  start = if lot == 0 { 0 } else { @lots[lot - 1].name_end }
-  @names[start..@lots[lot].name_end]
-}
-
-// Starts loading these tiles' lots and names. A wall's tiles come from all over a large stock, and
-// fetching them together is several times faster than waiting for each in turn.
-pub fn Stock.prefetch(self, tiles: [Swatch]) {
-  for tile in tiles {
-    @lots.prefetch(Int(tile.id()) - 1)
-    @lots.prefetch(tile.id())
+  for count in batch.counts { not_single |= count ^ 1 }
+  stride = if unevenness == 0 { Int(first_size) } else { 0 }
+  if stride > 0 and edit @pages.last() is some(page) and page.stride == stride {
+    page.end_lot = end_lot
+  } else {
+    @pages.push(Page {
+      first_lot: @lot_count,
+      end_lot,
+      start: @records.size,
+      stride,
+      first_bound: @bounds.size,
+    })
   }
 
-  for tile in tiles { @names.bytes.prefetch(@lots[tile.id()].name_end - 1) }
+  if stride == 0 {
+    @bounds.push(0)
+    @bounds.extend(batch.ends)
+  }
+
+  if not_single != 0 or not @counts.is_empty() {
+    @counts.grow_to(@lot_count, 1)
+    @counts.extend(batch.counts)
+  }
+
+  @records.extend(batch.records)
+  @shortcuts.grow_to(end_lot.ceil_div(lots_per_shortcut), u32(@pages.size - 1))
+  @tile_count += if not_single == 0 { batch.counts.size } else { batch.counts.sum(n => Int(n)) }
+  (@lot_count, @needs_quotes) = (end_lot, @needs_quotes or batch.needs_quotes)
 }
 
-pub fn Stock.tile_count(self) -> Int { @lots.sum(lot => Int(lot.count)) }
+pub fn Stock.has_only_single_tiles(self) -> Bool { @counts.is_empty() }
 
-pub fn read_stock(take input: io.Reader) -> Stock {
-  var stock = Stock()
-  columns = [
-    Column { name: "tile" },
-    Column { name: "color" },
-    Column { name: "count", fallback: "1" },
-  ]
-  sheet.each_row(input, columns, ([name, hex, digits]) => {
-    measured = color.parse_hex(hex) else refuse("\"{hex}\" isn't a color such as #1a2b3c")
-    count = parse_count(digits) else refuse("\"{digits}\" isn't a count from 0 to 4,294,967,295")
-    stock.add(name, measured, count)
-  })
-
-  stock
+pub inline fn Stock.count(self, lot: u32) -> u32 {
+  if @counts.is_empty() { 1 } else { @counts[lot] }
 }
 
-fn parse_count(digits: Str) -> u32? { u32.of(try digits.parse_digits(10)) }
+// A lot's color and name.
+pub type Record { bytes: [u8] }
 
-// Finds lots by name, in eight bytes for each. It's sorted by the hash.
-pub type NameIndex { entries: List<Entry> }
-data Entry { hash: u32, lot: u32 }
+pub inline fn Record.color(self) -> Rgb { @bytes.load_be32(0) >> 8 }
+pub inline fn Record.name(self) -> [u8] { @bytes[color_size..] }
 
-fn hash_of(name: Str) -> u32 { u32.wrap(xxh.xxh64(name, 0)) }
+// Starts loading it. A wall's tiles come from all over a large stock, and fetching many together is
+// several times faster than waiting for each in turn.
+pub inline fn Record.prefetch(self) {
+  @bytes.prefetch(0)
+  @bytes.prefetch(@bytes.size - 1)
+}
 
-// Refuses a stock that has a name twice, since a setting list couldn't say which tile it means.
-pub fn NameIndex.new(stock: Stock) -> NameIndex {
-  var entries = parallel.filled_by(stock.lots.size, lot => {
-    Entry { hash: hash_of(stock.name(u32(lot))), lot: u32(lot) }
-  })
+inline fn Stock.page_of(self, lot: u32) -> read Page {
+  var number = Int(@shortcuts[lot / lots_per_shortcut])
+  while lot >= @pages[number].end_lot { number += 1 }
+  @pages[number]
+}
 
-  entries.sort_by_int(entry => Int(entry.hash))
-  for at, entry in entries {
-    for later in entries[at + 1..] {
-      if later.hash != entry.hash { break }
-      name = stock.name(entry.lot)
-      if stock.name(later.lot) == name { refuse("the tile \"{name}\" is listed twice") }
+inline fn Stock.record_in(self, page: Page, lot: Int) -> Record {
+  index = lot - page.first_lot
+  if page.stride > 0 {
+    start = page.start + index * page.stride
+    return Record { bytes: @records[start..start + page.stride] }
+  }
+
+  at = page.first_bound + index
+  Record { bytes: @records[page.start + @bounds[at]..page.start + @bounds[at + 1]] }
+}
+
+pub inline fn Stock.record(self, lot: u32) -> Record { @record_in(@page_of(lot), lot) }
+
+// Calls `visit` with each of the lots `from..to`, and its record.
+pub inline fn Stock.each_record(self, from: Size, to: Size, visit: fn(Size, Record)) {
+  var next = from
+  while next < to {
+    page = @page_of(u32(next))
+    end = min(to, page.end_lot)
+    for lot in next..end { visit(lot, @record_in(page, lot)) }
+    next = end
+  }
+}
+
+// Returns these lots' records, and starts loading them.
+pub inline fn Stock.fetch(self, lots: [u32]) -> List<Record> {
+  if not @bounds.is_empty() {
+    for lot in lots {
+      page = @page_of(lot)
+      @bounds.prefetch(page.first_bound + lot - page.first_lot)
     }
   }
 
-  NameIndex { entries }
+  lots.map(lot => {
+    record = @record(lot)
+    record.prefetch()
+    record
+  })
 }
 
-pub fn NameIndex.find(self, stock: Stock, name: Str) -> u32? {
-  hash = hash_of(name)
-  for entry in @entries[@entries.partition_point(entry => entry.hash < hash)..] {
-    if entry.hash != hash { break }
-    if stock.name(entry.lot) == name { return entry.lot }
-  }
+pub fn Stock.name(self, lot: u32) -> Text { @record(lot).name().utf8_lossy() }
 
-  none
+fn columns() -> [Column; 3] {
+  [Column { name: "tile" }, Column { name: "color" }, Column { name: "count", fallback: "1" }]
+}
+
+simd fn parse_lots(piece: Piece) -> Batch {
+  var batch = Batch {}
+  batch.records.reserve(piece.size())
+  piece.each_row(columns(), row => {
+    [name, hex, digits] = row.cells
+    measured =
+      color.parse_hex(hex) else refuse("\"{hex.utf8_lossy()}\" isn't a color such as #1a2b3c")
+    count = parse_count(digits)
+      else refuse("\"{digits.utf8_lossy()}\" isn't a count from 0 to 4,294,967,295")
+    batch.add(name, measured, count, row.is_plain)
+  })
+
+  batch
+}
+
+inline fn parse_count(digits: [u8]) -> u32? {
+  if digits.size == 1 and digits[0] == '1' { 1 } else { u32.of(try digits.parse_digits(10)) }
+}
+
+pub fn read_stock(take input: io.Reader, piece_size: Size = sheet.piece_size) -> Stock {
+  (lots, _) = cores.fold_stream(
+    Sheet(input, columns(), piece_size),
+    Sheet.next_piece,
+    :in_order,
+    Stock(),
+    piece => parse_lots(piece),
+    (edit lots, take batch) => lots.append(batch),
+  )
+
+  lots
 }

@@ -1,19 +1,21 @@
+import random
 import system { FakeDisk }
+import ./names { NameIndex }
 import ./problem { Problem }
 
 with Fs, Disk, FileInfo, FileControl = FakeDisk.new()
 
 // Returns the lots that the text has, or else why it's refused.
-fn describe(text: Str) -> Text {
+fn describe(text: Str, piece_size: Size = 20) -> Text {
   io.save("stock.csv", text)
   {
-    stock = read_stock(io.reader("stock.csv"))
+    stock = read_stock(io.reader("stock.csv"), piece_size)
     _ = NameIndex(stock)
-    lots = List.filled_by(stock.lots.size, i => {
-      "{stock.name(u32(i))} {stock.lots[i].color.hex(6)} {stock.lots[i].count}"
+    lots = List.filled_by(stock.lot_count, i => {
+      "{stock.name(u32(i))} {stock.record(u32(i)).color().hex(6)} {stock.count(u32(i))}"
     })
 
-    "{stock.tile_count()}: {lots.join("; ")}"
+    "{stock.tile_count}: {lots.join("; ")}"
   } catch Problem(problem) {
     problem.message
   }
@@ -42,20 +44,22 @@ test "a mistake in a stock is refused, with its line" {
     == "line 2: \"{count}\" isn't a count from 0 to 4,294,967,295"
 }
 
-test "names that share a hash are told apart" {
-  var seen = Map<u32, Text>(), name = "0"
-  while not seen.has(hash_of(name)) {
-    seen[hash_of(name)] = name
-    name = "{seen.size}"
+test "every lot is kept, however the names' sizes and the counts vary" (seed: u16, piece: u8) {
+  var rng = random.new(seed), text = "tile,color,count\n", expected = List<Text>(), total = 0
+  (size, first_multiple) = (each(30, 1100), rng.below(2000))
+  for i in 0..size {
+    name = if rng.below(40) == 0 { "odd {i}" } else { "t{i}" }
+    (hex, count) = (rng.below(1 << 24).hex(6), if i < first_multiple { 1 } else { rng.below(3) })
+    text.add("{name},#{hex},{count}\n")
+    expected.push("{name} {hex} {count}")
+    total += count
   }
 
-  twin = seen.get(hash_of(name)) else panic("the loop ended on it")
-  var stock = Stock()
-  stock.add(twin, 0, 1)
-  expect NameIndex(stock).find(stock, name) is none
-  stock.add(name, 0, 1)
-  index = NameIndex(stock)
-  expect index.find(stock, twin) == 0 and index.find(stock, name) == 1
-  stock.add(twin, 0, 1)
-  expect NameIndex(stock) fails Problem { .. }
+  expect describe(text, 1 + Int(piece) * 2) == "{total}: {expected.join("; ")}"
+}
+
+test "the first of several mistakes is the one that's reported" {
+  lines = List.filled_by(60, i => if i % 20 == 17 { "t{i},bad" } else { "t{i},#000000" })
+  expect describe("tile,color\n{lines.join("\n")}")
+    == "line 19: \"bad\" isn't a color such as #1a2b3c"
 }

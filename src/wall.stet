@@ -34,14 +34,14 @@ pub fn Wall.is_pinned(self, row: Size, column: Size) -> Bool {
 
 // Each lot has as many tiles among these as it has in the stock, and there are no others.
 pub spec fn is_exactly_the_stock(tiles: [Swatch], lots: Stock) -> Bool {
-  (every tile in tiles { tile.id() < lots.lots.size })
-    and every number, lot in lots.lots { tiles.count(tile => tile.id() == number) == lot.count }
+  (every tile in tiles { tile.id() < lots.lot_count }) and every lot in 0..lots.lot_count {
+    tiles.count(tile => tile.id() == lot) == lots.count(u32(lot))
+  }
 }
 
 // The pins have to be for this stock and this picture.
 pub fn arrange(lots: Stock, take target: Picture, fixed: Pins, rounds: Size) -> Wall {
-  claim fails
-    == (lots.lots.sum(lot => Int(lot.count)) != old target.shape.width * old target.shape.height)
+  claim fails == (lots.tile_count != old target.shape.width * old target.shape.height)
   claim if succeeds {
     result.shape == old target.shape and result.tiles.size == old target.pixels.size
   }
@@ -54,7 +54,7 @@ pub fn arrange(lots: Stock, take target: Picture, fixed: Pins, rounds: Size) -> 
   }
 
   shape = target.shape
-  if lots.tile_count() != shape.area() { fail Mismatch { tiles: lots.tile_count(), shape } }
+  if lots.tile_count != shape.area() { fail Mismatch { tiles: lots.tile_count, shape } }
 
   // Both arrays start with the pinned pairs, in this order.
   pinned = fixed.lot_by_position.keys().sorted()
@@ -79,19 +79,24 @@ fn list_positions(take target: Picture, pinned: [u32]) -> List<Swatch> {
 
 fn list_tiles(lots: Stock, fixed: Pins, pinned: [u32]) -> List<Swatch> {
   var tiles = List<Swatch>()
-  tiles.reserve(lots.tile_count())
+  tiles.reserve(lots.tile_count)
   for position in pinned {
     tiles.push(tile_from(lots, fixed.lot_by_position.get(position) else panic("it's a key")))
   }
 
-  for number, lot in lots.lots {
-    tiles.grow_by(lot.count - fixed.count_from(u32(number)), tile_from(lots, u32(number)))
+  for number in 0..lots.lot_count {
+    tiles.grow_by(
+      lots.count(u32(number)) - fixed.count_from(u32(number)),
+      tile_from(lots, u32(number)),
+    )
   }
 
   tiles
 }
 
-fn tile_from(lots: Stock, lot: u32) -> Swatch { Color.of_rgb(lots.lots[lot].color).with_id(lot) }
+fn tile_from(lots: Stock, lot: u32) -> Swatch {
+  Color.of_rgb(lots.record(lot).color()).with_id(lot)
+}
 
 // Splitting and refining never see the first `pinned` pairs.
 fn match_tiles(
@@ -140,13 +145,13 @@ fn put_in_wall_order(edit tiles: [Swatch], edit positions: [Swatch]) {
 fn uses_every_tile_once(tiles: [Swatch], lots: Stock) -> Bool {
   claim if result { is_exactly_the_stock(tiles, lots) }
 
-  var used = List.filled(lots.lots.size, u32(0))
+  var used = List.filled(lots.lot_count, u32(0))
   for tile in tiles {
     if tile.id() >= used.size { return false }
     used[tile.id()] += 1
   }
 
-  every number, lot in lots.lots { used[number] == lot.count }
+  every lot in 0..lots.lot_count { used[lot] == lots.count(u32(lot)) }
 }
 
 fn keeps_every_pin(tiles: [Swatch], fixed: Pins) -> Bool {

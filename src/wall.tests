@@ -36,11 +36,11 @@ test "every tile is set once, pins stay, and the error reported is the wall's" (
       pin = expected_pins[row * width + column]
       expect pin == if wall.is_pinned(row, column) { lot } else { none }
       wanted = Color.of_rgb(target.pixels[row * width + column])
-      error += color.error_between(Color.of_rgb(lots.lots[lot].color), wanted)
+      error += color.error_between(Color.of_rgb(lots.record(lot).color()), wanted)
     }
   }
 
-  expect used == lots.lots.map(lot => Int(lot.count))
+  expect used == List.filled_by(5, lot => Int(lots.count(u32(lot))))
   expect error == wall.progress.error_after_refining <= wall.progress.error_after_split
 }
 

@@ -1,0 +1,136 @@
+import sim
+import system { FakeDisk }
+
+with Fs, Disk, FileInfo, FileControl = FakeDisk.new()
+
+// The reader as it was before tuning, which gives every line to the csv library.
+fn plain_each_row(take input: io.Reader, columns: [Column; 3], handle: fn([Str; 3]) fails Problem) {
+  var rows = csv.named_line_reader(','), places: [Int?; 3]? = none
+  input.each_line(line => match rows.add_line(line) {
+    :need_input => {
+      // No cell that we read may span lines, so an open quote is reported where it starts.
+      if rows.is_mid_row() { refuse("line {rows.line}: a quote isn't closed") }
+      if places is none and not rows.names.is_empty() { places = plain_locate(columns, rows.names) }
+    }
+    :invalid(reason) => refuse("line {rows.error_line()}: {reason.message()}")
+    :row => {
+      found = places else panic("the header comes before any row")
+      cells = [
+        old_cell(rows.row, found[0], columns[0]),
+        old_cell(rows.row, found[1], columns[1]),
+        old_cell(rows.row, found[2], columns[2]),
+      ]
+
+      handle(cells) catch e { refuse("line {rows.line}: {e.message}") }
+    }
+  })
+
+  if places is none { refuse("it's empty") }
+}
+
+fn plain_locate(columns: [Column; 3], header: [Text]) -> [Int?; 3] {
+  names = header.map(name => name.trim().lower_ascii())
+  var places: [Int?; 3] = [none; 3]
+  for i, column in columns {
+    times = names.count(name => name == column.name)
+    if times > 1 { refuse("the header has the column \"{column.name}\" twice") }
+    if times == 0 and column.fallback is none {
+      refuse("the header has no column \"{column.name}\"")
+    }
+
+    places[i] = names.find_where(name => name == column.name)
+  }
+
+  places
+}
+
+fn old_cell(row: [Text], place: Int?, column: Column) -> Str {
+  if place is some(at) { return row[at].trim() }
+  column.fallback else panic("only an optional column can be absent")
+}
+
+fn columns() -> [Column; 3] {
+  [Column { name: "a" }, Column { name: "b" }, Column { name: "c", fallback: "none" }]
+}
+
+fn note_row(edit seen: List<Text>, cells: [[u8]; 3]) {
+  if cells[0] == "stop".bytes { refuse("it says stop") }
+  seen.push(
+    cells.map(cell => cell.utf8() else panic("a cell is UTF-8")).map(cell => "<{cell}>").join("")
+  )
+}
+
+// Both readers have to find the same rows, and then the same problem. Returns those.
+fn read_both_ways(file: [u8], size: Size) -> List<Text> {
+  io.save("sheet.csv", file)
+  var expected = List<Text>(), seen = List<Text>()
+  plain_each_row(io.reader("sheet.csv"), columns(), ([a, b, c]) => {
+    note_row(edit expected, [a.bytes, b.bytes, c.bytes])
+  }) catch Problem(e) {
+    expected.push(e.message)
+  }
+
+  {
+    var source = Sheet(io.reader("sheet.csv"), columns(), size)
+    while source.next_piece() is some(piece) {
+      piece.each_row(columns(), row => note_row(edit seen, row.cells))
+    }
+  } catch Problem(e) {
+    seen.push(e.message)
+  }
+
+  expect seen == expected
+  seen
+}
+
+fn any_cell() -> List<u8> {
+  if Sim.below(25) == 0 {
+    return [sim.one_of([u8('"'), '\r', 0, 0x7f, 0xff, 0xc3, ','])]
+  }
+
+  long = "x".repeat(Sim.below(140))
+  cells: List<Text> = [
+    "",
+    " ",
+    "7",
+    " a b ",
+    "grès",
+    "\t1",
+    "\"q, \"\"r\"\"\"",
+    "\u{feff}z",
+    "tile",
+    long,
+  ]
+  copy (if Sim.below(90) == 0 { "stop" } else { cells[Sim.below(cells.size)] }).bytes
+}
+
+test "generated files read as they do with the csv library alone" (lines: u8, size: u8) {
+  (header, width) =
+    sim.one_of([("a,b", 2), ("B, x ,A,c", 4), ("\u{feff}\"a\",b,c", 3), ("\u{feff}x,x,a,b", 4)])
+  var file = concat([sim.one_of(["", "", "\n", "\r\n\n"]), header])
+  for _ in 0..lines % 12 {
+    file.extend(sim.one_of(["\n", "\n", "\n", "\r\n", "\r\n", "\n\n"]))
+    file.extend(List.filled_by(width - Int(Sim.below(30) == 0), _ => any_cell()).join(","))
+  }
+
+  file.extend(sim.one_of(["", "\n", "\r\n", "\r", "\r\r\n"]))
+  _ = read_both_ways(file, 1 + Int(size) * each(1, 40))
+}
+
+test "any bytes read as they do with the csv library alone" (bytes: [u8], size: u8) {
+  _ = read_both_ways(concat([each("", "a,b\n"), bytes]), 1 + Int(size))
+}
+
+test "a line may end anywhere in a block" {
+  name = "x".repeat(each(59, 60, 61, 62, 63, 64, 125, 126))
+  ending = each("\n", "\r\n")
+  expect read_both_ways("a,b\n{name},1{ending}2,{name}{ending}", 1000)
+    == ["<{name}><1><none>", "<2><{name}><none>"]
+}
+
+test "a row may have a mebibyte, and no more" {
+  set_time_limit(120s)
+  size = each(longest_plain_line - 9, (1 << 20) - 9, 1 << 20)
+  seen = read_both_ways("a,b\n1,{"x".repeat(size)}\n", piece_size)
+  expect seen[0].starts_with("line 2: ") == (size == 1 << 20)
+}
