@@ -8,6 +8,7 @@ import ./names { NameIndex }
 import ./output
 import ./panels { Grid }
 import ./picture { Picture, Shape }
+import ./pin_files
 import ./pins { Pins }
 import ./png
 import ./png_reader
@@ -42,12 +43,20 @@ table Reason | exit_code: u8 {
 
 type Failure { reason: Reason, message: Text }
 
+fn refused(file: cli.File, problem: Problem) -> Failure {
+  Failure { reason: :refused, message: "{file.text()}: {problem.message}" }
+}
+
+fn unreadable(cause: io.Error) -> Failure {
+  Failure { reason: :unreadable, message: cause.unquoted() }
+}
+
 // Runs `work`, and names the file in any failure.
 fn reading<T: Owned>(file: cli.File, work: fn() -> T fails Problem | io.Error) -> T {
   work() catch e {
     fail match e {
-      Problem(found) => Failure { reason: :refused, message: "{file.text()}: {found.message}" }
-      io.Error(cause) => Failure { reason: :unreadable, message: cause.unquoted() }
+      Problem(found) => refused(file, found)
+      io.Error(cause) => unreadable(cause)
     }
   }
 }
@@ -61,12 +70,12 @@ fn decode_picture(file: [u8]) -> Picture {
 // Even with no pins, indexing the names checks that each is listed once.
 fn read_pins(options: Options, lots: Stock, shape: Shape) -> Pins {
   index = reading(options.stock, () => NameIndex(lots))
-  var fixed = Pins(lots)
-  for file in options.pins {
-    reading(file, () => fixed.add_file(io.reader(file.path()), lots, index, shape))
+  pin_files.read_pins(options.pins.map(file => file.path()), lots, index, shape) catch bad {
+    fail match bad.cause {
+      :refused(found) => refused(options.pins[bad.file], found)
+      :unreadable(cause) => unreadable(cause)
+    }
   }
-
-  fixed
 }
 
 fn describe(mismatch: Mismatch) -> Text {

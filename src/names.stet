@@ -191,3 +191,26 @@ pub simd fn NameIndex.find(self, stock: Stock, name: [u8]) -> u32? {
     number = if number + 1 == buckets.size { 0 } else { number + 1 }
   }
 }
+
+// Finds the first names' lots, and stops at a name that isn't in the stock. It goes through all of
+// them at each step, so that their cache misses overlap. A few dozen names at once are enough.
+pub simd fn NameIndex.find_all(self, stock: Stock, names: [[u8]], edit lots: List<u32>) {
+  if stock.lot_count == 0 { return }
+  hashes = names.map(name => hash_of(name))
+  for hash in hashes {
+    (buckets, number) = @home(hash)
+    buckets.prefetch(number)
+  }
+
+  // A name that has no candidate gets lot 0, which is as wrong as any other.
+  guesses = hashes.map(hash => {
+    (buckets, number) = @home(hash)
+    entries = @candidates(buckets[number], hash)
+    if entries == 0 { u32(0) } else { buckets[number][masks.first_set_bit(entries)] & @lot_mask }
+  })
+
+  records = stock.fetch(guesses)
+  for i, name in names {
+    lots.push(if records[i].name() == name { guesses[i] } else { @find(stock, name) else return })
+  }
+}

@@ -34,7 +34,7 @@ test "a long list with awkward names reads back as the wall has it" {
   var lots = Stock()
   lots.add("blue, \"deep\"", 0x0000aa, 1500)
   lots.add("grès", 0xc0b0a0, 1500)
-  plan = wall.arrange(lots, samples.noise(1, 60, 50), Pins(lots), 0)
+  plan = wall.arrange(lots, samples.noise(1, 60, 50), Pins(lots, 3000), 0)
   var written = List<u8>()
   write_list(
     plan,

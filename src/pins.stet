@@ -1,56 +1,71 @@
 // The tiles that the artists have placed themselves.
-import io
-import ./picture { Shape }
+import masks
 import ./problem { refuse }
-import ./names { NameIndex }
-import ./sheet { Column, Sheet }
 import ./stock { Stock }
+import ./tally { Tally }
 
-pub type Pins { pub readonly lot_by_position: Map<u32, u32> = Map(), count_by_lot: List<u32> }
+// Positions are kept in pages of 64. A page takes memory only once one of them is pinned.
+pub const page_size = 64
 
-pub fn Pins.new(lots: Stock) -> Pins { Pins { count_by_lot: List.filled(lots.lot_count, 0) } }
+pub type Pins {
+  pub readonly count: Size = 0,
+  pub readonly pinned: List<u64>,  // a bit for each position
+  pub readonly used: Tally,        // the pinned tiles of each lot
+  page_starts: List<u32>,          // where each page is in `lots`
+  lots: List<u32> = [],
+}
 
-// How many of this lot's tiles are pinned.
-pub fn Pins.count_from(self, lot: u32) -> u32 { @count_by_lot[lot] }
+pub fn Pins.new(lots: Stock, positions: Size) -> Pins {
+  pages = positions.ceil_div(page_size)
+  Pins {
+    pinned: List.filled(pages, 0),
+    used: Tally(lots.lot_count),
+    page_starts: List.filled(pages, 0),
+  }
+}
+
+pub inline fn has_bit(words: [u64], position: Size) -> Bool {
+  (words[position / page_size] >> (position % page_size)) & 1 == 1
+}
+
+// The lot whose tile is pinned here, if any is.
+pub inline fn Pins.lot_at(self, position: Size) -> u32? {
+  if not has_bit(@pinned, position) { return none }
+  @lots[@page_starts[position / page_size] + position % page_size]
+}
+
+// Calls `visit` with each pinned position in the pages `from..to`, in order, and its lot.
+pub inline fn Pins.each_in(self, from: Size, to: Size, visit: fn(Size, u32)) {
+  for page in from..to {
+    var left = @pinned[page]
+    while left != 0 {
+      offset = masks.first_set_bit(left)
+      visit(page * page_size + offset, @lots[@page_starts[page] + offset])
+      left = masks.clear_first_set_bit(left)
+    }
+  }
+}
 
 // Repeating a pin changes nothing, so that the artists' file can overlap a finished panel's list.
-pub fn Pins.add(edit self, lots: Stock, position: u32, lot: u32) {
-  if @lot_by_position.get(position) is some(earlier) {
+pub inline fn Pins.add(edit self, lots: Stock, position: u32, lot: u32) {
+  if @lot_at(position) is some(earlier) {
     if earlier == lot { return }
     refuse("\"{lots.name(earlier)}\" is already pinned there")
   }
 
   in_stock = lots.count(lot)
-  if @count_by_lot[lot] >= in_stock {
+  if @used.count(lot) >= in_stock {
     refuse("\"{lots.name(lot)}\" is pinned more often than the {in_stock} in the stock")
   }
 
-  @count_by_lot[lot] += 1
-  @lot_by_position[position] = lot
-}
-
-pub fn Pins.add_file(
-  edit self,
-  take input: io.Reader,
-  lots: Stock,
-  names: NameIndex,
-  shape: Shape,
-) {
-  columns = [Column { name: "row" }, Column { name: "column" }, Column { name: "tile" }]
-  var source = Sheet(input, columns)
-  while source.next_piece() is some(piece) {
-    piece.each_row(columns, each => {
-      [row, column, name] = each.cells
-      position = coordinate(row, "row", shape.height) * shape.width
-        + coordinate(column, "column", shape.width)
-      lot = names.find(lots, name) else refuse("the stock has no tile \"{name.utf8_lossy()}\"")
-      @add(lots, u32(position), lot)
-    })
+  (page, offset) = (position / page_size, position % page_size)
+  if @pinned[page] == 0 {
+    @page_starts[page] = u32(@lots.size)
+    @lots.grow_by(page_size, 0)
   }
-}
 
-// People count from 1, and the result counts from 0.
-fn coordinate(text: [u8], kind: Str, last: Int) -> Int {
-  if text.to_int() is some(number) and 1 <= number <= last { return number - 1 }
-  refuse("\"{text.utf8_lossy()}\" isn't a {kind} from 1 to {last}")
+  @pinned[page] |= u64(1) << offset
+  @lots[@page_starts[page] + offset] = lot
+  @used.add(lot)
+  @count += 1
 }

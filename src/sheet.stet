@@ -15,7 +15,7 @@ pub data Column { name: Str, fallback: Str? = none }
 type Header { line: List<u8>, line_number: Size, width: Size, places: [Size?; 3] }
 
 // Small enough to stay in a core's cache.
-pub const piece_size = 1 << 18
+pub const piece_size = 1 << 19
 
 // Lines are scanned in blocks, so a piece's text is followed by a block of zeros.
 const block_size = 64
@@ -197,7 +197,7 @@ pub inline fn Piece.each_row(self, columns: [Column; 3], handle: fn(Row) fails P
         plain_cell(text, bounds, places[2], columns[2]),
       ]
 
-      handle(Row { cells, line_number, is_plain: true }) catch e { refuse_line(line_number, e) }
+      handle(Row { cells, line_number, is_plain: true }) catch e { fail on_line(line_number, e) }
       start = next
     } else {
       if parser is none { parser = @header.reader() }
@@ -210,7 +210,7 @@ pub inline fn Piece.each_row(self, columns: [Column; 3], handle: fn(Row) fails P
           parsed_cell(rows.row, places[2], columns[2]),
         ]
 
-        handle(Row { cells, line_number, is_plain: false }) catch e { refuse_line(line_number, e) }
+        handle(Row { cells, line_number, is_plain: false }) catch e { fail on_line(line_number, e) }
       }
 
       start = next
@@ -220,6 +220,6 @@ pub inline fn Piece.each_row(self, columns: [Column; 3], handle: fn(Row) fails P
   }
 }
 
-pub fn refuse_line(line_number: Size, problem: Problem) -> never {
-  refuse("line {line_number}: {problem.message}")
+pub fn on_line(line_number: Size, problem: Problem) -> Problem {
+  Problem { message: "line {line_number}: {problem.message}" }
 }

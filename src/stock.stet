@@ -117,10 +117,7 @@ pub inline fn Record.name(self) -> [u8] { @bytes[color_size..] }
 
 // Starts loading it. A wall's tiles come from all over a large stock, and fetching many together is
 // several times faster than waiting for each in turn.
-pub inline fn Record.prefetch(self) {
-  @bytes.prefetch(0)
-  @bytes.prefetch(@bytes.size - 1)
-}
+pub inline fn Record.prefetch(self) { @bytes.prefetch(0) }
 
 inline fn Stock.page_of(self, lot: u32) -> read Page {
   var number = Int(@shortcuts[lot / lots_per_shortcut])

@@ -47,17 +47,14 @@ pub fn arrange(lots: Stock, take target: Picture, fixed: Pins, rounds: Size) -> 
   }
 
   claim if succeeds { is_exactly_the_stock(result.tiles, lots) }
-  claim if succeeds {
-    every position, lot in fixed.lot_by_position {
-      position < result.tiles.size and result.tiles[position].id() == lot
-    }
-  }
+  claim if succeeds { keeps_every_pin(result.tiles, fixed) }
 
   shape = target.shape
   if lots.tile_count != shape.area() { fail Mismatch { tiles: lots.tile_count, shape } }
 
   // Both arrays start with the pinned pairs, in this order.
-  pinned = fixed.lot_by_position.keys().sorted()
+  var pinned = List<u32>()
+  fixed.each_in(0, fixed.pinned.size, (position, _) => pinned.push(u32(position)))
   var positions = list_positions(target, pinned)
   var tiles = list_tiles(lots, fixed, pinned)
   progress = match_tiles(edit tiles, edit positions, pinned.size, rounds)
@@ -81,12 +78,12 @@ fn list_tiles(lots: Stock, fixed: Pins, pinned: [u32]) -> List<Swatch> {
   var tiles = List<Swatch>()
   tiles.reserve(lots.tile_count)
   for position in pinned {
-    tiles.push(tile_from(lots, fixed.lot_by_position.get(position) else panic("it's a key")))
+    tiles.push(tile_from(lots, fixed.lot_at(position) else panic("it's pinned")))
   }
 
   for number in 0..lots.lot_count {
     tiles.grow_by(
-      lots.count(u32(number)) - fixed.count_from(u32(number)),
+      lots.count(u32(number)) - fixed.used.count(u32(number)),
       tile_from(lots, u32(number)),
     )
   }
@@ -155,7 +152,7 @@ fn uses_every_tile_once(tiles: [Swatch], lots: Stock) -> Bool {
 }
 
 fn keeps_every_pin(tiles: [Swatch], fixed: Pins) -> Bool {
-  fixed.lot_by_position.all(
-    (position, lot) => position < tiles.size and tiles[position].id() == lot
-  )
+  every position in 0..tiles.size {
+    (fixed.lot_at(position) else tiles[position].id()) == tiles[position].id()
+  }
 }

@@ -20,7 +20,7 @@ test "every tile is set once, pins stay, and the error reported is the wall's" (
 ) {
   lots = random_stock(seed, width * height)
   target = samples.noise(Int(seed) + 1, width, height)
-  var fixed = Pins(lots), expected_pins = List<u32?>.filled(width * height, none)
+  var fixed = Pins(lots, width * height), expected_pins = List<u32?>.filled(width * height, none)
   for (place, choice) in wishes {
     (position, lot) = (Int(place) % (width * height), u32(choice % 5))
     fixed.add(lots, u32(position), lot) catch _ { continue }
@@ -47,7 +47,7 @@ test "every tile is set once, pins stay, and the error reported is the wall's" (
 test "a stock with too few tiles or too many is refused" {
   size = each(0, 5, 7)
   lots = random_stock(1, size)
-  expect arrange(lots, samples.noise(1, 3, 2), Pins(lots), 4) fails Mismatch {
+  expect arrange(lots, samples.noise(1, 3, 2), Pins(lots, 6), 4) fails Mismatch {
     tiles: size,
     shape: Shape { width: 3, height: 2 },
   }
@@ -55,12 +55,12 @@ test "a stock with too few tiles or too many is refused" {
 
 test "counts that only match modulo 2^32 are refused" {
   lots = samples.stock_of([(0, u32.max_value()), (0, 7)])
-  expect arrange(lots, samples.noise(1, 3, 2), Pins(lots), 4) fails Mismatch { .. }
+  expect arrange(lots, samples.noise(1, 3, 2), Pins(lots, 6), 4) fails Mismatch { .. }
 }
 
 test "a wall may be pinned all over, even in the worst places" {
   lots = samples.stock_of([(0x000000, 1), (0xffffff, 1)])
-  var fixed = Pins(lots)
+  var fixed = Pins(lots, 2)
   fixed.add(lots, 1, 0)
   fixed.add(lots, 0, 1)
   target = Picture { shape: Shape { width: 2, height: 1 }, pixels: [0x000000, 0xffffff] }
@@ -88,7 +88,7 @@ test "the final check notices a lost, repeated or unknown tile" {
 
 test "the final check notices a pinned tile that has moved" {
   lots = samples.stock_of([(0, 1), (0, 1)])
-  var fixed = Pins(lots)
+  var fixed = Pins(lots, 2)
   fixed.add(lots, 1, 0)
   expect keeps_every_pin(tiles_from([1, 0]), fixed)
     and not keeps_every_pin(tiles_from([0, 1]), fixed)

@@ -1,0 +1,165 @@
+// Reads files of pins. All cores parse them and look up the tiles, and the pins are added in order.
+import cores
+import io
+import ./names { NameIndex }
+import ./picture { Shape }
+import ./pins { Pins }
+import ./problem { Problem, refuse }
+import ./sheet { Column, Piece, Sheet }
+import ./stock { Stock }
+
+// What went wrong, and in which of the files.
+pub data BadFile { file: Size, cause: Cause }
+pub type Cause = refused(Problem) | unreadable(io.Error)
+
+fn in_file<T: Owned>(file: Size, work: fn() -> T fails Problem | io.Error) -> T {
+  work() catch e {
+    fail match e {
+      Problem(found) => BadFile { file, cause: :refused(found) }
+      io.Error(cause) => BadFile { file, cause: :unreadable(cause) }
+    }
+  }
+}
+
+fn columns() -> [Column; 3] {
+  [Column { name: "row" }, Column { name: "column" }, Column { name: "tile" }]
+}
+
+// People count from 1, and the result counts from 0.
+inline fn coordinate(text: [u8], kind: Str, last: Int) -> Int {
+  if (short_number(text) else text.to_int()) is some(number) and 1 <= number <= last {
+    return number - 1
+  }
+
+  refuse("\"{text.utf8_lossy()}\" isn't a {kind} from 1 to {last}")
+}
+
+// Reads up to eight digits, faster than `to_int` does.
+inline fn short_number(text: [u8]) -> Int? {
+  if text.size > 8 { return none }
+  var number = 0
+  for byte in text {
+    if not byte.is_digit() { return none }
+    number = number * 10 + (byte - '0')
+  }
+
+  number
+}
+
+// A piece's pins, up to its first mistake. There may be more places than lots.
+type Found { file: Size, places: List<Place> = [], lots: List<u32> = [], mistake: Cause? = none }
+data Place { position: u32, line_number: Size }
+
+const names_at_once = 128
+
+simd fn find_pins(file: Size, piece: Piece, lots: Stock, names: NameIndex, shape: Shape) -> Found {
+  var found = Found { file }, text = List<u8>(), bounds: List<Size> = [0]
+  text.reserve(piece.size())
+  piece.each_row(columns(), each => {
+    [row, column, name] = each.cells
+    position =
+      coordinate(row, "row", shape.height) * shape.width + coordinate(column, "column", shape.width)
+    found.places.push(Place { position: u32(position), line_number: each.line_number })
+    text.extend(name)
+    bounds.push(text.size)
+  }) catch e {
+    found.mistake = :refused(e)
+  }
+
+  for first in 0..found.places.size by names_at_once {
+    count = min(names_at_once, found.places.size - first)
+    wanted = List.filled_by(count, i => text[bounds[first + i]..bounds[first + i + 1]])
+    names.find_all(lots, wanted, edit found.lots)
+    if wanted.get(found.lots.size - first) is some(name) {
+      unknown = Problem { message: "the stock has no tile \"{name.utf8_lossy()}\"" }
+      found.mistake = :refused(sheet.on_line(found.places[found.lots.size].line_number, unknown))
+      break
+    }
+  }
+
+  found
+}
+
+fn add_found(edit fixed: Pins, lots: Stock, found: Found) {
+  for i, lot in found.lots {
+    place = found.places[i]
+    fixed.add(lots, place.position, lot) catch e {
+      fail BadFile { file: found.file, cause: :refused(sheet.on_line(place.line_number, e)) }
+    }
+  }
+
+  if found.mistake is some(cause) { fail BadFile { file: found.file, cause } }
+}
+
+// One core's work at a time. There may be thousands of setting lists, so the cores open those too.
+type Job = piece(file: Size, Piece) | small_files(from: Size, to: Size)
+
+// How many of the files have been handed out, and any that's partly read.
+type Source { piece_size: Size, started: Size = 0, current: Sheet? = none }
+
+fn Source.next(edit self, paths: [Path]) -> Job? {
+  loop {
+    if edit @current is some(current) {
+      file = @started - 1
+      if in_file(file, () => current.next_piece()) is some(piece) { return :piece(file, piece) }
+      @current = none
+    }
+
+    first = @started
+    var room = @piece_size
+    while paths.get(@started) is some(path) and regular_size(path) is some(size) and size <= room {
+      (@started, room) = (@started + 1, room - size)
+    }
+
+    if @started > first { return :small_files(first, @started) }
+    path = try paths.get(first)
+    @current = in_file(first, () => Sheet(io.reader(path), columns(), @piece_size))
+    @started += 1
+  }
+}
+
+// If the file can't be looked at, opening it will say why.
+fn regular_size(path: Path) -> Int? {
+  stat = try (io.stat(path) catch _ { none })
+  if stat.kind is :file { stat.size } else { none }
+}
+
+fn Job.run(self, paths: [Path], lots: Stock, names: NameIndex, shape: Shape) -> List<Found> {
+  var found = List<Found>()
+  match self {
+    :piece(file, piece) => found.push(find_pins(file, piece, lots, names, shape))
+    :small_files(from, to) => for file in from..to {
+      in_file(file, () => {
+        var source = Sheet(io.reader(paths[file]), columns())
+        while source.next_piece() is some(piece) {
+          found.push(find_pins(file, piece, lots, names, shape))
+        }
+      }) catch bad {
+        found.push(Found { file, mistake: bad.cause })
+      }
+    }
+  }
+
+  found
+}
+
+pub fn read_pins(
+  paths: [Path],
+  lots: Stock,
+  names: NameIndex,
+  shape: Shape,
+  piece_size: Size = sheet.piece_size,
+) -> Pins {
+  (fixed, _) = cores.fold_stream(
+    Source { piece_size },
+    (edit source) => source.next(paths),
+    :in_order,
+    Pins(lots, shape.area()),
+    job => job.run(paths, lots, names, shape),
+    (edit fixed, take found) => {
+      for each in found { add_found(edit fixed, lots, each) }
+    },
+  )
+
+  fixed
+}
