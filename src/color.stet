@@ -1,4 +1,6 @@
 // Colors as people write them (sRGB), and as the matching compares them (Oklab).
+import masks
+import parallel
 
 // An sRGB color, as 0xRRGGBB.
 pub type Rgb = u32 where it < 1 << 24
@@ -62,22 +64,56 @@ fn undo_gamma(value: F64) -> F64 {
   if value <= 0.04045 { value / 12.92 } else { ((value + 0.055) / 1.055).pow(2.4) }
 }
 
-fn level(coordinate: F32, zero: F32) -> Level {
-  i32((coordinate * 1000.0 + zero + 0.5).to_int(0, 1023) else panic("sRGB lies inside this range"))
-}
+inline fn is_level(coordinate: F32) -> Bool { (coordinate >= 0.0) & (coordinate < 1024.0) }
 
-// The coefficients are from Björn Ottosson's definition of Oklab.
-pub fn Color.of_rgb(color: Rgb) -> Color {
-  [r, g, b] = channels(color)
-  (red, green, blue) = (linear_light[r], linear_light[g], linear_light[b])
+// Returns coordinates whose whole parts are levels. The coefficients are from Björn Ottosson's
+// definition of Oklab.
+inline fn oklab(red: F32, green: F32, blue: F32) -> (F32, F32, F32) {
   long = (0.4122214708 * red + 0.5363325363 * green + 0.0514459929 * blue).cbrt()
   medium = (0.2119034982 * red + 0.6806995451 * green + 0.1073969566 * blue).cbrt()
   short = (0.0883024619 * red + 0.2817188376 * green + 0.6299787005 * blue).cbrt()
-  Color(
-    level(0.2104542553 * long + 0.7936177850 * medium - 0.0040720468 * short, 0.0),
-    level(1.9779984951 * long - 2.4285922050 * medium + 0.4505937099 * short, F32(neutral)),
-    level(0.0259040371 * long + 0.7827717662 * medium - 0.8086757660 * short, F32(neutral)),
-  )
+  lightness = 0.2104542553 * long + 0.7936177850 * medium - 0.0040720468 * short
+  a = 1.9779984951 * long - 2.4285922050 * medium + 0.4505937099 * short
+  b = 0.0259040371 * long + 0.7827717662 * medium - 0.8086757660 * short
+  (lightness * 1000.0 + 0.5, a * 1000.0 + F32(neutral) + 0.5, b * 1000.0 + F32(neutral) + 0.5)
+}
+
+// Colors are converted this many at a time.
+pub const batch_size = 256
+
+// Converts the first `count` colors to Oklab, sixteen at once, and returns each Color's bits.
+pub simd fn convert_all(colors: [Rgb; batch_size], count: Size) -> [u32; batch_size] {
+  require count <= batch_size
+
+  var linear = [[F32(0); batch_size]; 3], converted = [u32(0); batch_size]
+  for i in 0..count {
+    [r, g, b] = channels(colors[i])
+    (linear[0][i], linear[1][i], linear[2][i]) = (linear_light[r], linear_light[g], linear_light[b])
+  }
+
+  for first in 0..count by 16 {
+    var coordinates = [[F32(0); 16]; 3]
+    for k in 0..16 {
+      (coordinates[0][k], coordinates[1][k], coordinates[2][k]) =
+        oklab(linear[0][first + k], linear[1][first + k], linear[2][first + k])
+    }
+
+    is_inside = masks.bitmask_x16(k => {
+      is_level(coordinates[0][k]) & is_level(coordinates[1][k]) & is_level(coordinates[2][k])
+    })
+
+    // After this test the clamps change nothing. Only that form of conversion is vectorized.
+    if is_inside != 0xffff { panic("sRGB lies inside this range") }
+    for k in 0..16 {
+      converted[first + k] = Color(
+        i32(coordinates[0][k].to_int_clamped(0, 1023)),
+        i32(coordinates[1][k].to_int_clamped(0, 1023)),
+        i32(coordinates[2][k].to_int_clamped(0, 1023)),
+      ).bits
+    }
+  }
+
+  converted
 }
 
 pub spec fn squared_distance(first: Color, second: Color) -> Int {
@@ -90,10 +126,10 @@ pub spec fn squared_distance(first: Color, second: Color) -> Int {
 pub fn error_between(first: Color, second: Color) -> Int {
   claim result == squared_distance(first, second)
 
-  lightness = Int(first.lightness()) - second.lightness()
-  a = Int(first.a()) - second.a()
-  b = Int(first.b()) - second.b()
-  lightness * lightness + a * a + b * b
+  lightness = first.lightness() - second.lightness()
+  a = first.a() - second.a()
+  b = first.b() - second.b()
+  Int(lightness * lightness + a * a + b * b)
 }
 
 // An item of either main array. A tile has its own color and the number of its lot in the stock. A
@@ -114,6 +150,18 @@ pub spec fn wall_error(tiles: [Swatch], positions: [Swatch]) -> Int {
 
 pub fn total_error(tiles: [Swatch], positions: [Swatch]) -> Int {
   require tiles.size == positions.size
+  tested claim result == wall_error(tiles, positions)
+
+  size = 1 << 14
+  parallel
+    .filled_by(tiles.size.ceil_div(size), chunk => {
+      chunk_error(tiles.chunk_up_to(chunk, size), positions.chunk_up_to(chunk, size))
+    })
+    .sum()
+}
+
+simd fn chunk_error(tiles: [Swatch], positions: [Swatch]) -> Int {
+  require tiles.size == positions.size <= 1 << 14
   claim result == wall_error(tiles, positions)
 
   var total = 0

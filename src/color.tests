@@ -1,4 +1,15 @@
 import colors
+import random
+import ./plain_color
+
+fn converted(value: Rgb) -> Color { Color { bits: convert_all([value; batch_size], 1)[0] } }
+
+test "a batch converts as its colors do one at a time" (seed: u16, count: u8) {
+  var rng = random.new(seed), batch: [Rgb; batch_size] = [0; batch_size]
+  for edit value in batch { value = u32(rng.below(1 << 24)) }
+  expect convert_all(batch, Int(count) + 1)[..Int(count) + 1]
+    == batch[..Int(count) + 1].map(value => plain_color.of_rgb(value).bits)
+}
 
 test parse_hex {
   "#1a2B3c"  => 0x1a2b3c
@@ -22,17 +33,17 @@ test "a color keeps its coordinates" (lightness: Level, a: Level, b: Level) {
 }
 
 test "black, white and the primaries have their published coordinates" {
-  expect Color.of_rgb(0x000000) == Color(0, 512, 512)
-  expect Color.of_rgb(0xffffff) == Color(1000, 512, 512)
-  expect Color.of_rgb(0xff0000) == Color(628, 512 + 225, 512 + 126)
-  expect Color.of_rgb(0x00ff00) == Color(866, 512 - 234, 512 + 179)
-  expect Color.of_rgb(0x0000ff) == Color(452, 512 - 32, 512 - 312)
+  expect converted(0x000000) == Color(0, 512, 512)
+  expect converted(0xffffff) == Color(1000, 512, 512)
+  expect converted(0xff0000) == Color(628, 512 + 225, 512 + 126)
+  expect converted(0x00ff00) == Color(866, 512 - 234, 512 + 179)
+  expect converted(0x0000ff) == Color(452, 512 - 32, 512 - 312)
 }
 
 test "a color is the standard library's Oklab, to the nearest thousandth" (value: Rgb) {
   reference = colors.parse("#{value.hex(6)}") else panic("it's a hex color")
   (lightness, a, b) = reference.to_oklab()
-  color = Color.of_rgb(value)
+  color = converted(value)
   expect (F64(color.lightness()) - lightness * 1000.0).abs() < 0.51
   expect (F64(color.a() - 512) - a * 1000.0).abs() < 0.51
   expect (F64(color.b() - 512) - b * 1000.0).abs() < 0.51

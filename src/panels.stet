@@ -37,8 +37,7 @@ const flush_size = 1 << 16
 pub fn write_list<E>(plan: Wall, lots: Stock, panel: Panel, add: fn([u8]) fails E) {
   var out = copy header.bytes
   for row in panel.top..panel.bottom {
-    tiles = plan.tiles.chunk(row, plan.shape.width)[panel.left..panel.right]
-    records = lots.fetch(tiles.map(tile => tile.id()))
+    records = lots.fetch(plan.row(row)[panel.left..panel.right])
     for column in panel.left..panel.right {
       for number in [row, column, row - panel.top, column - panel.left] {
         out.extend_number(number + 1, 10)

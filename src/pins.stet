@@ -34,6 +34,15 @@ pub inline fn Pins.lot_at(self, position: Size) -> u32? {
   @lots[@page_starts[position / page_size] + position % page_size]
 }
 
+// How many of a lot's tiles aren't pinned.
+pub inline fn Pins.left_of(self, lots: Stock, lot: u32) -> u32 {
+  if lots.has_only_single_tiles() {
+    u32(Int(not @used.has(lot)))
+  } else {
+    lots.count(lot) - @used.count(lot)
+  }
+}
+
 // Calls `visit` with each pinned position in the pages `from..to`, in order, and its lot.
 pub inline fn Pins.each_in(self, from: Size, to: Size, visit: fn(Size, u32)) {
   for page in from..to {

@@ -30,7 +30,7 @@ fn paint_line(plan: Wall, lots: Stock, cell: Int, y: Size, edit line: [u8]) {
   face = if cell >= smallest_cell_with_grout { cell - 1 } else { cell }
   (row, is_grout) = (y / cell, y % cell >= face)
   for column in 0..plan.shape.width {
-    tile = lots.record(plan.lot_at(row, column)).color()
+    tile = lots.record(plan.row(row)[column]).color()
     for x in 0..cell {
       at = (column * cell + x) * 3
       line[at..at + 3].copy_from(color.channels(if is_grout or x >= face { grout } else { tile }))

@@ -2,12 +2,13 @@
 import random
 import ./color { Color, Rgb, Swatch }
 import ./picture { Picture, Shape }
+import ./plain_color
 import ./stock { Stock }
 
 // Returns swatches whose ids count from 0, in colors drawn from a random palette of this size.
 pub fn swatches(seed: Int, count: Size, palette_size: Size) -> List<Swatch> {
   var rng = random.new(seed)
-  palette = List.filled_by(palette_size, _ => Color.of_rgb(u32(rng.below(1 << 24))))
+  palette = List.filled_by(palette_size, _ => plain_color.of_rgb(u32(rng.below(1 << 24))))
   List.filled_by(count, i => palette[rng.below(palette_size)].with_id(u32(i)))
 }
 

@@ -1,5 +1,8 @@
 import random
 import ./color { Rgb }
+import ./plain_color
+import ./plain_refine
+import ./plain_split
 import ./samples
 
 type Small = Int where 1 <= it <= 12
@@ -31,17 +34,65 @@ test "every tile is set once, pins stay, and the error reported is the wall's" (
   var used = [0; 5], error = 0
   for row in 0..height {
     for column in 0..width {
-      lot = wall.lot_at(row, column)
+      lot = wall.row(row)[column]
       used[lot] += 1
       pin = expected_pins[row * width + column]
       expect pin == if wall.is_pinned(row, column) { lot } else { none }
-      wanted = Color.of_rgb(target.pixels[row * width + column])
-      error += color.error_between(Color.of_rgb(lots.record(lot).color()), wanted)
+      wanted = plain_color.of_rgb(target.pixels[row * width + column])
+      error += color.error_between(plain_color.of_rgb(lots.record(lot).color()), wanted)
     }
   }
 
   expect used == List.filled_by(5, lot => Int(lots.count(u32(lot))))
   expect error == wall.progress.error_after_refining <= wall.progress.error_after_split
+}
+
+// Arranging as it was before tuning, with the pinned pairs at the start of both arrays.
+fn plain_arrange(lots: Stock, target: Picture, fixed: Pins, rounds: Int) -> (List<u32>, Progress) {
+  var positions = List.filled_by(target.pixels.size, i => {
+    plain_color.of_rgb(target.pixels[i]).with_id(u32(i))
+  })
+
+  var ids = List<u32>()
+  for position in 0..positions.size {
+    lot = fixed.lot_at(position) else continue
+    positions.swap(ids.size, position)
+    ids.push(lot)
+  }
+
+  pinned = ids.size
+  for lot in 0..lots.lot_count {
+    ids.grow_by(Int(lots.count(u32(lot))) - ids[..pinned].count(id => id == lot), u32(lot))
+  }
+
+  var tiles = ids.map(id => plain_color.of_rgb(lots.record(id).color()).with_id(id))
+  plain_split.match_by_medians(edit tiles[pinned..], edit positions[pinned..])
+  error_after_split = color.total_error(tiles, positions)
+  swaps = plain_refine.refine(edit tiles[pinned..], positions[pinned..], rounds)
+  for i, position in positions { ids[position.id()] = tiles[i].id() }
+  (
+    ids,
+    Progress {
+      error_after_split,
+      error_after_refining: color.total_error(tiles, positions),
+      swaps,
+    },
+  )
+}
+
+test "the wall is the plain version's" (seed: u16, width: Small, height: Small, pin_count: u16) {
+  var rng = random.new(seed)
+  size = width * height * 5
+  singles = List<(Rgb, u32)>.filled_by(size, _ => (u32(rng.below(1 << 24)) & 0xe0e0c0, 1))
+  lots = if each(true, false) { samples.stock_of(singles) } else { random_stock(seed, size) }
+  target = samples.noise(Int(seed) + 1, width * 5, height)
+  var fixed = Pins(lots, size)
+  for _ in 0..Int(pin_count) % (size * 2) {
+    fixed.add(lots, u32(rng.below(size)), u32(rng.below(lots.lot_count))) catch _ { continue }
+  }
+
+  wall = arrange(lots, target, fixed, 2)
+  expect (wall.tiles, wall.progress) == plain_arrange(lots, target, fixed, 2)
 }
 
 test "a stock with too few tiles or too many is refused" {
@@ -64,32 +115,27 @@ test "a wall may be pinned all over, even in the worst places" {
   fixed.add(lots, 1, 0)
   fixed.add(lots, 0, 1)
   target = Picture { shape: Shape { width: 2, height: 1 }, pixels: [0x000000, 0xffffff] }
-  expect arrange(lots, target, fixed, 4).tiles.map(tile => tile.id()) == [1, 0]
+  expect arrange(lots, target, fixed, 4).tiles == [1, 0]
 }
-
-test "ordering the wall keeps each tile with its position" (seed: u16, count: u8) {
-  ordered = samples.swatches(seed, count, 50)
-  var positions = copy ordered, rng = random.new(seed)
-  rng.shuffle(edit positions)
-  var tiles = copy positions
-  put_in_wall_order(edit tiles, edit positions)
-  expect tiles == ordered and positions == ordered
-}
-
-fn tiles_from(ids: [u32]) -> List<Swatch> { ids.map(id => Color(0, 0, 0).with_id(id)) }
 
 test "the final check notices a lost, repeated or unknown tile" {
   lots = samples.stock_of([(0, 2), (0, 1)])
-  expect uses_every_tile_once(tiles_from([0, 1, 0]), lots)
-  expect not uses_every_tile_once(tiles_from([0, 1]), lots)
-  expect not uses_every_tile_once(tiles_from([0, 1, 1]), lots)
-  expect not uses_every_tile_once(tiles_from([0, 1, 0, 2]), lots)
+  expect uses_every_tile_once([0, 1, 0], lots)
+  expect not uses_every_tile_once([0, 1], lots)
+  expect not uses_every_tile_once([0, 1, 1], lots)
+  expect not uses_every_tile_once([0, 1, 0, 2], lots)
+}
+
+test "it accepts just the stock, whether or not that's all single tiles" (choices: [u8]) {
+  lots = samples.stock_of([(0, 1), (0, each(u32(0), 1, 3)), (0, 1)])
+  tiles = choices.first_items(6).map(choice => u32(choice % 4))
+  is_stock = tiles.sorted() == [0] + List.filled(lots.count(1), u32(1)) + [2]
+  expect uses_every_tile_once(tiles, lots) == is_stock
 }
 
 test "the final check notices a pinned tile that has moved" {
   lots = samples.stock_of([(0, 1), (0, 1)])
   var fixed = Pins(lots, 2)
   fixed.add(lots, 1, 0)
-  expect keeps_every_pin(tiles_from([1, 0]), fixed)
-    and not keeps_every_pin(tiles_from([0, 1]), fixed)
+  expect keeps_every_pin([1, 0], fixed) and not keeps_every_pin([0, 1], fixed)
 }

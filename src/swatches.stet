@@ -1,0 +1,152 @@
+// Fills the two main arrays with the tiles and the positions that aren't pinned.
+import parallel
+import ./color { Color, Rgb, Swatch, batch_size }
+import ./pins { Pins, page_size }
+import ./stock { Stock }
+
+const positions_per_task = 1 << 14
+const most_tasks = 256
+
+// Says how many pins come before any position.
+type PinRanks { pinned: [u64], before_page: List<u32> }
+
+fn PinRanks.new(fixed: Pins) -> PinRanks {
+  var before_page = List<u32>(), count: u32 = 0
+  for word in fixed.pinned {
+    before_page.push(count)
+    count += u32(word.count_ones())
+  }
+
+  PinRanks { pinned: fixed.pinned, before_page }
+}
+
+// Think of all the positions in wall order, and swap each pinned one in turn with the first that
+// hasn't been swapped yet. That brings the pins to the front, and this is what's left at an index
+// after them. The order matters, since the plan depends on it.
+inline fn PinRanks.position_at(self, index: Size) -> Size {
+  var at = index
+  while pins.has_bit(@pinned, at) {
+    earlier = @pinned[at / page_size] & ((u64(1) << (at % page_size)) - 1)
+    at = Int(@before_page[at / page_size]) + earlier.count_ones()
+  }
+
+  at
+}
+
+pub fn list_positions(pixels: [Rgb], fixed: Pins) -> List<Swatch> {
+  ranks = PinRanks(fixed)
+  var positions = List.filled(pixels.size - fixed.count, Swatch(0))
+  positions.parallel_chunks(positions_per_task, (start, edit part) => {
+    fill_positions(pixels, ranks, fixed.count + start, edit part)
+  })
+
+  positions
+}
+
+simd fn fill_positions(pixels: [Rgb], ranks: PinRanks, first: Size, edit positions: [Swatch]) {
+  var wanted: [Rgb; batch_size] = [0; batch_size], ids = [u32(0); batch_size]
+  for number in 0..positions.size.ceil_div(batch_size) {
+    edit batch = positions.chunk_up_to(number, batch_size)
+    start = first + number * batch_size
+    if ranks.pinned[start / page_size..(start + batch.size).ceil_div(page_size)].all(
+      word => word == 0
+    ) {
+      wanted[..batch.size].copy_from(pixels[start..start + batch.size])
+      first_id = u32(start)
+      for i in 0..batch_size { ids[i] = first_id + u32(i) }
+    } else {
+      for i in 0..batch.size {
+        position = ranks.position_at(start + i)
+        (wanted[i], ids[i]) = (pixels[position], u32(position))
+      }
+    }
+
+    colors = color.convert_all(wanted, batch.size)
+    for i in 0..batch.size { batch[i] = Color { bits: colors[i] }.with_id(ids[i]) }
+  }
+}
+
+// The tiles are in the stock's order.
+pub fn list_tiles(lots: Stock, fixed: Pins) -> List<Swatch> {
+  lots_per_task = lots.lot_count / most_tasks + 1
+  tasks = lots.lot_count.ceil_div(lots_per_task)
+  sizes = parallel.filled_by(tasks, task => {
+    var size = 0
+    for lot in task * lots_per_task..min((task + 1) * lots_per_task, lots.lot_count) {
+      size += fixed.left_of(lots, u32(lot))
+    }
+
+    size
+  })
+
+  var bounds: List<Int> = [0]
+  for task, size in sizes { bounds.push(bounds[task] + size) }
+  var tiles = List.filled(bounds[tasks], Swatch(0))
+  parallel.parts(edit tiles, bounds, (task, edit part) => {
+    from = task * lots_per_task
+    fill_tiles(lots, fixed, from, min(from + lots_per_task, lots.lot_count), edit part)
+  })
+
+  tiles
+}
+
+simd fn fill_tiles(lots: Stock, fixed: Pins, from: Size, to: Size, edit tiles: [Swatch]) {
+  var measured: [Rgb; batch_size] = [0; batch_size], ids = [u32(0); batch_size], filled: Size = 0
+  for first in from..to by batch_size {
+    // A lot with no tiles left is overwritten by the next, since a branch can't be predicted.
+    var size: Size = 0
+    lots.each_record(first, min(first + batch_size, to), (lot, record) => {
+      (measured[size], ids[size]) = (record.color(), u32(lot))
+      size += Int(fixed.left_of(lots, u32(lot)) > 0)
+    })
+
+    colors = color.convert_all(measured, size)
+    if lots.has_only_single_tiles() {
+      edit batch = tiles[filled..filled + size]
+      for i in 0..size { batch[i] = Color { bits: colors[i] }.with_id(ids[i]) }
+      filled += size
+    } else {
+      for i in 0..size {
+        end = filled + fixed.left_of(lots, ids[i])
+        tiles[filled..end].fill(Color { bits: colors[i] }.with_id(ids[i]))
+        filled = end
+      }
+    }
+  }
+}
+
+// The color error at the pinned positions.
+pub fn pinned_error(pixels: [Rgb], lots: Stock, fixed: Pins) -> Int {
+  pages_per_task = positions_per_task / page_size
+  parallel
+    .filled_by(fixed.pinned.size.ceil_div(pages_per_task), task => {
+      var wanted = List<Rgb>(), pinned_lots = List<u32>()
+      from = task * pages_per_task
+      fixed.each_in(from, min(from + pages_per_task, fixed.pinned.size), (position, lot) => {
+        wanted.push(pixels[position])
+        pinned_lots.push(lot)
+      })
+
+      error_of(lots, pinned_lots, wanted)
+    })
+    .sum()
+}
+
+simd fn error_of(lots: Stock, tiles: [u32], pixels: [Rgb]) -> Int {
+  require tiles.size == pixels.size
+
+  var wanted: [Rgb; batch_size] = [0; batch_size], measured: [Rgb; batch_size] = [0; batch_size]
+  var total = 0
+  for number in 0..tiles.size.ceil_div(batch_size) {
+    records = lots.fetch(tiles.chunk_up_to(number, batch_size))
+    wanted[..records.size].copy_from(pixels.chunk_up_to(number, batch_size))
+    wanted_colors = color.convert_all(wanted, records.size)
+    for i, record in records { measured[i] = record.color() }
+    colors = color.convert_all(measured, records.size)
+    for i in 0..records.size {
+      total += color.error_between(Color { bits: colors[i] }, Color { bits: wanted_colors[i] })
+    }
+  }
+
+  total
+}
