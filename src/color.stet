@@ -32,11 +32,12 @@ const hex_values: [u8; 256] = {
   values
 }
 
-// Returns the bytes of a text such as "#1a2b3c".
-pub fn to_hex(color: Rgb) -> [u8; 7] {
-  var text = [u8('#'); 7]
-  for i in 0..6 { text[6 - i] = "0123456789abcdef"[(color >> (4 * i)) & 15] }
-  text
+const hex_pairs: List<u16> = List.filled_by(256, byte => byte.hex(2).bytes.load_le16(0))
+
+// Returns six digits such as 1a2b3c, with the first in the lowest byte.
+pub inline fn hex_digits(color: Rgb) -> u64 {
+  [red, green, blue] = channels(color)
+  u64(hex_pairs[red]) | (u64(hex_pairs[green]) << 16) | (u64(hex_pairs[blue]) << 32)
 }
 
 // One coordinate of Oklab, in thousandths.

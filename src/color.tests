@@ -17,11 +17,15 @@ test parse_hex {
   "#fff"     => none
   "#1a2b3c4" => none
   "#+a2b3c"  => none
+  "##a2b3c"  => none
+  "##1a2b3c" => none
   "orange"   => none
   ""         => none
 }
 
-test "to_hex writes six digits" (value: Rgb) { expect to_hex(value) == "#{value.hex(6)}".bytes }
+test "hex_digits writes six digits" (value: Rgb) {
+  expect hex_digits(value).le_bytes()[..] == concat([value.hex(6), [0, 0]])
+}
 
 test "channels undoes rgb" (red: u8, green: u8, blue: u8) {
   expect channels(rgb(red, green, blue)) == [red, green, blue]

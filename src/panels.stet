@@ -1,7 +1,7 @@
 // Cuts the wall into panels, and writes each one's setting list.
 import ./color
 import ./picture { Shape }
-import ./stock { Stock }
+import ./stock { Record, Stock }
 import ./wall { Wall }
 
 // A rectangle of the wall, without its bottom row and right column. These count from 0.
@@ -30,40 +30,167 @@ pub fn Grid.file_name(self, row: Size, column: Size) -> Text {
   "r{(row + 1).zero_pad("{@down()}".size)}-c{(column + 1).zero_pad("{@across()}".size)}.csv"
 }
 
+// Think of all the lists' lines as one sequence, panel after panel. This returns the panel that has
+// a line, and how many of that panel's lines come before it.
+fn Grid.locate(self, line: Size) -> (Panel, Size) {
+  require line < @wall.area()
+
+  row = line / @wall.width / @panel.height
+  first = @panel_at(row, 0)
+  (in_row, lines_per_panel) = (line - first.top * @wall.width, first.area())
+  (@panel_at(row, in_row / lines_per_panel), in_row % lines_per_panel)
+}
+
+fn Panel.width(self) -> Int { @right - @left }
+fn Panel.area(self) -> Int { @width() * (@bottom - @top) }
+
 const header = "row,column,panel_row,panel_column,tile,color,pinned\n"
 const flush_size = 1 << 16
 
-// Passes `add` the panel's list in pieces: a line for each position, in reading order.
-pub fn write_list<E>(plan: Wall, lots: Stock, panel: Panel, add: fn([u8]) fails E) {
-  var out = copy header.bytes
-  for row in panel.top..panel.bottom {
-    records = lots.fetch(plan.row(row)[panel.left..panel.right])
-    for column in panel.left..panel.right {
-      for number in [row, column, row - panel.top, column - panel.left] {
-        out.extend_number(number + 1, 10)
-        out.push(',')
-      }
+// The most that a line takes apart from its name, counting what's written past its end.
+const line_margin = 80
 
-      record = records[column - panel.left]
-      add_cell(edit out, record.name())
-      out.push(',')
-      out.extend(color.to_hex(record.color()))
-      out.extend(if plan.is_pinned(row, column) { ",yes\n" } else { ",no\n" })
-      if out.size >= flush_size {
-        add(out)
-        out.clear()
-      }
-    }
-  }
+// Records are fetched this many at a time.
+const batch_size = 128
 
-  add(out)
+// A number that counts from 1, and a comma. It's always copied whole, which is quicker.
+type Label { text: [u8; 16], size: Size } where size <= 11
+
+fn Label.new(index: Size) -> Label {
+  number = u32(index + 1)
+  var text = [u8(','); 16], left = number
+  digits = number.ilog10() + 1
+  for at in reverse 0..digits { (text[at], left) = ('0' + u8(left % 10), left / 10) }
+  Label { text, size: digits + 1 }
 }
 
-// A name has no line breaks, so only a comma or a quote calls for quoting.
-fn add_cell(edit out: List<u8>, name: [u8]) {
-  if name.find_in(stock.quoted_characters) is none {
-    out.extend(name)
-  } else {
-    out.extend(concat(["\"", name.replace("\"", "\"\""), "\""]))
+inline fn Label.write(self, edit out: [u8], edit at: Size) {
+  out[at..at + 16].copy_from(@text)
+  at += @size
+}
+
+const ending = ",no\n".bytes.load_le64_padded()
+const pinned_ending = ",yes\n".bytes.load_le64_padded()
+
+// The buffers for writing lists. `out` has `size` bytes that haven't been passed on.
+pub type Formatter { out: List<u8> = [], size: Size = 0, columns: List<(Label, Label)> = [] }
+
+pub fn Formatter.new() -> Formatter { Formatter {} }
+
+// Passes `add` the lines `from..to` of the sequence, in pieces, and says which pieces end a list.
+// A list has a header, and then a line for each position in reading order.
+pub fn Formatter.write_lines<E>(
+  edit self,
+  plan: Wall,
+  lots: Stock,
+  grid: Grid,
+  from: Size,
+  to: Size,
+  add: fn([u8], Bool) fails E,
+) {
+  var next = from
+  while next < to {
+    (panel, first) = grid.locate(next)
+    end = min(panel.area(), first + to - next)
+    @write_part(plan, lots, panel, first, end, bytes => add(bytes, false))
+    add(@out[..@size], end == panel.area())
+    next += end - first
   }
+}
+
+// Writes a panel's lines `first..end`, and leaves the last of them in `out`.
+fn Formatter.write_part<E>(
+  edit self,
+  plan: Wall,
+  lots: Stock,
+  panel: Panel,
+  first: Size,
+  end: Size,
+  add: fn([u8]) fails E,
+) {
+  @size = 0
+  if first == 0 {
+    @out.grow_to(header.size, 0)
+    @out[..header.size].copy_from(header)
+    @size = header.size
+  }
+
+  // The columns' labels repeat from row to row. They start with the first line's.
+  width = panel.width()
+  @columns.clear()
+  for i in 0..min(width, end - first) {
+    column = (first + i) % width
+    @columns.push((Label(panel.left + column), Label(column)))
+  }
+
+  var line = first
+  while line < end {
+    (row, column, label) = (line / width, line % width, (line - first) % width)
+    count = min(min(end - line, batch_size), width - max(column, label))
+    records = lots.fetch(plan.row(panel.top + row)[panel.left + column..][..count])
+    run = Run {
+      rows: (Label(panel.top + row), Label(row)),
+      columns: @columns[label..label + count],
+      records,
+      first_position: (panel.top + row) * plan.shape.width + panel.left + column,
+    }
+
+    var done = 0
+    while done < count {
+      if @size >= flush_size {
+        add(@out[..@size])
+        @size = 0
+      }
+
+      @out.grow_to(flush_size + line_margin + 2 * lots.longest_name, 0)
+      (done, @size) = run.write(plan, lots.needs_quotes, done, edit @out, @size)
+    }
+
+    line += count
+  }
+}
+
+// Successive positions in a row of a panel.
+type Run {
+  rows: (Label, Label),
+  columns: [(Label, Label)],
+  records: [Record],
+  first_position: Size,
+}
+
+// Writes lines from the one numbered `first`, at `start`, until it's time to flush. Returns the
+// next line's number, and where it would go.
+fn Run.write(
+  self,
+  plan: Wall,
+  may_quote: Bool,
+  first: Size,
+  edit out: [u8],
+  start: Size,
+) -> (Size, Size) {
+  var at = start
+  for i in first..@records.size {
+    if at >= flush_size { return (i, at) }
+    (record, column) = (@records[i], @columns[i])
+    @rows.0.write(edit out, edit at)
+    column.0.write(edit out, edit at)
+    @rows.1.write(edit out, edit at)
+    column.1.write(edit out, edit at)
+    name = record.name()
+    if may_quote and name.find_in(stock.quoted_characters) is not none {
+      quoted = concat(["\"", name.replace("\"", "\"\""), "\""])
+      out[at..at + quoted.size].copy_from(quoted)
+      at += quoted.size
+    } else {
+      out[at..at + name.size].copy_from(name)
+      at += name.size
+    }
+
+    is_pinned = plan.is_pinned(@first_position + i)
+    out.store_le64(at, (color.hex_digits(record.color()) << 16) | u64(",#".bytes.load_le16(0)))
+    out.store_le64(at + 8, if is_pinned { pinned_ending } else { ending })
+    at += 12 + Int(is_pinned)
+  }
+
+  (@records.size, at)
 }

@@ -36,12 +36,10 @@ test "a long list with awkward names reads back as the wall has it" {
   lots.add("grès", 0xc0b0a0, 1500)
   plan = wall.arrange(lots, samples.noise(1, 60, 50), Pins(lots, 3000), 0)
   var written = List<u8>()
-  write_list(
-    plan,
-    lots,
-    Panel { top: 2, left: 1, bottom: 50, right: 60 },
-    piece => written.extend(piece),
-  )
+  var formatter = Formatter()
+  panel = Panel { top: 2, left: 1, bottom: 50, right: 60 }
+  formatter.write_part(plan, lots, panel, 0, panel.area(), piece => written.extend(piece))
+  written.extend(formatter.out[..formatter.size])
   rows = csv.rows(written.utf8() else panic("a list is text"), ',')
   expect written.size > flush_size and rows.size == 1 + 48 * 59
   for i, cells in rows[1..] {
@@ -55,4 +53,10 @@ test "a long list with awkward names reads back as the wall has it" {
     expect cells[..4].join(" ") == "{row + 3} {column + 2} {row + 1} {column + 1}"
       and cells[4..] == tile
   }
+}
+
+test "a label has room for the last column of the widest wall" {
+  (index, text) = each((0, "1,"), (9, "10,"), ((1 << 31) - 2, "2147483647,"))
+  label = Label(index)
+  expect label.text[..label.size] == text.bytes
 }

@@ -15,7 +15,7 @@ fn write_chunk<E>(kind: Str, body: [u8], add: fn([u8]) fails E) {
 }
 
 // Passes `add` an RGB file in pieces. `paint` fills in a row, with three bytes for each pixel.
-pub fn write<E>(shape: Shape, paint: fn(Size, edit [u8]), add: fn([u8]) fails E) {
+pub fn write<E>(shape: Shape, paint: fn(Size, edit [u8]) fails E, add: fn([u8]) fails E) {
   add(signature)
   eight_bit_rgb: [u8; 5] = [8, 2, 0, 0, 0]
   header = concat([u32(shape.width).be_bytes(), u32(shape.height).be_bytes(), eight_bit_rgb])

@@ -16,13 +16,14 @@ fn painted(cell: Int, y: Size) -> List<u32> {
   }
 
   var line = List.filled(2 * cell * 3, u8(0))
-  paint_line(wall.arrange(lots, target, Pins(lots, 4), 0), lots, cell, y, edit line)
+  plan = wall.arrange(lots, target, Pins(lots, 4), 0)
+  paint_line(colors_of_rows(plan, lots, y / cell, 1), cell, y, edit line)
   line.chunks(3).map(pixel => color.rgb(pixel[0], pixel[1], pixel[2]))
 }
 
 test "tiles are drawn where they go, with grout only between large ones" {
-  (blue, red) = (u32(0x0000aa), u32(0xbb0000))
+  (blue, red, gray) = (u32(0x0000aa), u32(0xbb0000), u32(0x46423e))
   expect painted(2, 1) == [blue, blue, red, red] and painted(2, 2) == [red, red, blue, blue]
-  expect painted(8, 6) == List.filled(7, blue) + [grout] + List.filled(7, red) + [grout]
-  expect painted(8, 7).all(pixel => pixel == grout)
+  expect painted(8, 6) == List.filled(7, blue) + [gray] + List.filled(7, red) + [gray]
+  expect painted(8, 7).all(pixel => pixel == gray)
 }

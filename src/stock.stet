@@ -16,6 +16,7 @@ type Batch {
   records: List<u8> = [],
   ends: List<u32> = [],
   counts: List<u32> = [],
+  longest_name: Size = 0,
   needs_quotes: Bool = false,
 }
 
@@ -33,6 +34,7 @@ inline fn Batch.add(edit self, name: [u8], measured: Rgb, count: u32, is_plain: 
   @records.extend(name)
   @ends.push(u32(@records.size))
   @counts.push(count)
+  @longest_name = max(@longest_name, name.size)
 }
 
 // A name has no line breaks, so only a comma or a quote calls for quoting.
@@ -47,6 +49,7 @@ const lots_per_shortcut = 1024
 pub type Stock {
   pub readonly lot_count: Size = 0,
   pub readonly tile_count: Int = 0,
+  pub readonly longest_name: Size = 0,
   pub readonly needs_quotes: Bool = false,  // whether any name does
   records: List<u8> = [],
   bounds: List<u32> = [],
@@ -100,6 +103,7 @@ simd fn Stock.append(edit self, batch: Batch) {
   @records.extend(batch.records)
   @shortcuts.grow_to(end_lot.ceil_div(lots_per_shortcut), u32(@pages.size - 1))
   @tile_count += if not_single == 0 { batch.counts.size } else { batch.counts.sum(n => Int(n)) }
+  @longest_name = max(@longest_name, batch.longest_name)
   (@lot_count, @needs_quotes) = (end_lot, @needs_quotes or batch.needs_quotes)
 }
 

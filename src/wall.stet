@@ -26,9 +26,7 @@ pub type Wall {
 // Rows and columns count from 0.
 pub fn Wall.row(self, row: Size) -> [u32] { @tiles.chunk(row, @shape.width) }
 
-pub inline fn Wall.is_pinned(self, row: Size, column: Size) -> Bool {
-  pins.has_bit(@pinned, row * @shape.width + column)
-}
+pub inline fn Wall.is_pinned(self, position: Size) -> Bool { pins.has_bit(@pinned, position) }
 
 // Each lot has as many tiles among these as it has in the stock, and there are no others.
 pub spec fn is_exactly_the_stock(tiles: [u32], lots: Stock) -> Bool {

@@ -37,7 +37,7 @@ test "every tile is set once, pins stay, and the error reported is the wall's" (
       lot = wall.row(row)[column]
       used[lot] += 1
       pin = expected_pins[row * width + column]
-      expect pin == if wall.is_pinned(row, column) { lot } else { none }
+      expect pin == if wall.is_pinned(row * width + column) { lot } else { none }
       wanted = plain_color.of_rgb(target.pixels[row * width + column])
       error += color.error_between(plain_color.of_rgb(lots.record(lot).color()), wanted)
     }

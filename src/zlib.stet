@@ -2,19 +2,32 @@
 import ./inflate { Damaged }
 
 // Returns the Adler-32 checksum of the earlier bytes followed by these. It starts at 1.
-pub fn adler32(earlier: u32, bytes: [u8]) -> u32 {
+pub simd fn adler32(earlier: u32, bytes: [u8]) -> u32 {
   var low = Int(earlier & 0xffff), high = Int(earlier >> 16)
-  for run in bytes.chunks(1 << 16) {
-    for byte in run {
-      low += byte
-      high += low
+  for number in 0..bytes.size / run_size {
+    run = bytes.chunk(number, run_size)
+    var sum: i32 = 0, weighted: i32 = 0
+    for i in 0..run_size {
+      sum += i32(run[i])
+      weighted += i32(run[i]) * i32(weights[i])
     }
 
-    (low, high) = (low % 65_521, high % 65_521)
+    (low, high) = ((low + sum) % 65_521, (high + low * run_size + weighted) % 65_521)
   }
 
-  u32(high * 0x10000 + low)
+  for byte in bytes.last_items(bytes.size % run_size) {
+    low += byte
+    high += low
+  }
+
+  u32(high % 65_521 * 0x10000 + low % 65_521)
 }
+
+const run_size = 512
+
+// A byte of a run counts toward the high half once for itself, and once for each byte after it.
+type Weight = i16 where 0 <= it <= run_size
+const weights = List<Weight>.filled_by(run_size, i => i16(run_size - i))
 
 // Fails unless the stream is intact and holds exactly `size` bytes.
 pub fn decompress(stream: [u8], size: Size) -> List<u8> {

@@ -58,3 +58,14 @@ test "a flipped bit never gives other bytes" {
     stream[bit / 8] ^= u8(1) << (bit % 8)
   }
 }
+
+test "Adler-32 is the plain sum" (piece: [u8], times: u8, start: [u8]) {
+  bytes = piece.repeat(times)
+  var low = 1, high = 0
+  for byte in start + bytes {
+    low = (low + byte) % 65_521
+    high = (high + low) % 65_521
+  }
+
+  expect adler32(adler32(1, start), bytes) == high * 0x10000 + low
+}

@@ -1,0 +1,101 @@
+import io
+import random
+import system { FakeDisk }
+import unix
+import ./picture { Shape }
+import ./pins { Pins }
+import ./png_reader
+import ./samples
+
+with Fs, Disk, FileInfo, FileControl = FakeDisk.new(), Process = unix.FakeProcess.new()
+
+// A setting list, written a line at a time as it was before tuning.
+fn plain_list(plan: Wall, lots: Stock, panel: panels.Panel) -> Text {
+  var list = "row,column,panel_row,panel_column,tile,color,pinned\n"
+  for row in panel.top..panel.bottom {
+    for column in panel.left..panel.right {
+      lot = plan.row(row)[column]
+      name = lots.name(lot)
+      cell = if name.has(',') or name.has('"') { "\"{name.replace("\"", "\"\"")}\"" } else { name }
+      pinned = if plan.is_pinned(row * plan.shape.width + column) { "yes" } else { "no" }
+      list.add("{row + 1},{column + 1},{row - panel.top + 1},{column - panel.left + 1},")
+      list.add("{cell},#{lots.record(lot).color().hex(6)},{pinned}\n")
+    }
+  }
+
+  list
+}
+
+// Saves a wall whose lots have these names, and checks every file.
+fn expect_saved(names: [Text], grid: Grid, lines_per_job: Size) {
+  var lots = Stock(), rng = random.new(lines_per_job)
+  area = grid.wall.area()
+  for i, name in names {
+    lots.add(name, u32(rng.below(1 << 24)), u32((area + i) / names.size))
+  }
+
+  var fixed = Pins(lots, area)
+  fixed.add(lots, u32(rng.below(area)), u32(names.size - 1))
+  plan = wall.arrange(lots, samples.noise(1, grid.wall.width, grid.wall.height), fixed, 0)
+  save("plan", plan, lots, grid, lines_per_job)
+  expect io.list_names("plan/panels").size == grid.down() * grid.across()
+  for row in 0..grid.down() {
+    for column in 0..grid.across() {
+      expect io.read_text("plan/panels/{grid.file_name(row, column)}")
+        == plain_list(plan, lots, grid.panel_at(row, column))
+    }
+  }
+
+  shown = png_reader.decode(io.read("plan/preview.png"))
+  cell = shown.shape.width / grid.wall.width
+  for position, lot in plan.tiles {
+    (row, column) = (position / grid.wall.width, position % grid.wall.width)
+    expect shown.pixels[(row * shown.shape.width + column) * cell] == lots.record(lot).color()
+  }
+}
+
+type Small = Int where 1 <= it <= 7
+
+test "the files show the wall, however the work is divided" (
+  width: Small,
+  height: Small,
+  across: Small,
+  down: Small,
+  lines_per_job: Small,
+) {
+  grid = Grid { wall: Shape { width, height }, panel: Shape { width: across, height: down } }
+  expect_saved(["a", "b, \"c\"", "grès d'Alsace, or like it"], grid, lines_per_job)
+}
+
+test "a wide wall's files do too" {
+  set_time_limit(120s)
+  grid = Grid {
+    wall: Shape { width: 1001, height: 5 },
+    panel: Shape { width: each(300, 5000), height: 2 },
+  }
+
+  expect_saved(["a", "bc"], grid, 700)
+}
+
+test "long names take several parcels" {
+  set_time_limit(120s)
+  shape = Shape { width: 6, height: 3 }
+  expect_saved(["a", "\"".repeat(70_000)], Grid { wall: shape, panel: shape }, 100)
+}
+
+test "the files are the same in whatever order the cores run" {
+  grid = Grid { wall: Shape { width: 3, height: 4 }, panel: Shape { width: 2, height: 3 } }
+  lots = samples.stock_of([(0x102030, 5), (0xf0e0d0, 7)])
+  plan = wall.arrange(lots, samples.noise(1, 3, 4), Pins(lots, 12), 0)
+  is_saved = simulate(
+    () => {
+      save("plan", plan, lots, grid, 1)
+      true
+    } catch _ {
+      false
+    }
+  )
+  if is_saved {
+    expect io.read_text("plan/panels/r2-c1.csv") == plain_list(plan, lots, grid.panel_at(1, 0))
+  }
+}
