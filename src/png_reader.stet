@@ -1,9 +1,11 @@
 // Reads a PNG file of any color type and depth. Its colors are taken to be sRGB.
 import crc
+import parallel
 import ./color { Rgb }
 import ./picture { Picture, Shape }
 import ./png
-import ./problem { refuse }
+import ./png_filters { padding }
+import ./problem { Problem, refuse }
 import ./zlib
 
 table Kind   | code: u8 | samples: Int | least_depth: Int | most_depth: Int {
@@ -29,6 +31,7 @@ fn damaged() -> never { refuse("the PNG file is damaged or cut short") }
 
 fn read_chunks(file: [u8]) -> Chunks {
   var chunks = Chunks {}, at = png.signature.size
+  chunks.stream.reserve_exact(file.size)
   loop {
     size = Int(file.be32(at) else damaged())
     chunk = file.slice(at + 4, at + 8 + size) else damaged()
@@ -83,31 +86,6 @@ fn Header.extent(self, pass: Pass) -> (Int, Int) {
 
 fn Header.bytes_for(self, pixels: Int) -> Int { (pixels * @kind.samples * @depth).ceil_div(8) }
 
-fn paeth(left: u8, above: u8, corner: u8) -> u8 {
-  estimate = Int(left) + above - corner
-  (from_left, from_above, from_corner) =
-    ((estimate - left).abs(), (estimate - above).abs(), (estimate - corner).abs())
-  if from_left <= min(from_above, from_corner) { return left }
-  if from_above <= from_corner { above } else { corner }
-}
-
-// `step` is the bytes in a pixel.
-fn unfilter(filter: u8, edit line: [u8], previous: [u8], step: Int) {
-  require previous.size == line.size
-
-  if filter == 0 { return }
-  for i, above in previous {
-    (left, corner) = if i >= step { (line[i - step], previous[i - step]) } else { (u8(0), u8(0)) }
-    line[i] = line[i] +% match filter {
-      1 => left
-      2 => above
-      3 => u8((Int(left) + above) / 2)
-      4 => paeth(left, above, corner)
-      else => damaged()
-    }
-  }
-}
-
 inline fn sample_at(line: [u8], index: Int, depth: Int) -> Int {
   if depth == 8 { return line[index] }
   if depth == 16 { return line.load_be16(index * 2) }
@@ -142,37 +120,133 @@ inline fn pixel_at(header: Header, chunks: Chunks, line: [u8], column: Int) -> R
   if is_key { none } else { color.rgb(channels[0], channels[1], channels[2]) }
 }
 
+// Converts a line of the commonest kinds, with eight bits for each of red, green and blue. Returns
+// false if it's of another kind, or if a pixel may not be opaque.
+simd fn convert_quickly(header: Header, chunks: Chunks, line: [u8], edit pixels: [Rgb]) -> Bool {
+  if header.depth != 8 or not chunks.transparency.is_empty() { return false }
+  var alpha: u32 = 255
+  match header.kind {
+    :rgb => {
+      samples = line[..3 * pixels.size]
+      for i in 0..pixels.size {
+        pixels[i] = color.rgb(samples[3 * i], samples[3 * i + 1], samples[3 * i + 2])
+      }
+    }
+    :rgb_alpha => {
+      samples = line[..4 * pixels.size]
+      for i in 0..pixels.size {
+        pixel = samples.load_be32(4 * i)
+        (pixels[i], alpha) = (pixel >> 8, alpha & pixel)
+      }
+    }
+    :gray | :indexed | :gray_alpha => return false
+  }
+
+  alpha == 255
+}
+
+// Turns the decompressed bytes into pixels as they arrive. The lists grow only as bytes turn up, so
+// a false size costs nothing.
+type Canvas {
+  pixels: List<Rgb> = [],
+  pass: Size = 0,
+  row: Size = 0,           // within the pass
+  pending: List<u8> = [],  // the part of a line that has arrived, starting with its filter
+  line: List<u8> = [],
+  previous: List<u8> = [],
+  problem: Problem? = none,  // the first, which is reported only if the stream is intact
+}
+
+fn Header.passes(self) -> [Pass] {
+  if @is_interlaced { interlaced_passes[..] } else { single_pass[..] }
+}
+
+fn Canvas.add(edit self, header: Header, chunks: Chunks, bytes: [u8]) {
+  var left = bytes
+  while not left.is_empty() and @problem is none {
+    pass = header.passes()[@pass]
+    (columns, rows) = header.extent(pass)
+    if @row == rows {
+      (@pass, @row) = (@pass + 1, 0)
+      @previous.clear()
+      continue
+    }
+
+    size = 1 + header.bytes_for(columns)
+    piece = left.first_items(size - @pending.size)
+    @pending.extend(piece)
+    left = left[piece.size..]
+    if @pending.size < size { return }
+    @add_line(header, chunks, pass, columns) catch e { @problem = e }
+  }
+}
+
+fn Canvas.add_line(edit self, header: Header, chunks: Chunks, pass: Pass, columns: Size) {
+  @pending.grow_by(padding, 0)
+  size = @pending.size - 1
+  @previous.grow_to(size, 0)
+  @line.grow_to(size, 0)
+  @line.truncate(size)
+  if not png_filters.unfilter(
+    @pending[0],
+    @pending[1..],
+    @previous,
+    edit @line,
+    header.bytes_for(1),
+  ) {
+    damaged()
+  }
+
+  (left, top, across, down) = pass
+  (y, width) = (top + @row * down, header.shape.width)
+  @pixels.grow_to((y + 1) * width, 0)
+  edit pixels = @pixels.chunk(y, width)
+  if across > 1 or not convert_quickly(header, chunks, @line, edit pixels) {
+    for column in 0..columns {
+      x = left + column * across
+      pixels[x] = pixel_at(header, chunks, @line, column)
+        else refuse("row {y + 1}, column {x + 1} isn't opaque, and every position needs a color")
+    }
+  }
+
+  swap(edit @line, edit @previous)
+  @pending.clear()
+  @row += 1
+}
+
+// Fails if the stream is damaged. One core paints while the others decompress what comes next.
+fn paint(header: Header, chunks: Chunks, size: Size) -> Canvas {
+  var canvas = Canvas {}, reader = zlib.Reader(chunks.stream, size)
+
+  // An interlaced file's first pass reaches all over the picture, so it waits until its size is
+  // known to be true.
+  var waiting = List<u8>(), next = reader.next()
+  while next.take() is some(bytes) {
+    (next, _) = parallel.both_complete(
+      () => reader.next(),
+      () => if header.is_interlaced {
+        waiting.extend(bytes)
+      } else {
+        canvas.add(header, chunks, bytes)
+      },
+    )
+  }
+
+  canvas.add(header, chunks, waiting)
+  canvas
+}
+
 pub fn decode(file: [u8]) -> Picture {
   require file.starts_with(png.signature)
 
   chunks = read_chunks(file)
   header = read_header(chunks.header)
-  passes = if header.is_interlaced { interlaced_passes[..] } else { single_pass[..] }
-  size = passes.sum(pass => {
+  size = header.passes().sum(pass => {
     (columns, rows) = header.extent(pass)
     rows * (1 + header.bytes_for(columns))
   })
 
-  var lines = zlib.decompress(chunks.stream, size) catch _ { damaged() }
-  var pixels = List<Rgb>.filled(header.shape.area(), 0), at = 0
-  for pass in passes {
-    (left, top, across, down) = pass
-    (columns, rows) = header.extent(pass)
-    var previous = List.filled(header.bytes_for(columns), u8(0))
-    for row in 0..rows {
-      filter = lines[at]
-      edit line = lines[at + 1..at + 1 + previous.size]
-      unfilter(filter, edit line, previous, header.bytes_for(1))
-      for column in 0..columns {
-        (x, y) = (left + column * across, top + row * down)
-        pixels[y * header.shape.width + x] = pixel_at(header, chunks, line, column)
-          else refuse("row {y + 1}, column {x + 1} isn't opaque, and every position needs a color")
-      }
-
-      previous.copy_from(line)
-      at += 1 + previous.size
-    }
-  }
-
-  Picture { shape: header.shape, pixels }
+  canvas = paint(header, chunks, size) catch _ { damaged() }
+  if canvas.problem is some(problem) { fail problem }
+  Picture { shape: header.shape, pixels: canvas.pixels }
 }

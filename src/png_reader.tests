@@ -74,6 +74,7 @@ test "a pixel that isn't opaque is refused" {
   expect describe(file_of(2, 1, [8, 4, 0], [], [0, 9, 255, 9, 254])) == message
   expect describe(file_of(2, 1, [8, 2, 0], [("tRNS", [0, 1, 0, 2, 0, 3])], [0, 1, 2, 4, 1, 2, 3]))
     == message
+  expect describe(file_of(2, 1, [8, 6, 0], [], [0, 1, 2, 3, 255, 1, 2, 3, 254])) == message
   palette: List<u8> = [1, 2, 3, 4, 5, 6]
   expect describe(file_of(2, 1, [8, 3, 0], [("PLTE", palette), ("tRNS", [0])], [0, 1, 0]))
     == message
@@ -94,6 +95,25 @@ test "a damaged file is refused" {
     changed[at] ^= 1
     expect describe(whole[..at]) == message and describe(changed) == message
   }
+}
+
+test "damage is reported, and not a transparent pixel before it" {
+  expect describe(file_of(1, 2, [8, 4, 0], [], [0, 9, 0, 0, 9]))
+    == "the PNG file is damaged or cut short"
+}
+
+test "lines may arrive in pieces of any size" {
+  header = Header {
+    shape: Shape { width: 3, height: 2 },
+    kind: :rgb,
+    depth: 8,
+    is_interlaced: false,
+  }
+
+  lines: List<u8> = [1, 1, 2, 3, 1, 1, 1, 1, 1, 1, 2, 0, 0, 0, 1, 1, 1, 2, 2, 2]
+  var canvas = Canvas {}
+  for piece in lines.chunks(each(1, 3, 10, 11)) { canvas.add(header, Chunks {}, piece) }
+  expect canvas.pixels == [0x010203, 0x020304, 0x030405, 0x010203, 0x030405, 0x050607]
 }
 
 test "any header and lines give a picture or a refusal" (lines: [u8], extra: List<u8>) {

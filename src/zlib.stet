@@ -1,5 +1,6 @@
 // The zlib format (RFC 1950), which holds a PNG file's pixels.
-import ./inflate { Damaged }
+import ./huffman { Damaged }
+import ./inflate { Inflater }
 
 // Returns the Adler-32 checksum of the earlier bytes followed by these. It starts at 1.
 pub simd fn adler32(earlier: u32, bytes: [u8]) -> u32 {
@@ -29,14 +30,27 @@ const run_size = 512
 type Weight = i16 where 0 <= it <= run_size
 const weights = List<Weight>.filled_by(run_size, i => i16(run_size - i))
 
-// Fails unless the stream is intact and holds exactly `size` bytes.
-pub fn decompress(stream: [u8], size: Size) -> List<u8> {
+// Decompresses a stream a piece at a time.
+pub type Reader { inflater: Inflater, checksum: u32 = 1 }
+
+// The stream has to hold exactly `size` bytes.
+pub fn Reader.new(stream: [u8], size: Size, piece_size: Size = inflate.piece_size) -> Reader {
   header = stream.be16(0) else fail Damaged {}
   is_deflate_without_dictionary = (header & 0x8f20) == 0x0800
   if not is_deflate_without_dictionary or header % 31 != 0 { fail Damaged {} }
-  (bytes, rest) = inflate.inflate(stream[2..], size)
-  if rest.be32(0) != adler32(1, bytes) { fail Damaged {} }
-  bytes
+  Reader { inflater: Inflater(stream[2..], size, piece_size) }
+}
+
+// Returns the next bytes, or none after the last. Only then is the stream known to be intact.
+pub fn Reader.next(edit self) -> List<u8>? {
+  next = @inflater.next()
+  if next is some(bytes) {
+    @checksum = adler32(@checksum, bytes)
+  } else if @inflater.rest().be32(0) != @checksum {
+    fail Damaged {}
+  }
+
+  next
 }
 
 const max_stored_block = 0xffff

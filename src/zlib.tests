@@ -1,5 +1,11 @@
 import codec
 
+fn decompress(stream: [u8], size: Size) -> List<u8> {
+  var reader = Reader(stream, size, 1000), all = List<u8>()
+  while reader.next() is some(bytes) { all.extend(bytes) }
+  all
+}
+
 test "Adler-32 has its known values" {
   expect adler32(1, "Wikipedia") == 0x11e60398
   expect adler32(adler32(1, "Wiki"), "pedia") == 0x11e60398
