@@ -45,8 +45,8 @@ pub fn arrange(lots: Stock, take target: Picture, fixed: Pins, rounds: Size) -> 
     result.shape == old target.shape and result.tiles.size == old target.pixels.size
   }
 
-  claim if succeeds { is_exactly_the_stock(result.tiles, lots) }
-  claim if succeeds { has_every_pin(result.tiles, fixed) }
+  tested claim if succeeds { is_exactly_the_stock(result.tiles, lots) }
+  tested claim if succeeds { has_every_pin(result.tiles, fixed) }
 
   shape = target.shape
   if lots.tile_count != shape.area() { fail Mismatch { tiles: lots.tile_count, shape } }
@@ -118,6 +118,7 @@ fn tally_of(tiles: [u32], lot_count: Size) -> Tally? {
 const pages_per_task = 1024
 
 fn keeps_every_pin(tiles: [u32], fixed: Pins) -> Bool {
+  require tiles.size <= fixed.pinned.size * pins.page_size
   tested claim if result { has_every_pin(tiles, fixed) }
 
   pages = fixed.pinned.size
