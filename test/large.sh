@@ -19,3 +19,25 @@ diff -rq plan one_core
 export LC_ALL=C
 grep -q 'after 5,879,349 swaps' summary
 [ "$(cat plan/preview.png plan/panels/* | cksum)" = "4160029205 72943989" ]
+
+# The picture as a compressed PNG file, which is decoded in many pieces, gives the same plan.
+python3 - <<'END'
+import struct, zlib
+
+def chunk(kind, body):
+    return struct.pack(">I", len(body)) + kind + body + struct.pack(">I", zlib.crc32(kind + body))
+
+pixels = open("sunset.ppm", "rb").read()[-6_000_000:]
+lines = b"".join(b"\0" + pixels[at:at + 6000] for at in range(0, len(pixels), 6000))
+header = chunk(b"IHDR", struct.pack(">IIBBBBB", 2000, 1000, 8, 2, 0, 0, 0))
+packer = zlib.compressobj(strategy=zlib.Z_RLE)  # loosely, so that there are many blocks
+body = chunk(b"IDAT", packer.compress(lines) + packer.flush()) + chunk(b"IEND", b"")
+open("sunset.png", "wb").write(b"\x89PNG\r\n\x1a\n" + header + body)
+END
+"$PROGRAM" stock.csv sunset.png from_png --pins pins.csv --panel 48x64 | diff - summary
+diff -rq plan from_png
+
+# Pinning the upper half's lists keeps those panels as they were. This checksum is the old one too.
+"$PROGRAM" stock.csv sunset.png again --panel 48x64 $(printf -- '--pins %s ' plan/panels/r0[1-8]-*)
+[ "$(cat again/panels/r0[1-8]-* | cut -d, -f1-6)" = "$(cat plan/panels/r0[1-8]-* | cut -d, -f1-6)" ]
+[ "$(cat again/preview.png again/panels/* | cksum)" = "411638588 73967988" ]
