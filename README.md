@@ -38,35 +38,43 @@ the plan can't be saved.
 The two main arrays hold the tiles and the positions, at eight bytes an item, and the tile at an
 index goes in the position at that index.
 
-1. src/split.stet picks the color direction in which a group varies most, splits both arrays at
+1. src/swatches.stet fills both arrays, and leaves out the pinned pairs.
+2. src/split.stet picks the color direction in which a group varies most, splits both arrays at
    their medians along it, and repeats on each half.
-2. src/blocks.stet searches blocks of 64 tiles for swaps, with vector instructions on all cores.
-   src/refine.stet accepts those that lower the error.
-3. src/wall.stet sorts the pairs into wall order, still in place, and checks the result.
+3. src/refine.stet has src/swaps.stet search blocks of 64 tiles, and make the swaps that lower the
+   error.
+4. src/wall_order.stet turns the pairs into a list of tiles in wall order, and src/wall.stet checks
+   that list.
 
-The matching is good, but not always the best possible. On four cores, a whole run took:
+Reading, matching and formatting use all cores, and vector instructions that work on sixteen
+colors, groups or blocks at once. The files src/plain_*.tests have simple versions of those steps,
+and the tests check that the answers are the same.
 
-| Positions | Stock | Time | Memory |
+The matching is good, but not always the best possible. On four cores, a whole run on a 4000x3000
+PNG photograph took:
+
+| Stock | Pins | Time | Memory |
 |-|-|-|-|
-| 16 million | 40 colors | 6 s | 260 MB |
-| 16 million | every tile measured and named | 14 s | 700 MB |
-| 64 million | 40 colors | 22 s | 1 GB |
+| 300 lots | a few thousand | 1.3 s | 200 MB |
+| every tile measured and named | none | 1.9 s | 335 MB |
+| every tile measured and named | the upper half's setting lists | 1.7 s | 335 MB |
+
+About 0.8 s of each goes on saving the plan, which one core does.
 
 ## What's proved
 
 These are about the tiles in memory, after the files have been read and before any is written.
 
-- A stock is refused by the arranging step exactly when its total differs from the number of positions.
-- Splitting and refining only reorder tiles. They lose none and repeat none.
-- They don't touch the start of the arrays, where pinned tiles are kept. Putting the pins there is
-  covered by the check below.
-- A proposed swap is accepted exactly when it lowers the whole wall's error. So refining never
-  raises that error, and has lowered it whenever it reports a swap.
+- The arranging step refuses a stock exactly when the total that was counted while reading it differs
+  from the number of positions. That counting is only tested.
+- The wall that it returns has the picture's shape, and one tile for each position.
 
 **Checked on every run,** before anything is written: the finished wall has exactly the stock's
-tiles, and each pinned tile is at its pin. It's proved that no wall gets past arranging otherwise.
+tiles, and each pinned tile is at its pin. Those two checks are themselves only tested.
 
-**Only tested:** reading the files, converting colors to Oklab, that splits fall at the median, how
-good the matching is, that each tile stays with its position as the wall is put in order, that the
-preview and the lists show that wall, and that OUT appears whole or not at all. test/large.sh checks
-a plan of two million tiles with a separate reader.
+**Only tested:** reading the files, converting colors to Oklab, that splitting and refining only
+reorder tiles, that splits fall at the median, that a swap is made only if it lowers the wall's
+error, that the error that's printed is the wall's, how good the matching is, that each tile stays
+with its position as the wall is put in order, that the preview and the lists show that wall, and
+that OUT appears whole or not at all. test/large.sh checks a plan of two million tiles with a
+separate reader.
