@@ -19,8 +19,11 @@ type Batch {
   longest_name: Size = 0,
   needs_quotes: Bool = false,
 }
+  claim @counts.size == @ends.size
 
 inline fn Batch.add(edit self, name: [u8], measured: Rgb, count: u32, is_plain: Bool) {
+  claim if succeeds { @counts == old @counts + [count] }
+
   if name.is_empty() { refuse("the tile has no name") }
   if not is_plain {
     if name.any(byte => byte < ' ' or byte == 0x7f) {
@@ -57,16 +60,31 @@ pub type Stock {
   shortcuts: List<u32> = [],  // the page that has every 1,024th lot
   counts: List<u32> = [],     // empty if every lot is one tile
 }
+  claim @lot_count <= 1 << 32
+  claim @counts.is_empty() or @counts.size == @lot_count
+  claim @tile_count == if @counts.is_empty() { @lot_count } else { @counts.sum() }
+
+// How many tiles each lot has.
+pub spec fn Stock.all_counts(self) -> [u32] {
+  claim result.size == @lot_count
+  claim result.sum() == @tile_count
+
+  if @counts.is_empty() { range_list(0, @lot_count).map(_ => u32(1)) } else { @counts }
+}
 
 pub fn Stock.new() -> Stock { Stock {} }
 
 pub fn Stock.add(edit self, name: Str, measured: Rgb, count: u32) {
+  claim if succeeds { @all_counts() == (old self).all_counts() + [count] }
+
   var batch = Batch {}
   batch.add(name, measured, count, false)
   @append(batch)
 }
 
 simd fn Stock.append(edit self, batch: Batch) {
+  claim if succeeds { @all_counts() == (old self).all_counts() + batch.counts }
+
   first_size = batch.ends.first() else return
   end_lot = @lot_count + batch.ends.size
   if end_lot > 1 << 32 { refuse("there are too many lines to number in 32 bits") }
@@ -76,7 +94,12 @@ simd fn Stock.append(edit self, batch: Batch) {
     unevenness |= (batch.ends[i] - batch.ends[i - 1]) ^ first_size
   }
 
-  for count in batch.counts { not_single |= count ^ 1 }
+  for i, count in batch.counts {
+    invariant (not_single == 0) == every k in 0..i { batch.counts[k] == 1 }
+
+    not_single |= count ^ 1
+  }
+
   stride = if unevenness == 0 { Int(first_size) } else { 0 }
   if stride > 0 and edit @pages.last() is some(page) and page.stride == stride {
     page.end_lot = end_lot
@@ -110,6 +133,8 @@ simd fn Stock.append(edit self, batch: Batch) {
 pub fn Stock.has_only_single_tiles(self) -> Bool { @counts.is_empty() }
 
 pub inline fn Stock.count(self, lot: u32) -> u32 {
+  claim if lot < @lot_count { result == @all_counts()[lot] }
+
   if @counts.is_empty() { 1 } else { @counts[lot] }
 }
 

@@ -40,7 +40,7 @@ pub spec fn has_every_pin(tiles: [u32], fixed: Pins) -> Bool {
 
 // The pins have to be for this stock and this picture.
 pub fn arrange(lots: Stock, take target: Picture, fixed: Pins, rounds: Size) -> Wall {
-  claim fails == (lots.tile_count != old target.shape.width * old target.shape.height)
+  claim fails == (lots.all_counts().sum() != old target.shape.width * old target.shape.height)
   claim if succeeds {
     result.shape == old target.shape and result.tiles.size == old target.pixels.size
   }
