@@ -149,16 +149,50 @@ pub spec fn wall_error(tiles: [Swatch], positions: [Swatch]) -> Int {
     .sum(i => squared_distance(tiles[i].color(), positions[i].color()))
 }
 
+// A wall's error is that of its two parts.
+pub proof fn error_adds_up(tiles: [Swatch], positions: [Swatch], middle: Int, end: Int) {
+  require 0 <= middle <= end <= tiles.size, end <= positions.size
+  decreases end
+  claim wall_error(tiles[..end], positions[..end])
+    == wall_error(tiles[..middle], positions[..middle])
+      + wall_error(tiles[middle..end], positions[middle..end])
+
+  if middle < end {
+    error_adds_up(tiles, positions, middle, end - 1)
+    error_of_last(tiles[..end], positions[..end])
+    error_of_last(tiles[middle..end], positions[middle..end])
+  }
+}
+
+proof fn error_of_last(tiles: [Swatch], positions: [Swatch]) {
+  require tiles.size == positions.size > 0
+
+  spec last = tiles.size - 1
+  claim wall_error(tiles, positions)
+    == wall_error(tiles[..last], positions[..last])
+      + squared_distance(tiles[last].color(), positions[last].color())
+}
+
 pub fn total_error(tiles: [Swatch], positions: [Swatch]) -> Int {
   require tiles.size == positions.size
-  tested claim result == wall_error(tiles, positions)
+  claim result == wall_error(tiles, positions)
 
   size = 1 << 14
-  parallel
-    .filled_by(tiles.size.ceil_div(size), chunk => {
-      chunk_error(tiles.chunk_up_to(chunk, size), positions.chunk_up_to(chunk, size))
-    })
-    .sum()
+  errors = parallel.filled_by(tiles.size.ceil_div(size), chunk => {
+    chunk_error(tiles.chunk_up_to(chunk, size), positions.chunk_up_to(chunk, size))
+  })
+
+  var total = 0
+  for chunk, error in errors {
+    spec done = min(chunk * size, tiles.size)
+
+    invariant total == wall_error(tiles[..done], positions[..done])
+
+    proof error_adds_up(tiles, positions, chunk * size, min((chunk + 1) * size, tiles.size))
+    total += error
+  }
+
+  total
 }
 
 simd fn chunk_error(tiles: [Swatch], positions: [Swatch]) -> Int {
