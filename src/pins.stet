@@ -1,5 +1,6 @@
 // The tiles that the artists have placed themselves.
 import masks
+import ./bit_list
 import ./problem { refuse }
 import ./stock { Stock }
 import ./tally { Tally }
@@ -24,13 +25,9 @@ pub fn Pins.new(lots: Stock, positions: Size) -> Pins {
   }
 }
 
-pub inline fn has_bit(words: [u64], position: Size) -> Bool {
-  (words[position / page_size] >> (position % page_size)) & 1 == 1
-}
-
 // The lot whose tile is pinned here, if any is.
 pub inline fn Pins.lot_at(self, position: Size) -> u32? {
-  if not has_bit(@pinned, position) { return none }
+  if not bit_list.is_set(@pinned, position) { return none }
   @lots[@page_starts[position / page_size] + position % page_size]
 }
 
@@ -57,6 +54,8 @@ pub inline fn Pins.each_in(self, from: Size, to: Size, visit: fn(Size, u32)) {
 
 // Repeating a pin changes nothing, so that the artists' file can overlap a finished panel's list.
 pub inline fn Pins.add(edit self, lots: Stock, position: u32, lot: u32) {
+  require lot < @used.lot_count()
+
   if @lot_at(position) is some(earlier) {
     if earlier == lot { return }
     refuse("\"{lots.name(earlier)}\" is already pinned there")

@@ -1,5 +1,6 @@
 // Fills the two main arrays with the tiles and the positions that aren't pinned.
 import parallel
+import ./bit_list
 import ./color { Color, Rgb, Swatch, batch_size }
 import ./pins { Pins, page_size }
 import ./stock { Stock }
@@ -25,9 +26,9 @@ fn PinRanks.new(fixed: Pins) -> PinRanks {
 // after them. The order matters, since the plan depends on it.
 inline fn PinRanks.position_at(self, index: Size) -> Size {
   var at = index
-  while pins.has_bit(@pinned, at) {
-    earlier = @pinned[at / page_size] & ((u64(1) << (at % page_size)) - 1)
-    at = Int(@before_page[at / page_size]) + earlier.count_ones()
+  while bit_list.is_set(@pinned, at) {
+    earlier = bit_list.ones_below(@pinned[at / page_size], at % page_size)
+    at = Int(@before_page[at / page_size]) + earlier
   }
 
   at

@@ -1,5 +1,6 @@
 // Turns a stock and a picture into a finished wall.
 import parallel
+import ./bit_list
 import ./color { Swatch }
 import ./picture { Picture, Shape }
 import ./pins { Pins }
@@ -26,12 +27,13 @@ pub type Wall {
 // Rows and columns count from 0.
 pub fn Wall.row(self, row: Size) -> [u32] { @tiles.chunk(row, @shape.width) }
 
-pub inline fn Wall.is_pinned(self, position: Size) -> Bool { pins.has_bit(@pinned, position) }
+pub inline fn Wall.is_pinned(self, position: Size) -> Bool { bit_list.is_set(@pinned, position) }
 
 // Each lot has as many tiles among these as it has in the stock, and there are no others.
 pub spec fn is_exactly_the_stock(tiles: [u32], lots: Stock) -> Bool {
-  (every tile in tiles { tile < lots.lot_count })
-    and every lot in 0..lots.lot_count { tiles.count(tile => tile == lot) == lots.count(u32(lot)) }
+  (every tile in tiles { tile < lots.lot_count }) and every lot in 0..lots.lot_count {
+    tiles.count(tile => tile == lot) == lots.all_counts()[lot]
+  }
 }
 
 pub spec fn has_every_pin(tiles: [u32], fixed: Pins) -> Bool {
@@ -45,7 +47,7 @@ pub fn arrange(lots: Stock, take target: Picture, fixed: Pins, rounds: Size) -> 
     result.shape == old target.shape and result.tiles.size == old target.pixels.size
   }
 
-  tested claim if succeeds { is_exactly_the_stock(result.tiles, lots) }
+  claim if succeeds { is_exactly_the_stock(result.tiles, lots) }
   tested claim if succeeds { has_every_pin(result.tiles, fixed) }
 
   shape = target.shape
@@ -88,26 +90,49 @@ fn match_tiles(
 const counted_parts = 4
 
 fn uses_every_tile_once(tiles: [u32], lots: Stock) -> Bool {
-  tested claim if result { is_exactly_the_stock(tiles, lots) }
+  claim result == is_exactly_the_stock(tiles, lots)
 
   size = tiles.size / counted_parts + 1
-  tallies = parallel.filled_by(tiles.size.ceil_div(size), part => {
-    tally_of(tiles.chunk_up_to(part, size), lots.lot_count)
+  tallies = parallel.filled_by(counted_parts, part => {
+    tally_of(
+      tiles[min(part * size, tiles.size)..min(part * size + size, tiles.size)],
+      lots.lot_count,
+    )
   })
 
   var used = Tally(lots.lot_count)
-  for tally in tallies { used.add_all(tally else return false) }
-  if lots.has_only_single_tiles() {
-    return not used.has_repeats and used.lots_seen() == lots.lot_count
+  for part, tally in tallies {
+    spec counted = tiles[..min(part * size, tiles.size)]
+
+    invariant is_tally_of(used, counted, lots.lot_count)
+
+    spec added = tiles[min(part * size, tiles.size)..min(part * size + size, tiles.size)]
+    prove tiles[..min(part * size + size, tiles.size)] == counted + added
+    used.add_all(tally else return false)
   }
 
+  if lots.has_only_single_tiles() { return used.has_one_of_each() }
   every lot in 0..lots.lot_count { used.count(u32(lot)) == lots.count(u32(lot)) }
+}
+
+spec fn is_tally_of(used: Tally, tiles: [u32], lot_count: Int) -> Bool {
+  used.lot_count() == lot_count
+    and (every tile in tiles { tile < lot_count })
+    and every lot in 0..lot_count { used.tiles_of(lot) == tiles.count(tile => tile == lot) }
 }
 
 // Returns none if a tile isn't from any lot.
 fn tally_of(tiles: [u32], lot_count: Size) -> Tally? {
+  claim if result is some(used) {
+    is_tally_of(used, tiles, lot_count)
+  } else {
+    any tile in tiles { tile >= lot_count }
+  }
+
   var used = Tally(lot_count)
-  for tile in tiles {
+  for at, tile in tiles {
+    invariant is_tally_of(used, tiles[..at], lot_count)
+
     if tile >= lot_count { return none }
     used.add(tile)
   }

@@ -1,0 +1,83 @@
+// Lists of bits that are kept 64 to a word, and the terms that claims use for them.
+
+// It's false outside the list.
+pub spec fn has(words: [u64], index: Int) -> Bool {
+  0 <= index < words.size * 64 and has_bit(words[index / 64], index % 64)
+}
+
+// How many of the bits before `end` are set.
+pub spec fn count_before(words: [u64], end: Int) -> Int {
+  range_list(0, end).count(index => has(words, index))
+}
+
+pub inline fn is_set(words: [u64], index: Size) -> Bool {
+  claim result == has(words, index)
+
+  (words[index / 64] >> (index % 64)) & 1 == 1
+}
+
+pub inline fn set(edit words: [u64], index: Size) {
+  claim every other in 0..words.size * 64 {
+    has(words, other) == (other == index or has(old words, other))
+  }
+
+  words[index / 64] |= u64(1) << (index % 64)
+}
+
+// How many of a word's bits below this one are set.
+pub inline fn ones_below(word: u64, bit: Size) -> Int {
+  require bit < 64
+
+  (word & ((u64(1) << bit) - 1)).count_ones()
+}
+
+proof fn ones_below_grows(word: u64, bit: Size) {
+  require bit < 64
+  claim ones_below(word, 0) == 0
+  claim (if bit == 63 { word.count_ones() } else { ones_below(word, bit + 1) })
+      == ones_below(word, bit) + Int(has_bit(word, bit)) by {
+    cases bit
+  }
+}
+
+pub proof fn count_within_word(words: [u64], at: Size, bit: Size) {
+  require at < words.size, bit < 64
+  decreases bit
+  claim count_before(words, at * 64 + bit)
+    == count_before(words, at * 64) + ones_below(words[at], bit)
+
+  ones_below_grows(words[at], max(bit - 1, 0))
+  if bit > 0 { count_within_word(words, at, bit - 1) }
+}
+
+pub proof fn count_after_word(words: [u64], at: Size) {
+  require at < words.size
+  claim count_before(words, at * 64 + 64) == count_before(words, at * 64) + words[at].count_ones()
+
+  count_within_word(words, at, 63)
+  ones_below_grows(words[at], 63)
+}
+
+pub proof fn count_is_full(words: [u64], end: Int) {
+  require end >= 0
+  decreases end
+  claim count_before(words, end) <= end
+  claim (count_before(words, end) == end) == every index in 0..end { has(words, index) }
+
+  if end > 0 { count_is_full(words, end - 1) }
+}
+
+// How many bits are set.
+pub simd fn count(words: [u64]) -> Int {
+  claim result == count_before(words, words.size * 64)
+
+  var total = 0
+  for at, word in words {
+    invariant total == count_before(words, at * 64)
+
+    proof count_after_word(words, at)
+    total += word.count_ones()
+  }
+
+  total
+}
