@@ -1,4 +1,5 @@
 // Lists of bits that are kept 64 to a word, and the terms that claims use for them.
+import masks
 
 // It's false outside the list.
 pub spec fn has(words: [u64], index: Int) -> Bool {
@@ -80,4 +81,58 @@ pub simd fn count(words: [u64]) -> Int {
   }
 
   total
+}
+
+// Gives the index of each bit that's set in some words, in order. `left` has the bits of the word
+// before `next_word` that are still to come, and `reached` is the first index that it hasn't
+// passed.
+pub type SetBits {
+  pub readonly words: [u64],
+  pub readonly end_word: Size,
+  pub readonly reached: ProofOnly<Int>,
+  next_word: Size,
+  left: u64,
+}
+  claim @next_word <= @end_word <= @words.size
+  claim 0 <= @reached and @next_word * 64 - 64 <= @reached <= @next_word * 64
+  claim every k in 0..64 {
+    has_bit(@left, k)
+      == (@next_word * 64 - 64 + k >= @reached and has(@words, @next_word * 64 - 64 + k))
+  }
+
+pub inline fn set_bits(words: [u64], first_word: Size, end_word: Size) -> SetBits {
+  require first_word <= end_word <= words.size
+
+  SetBits { words, end_word, reached: proof_only(first_word * 64), next_word: first_word, left: 0 }
+}
+
+pub SetBits is Iterator {
+  inline fn next(edit self) -> Size? {
+    claim @words == old @words and @end_word == old @end_word
+    claim every index in old @reached..(result else @end_word * 64) { not has(@words, index) }
+    claim if result is some(index) {
+      old @reached <= index < @end_word * 64 and has(@words, index) and @reached == index + 1
+    }
+
+    while @left == 0 {
+      invariant old @reached <= @reached
+      invariant every index in old @reached..@reached { not has(@words, index) }
+
+      prove every index in @reached..@next_word * 64 {
+        not has_bit(@left, index - (@next_word * 64 - 64)) and not has(@words, index)
+      }
+
+      if @next_word == @end_word { return none }
+      (@left, @reached) = (@words[@next_word], proof_only(@next_word * 64))
+      @next_word += 1
+    }
+
+    index = @next_word * 64 - 64 + masks.first_set_bit(@left)
+    prove every skipped in @reached..index {
+      not has_bit(@left, skipped - (@next_word * 64 - 64)) and not has(@words, skipped)
+    }
+
+    (@left, @reached) = (masks.clear_first_set_bit(@left), proof_only(index + 1))
+    index
+  }
 }

@@ -17,7 +17,10 @@ fn describe_files(files: [Text], lots: Stock, shape: Shape, piece_size: Size) ->
   }
 
   var listed = List<Text>()
-  pins.each_in(0, pins.pinned.size, (position, lot) => listed.push("{position}={lot}"))
+  for position in pins.in_pages(0, pins.pinned.size) {
+    listed.push("{position}={pins.pinned_lot(position)}")
+  }
+
   expect pins.count == listed.size
   listed.join(" ")
 }

@@ -1,6 +1,5 @@
 // The tiles that the artists have placed themselves.
-import masks
-import ./bit_list
+import ./bit_list { SetBits }
 import ./problem { refuse }
 import ./stock { Stock }
 import ./tally { Tally }
@@ -9,16 +8,52 @@ import ./tally { Tally }
 pub const page_size = 64
 
 pub type Pins {
+  pub readonly area: Size,  // how many positions the wall has
   pub readonly count: Size = 0,
   pub readonly pinned: List<u64>,  // a bit for each position
   pub readonly used: Tally,        // the pinned tiles of each lot
   page_starts: List<u32>,          // where each page is in `lots`
   lots: List<u32> = [],
 }
+  claim @pinned.size == @page_starts.size == @area.ceil_div(page_size)
+  claim every position in @area..@pinned.size * page_size { not bit_list.has(@pinned, position) }
+  // Each page that's in use has a part of `lots` to itself.
+  claim every page, start in @page_starts { @pinned[page] == 0 or start + page_size <= @lots.size }
+  claim every page, start in @page_starts {
+    every other, other_start in @page_starts {
+      if page != other and @pinned[page] != 0 and @pinned[other] != 0 {
+        start + page_size <= other_start or other_start + page_size <= start
+      }
+    }
+  }
+  // The counts are those of the pins.
+  claim @count == bit_list.count_before(@pinned, @area)
+  claim every position in 0..@area { @pin_at(position) < @used.lot_count() }
+  claim every lot in 0..@used.lot_count() {
+    @used.tiles_of(lot) == range_list(0, @area).count(position => @pin_at(position) == lot)
+  }
 
-pub fn Pins.new(lots: Stock, positions: Size) -> Pins {
-  pages = positions.ceil_div(page_size)
+// The lot whose tile is pinned here, or else -1.
+pub spec fn Pins.pin_at(self, position: Int) -> Int {
+  if not bit_list.has(@pinned, position) { return -1 }
+  start = @page_starts.get(position / page_size) else 0
+  Int(@lots.get(start + position % page_size) else 0)
+}
+
+// They're for a wall of this size, and the stock has all the tiles that they need.
+pub spec fn Pins.are_for(self, lots: Stock, area: Int) -> Bool {
+  @area == area
+    and @used.lot_count() == lots.lot_count
+    and every lot, count in lots.all_counts() { @used.tiles_of(lot) <= count }
+}
+
+pub fn Pins.new(lots: Stock, area: Size) -> Pins {
+  claim result.are_for(lots, area)
+  claim every position in 0..area { result.pin_at(position) == -1 }
+
+  pages = area.ceil_div(page_size)
   Pins {
+    area,
     pinned: List.filled(pages, 0),
     used: Tally(lots.lot_count),
     page_starts: List.filled(pages, 0),
@@ -27,12 +62,25 @@ pub fn Pins.new(lots: Stock, positions: Size) -> Pins {
 
 // The lot whose tile is pinned here, if any is.
 pub inline fn Pins.lot_at(self, position: Size) -> u32? {
-  if not bit_list.is_set(@pinned, position) { return none }
+  claim @pin_at(position) == if result is some(lot) { Int(lot) } else { -1 }
+
+  if bit_list.is_set(@pinned, position) { @pinned_lot(position) } else { none }
+}
+
+// The same, for a position that's known to be pinned.
+pub inline fn Pins.pinned_lot(self, position: Size) -> u32 {
+  proved require bit_list.has(@pinned, position)
+  claim result == @pin_at(position)
+
   @lots[@page_starts[position / page_size] + position % page_size]
 }
 
 // How many of a lot's tiles aren't pinned.
 pub inline fn Pins.left_of(self, lots: Stock, lot: u32) -> u32 {
+  claim if @are_for(lots, @area) and lot < lots.lot_count {
+    result == lots.all_counts()[lot] - @used.tiles_of(lot)
+  }
+
   if lots.has_only_single_tiles() {
     u32(Int(not @used.has(lot)))
   } else {
@@ -40,21 +88,29 @@ pub inline fn Pins.left_of(self, lots: Stock, lot: u32) -> u32 {
   }
 }
 
-// Calls `visit` with each pinned position in the pages `from..to`, in order, and its lot.
-pub inline fn Pins.each_in(self, from: Size, to: Size, visit: fn(Size, u32)) {
-  for page in from..to {
-    var left = @pinned[page]
-    while left != 0 {
-      offset = masks.first_set_bit(left)
-      visit(page * page_size + offset, @lots[@page_starts[page] + offset])
-      left = masks.clear_first_set_bit(left)
-    }
-  }
+// The pinned positions in the pages `from..to`, in order.
+pub inline fn Pins.in_pages(self, from: Size, to: Size) -> SetBits {
+  bit_list.set_bits(@pinned, from, to)
 }
 
 // Repeating a pin changes nothing, so that the artists' file can overlap a finished panel's list.
 pub inline fn Pins.add(edit self, lots: Stock, position: u32, lot: u32) {
-  require lot < @used.lot_count()
+  require position < @area, lot < @used.lot_count()
+  spec earlier_pin = (old self).pin_at(position)
+  claim if (old self).are_for(lots, old @area) { @are_for(lots, old @area) }
+
+  // A pin is refused only if another tile is pinned there, or the lot has no tile left.
+  claim if (old self).are_for(lots, old @area) and earlier_pin != lot {
+    fails == (earlier_pin != -1 or (old @used).tiles_of(lot) == lots.all_counts()[lot])
+  }
+
+  claim if earlier_pin == lot { succeeds }
+
+  // No pin is ever moved or lost.
+  claim every other in 0..@area {
+    @pin_at(other)
+      == if succeeds and other == position { Int(lot) } else { (old self).pin_at(other) }
+  }
 
   if @lot_at(position) is some(earlier) {
     if earlier == lot { return }
@@ -72,8 +128,29 @@ pub inline fn Pins.add(edit self, lots: Stock, position: u32, lot: u32) {
     @lots.grow_by(page_size, 0)
   }
 
-  @pinned[page] |= u64(1) << offset
+  bit_list.set(edit @pinned, position)
   @lots[@page_starts[page] + offset] = lot
   @used.add(lot)
   @count += 1
+  prove every other in 0..@area {
+    @pin_at(other) == if other == position { Int(lot) } else { (old self).pin_at(other) }
+  }
+
+  proof count_differs_at(
+    range_list(0, @area),
+    position,
+    other => bit_list.has(@pinned, other),
+    other => bit_list.has(old @pinned, other),
+  )
+
+  prove every counted in 0..@used.lot_count() {
+    @used.tiles_of(counted) == range_list(0, @area).count(other => @pin_at(other) == counted)
+  } by {
+    count_differs_at(
+      range_list(0, @area),
+      position,
+      other => @pin_at(other) == counted,
+      other => (old self).pin_at(other) == counted,
+    )
+  }
 }

@@ -123,10 +123,10 @@ pub fn pinned_error(pixels: [Rgb], lots: Stock, fixed: Pins) -> Int {
     .filled_by(fixed.pinned.size.ceil_div(pages_per_task), task => {
       var wanted = List<Rgb>(), pinned_lots = List<u32>()
       from = task * pages_per_task
-      fixed.each_in(from, min(from + pages_per_task, fixed.pinned.size), (position, lot) => {
+      for position in fixed.in_pages(from, min(from + pages_per_task, fixed.pinned.size)) {
         wanted.push(pixels[position])
-        pinned_lots.push(lot)
-      })
+        pinned_lots.push(fixed.pinned_lot(position))
+      }
 
       error_of(lots, pinned_lots, wanted)
     })

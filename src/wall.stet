@@ -3,7 +3,7 @@ import parallel
 import ./bit_list
 import ./color { Swatch }
 import ./picture { Picture, Shape }
-import ./pins { Pins }
+import ./pins { Pins, page_size }
 import ./refine
 import ./split
 import ./stock { Stock }
@@ -36,8 +36,14 @@ pub spec fn is_exactly_the_stock(tiles: [u32], lots: Stock) -> Bool {
   }
 }
 
+// Any tile that's pinned at this position is there.
+pub spec fn is_kept(tiles: [u32], fixed: Pins, position: Int) -> Bool {
+  fixed.pin_at(position) == -1
+    or (0 <= position < tiles.size and tiles[position] == fixed.pin_at(position))
+}
+
 pub spec fn has_every_pin(tiles: [u32], fixed: Pins) -> Bool {
-  every position, tile in tiles { (fixed.lot_at(position) else tile) == tile }
+  every position in 0..fixed.area { is_kept(tiles, fixed, position) }
 }
 
 // The pins have to be for this stock and this picture.
@@ -48,7 +54,7 @@ pub fn arrange(lots: Stock, take target: Picture, fixed: Pins, rounds: Size) -> 
   }
 
   claim if succeeds { is_exactly_the_stock(result.tiles, lots) }
-  tested claim if succeeds { has_every_pin(result.tiles, fixed) }
+  claim if succeeds { has_every_pin(result.tiles, fixed) }
 
   shape = target.shape
   if lots.tile_count != shape.area() { fail Mismatch { tiles: lots.tile_count, shape } }
@@ -143,20 +149,30 @@ fn tally_of(tiles: [u32], lot_count: Size) -> Tally? {
 const pages_per_task = 1024
 
 fn keeps_every_pin(tiles: [u32], fixed: Pins) -> Bool {
-  require tiles.size <= fixed.pinned.size * pins.page_size
-  tested claim if result { has_every_pin(tiles, fixed) }
+  claim result == has_every_pin(tiles, fixed)
 
   pages = fixed.pinned.size
-  parallel
-    .filled_by(pages.ceil_div(pages_per_task), task => {
-      var is_kept = true
-      fixed.each_in(
-        task * pages_per_task,
-        min((task + 1) * pages_per_task, pages),
-        (position, lot) => { is_kept = is_kept & (tiles.get(position) == lot) },
-      )
+  verdicts = parallel.filled_by(pages.ceil_div(pages_per_task), task => {
+    keeps_pins_in(tiles, fixed, task * pages_per_task, min((task + 1) * pages_per_task, pages))
+  })
 
-      is_kept
-    })
-    .all(is_kept => is_kept)
+  prove every position in 0..fixed.area {
+    verdicts[position / page_size / pages_per_task] == false or is_kept(tiles, fixed, position)
+  }
+
+  verdicts.all(verdict => verdict)
+}
+
+// `from..to` are pages.
+fn keeps_pins_in(tiles: [u32], fixed: Pins, from: Size, to: Size) -> Bool {
+  claim result
+    == every position in from * page_size..to * page_size { is_kept(tiles, fixed, position) }
+
+  for position in fixed.in_pages(from, to) {
+    invariant every earlier in from * page_size.._rest.reached { is_kept(tiles, fixed, earlier) }
+
+    if tiles.get(position) != fixed.pinned_lot(position) { return false }
+  }
+
+  true
 }

@@ -61,9 +61,9 @@ pub fn place_lots(
       }
     }
 
-    fixed.each_in(first / page_size, (first + part.size).ceil_div(page_size), (position, lot) => {
-      part[position - first] = lot
-    })
+    for position in fixed.in_pages(first / page_size, (first + part.size).ceil_div(page_size)) {
+      part[position - first] = fixed.pinned_lot(position)
+    }
   })
 
   lots
