@@ -22,10 +22,95 @@ pub type Blocks {
   pub readonly rotation: Place,
   pub readonly offsets: [Place; block_size],  // where a region's first block falls in each strip
 } where strip_size > 0
+  claim every offset in @offsets { offset < @strip_size }
+
+// The place of the item that a block takes from a strip. Blocks are numbered region by region.
+pub spec fn Blocks.place_of(self, block: Int, strip: Int) -> Int {
+  opaque
+
+  require 0 <= strip < block_size
+
+  (block / @strip_size * block_size + strip) * @strip_size
+    + @wrapped(block % @strip_size + @offsets[strip])
+}
+
+pub spec fn Blocks.strip_of(self, place: Int) -> Int {
+  opaque
+
+  claim 0 <= result < block_size
+
+  (place / @strip_size).floor_mod(block_size)
+}
+
+pub spec fn Blocks.block_of(self, place: Int) -> Int {
+  opaque
+
+  place / @strip_size / block_size * @strip_size
+    + @wrapped(place % @strip_size + @strip_size - @offsets[@strip_of(place)])
+}
+
+spec fn Blocks.wrapped(self, column: Int) -> Int {
+  if column >= @strip_size { column - @strip_size } else { column }
+}
+
+// No two blocks share an item, and no block has one twice.
+pub proof fn blocks_are_apart(layout: Blocks, block: Int, strip: Int) {
+  require block >= 0, 0 <= strip < block_size
+
+  about layout.place_of(block, strip)
+  spec place = layout.place_of(block, strip)
+  claim place >= 0 and layout.block_of(place) == block and layout.strip_of(place) == strip
+
+  size = layout.strip_size
+  unfold layout.place_of(block, strip)
+  unfold layout.block_of(place)
+  unfold layout.strip_of(place)
+  divides(
+    block / size * block_size + strip,
+    size,
+    layout.wrapped(block % size + layout.offsets[strip]),
+  )
+}
+
+// Every item is in a block.
+pub proof fn blocks_cover(layout: Blocks, place: Int) {
+  require place >= 0
+
+  about layout.block_of(place)
+  spec block = layout.block_of(place)
+  claim block >= 0 and layout.place_of(block, layout.strip_of(place)) == place
+
+  (size, strip) = (layout.strip_size, layout.strip_of(place))
+  unfold layout.place_of(block, strip)
+  unfold layout.block_of(place)
+  unfold layout.strip_of(place)
+  divides(
+    place / size / block_size,
+    size,
+    layout.wrapped(place % size + size - layout.offsets[strip]),
+  )
+}
+
+// A region's blocks have just that region's items.
+pub proof fn blocks_stay_in_regions(layout: Blocks, place: Int, region: Int) {
+  require place >= 0, region >= 0
+  claim (layout.block_of(place) >= region * layout.strip_size)
+    == (place >= region * layout.strip_size * block_size)
+
+  unfold layout.block_of(place)
+  cases place / layout.strip_size / block_size >= region
+}
+
+proof fn divides(quotient: Int, divisor: Int, remainder: Int) {
+  require quotient >= 0, 0 <= remainder < divisor
+  claim (quotient * divisor + remainder) / divisor == quotient
+  claim (quotient * divisor + remainder) % divisor == remainder
+}
 
 // Successive rounds use 1, 8, 64 and 512 regions, to mend both coarse and fine mistakes.
 pub fn Blocks.for_round(item_count: Place, round: Size) -> Blocks {
   require item_count > 0
+  claim result.item_count == item_count and result.rotation < item_count
 
   var rng = random.new(round), offsets: [Place; block_size] = [0; block_size]
   strip_size = item_count.ceil_div(block_size << (round % 4 * 3))
@@ -39,28 +124,100 @@ pub fn Blocks.region_count(self) -> Int { @item_count.ceil_div(@region_size()) }
 // Some successive blocks. It has `column` to save dividing for each strip.
 pub data Span { first: Place, count: Place, column: Place }
 
+pub spec fn Blocks.has_span(self, span: Span) -> Bool { span.column == span.first % @strip_size }
+
 pub fn Blocks.span(self, first: Place, count: Place) -> Span {
   Span { first, count, column: first % @strip_size }
 }
 
 // How many strips a span takes items from. It's less than 64 only in the last region.
 pub fn Blocks.strips_used(self, span: Span) -> StripCount {
+  proved require @has_span(span)
+  claim every place in 0..@item_count { @block_of(place) < span.first or @strip_of(place) < result }
+
+  prove every place in 0..@item_count {
+    if @block_of(place) >= span.first {
+      place >= (span.first - span.column) * block_size + @strip_of(place) * @strip_size
+    }
+  } by {
+    blocks_stay_in_regions(self, place, span.first / @strip_size)
+    unfold @strip_of(place)
+    prove place / @strip_size >= span.first / @strip_size * block_size
+    prove place / @strip_size >= span.first / @strip_size * block_size + @strip_of(place)
+  }
+
   (@item_count - (span.first - span.column) * block_size).ceil_div(@strip_size).clamp(0, block_size)
 }
 
-// Calls `visit` with each run of side-by-side items that a span's blocks take from a strip. It gets
-// how many of the blocks come before the run, and the run's place and size. In the last region, a
-// run may go past the last item.
-pub inline fn Blocks.each_run(self, span: Span, strip: Size, visit: fn(Place, Place, Place)) {
-  require strip < block_size
+// Side-by-side items that a span's blocks take from a strip. `done` is how many of the blocks come
+// before them. In the last region, a run may go past the last item.
+pub data Run { done: Place, place: Place, size: Place }
 
-  var done: Place = 0, column = span.column
-  while done < span.count {
-    unwrapped = column + @offsets[strip]
-    shifted = if unwrapped >= @strip_size { unwrapped - @strip_size } else { unwrapped }
-    size = min(span.count - done, @strip_size - max(column, shifted))
-    visit(done, (span.first + done - column) * block_size + strip * @strip_size + shifted, size)
-    done += size
-    column = if column + size == @strip_size { 0 } else { column + size }
+pub type Runs {
+  pub readonly layout: read Blocks,
+  pub readonly span: Span,
+  pub readonly strip: Size,
+  pub readonly done: Place = 0,
+  column: Place,
+} where strip < block_size
+  claim @done <= @span.count
+  claim @column == (@span.first + @done) % @layout.strip_size
+
+pub inline fn Blocks.runs(self, span: Span, strip: Size) -> Runs {
+  require strip < block_size
+  proved require @has_span(span)
+
+  Runs { layout: self, span, strip, column: span.column }
+}
+
+pub Runs is Iterator {
+  inline fn next(edit self) -> Run? {
+    claim @layout == old @layout and @span == old @span and @strip == old @strip
+    claim (result is none) == (old @done == @span.count)
+    claim if result is some(run) {
+      run.done == old @done
+        and @done == run.done + run.size
+        and every taken in run.done..@done {
+          @layout.place_of(@span.first + taken, @strip) == run.place + taken - run.done
+        }
+        and every place in run.place..run.place + run.size {
+          @layout.strip_of(place) == @strip
+            and @layout.block_of(place) == @span.first + run.done + place - run.place
+        }
+    }
+
+    if @done >= @span.count { return none }
+    (block, strip_size) = (@span.first + @done, @layout.strip_size)
+    unwrapped = @column + @layout.offsets[@strip]
+    shifted = if unwrapped >= strip_size { unwrapped - strip_size } else { unwrapped }
+    size = min(@span.count - @done, strip_size - max(@column, shifted))
+    run = Run {
+      done: @done,
+      place: (block - @column) * block_size + @strip * strip_size + shifted,
+      size,
+    }
+
+    prove every later in block..block + size {
+      @layout.place_of(later, @strip) == run.place + later - block
+    } by {
+      divides(block / strip_size, strip_size, @column + later - block)
+      unfold @layout.place_of(later, @strip)
+    }
+
+    prove every place in run.place..run.place + size {
+      @layout.strip_of(place) == @strip and @layout.block_of(place) == block + place - run.place
+    } by {
+      blocks_are_apart(@layout, block + place - run.place, @strip)
+    }
+
+    proof if @column + size == strip_size {
+      divides(block / strip_size + 1, strip_size, 0)
+    } else {
+      divides(block / strip_size, strip_size, @column + size)
+    }
+
+    @done += size
+    @column = if @column + size == strip_size { 0 } else { @column + size }
+    run
   }
 }

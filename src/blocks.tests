@@ -7,11 +7,11 @@ fn members_by_runs(blocks: Blocks, span_size: Int) -> List<List<Int>> {
   for first in 0..count by span_size {
     span = blocks.span(first, min(span_size, count - first))
     for strip in 0..blocks.strips_used(span) {
-      blocks.each_run(span, strip, (done, place, size) => {
+      for Run { done, place, size } in blocks.runs(span, strip) {
         for at in place..min(place + size, blocks.item_count) {
           members[first + done + at - place].push((at + blocks.rotation) % blocks.item_count)
         }
-      })
+      }
     }
   }
 

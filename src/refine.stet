@@ -1,7 +1,7 @@
 // Lowers the error that splitting leaves, by swapping tiles within small blocks. The swaps module
 // makes the swaps, and this one shares the blocks among the cores and stores their tiles.
 import parallel
-import ./blocks { Blocks, Span, block_size }
+import ./blocks { Blocks, Run, Span, block_size }
 import ./color { Swatch, wall_error }
 import ./swaps { Bundle, Stretch, lanes }
 
@@ -33,7 +33,7 @@ simd fn refine_in_place(
     span = layout.span(first, min(lanes, end_block - first))
     made += bundle.improve(layout, span, Stretch { start, front, back }, positions)
     for strip, row in bundle.tiles[..layout.strips_used(span)] {
-      layout.each_run(span, strip, (lane, place, size) => {
+      for Run { done: lane, place, size } in layout.runs(span, strip) {
         (at, after_front) = (place - start, place - start - front.size)
         if size == lanes and 0 <= at <= front.size - lanes {
           for k in 0..lanes { front[at + k] = row[k] }
@@ -43,7 +43,7 @@ simd fn refine_in_place(
           store(edit front, at, row[lane..lane + size])
           store(edit back, after_front, row[lane..lane + size])
         }
-      })
+      }
     }
   }
 
@@ -101,9 +101,12 @@ fn store_batches(layout: Blocks, batches: [Batch], start: Size, edit piece: [Swa
   strip = start / layout.strip_size
   for batch in batches {
     saved = batch.tiles.chunk(strip, blocks_per_batch)
-    layout.each_run(batch.span, strip, (done, place, size) => {
+    for Run { done, place, size } in layout.runs(
+      layout.span(batch.span.first, batch.span.count),
+      strip,
+    ) {
       store(edit piece, place - start, saved[done..done + size])
-    })
+    }
   }
 }
 

@@ -8,7 +8,7 @@
 // The last two terms are kept for each item. The first two are six products, which is three
 // instructions on a processor that multiplies and adds pairs of 16-bit numbers.
 import masks
-import ./blocks { Blocks, Place, Span, block_size }
+import ./blocks { Blocks, Place, Run, Span, block_size }
 import ./color { Swatch }
 
 pub const lanes = 16
@@ -158,11 +158,13 @@ simd fn Bundle.load(
   tiles: Stretch,
   positions: Stretch,
 ) -> [Place; block_size] {
+  proved require layout.has_span(span)
+
   var following: [Place; block_size] = [0; block_size], wanted = [Swatch(0); lanes]
   used = layout.strips_used(span)
   for strip in 0..used {
     var present: u32 = 0
-    layout.each_run(span, strip, (lane, place, size) => {
+    for Run { done: lane, place, size } in layout.runs(span, strip) {
       (tile_run, position_run) = (tiles.from(place), positions.from(place))
       following[strip] = place + size
       if size == lanes and tile_run.size >= lanes and position_run.size >= lanes {
@@ -173,7 +175,7 @@ simd fn Bundle.load(
         present |= tiles.fetch(place, size, edit @tiles[strip], lane)
         _ = positions.fetch(place, size, edit wanted, lane)
       }
-    })
+    }
 
     @terms[strip].load(@tiles[strip], wanted, present)
   }
@@ -193,6 +195,7 @@ pub simd fn Bundle.improve(
   positions: Stretch,
 ) -> Int {
   require span.count <= lanes
+  proved require layout.has_span(span)
 
   following = @load(layout, span, tiles, positions)
   edit terms = @terms
