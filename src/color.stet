@@ -164,6 +164,50 @@ pub proof fn error_adds_up(tiles: [Swatch], positions: [Swatch], middle: Int, en
   }
 }
 
+// Replacing one tile changes the wall's error only by that position's share.
+proof fn error_after_replacing(tiles: [Swatch], positions: [Swatch], at: Int, tile: Swatch) {
+  require tiles.size == positions.size, 0 <= at < tiles.size
+  claim wall_error(tiles.with_item_at(at, tile), positions) - error_at(tile, positions[at])
+    == wall_error(tiles, positions) - error_at(tiles[at], positions[at])
+
+  sum_differs_at(
+    range_list(0, tiles.size),
+    at,
+    i => squared_distance(tiles.with_item_at(at, tile)[i].color(), positions[i].color()),
+    i => squared_distance(tiles[i].color(), positions[i].color()),
+  )
+}
+
+pub spec fn error_at(tile: Swatch, position: Swatch) -> Int {
+  squared_distance(tile.color(), position.color())
+}
+
+// How much lower the error is at two positions, once their tiles have changed places.
+pub spec fn saving(
+  tile: Swatch,
+  position: Swatch,
+  other_tile: Swatch,
+  other_position: Swatch,
+) -> Int {
+  opaque
+
+  error_at(tile, position)
+    + error_at(other_tile, other_position)
+    - error_at(other_tile, position)
+    - error_at(tile, other_position)
+}
+
+// The whole wall's error falls by just that much.
+pub proof fn error_after_swapping(tiles: [Swatch], positions: [Swatch], i: Int, j: Int) {
+  require tiles.size == positions.size, 0 <= i < tiles.size, 0 <= j < tiles.size
+  claim wall_error(tiles, positions) - wall_error(tiles.swapped(i, j), positions)
+    == saving(tiles[i], positions[i], tiles[j], positions[j])
+
+  unfold saving(tiles[i], positions[i], tiles[j], positions[j])
+  error_after_replacing(tiles, positions, i, tiles[j])
+  error_after_replacing(tiles.with_item_at(i, tiles[j]), positions, j, tiles[i])
+}
+
 proof fn error_of_last(tiles: [Swatch], positions: [Swatch]) {
   require tiles.size == positions.size > 0
 

@@ -7,9 +7,11 @@
 //
 // The last two terms are kept for each item. The first two are six products, which is three
 // instructions on a processor that multiplies and adds pairs of 16-bit numbers.
+part proofs/swaps
+
 import masks
 import ./blocks { Blocks, Place, Run, Span, block_size }
-import ./color { Swatch }
+import ./color { Swatch, wall_error }
 
 pub const lanes = 16
 
@@ -25,8 +27,18 @@ pub type Row = [Swatch; lanes]
 // it wraps around the array's end.
 pub data Stretch { start: Place, front: [Swatch], back: [Swatch] }
 
+pub spec fn Stretch.items(self) -> [Swatch] { @front + @back }
+
 // Returns the items from this place to the end of their piece.
 inline fn Stretch.from(self, place: Place) -> [Swatch] {
+  claim place >= @start
+  claim if place - @start < @items().size {
+    0 < result.size <= @items().size - (place - @start)
+      and every i, item in result { item == @items()[place - @start + i] }
+  } else {
+    result.size == 0
+  }
+
   at = place - @start
   if at < @front.size { @front[at..] } else { @back[min(at - @front.size, @back.size)..] }
 }
@@ -35,6 +47,28 @@ inline fn Stretch.prefetch_row(self, place: Place) {
   items = @from(place)
   items.prefetch(lanes / 2 - 1)
   items.prefetch(lanes - 1)
+}
+
+// `after` has the same tiles as `before`, and an error that's lower by at least one for each swap.
+pub spec fn is_improved(
+  after: [Swatch],
+  before: [Swatch],
+  positions: [Swatch],
+  swaps: Int,
+) -> Bool {
+  after.size == before.size
+    and is_permutation(after, before)
+    and 0 <= swaps <= wall_error(before, positions) - wall_error(after, positions)
+}
+
+// For proofs, the part of the wall that a bundle's blocks come from. It starts at the place
+// `start`.
+pub spec data Scene {
+  layout: Blocks,
+  span: Span,
+  start: Place,
+  tiles: List<Swatch>,
+  positions: List<Swatch>,
 }
 
 // Sixteen blocks, or fewer.
@@ -78,6 +112,10 @@ type Terms {
 
 // `present` has a bit for each lane that has an item. This leaves the base to be updated.
 inline fn Terms.load(edit self, tiles: Row, positions: Row, present: u32) {
+  claim every k in 0..lanes {
+    @has_colors(k, tiles[k], positions[k]) and (@base[k] != absent) == has_bit(present, k)
+  }
+
   var tile = [u32(0); lanes], position = [u32(0); lanes]
   for k in 0..lanes { tile[k] = tiles[k].color().bits }
   for k in 0..lanes { position[k] = positions[k].color().bits }
@@ -102,6 +140,11 @@ inline fn Terms.load(edit self, tiles: Row, positions: Row, present: u32) {
 inline fn scaled(bits: u32) -> Scaled { i16((bits & 1023) << 3) }
 
 inline fn Terms.update_base(edit self, number: Number) {
+  claim @tile == old @tile and @position == old @position and @both_b == old @both_b
+  claim every k in 0..lanes {
+    if (old @base)[k] == absent { @base[k] == absent } else { @has_base(k, number) }
+  }
+
   other_b = crossed(@both_b)
   for k in 0..lanes {
     own = dot(@tile, @position, k) + (dot(@both_b, other_b, k) >> 1)
@@ -111,14 +154,46 @@ inline fn Terms.update_base(edit self, number: Number) {
 
 // Returns 64 times the best gain for this item, plus 63 less the number of the item to swap with.
 inline fn best_offers(terms: [Terms; block_size], own: Terms, number: Number) -> [i32; lanes] {
+  claim every k in 0..lanes {
+    every other in 0..block_size { result[k] >= offer_of(terms[other], own, number, k) }
+  }
+
+  claim every k in 0..lanes {
+    result[k] < block_size
+      or any other in 0..block_size { result[k] == offer_of(terms[other], own, number, k) }
+  }
+
   other_b = crossed(own.both_b)
   var best: [Offer; lanes] = [absent; lanes], offers = [i32(0); lanes]
   for other in 0..block_size {
+    invariant every k in 0..lanes {
+      every seen in 0..other { best[k] >= terms[seen].base[k] + own.cross(terms[seen], k) }
+    }
+
+    invariant every k in 0..lanes {
+      best[k] == absent
+        or any seen in 0..other { best[k] == terms[seen].base[k] + own.cross(terms[seen], k) }
+    }
+
+    spec earlier = best
     for k in 0..lanes {
+      invariant every j in 0..lanes {
+        best[j]
+          == if j < k {
+            max(earlier[j], terms[other].base[j] + own.cross(terms[other], j))
+          } else {
+            earlier[j]
+          }
+      }
+
       offer = terms[other].base[k]
         + dot(own.position, terms[other].tile, k)
         + dot(own.tile, terms[other].position, k)
         + dot(other_b, terms[other].both_b, k)
+      prove offer == terms[other].base[k] + own.cross(terms[other], k) by {
+        unfold own.cross(terms[other], k)
+      }
+
       best[k] = max(best[k], offer)
     }
   }
@@ -132,6 +207,12 @@ inline fn best_offers(terms: [Terms; block_size], own: Terms, number: Number) ->
 
 // In one lane, gives this item the other's tile.
 inline fn Terms.take_tile(edit self, other: Terms, lane: Lane) {
+  claim @position == old @position and @base == old @base
+  claim every k in 0..lanes {
+    @tile_levels(k) == (if k == lane { other } else { old self }).tile_levels(k)
+      and @position_levels(k) == (old self).position_levels(k)
+  }
+
   for k in 0..2 * lanes {
     @tile[k] = if i16(k / 2) == i16(lane) { other.tile[k] } else { @tile[k] }
   }
@@ -143,11 +224,64 @@ inline fn Terms.take_tile(edit self, other: Terms, lane: Lane) {
 
 // Copies a run's items into a row from this lane on, and returns a bit for each lane that got one.
 fn Stretch.fetch(self, place: Place, size: Place, edit row: Row, lane: Place) -> u32 {
+  spec at = place - @start
+  proved require lane + size <= lanes
+  claim every k in 0..lanes {
+    if lane <= k < lane + size and at + k - lane < @items().size {
+      has_bit(result, k) and row[k] == @items()[at + k - lane]
+    } else {
+      not has_bit(result, k) and row[k] == (old row)[k]
+    }
+  }
+
   early = @from(place).first_items(size)
   late = @from(place + early.size).first_items(size - early.size)
   row[lane..lane + early.size].copy_from(early)
   row[lane + early.size..lane + early.size + late.size].copy_from(late)
   u32(((1 << (early.size + late.size)) - 1) << lane)
+}
+
+// Fetches the items that a span's blocks take from a strip. Returns a bit for each lane that has
+// one, and the place that follows them.
+inline fn fetch_strip(
+  layout: Blocks,
+  span: Span,
+  strip: Number,
+  tiles: Stretch,
+  positions: Stretch,
+  edit tile_row: Row,
+  edit position_row: Row,
+) -> (u32, Place) {
+  spec scene = scene_of(layout, span, tiles, positions)
+  proved require fits(layout, span, tiles, positions)
+  claim every k in 0..lanes { scene.is_fetched(strip, k, result.0, tile_row, position_row) }
+
+  var present: u32 = 0, following: Place = 0
+  for Run { done: lane, place, size } in layout.runs(span, strip) {
+    invariant every k in 0.._rest.done {
+      scene.is_fetched(strip, k, present, tile_row, position_row)
+    }
+
+    invariant every k in _rest.done..lanes { not has_bit(present, k) }
+
+    (tile_run, position_run) = (tiles.from(place), positions.from(place))
+    following = place + size
+    if size == lanes and tile_run.size >= lanes and position_run.size >= lanes {
+      for k in 0..lanes { tile_row[k] = tile_run[k] }
+      for k in 0..lanes { position_row[k] = position_run[k] }
+      present = (1 << lanes) - 1
+    } else {
+      fetched = tiles.fetch(place, size, edit tile_row, lane)
+      prove every k in 0..lanes {
+        has_bit(present | fetched, k) == (has_bit(present, k) or has_bit(fetched, k))
+      }
+
+      present |= fetched
+      _ = positions.fetch(place, size, edit position_row, lane)
+    }
+  }
+
+  (present, following)
 }
 
 // Fetches a span's blocks, and returns the place that follows them in each strip.
@@ -158,35 +292,184 @@ simd fn Bundle.load(
   tiles: Stretch,
   positions: Stretch,
 ) -> [Place; block_size] {
-  proved require layout.has_span(span)
+  spec scene = scene_of(layout, span, tiles, positions)
+  proved require fits(layout, span, tiles, positions)
+  claim @describes(scene) and scene.with_rows(@tiles) == scene.tiles
 
   var following: [Place; block_size] = [0; block_size], wanted = [Swatch(0); lanes]
   used = layout.strips_used(span)
   for strip in 0..used {
-    var present: u32 = 0
-    for Run { done: lane, place, size } in layout.runs(span, strip) {
-      (tile_run, position_run) = (tiles.from(place), positions.from(place))
-      following[strip] = place + size
-      if size == lanes and tile_run.size >= lanes and position_run.size >= lanes {
-        for k in 0..lanes { @tiles[strip][k] = tile_run[k] }
-        for k in 0..lanes { wanted[k] = position_run[k] }
-        present = (1 << lanes) - 1
-      } else {
-        present |= tiles.fetch(place, size, edit @tiles[strip], lane)
-        _ = positions.fetch(place, size, edit wanted, lane)
-      }
+    invariant every done in 0..strip {
+      every k in 0..lanes { scene.is_loaded(@terms[done], @tiles[done][k], done, k) }
     }
 
+    (present, next) =
+      fetch_strip(layout, span, strip, tiles, positions, edit @tiles[strip], edit wanted)
+    following[strip] = next
     @terms[strip].load(@tiles[strip], wanted, present)
   }
 
-  for strip in 0..used { @terms[strip].update_base(strip) }
+  for strip in 0..used {
+    invariant every done in 0..used {
+      every k in 0..lanes { scene.is_loaded(@terms[done], @tiles[done][k], done, k) }
+    }
+
+    invariant every done in 0..strip {
+      every k in 0..lanes { scene.is_described(@terms[done], @tiles[done][k], done, k) }
+    }
+
+    @terms[strip].update_base(strip)
+  }
+
   for strip in used..block_size { @terms[strip] = Terms {} }
+  prove every strip in used..block_size {
+    every k in 0..lanes { not scene.has(strip, k) }
+  }
+
+  proof rows_as_fetched(scene, @tiles)
   following
 }
 
-// Takes each block's items in turn, and swaps the item's tile with the one that lowers the error
-// the most, if any lowers it. It leaves the tiles in the bundle, and returns the number of swaps.
+// Exchanges two of a block's tiles. No other code moves a tile during refining.
+inline fn swap_tiles(
+  edit rows: [Row; block_size],
+  number: Number,
+  partner: Number,
+  lane: Lane,
+  scene: ProofOnly<Scene>,
+) {
+  spec wall = scene.with_rows(old rows)
+  proved require scene.is_valid() and scene.has(number, lane) and scene.has(partner, lane)
+
+  // The swap has to lower the wall's error.
+  proved require scene.lowers_error(rows, number, partner, lane)
+  claim is_improved(scene.with_rows(rows), wall, scene.positions, 1)
+  claim every k in 0..lanes {
+    is_swapped(rows, old rows, number, if k == lane { partner } else { number }, k)
+  }
+
+  (rows[number][lane], rows[partner][lane]) = (rows[partner][lane], rows[number][lane])
+  proof rows_after_swapping(scene, old rows, rows, number, partner, lane)
+}
+
+// In each block, swaps this item's tile with the one that lowers the error the most, if any lowers
+// it. Returns the number of swaps.
+inline fn Bundle.visit(edit self, number: Number, scene: ProofOnly<Scene>) -> Int {
+  proved require scene.is_valid() and @describes(scene)
+  claim @describes(scene)
+  claim is_improved(scene.with_rows(@tiles), scene.with_rows(old @tiles), scene.positions, result)
+
+  // A block has a swap exactly when some swap of this item lowers the wall's error, and then it has
+  // just one, which does.
+  claim every lane in 0..lanes {
+    if any other in 0..block_size { scene.lowers_error(old @tiles, number, other, lane) } {
+      any other in 0..block_size {
+        scene.lowers_error(old @tiles, number, other, lane)
+          and is_swapped(@tiles, old @tiles, number, other, lane)
+      }
+    } else {
+      every other in 0..block_size { @tiles[other][lane] == (old @tiles)[other][lane] }
+    }
+  }
+
+  before = copy @terms[number]
+  offers = best_offers(@terms, before, number)
+  var gaining = u64(masks.bitmask_x16(k => offers[k] >= block_size)), own = copy before
+  swaps = gaining.count_ones()
+  prove every k in 0..lanes { scene.is_best_offer(old @tiles, number, k, offers[k]) } by {
+    best_offer_is_right(scene, old self, number, k, offers[k])
+  }
+
+  while gaining != 0 {
+    spec made = swaps - gaining.count_ones()
+
+    invariant every k in 0..64 {
+      not has_bit(gaining, k) or (k < lanes and offers[k] >= block_size)
+    }
+
+    invariant every k in 0..lanes {
+      is_swapped(
+        @tiles,
+        old @tiles,
+        number,
+        if offers[k] >= block_size and not has_bit(gaining, k) {
+          partner_of(offers[k])
+        } else {
+          number
+        },
+        k,
+      )
+    }
+
+    invariant every other in 0..block_size {
+      every k in 0..lanes {
+        other == number or scene.is_described(@terms[other], @tiles[other][k], other, k)
+      }
+    }
+
+    invariant every k in 0..lanes { scene.has_colors(own, @tiles[number][k], number, k) }
+    invariant is_improved(
+      scene.with_rows(@tiles),
+      scene.with_rows(old @tiles),
+      scene.positions,
+      made,
+    )
+
+    lane = masks.first_set_bit(gaining)
+    proof clearing_counts_down(gaining)
+    gaining = masks.clear_first_set_bit(gaining)
+    partner = partner_of(offers[lane])
+    proof lowering_is_local(scene, old @tiles, number, partner, lane)
+    proof lowering_is_local(scene, @tiles, number, partner, lane)
+    prove is_swapped(@tiles, old @tiles, number, number, lane)
+    prove scene.is_described(before, @tiles[number][lane], number, lane)
+    spec rows = @tiles
+    swap_tiles(edit @tiles, number, partner, lane, scene)
+    prove is_swapped(@tiles, rows, number, partner, lane)
+    prove every k in 0..lanes {
+      @tiles[partner][k] == (if k == lane { rows[number][k] } else { rows[partner][k] })
+        and @tiles[number][k] == (if k == lane { rows[partner][k] } else { rows[number][k] })
+    }
+
+    prove every other in 0..block_size {
+      every k in 0..lanes {
+        other == number or other == partner or @tiles[other][k] == rows[other][k]
+      }
+    }
+
+    spec stale = @terms[partner]
+    own.take_tile(@terms[partner], lane)
+    @terms[partner].take_tile(before, lane)
+    @terms[partner].update_base(partner)
+    prove every k in 0..lanes {
+      @terms[partner].tile_levels(k) == (if k == lane { before } else { stale }).tile_levels(k)
+        and @terms[partner].position_levels(k) == stale.position_levels(k)
+    }
+
+    prove every k in 0..lanes { scene.is_described(stale, rows[partner][k], partner, k) }
+    prove every k in 0..lanes {
+      scene.is_described(@terms[partner], @tiles[partner][k], partner, k)
+    }
+  }
+
+  prove every k in 0..lanes {
+    if offers[k] >= block_size {
+      scene.lowers_error(old @tiles, number, partner_of(offers[k]), k)
+        and is_swapped(@tiles, old @tiles, number, partner_of(offers[k]), k)
+    } else {
+      is_swapped(@tiles, old @tiles, number, number, k)
+    }
+  }
+
+  own.update_base(number)
+  @terms[number] = own
+  swaps
+}
+
+inline fn partner_of(offer: i32) -> Number { Int(~offer & (block_size - 1)) }
+
+// Visits each block's items in turn. It leaves the tiles in the bundle, and returns the number of
+// swaps.
 pub simd fn Bundle.improve(
   edit self,
   layout: Blocks,
@@ -195,32 +478,98 @@ pub simd fn Bundle.improve(
   positions: Stretch,
 ) -> Int {
   require span.count <= lanes
-  proved require layout.has_span(span)
+  spec scene = scene_of(layout, span, tiles, positions)
+  proved require fits(layout, span, tiles, positions)
+  claim is_improved(scene.with_rows(@tiles), scene.tiles, scene.positions, result)
 
   following = @load(layout, span, tiles, positions)
-  edit terms = @terms
   var swaps = 0
   for number in 0..layout.strips_used(span) {
+    invariant @describes(scene)
+    invariant is_improved(scene.with_rows(@tiles), scene.tiles, scene.positions, swaps)
+
     // The next blocks take the next items of each strip, and the processor can't follow so many.
     tiles.prefetch_row(following[number])
     positions.prefetch_row(following[number])
-    before = copy terms[number]
-    offers = best_offers(terms, before, number)
-    var gaining = u64(masks.bitmask_x16(k => offers[k] >= block_size)), own = copy before
-    swaps += gaining.count_ones()
-    while gaining != 0 {
-      lane = masks.first_set_bit(gaining)
-      gaining = masks.clear_first_set_bit(gaining)
-      partner = Int(~offers[lane] & (block_size - 1))
-      (@tiles[number][lane], @tiles[partner][lane]) = (@tiles[partner][lane], @tiles[number][lane])
-      own.take_tile(terms[partner], lane)
-      terms[partner].take_tile(before, lane)
-      terms[partner].update_base(partner)
-    }
-
-    own.update_base(number)
-    terms[number] = own
+    swaps += @visit(number, proof_only(scene))
   }
 
   swaps
+}
+
+// The positions' stretch is the whole array, and the tiles' is some part of it.
+pub spec fn fits(layout: Blocks, span: Span, tiles: Stretch, positions: Stretch) -> Bool {
+  positions.start == 0
+    and tiles.start + tiles.items().size <= positions.items().size == layout.item_count
+    and layout.has_span(span)
+    and span.count <= lanes
+}
+
+pub spec fn scene_of(layout: Blocks, span: Span, tiles: Stretch, positions: Stretch) -> Scene {
+  Scene {
+    layout,
+    span,
+    start: tiles.start,
+    tiles: tiles.items(),
+    positions: positions.items_at(tiles.start, tiles.items().size),
+  }
+}
+
+pub spec fn Stretch.items_at(self, at: Size, size: Int) -> [Swatch] {
+  if size >= 0 and at + size <= @items().size { @items()[at..at + size] } else { [] }
+}
+
+// The scene's tiles, once a bundle's rows have been stored in their places.
+pub spec fn Scene.with_rows(self, rows: [Row; block_size]) -> [Swatch] {
+  claim result.size == @tiles.size
+
+  range_list(0, @tiles.size).map(at => @tile_at(rows, at))
+}
+
+pub spec fn Scene.tile_at(self, rows: [Row; block_size], at: Int) -> Swatch {
+  lane = @layout.block_of(@start + at) - @span.first
+  if 0 <= lane < min(@span.count, lanes) {
+    rows[@layout.strip_of(@start + at)][lane]
+  } else {
+    @tiles.get(at) else Swatch(0)
+  }
+}
+
+// Where a block's item is among the scene's tiles.
+spec fn Scene.index(self, number: Number, lane: Int) -> Int {
+  @layout.place_of(@span.first + lane, number) - @start
+}
+
+spec fn Scene.has(self, number: Number, lane: Int) -> Bool {
+  0 <= lane < min(@span.count, lanes) and 0 <= @index(number, lane) < @tiles.size
+}
+
+// The block has both items, and the error would be lower if their tiles changed places.
+spec fn Scene.lowers_error(
+  self,
+  rows: [Row; block_size],
+  number: Number,
+  other: Number,
+  lane: Lane,
+) -> Bool {
+  opaque
+
+  wall = @with_rows(rows)
+  @has(number, lane)
+    and @has(other, lane)
+    and wall_error(wall.swapped(@index(number, lane), @index(other, lane)), @positions)
+      < wall_error(wall, @positions)
+}
+
+// In this lane, two items' tiles have changed places, and the rest haven't moved.
+spec fn is_swapped(
+  after: [Row; block_size],
+  before: [Row; block_size],
+  i: Number,
+  j: Number,
+  lane: Lane,
+) -> Bool {
+  every at in 0..block_size {
+    after[at][lane] == before[if at == i { j } else if at == j { i } else { at }][lane]
+  }
 }
