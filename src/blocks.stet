@@ -101,6 +101,13 @@ pub proof fn blocks_stay_in_regions(layout: Blocks, place: Int, region: Int) {
   cases place / layout.strip_size / block_size >= region
 }
 
+pub proof fn strip_in_first_region(layout: Blocks, place: Int) {
+  require 0 <= place < layout.strip_size * block_size
+  claim layout.strip_of(place) == place / layout.strip_size
+
+  unfold layout.strip_of(place)
+}
+
 proof fn divides(quotient: Int, divisor: Int, remainder: Int) {
   require quotient >= 0, 0 <= remainder < divisor
   claim (quotient * divisor + remainder) / divisor == quotient

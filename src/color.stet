@@ -208,7 +208,7 @@ pub proof fn error_after_swapping(tiles: [Swatch], positions: [Swatch], i: Int, 
   error_after_replacing(tiles.with_item_at(i, tiles[j]), positions, j, tiles[i])
 }
 
-proof fn error_of_last(tiles: [Swatch], positions: [Swatch]) {
+pub proof fn error_of_last(tiles: [Swatch], positions: [Swatch]) {
   require tiles.size == positions.size > 0
 
   spec last = tiles.size - 1

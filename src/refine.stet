@@ -1,9 +1,11 @@
 // Lowers the error that splitting leaves, by swapping tiles within small blocks. The swaps module
 // makes the swaps, and this one shares the blocks among the cores and stores their tiles.
+part proofs/refine
+
 import parallel
-import ./blocks { Blocks, Run, Span, block_size }
+import ./blocks { Blocks, Place, Run, Span, block_size }
 import ./color { Swatch, wall_error }
-import ./swaps { Bundle, Stretch, lanes }
+import ./swaps { Bundle, Row, Stretch, is_improved, lanes }
 
 // A batch is the least work that's worth handing to another core.
 const blocks_per_batch = 128
@@ -14,8 +16,101 @@ fn whole_stretch(items: [Swatch], layout: Blocks) -> Stretch {
 
 // Copies `items` to the index `at`, leaving out any that fall before or after `piece`.
 fn store(edit piece: [Swatch], at: Int, items: [Swatch]) {
+  claim every i, item in piece { item == (items.get(i - at) else (old piece)[i]) }
+
   (from, to) = (max(at, 0), min(at + items.size, piece.size))
   if from < to { piece[from..to].copy_from(items[from - at..to - at]) }
+}
+
+// Stores what a span's blocks have from a strip. `front` starts at the place `start`.
+inline fn store_row(
+  layout: Blocks,
+  span: Span,
+  strip: Size,
+  row: Row,
+  start: Size,
+  edit front: [Swatch],
+  edit back: [Swatch],
+) {
+  proved require layout.has_span(span) and span.count <= lanes
+  spec back_start = start + (old front).size
+  claim has_strip(front, old front, start, layout, span.first, strip, row[..span.count])
+  claim has_strip(back, old back, back_start, layout, span.first, strip, row[..span.count])
+
+  for Run { done: lane, place, size } in layout.runs(span, strip) {
+    invariant has_strip(front, old front, start, layout, span.first, strip, row[.._rest.done])
+    invariant has_strip(back, old back, back_start, layout, span.first, strip, row[.._rest.done])
+
+    spec (earlier_front, earlier_back) = (front, back)
+    (at, after_front) = (place - start, place - start - front.size)
+    if size == lanes and 0 <= at <= front.size - lanes {
+      for k in 0..lanes { front[at + k] = row[k] }
+    } else if size == lanes and 0 <= after_front <= back.size - lanes {
+      for k in 0..lanes { back[after_front + k] = row[k] }
+    } else {
+      store(edit front, at, row[lane..lane + size])
+      store(edit back, after_front, row[lane..lane + size])
+    }
+
+    spec run = Run { done: lane, place, size }
+    proof run_is_stored(front, earlier_front, old front, start, layout, span.first, strip, row, run)
+    proof run_is_stored(
+      back,
+      earlier_back,
+      old back,
+      back_start,
+      layout,
+      span.first,
+      strip,
+      row,
+      run,
+    )
+  }
+}
+
+// Refines a span's blocks in place. `front` starts at the place `start`.
+inline fn refine_span(
+  edit bundle: Bundle,
+  layout: Blocks,
+  span: Span,
+  start: Place,
+  edit front: [Swatch],
+  edit back: [Swatch],
+  positions: Stretch,
+) -> Int {
+  spec size = (old front).size + (old back).size
+  proved require is_part_of(positions, layout, start, size)
+  proved require layout.has_span(span) and span.count <= lanes
+  claim is_improved(front + back, old front + old back, positions.items_at(start, size), result)
+
+  tiles = Stretch { start, front, back }
+  spec scene = swaps.scene_of(layout, span, tiles, positions)
+  made = bundle.improve(layout, span, tiles, positions)
+  for strip in 0..layout.strips_used(span) {
+    invariant every at, tile in front {
+      tile
+        == if layout.strip_of(start + at) < strip {
+          scene.tile_at(bundle.tiles, at)
+        } else {
+          (old front)[at]
+        }
+    }
+
+    invariant every at, tile in back {
+      tile
+        == if layout.strip_of(start + front.size + at) < strip {
+          scene.tile_at(bundle.tiles, front.size + at)
+        } else {
+          (old back)[at]
+        }
+    }
+
+    store_row(layout, span, strip, bundle.tiles[strip], start, edit front, edit back)
+  }
+
+  prove every at, tile in front + back { tile == scene.tile_at(bundle.tiles, at) }
+  prove front + back == scene.with_rows(bundle.tiles)
+  made
 }
 
 // Refines the regions `from..to` in place, on one core. `front` and `back` hold their tiles.
@@ -27,24 +122,19 @@ simd fn refine_in_place(
   from: Size,
   to: Size,
 ) -> Int {
+  spec first_place = from * layout.region_size()
+  spec size = (old front).size + (old back).size
+  spec wanted = positions.items_at(first_place, size)
+  proved require is_part_of(positions, layout, first_place, size)
+  claim is_improved(front + back, old front + old back, wanted, result)
+
   (start, end_block) = (from * layout.region_size(), to * layout.strip_size)
   var bundle = Bundle(), made = 0
   for first in from * layout.strip_size..end_block by lanes {
+    invariant is_improved(front + back, old front + old back, wanted, made)
+
     span = layout.span(first, min(lanes, end_block - first))
-    made += bundle.improve(layout, span, Stretch { start, front, back }, positions)
-    for strip, row in bundle.tiles[..layout.strips_used(span)] {
-      for Run { done: lane, place, size } in layout.runs(span, strip) {
-        (at, after_front) = (place - start, place - start - front.size)
-        if size == lanes and 0 <= at <= front.size - lanes {
-          for k in 0..lanes { front[at + k] = row[k] }
-        } else if size == lanes and 0 <= after_front <= back.size - lanes {
-          for k in 0..lanes { back[after_front + k] = row[k] }
-        } else {
-          store(edit front, at, row[lane..lane + size])
-          store(edit back, after_front, row[lane..lane + size])
-        }
-      }
-    }
+    made += refine_span(edit bundle, layout, span, start, edit front, edit back, positions)
   }
 
   made
@@ -59,6 +149,18 @@ fn refine_regions(
   from: Size,
   to: Size,
 ) -> Int {
+  // These are tested as it runs, since the prover can't use a `proved require` on this recursion.
+  require positions.start == 0, positions.front.size + positions.back.size == layout.item_count
+  require from * layout.region_size() + front.size + back.size <= layout.item_count
+  spec first_place = from * layout.region_size()
+  spec size = (old front).size + (old back).size
+  claim is_improved(
+    front + back,
+    old front + old back,
+    positions.items_at(first_place, size),
+    result,
+  )
+
   if to - from < 2 or (to - from) * layout.strip_size <= blocks_per_batch {
     return refine_in_place(layout, edit front, edit back, positions, from, to)
   }
@@ -77,54 +179,191 @@ fn refine_regions(
     )
   })
 
+  proof halves_of(front, back, in_front, in_back)
+  proof halves_of(old front, old back, in_front, in_back)
+  spec wanted = positions.items_at(first_place, size)
+  prove positions.items_at(first_place, early_size) == wanted[..early_size]
+  prove positions.items_at(middle * layout.region_size(), size - early_size) == wanted[early_size..]
+  proof improved_by_halves(front + back, old front + old back, wanted, early_size, early, late)
   early + late
 }
 
 // The refined tiles of a span's blocks, strip by strip.
 type Batch { span: Span, swaps: Int = 0, tiles: List<Swatch> }
+  claim @span.count <= blocks_per_batch and @tiles.size == blocks_per_batch * block_size
 
-simd fn Batch.refine(edit self, layout: Blocks, tiles: Stretch, positions: Stretch) {
-  var bundle = Bundle()
-  @swaps = 0
-  for done in 0..@span.count by lanes {
-    part = layout.span(@span.first + done, min(lanes, @span.count - done))
-    @swaps += bundle.improve(layout, part, tiles, positions)
-    for strip, row in bundle.tiles[..layout.strips_used(part)] {
-      edit saved = @tiles.chunk(strip * (blocks_per_batch / lanes) + done / lanes, lanes)
-      for k in 0..lanes { saved[k] = row[k] }
-    }
+simd fn Batch.refine(edit self, layout: Blocks, span: Span, tiles: Stretch, positions: Stretch) {
+  spec before = tiles.items()
+  spec wanted = positions.items()
+  proved require span.count <= blocks_per_batch and tiles.start == 0
+  proved require is_part_of(positions, layout, 0, before.size) and before.size == wanted.size
+  claim @span == span and @improves(layout, before, wanted)
+
+  var bundle = Bundle(), done: Size = 0
+  (@span, @swaps) = (span, 0)
+  while done < span.count {
+    invariant done <= span.count and (done % lanes == 0 or done == span.count)
+    invariant is_improved(
+      with_saved(layout, span.first, done, @tiles, before),
+      before,
+      wanted,
+      @swaps,
+    )
+
+    part = layout.span(span.first + done, min(lanes, span.count - done))
+    made = bundle.improve(layout, part, tiles, positions)
+    spec earlier = @tiles
+    used = layout.strips_used(part)
+    save_rows(bundle.tiles[..used], done, edit @tiles)
+    spec scene = swaps.scene_of(layout, part, tiles, positions)
+    proof bundle_is_saved(scene, bundle.tiles, span.first, used, earlier, @tiles, @swaps, made)
+    (@swaps, done) = (@swaps + made, done + part.count)
   }
 }
 
-// Copies the batches' tiles into `piece`, which starts at the place `start` and is in one strip.
-fn store_batches(layout: Blocks, batches: [Batch], start: Size, edit piece: [Swatch]) {
-  strip = start / layout.strip_size
-  for batch in batches {
-    saved = batch.tiles.chunk(strip, blocks_per_batch)
-    for Run { done, place, size } in layout.runs(
-      layout.span(batch.span.first, batch.span.count),
-      strip,
-    ) {
-      store(edit piece, place - start, saved[done..done + size])
-    }
+// Copies a bundle's rows to a batch's tiles, after those of `done` blocks.
+inline fn save_rows(rows: [Row], done: Size, edit saved: [Swatch]) {
+  proved require done + lanes <= blocks_per_batch and saved.size == blocks_per_batch * block_size
+  claim has_rows(saved, old saved, rows, done)
+
+  for strip, row in rows {
+    invariant has_rows(saved, old saved, rows[..strip], done)
+
+    edit target = saved[strip * blocks_per_batch + done..][..lanes]
+    for k in 0..lanes { target[k] = row[k] }
   }
+}
+
+// Copies its tiles into `piece`, which starts at the place `start`, and is in the first region.
+inline fn Batch.store(self, layout: Blocks, start: Size, edit piece: [Swatch]) {
+  proved require layout.has_span(@span)
+  proved require start + piece.size <= layout.strip_size * block_size
+  claim every at, tile in piece { tile == @tile_at(layout, start + at, (old piece)[at]) }
+
+  (first_strip, end_strip) =
+    (start / layout.strip_size, (start + piece.size).ceil_div(layout.strip_size))
+  prove every place in start..start + piece.size {
+    first_strip <= layout.strip_of(place) < end_strip
+  } by {
+    blocks.strip_in_first_region(layout, place)
+  }
+
+  for strip in first_strip..end_strip {
+    invariant every at, tile in piece {
+      tile
+        == if layout.strip_of(start + at) < strip {
+          @tile_at(layout, start + at, (old piece)[at])
+        } else {
+          (old piece)[at]
+        }
+    }
+
+    store_strip(layout, @span, strip, @tiles.chunk(strip, blocks_per_batch), start, edit piece)
+  }
+}
+
+inline fn store_strip(
+  layout: Blocks,
+  span: Span,
+  strip: Size,
+  saved: [Swatch],
+  start: Size,
+  edit piece: [Swatch],
+) {
+  proved require layout.has_span(span) and span.count <= saved.size
+  claim has_strip(piece, old piece, start, layout, span.first, strip, saved[..span.count])
+
+  for run in layout.runs(span, strip) {
+    invariant has_strip(piece, old piece, start, layout, span.first, strip, saved[.._rest.done])
+
+    spec earlier = piece
+    store(edit piece, run.place - start, saved[run.done..run.done + run.size])
+    proof run_is_stored(piece, earlier, old piece, start, layout, span.first, strip, saved, run)
+  }
+}
+
+// Copies the batches' tiles into `items`, which start at the place `start`, on all cores.
+fn store_batches(layout: Blocks, batches: [Batch], start: Size, edit items: [Swatch]) {
+  proved require every batch in batches { layout.has_span(batch.span) }
+  proved require start + items.size <= layout.strip_size * block_size
+  claim every at, tile in items {
+    tile == stored_tile(layout, batches, start + at, (old items)[at])
+  }
+
+  items.parallel_chunks(layout.strip_size, (first, edit piece) => {
+    invariant every at, tile in items {
+      tile
+        == if at < first {
+          stored_tile(layout, batches, start + at, (old items)[at])
+        } else {
+          (old items)[at]
+        }
+    }
+
+    store_in_piece(layout, batches, start + first, edit piece)
+  })
+}
+
+fn store_in_piece(layout: Blocks, batches: [Batch], start: Size, edit piece: [Swatch]) {
+  proved require every batch in batches { layout.has_span(batch.span) }
+  proved require start + piece.size <= layout.strip_size * block_size
+  claim every at, tile in piece {
+    tile == stored_tile(layout, batches, start + at, (old piece)[at])
+  }
+
+  for done, batch in batches {
+    invariant every at, tile in piece {
+      tile == stored_tile(layout, batches[..done], start + at, (old piece)[at])
+    }
+
+    batch.store(layout, start, edit piece)
+  }
+}
+
+// Has each batch refine a copy of some blocks, on all cores. The first of those blocks is `first`.
+fn refine_batches(
+  edit batches: [Batch],
+  layout: Blocks,
+  first: Size,
+  tiles: Stretch,
+  positions: Stretch,
+) {
+  spec before = tiles.items()
+  spec wanted = positions.items()
+  proved require tiles.start == 0
+    and is_part_of(positions, layout, 0, before.size)
+    and before.size == wanted.size
+  claim every number, batch in batches {
+    batch.is_numbered(layout, first, number) and batch.improves(layout, before, wanted)
+  }
+
+  batches.parallel_each((number, edit batch) => {
+    invariant every done in 0..number {
+      batches[done].is_numbered(layout, first, done)
+        and batches[done].improves(layout, before, wanted)
+    }
+
+    own_first = min(first + number * blocks_per_batch, layout.strip_size)
+    span = layout.span(own_first, min(blocks_per_batch, layout.strip_size - own_first))
+    batch.refine(layout, span, tiles, positions)
+  })
 }
 
 // With one region, every block reaches across the whole array, so no core can have a part to
 // itself. Instead the cores refine copies of some blocks, and then each stores some strips.
 fn refine_one_region(
   layout: Blocks,
-  edit tiles: [Swatch],
+  edit front: [Swatch],
+  edit back: [Swatch],
   positions: Stretch,
   batches_at_once: Size = 64,
 ) -> Int {
   require batches_at_once > 0
-
-  size = tiles.size
-  var bounds: List<Int> = [0, size]
-  for place in 0..size by layout.strip_size { bounds.push((place + layout.rotation) % size) }
-  bounds.sort()
-  bounds.dedup()
+  spec size = (old front).size + (old back).size
+  spec wanted = positions.items()
+  proved require is_part_of(positions, layout, 0, size) and size == wanted.size
+  proved require size <= layout.strip_size * block_size
+  claim is_improved(front + back, old front + old back, wanted, result)
 
   batch_count = min(batches_at_once, layout.strip_size.ceil_div(blocks_per_batch))
   var made = 0
@@ -133,39 +372,51 @@ fn refine_one_region(
   })
 
   for first in 0..layout.strip_size by blocks_per_batch * batches_at_once {
-    batches.parallel_each((number, edit batch) => {
-      own_first = min(first + number * blocks_per_batch, layout.strip_size)
-      batch.span = layout.span(own_first, min(blocks_per_batch, layout.strip_size - own_first))
-      batch.refine(layout, whole_stretch(tiles, layout), positions)
-    })
+    invariant is_improved(front + back, old front + old back, wanted, made)
 
-    parallel.parts(edit tiles, bounds, (number, edit piece) => {
-      store_batches(layout, batches, (bounds[number] - layout.rotation).floor_mod(size), edit piece)
-    })
-
+    spec before = front + back
+    refine_batches(edit batches, layout, first, Stretch { start: 0, front, back }, positions)
+    store_batches(layout, batches, 0, edit front)
+    store_batches(layout, batches, front.size, edit back)
+    prove front + back == with_batches(layout, batches, before)
+    proof batches_improve(layout, batches, first, before, wanted)
     made += batches.sum(batch => batch.swaps)
   }
 
   made
 }
 
-// Visits every tile once in each round, and returns the number of swaps that it made.
+// Visits every tile once, and returns the number of swaps that it made.
+fn refine_round(layout: Blocks, edit tiles: [Swatch], positions: [Swatch]) -> Int {
+  require tiles.size == positions.size == layout.item_count
+  claim is_improved(tiles, old tiles, positions, result)
+
+  (wanted, regions, turn) =
+    (whole_stretch(positions, layout), layout.region_count(), layout.rotation)
+  made = tiles.edit_split(turn, (edit back, edit front) => {
+    if regions == 1 and layout.strip_size > blocks_per_batch {
+      refine_one_region(layout, edit front, edit back, wanted)
+    } else {
+      refine_regions(layout, edit front, edit back, wanted, 0, regions)
+    }
+  })
+
+  proof improved_when_rotated(tiles, old tiles, positions, turn, made)
+  made
+}
+
+// Returns the number of swaps that it made.
 pub fn refine(edit tiles: [Swatch], positions: [Swatch], rounds: Size) -> Int {
   require tiles.size == positions.size
-  tested claim is_permutation(tiles, old tiles)
-  tested claim 0 <= result <= wall_error(old tiles, positions) - wall_error(tiles, positions)
+  claim is_permutation(tiles, old tiles)
+  claim 0 <= result <= wall_error(old tiles, positions) - wall_error(tiles, positions)
 
   if tiles.size < 2 { return 0 }
   var made = 0
   for round in 0..rounds {
-    layout = Blocks.for_round(tiles.size, round)
-    (wanted, regions) = (whole_stretch(positions, layout), layout.region_count())
-    made += if regions == 1 and layout.strip_size > blocks_per_batch {
-      refine_one_region(layout, edit tiles, wanted)
-    } else {
-      turn = layout.rotation
-      refine_regions(layout, edit tiles[turn..], edit tiles[..turn], wanted, 0, regions)
-    }
+    invariant is_improved(tiles, old tiles, positions, made)
+
+    made += refine_round(Blocks.for_round(tiles.size, round), edit tiles, positions)
   }
 
   made

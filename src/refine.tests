@@ -26,7 +26,8 @@ test "it makes them when one region takes several turns of batches" {
   var expected = copy tiles
   positions = samples.swatches(2, tiles.size, 500)
   layout = Blocks.for_round(tiles.size, 0)
-  expect refine_one_region(layout, edit tiles, whole_stretch(positions, layout), 2)
+  (turn, wanted) = (layout.rotation, whole_stretch(positions, layout))
+  expect refine_one_region(layout, edit tiles[turn..], edit tiles[..turn], wanted, 2)
     == plain_refine.refine_round(layout, edit expected, positions)
   expect tiles == expected
 }

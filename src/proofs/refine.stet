@@ -1,0 +1,370 @@
+// Why the blocks' swaps add up, however the blocks are shared among the cores.
+part of refine
+
+// `positions` is the whole array, and has `size` items from the place `start` on.
+spec fn is_part_of(positions: Stretch, layout: Blocks, start: Int, size: Int) -> Bool {
+  positions.start == 0 and start + size <= positions.items().size == layout.item_count
+}
+
+// `piece` starts at the place `start`. It has `items` where the blocks from `first` on take their
+// tiles from this strip, and otherwise hasn't changed.
+spec fn has_strip(
+  piece: [Swatch],
+  before: [Swatch],
+  start: Int,
+  layout: Blocks,
+  first: Int,
+  strip: Int,
+  items: [Swatch],
+) -> Bool {
+  piece.size == before.size and every at, tile in piece {
+    tile
+      == if layout.strip_of(start + at) == strip {
+        items.get(layout.block_of(start + at) - first) else before[at]
+      } else {
+        before[at]
+      }
+  }
+}
+
+proof fn run_is_stored(
+  piece: [Swatch],
+  earlier: [Swatch],
+  before: [Swatch],
+  start: Int,
+  layout: Blocks,
+  first: Int,
+  strip: Int,
+  items: [Swatch],
+  run: Run,
+) {
+  spec end = run.done + run.size
+
+  require start >= 0, 0 <= strip < block_size, end <= items.size, piece.size == earlier.size
+  require has_strip(earlier, before, start, layout, first, strip, items[..run.done])
+  require every taken in run.done..end {
+    layout.place_of(first + taken, strip) == run.place + taken - run.done
+  }
+
+  require every place in run.place..run.place + run.size {
+    layout.strip_of(place) == strip
+      and layout.block_of(place) == first + run.done + place - run.place
+  }
+
+  require every at, tile in piece {
+    tile
+      == if 0 <= start + at - run.place < run.size {
+        items[run.done + start + at - run.place]
+      } else {
+        earlier[at]
+      }
+  }
+
+  claim has_strip(piece, before, start, layout, first, strip, items[..end])
+
+  prove every at in 0..piece.size {
+    if layout.strip_of(start + at) == strip
+        and run.done <= layout.block_of(start + at) - first < end {
+      0 <= start + at - run.place < run.size
+    }
+  } by {
+    blocks.blocks_cover(layout, start + at)
+  }
+}
+
+proof fn halves_of(front: [Swatch], back: [Swatch], in_front: Int, in_back: Int) {
+  require 0 <= in_front <= front.size, 0 <= in_back <= back.size
+  require in_front == front.size or in_back == 0
+  claim (front + back)[..in_front + in_back] == front[..in_front] + back[..in_back]
+  claim (front + back)[in_front + in_back..] == front[in_front..] + back[in_back..]
+}
+
+proof fn improved_by_halves(
+  after: [Swatch],
+  before: [Swatch],
+  wanted: [Swatch],
+  half: Int,
+  early: Int,
+  late: Int,
+) {
+  require 0 <= half <= after.size, after.size == before.size == wanted.size
+  require is_improved(after[..half], before[..half], wanted[..half], early)
+  require is_improved(after[half..], before[half..], wanted[half..], late)
+  claim is_improved(after, before, wanted, early + late)
+
+  color.error_adds_up(after, wanted, half, wanted.size)
+  color.error_adds_up(before, wanted, half, wanted.size)
+}
+
+spec fn rotated(items: [Swatch], turn: Int) -> [Swatch] {
+  require 0 <= turn <= items.size
+
+  items[turn..] + items[..turn]
+}
+
+proof fn error_when_rotated(tiles: [Swatch], wanted: [Swatch], turn: Int) {
+  require 0 <= turn <= tiles.size == wanted.size
+  claim wall_error(rotated(tiles, turn), rotated(wanted, turn)) == wall_error(tiles, wanted)
+  claim is_permutation(rotated(tiles, turn), tiles)
+
+  color.error_adds_up(tiles, wanted, turn, tiles.size)
+  color.error_adds_up(rotated(tiles, turn), rotated(wanted, turn), tiles.size - turn, tiles.size)
+}
+
+proof fn improved_when_rotated(
+  after: [Swatch],
+  before: [Swatch],
+  wanted: [Swatch],
+  turn: Int,
+  made: Int,
+) {
+  require 0 <= turn <= after.size, after.size == before.size == wanted.size
+  require is_improved(rotated(after, turn), rotated(before, turn), rotated(wanted, turn), made)
+  claim is_improved(after, before, wanted, made)
+
+  error_when_rotated(after, wanted, turn)
+  error_when_rotated(before, wanted, turn)
+}
+
+// At each index, `both` has one list's tile, and the other list has the tile that was there before.
+spec fn is_merged(both: [Swatch], first: [Swatch], second: [Swatch], before: [Swatch]) -> Bool {
+  both.size == first.size == second.size == before.size and every at, tile in both {
+    (tile == first[at] and second[at] == before[at])
+      or (tile == second[at] and first[at] == before[at])
+  }
+}
+
+proof fn merged_counts(
+  both: [Swatch],
+  first: [Swatch],
+  second: [Swatch],
+  before: [Swatch],
+  tile: Swatch,
+  end: Int,
+) {
+  require is_merged(both, first, second, before), 0 <= end <= both.size
+  decreases end
+  claim both[..end].count_of(tile) + before[..end].count_of(tile)
+    == first[..end].count_of(tile) + second[..end].count_of(tile)
+
+  if end > 0 { merged_counts(both, first, second, before, tile, end - 1) }
+}
+
+proof fn merged_errors(
+  both: [Swatch],
+  first: [Swatch],
+  second: [Swatch],
+  before: [Swatch],
+  wanted: [Swatch],
+  end: Int,
+) {
+  require is_merged(both, first, second, before), 0 <= end <= both.size == wanted.size
+  decreases end
+  claim wall_error(both[..end], wanted[..end]) + wall_error(before[..end], wanted[..end])
+    == wall_error(first[..end], wanted[..end]) + wall_error(second[..end], wanted[..end])
+
+  if end > 0 {
+    merged_errors(both, first, second, before, wanted, end - 1)
+    color.error_of_last(both[..end], wanted[..end])
+    color.error_of_last(first[..end], wanted[..end])
+    color.error_of_last(second[..end], wanted[..end])
+    color.error_of_last(before[..end], wanted[..end])
+  }
+}
+
+// Two sets of swaps that touch different tiles can both be made.
+proof fn improvements_merge(
+  both: [Swatch],
+  first: [Swatch],
+  second: [Swatch],
+  before: [Swatch],
+  wanted: [Swatch],
+  first_swaps: Int,
+  second_swaps: Int,
+) {
+  require is_merged(both, first, second, before), wanted.size == both.size
+  require is_improved(first, before, wanted, first_swaps),
+    is_improved(second, before, wanted, second_swaps)
+  claim is_improved(both, before, wanted, first_swaps + second_swaps)
+
+  merged_errors(both, first, second, before, wanted, both.size)
+  prove every tile in both + before { both.count_of(tile) == before.count_of(tile) } by {
+    merged_counts(both, first, second, before, tile, both.size)
+    permutation_count_of(first, before, tile)
+    permutation_count_of(second, before, tile)
+  }
+}
+
+// The tile for a place, if it's in one of these `count` blocks, and otherwise the one that's there.
+spec fn saved_tile(
+  layout: Blocks,
+  first: Int,
+  count: Int,
+  saved: [Swatch],
+  place: Int,
+  there: Swatch,
+) -> Swatch {
+  block = layout.block_of(place) - first
+  if not (0 <= block < count) { return there }
+  saved.get(layout.strip_of(place) * blocks_per_batch + block) else there
+}
+
+spec fn with_saved(
+  layout: Blocks,
+  first: Int,
+  count: Int,
+  saved: [Swatch],
+  tiles: [Swatch],
+) -> [Swatch] {
+  opaque
+
+  claim result.size == tiles.size
+  claim every at, tile in result {
+    tile == saved_tile(layout, first, count, saved, at, tiles[at])
+  }
+
+  claim if count == 0 { result == tiles }
+
+  range_list(0, tiles.size).map(at => saved_tile(layout, first, count, saved, at, tiles[at]))
+}
+
+spec fn has_rows(saved: [Swatch], earlier: [Swatch], rows: [Row], done: Int) -> Bool {
+  saved.size == earlier.size and every at, tile in saved {
+    (strip, lane) = (at / blocks_per_batch, at % blocks_per_batch - done)
+    tile == if strip < rows.size and 0 <= lane < lanes { rows[strip][lane] } else { earlier[at] }
+  }
+}
+
+proof fn bundle_is_saved(
+  scene: swaps.Scene,
+  rows: [Row; block_size],
+  first: Int,
+  used: Int,
+  earlier: [Swatch],
+  saved: [Swatch],
+  earlier_swaps: Int,
+  made: Int,
+) {
+  spec layout = scene.layout
+  spec tiles = scene.tiles
+  spec done = scene.span.first - first
+  spec before = with_saved(layout, first, done, earlier, tiles)
+  spec after = with_saved(layout, first, done + scene.span.count, saved, tiles)
+
+  require scene.start == 0, scene.positions.size == tiles.size, scene.span.count <= lanes
+  require 0 <= done <= blocks_per_batch - lanes, 0 <= used <= block_size
+  require saved.size == blocks_per_batch * block_size, has_rows(saved, earlier, rows[..used], done)
+  require every place in 0..tiles.size {
+    layout.block_of(place) < scene.span.first or layout.strip_of(place) < used
+  }
+
+  require is_improved(before, tiles, scene.positions, earlier_swaps)
+  require is_improved(scene.with_rows(rows), tiles, scene.positions, made)
+
+  claim is_improved(after, tiles, scene.positions, earlier_swaps + made)
+
+  prove every at in 0..tiles.size {
+    if 0 <= layout.block_of(at) - scene.span.first < scene.span.count {
+      after[at] == scene.with_rows(rows)[at] and before[at] == tiles[at]
+    } else {
+      after[at] == before[at] and scene.with_rows(rows)[at] == tiles[at]
+    }
+  }
+
+  improvements_merge(
+    after,
+    before,
+    scene.with_rows(rows),
+    tiles,
+    scene.positions,
+    earlier_swaps,
+    made,
+  )
+}
+
+spec fn Batch.tile_at(self, layout: Blocks, place: Int, there: Swatch) -> Swatch {
+  saved_tile(layout, @span.first, @span.count, @tiles, place, there)
+}
+
+spec fn Batch.improves(self, layout: Blocks, tiles: [Swatch], wanted: [Swatch]) -> Bool {
+  is_improved(with_saved(layout, @span.first, @span.count, @tiles, tiles), tiles, wanted, @swaps)
+}
+
+spec fn Batch.is_numbered(self, layout: Blocks, first: Int, number: Int) -> Bool {
+  layout.has_span(@span) and (@span.count == 0 or @span.first == first + number * blocks_per_batch)
+}
+
+spec fn stored_tile(layout: Blocks, batches: [Batch], place: Int, there: Swatch) -> Swatch {
+  last = batches.last() else return there
+  last.tile_at(layout, place, stored_tile(layout, batches[..batches.size - 1], place, there))
+}
+
+spec fn with_batches(layout: Blocks, batches: [Batch], tiles: [Swatch]) -> [Swatch] {
+  opaque
+
+  claim result.size == tiles.size
+  claim every at, tile in result { tile == stored_tile(layout, batches, at, tiles[at]) }
+
+  range_list(0, tiles.size).map(at => stored_tile(layout, batches, at, tiles[at]))
+}
+
+proof fn later_blocks_are_left(
+  layout: Blocks,
+  batches: [Batch],
+  first: Int,
+  place: Int,
+  there: Swatch,
+) {
+  require every number, batch in batches { batch.is_numbered(layout, first, number) }
+  claim if layout.block_of(place) >= first + batches.size * blocks_per_batch {
+    stored_tile(layout, batches, place, there) == there
+  }
+
+  if batches.size > 0 {
+    later_blocks_are_left(layout, batches[..batches.size - 1], first, place, there)
+  }
+}
+
+proof fn batches_improve(
+  layout: Blocks,
+  batches: [Batch],
+  first: Int,
+  tiles: [Swatch],
+  wanted: [Swatch],
+) {
+  require tiles.size == wanted.size
+  require every number, batch in batches {
+    batch.is_numbered(layout, first, number) and batch.improves(layout, tiles, wanted)
+  }
+
+  claim is_improved(
+    with_batches(layout, batches, tiles),
+    tiles,
+    wanted,
+    batches.sum(batch => batch.swaps),
+  )
+
+  if batches.last() is some(last) {
+    earlier = batches[..batches.size - 1]
+    batches_improve(layout, earlier, first, tiles, wanted)
+    (both, before) = (with_batches(layout, batches, tiles), with_batches(layout, earlier, tiles))
+    own = with_saved(layout, last.span.first, last.span.count, last.tiles, tiles)
+    prove every at, tile in both {
+      (tile == before[at] and own[at] == tiles[at]) or (tile == own[at] and before[at] == tiles[at])
+    } by {
+      later_blocks_are_left(layout, earlier, first, at, tiles[at])
+    }
+
+    improvements_merge(
+      both,
+      before,
+      own,
+      tiles,
+      wanted,
+      earlier.sum(batch => batch.swaps),
+      last.swaps,
+    )
+  } else {
+    prove with_batches(layout, batches, tiles) == tiles
+  }
+}
