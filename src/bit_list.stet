@@ -32,7 +32,7 @@ pub inline fn ones_below(word: u64, bit: Size) -> Int {
   (word & ((u64(1) << bit) - 1)).count_ones()
 }
 
-proof fn ones_below_grows(word: u64, bit: Size) {
+pub proof fn ones_below_grows(word: u64, bit: Size) {
   require bit < 64
   claim ones_below(word, 0) == 0
   claim (if bit == 63 { word.count_ones() } else { ones_below(word, bit + 1) })

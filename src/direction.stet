@@ -1,5 +1,5 @@
 // Picks the color direction along which a group of tiles and positions is split.
-import ./color { Swatch }
+import ./color { Color, Swatch }
 import ./lane_direction { Moments, lanes, middle_color }
 
 pub const unit = 1024
@@ -9,9 +9,24 @@ pub type Weight = i32 where -unit <= it <= unit
 // A direction in Oklab.
 pub data Direction { lightness: Weight, a: Weight, b: Weight }
 
+pub spec fn Direction.distance(self, color: Color) -> Int {
+  claim -3 * unit * 1024 < result < 3 * unit * 1024
+
+  @lightness * color.lightness() + @a * color.a() + @b * color.b()
+}
+
+// For proofs, what `key` returns.
+pub spec fn Direction.rank_key(self, swatch: Swatch) -> Int {
+  opaque
+
+  @distance(swatch.color()) * (1 << 32) + scramble(swatch.id())
+}
+
 // Orders swatches along the direction. Ties are broken by a hash of the id, so that where the
 // picture is flat, unlike tiles are scattered evenly and don't form bands.
 pub fn Direction.key(self, swatch: Swatch) -> Int {
+  claim result == @rank_key(swatch)
+
   color = swatch.color()
   along = @lightness * color.lightness() + @a * color.a() + @b * color.b()
   Int(along) * (1 << 32) + scramble(swatch.id())

@@ -108,7 +108,18 @@ inline fn dot_at(x: Pairs, y: Pairs, k: masks.Lane16) -> i32 {
 // A direction for each lane.
 pub type Directions { lightness_and_a: Pairs, b: Pairs }
 
+// Every lane has this direction.
+pub spec fn Directions.are_all(self, along: Direction) -> Bool {
+  every k in 0..lanes {
+    @lightness_and_a[2 * k] == along.lightness
+      and @lightness_and_a[2 * k + 1] == along.a
+      and @b[2 * k] == along.b
+  }
+}
+
 pub inline fn Directions.all_of(along: Direction) -> Directions {
+  claim result.are_all(along)
+
   Directions {
     lightness_and_a: pairs_of(_ => along.lightness, _ => along.a),
     b: pairs_of(_ => along.b, _ => 0),
@@ -121,6 +132,12 @@ pub type Distance = i32 where -farthest < it < farthest
 
 // How far each lane's color is along its direction, which is the top half of its key.
 pub inline fn Directions.distances(self, colors: [u32; lanes]) -> [Distance; lanes] {
+  claim every along: Direction {
+    if @are_all(along) {
+      every k in 0..lanes { result[k] == along.distance(Color { bits: colors[k] }) }
+    }
+  }
+
   lightness_and_a =
     pairs_of(k => Color { bits: colors[k] }.lightness(), k => Color { bits: colors[k] }.a())
   b = pairs_of(k => Color { bits: colors[k] }.b(), _ => 0)
