@@ -1,8 +1,11 @@
 // Splits an array at a rank along a color direction, in place. It's a quickselect.
+part proofs/median
+
 import ./color { Swatch }
 import ./direction { Direction }
 import ./lane_direction { Directions }
-import ./partition { partition }
+import ./partition { is_split, partition }
+import ./reordering { is_cut, is_within }
 
 // Below this size, sampling for a pivot costs more than it saves.
 const smallest_sampled = 256
@@ -17,11 +20,25 @@ const key_offset = 1 << 54
 // where they end. The comparison can't be predicted, so it always swaps, and doesn't branch.
 inline fn partition_keys(edit keys: Keys, low: Size, high: Size, limit: u64) -> Size {
   require low <= high <= smallest_sampled
+  claim is_within(keys, old keys, low, high) and low <= result <= high
+  claim every i in low..high { (keys[i] < limit) == (i < result) }
+  claim if low < high and (old keys)[high - 1] >= limit {
+    result < high and keys[result] == (old keys)[high - 1]
+  }
 
   var end = low
   for at in low..high {
+    invariant low <= end <= at and is_within(keys, old keys, low, high)
+    invariant every i in low..at { (keys[i] < limit) == (i < end) }
+    invariant every i in at..high { keys[i] == (old keys)[i] }
+    invariant if low < at and (old keys)[at - 1] >= limit {
+      end < at and keys[end] == (old keys)[at - 1]
+    }
+
+    spec before = keys
     key = keys[at]
     (keys[at], keys[end]) = (keys[end], key)
+    prove keys[low..high] == before[low..high].swapped(at - low, end - low)
     end += Int(key < limit)
   }
 
@@ -30,21 +47,40 @@ inline fn partition_keys(edit keys: Keys, low: Size, high: Size, limit: u64) -> 
 
 inline fn select_keys(edit keys: Keys, size: Size, rank: Size) {
   require rank < size <= smallest_sampled
+  claim is_permutation(keys[..size], (old keys)[..size])
+  claim has_cut(keys, size, rank) and has_cut(keys, size, rank + 1)
 
   var low: Size = 0, high = size
   while high - low > 1 {
+    invariant low <= rank < high <= size and is_permutation(keys[..size], (old keys)[..size])
+    invariant has_cut(keys, size, low) and has_cut(keys, size, high)
+
     (halfway, last) = (low + (high - low) / 2, high - 1)
     (a, b, c) = (keys[low] >> 8, keys[halfway] >> 8, keys[last] >> 8)
 
     // The pivot is the median of those three. Branches would be mispredicted, here and below.
     outer = last - Int((a < b) == (c < a)) * (last - low)
-    keys.swap(outer + Int((a < b) == (b < c)) * (halfway - outer), last)
+    chosen = outer + Int((a < b) == (b < c)) * (halfway - outer)
+    spec before = keys
+    keys.swap(chosen, last)
+    prove keys[low..high] == before[low..high].swapped(chosen - low, last - low)
+    proof permutation_swapped(before[low..high], chosen - low, last - low)
+    proof key_cuts_are_kept(keys, before, size, low, high)
+    spec swapped = keys
     pivot = keys[last] & ~0xff
+    prove pivot == keys[last] / 256 * 256
     middle = partition_keys(edit keys, low, high, pivot)
+    proof key_cuts_are_kept(keys, swapped, size, low, high)
+    prove has_cut(keys, size, middle) and has_cut(keys, size, middle + 1)
     if rank == middle { return }
     if (middle == low) & (high - low > 2) {
       // The pivot was the least key, as happens in a large lot. This sets all of its equals aside.
+      spec (earlier, least) = (keys, low)
       low = partition_keys(edit keys, low, high, pivot + 0x100)
+      proof key_cuts_are_kept(keys, earlier, size, least, high)
+      proof permutation_all(keys[least..high], earlier[least..high], key => key >= pivot)
+      prove every i in least..high { keys[least..high][i - least] >= pivot and keys[i] >= pivot }
+      prove has_cut(keys, size, low)
       if rank < low { return }
     } else {
       is_before = Int(rank < middle)
@@ -54,39 +90,81 @@ inline fn select_keys(edit keys: Keys, size: Size, rank: Size) {
   }
 }
 
-// Works on keys alone, and moves each swatch just once, at the end.
-simd fn select_short(edit swatches: [Swatch], rank: Size, along: Direction) {
-  require rank < swatches.size < smallest_sampled
+inline fn make_keys(edit keys: Keys, swatches: [Swatch], along: Direction) {
+  require swatches.size < smallest_sampled
+  claim every at, swatch in swatches { keys[at] == short_key(swatch, at, along) }
 
-  var keys: Keys = [0; smallest_sampled]
   if swatches.size < 16 {
     for at, swatch in swatches {
+      invariant every i in 0..at { keys[i] == short_key(swatches[i], i, along) }
+
       keys[at] = (u64(along.key(swatch) + key_offset) << 8) | u64(at)
     }
   } else {
     for start in 0..swatches.size by 16 {
-      at = min(start, swatches.size - 16)
-      var colors = [u32(0); 16], ties = [u32(0); 16]
-      for k in 0..16 { colors[k] = swatches[at + k].color().bits }
-      for k in 0..16 { ties[k] = direction.scramble(swatches[at + k].id()) }
-      distances = Directions.all_of(along).distances(colors)
-      for k in 0..16 {
-        keys[at + k] =
-          (u64(u32(distances[k] + (key_offset >> 32))) << 40) | (u64(ties[k]) << 8) | u64(at + k)
+      invariant every i in 0..min(start, swatches.size) {
+        keys[i] == short_key(swatches[i], i, along)
       }
+
+      make_sixteen_keys(edit keys, swatches, min(start, swatches.size - 16), along)
     }
   }
+}
 
+inline fn make_sixteen_keys(edit keys: Keys, swatches: [Swatch], at: Size, along: Direction) {
+  require at + 16 <= swatches.size < smallest_sampled
+  claim every i, key in keys {
+    key == if at <= i < at + 16 { short_key(swatches[i], i, along) } else { Int((old keys)[i]) }
+  }
+
+  var colors = [u32(0); 16], ties = [u32(0); 16]
+  for k in 0..16 { colors[k] = swatches[at + k].color().bits }
+  for k in 0..16 { ties[k] = direction.scramble(swatches[at + k].id()) }
+  distances = Directions.all_of(along).distances(colors)
+  prove every k in 0..16 {
+    along.rank_key(swatches[at + k]) == Int(distances[k]) * (1 << 32) + ties[k]
+  }
+
+  for k in 0..16 {
+    invariant every i, key in keys {
+      key == if at <= i < at + k { short_key(swatches[i], i, along) } else { Int((old keys)[i]) }
+    }
+
+    keys[at + k] =
+      (u64(u32(distances[k] + (key_offset >> 32))) << 40) | (u64(ties[k]) << 8) | u64(at + k)
+  }
+}
+
+// No key before `rank` is above the one there, and none after it is below.
+pub spec fn is_split_at(swatches: [Swatch], rank: Int, along: Direction) -> Bool {
+  0 <= rank < swatches.size
+    and (every i in 0..rank {
+      along.rank_key(swatches[i]) <= along.rank_key(swatches[rank])
+    })
+    and every i in rank..swatches.size {
+      along.rank_key(swatches[rank]) <= along.rank_key(swatches[i])
+    }
+}
+
+// Works on keys alone, and moves each swatch just once, at the end.
+simd fn select_short(edit swatches: [Swatch], rank: Size, along: Direction) {
+  require rank < swatches.size < smallest_sampled
+  claim is_permutation(swatches, old swatches) and is_split_at(swatches, rank, along)
+
+  var keys: Keys = [0; smallest_sampled]
+  make_keys(edit keys, swatches, along)
+  spec made = keys[..swatches.size]
   select_keys(edit keys, swatches.size, rank)
   var moved = [Swatch(0); smallest_sampled]
   moved[..swatches.size].copy_from(swatches)
   for at, edit swatch in swatches { swatch = moved[Int(keys[at] & 0xff)] }
+  proof swatches_follow_keys(swatches, old swatches, keys[..swatches.size], made, along)
 }
 
 // Returns the index of a swatch whose rank is probably close to `rank`.
 fn choose_pivot(edit swatches: [Swatch], rank: Size, along: Direction) -> Size {
   require rank < swatches.size
-  tested claim is_permutation(swatches, old swatches)
+  claim is_permutation(swatches, old swatches) and result < swatches.size
 
   count = swatches.size.isqrt()
   for i in 0..count { swatches.swap(i, i * count) }
@@ -99,19 +177,35 @@ fn choose_pivot(edit swatches: [Swatch], rank: Size, along: Direction) -> Size {
   aim
 }
 
-// Reorders the swatches so that no key before `rank` is above the one there, and none after is
-// below.
+// Moves a swatch whose rank is probably close to `rank` to its true rank, and returns that.
+inline fn place_pivot(edit swatches: [Swatch], rank: Size, along: Direction) -> Size {
+  require rank < swatches.size
+  claim is_permutation(swatches, old swatches) and is_split_at(swatches, result, along)
+
+  last = swatches.size - 1
+  swatches.swap(choose_pivot(edit swatches, rank, along), last)
+  spec before = swatches
+  middle = partition(edit swatches[..last], along, along.key(swatches[last]))
+  proof reordering.part_reorders_whole(swatches, before, 0, last)
+  prove every i in 0..last { swatches[i] == swatches[..last][i] }
+  swatches.swap(middle, last)
+  middle
+}
+
+// Reorders the swatches so that they're split at this rank.
 pub fn select(edit swatches: [Swatch], rank: Size, along: Direction) {
   require rank < swatches.size
-  tested claim is_permutation(swatches, old swatches)
+  claim is_permutation(swatches, old swatches)
+  claim is_split_at(swatches, rank, along)
 
   var low: Size = 0, high = swatches.size
   while high - low >= smallest_sampled {
-    chosen = low + choose_pivot(edit swatches[low..high], rank - low, along)
-    swatches.swap(chosen, high - 1)
-    pivot = along.key(swatches[high - 1])
-    middle = low + partition(edit swatches[low..high - 1], along, pivot)
-    swatches.swap(middle, high - 1)
+    invariant low <= rank < high <= swatches.size and is_permutation(swatches, old swatches)
+    invariant are_cut(swatches, low, along) and are_cut(swatches, high, along)
+
+    spec before = swatches
+    middle = low + place_pivot(edit swatches[low..high], rank - low, along)
+    proof part_is_split(swatches, before, low, high, middle, along)
     if rank == middle { return }
     if rank < middle {
       high = middle
@@ -119,10 +213,14 @@ pub fn select(edit swatches: [Swatch], rank: Size, along: Direction) {
       low = middle + 1
     } else {
       // The pivot was the least key, as happens in a large lot. This sets all of its equals aside.
-      low += partition(edit swatches[low..high], along, pivot + 1)
+      spec earlier = swatches
+      low += partition(edit swatches[low..high], along, along.key(swatches[middle]) + 1)
+      proof equals_are_aside(swatches, earlier, middle, low, high, along)
       if rank < low { return }
     }
   }
 
+  spec before = swatches
   select_short(edit swatches[low..high], rank - low, along)
+  proof part_is_split(swatches, before, low, high, rank, along)
 }

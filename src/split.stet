@@ -12,7 +12,8 @@ const smallest_shared_group = 1 << 15
 // Moves the half that comes first along the direction to the front.
 fn halve(edit swatches: [Swatch], along: Direction) {
   require swatches.size > 0
-  tested claim is_permutation(swatches, old swatches)
+  claim is_permutation(swatches, old swatches)
+  claim median.is_split_at(swatches, swatches.size / 2, along)
 
   median.select(edit swatches, swatches.size / 2, along)
 }
