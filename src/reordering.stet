@@ -16,6 +16,13 @@ pub proof fn part_reorders_whole<T: Exact>(after: [T], before: [T], low: Int, hi
   prove identical(before, before[..low] + before[low..high] + before[high..])
 }
 
+pub proof fn halves_reorder_whole<T: Exact>(after: [T], before: [T], half: Int) {
+  require after.size == before.size, 0 <= half <= after.size
+  require is_permutation(after[..half], before[..half]),
+    is_permutation(after[half..], before[half..])
+  claim is_permutation(after, before)
+}
+
 // No key before the index `at` is above any key from there on.
 pub spec fn is_cut<T: Exact>(items: [T], at: Int, key: fn(T) -> Int) -> Bool {
   0 <= at <= items.size and every i in 0..at {

@@ -5,6 +5,7 @@ import ./direction { Direction }
 import ./lane_direction { lanes }
 import ./lane_split { Groups, largest_group }
 import ./median
+import ./reordering
 
 // A smaller group isn't worth handing to another core.
 const smallest_shared_group = 1 << 15
@@ -28,13 +29,14 @@ pub fn match_by_medians(
   smallest_shared: Size = smallest_shared_group,
 ) {
   require tiles.size == positions.size
-  tested claim is_permutation(tiles, old tiles) and is_permutation(positions, old positions)
+  claim is_permutation(tiles, old tiles) and is_permutation(positions, old positions)
 
   if tiles.size < smallest_shared { return match_on_one_core(edit tiles, edit positions) }
   if is_settled(tiles) { return }
   along = direction.widest(tiles, positions)
   half = tiles.size / 2
   _ = parallel.both_complete(() => halve(edit tiles, along), () => halve(edit positions, along))
+  spec (halved_tiles, halved_positions) = (tiles, positions)
   match_both(
     edit tiles[..half],
     edit positions[..half],
@@ -42,6 +44,9 @@ pub fn match_by_medians(
     edit positions[half..],
     smallest_shared,
   )
+
+  proof reordering.halves_reorder_whole(tiles, halved_tiles, half)
+  proof reordering.halves_reorder_whole(positions, halved_positions, half)
 }
 
 fn match_both(
@@ -51,6 +56,11 @@ fn match_both(
   edit high_positions: [Swatch],
   smallest_shared: Size,
 ) {
+  claim is_permutation(low_tiles, old low_tiles)
+    and is_permutation(low_positions, old low_positions)
+  claim is_permutation(high_tiles, old high_tiles)
+    and is_permutation(high_positions, old high_positions)
+
   _ = parallel.both_complete(
     () => match_by_medians(edit low_tiles, edit low_positions, smallest_shared),
     () => match_by_medians(edit high_tiles, edit high_positions, smallest_shared),
@@ -59,6 +69,7 @@ fn match_both(
 
 fn match_on_one_core(edit tiles: [Swatch], edit positions: [Swatch]) {
   require tiles.size == positions.size
+  claim is_permutation(tiles, old tiles) and is_permutation(positions, old positions)
 
   var starts_by_size = List.filled(largest_group + 1, List<Size>()), groups = Groups()
   split_until_small(edit tiles, edit positions, 0, tiles.size, edit starts_by_size)
@@ -75,11 +86,15 @@ fn split_until_small(
   to: Size,
   edit starts_by_size: [List<Size>],
 ) {
+  claim is_permutation(tiles, old tiles) and is_permutation(positions, old positions)
+
   if is_settled(tiles[from..to]) { return }
   if to - from <= largest_group { return starts_by_size[to - from].push(from) }
   along = direction.widest(tiles[from..to], positions[from..to])
   halve(edit tiles[from..to], along)
   halve(edit positions[from..to], along)
+  proof reordering.part_reorders_whole(tiles, old tiles, from, to)
+  proof reordering.part_reorders_whole(positions, old positions, from, to)
   half = from + (to - from) / 2
   split_until_small(edit tiles, edit positions, from, half, edit starts_by_size)
   split_until_small(edit tiles, edit positions, half, to, edit starts_by_size)

@@ -82,8 +82,9 @@ fn match_tiles(
   rounds: Size,
 ) -> Progress {
   require tiles.size == positions.size
-  tested claim is_permutation(tiles, old tiles) and is_permutation(positions, old positions)
-  tested claim result.error_after_refining == pinned_error + color.wall_error(tiles, positions)
+  claim is_permutation(tiles, old tiles) and is_permutation(positions, old positions)
+  claim result.error_after_refining == pinned_error + color.wall_error(tiles, positions)
+  claim 0 <= result.swaps <= result.error_after_split - result.error_after_refining
 
   split.match_by_medians(edit tiles, edit positions)
   error_after_split = pinned_error + color.total_error(tiles, positions)
