@@ -19,10 +19,26 @@ type Batch {
   longest_name: Size = 0,
   needs_quotes: Bool = false,
 }
-  claim @counts.size == @ends.size
+  claim @counts.size == @ends.size and @start_of(@ends.size) == @records.size
+  claim every lot, end in @ends { @start_of(lot) + color_size < end <= @records.size }
+
+spec fn Batch.start_of(self, lot: Int) -> Int { Int(@ends.get(lot - 1) else 0) }
+
+spec fn Batch.record_of(self, lot: Int) -> [u8] {
+  between(@records, @start_of(lot), @start_of(lot + 1))
+}
+
+spec fn between(bytes: [u8], from: Int, to: Int) -> [u8] {
+  if 0 <= from <= to <= bytes.size { bytes[from..to] } else { [] }
+}
 
 inline fn Batch.add(edit self, name: [u8], measured: Rgb, count: u32, is_plain: Bool) {
   claim if succeeds { @counts == old @counts + [count] }
+  claim if succeeds {
+    @record_of(old @ends.size) == color.channels(measured) + name
+  }
+
+  claim every lot in 0..old @ends.size { @record_of(lot) == (old self).record_of(lot) }
 
   if name.is_empty() { refuse("the tile has no name") }
   if not is_plain {
@@ -57,12 +73,60 @@ pub type Stock {
   records: List<u8> = [],
   bounds: List<u32> = [],
   pages: List<Page> = [],
-  shortcuts: List<u32> = [],  // the page that has every 1,024th lot
-  counts: List<u32> = [],     // empty if every lot is one tile
+  shortcuts: List<u32> = [],                       // the page that has every 1,024th lot
+  counts: List<u32> = [],                          // empty if every lot is one tile
+  starts: ProofOnly<List<Int>> = proof_only([0]),  // where each record starts, and the last ends
 }
   claim @lot_count <= 1 << 32
   claim @counts.is_empty() or @counts.size == @lot_count
   claim @tile_count == if @counts.is_empty() { @lot_count } else { @counts.sum() }
+  claim @starts.size == @lot_count + 1 and @starts[@lot_count] == @records.size
+  claim every lot in 0..@lot_count {
+    0 <= @starts[lot] and @starts[lot] + color_size < @starts[lot + 1] <= @records.size
+  }
+  // The pages have the lots in order, and a shortcut never goes past the page that it's for.
+  claim every page in @pages { page.agrees_with(@starts, @bounds) }
+  claim every number, page in @pages { page.first_lot == end_of_pages(@pages, number) }
+  claim end_of_pages(@pages, @pages.size) == @lot_count
+  claim @shortcuts.size == @lot_count.ceil_div(lots_per_shortcut)
+  claim every at, number in @shortcuts {
+    number < @pages.size and @pages[number].first_lot <= at * lots_per_shortcut
+  }
+
+spec fn end_of_pages(pages: [Page], count: Int) -> Int {
+  if pages.get(count - 1) is some(page) { page.end_lot } else { 0 }
+}
+
+spec fn Page.agrees_with(self, starts: [Int], bounds: [u32]) -> Bool {
+  @first_lot <= @end_lot < starts.size
+    and (@stride > 0 or @first_bound + @end_lot - @first_lot < bounds.size)
+    and every lot in @first_lot..@end_lot + 1 {
+      starts[lot] - @start
+        == if @stride > 0 {
+          (lot - @first_lot) * @stride
+        } else {
+          Int(bounds[@first_bound + lot - @first_lot])
+        }
+    }
+}
+
+pub spec fn Stock.record_of(self, lot: Int) -> [u8] {
+  claim if 0 <= lot < @lot_count { result.size > color_size }
+
+  between(@records, @starts.get(lot) else 0, @starts.get(lot + 1) else 0)
+}
+
+pub spec fn color_in(record: [u8]) -> Rgb {
+  if record.size < color_size { 0 } else { color.rgb(record[0], record[1], record[2]) }
+}
+
+pub spec fn name_in(record: [u8]) -> [u8] { between(record, color_size, record.size) }
+
+pub spec fn Stock.color_of(self, lot: Int) -> Rgb {
+  opaque
+
+  color_in(@record_of(lot))
+}
 
 // How many tiles each lot has.
 pub spec fn Stock.all_counts(self) -> [u32] {
@@ -76,6 +140,9 @@ pub fn Stock.new() -> Stock { Stock {} }
 
 pub fn Stock.add(edit self, name: Str, measured: Rgb, count: u32) {
   claim if succeeds { @all_counts() == (old self).all_counts() + [count] }
+  claim if succeeds {
+    @record_of(old @lot_count) == color.channels(measured) + name.bytes
+  }
 
   var batch = Batch {}
   batch.add(name, measured, count, false)
@@ -84,6 +151,14 @@ pub fn Stock.add(edit self, name: Str, measured: Rgb, count: u32) {
 
 simd fn Stock.append(edit self, batch: Batch) {
   claim if succeeds { @all_counts() == (old self).all_counts() + batch.counts }
+  claim every lot in 0..@lot_count {
+    @record_of(lot)
+      == if lot < old @lot_count {
+        (old self).record_of(lot)
+      } else {
+        batch.record_of(lot - old @lot_count)
+      }
+  }
 
   first_size = batch.ends.first() else return
   end_lot = @lot_count + batch.ends.size
@@ -91,6 +166,10 @@ simd fn Stock.append(edit self, batch: Batch) {
 
   var unevenness: u32 = 0, not_single: u32 = 0
   for i in 1..batch.ends.size {
+    invariant if unevenness == 0 {
+      every k in 0..i { batch.ends[k] == (k + 1) * first_size }
+    }
+
     unevenness |= (batch.ends[i] - batch.ends[i - 1]) ^ first_size
   }
 
@@ -123,6 +202,12 @@ simd fn Stock.append(edit self, batch: Batch) {
     @counts.extend(batch.counts)
   }
 
+  @starts = proof_only(@starts + batch.ends.map(end => @records.size + end))
+  prove every lot in @lot_count..end_lot + 1 {
+    @starts[lot] == @records.size + batch.start_of(lot - @lot_count)
+  }
+
+  prove @pages[@pages.size - 1].agrees_with(@starts, @bounds)
   @records.extend(batch.records)
   @shortcuts.grow_to(end_lot.ceil_div(lots_per_shortcut), u32(@pages.size - 1))
   @tile_count += if not_single == 0 { batch.counts.size } else { batch.counts.sum(n => Int(n)) }
@@ -139,22 +224,41 @@ pub inline fn Stock.count(self, lot: u32) -> u32 {
 }
 
 // A lot's color and name.
-pub type Record { bytes: [u8] }
+pub type Record { pub readonly bytes: [u8] }
 
-pub inline fn Record.color(self) -> Rgb { @bytes.load_be32(0) >> 8 }
-pub inline fn Record.name(self) -> [u8] { @bytes[color_size..] }
+pub inline fn Record.color(self) -> Rgb {
+  claim result == color_in(@bytes)
+
+  @bytes.load_be32(0) >> 8
+}
+
+pub inline fn Record.name(self) -> [u8] {
+  claim result == name_in(@bytes)
+
+  @bytes[color_size..]
+}
 
 // Starts loading it. A wall's tiles come from all over a large stock, and fetching many together is
 // several times faster than waiting for each in turn.
 pub inline fn Record.prefetch(self) { @bytes.prefetch(0) }
 
 inline fn Stock.page_of(self, lot: u32) -> read Page {
+  claim result.first_lot <= lot < result.end_lot and result.agrees_with(@starts, @bounds)
+
   var number = Int(@shortcuts[lot / lots_per_shortcut])
-  while lot >= @pages[number].end_lot { number += 1 }
+  while lot >= @pages[number].end_lot {
+    invariant end_of_pages(@pages, number) <= lot
+
+    number += 1
+  }
+
   @pages[number]
 }
 
 inline fn Stock.record_in(self, page: Page, lot: Int) -> Record {
+  proved require page.first_lot <= lot < page.end_lot and page.agrees_with(@starts, @bounds)
+  claim result.bytes == @record_of(lot)
+
   index = lot - page.first_lot
   if page.stride > 0 {
     start = page.start + index * page.stride
@@ -165,7 +269,11 @@ inline fn Stock.record_in(self, page: Page, lot: Int) -> Record {
   Record { bytes: @records[page.start + @bounds[at]..page.start + @bounds[at + 1]] }
 }
 
-pub inline fn Stock.record(self, lot: u32) -> Record { @record_in(@page_of(lot), lot) }
+pub inline fn Stock.record(self, lot: u32) -> Record {
+  claim lot < @lot_count and result.bytes == @record_of(lot)
+
+  @record_in(@page_of(lot), lot)
+}
 
 // Calls `visit` with each of the lots `from..to`, and its record.
 pub inline fn Stock.each_record(self, from: Size, to: Size, visit: fn(Size, Record)) {
@@ -180,6 +288,9 @@ pub inline fn Stock.each_record(self, from: Size, to: Size, visit: fn(Size, Reco
 
 // Returns these lots' records, and starts loading them.
 pub inline fn Stock.fetch(self, lots: [u32]) -> List<Record> {
+  claim result.size == lots.size
+  claim every i, lot in lots { result[i].bytes == @record_of(lot) }
+
   if not @bounds.is_empty() {
     for lot in lots {
       page = @page_of(lot)
