@@ -79,22 +79,56 @@ inline fn oklab(red: F32, green: F32, blue: F32) -> (F32, F32, F32) {
   (lightness * 1000.0 + 0.5, a * 1000.0 + F32(neutral) + 0.5, b * 1000.0 + F32(neutral) + 0.5)
 }
 
+// For proofs, what `convert_all` makes of a color. That this is Oklab is only tested.
+pub spec fn of_rgb(value: Rgb) -> Color {
+  opaque
+
+  (red, green, blue) = linear_of(value)
+  (lightness, a, b) = oklab(red, green, blue)
+  of_coordinates(lightness, a, b)
+}
+
+inline fn linear_of(value: Rgb) -> (F32, F32, F32) {
+  [red, green, blue] = channels(value)
+  (linear_light[red], linear_light[green], linear_light[blue])
+}
+
+inline fn of_coordinates(lightness: F32, a: F32, b: F32) -> Color {
+  Color(
+    i32(lightness.to_int_clamped(0, 1023)),
+    i32(a.to_int_clamped(0, 1023)),
+    i32(b.to_int_clamped(0, 1023)),
+  )
+}
+
 // Colors are converted this many at a time.
 pub const batch_size = 256
 
 // Converts the first `count` colors to Oklab, sixteen at once, and returns each Color's bits.
 pub simd fn convert_all(colors: [Rgb; batch_size], count: Size) -> [u32; batch_size] {
   require count <= batch_size
+  claim every i in 0..count { result[i] == of_rgb(colors[i]).bits }
 
   var linear = [[F32(0); batch_size]; 3], converted = [u32(0); batch_size]
   for i in 0..count {
-    [r, g, b] = channels(colors[i])
-    (linear[0][i], linear[1][i], linear[2][i]) = (linear_light[r], linear_light[g], linear_light[b])
+    invariant every j in 0..i {
+      identical((linear[0][j], linear[1][j], linear[2][j]), linear_of(colors[j]))
+    }
+
+    (linear[0][i], linear[1][i], linear[2][i]) = linear_of(colors[i])
   }
 
   for first in 0..count by 16 {
+    invariant every i in 0..min(first, count) { converted[i] == of_rgb(colors[i]).bits }
+
     var coordinates = [[F32(0); 16]; 3]
     for k in 0..16 {
+      invariant every j in 0..min(k, count - first) {
+        of_coordinates(coordinates[0][j], coordinates[1][j], coordinates[2][j])
+          == of_rgb(colors[first + j])
+      }
+
+      proof unfold of_rgb(colors[first + k])
       (coordinates[0][k], coordinates[1][k], coordinates[2][k]) =
         oklab(linear[0][first + k], linear[1][first + k], linear[2][first + k])
     }
@@ -106,11 +140,10 @@ pub simd fn convert_all(colors: [Rgb; batch_size], count: Size) -> [u32; batch_s
     // After this test the clamps change nothing. Only that form of conversion is vectorized.
     if is_inside != 0xffff { panic("sRGB lies inside this range") }
     for k in 0..16 {
-      converted[first + k] = Color(
-        i32(coordinates[0][k].to_int_clamped(0, 1023)),
-        i32(coordinates[1][k].to_int_clamped(0, 1023)),
-        i32(coordinates[2][k].to_int_clamped(0, 1023)),
-      ).bits
+      invariant every i in 0..min(first + k, count) { converted[i] == of_rgb(colors[i]).bits }
+
+      converted[first + k] =
+        of_coordinates(coordinates[0][k], coordinates[1][k], coordinates[2][k]).bits
     }
   }
 
@@ -138,10 +171,16 @@ pub fn error_between(first: Color, second: Color) -> Int {
 // It's one word, so that vector code can move it as one lane.
 pub type Swatch = distinct u64
 
-pub fn Color.with_id(self, id: u32) -> Swatch { Swatch((u64(@bits) << 32) | u64(id)) }
+pub fn Color.with_id(self, id: u32) -> Swatch {
+  claim result.color() == self and result.id() == id
+
+  Swatch((u64(@bits) << 32) | u64(id))
+}
 
 pub fn Swatch.color(self) -> Color { Color { bits: u32(u64(self) >> 32) } }
 pub fn Swatch.id(self) -> u32 { u32.wrap(u64(self)) }
+
+pub spec fn ids_of(swatches: [Swatch]) -> [Int] { swatches.map(swatch => Int(swatch.id())) }
 
 // The wall's color error, when each tile is set in the position that has the same index.
 pub spec fn wall_error(tiles: [Swatch], positions: [Swatch]) -> Int {

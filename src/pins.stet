@@ -40,6 +40,11 @@ pub spec fn Pins.pin_at(self, position: Int) -> Int {
   Int(@lots.get(start + position % page_size) else 0)
 }
 
+// The positions that aren't pinned, in wall order.
+pub spec fn Pins.free_positions(self) -> [Int] {
+  range_list(0, @area).filter(position => not bit_list.has(@pinned, position))
+}
+
 // They're for a wall of this size, and the stock has all the tiles that they need.
 pub spec fn Pins.are_for(self, lots: Stock, area: Int) -> Bool {
   @area == area

@@ -1,6 +1,8 @@
 // Fills the two main arrays with the tiles and the positions that aren't pinned.
+part proofs/swatches
+
 import parallel
-import ./bit_list
+import ./bit_list { count_before }
 import ./color { Color, Rgb, Swatch, batch_size }
 import ./pins { Pins, page_size }
 import ./stock { Stock }
@@ -10,10 +12,20 @@ const most_tasks = 256
 
 // Says how many pins come before any position.
 type PinRanks { pinned: [u64], before_page: List<u32> }
+  claim @before_page.size == @pinned.size
+  claim every page, count in @before_page { count == count_before(@pinned, page * page_size) }
 
 fn PinRanks.new(fixed: Pins) -> PinRanks {
+  claim result.pinned == fixed.pinned
+
   var before_page = List<u32>(), count: u32 = 0
-  for word in fixed.pinned {
+  for page, word in fixed.pinned {
+    invariant before_page.size == page and count == count_before(fixed.pinned, page * page_size)
+    invariant every earlier, before in before_page {
+      before == count_before(fixed.pinned, earlier * page_size)
+    }
+
+    proof bit_list.count_after_word(fixed.pinned, page)
     before_page.push(count)
     count += u32(word.count_ones())
   }
@@ -25,8 +37,13 @@ fn PinRanks.new(fixed: Pins) -> PinRanks {
 // hasn't been swapped yet. That brings the pins to the front, and this is what's left at an index
 // after them. The order matters, since the plan depends on it.
 inline fn PinRanks.position_at(self, index: Size) -> Size {
+  claim result == position_left_at(@pinned, index)
+
   var at = index
   while bit_list.is_set(@pinned, at) {
+    invariant position_left_at(@pinned, at) == position_left_at(@pinned, index)
+
+    proof bit_list.count_within_word(@pinned, at / page_size, at % page_size)
     earlier = bit_list.ones_below(@pinned[at / page_size], at % page_size)
     at = Int(@before_page[at / page_size]) + earlier
   }
@@ -34,37 +51,91 @@ inline fn PinRanks.position_at(self, index: Size) -> Size {
   at
 }
 
+// It's a position that has its own color in the picture.
+pub spec fn is_position(swatch: Swatch, pixels: [Rgb]) -> Bool {
+  swatch.id() < pixels.size and swatch.color() == color.of_rgb(pixels[swatch.id()])
+}
+
 pub fn list_positions(pixels: [Rgb], fixed: Pins) -> List<Swatch> {
+  require pixels.size == fixed.area
+  claim is_permutation(color.ids_of(result), fixed.free_positions())
+  claim every position in result { is_position(position, pixels) }
+
   ranks = PinRanks(fixed)
   var positions = List.filled(pixels.size - fixed.count, Swatch(0))
   positions.parallel_chunks(positions_per_task, (start, edit part) => {
+    invariant every i in 0..min(start, positions.size) {
+      is_listed_at(positions[i], pixels, fixed.pinned, fixed.count + i)
+    }
+
     fill_positions(pixels, ranks, fixed.count + start, edit part)
   })
 
+  proof free_positions_are_left(fixed, color.ids_of(positions))
   positions
 }
 
 simd fn fill_positions(pixels: [Rgb], ranks: PinRanks, first: Size, edit positions: [Swatch]) {
+  claim every i, position in positions { is_listed_at(position, pixels, ranks.pinned, first + i) }
+
   var wanted: [Rgb; batch_size] = [0; batch_size], ids = [u32(0); batch_size]
   for number in 0..positions.size.ceil_div(batch_size) {
-    edit batch = positions.chunk_up_to(number, batch_size)
-    start = first + number * batch_size
-    if ranks.pinned[start / page_size..(start + batch.size).ceil_div(page_size)].all(
-      word => word == 0
-    ) {
-      wanted[..batch.size].copy_from(pixels[start..start + batch.size])
-      first_id = u32(start)
-      for i in 0..batch_size { ids[i] = first_id + u32(i) }
-    } else {
-      for i in 0..batch.size {
-        position = ranks.position_at(start + i)
-        (wanted[i], ids[i]) = (pixels[position], u32(position))
-      }
+    invariant every i in 0..min(number * batch_size, positions.size) {
+      is_listed_at(positions[i], pixels, ranks.pinned, first + i)
     }
 
-    colors = color.convert_all(wanted, batch.size)
-    for i in 0..batch.size { batch[i] = Color { bits: colors[i] }.with_id(ids[i]) }
+    edit batch = positions.chunk_up_to(number, batch_size)
+    start = first + number * batch_size
+    find_positions(pixels, ranks, start, batch.size, edit ids, edit wanted)
+    make_swatches(wanted, ids, edit batch)
   }
+}
+
+// Finds the `count` positions that are listed from the index `start` on, and their colors.
+inline fn find_positions(
+  pixels: [Rgb],
+  ranks: PinRanks,
+  start: Size,
+  count: Size,
+  edit ids: [u32; batch_size],
+  edit wanted: [Rgb; batch_size],
+) {
+  require count <= batch_size
+  claim every i in 0..count {
+    ids[i] == position_left_at(ranks.pinned, start + i)
+      and ids[i] < pixels.size
+      and wanted[i] == pixels[ids[i]]
+  }
+
+  pages = ranks.pinned[start / page_size..(start + count).ceil_div(page_size)]
+  if pages.all(word => word == 0) {
+    prove every at in start..start + count {
+      pages[at / page_size - start / page_size] == 0 and not bit_list.has(ranks.pinned, at)
+    }
+
+    wanted[..count].copy_from(pixels[start..start + count])
+    first_id = u32(start)
+    for i in 0..batch_size { ids[i] = first_id + u32(i) }
+  } else {
+    for i in 0..count {
+      position = ranks.position_at(start + i)
+      (wanted[i], ids[i]) = (pixels[position], u32(position))
+    }
+  }
+}
+
+inline fn make_swatches(
+  values: [Rgb; batch_size],
+  ids: [u32; batch_size],
+  edit swatches: [Swatch],
+) {
+  require swatches.size <= batch_size
+  claim every i, swatch in swatches {
+    swatch.id() == ids[i] and swatch.color() == color.of_rgb(values[i])
+  }
+
+  colors = color.convert_all(values, swatches.size)
+  for i in 0..swatches.size { swatches[i] = Color { bits: colors[i] }.with_id(ids[i]) }
 }
 
 // The tiles are in the stock's order.
