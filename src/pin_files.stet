@@ -81,6 +81,9 @@ simd fn find_pins(file: Size, piece: Piece, lots: Stock, names: NameIndex, shape
 }
 
 fn add_found(edit fixed: Pins, lots: Stock, found: Found) {
+  claim fixed.area == old fixed.area
+  claim if (old fixed).are_for(lots, old fixed.area) { fixed.are_for(lots, old fixed.area) }
+
   for i, lot in found.lots {
     place = found.places[i]
     fixed.add(lots, place.position, lot) catch e {
@@ -150,6 +153,8 @@ pub fn read_pins(
   shape: Shape,
   piece_size: Size = sheet.piece_size,
 ) -> Pins {
+  claim if succeeds { result.are_for(lots, shape.width * shape.height) }
+
   (fixed, _) = cores.fold_stream(
     Source { piece_size },
     (edit source) => source.next(paths),

@@ -276,7 +276,7 @@ pub inline fn Stock.record(self, lot: u32) -> Record {
 }
 
 // Calls `visit` with each of the lots `from..to`, and its record.
-pub inline fn Stock.each_record(self, from: Size, to: Size, visit: fn(Size, Record)) {
+pub inline fn Stock.each_record(self, from: Size, to: Size, visit: fn(Int, Record)) {
   var next = from
   while next < to {
     page = @page_of(u32(next))

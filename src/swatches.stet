@@ -138,84 +138,256 @@ inline fn make_swatches(
   for i in 0..swatches.size { swatches[i] = Color { bits: colors[i] }.with_id(ids[i]) }
 }
 
+pub spec fn tile_from(lots: Stock, lot: Int) -> Swatch {
+  opaque
+
+  color.of_rgb(lots.color_of(lot)).with_id(u32.of(lot) else 0)
+}
+
+// How many of a lot's tiles aren't pinned.
+spec fn left_in(lots: Stock, fixed: Pins, lot: Int) -> Int {
+  opaque
+
+  claim result >= 0
+
+  max((lots.all_counts().get(lot) else 0) - fixed.used.tiles_of(lot), 0)
+}
+
 // The tiles are in the stock's order.
 pub fn list_tiles(lots: Stock, fixed: Pins) -> List<Swatch> {
-  lots_per_task = lots.lot_count / most_tasks + 1
-  tasks = lots.lot_count.ceil_div(lots_per_task)
-  sizes = parallel.filled_by(tasks, task => {
-    var size = 0
-    for lot in task * lots_per_task..min((task + 1) * lots_per_task, lots.lot_count) {
-      size += fixed.left_of(lots, u32(lot))
-    }
+  proved require fixed.are_for(lots, fixed.area)
+  claim every tile in result {
+    tile.id() < lots.lot_count and tile == tile_from(lots, tile.id())
+  }
 
-    size
-  })
+  claim every lot, count in lots.all_counts() {
+    result.count(tile => tile.id() == lot) == count - fixed.used.tiles_of(lot)
+  }
+
+  lots_per_task = lots.lot_count / most_tasks + 1
+  firsts = List<Size>.filled_by(most_tasks + 1, task => min(task * lots_per_task, lots.lot_count))
+  prove firsts[0] == 0 and firsts[most_tasks] == lots.lot_count
+  prove every task in 0..most_tasks { firsts[task] <= firsts[task + 1] <= lots.lot_count }
+  sizes =
+    parallel.filled_by(most_tasks, task => count_left(lots, fixed, firsts[task], firsts[task + 1]))
 
   var bounds: List<Int> = [0]
-  for task, size in sizes { bounds.push(bounds[task] + size) }
-  var tiles = List.filled(bounds[tasks], Swatch(0))
+  for task, size in sizes {
+    invariant bounds.size == task + 1
+    invariant every k, bound in bounds { bound == tiles_left(lots, fixed, 0, firsts[k]).size }
+
+    proof tiles_left_join(lots, fixed, 0, firsts[task], firsts[task + 1])
+    bounds.push(bounds[task] + size)
+  }
+
+  var tiles = List.filled(bounds[most_tasks], Swatch(0))
   parallel.parts(edit tiles, bounds, (task, edit part) => {
-    from = task * lots_per_task
-    fill_tiles(lots, fixed, from, min(from + lots_per_task, lots.lot_count), edit part)
+    invariant tiles[..bounds[task]] == tiles_left(lots, fixed, 0, firsts[task])
+
+    proof tiles_left_join(lots, fixed, 0, firsts[task], firsts[task + 1])
+    fill_tiles(lots, fixed, firsts[task], firsts[task + 1], edit part)
   })
 
+  proof tiles_left_are_right(lots, fixed, lots.lot_count)
+  prove tiles == tiles_left(lots, fixed, 0, lots.lot_count)
   tiles
 }
 
-simd fn fill_tiles(lots: Stock, fixed: Pins, from: Size, to: Size, edit tiles: [Swatch]) {
-  var measured: [Rgb; batch_size] = [0; batch_size], ids = [u32(0); batch_size], filled: Size = 0
-  for first in from..to by batch_size {
-    // A lot with no tiles left is overwritten by the next, since a branch can't be predicted.
-    var size: Size = 0
-    lots.each_record(first, min(first + batch_size, to), (lot, record) => {
-      (measured[size], ids[size]) = (record.color(), u32(lot))
-      size += Int(fixed.left_of(lots, u32(lot)) > 0)
-    })
+fn count_left(lots: Stock, fixed: Pins, from: Size, to: Size) -> Int {
+  proved require fixed.are_for(lots, fixed.area) and from <= to <= lots.lot_count
+  claim result == tiles_left(lots, fixed, from, to).size
 
-    colors = color.convert_all(measured, size)
-    if lots.has_only_single_tiles() {
-      edit batch = tiles[filled..filled + size]
-      for i in 0..size { batch[i] = Color { bits: colors[i] }.with_id(ids[i]) }
-      filled += size
-    } else {
-      for i in 0..size {
-        end = filled + fixed.left_of(lots, ids[i])
-        tiles[filled..end].fill(Color { bits: colors[i] }.with_id(ids[i]))
-        filled = end
-      }
-    }
+  var size = 0
+  for lot in from..to {
+    invariant size == tiles_left(lots, fixed, from, lot).size
+
+    size += fixed.left_of(lots, u32(lot))
+  }
+
+  size
+}
+
+simd fn fill_tiles(lots: Stock, fixed: Pins, from: Size, to: Size, edit tiles: [Swatch]) {
+  proved require fixed.are_for(lots, fixed.area) and from <= to <= lots.lot_count
+  claim tiles_left(lots, fixed, from, to).is_prefix_of(tiles)
+
+  var measured: [Rgb; batch_size] = [0; batch_size], ids = [u32(0); batch_size]
+  var first = from, filled: Size = 0
+  while first < to {
+    invariant from <= first <= to and filled <= tiles.size
+    invariant tiles[..filled] == tiles_left(lots, fixed, from, first)
+
+    end = min(first + batch_size, to)
+    size = find_lots(lots, fixed, first, end, edit ids, edit measured)
+    proof tiles_left_join(lots, fixed, from, first, end)
+    filled += put_tiles(lots, fixed, ids, measured, size, edit tiles[filled..])
+    first = end
   }
 }
 
-// The color error at the pinned positions.
-pub fn pinned_error(pixels: [Rgb], lots: Stock, fixed: Pins) -> Int {
-  pages_per_task = positions_per_task / page_size
-  parallel
-    .filled_by(fixed.pinned.size.ceil_div(pages_per_task), task => {
-      var wanted = List<Rgb>(), pinned_lots = List<u32>()
-      from = task * pages_per_task
-      for position in fixed.in_pages(from, min(from + pages_per_task, fixed.pinned.size)) {
-        wanted.push(pixels[position])
-        pinned_lots.push(fixed.pinned_lot(position))
-      }
+// Finds the lots in `from..to` that have any tiles left, and their colors. Returns how many do.
+inline fn find_lots(
+  lots: Stock,
+  fixed: Pins,
+  from: Size,
+  to: Size,
+  edit ids: [u32; batch_size],
+  edit measured: [Rgb; batch_size],
+) -> Size {
+  proved require fixed.are_for(lots, fixed.area)
+    and from <= to <= min(from + batch_size, lots.lot_count)
+  claim are_found(lots, fixed, ids, measured, result)
+  claim tiles_of_lots(lots, fixed, ids[..result]) == tiles_left(lots, fixed, from, to)
 
-      error_of(lots, pinned_lots, wanted)
-    })
-    .sum()
+  // A lot with no tiles left is overwritten by the next, since a branch can't be predicted.
+  var size: Size = 0
+  lots.each_record(from, to, (lot, record) => {
+    invariant are_found(lots, fixed, ids, measured, size)
+    invariant tiles_of_lots(lots, fixed, ids[..size]) == tiles_left(lots, fixed, from, lot)
+
+    spec earlier = ids[..size]
+    (measured[size], ids[size]) = (record.color(), u32(lot))
+    prove ids[..size] == earlier and ids[..size + 1] == earlier + [u32(lot)]
+    size += Int(fixed.left_of(lots, u32(lot)) > 0)
+  })
+
+  size
+}
+
+// Puts those lots' tiles at the start of `tiles`, and returns how many there are.
+inline fn put_tiles(
+  lots: Stock,
+  fixed: Pins,
+  ids: [u32; batch_size],
+  measured: [Rgb; batch_size],
+  size: Size,
+  edit tiles: [Swatch],
+) -> Size {
+  proved require fixed.are_for(lots, fixed.area) and are_found(lots, fixed, ids, measured, size)
+  claim result <= tiles.size and tiles[..result] == tiles_of_lots(lots, fixed, ids[..size])
+
+  if lots.has_only_single_tiles() {
+    make_swatches(measured, ids, edit tiles[..size])
+    prove every i in 0..size { left_in(lots, fixed, ids[i]) == 1 }
+    prove every i in 0..size { tiles[i] == tile_from(lots, ids[i]) }
+    prove every i in 0..size + 1 { tiles[..i] == tiles_of_lots(lots, fixed, ids[..i]) }
+    return size
+  }
+
+  colors = color.convert_all(measured, size)
+  var filled: Size = 0
+  for i in 0..size {
+    invariant filled <= tiles.size and tiles[..filled] == tiles_of_lots(lots, fixed, ids[..i])
+
+    end = filled + fixed.left_of(lots, ids[i])
+    tiles[filled..end].fill(Color { bits: colors[i] }.with_id(ids[i]))
+    prove tiles[filled..end] == tiles_of_lot(lots, fixed, ids[i])
+    filled = end
+  }
+
+  filled
+}
+
+// The color error of a tile from this lot, at this position.
+pub spec fn error_of_tile(lots: Stock, lot: Int, pixels: [Rgb], position: Int) -> Int {
+  opaque
+
+  color.squared_distance(
+    color.of_rgb(lots.color_of(lot)),
+    color.of_rgb(pixels.get(position) else 0),
+  )
+}
+
+// The color error at the pinned positions among `from..to`.
+pub spec fn error_at_pins(pixels: [Rgb], lots: Stock, fixed: Pins, from: Int, to: Int) -> Int {
+  range_list(from, to).sum(position => {
+    if fixed.pin_at(position) == -1 {
+      0
+    } else {
+      error_of_tile(lots, fixed.pin_at(position), pixels, position)
+    }
+  })
+}
+
+pub fn pinned_error(pixels: [Rgb], lots: Stock, fixed: Pins) -> Int {
+  claim result == error_at_pins(pixels, lots, fixed, 0, fixed.area)
+
+  (pages, pages_per_task) = (fixed.pinned.size, positions_per_task / page_size)
+  errors = parallel.filled_by(pages.ceil_div(pages_per_task), task => {
+    error_in_pages(
+      pixels,
+      lots,
+      fixed,
+      task * pages_per_task,
+      min((task + 1) * pages_per_task, pages),
+    )
+  })
+
+  var total = 0
+  for task, error in errors {
+    invariant total
+      == error_at_pins(pixels, lots, fixed, 0, min(task * pages_per_task, pages) * page_size)
+
+    total += error
+  }
+
+  proof no_pins_no_error(pixels, lots, fixed, 0, fixed.area, pages * page_size)
+  total
+}
+
+fn error_in_pages(pixels: [Rgb], lots: Stock, fixed: Pins, from: Size, to: Size) -> Int {
+  claim result == error_at_pins(pixels, lots, fixed, from * page_size, to * page_size)
+
+  var wanted = List<Rgb>(), pinned_lots = List<u32>()
+  spec var done = from * page_size
+  for position in fixed.in_pages(from, to) {
+    invariant done == _rest.reached
+      and from * page_size <= done <= to * page_size
+      and wanted.size == pinned_lots.size
+    invariant error_of_pairs(lots, pinned_lots, wanted, wanted.size)
+      == error_at_pins(pixels, lots, fixed, from * page_size, done)
+
+    proof no_pins_no_error(pixels, lots, fixed, from * page_size, done, position)
+    proof error_of_next_pair(
+      lots,
+      pinned_lots,
+      wanted,
+      fixed.pinned_lot(position),
+      pixels,
+      position,
+    )
+    wanted.push(pixels[position])
+    pinned_lots.push(fixed.pinned_lot(position))
+    spec done = position + 1
+  }
+
+  proof no_pins_no_error(pixels, lots, fixed, from * page_size, done, to * page_size)
+  error_of(lots, pinned_lots, wanted)
 }
 
 simd fn error_of(lots: Stock, tiles: [u32], pixels: [Rgb]) -> Int {
   require tiles.size == pixels.size
+  claim result == error_of_pairs(lots, tiles, pixels, tiles.size)
 
   var wanted: [Rgb; batch_size] = [0; batch_size], measured: [Rgb; batch_size] = [0; batch_size]
   var total = 0
   for number in 0..tiles.size.ceil_div(batch_size) {
+    spec first = number * batch_size
+
+    invariant total == error_of_pairs(lots, tiles, pixels, min(first, tiles.size))
+
     records = lots.fetch(tiles.chunk_up_to(number, batch_size))
     wanted[..records.size].copy_from(pixels.chunk_up_to(number, batch_size))
     wanted_colors = color.convert_all(wanted, records.size)
     for i, record in records { measured[i] = record.color() }
+    prove every i in 0..records.size {
+      measured[i] == lots.color_of(tiles[number * batch_size + i])
+    }
+
     colors = color.convert_all(measured, records.size)
     for i in 0..records.size {
+      invariant total == error_of_pairs(lots, tiles, pixels, number * batch_size + i)
+
       total += color.error_between(Color { bits: colors[i] }, Color { bits: wanted_colors[i] })
     }
   }

@@ -46,8 +46,8 @@ pub spec fn has_every_pin(tiles: [u32], fixed: Pins) -> Bool {
   every position in 0..fixed.area { is_kept(tiles, fixed, position) }
 }
 
-// The pins have to be for this stock and this picture.
 pub fn arrange(lots: Stock, take target: Picture, fixed: Pins, rounds: Size) -> Wall {
+  proved require fixed.are_for(lots, target.shape.width * target.shape.height)
   claim fails == (lots.all_counts().sum() != old target.shape.width * old target.shape.height)
   claim if succeeds {
     result.shape == old target.shape and result.tiles.size == old target.pixels.size

@@ -49,3 +49,106 @@ proof fn free_positions_are_left(fixed: Pins, ids: [Int]) {
   swapping_leaves_the_rest(fixed.pinned, fixed.area)
   prove ids == left_behind(fixed.pinned, fixed.area)
 }
+
+spec fn tiles_of_lot(lots: Stock, fixed: Pins, lot: Int) -> [Swatch] {
+  claim result.size == left_in(lots, fixed, lot)
+  claim every tile in result { tile == tile_from(lots, lot) }
+
+  range_list(0, left_in(lots, fixed, lot)).map(_ => tile_from(lots, lot))
+}
+
+spec fn tiles_of_lots(lots: Stock, fixed: Pins, ids: [u32]) -> [Swatch] {
+  last = ids.last() else return []
+  tiles_of_lots(lots, fixed, ids[..ids.size - 1]) + tiles_of_lot(lots, fixed, last)
+}
+
+// The tiles that are left in the lots `from..to`.
+spec fn tiles_left(lots: Stock, fixed: Pins, from: Int, to: Int) -> [Swatch] {
+  decreases to - from
+
+  if to <= from {
+    []
+  } else {
+    tiles_left(lots, fixed, from, to - 1) + tiles_of_lot(lots, fixed, to - 1)
+  }
+}
+
+spec fn are_found(
+  lots: Stock,
+  fixed: Pins,
+  ids: [u32; batch_size],
+  measured: [Rgb; batch_size],
+  size: Int,
+) -> Bool {
+  0 <= size <= batch_size and every i in 0..size {
+    ids[i] < lots.lot_count
+      and left_in(lots, fixed, ids[i]) > 0
+      and measured[i] == lots.color_of(ids[i])
+  }
+}
+
+proof fn tiles_left_join(lots: Stock, fixed: Pins, from: Int, middle: Int, to: Int) {
+  require from <= middle <= to
+  decreases to - middle
+  claim tiles_left(lots, fixed, from, to)
+    == tiles_left(lots, fixed, from, middle) + tiles_left(lots, fixed, middle, to)
+
+  if middle < to { tiles_left_join(lots, fixed, from, middle, to - 1) }
+}
+
+proof fn tiles_left_are_right(lots: Stock, fixed: Pins, end: Int) {
+  require 0 <= end <= lots.lot_count
+  decreases end
+
+  spec tiles = tiles_left(lots, fixed, 0, end)
+  claim every tile in tiles { tile.id() < end and tile == tile_from(lots, tile.id()) }
+  claim every lot in 0..lots.lot_count {
+    tiles.count(tile => tile.id() == lot) == if lot < end { left_in(lots, fixed, lot) } else { 0 }
+  }
+
+  if end > 0 {
+    tiles_left_are_right(lots, fixed, end - 1)
+    prove tile_from(lots, end - 1).id() == end - 1
+    prove every lot in 0..lots.lot_count {
+      tiles_of_lot(lots, fixed, end - 1).count(tile => tile.id() == lot)
+        == if lot == end - 1 { left_in(lots, fixed, lot) } else { 0 }
+    }
+  }
+}
+
+spec fn error_of_pairs(lots: Stock, tiles: [u32], pixels: [Rgb], end: Int) -> Int {
+  range_list(0, end).sum(i => error_of_tile(lots, tiles.get(i) else 0, pixels, i))
+}
+
+proof fn error_of_next_pair(
+  lots: Stock,
+  tiles: [u32],
+  wanted: [Rgb],
+  lot: u32,
+  pixels: [Rgb],
+  position: Int,
+) {
+  require tiles.size == wanted.size
+  claim if pixels.get(position) is some(pixel) {
+    error_of_pairs(lots, tiles + [lot], wanted + [pixel], tiles.size + 1)
+      == error_of_pairs(lots, tiles, wanted, tiles.size)
+        + error_of_tile(lots, lot, pixels, position)
+  }
+}
+
+proof fn no_pins_no_error(
+  pixels: [Rgb],
+  lots: Stock,
+  fixed: Pins,
+  from: Int,
+  middle: Int,
+  to: Int,
+) {
+  require from <= middle <= to,
+    every position in middle..to { not bit_list.has(fixed.pinned, position) }
+  decreases to - middle
+  claim error_at_pins(pixels, lots, fixed, from, to)
+    == error_at_pins(pixels, lots, fixed, from, middle)
+
+  if middle < to { no_pins_no_error(pixels, lots, fixed, from, middle, to - 1) }
+}
