@@ -63,7 +63,9 @@ pub fn arrange(lots: Stock, take target: Picture, fixed: Pins, rounds: Size) -> 
   pinned_error = swatches.pinned_error(target.pixels, lots, fixed)
   var positions = list_positions(target, fixed)
   var tiles = swatches.list_tiles(lots, fixed)
+  spec listed = positions
   progress = match_tiles(edit tiles, edit positions, pinned_error, rounds)
+  proof permutation_map(positions, listed, swatch => Int(swatch.id()))
   placed = wall_order.place_lots(tiles, positions, fixed)
   if not uses_every_tile_once(placed, lots) { panic("the arranged wall doesn't match the stock") }
   if not keeps_every_pin(placed, fixed) { panic("a pinned tile has moved") }
