@@ -56,10 +56,15 @@ pub spec fn is_position(swatch: Swatch, pixels: [Rgb]) -> Bool {
   swatch.id() < pixels.size and swatch.color() == color.of_rgb(pixels[swatch.id()])
 }
 
+// They're the positions that aren't pinned, once each.
+pub spec fn are_the_free_positions(positions: [Swatch], pixels: [Rgb], fixed: Pins) -> Bool {
+  is_permutation(color.ids_of(positions), fixed.free_positions())
+    and every position in positions { is_position(position, pixels) }
+}
+
 pub fn list_positions(pixels: [Rgb], fixed: Pins) -> List<Swatch> {
   require pixels.size == fixed.area
-  claim is_permutation(color.ids_of(result), fixed.free_positions())
-  claim every position in result { is_position(position, pixels) }
+  claim are_the_free_positions(result, pixels, fixed)
 
   ranks = PinRanks(fixed)
   var positions = List.filled(pixels.size - fixed.count, Swatch(0))
@@ -153,16 +158,20 @@ spec fn left_in(lots: Stock, fixed: Pins, lot: Int) -> Int {
   max((lots.all_counts().get(lot) else 0) - fixed.used.tiles_of(lot), 0)
 }
 
+// They're the stock's tiles that aren't pinned, each in its lot's color.
+pub spec fn are_the_free_tiles(tiles: [Swatch], lots: Stock, fixed: Pins) -> Bool {
+  (every tile in tiles {
+    tile.id() < lots.lot_count and tile == tile_from(lots, tile.id())
+  })
+    and every lot, count in lots.all_counts() {
+      tiles.count(tile => tile.id() == lot) == count - fixed.used.tiles_of(lot)
+    }
+}
+
 // The tiles are in the stock's order.
 pub fn list_tiles(lots: Stock, fixed: Pins) -> List<Swatch> {
   proved require fixed.are_for(lots, fixed.area)
-  claim every tile in result {
-    tile.id() < lots.lot_count and tile == tile_from(lots, tile.id())
-  }
-
-  claim every lot, count in lots.all_counts() {
-    result.count(tile => tile.id() == lot) == count - fixed.used.tiles_of(lot)
-  }
+  claim are_the_free_tiles(result, lots, fixed)
 
   lots_per_task = lots.lot_count / most_tasks + 1
   firsts = List<Size>.filled_by(most_tasks + 1, task => min(task * lots_per_task, lots.lot_count))

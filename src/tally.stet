@@ -9,6 +9,7 @@ pub type Tally { firsts: List<u64>, repeats: List<u32>, pub readonly has_repeats
   claim @firsts.size == @repeats.size.ceil_div(64)
   claim every lot in @repeats.size..@firsts.size * 64 { not bit_list.has(@firsts, lot) }
   claim every lot, repeats in @repeats { repeats == 0 or bit_list.has(@firsts, lot) }
+  claim every repeats in @repeats { repeats < u32.max_value() }
   claim @has_repeats == any repeats in @repeats { repeats > 0 }
 
 pub fn Tally.lot_count(self) -> Size { @repeats.size }
@@ -49,7 +50,8 @@ pub fn Tally.has_one_of_each(self) -> Bool {
 }
 
 pub inline fn Tally.add(edit self, lot: u32) {
-  proved require lot < @lot_count()
+  proved require lot < @lot_count() and @tiles_of(lot) < u32.max_value()
+  claim never panics
   claim @lot_count() == (old self).lot_count()
   claim every other in 0..@lot_count() {
     @tiles_of(other) == (old self).tiles_of(other) + Int(other == lot)
@@ -65,6 +67,11 @@ pub inline fn Tally.add(edit self, lot: u32) {
 
 pub fn Tally.add_all(edit self, other: Tally) {
   proved require other.lot_count() == @lot_count()
+  proved require every lot in 0..@lot_count() {
+    @tiles_of(lot) + other.tiles_of(lot) <= u32.max_value()
+  }
+
+  claim never panics
   claim @lot_count() == (old self).lot_count()
   claim every lot in 0..@lot_count() {
     @tiles_of(lot) == (old self).tiles_of(lot) + other.tiles_of(lot)

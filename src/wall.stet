@@ -1,7 +1,9 @@
 // Turns a stock and a picture into a finished wall.
+part proofs/wall
+
 import parallel
 import ./bit_list
-import ./color { Swatch }
+import ./color { Rgb, Swatch }
 import ./picture { Picture, Shape }
 import ./pins { Pins, page_size }
 import ./refine
@@ -21,8 +23,9 @@ pub type Wall {
   pub readonly shape: Shape,
   pub readonly tiles: List<u32>,
   pub readonly progress: Progress,
-  pinned: List<u64>,
+  pub readonly pinned: List<u64>,  // a bit for each position
 }
+  claim @tiles.size == @shape.width * @shape.height
 
 // Rows and columns count from 0.
 pub fn Wall.row(self, row: Size) -> [u32] { @tiles.chunk(row, @shape.width) }
@@ -46,30 +49,63 @@ pub spec fn has_every_pin(tiles: [u32], fixed: Pins) -> Bool {
   every position in 0..fixed.area { is_kept(tiles, fixed, position) }
 }
 
+// The sum, over the picture, of each pixel's squared distance from the color of the tile there.
+pub spec fn picture_error(tiles: [u32], lots: Stock, pixels: [Rgb]) -> Int {
+  range_list(0, tiles.size)
+    .sum(position => swatches.error_of_tile(lots, tiles[position], pixels, position))
+}
+
 pub fn arrange(lots: Stock, take target: Picture, fixed: Pins, rounds: Size) -> Wall {
   proved require fixed.are_for(lots, target.shape.width * target.shape.height)
+
+  // A stock is refused exactly when its lots' counts don't add up to the number of positions.
   claim fails == (lots.all_counts().sum() != old target.shape.width * old target.shape.height)
   claim if succeeds {
     result.shape == old target.shape and result.tiles.size == old target.pixels.size
   }
 
+  // Every tile is used exactly once, and each pinned tile is at its pin.
   claim if succeeds { is_exactly_the_stock(result.tiles, lots) }
-  claim if succeeds { has_every_pin(result.tiles, fixed) }
+  claim if succeeds {
+    has_every_pin(result.tiles, fixed) and result.pinned == fixed.pinned
+  }
+
+  // The error that's reported is the wall's, and it fell by at least one for each swap.
+  claim if succeeds {
+    result.progress.error_after_refining == picture_error(result.tiles, lots, old target.pixels)
+      and 0
+        <= result.progress.swaps
+        <= result.progress.error_after_split - result.progress.error_after_refining
+  }
 
   shape = target.shape
   if lots.tile_count != shape.area() { fail Mismatch { tiles: lots.tile_count, shape } }
 
   // The main arrays leave out the pinned pairs, so splitting and refining can't move those.
+  spec pixels = target.pixels
   pinned_error = swatches.pinned_error(target.pixels, lots, fixed)
   var positions = list_positions(target, fixed)
   var tiles = swatches.list_tiles(lots, fixed)
-  spec listed = positions
+  spec (listed_tiles, listed_positions) = (tiles, positions)
   progress = match_tiles(edit tiles, edit positions, pinned_error, rounds)
-  proof permutation_map(positions, listed, swatch => Int(swatch.id()))
+  proof order_is_ignored(tiles, listed_tiles, positions, listed_positions, lots, pixels, fixed)
+  spec (matched_tiles, matched_positions) = (tiles, positions)
   placed = wall_order.place_lots(tiles, positions, fixed)
-  if not uses_every_tile_once(placed, lots) { panic("the arranged wall doesn't match the stock") }
-  if not keeps_every_pin(placed, fixed) { panic("a pinned tile has moved") }
+  proof wall_has_the_stock(placed, matched_tiles, matched_positions, lots, fixed)
+  proof wall_has_the_error(placed, matched_tiles, matched_positions, lots, pixels, fixed)
+  check_wall(placed, lots, fixed)
   Wall { shape, tiles: placed, progress, pinned: fixed.pinned }
+}
+
+// A right wall passes, and the caller has to prove that it's right. So this is only a defense
+// against what no proof covers, such as a faulty compiler or memory.
+fn check_wall(tiles: [u32], lots: Stock, fixed: Pins) {
+  proved require is_exactly_the_stock(tiles, lots) and has_every_pin(tiles, fixed)
+  proved require tiles.size <= picture.max_positions
+  claim never panics
+
+  if not uses_every_tile_once(tiles, lots) { panic("the arranged wall doesn't match the stock") }
+  if not keeps_every_pin(tiles, fixed) { panic("a pinned tile has moved") }
 }
 
 // It takes the picture so that its memory is free again before the tiles are listed.
@@ -99,6 +135,8 @@ fn match_tiles(
 const counted_parts = 4
 
 fn uses_every_tile_once(tiles: [u32], lots: Stock) -> Bool {
+  proved require tiles.size <= picture.max_positions
+  claim never panics
   claim result == is_exactly_the_stock(tiles, lots)
 
   size = tiles.size / counted_parts + 1
@@ -132,6 +170,8 @@ spec fn is_tally_of(used: Tally, tiles: [u32], lot_count: Int) -> Bool {
 
 // Returns none if a tile isn't from any lot.
 fn tally_of(tiles: [u32], lot_count: Size) -> Tally? {
+  proved require tiles.size <= picture.max_positions
+  claim never panics
   claim if result is some(used) {
     is_tally_of(used, tiles, lot_count)
   } else {
@@ -152,6 +192,7 @@ fn tally_of(tiles: [u32], lot_count: Size) -> Tally? {
 const pages_per_task = 1024
 
 fn keeps_every_pin(tiles: [u32], fixed: Pins) -> Bool {
+  claim never panics
   claim result == has_every_pin(tiles, fixed)
 
   pages = fixed.pinned.size
@@ -168,6 +209,8 @@ fn keeps_every_pin(tiles: [u32], fixed: Pins) -> Bool {
 
 // `from..to` are pages.
 fn keeps_pins_in(tiles: [u32], fixed: Pins, from: Size, to: Size) -> Bool {
+  require from <= to <= fixed.pinned.size
+  claim never panics
   claim result
     == every position in from * page_size..to * page_size { is_kept(tiles, fixed, position) }
 
