@@ -1,4 +1,6 @@
 // Cuts the wall into panels, and writes each one's setting list.
+part proofs/panels
+
 import ./color
 import ./picture { Shape }
 import ./stock { Record, Stock }
@@ -16,12 +18,28 @@ pub fn Grid.down(self) -> Int { @wall.height.ceil_div(@panel.height) }
 pub fn Grid.panel_at(self, row: Size, column: Size) -> Panel {
   require row < @down(), column < @across()
 
+  // A panel isn't empty, too large or off the wall.
+  claim result.top < result.bottom <= min(result.top + @panel.height, @wall.height)
+  claim result.left < result.right <= min(result.left + @panel.width, @wall.width)
+
   (top, left) = (row * @panel.height, column * @panel.width)
   Panel {
     top,
     left,
     bottom: min(top + @panel.height, @wall.height),
     right: min(left + @panel.width, @wall.width),
+  }
+}
+
+pub spec fn Panel.has(self, y: Int, x: Int) -> Bool { @top <= y < @bottom and @left <= x < @right }
+
+// Each position is on exactly one panel.
+pub proof fn panels_cover_once(grid: Grid, y: Size, x: Size, row: Size, column: Size) {
+  require y < grid.wall.height, x < grid.wall.width
+  claim y / grid.panel.height < grid.down() and x / grid.panel.width < grid.across()
+  claim if row < grid.down() and column < grid.across() {
+    grid.panel_at(row, column).has(y, x)
+      == (row == y / grid.panel.height and column == x / grid.panel.width)
   }
 }
 
@@ -34,11 +52,49 @@ pub fn Grid.file_name(self, row: Size, column: Size) -> Text {
 // a line, and how many of that panel's lines come before it.
 fn Grid.locate(self, line: Size) -> (Panel, Size) {
   require line < @wall.area()
+  claim result.0 == @panel_of(line) and result.1 == line - @first_line(result.0)
+  claim result.1 < result.0.line_count() and @has_panel(result.0)
 
   row = line / @wall.width / @panel.height
   first = @panel_at(row, 0)
-  (in_row, lines_per_panel) = (line - first.top * @wall.width, first.area())
-  (@panel_at(row, in_row / lines_per_panel), in_row % lines_per_panel)
+  in_row = line - first.top * @wall.width
+  height = first.bottom - first.top
+  proof line_is_in_its_panel(self, line)
+  proof unfold @panel_of(line)
+  panel = @panel_at(row, in_row / height / @panel.width)
+  (panel, in_row - panel.left * height)
+}
+
+spec fn Panel.line_count(self) -> Int { (@right - @left) * (@bottom - @top) }
+
+// The lines before a panel's are those of the panels above it, and of those to its left.
+spec fn Grid.first_line(self, panel: Panel) -> Int {
+  panel.top * @wall.width + panel.left * (panel.bottom - panel.top)
+}
+
+// It's one of those that `panel_at` returns.
+spec fn Grid.has_panel(self, panel: Panel) -> Bool {
+  panel.top % @panel.height == 0
+    and panel.left % @panel.width == 0
+    and panel.top < panel.bottom == min(panel.top + @panel.height, @wall.height)
+    and panel.left < panel.right == min(panel.left + @panel.width, @wall.width)
+}
+
+// The sequence has each panel's lines together, and no others among them.
+pub proof fn lines_are_their_panels(grid: Grid, panel: Panel, line: Int) {
+  require grid.has_panel(panel), 0 <= line - grid.first_line(panel) < panel.line_count()
+  claim 0 <= line < grid.wall.width * grid.wall.height and grid.panel_of(line) == panel
+
+  (width, height) = (grid.wall.width, panel.bottom - panel.top)
+  in_row = line - panel.top * width
+  prove panel.left * height <= in_row < panel.right * height
+  prove panel.right * height <= width * height
+  prove panel.top * width <= line < panel.bottom * width
+  prove panel.top <= line / width < panel.bottom
+  prove line / width / grid.panel.height * grid.panel.height == panel.top
+  prove panel.left <= in_row / height < panel.right
+  prove in_row / height / grid.panel.width * grid.panel.width == panel.left
+  unfold grid.panel_of(line)
 }
 
 fn Panel.width(self) -> Int { @right - @left }
