@@ -1,5 +1,6 @@
 // Divides the arrays into the small blocks within which a round of refining swaps tiles.
 import random
+import ./division { divides }
 
 pub const block_size = 64
 
@@ -106,12 +107,6 @@ pub proof fn strip_in_first_region(layout: Blocks, place: Int) {
   claim layout.strip_of(place) == place / layout.strip_size
 
   unfold layout.strip_of(place)
-}
-
-proof fn divides(quotient: Int, divisor: Int, remainder: Int) {
-  require quotient >= 0, 0 <= remainder < divisor
-  claim (quotient * divisor + remainder) / divisor == quotient
-  claim (quotient * divisor + remainder) % divisor == remainder
 }
 
 // Successive rounds use 1, 8, 64 and 512 regions, to mend both coarse and fine mistakes.

@@ -34,8 +34,30 @@ const hex_values: [u8; 256] = {
 
 const hex_pairs: List<u16> = List.filled_by(256, byte => byte.hex(2).bytes.load_le16(0))
 
+spec fn hex_digit(value: Int) -> u8 { "0123456789abcdef".bytes.get(value) else 0 }
+
+pub spec fn hex_text(color: Rgb) -> [u8] {
+  [red, green, blue] = channels(color)
+  [
+    hex_digit(red / 16),
+    hex_digit(red % 16),
+    hex_digit(green / 16),
+    hex_digit(green % 16),
+    hex_digit(blue / 16),
+    hex_digit(blue % 16),
+  ]
+}
+
 // Returns six digits such as 1a2b3c, with the first in the lowest byte.
 pub inline fn hex_digits(color: Rgb) -> u64 {
+  claim result < 1 << 48 and every k in 0..6 { u8.wrap(result >> (8 * k)) == hex_text(color)[k] }
+
+  prove every byte in 0..256 {
+    hex_pairs[byte] == Int(hex_digit(byte / 16)) + 256 * hex_digit(byte % 16)
+  } by {
+    cases byte
+  }
+
   [red, green, blue] = channels(color)
   u64(hex_pairs[red]) | (u64(hex_pairs[green]) << 16) | (u64(hex_pairs[blue]) << 32)
 }

@@ -38,8 +38,7 @@ test "a long list with awkward names reads back as the wall has it" {
   var written = List<u8>()
   var formatter = Formatter()
   panel = Panel { top: 2, left: 1, bottom: 50, right: 60 }
-  formatter.write_part(plan, lots, panel, 0, panel.area(), piece => written.extend(piece))
-  written.extend(formatter.out[..formatter.size])
+  formatter.write_part(plan, lots, panel, 0, panel.area(), (piece, _) => written.extend(piece))
   rows = csv.rows(written.utf8() else panic("a list is text"), ',')
   expect written.size > flush_size and rows.size == 1 + 48 * 59
   for i, cells in rows[1..] {
