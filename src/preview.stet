@@ -1,5 +1,6 @@
 // Draws the wall in its tiles' measured colors.
-import ./color
+import ./color { Rgb }
+import ./division { divides }
 import ./picture { Shape }
 import ./png
 import ./stock { Stock }
@@ -20,21 +21,52 @@ fn cell_size(shape: Shape) -> Int {
 
 const batch_size = 256
 
+// A line of pixels has this color at `x`.
+pub spec fn has_pixel(line: [u8], x: Int, red_green_blue: [u8]) -> Bool {
+  0 <= x
+    and x * 3 + 3 <= line.size
+    and red_green_blue.size == 3
+    and line[x * 3] == red_green_blue[0]
+    and line[x * 3 + 1] == red_green_blue[1]
+    and line[x * 3 + 2] == red_green_blue[2]
+}
+
 // Returns the measured colors of some rows of the wall, with three bytes for each tile.
 pub fn colors_of_rows(plan: Wall, lots: Stock, first_row: Size, rows: Size) -> List<u8> {
+  spec first = first_row * plan.shape.width
+  claim result.size == rows * plan.shape.width * 3
+  claim every x in 0..rows * plan.shape.width {
+    has_pixel(result, x, color.channels(lots.color_of(plan.tiles[first + x])))
+  }
+
   tiles = plan.tiles[first_row * plan.shape.width..(first_row + rows) * plan.shape.width]
 
   // Each color is stored as four bytes, and the next overwrites the last of them.
-  var colors = List.filled(tiles.size * 3 + 1, u8(0)), at: Size = 0
-  for batch in tiles.chunks(batch_size) {
-    for record in lots.fetch(batch) {
-      colors.store_be32(at, record.color() << 8)
-      at += 3
+  var colors = List.filled(tiles.size * 3 + 1, u8(0))
+  for number in 0..tiles.size.ceil_div(batch_size) {
+    invariant every x in 0..min(number * batch_size, tiles.size) {
+      has_pixel(colors, x, color.channels(lots.color_of(tiles[x])))
+    }
+
+    for i, record in lots.fetch(tiles.chunk_up_to(number, batch_size)) {
+      invariant every x in 0..number * batch_size + i {
+        has_pixel(colors, x, color.channels(lots.color_of(tiles[x])))
+      }
+
+      prove record.color() == lots.color_of(tiles[number * batch_size + i])
+      store_color(edit colors, number * batch_size + i, record.color())
     }
   }
 
-  colors.truncate(at)
+  colors.truncate(tiles.size * 3)
   colors
+}
+
+inline fn store_color(edit colors: [u8], x: Size, measured: Rgb) {
+  claim has_pixel(colors, x, color.channels(measured))
+  claim every at in 0..x * 3 { colors[at] == (old colors)[at] }
+
+  colors.store_be32(x * 3, measured << 8)
 }
 
 // Passes `add` a PNG file in pieces. `next_row` fills in the colors of each of the wall's rows.
@@ -55,14 +87,36 @@ pub fn write<E>(wall_shape: Shape, next_row: fn(edit [u8]) fails E, add: fn([u8]
   )
 }
 
-// Any grout runs along the right and the bottom of each cell.
+// Any grout runs along the right and the bottom of each cell. `offset` is within the cell.
+spec fn is_grout(cell: Int, offset: Int) -> Bool {
+  cell >= smallest_cell_with_grout and offset == cell - 1
+}
+
+spec fn is_painted(line: [u8], colors: [u8], cell: Int, y: Int, x: Int) -> Bool {
+  require cell > 0
+
+  if is_grout(cell, x % cell) or is_grout(cell, y % cell) { return has_pixel(line, x, grout) }
+  0 <= x / cell < colors.size / 3 and has_pixel(line, x, colors[x / cell * 3..x / cell * 3 + 3])
+}
+
 fn paint_line(colors: [u8], cell: Int, y: Size, edit line: [u8]) {
+  require cell > 0
+
+  // Each pixel is grout, or else has the color of the tile whose cell it's in.
+  claim every x in 0..colors.size / 3 * cell { is_painted(line, colors, cell, y, x) }
+
   face = if cell >= smallest_cell_with_grout { cell - 1 } else { cell }
-  is_grout = y % cell >= face
-  for column, tile in colors.chunks(3).list() {
-    for x in 0..cell {
-      at = (column * cell + x) * 3
-      line[at..at + 3].copy_from(if is_grout or x >= face { grout[..] } else { tile })
+  is_below_face = y % cell >= face
+  for column in 0..colors.size / 3 {
+    invariant every x in 0..column * cell { is_painted(line, colors, cell, y, x) }
+
+    tile = colors[column * 3..column * 3 + 3]
+    for offset in 0..cell {
+      invariant every x in 0..column * cell + offset { is_painted(line, colors, cell, y, x) }
+
+      proof divides(column, cell, offset)
+      at = (column * cell + offset) * 3
+      line[at..at + 3].copy_from(if is_below_face or offset >= face { grout[..] } else { tile })
     }
   }
 }
