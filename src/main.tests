@@ -1,7 +1,13 @@
 // These tests run the real main on a simulated machine.
+import csv
+import random
 import server/scenarios {
-  CommandResult, check_all_or_nothing, check_concurrent, read_file, run_command, write_file,
+  CommandResult, check_all_or_nothing, check_concurrent, read_file, read_file_bytes, run_command,
+  write_file,
 }
+import ./color { Rgb }
+import ./plain_color
+import ./samples
 
 // A picture of 3 by 2 grays, which is light on the left and dark on the right.
 const picture_file = "P6 3 2 255\n~~~PPP!!!}}}OOO###"
@@ -42,6 +48,115 @@ test "it writes a setting list for each panel" with scenarios {
       2,3,2,1,slate,#202020,no
 
       """
+  })
+}
+
+type Small = Int where 1 <= it <= 5
+
+// Each name, and how a CSV file has it.
+const sample_names = [
+  ("ash", "ash"),
+  ("grès", "grès"),
+  ("blue, deep", "\"blue, deep\""),
+  ("6\" slate", "\"6\"\" slate\""),
+]
+
+// A position's tile, as an index into `sample_names`, and whether it's pinned.
+data Setting { lot: Size, is_pinned: Bool }
+
+// Writes inputs that this wall would satisfy.
+fn write_inputs(example: [Setting], palette: [Rgb], target: Picture) {
+  var stock_text = "tile,color,count\n", pins_text = "row,column,tile\n"
+  for lot, measured in palette {
+    stock_text.add("{sample_names[lot].1},#{measured.hex(6)},{example.count(x => x.lot == lot)}\n")
+  }
+
+  for position, setting in example {
+    (row, column) = (position / target.shape.width, position % target.shape.width)
+    if setting.is_pinned {
+      pins_text.add("{row + 1},{column + 1},{sample_names[setting.lot].1}\n")
+    }
+  }
+
+  write_file("stock.csv", stock_text)
+  write_file("pins.csv", pins_text)
+  header = "P6 {target.shape.width} {target.shape.height} 255\n"
+  write_file(
+    "wall.ppm",
+    header.bytes + target.pixels.flat_map(pixel => color.channels(pixel).list()),
+  )
+}
+
+// Returns the wall as its setters would lay it.
+fn read_lists(shape: Shape, panel: Shape, palette: [Rgb]) -> List<Setting> {
+  var laid = List<Setting?>.filled(shape.area(), none)
+  for top in 0..shape.height by panel.height {
+    for left in 0..shape.width by panel.width {
+      name = "plan/panels/r{top / panel.height + 1}-c{left / panel.width + 1}.csv"
+      for cells in csv.rows(read_file(name) else panic("{name} is missing"), ',')[1..] {
+        numbers = cells[..4].map(cell => (cell.to_int() else panic("it isn't a number")) - 1)
+        (row, column) = (numbers[0], numbers[1])
+        lot = sample_names.find_where(x => x.0 == cells[4]) else panic("it's an unknown tile")
+        expect cells.size == 7 and cells[5] == "#{palette[lot].hex(6)}"
+        expect numbers[2..] == [row - top, column - left] and column < shape.width
+        expect laid[row * shape.width + column] is none
+        laid[row * shape.width + column] = Setting { lot, is_pinned: cells[6] == "yes" }
+      }
+    }
+  }
+
+  laid.map(setting => setting else panic("a position isn't on any list"))
+}
+
+// So small a wall has 24 pixels for a tile, of which the last is grout.
+fn expect_previewed(laid: [Setting], shape: Shape, palette: [Rgb]) {
+  shown = png_reader.decode(read_file_bytes("plan/preview.png") else panic("it's missing"))
+  expect shown.shape == Shape { width: shape.width * 24, height: shape.height * 24 }
+  expect shown.pixels == List.filled_by(shown.pixels.size, at => {
+    (y, x) = (at / shown.shape.width, at % shown.shape.width)
+    is_grout = y % 24 == 23 or x % 24 == 23
+    if is_grout { u32(0x46423e) } else { palette[laid[y / 24 * shape.width + x / 24].lot] }
+  })
+}
+
+test "the saved plan has the stock and the pins that were read, and the error that's printed" (
+  seed: u16,
+  width: Small,
+  height: Small,
+  across: Small,
+  down: Small,
+) with scenarios {
+  with_tool(() => {
+    var rng = random.new(seed)
+    palette = List<Rgb>.filled_by(1 + rng.below(sample_names.size), _ => u32(rng.below(1 << 24)))
+    target = samples.noise(Int(seed) + 1, width, height)
+    example = List.filled_by(width * height, _ => {
+      Setting { lot: rng.below(palette.size), is_pinned: rng.below(3) == 0 }
+    })
+
+    write_inputs(example, palette, target)
+    outcome = run_command("stock.csv wall.ppm plan --pins pins.csv --panel {across}x{down}")
+    expect outcome.exit_code == 0
+    laid = read_lists(target.shape, Shape { width: across, height: down }, palette)
+    expect laid.map(x => x.lot).sorted() == example.map(x => x.lot).sorted()
+    expect_previewed(laid, target.shape, palette)
+
+    var error = 0
+    for position, setting in laid {
+      expect if example[position].is_pinned {
+        setting == example[position]
+      } else {
+        not setting.is_pinned
+      }
+
+      error += color.error_between(
+        plain_color.of_rgb(palette[setting.lot]),
+        plain_color.of_rgb(target.pixels[position]),
+      )
+    }
+
+    typical = (F64(error) / F64(width * height)).sqrt() / 10.0
+    expect outcome.stdout.ends_with(": {typical.to_fixed(2)}\n")
   })
 }
 

@@ -58,6 +58,14 @@ test "every lot is kept, however the names' sizes and the counts vary" (seed: u1
   expect describe(text, 1 + Int(piece) * 2) == "{total}: {expected.join("; ")}"
 }
 
+test "a name that needs quotes is noticed, in whichever piece it comes" {
+  (cell, is_awkward) = each(("\"a,b\"", true), ("\"a\"\"b\"", true), ("\"ab\"", false))
+  var lines = List.filled_by(9, i => "t{i},#000000")
+  lines[each(0, 4, 8)] = "{cell},#000000"
+  io.save("stock.csv", "tile,color\n{lines.join("\n")}")
+  expect read_stock(io.reader("stock.csv"), 20).needs_quotes == is_awkward
+}
+
 test "the first of several mistakes is the one that's reported" {
   lines = List.filled_by(60, i => if i % 20 == 17 { "t{i},bad" } else { "t{i},#000000" })
   expect describe("tile,color\n{lines.join("\n")}")
