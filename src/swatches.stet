@@ -257,6 +257,7 @@ inline fn find_lots(
     spec earlier = ids[..size]
     (measured[size], ids[size]) = (record.color(), u32(lot))
     prove ids[..size] == earlier and ids[..size + 1] == earlier + [u32(lot)]
+    proof next_lot_is_found(lots, fixed, earlier, from, u32(lot))
     size += Int(fixed.left_of(lots, u32(lot)) > 0)
   })
 

@@ -87,6 +87,14 @@ spec fn are_found(
   }
 }
 
+proof fn next_lot_is_found(lots: Stock, fixed: Pins, ids: [u32], from: Int, lot: u32) {
+  require from <= lot, tiles_of_lots(lots, fixed, ids) == tiles_left(lots, fixed, from, lot)
+  claim tiles_left(lots, fixed, from, lot + 1)
+    == tiles_of_lots(lots, fixed, if left_in(lots, fixed, lot) > 0 { ids + [lot] } else { ids })
+
+  prove (ids + [lot])[..ids.size] == ids
+}
+
 proof fn tiles_left_join(lots: Stock, fixed: Pins, from: Int, middle: Int, to: Int) {
   require from <= middle <= to
   decreases to - middle
