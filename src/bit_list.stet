@@ -36,9 +36,7 @@ pub proof fn ones_below_grows(word: u64, bit: Size) {
   require bit < 64
   claim ones_below(word, 0) == 0
   claim (if bit == 63 { word.count_ones() } else { ones_below(word, bit + 1) })
-      == ones_below(word, bit) + Int(has_bit(word, bit)) by {
-    cases bit
-  }
+    == ones_below(word, bit) + Int(has_bit(word, bit))
 }
 
 pub proof fn count_within_word(words: [u64], at: Size, bit: Size) {
@@ -74,8 +72,6 @@ pub simd fn count(words: [u64]) -> Int {
 
   var total = 0
   for at, word in words {
-    invariant total == count_before(words, at * 64)
-
     proof count_after_word(words, at)
     total += word.count_ones()
   }
@@ -115,22 +111,12 @@ pub SetBits is Iterator {
     }
 
     while @left == 0 {
-      invariant old @reached <= @reached
-      invariant every index in old @reached..@reached { not has(@words, index) }
-
-      prove every index in @reached..@next_word * 64 {
-        not has_bit(@left, index - (@next_word * 64 - 64)) and not has(@words, index)
-      }
-
       if @next_word == @end_word { return none }
       (@left, @reached) = (@words[@next_word], proof_only(@next_word * 64))
       @next_word += 1
     }
 
     index = @next_word * 64 - 64 + masks.first_set_bit(@left)
-    prove every skipped in @reached..index {
-      not has_bit(@left, skipped - (@next_word * 64 - 64)) and not has(@words, skipped)
-    }
 
     (@left, @reached) = (masks.clear_first_set_bit(@left), proof_only(index + 1))
     index

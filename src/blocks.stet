@@ -61,16 +61,6 @@ pub proof fn blocks_are_apart(layout: Blocks, block: Int, strip: Int) {
   about layout.place_of(block, strip)
   spec place = layout.place_of(block, strip)
   claim place >= 0 and layout.block_of(place) == block and layout.strip_of(place) == strip
-
-  size = layout.strip_size
-  unfold layout.place_of(block, strip)
-  unfold layout.block_of(place)
-  unfold layout.strip_of(place)
-  divides(
-    block / size * block_size + strip,
-    size,
-    layout.wrapped(block % size + layout.offsets[strip]),
-  )
 }
 
 // Every item is in a block.
@@ -80,16 +70,6 @@ pub proof fn blocks_cover(layout: Blocks, place: Int) {
   about layout.block_of(place)
   spec block = layout.block_of(place)
   claim block >= 0 and layout.place_of(block, layout.strip_of(place)) == place
-
-  (size, strip) = (layout.strip_size, layout.strip_of(place))
-  unfold layout.place_of(block, strip)
-  unfold layout.block_of(place)
-  unfold layout.strip_of(place)
-  divides(
-    place / size / block_size,
-    size,
-    layout.wrapped(place % size + size - layout.offsets[strip]),
-  )
 }
 
 // A region's blocks have just that region's items.
@@ -97,16 +77,11 @@ pub proof fn blocks_stay_in_regions(layout: Blocks, place: Int, region: Int) {
   require place >= 0, region >= 0
   claim (layout.block_of(place) >= region * layout.strip_size)
     == (place >= region * layout.strip_size * block_size)
-
-  unfold layout.block_of(place)
-  cases place / layout.strip_size / block_size >= region
 }
 
 pub proof fn strip_in_first_region(layout: Blocks, place: Int) {
   require 0 <= place < layout.strip_size * block_size
   claim layout.strip_of(place) == place / layout.strip_size
-
-  unfold layout.strip_of(place)
 }
 
 // Successive rounds use 1, 8, 64 and 512 regions, to mend both coarse and fine mistakes.
@@ -141,11 +116,6 @@ pub fn Blocks.strips_used(self, span: Span) -> StripCount {
     if @block_of(place) >= span.first {
       place >= (span.first - span.column) * block_size + @strip_of(place) * @strip_size
     }
-  } by {
-    blocks_stay_in_regions(self, place, span.first / @strip_size)
-    unfold @strip_of(place)
-    prove place / @strip_size >= span.first / @strip_size * block_size
-    prove place / @strip_size >= span.first / @strip_size * block_size + @strip_of(place)
   }
 
   (@item_count - (span.first - span.column) * block_size).ceil_div(@strip_size).clamp(0, block_size)
@@ -199,23 +169,10 @@ pub Runs is Iterator {
       size,
     }
 
-    prove every later in block..block + size {
-      @layout.place_of(later, @strip) == run.place + later - block
-    } by {
-      divides(block / strip_size, strip_size, @column + later - block)
-      unfold @layout.place_of(later, @strip)
-    }
-
     prove every place in run.place..run.place + size {
       @layout.strip_of(place) == @strip and @layout.block_of(place) == block + place - run.place
     } by {
       blocks_are_apart(@layout, block + place - run.place, @strip)
-    }
-
-    proof if @column + size == strip_size {
-      divides(block / strip_size + 1, strip_size, 0)
-    } else {
-      divides(block / strip_size, strip_size, @column + size)
     }
 
     @done += size

@@ -52,12 +52,6 @@ pub spec fn hex_text(color: Rgb) -> [u8] {
 pub inline fn hex_digits(color: Rgb) -> u64 {
   claim result < 1 << 48 and every k in 0..6 { u8.wrap(result >> (8 * k)) == hex_text(color)[k] }
 
-  prove every byte in 0..256 {
-    hex_pairs[byte] == Int(hex_digit(byte / 16)) + 256 * hex_digit(byte % 16)
-  } by {
-    cases byte
-  }
-
   [red, green, blue] = channels(color)
   u64(hex_pairs[red]) | (u64(hex_pairs[green]) << 16) | (u64(hex_pairs[blue]) << 32)
 }
@@ -162,8 +156,6 @@ pub simd fn convert_all(colors: [Rgb; batch_size], count: Size) -> [u32; batch_s
     // After this test the clamps change nothing. Only that form of conversion is vectorized.
     if is_inside != 0xffff { panic("sRGB lies inside this range") }
     for k in 0..16 {
-      invariant every i in 0..min(first + k, count) { converted[i] == of_rgb(colors[i]).bits }
-
       converted[first + k] =
         of_coordinates(coordinates[0][k], coordinates[1][k], coordinates[2][k]).bits
     }
@@ -221,7 +213,6 @@ pub proof fn error_adds_up(tiles: [Swatch], positions: [Swatch], middle: Int, en
   if middle < end {
     error_adds_up(tiles, positions, middle, end - 1)
     error_of_last(tiles[..end], positions[..end])
-    error_of_last(tiles[middle..end], positions[middle..end])
   }
 }
 
@@ -264,8 +255,9 @@ pub proof fn error_after_swapping(tiles: [Swatch], positions: [Swatch], i: Int, 
   claim wall_error(tiles, positions) - wall_error(tiles.swapped(i, j), positions)
     == saving(tiles[i], positions[i], tiles[j], positions[j])
 
-  unfold saving(tiles[i], positions[i], tiles[j], positions[j])
   error_after_replacing(tiles, positions, i, tiles[j])
+
+  // A swap is two replacements.
   error_after_replacing(tiles.with_item_at(i, tiles[j]), positions, j, tiles[i])
 }
 

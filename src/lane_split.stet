@@ -43,15 +43,9 @@ simd fn Side.load(edit self, swatches: [Swatch], starts: [Size; lanes], size: Si
   }
 
   for at in 0..size {
-    invariant every done in 0..at {
-      every k in 0..lanes { @keys[done][k] % largest_group == done }
-    }
-
     var tag = [u32(at); lanes]
     own = ties[at]
     for other in 0..size {
-      invariant every k in 0..lanes { tag[k] % largest_group == at }
-
       for k in 0..lanes {
         tag[k] = if ties[other][k] < own[k] { tag[k] + (1 << index_bits) } else { tag[k] }
       }
@@ -70,8 +64,6 @@ fn Side.store(self, edit swatches: [Swatch], starts: [Size], size: Size) {
 
   var before = [Swatch(0); largest_group]
   for lane, start in starts {
-    invariant is_permutation(swatches, old swatches)
-
     spec earlier = swatches
     before[..size].copy_from(swatches[start..start + size])
     for at, edit swatch in swatches[start..start + size] {
@@ -102,10 +94,6 @@ inline fn gather(keys: Rows, from: Size, to: Size, indexes: Indexes) -> Row {
 
   var found: Row = [0; lanes]
   for at in from..to {
-    invariant every k in 0..lanes {
-      if from <= indexes[k] < at { found[k] == keys[indexes[k]][k] }
-    }
-
     for k in 0..lanes {
       found[k] = if indexes[k] == i32(at) { keys[at][k] } else { found[k] }
     }
@@ -180,19 +168,11 @@ inline fn Search.partition(self, edit keys: Rows, from: Size, to: Size, limit: R
 
   var end = copy @low
   for at in from..to {
-    invariant is_reordered(keys, old keys, to)
     invariant every k in 0..lanes { @low[k] <= end[k] <= max(min(at, @last[k] + 1), @low[k]) }
 
     key = copy keys[at]
     var target = [i32(0); lanes]
-    spec earlier_end = end
     for k in 0..lanes {
-      invariant every j in k..lanes { end[j] == earlier_end[j] }
-      invariant every j in 0..k {
-        (target[j] == -1 or from <= target[j] <= at)
-          and @low[j] <= end[j] <= max(min(at + 1, @last[j] + 1), @low[j])
-      }
-
       is_inside = (@low[k] <= i32(at)) & (i32(at) <= @last[k])
       target[k] = if is_inside { end[k] } else { -1 }
       end[k] += if is_inside & (key[k] < limit[k]) { 1 } else { 0 }
@@ -246,9 +226,6 @@ inline fn Search.narrow(edit self, rank: i32, limit: Row, end: Indexes) {
   claim every k in 0..lanes { @is_narrower(old self, k) }
 
   for k in 0..lanes {
-    invariant every j in 0..k { @is_narrower(old self, j) }
-    invariant every j in k..lanes { @low[j] == (old @low)[j] and @last[j] == (old @last)[j] }
-
     (had_pivot, is_before) = (@equals[k] == 0, rank < end[k])
     was_least = had_pivot & (end[k] == @low[k])
     after = if had_pivot & (not was_least) { end[k] + 1 } else { end[k] }
@@ -279,10 +256,6 @@ inline fn select_keys(edit keys: Rows, from: Size, to: Size, is_active: Row) {
   }
 
   loop {
-    invariant search.is_within(first_row, end_row)
-      and end_row <= to
-      and is_reordered(keys, old keys, to)
-
     spec before = keys
     limit = search.place_pivots(edit keys, first_row, end_row)
     end = search.partition(edit keys, first_row, end_row, limit)
@@ -291,7 +264,6 @@ inline fn select_keys(edit keys: Rows, from: Size, to: Size, is_active: Row) {
     if masks.bitmask_x16(k => search.last[k] >= 0) == 0 { return }
     var least: i32 = largest_group, most: i32 = -1
     for k in 0..lanes {
-      invariant most < to
       invariant every j in 0..k {
         search.last[j] < 0 or (least <= search.low[j] and search.last[j] <= most)
       }
@@ -323,8 +295,6 @@ simd fn Side.halve(
 
     distances = along.distances(@colors[at])
     for k in 0..lanes {
-      invariant has_same_sources(@keys, old @keys)
-
       @keys[at][k] = (u32(distances[k] - corner[k]) << (2 * index_bits)) | (@keys[at][k] & tag_mask)
     }
 

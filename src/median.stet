@@ -29,16 +29,12 @@ inline fn partition_keys(edit keys: Keys, low: Size, high: Size, limit: u64) -> 
   var end = low
   for at in low..high {
     invariant low <= end <= at and is_within(keys, old keys, low, high)
-    invariant every i in low..at { (keys[i] < limit) == (i < end) }
-    invariant every i in at..high { keys[i] == (old keys)[i] }
-    invariant if low < at and (old keys)[at - 1] >= limit {
-      end < at and keys[end] == (old keys)[at - 1]
-    }
 
-    spec before = keys
+    // Of the keys that have been seen, those below the limit come first.
+    invariant every i in low..at { (keys[i] < limit) == (i < end) }
+
     key = keys[at]
     (keys[at], keys[end]) = (keys[end], key)
-    prove keys[low..high] == before[low..high].swapped(at - low, end - low)
     end += Int(key < limit)
   }
 
@@ -53,7 +49,6 @@ inline fn select_keys(edit keys: Keys, size: Size, rank: Size) {
   var low: Size = 0, high = size
   while high - low > 1 {
     invariant low <= rank < high <= size and is_permutation(keys[..size], (old keys)[..size])
-    invariant has_cut(keys, size, low) and has_cut(keys, size, high)
 
     (halfway, last) = (low + (high - low) / 2, high - 1)
     (a, b, c) = (keys[low] >> 8, keys[halfway] >> 8, keys[last] >> 8)
@@ -63,7 +58,6 @@ inline fn select_keys(edit keys: Keys, size: Size, rank: Size) {
     chosen = outer + Int((a < b) == (b < c)) * (halfway - outer)
     spec before = keys
     keys.swap(chosen, last)
-    prove keys[low..high] == before[low..high].swapped(chosen - low, last - low)
     proof permutation_swapped(before[low..high], chosen - low, last - low)
     proof key_cuts_are_kept(keys, before, size, low, high)
     spec swapped = keys
@@ -96,16 +90,10 @@ inline fn make_keys(edit keys: Keys, swatches: [Swatch], along: Direction) {
 
   if swatches.size < 16 {
     for at, swatch in swatches {
-      invariant every i in 0..at { keys[i] == short_key(swatches[i], i, along) }
-
       keys[at] = (u64(along.key(swatch) + key_offset) << 8) | u64(at)
     }
   } else {
     for start in 0..swatches.size by 16 {
-      invariant every i in 0..min(start, swatches.size) {
-        keys[i] == short_key(swatches[i], i, along)
-      }
-
       make_sixteen_keys(edit keys, swatches, min(start, swatches.size - 16), along)
     }
   }
@@ -201,6 +189,8 @@ pub fn select(edit swatches: [Swatch], rank: Size, along: Direction) {
   var low: Size = 0, high = swatches.size
   while high - low >= smallest_sampled {
     invariant low <= rank < high <= swatches.size and is_permutation(swatches, old swatches)
+
+    // All that's outside `low..high` is already on the right side of all that's inside.
     invariant are_cut(swatches, low, along) and are_cut(swatches, high, along)
 
     spec before = swatches
@@ -220,7 +210,5 @@ pub fn select(edit swatches: [Swatch], rank: Size, along: Direction) {
     }
   }
 
-  spec before = swatches
   select_short(edit swatches[low..high], rank - low, along)
-  proof part_is_split(swatches, before, low, high, rank, along)
 }

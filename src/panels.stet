@@ -62,7 +62,6 @@ fn Grid.locate(self, line: Size) -> (Panel, Size) {
   in_row = line - first.top * @wall.width
   height = first.bottom - first.top
   proof line_is_in_its_panel(self, line)
-  proof unfold @panel_of(line)
   panel = @panel_at(row, in_row / height / @panel.width)
   (panel, in_row - panel.left * height)
 }
@@ -89,14 +88,9 @@ pub proof fn lines_are_their_panels(grid: Grid, panel: Panel, line: Int) {
 
   (width, height) = (grid.wall.width, panel.bottom - panel.top)
   in_row = line - panel.top * width
-  prove panel.left * height <= in_row < panel.right * height
-  prove panel.right * height <= width * height
-  prove panel.top * width <= line < panel.bottom * width
   prove panel.top <= line / width < panel.bottom
   prove line / width / grid.panel.height * grid.panel.height == panel.top
   prove panel.left <= in_row / height < panel.right
-  prove in_row / height / grid.panel.width * grid.panel.width == panel.left
-  unfold grid.panel_of(line)
 }
 
 fn Panel.width(self) -> Int { @right - @left }
@@ -206,13 +200,11 @@ fn Label.new(index: Size) -> Label {
   digits = number.ilog10() + 1
   proof digits_are_counted(number)
   for at in reverse 0..digits {
-    invariant text[digits] == ','
     invariant digits_of(left).size == at and digits_of(left) + text[at..digits] == digits_of(number)
 
     (text[at], left) = ('0' + u8(left % 10), left / 10)
   }
 
-  prove text[..digits + 1] == digits_of(number) + ",".bytes
   Label { text, size: digits + 1 }
 }
 
@@ -233,7 +225,6 @@ inline fn Label.write(self, edit out: [u8], edit at: Size) {
 inline fn write_name(name: [u8], may_quote: Bool, edit out: [u8], edit at: Size) {
   claim is_added(out, at, old out, old at, name_cell(name, may_quote))
 
-  proof unfold name_cell(name, may_quote)
   if may_quote and name.find_in(stock.quoted_characters) is not none {
     quoted = quote(name)
     out[at..at + quoted.size].copy_from(quoted)
@@ -250,9 +241,7 @@ fn quote(name: [u8]) -> List<u8> {
   var quoted = List<u8>()
   quoted.reserve(2 * name.size + 2)
   quoted.push('"')
-  for at, byte in name {
-    invariant quoted == "\"".bytes + with_quotes_doubled(name[..at])
-
+  for byte in name {
     if byte == '"' { quoted.push(byte) }
     quoted.push(byte)
   }
@@ -268,9 +257,7 @@ inline fn write_last_cells(measured: Rgb, is_pinned: Bool, edit out: [u8], edit 
   claim is_added(out, at, old out, old at, last_cells(measured, is_pinned))
 
   out.store_le64(at, (color.hex_digits(measured) << 16) | u64(",#".bytes.load_le16(0)))
-  prove out[at..at + 8] == ",#".bytes + color.hex_text(measured)
   out.store_le64(at + 8, if is_pinned { pinned_ending } else { ending })
-  prove out[at..at + 12 + Int(is_pinned)] == last_cells(measured, is_pinned)
   at += 12 + Int(is_pinned)
 }
 
@@ -319,7 +306,6 @@ pub fn Formatter.write_lines<E>(
 
   var next = from
   while next < to {
-    invariant @size == 0 and from <= next <= max(from, to)
     invariant @output() == (old self).output() + output_for(plan, lots, grid, from, next)
 
     (panel, first) = grid.locate(next)
@@ -378,8 +364,6 @@ inline fn label_columns(edit columns: List<(Label, Label)>, panel: Panel, first:
   width = panel.width()
   columns.clear()
   for i in 0..min(width, end - first) {
-    invariant columns.size == i and are_labels_for(columns, panel, first)
-
     column = (first + i) % width
     columns.push((Label(panel.left + column), Label(column)))
   }
@@ -399,15 +383,11 @@ inline fn Formatter.write_run<E>(
 
   var done: Size = 0
   while done < run.records.size {
-    invariant done <= run.records.size
     invariant @output() == (old self).output() + as_output(run.lines(plan, lots.needs_quotes, done))
 
     if @size >= flush_size { @flush(false, add) }
     @out.grow_to(flush_size + line_margin + 2 * lots.longest_name, 0)
-    spec earlier = run.lines(plan, lots.needs_quotes, done)
     (done, @size) = run.write(plan, lots.needs_quotes, done, edit @out, @size)
-    prove run.lines(plan, lots.needs_quotes, done)
-      == earlier + run.lines(plan, lots.needs_quotes, done)[earlier.size..]
   }
 }
 
@@ -477,9 +457,6 @@ fn Run.write(
 
   var at = start
   for i in first..@records.size {
-    invariant earlier.is_prefix_of(@lines(plan, may_quote, i))
-    invariant is_added(out, at, old out, start, @lines(plan, may_quote, i)[earlier.size..])
-
     if at >= flush_size { return (i, at) }
     @write_line(plan, may_quote, i, edit out, edit at)
   }
@@ -504,5 +481,4 @@ inline fn Run.write_line(
   column.1.write(edit out, edit at)
   write_name(record.name(), may_quote, edit out, edit at)
   write_last_cells(record.color(), plan.is_pinned(@first_position + i), edit out, edit at)
-  proof unfold @line(plan, may_quote, i)
 }

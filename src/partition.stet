@@ -52,9 +52,6 @@ fn find_fronts(mask: u8) -> Shuffle {
 
   var shuffle: Shuffle = [0; step], count = 0
   for k in 0..step {
-    invariant count == ones(mask, k) and finds_fronts(shuffle, mask, k)
-
-    proof ones_grow(mask, k)
     is_below = (mask >> k) & 1 == 1
     shuffle[k] = u8(if is_below { step + count } else { k })
     count += Int(is_below)
@@ -86,7 +83,6 @@ fn find_early(queued: Size, mask: u8) -> [Shuffle; 2] {
     invariant end == step - queued + ones(mask, k)
     invariant every i, source in sources { source == early_sources(queued, mask, k)[i] }
 
-    proof ones_grow(mask, k)
     sources.swap(step + k, end)
     end += Int((mask >> k) & 1)
   }
@@ -152,7 +148,6 @@ inline fn mask_below(items: [Swatch], at: Int, along: Directions, limit: Int) ->
   for k in 0..16 { colors[k] = items[at + k].color().bits }
   distances = along.distances(colors)
   (limit_distance, limit_tie) = (i32(limit >> 32), u32.wrap(limit))
-  prove limit == Int(limit_distance) * (1 << 32) + limit_tie
   prove every each: Direction {
     if along.are_all(each) {
       every k in 0..16 {
@@ -167,10 +162,6 @@ inline fn mask_below(items: [Swatch], at: Int, along: Directions, limit: Int) ->
   if level == 0 { return nearer }
   for k in 0..16 { ids[k] = items[at + k].id() }
   tied_below = masks.bitmask_x16(k => direction.scramble(ids[k]) < limit_tie)
-  prove every k in 0..16 {
-    has_bit(nearer | (level & tied_below), k)
-      == (has_bit(nearer, k) or (has_bit(level, k) and has_bit(tied_below, k)))
-  }
 
   nearer | (level & tied_below)
 }
@@ -229,7 +220,6 @@ inline fn step_queue(
   later_fronts = pick(next, load(items, end + count + 1), fronts_by_mask[below])
   spec before = with_buffer(items, end, buffer, count, fronts)
   prove finds_fronts(fronts_by_mask[below], below, step)
-  prove finds_below(below_by_mask[below], below, step)
   prove every k in 0..step {
     Swatch(later_fronts[k]) == front_after(before, end + count, at, below, k + 1)
   }
@@ -237,13 +227,8 @@ inline fn step_queue(
   store(edit items, at, pick(fronts, later_fronts, [7, 8, 9, 10, 11, 12, 13, 14]))
   store(edit buffer, count, pick(next, next, below_by_mask[below]))
   fronts = later_fronts
-  prove every i in at..at + step {
-    items[i] == front_after(before, end + count, at, below, i - at)
-  }
 
   proof sweeps_long_queue(before, end + count, at, below, below_by_mask[below], step)
-  spec after = with_buffer(items, end, buffer, count + ones(below, step), fronts)
-  prove every i in 0..items.size { after[i] == swept(before, end + count, at, below, step)[i] }
 }
 
 // Moves the swatches whose keys are below `limit` to the start, and returns how many there are.
@@ -265,14 +250,12 @@ pub simd fn partition(edit items: [Swatch], along: Direction, limit: Int) -> Siz
     spec first = at
     for half in 0..2 {
       invariant end <= at and at == first + half * step
-      invariant is_partway(with_recent(items, at, recent), old items, end, at, along, limit)
       invariant every i in at..first + 16 {
         has_bit(mask, i - first) == (along.rank_key(items[i]) < limit)
       }
 
       if at - end > step { break }
       below = u8.wrap(mask >> (half * step))
-      proof half_of_mask(mask, half)
       proof sweeping_goes_on(
         with_recent(items, at, recent),
         old items,
@@ -287,17 +270,13 @@ pub simd fn partition(edit items: [Swatch], along: Direction, limit: Int) -> Siz
     }
   }
 
-  spec early = with_recent(items, at, recent)
   store(edit items, at - step, recent)
-  prove items == early
 
   var buffer = [Swatch(0); buffer_size]
   while at <= items.size - 2 * step {
-    invariant end <= at <= items.size and (at - end > step or at > items.size - 2 * step)
     invariant is_partway(items, old items, end, at, along, limit)
 
     var fronts = [u64(items[end]); step], count: Size = 0
-    prove with_buffer(items, end, buffer, 0, fronts) == items
     while at <= items.size - 2 * step and count <= buffer_size - 2 * step {
       invariant end + count + step < at <= items.size and count <= buffer_size
       invariant is_partway(
@@ -314,22 +293,12 @@ pub simd fn partition(edit items: [Swatch], along: Direction, limit: Int) -> Siz
       mask = mask_below(items, at, directions, limit)
       spec first = at
       for half in 0..2 {
-        invariant at == first + half * step and end + count + step < at
         invariant count <= buffer_size - (2 - half) * step
-        invariant is_partway(
-          with_buffer(items, end, buffer, count, fronts),
-          old items,
-          end + count,
-          at,
-          along,
-          limit,
-        )
         invariant every i in at..first + 16 {
           has_bit(mask, i - first) == (along.rank_key(items[i]) < limit)
         }
 
         below = u8.wrap(mask >> (half * step))
-        proof half_of_mask(mask, half)
         proof sweeping_goes_on(
           with_buffer(items, end, buffer, count, fronts),
           old items,
@@ -344,11 +313,9 @@ pub simd fn partition(edit items: [Swatch], along: Direction, limit: Int) -> Siz
       }
     }
 
-    spec late = with_buffer(items, end, buffer, count, fronts)
     items[end..end + count].copy_from(buffer[..count])
     end += count
     items[end] = Swatch(fronts[step - 1])
-    prove items == late
   }
 
   partition_singly(edit items, at, end, along, limit)
@@ -368,6 +335,7 @@ inline fn partition_singly(
 
   var end = first_queued
   for at in from..items.size {
+    // Those before `end` are below the limit, and those in `end..at` aren't.
     invariant is_permutation(items, old items) and is_split(items, end, at, along, limit)
 
     is_below = along.key(items[at]) < limit

@@ -53,7 +53,6 @@ pub fn colors_of_rows(plan: Wall, lots: Stock, first_row: Size, rows: Size) -> L
         has_pixel(colors, x, color.channels(lots.color_of(tiles[x])))
       }
 
-      prove record.color() == lots.color_of(tiles[number * batch_size + i])
       store_color(edit colors, number * batch_size + i, record.color())
     }
   }
@@ -108,13 +107,10 @@ fn paint_line(colors: [u8], cell: Int, y: Size, edit line: [u8]) {
   face = if cell >= smallest_cell_with_grout { cell - 1 } else { cell }
   is_below_face = y % cell >= face
   for column in 0..colors.size / 3 {
-    invariant every x in 0..column * cell { is_painted(line, colors, cell, y, x) }
-
     tile = colors[column * 3..column * 3 + 3]
     for offset in 0..cell {
       invariant every x in 0..column * cell + offset { is_painted(line, colors, cell, y, x) }
 
-      proof divides(column, cell, offset)
       at = (column * cell + offset) * 3
       line[at..at + 3].copy_from(if is_below_face or offset >= face { grout[..] } else { tile })
     }

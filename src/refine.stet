@@ -54,6 +54,8 @@ inline fn store_row(
 
     spec run = Run { done: lane, place, size }
     proof run_is_stored(front, earlier_front, old front, start, layout, span.first, strip, row, run)
+
+    // The same holds for whatever part of the run is in the back.
     proof run_is_stored(
       back,
       earlier_back,
@@ -131,8 +133,6 @@ simd fn refine_in_place(
   (start, end_block) = (from * layout.region_size(), to * layout.strip_size)
   var bundle = Bundle(), made = 0
   for first in from * layout.strip_size..end_block by lanes {
-    invariant is_improved(front + back, old front + old back, wanted, made)
-
     span = layout.span(first, min(lanes, end_block - first))
     made += refine_span(edit bundle, layout, span, start, edit front, edit back, positions)
   }
@@ -179,11 +179,7 @@ fn refine_regions(
     )
   })
 
-  proof halves_of(front, back, in_front, in_back)
-  proof halves_of(old front, old back, in_front, in_back)
   spec wanted = positions.items_at(first_place, size)
-  prove positions.items_at(first_place, early_size) == wanted[..early_size]
-  prove positions.items_at(middle * layout.region_size(), size - early_size) == wanted[early_size..]
   proof improved_by_halves(front + back, old front + old back, wanted, early_size, early, late)
   early + late
 }
@@ -227,8 +223,6 @@ inline fn save_rows(rows: [Row], done: Size, edit saved: [Swatch]) {
   claim has_rows(saved, old saved, rows, done)
 
   for strip, row in rows {
-    invariant has_rows(saved, old saved, rows[..strip], done)
-
     edit target = saved[strip * blocks_per_batch + done..][..lanes]
     for k in 0..lanes { target[k] = row[k] }
   }
@@ -249,15 +243,6 @@ inline fn Batch.store(self, layout: Blocks, start: Size, edit piece: [Swatch]) {
   }
 
   for strip in first_strip..end_strip {
-    invariant every at, tile in piece {
-      tile
-        == if layout.strip_of(start + at) < strip {
-          @tile_at(layout, start + at, (old piece)[at])
-        } else {
-          (old piece)[at]
-        }
-    }
-
     store_strip(layout, @span, strip, @tiles.chunk(strip, blocks_per_batch), start, edit piece)
   }
 }
@@ -276,9 +261,7 @@ inline fn store_strip(
   for run in layout.runs(span, strip) {
     invariant has_strip(piece, old piece, start, layout, span.first, strip, saved[.._rest.done])
 
-    spec earlier = piece
     store(edit piece, run.place - start, saved[run.done..run.done + run.size])
-    proof run_is_stored(piece, earlier, old piece, start, layout, span.first, strip, saved, run)
   }
 }
 
@@ -311,13 +294,7 @@ fn store_in_piece(layout: Blocks, batches: [Batch], start: Size, edit piece: [Sw
     tile == stored_tile(layout, batches, start + at, (old piece)[at])
   }
 
-  for done, batch in batches {
-    invariant every at, tile in piece {
-      tile == stored_tile(layout, batches[..done], start + at, (old piece)[at])
-    }
-
-    batch.store(layout, start, edit piece)
-  }
+  for batch in batches { batch.store(layout, start, edit piece) }
 }
 
 // Has each batch refine a copy of some blocks, on all cores. The first of those blocks is `first`.
@@ -338,11 +315,6 @@ fn refine_batches(
   }
 
   batches.parallel_each((number, edit batch) => {
-    invariant every done in 0..number {
-      batches[done].is_numbered(layout, first, done)
-        and batches[done].improves(layout, before, wanted)
-    }
-
     own_first = min(first + number * blocks_per_batch, layout.strip_size)
     span = layout.span(own_first, min(blocks_per_batch, layout.strip_size - own_first))
     batch.refine(layout, span, tiles, positions)
@@ -372,8 +344,6 @@ fn refine_one_region(
   })
 
   for first in 0..layout.strip_size by blocks_per_batch * batches_at_once {
-    invariant is_improved(front + back, old front + old back, wanted, made)
-
     spec before = front + back
     refine_batches(edit batches, layout, first, Stretch { start: 0, front, back }, positions)
     store_batches(layout, batches, 0, edit front)
@@ -414,6 +384,7 @@ pub fn refine(edit tiles: [Swatch], positions: [Swatch], rounds: Size) -> Int {
   if tiles.size < 2 { return 0 }
   var made = 0
   for round in 0..rounds {
+    // They're the same tiles, and the error has fallen by at least one for each swap so far.
     invariant is_improved(tiles, old tiles, positions, made)
 
     made += refine_round(Blocks.for_round(tiles.size, round), edit tiles, positions)

@@ -11,9 +11,6 @@ pub spec fn is_within<T: Exact>(after: [T], before: [T], low: Int, high: Int) ->
 pub proof fn part_reorders_whole<T: Exact>(after: [T], before: [T], low: Int, high: Int) {
   require is_within(after, before, low, high)
   claim is_permutation(after, before)
-
-  prove identical(after, before[..low] + after[low..high] + before[high..])
-  prove identical(before, before[..low] + before[low..high] + before[high..])
 }
 
 pub proof fn halves_reorder_whole<T: Exact>(after: [T], before: [T], half: Int) {
@@ -41,12 +38,6 @@ pub proof fn cuts_are_kept<T: Exact>(
   claim is_permutation(after, before) and is_cut(after, low, key) and is_cut(after, high, key)
 
   part_reorders_whole(after, before, low, high)
-  permutation_has_same_items(after[low..high], before[low..high])
-  prove every i in low..high {
-    any j in low..high { identical(after[i], before[j]) }
-  } by {
-    prove identical(after[i], after[low..high][i - low])
-  }
 }
 
 // Taking the items at some reordering of a list's indexes reorders the list.
@@ -60,7 +51,6 @@ pub proof fn picking_reorders<T: Exact>(after: [T], before: [T], sources: [Int])
   claim is_permutation(after, before)
 
   if before.size > 0 {
-    permutation_map(sources, range_list(0, before.size), i => before.get(i) else before[0])
     prove identical(after, sources.map(i => before.get(i) else before[0]))
     prove identical(before, range_list(0, before.size).map(i => before.get(i) else before[0]))
   }

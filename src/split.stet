@@ -93,8 +93,6 @@ fn split_until_small(
   along = direction.widest(tiles[from..to], positions[from..to])
   halve(edit tiles[from..to], along)
   halve(edit positions[from..to], along)
-  proof reordering.part_reorders_whole(tiles, old tiles, from, to)
-  proof reordering.part_reorders_whole(positions, old positions, from, to)
   half = from + (to - from) / 2
   split_until_small(edit tiles, edit positions, from, half, edit starts_by_size)
   split_until_small(edit tiles, edit positions, half, to, edit starts_by_size)

@@ -246,11 +246,7 @@ inline fn Stock.page_of(self, lot: u32) -> read Page {
   claim result.first_lot <= lot < result.end_lot and result.agrees_with(@starts, @bounds)
 
   var number = Int(@shortcuts[lot / lots_per_shortcut])
-  while lot >= @pages[number].end_lot {
-    invariant end_of_pages(@pages, number) <= lot
-
-    number += 1
-  }
+  while lot >= @pages[number].end_lot { number += 1 }
 
   @pages[number]
 }

@@ -175,24 +175,12 @@ inline fn best_offers(terms: [Terms; block_size], own: Terms, number: Number) ->
         or any seen in 0..other { best[k] == terms[seen].base[k] + own.cross(terms[seen], k) }
     }
 
-    spec earlier = best
     for k in 0..lanes {
-      invariant every j in 0..lanes {
-        best[j]
-          == if j < k {
-            max(earlier[j], terms[other].base[j] + own.cross(terms[other], j))
-          } else {
-            earlier[j]
-          }
-      }
-
       offer = terms[other].base[k]
         + dot(own.position, terms[other].tile, k)
         + dot(own.tile, terms[other].position, k)
         + dot(other_b, terms[other].both_b, k)
-      prove offer == terms[other].base[k] + own.cross(terms[other], k) by {
-        unfold own.cross(terms[other], k)
-      }
+      prove offer == terms[other].base[k] + own.cross(terms[other], k)
 
       best[k] = max(best[k], offer)
     }
@@ -310,10 +298,6 @@ simd fn Bundle.load(
   }
 
   for strip in 0..used {
-    invariant every done in 0..used {
-      every k in 0..lanes { scene.is_loaded(@terms[done], @tiles[done][k], done, k) }
-    }
-
     invariant every done in 0..strip {
       every k in 0..lanes { scene.is_described(@terms[done], @tiles[done][k], done, k) }
     }
@@ -322,9 +306,6 @@ simd fn Bundle.load(
   }
 
   for strip in used..block_size { @terms[strip] = Terms {} }
-  prove every strip in used..block_size {
-    every k in 0..lanes { not scene.has(strip, k) }
-  }
 
   proof rows_as_fetched(scene, @tiles)
   following
@@ -485,6 +466,7 @@ pub simd fn Bundle.improve(
   following = @load(layout, span, tiles, positions)
   var swaps = 0
   for number in 0..layout.strips_used(span) {
+    // The terms still describe the rows, and the swaps so far have each lowered the wall's error.
     invariant @describes(scene)
     invariant is_improved(scene.with_rows(@tiles), scene.tiles, scene.positions, swaps)
 

@@ -21,9 +21,6 @@ fn PinRanks.new(fixed: Pins) -> PinRanks {
   var before_page = List<u32>(), count: u32 = 0
   for page, word in fixed.pinned {
     invariant before_page.size == page and count == count_before(fixed.pinned, page * page_size)
-    invariant every earlier, before in before_page {
-      before == count_before(fixed.pinned, earlier * page_size)
-    }
 
     proof bit_list.count_after_word(fixed.pinned, page)
     before_page.push(count)
@@ -85,10 +82,6 @@ simd fn fill_positions(pixels: [Rgb], ranks: PinRanks, first: Size, edit positio
 
   var wanted: [Rgb; batch_size] = [0; batch_size], ids = [u32(0); batch_size]
   for number in 0..positions.size.ceil_div(batch_size) {
-    invariant every i in 0..min(number * batch_size, positions.size) {
-      is_listed_at(positions[i], pixels, ranks.pinned, first + i)
-    }
-
     edit batch = positions.chunk_up_to(number, batch_size)
     start = first + number * batch_size
     find_positions(pixels, ranks, start, batch.size, edit ids, edit wanted)
@@ -114,10 +107,6 @@ inline fn find_positions(
 
   pages = ranks.pinned[start / page_size..(start + count).ceil_div(page_size)]
   if pages.all(word => word == 0) {
-    prove every at in start..start + count {
-      pages[at / page_size - start / page_size] == 0 and not bit_list.has(ranks.pinned, at)
-    }
-
     wanted[..count].copy_from(pixels[start..start + count])
     first_id = u32(start)
     for i in 0..batch_size { ids[i] = first_id + u32(i) }
@@ -223,7 +212,6 @@ simd fn fill_tiles(lots: Stock, fixed: Pins, from: Size, to: Size, edit tiles: [
   var measured: [Rgb; batch_size] = [0; batch_size], ids = [u32(0); batch_size]
   var first = from, filled: Size = 0
   while first < to {
-    invariant from <= first <= to and filled <= tiles.size
     invariant tiles[..filled] == tiles_left(lots, fixed, from, first)
 
     end = min(first + batch_size, to)
@@ -287,8 +275,6 @@ inline fn put_tiles(
   colors = color.convert_all(measured, size)
   var filled: Size = 0
   for i in 0..size {
-    invariant filled <= tiles.size and tiles[..filled] == tiles_of_lots(lots, fixed, ids[..i])
-
     end = filled + fixed.left_of(lots, ids[i])
     tiles[filled..end].fill(Color { bits: colors[i] }.with_id(ids[i]))
     prove tiles[filled..end] == tiles_of_lot(lots, fixed, ids[i])

@@ -41,10 +41,6 @@ pub inline fn Tally.count(self, lot: u32) -> u32 {
 pub fn Tally.has_one_of_each(self) -> Bool {
   claim result == every lot in 0..@lot_count() { @tiles_of(lot) == 1 }
 
-  prove every end in @repeats.size..@firsts.size * 64 + 1 {
-    bit_list.count_before(@firsts, end) == bit_list.count_before(@firsts, @repeats.size)
-  }
-
   proof bit_list.count_is_full(@firsts, @repeats.size)
   not @has_repeats and bit_list.count(@firsts) == @repeats.size
 }
@@ -79,7 +75,6 @@ pub fn Tally.add_all(edit self, other: Tally) {
 
   for at, word in other.firsts {
     invariant @repeats.size == other.repeats.size and @firsts.size == other.firsts.size
-    invariant @has_repeats == any repeats in @repeats { repeats > 0 }
     invariant every lot in 0..@firsts.size * 64 {
       bit_list.has(@firsts, lot)
         == (bit_list.has(old @firsts, lot) or (lot < at * 64 and bit_list.has(other.firsts, lot)))
@@ -105,8 +100,6 @@ pub fn Tally.add_all(edit self, other: Tally) {
 
     @firsts[at] |= word
     while in_both != 0 {
-      invariant @repeats.size == before.size
-      invariant @has_repeats == any repeats in @repeats { repeats > 0 }
       invariant every k in 0..64 { has_bit(shared_bits, k) or not has_bit(in_both, k) }
       invariant every lot, repeats in @repeats {
         repeats
@@ -123,7 +116,6 @@ pub fn Tally.add_all(edit self, other: Tally) {
   if other.has_repeats {
     spec before = @repeats
     for lot, repeats in other.repeats {
-      invariant @repeats.size == before.size
       invariant every k, sum in @repeats {
         sum == before[k] + if k < lot { other.repeats[k] } else { 0 }
       }

@@ -215,8 +215,6 @@ fn keeps_pins_in(tiles: [u32], fixed: Pins, from: Size, to: Size) -> Bool {
     == every position in from * page_size..to * page_size { is_kept(tiles, fixed, position) }
 
   for position in fixed.in_pages(from, to) {
-    invariant every earlier in from * page_size.._rest.reached { is_kept(tiles, fixed, earlier) }
-
     if tiles.get(position) != fixed.pinned_lot(position) { return false }
   }
 

@@ -155,17 +155,11 @@ fn collect_section(
 
     found = pairs.chunk_up_to(chunk, chunk_size)[bounds[section]..bounds[section + 1]]
     prove found == found_in(pairs, starts, chunk, section)
-    spec earlier = part
     for i, pair in found {
-      invariant every at, lot in part { lot == earlier[at] or lot == wall[first + at] }
       invariant every j in 0..i { is_set(part, first, found[j].id(), wall) }
 
       part[pair.id() - first] = lot_in(pair)
     }
-  }
-
-  prove every i, lot in part {
-    bit_list.has(fixed.pinned, first + i) or lot == wall[first + i]
   }
 
   for position in fixed.in_pages(first / page_size, (first + part.size).ceil_div(page_size)) {

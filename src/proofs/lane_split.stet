@@ -128,7 +128,6 @@ proof fn group_follows_keys(
 
   claim is_permutation(after, before)
 
-  permutation_all(sources(keys, k, size), range_list(0, size), source => 0 <= source < size)
   reordering.picking_reorders(
     after[start..start + size],
     before[start..start + size],

@@ -35,13 +35,8 @@ proof fn swatches_follow_keys(
   claim is_permutation(after, before)
   claim every at, swatch in after { keys[at] / 256 == along.rank_key(swatch) + key_offset }
 
-  permutation_all(
-    keys,
-    made,
-    key => key % 256 < before.size and key == short_key(before[key % 256], key % 256, along),
-  )
-  permutation_map(keys, made, key => Int(key % 256))
   prove made.map(key => Int(key % 256)) == range_list(0, before.size)
+
   reordering.picking_reorders(after, before, keys.map(key => Int(key % 256)))
 }
 
@@ -65,8 +60,6 @@ proof fn part_is_split(
   claim are_cut(after, rank, along) and are_cut(after, rank + 1, along)
 
   reordering.cuts_are_kept(after, before, low, high, swatch => along.rank_key(swatch))
-  prove every i in low..high { after[i] == after[low..high][i - low] }
-  prove is_split_at(after, rank, along)
 }
 
 proof fn equals_are_aside(
@@ -89,7 +82,4 @@ proof fn equals_are_aside(
 
   reordering.cuts_are_kept(after, before, low, high, swatch => along.rank_key(swatch))
   permutation_all(after[low..high], before[low..high], swatch => along.rank_key(swatch) >= least)
-  prove every i in low..high { after[i] == after[low..high][i - low] }
-  prove every i in low..end { along.rank_key(after[i]) == least }
-  prove every i in end..high { along.rank_key(after[i]) > least }
 }

@@ -21,15 +21,11 @@ proof fn line_is_in_its_panel(grid: Grid, line: Int) {
   width = grid.wall.width
   top = line / width / grid.panel.height * grid.panel.height
   bottom = min(top + grid.panel.height, grid.wall.height)
-  prove top <= line / width < bottom
   prove top * width <= line < bottom * width
   (in_row, height) = (line - top * width, bottom - top)
-  prove 0 <= in_row / height < width
   left = in_row / height / grid.panel.width * grid.panel.width
   right = min(left + grid.panel.width, width)
-  prove left <= in_row / height < right
   prove left * height <= in_row < right * height
-  unfold grid.panel_of(line)
 }
 
 // A positive number's digits, or none for 0.
@@ -39,20 +35,11 @@ spec fn digits_of(number: Int) -> [u8] {
   if number <= 0 { [] } else { digits_of(number / 10) + ['0' + u8(number % 10)] }
 }
 
-proof fn digits_are_decimal(number: Int) {
-  require number > 0
-  decreases number
-  claim digits_of(number) == signed_decimal(number)
-
-  if number >= 10 { digits_are_decimal(number / 10) }
-}
-
 proof fn digits_are_counted(number: u32) {
   require number > 0
   claim digits_of(number) == signed_decimal(number)
     and digits_of(number).size == number.ilog10() + 1
 
-  digits_are_decimal(number)
   unfold digits_of(number) 11
 }
 
@@ -67,10 +54,6 @@ proof fn labels_repeat(first: Int, line: Int, i: Int, width: Int) {
   require 0 <= first <= line, width > 0, 0 <= i < width - line % width
   claim (line + i) / width == line / width and (line + i) % width == line % width + i
   claim (first + ((line - first) % width + i)) % width == line % width + i
-
-  divides(line / width, width, line % width + i)
-  prove line / width >= (line - first) / width
-  divides(line / width - (line - first) / width, width, line % width + i)
 }
 
 spec fn Run.line(self, plan: Wall, may_quote: Bool, i: Int) -> [u8] {
@@ -138,7 +121,6 @@ proof fn output_within_panel(
       + part_of_list(plan, lots, panel, first, end)
 
   lines_are_their_panels(grid, panel, start + end - 1)
-  prove lines_of(plan, lots, panel, end - 1, end) == line_of(plan, lots, panel, end - 1)
   if first < end - 1 {
     output_within_panel(plan, lots, grid, panel, from, first, end - 1)
     prove part_of_list(plan, lots, panel, first, end)

@@ -18,29 +18,6 @@ proof fn ones_grow(mask: u8, count: Int) {
   if count > 0 { ones_grow(mask, count - 1) }
 }
 
-proof fn half_of_mask(mask: u16, half: Int) {
-  require 0 <= half < 2
-
-  spec below = u8.wrap(mask >> (half * step))
-  claim every k in 0..step { has_bit(below, k) == has_bit(mask, half * step + k) } by { cases half }
-  claim below.count_ones() == ones(below, step) by { counts_ones(below) }
-}
-
-proof fn counts_ones(mask: u8) {
-  claim mask.count_ones() == ones(mask, step)
-
-  unfold ones(mask, step) 9
-  prove mask.count_ones()
-    == Int(has_bit(mask, 0))
-      + Int(has_bit(mask, 1))
-      + Int(has_bit(mask, 2))
-      + Int(has_bit(mask, 3))
-      + Int(has_bit(mask, 4))
-      + Int(has_bit(mask, 5))
-      + Int(has_bit(mask, 6))
-      + Int(has_bit(mask, 7)) by bits
-}
-
 // The items after `count` steps of the plain loop, if the mask says which are below the limit.
 spec fn swept<T: Exact>(items: [T], end: Int, at: Int, below: u8, count: Int) -> [T] {
   require 0 <= end <= at, at + count <= items.size

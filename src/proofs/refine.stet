@@ -61,22 +61,6 @@ proof fn run_is_stored(
   }
 
   claim has_strip(piece, before, start, layout, first, strip, items[..end])
-
-  prove every at in 0..piece.size {
-    if layout.strip_of(start + at) == strip
-        and run.done <= layout.block_of(start + at) - first < end {
-      0 <= start + at - run.place < run.size
-    }
-  } by {
-    blocks.blocks_cover(layout, start + at)
-  }
-}
-
-proof fn halves_of(front: [Swatch], back: [Swatch], in_front: Int, in_back: Int) {
-  require 0 <= in_front <= front.size, 0 <= in_back <= back.size
-  require in_front == front.size or in_back == 0
-  claim (front + back)[..in_front + in_back] == front[..in_front] + back[..in_back]
-  claim (front + back)[in_front + in_back..] == front[in_front..] + back[in_back..]
 }
 
 proof fn improved_by_halves(
@@ -163,13 +147,7 @@ proof fn merged_errors(
   claim wall_error(both[..end], wanted[..end]) + wall_error(before[..end], wanted[..end])
     == wall_error(first[..end], wanted[..end]) + wall_error(second[..end], wanted[..end])
 
-  if end > 0 {
-    merged_errors(both, first, second, before, wanted, end - 1)
-    color.error_of_last(both[..end], wanted[..end])
-    color.error_of_last(first[..end], wanted[..end])
-    color.error_of_last(second[..end], wanted[..end])
-    color.error_of_last(before[..end], wanted[..end])
-  }
+  if end > 0 { merged_errors(both, first, second, before, wanted, end - 1) }
 }
 
 // Two sets of swaps that touch different tiles can both be made.
@@ -190,8 +168,6 @@ proof fn improvements_merge(
   merged_errors(both, first, second, before, wanted, both.size)
   prove every tile in both + before { both.count_of(tile) == before.count_of(tile) } by {
     merged_counts(both, first, second, before, tile, both.size)
-    permutation_count_of(first, before, tile)
-    permutation_count_of(second, before, tile)
   }
 }
 
@@ -262,14 +238,6 @@ proof fn bundle_is_saved(
   require is_improved(scene.with_rows(rows), tiles, scene.positions, made)
 
   claim is_improved(after, tiles, scene.positions, earlier_swaps + made)
-
-  prove every at in 0..tiles.size {
-    if 0 <= layout.block_of(at) - scene.span.first < scene.span.count {
-      after[at] == scene.with_rows(rows)[at] and before[at] == tiles[at]
-    } else {
-      after[at] == before[at] and scene.with_rows(rows)[at] == tiles[at]
-    }
-  }
 
   improvements_merge(
     after,

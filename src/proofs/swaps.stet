@@ -120,10 +120,6 @@ proof fn rows_as_fetched(scene: Scene, rows: [Row; block_size]) {
   }
 
   claim scene.with_rows(rows) == scene.tiles
-
-  prove every at, tile in scene.tiles { scene.tile_at(rows, at) == tile } by {
-    blocks.blocks_cover(scene.layout, scene.start + at)
-  }
 }
 
 proof fn tile_after_swapping(
@@ -145,9 +141,6 @@ proof fn tile_after_swapping(
   claim scene.tile_at(after, at)
     == scene.tile_at(before, if at == first { second } else if at == second { first } else { at })
 
-  blocks.blocks_are_apart(scene.layout, scene.span.first + lane, i)
-  blocks.blocks_are_apart(scene.layout, scene.span.first + lane, j)
-  blocks.blocks_cover(scene.layout, scene.start + at)
   k = scene.layout.block_of(scene.start + at) - scene.span.first
   if 0 <= k < lanes {
     prove is_swapped(after, before, i, if k == lane { j } else { i }, k)
@@ -184,7 +177,6 @@ proof fn lowering_is_local(scene: Scene, rows: [Row; block_size], i: Number, j: 
   claim scene.lowers_error(rows, i, j, k)
     == (scene.has(i, k) and scene.has(j, k) and scene.saving(rows, i, j, k) > 0)
 
-  unfold scene.lowers_error(rows, i, j, k)
   if scene.has(i, k) and scene.has(j, k) {
     blocks.blocks_are_apart(scene.layout, scene.span.first + k, i)
     blocks.blocks_are_apart(scene.layout, scene.span.first + k, j)
@@ -214,13 +206,6 @@ proof fn gain_is_half_the_saving(t: Swatch, p: Swatch, u: Swatch, q: Swatch) {
       - product(levels_of(t), levels_of(p))
       - product(levels_of(u), levels_of(q))
   claim if t == u { gain(t, p, u, q) == 0 }
-
-  unfold color.saving(t, p, u, q)
-  unfold gain(t, p, u, q)
-  unfold levels_of(t)
-  unfold levels_of(p)
-  unfold levels_of(u)
-  unfold levels_of(q)
 }
 
 proof fn offer_is_right(scene: Scene, bundle: Bundle, number: Number, other: Number, k: Lane) {
@@ -239,12 +224,10 @@ proof fn offer_is_right(scene: Scene, bundle: Bundle, number: Number, other: Num
   (own, theirs) = (bundle.terms[number], bundle.terms[other])
   prove scene.is_described(own, bundle.tiles[number][k], number, k)
   prove scene.is_described(theirs, bundle.tiles[other][k], other, k)
-  prove product(own.tile_levels(k), own.position_levels(k)) >= 0
   if scene.has(number, k) and scene.has(other, k) {
     (t, p) = (bundle.tiles[number][k], scene.position(number, k))
     (u, q) = (bundle.tiles[other][k], scene.position(other, k))
     gain_is_half_the_saving(t, p, u, q)
-    unfold own.cross(theirs, k)
     prove offer == 64 * gain(t, p, u, q) + block_size - 1 - other
   }
 }
@@ -260,7 +243,6 @@ proof fn best_offer_is_right(scene: Scene, bundle: Bundle, number: Number, k: La
   claim scene.is_best_offer(bundle.tiles, number, k, best)
 
   if best >= block_size {
-    prove partner_of(best) == block_size - 1 - best % block_size
     prove every other in 0..block_size {
       if best == offer_of(bundle.terms[other], own, number, k) {
         scene.is_best_offer(bundle.tiles, number, k, best)

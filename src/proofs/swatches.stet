@@ -91,8 +91,6 @@ proof fn next_lot_is_found(lots: Stock, fixed: Pins, ids: [u32], from: Int, lot:
   require from <= lot, tiles_of_lots(lots, fixed, ids) == tiles_left(lots, fixed, from, lot)
   claim tiles_left(lots, fixed, from, lot + 1)
     == tiles_of_lots(lots, fixed, if left_in(lots, fixed, lot) > 0 { ids + [lot] } else { ids })
-
-  prove (ids + [lot])[..ids.size] == ids
 }
 
 proof fn tiles_left_join(lots: Stock, fixed: Pins, from: Int, middle: Int, to: Int) {
@@ -117,10 +115,6 @@ proof fn tiles_left_are_right(lots: Stock, fixed: Pins, end: Int) {
   if end > 0 {
     tiles_left_are_right(lots, fixed, end - 1)
     prove tile_from(lots, end - 1).id() == end - 1
-    prove every lot in 0..lots.lot_count {
-      tiles_of_lot(lots, fixed, end - 1).count(tile => tile.id() == lot)
-        == if lot == end - 1 { left_in(lots, fixed, lot) } else { 0 }
-    }
   }
 }
 

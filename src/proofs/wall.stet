@@ -18,12 +18,6 @@ proof fn order_is_ignored(
   claim swatches.are_the_free_positions(positions, pixels, fixed)
 
   permutation_map(positions, listed_positions, swatch => Int(swatch.id()))
-  permutation_all(positions, listed_positions, position => swatches.is_position(position, pixels))
-  permutation_all(
-    tiles,
-    listed_tiles,
-    tile => tile.id() < lots.lot_count and tile == swatches.tile_from(lots, tile.id()),
-  )
 }
 
 // A sum over the wall is the pins' share and the main arrays'. `f` takes a lot and its position.
@@ -73,8 +67,6 @@ proof fn wall_has_the_stock(
     sum_over_wall(wall, tiles, positions, fixed, (each, _) => Int(each == lot))
     prove range_list(0, wall.size).sum(at => Int(wall[at] == lot))
       == wall.count(tile => tile == lot)
-    prove range_list(0, tiles.size).sum(i => Int(tiles[i].id() == lot))
-      == tiles.count(tile => tile.id() == lot)
     prove range_list(0, wall.size)
         .sum(at => if fixed.pin_at(at) == -1 { 0 } else { Int(fixed.pin_at(at) == lot) })
       == range_list(0, fixed.area).count(at => fixed.pin_at(at) == lot)

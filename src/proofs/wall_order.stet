@@ -39,13 +39,6 @@ proof fn section_grows(pairs: [Swatch], i: Int, bits: SectionBits) {
   }
 }
 
-proof fn section_fits(pairs: [Swatch], i: Int, section: Int, bits: SectionBits) {
-  require 0 <= i <= pairs.size
-  claim in_section(pairs[..i], section, bits).size <= in_section(pairs, section, bits).size
-
-  prove pairs == pairs[..i] + pairs[i..]
-}
-
 proof fn starts_rise(pairs: [Swatch], bits: SectionBits, section: Int) {
   require section >= 0
   decreases section
@@ -97,9 +90,6 @@ proof fn pair_is_placed(
     bits,
   )
 
-  section_grows(pairs, i, bits)
-  section_fits(pairs, i + 1, own, bits)
-  section_fits(pairs, i, section, bits)
   starts_rise(pairs, bits, max(section, own))
   prove start_of(pairs, own, bits) <= ends[own + 1] < start_of(pairs, own + 1, bits)
   prove ends[section + 1] <= start_of(pairs, section + 1, bits)
@@ -217,8 +207,6 @@ proof fn section_is_found(
     }
   } by {
     chunk_is_found(sorted, starts, pairs, bits, i / chunk_size, section)
-    prove chunk_of(pairs, i / chunk_size)[i % chunk_size] == wanted
-      and section_of(wanted, bits) == section
   }
 }
 
@@ -264,12 +252,6 @@ proof fn wall_is_placed(tiles: [Swatch], positions: [Swatch], fixed: Pins) {
 
   free_positions_are_distinct(fixed, fixed.area)
   permutation_distinct(ids, fixed.free_positions(), id => id)
-  permutation_all(
-    ids,
-    fixed.free_positions(),
-    id => 0 <= id < fixed.area and not bit_list.has(fixed.pinned, id),
-  )
-  permutation_has_same_items(ids, fixed.free_positions())
   prove every i, position in positions {
     ids[i] == position.id() and pairs_of(tiles, positions)[i].id() == ids[i]
   }
