@@ -63,18 +63,60 @@ About 0.8 s of each goes on saving the plan, which one core does.
 
 ## What's proved
 
-These are about the tiles in memory, after the files have been read and before any is written.
+`stet prove` proves these for every input. They start once the files have been parsed, and stop
+before any is written. The claims are beside the code, and the longer arguments are in src/proofs/.
 
-- The arranging step refuses a stock exactly when the total that was counted while reading it differs
-  from the number of positions. That counting is only tested.
-- The wall that it returns has the picture's shape, and one tile for each position.
+**The finished wall** (`arrange` in src/wall.stet):
 
-**Checked on every run,** before anything is written: the finished wall has exactly the stock's
-tiles, and each pinned tile is at its pin. Those two checks are themselves only tested.
+- A stock is refused exactly when its lots' counts don't add up to the number of positions.
+- Otherwise the wall has the picture's shape, exactly the stock's tiles, and each pinned tile at its
+  pin.
+- The total error after refining is that of the finished wall against the picture, pins included.
+  It's at least one lower, for each swap, than the total that's given for splitting.
 
-**Only tested:** reading the files, converting colors to Oklab, that splitting and refining only
-reorder tiles, that splits fall at the median, that a swap is made only if it lowers the wall's
-error, that the error that's printed is the wall's, how good the matching is, that each tile stays
-with its position as the wall is put in order, that the preview and the lists show that wall, and
-that OUT appears whole or not at all. test/large.sh checks a plan of two million tiles with a
-separate reader.
+**The steps,** from which that follows:
+
+- A pin that has been accepted is never moved or lost. A new one is turned down exactly when another
+  tile is pinned there, or its lot has no tile left.
+- The two arrays start with just the unpinned tiles and positions, each in its own color. Splitting
+  and refining only reorder them, and each tile stays with its position as the wall is put in order.
+- When a group of more than 32 is halved, it's cut at its median along the chosen direction. Smaller
+  groups go through other code, which is only proved to reorder them.
+- A refining swap is made only if it lowers the wall's error. When the search comes to a tile, it
+  swaps it exactly when some swap within its block would do so. In each round, every unpinned tile
+  is in just one block. That the search comes to every tile, and picks the best swap, is only
+  tested.
+
+**The lists and the preview:**
+
+- The panels cover each position exactly once.
+- The bytes that are formatted for a panel's list are the header and then one line for each of its
+  positions, with the right numbers and the name, color and pin of the wall's tile there. A name
+  with a comma or a quote is quoted, provided that such a name was noticed as the stock was read.
+- The colors that are gathered for the preview's rows are those of the wall's tiles. When a row is
+  enlarged, each pixel has its own tile's color, except for the grout at the edges of its cell.
+
+Getting those bytes and rows into the right files is only tested.
+
+**Where the proofs stop.** They're about runs that get to the end, so they don't rule out a crash or
+a hang. They take "color error" from the program's own conversion to Oklab and its own way of
+packing a color, so a slip in those is for the tests to catch. The proof about the lists follows
+what `Formatter.flush` passes on, and relies on no other code passing anything on.
+
+**Also checked on every run,** before anything is written: the finished wall has exactly the stock's
+tiles, and each pinned tile is at its pin. The proofs don't rely on these checks, which are a
+defense against a faulty compiler or memory. They're proved to pass just the right walls, and never
+to stop a run.
+
+**Only tested:**
+
+- Reading the CSV, PNG and PPM files. That includes finding a tile by its name, passing on every pin
+  in a file, and noticing names that need quotes.
+- That the conversion is Oklab, the choice of direction, and how good the matching is.
+- That the error after splitting is the wall's, and turning both totals into the printed figures.
+- Sharing the output among the cores, naming the lists, and encoding the preview as a PNG file.
+- That OUT appears whole or not at all, and that nothing is overwritten.
+- That the plan is the same on any number of cores.
+
+src/main.tests runs the whole program on generated inputs and reads the plan back. test/large.sh
+checks a plan of two million tiles with a separate reader.
