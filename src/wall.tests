@@ -95,6 +95,22 @@ test "the wall is the plain version's" (seed: u16, width: Small, height: Small, 
   expect (wall.tiles, wall.progress) == plain_arrange(lots, target, fixed, 2)
 }
 
+test "refining leaves no bands across a flag's middle stripe" {
+  stripes: List<Rgb> = [0x5e915f, 0xeb6244, 0x517723, 0x32a72f, 0xffd6dd]
+  glazes: List<Rgb> = [0x8338ad, 0xbaa501, 0x809c56, 0x53b680, 0x74b676, 0xdbf6e5, 0x8acd9a]
+  shape = Shape { width: 240, height: 160 }
+  pixels = List.filled_by(shape.area(), at => stripes[at % 240 / 48])
+  lots = samples.stock_of(List.filled_by(7, lot => (glazes[lot], u32((shape.area() + lot) / 7))))
+  wall = arrange(lots, Picture { shape, pixels }, Pins(lots, shape.area()), 12)
+  var by_band = [[0; 10]; 7]
+  for row in 0..160 {
+    for lot in wall.row(row)[96..144] { by_band[lot][row / 16] += 1 }
+  }
+
+  // A band has 768 tiles, so chance alone would make a difference of about 45.
+  for counts in by_band { expect counts.sorted()[9] - counts.sorted()[0] < 100 }
+}
+
 test "a stock with too few tiles or too many is refused" {
   size = each(0, 5, 7)
   lots = random_stock(1, size)
