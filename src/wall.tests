@@ -111,6 +111,44 @@ test "refining leaves no bands across a flag's middle stripe" {
   for counts in by_band { expect counts.sorted()[9] - counts.sorted()[0] < 100 }
 }
 
+// Each half, quarter and so on of these tiles has about its share of each lot. The margin is at
+// least six standard deviations of a fair shuffle.
+fn expect_scattered(tiles: [u32], lot_count: Size) {
+  for lot in 0..lot_count {
+    share = F64(tiles.count(tile => tile == lot)) / F64(tiles.size)
+    for bands in [2, 4, 8, 16, 32] {
+      for band in tiles.chunks(tiles.size.ceil_div(bands)) {
+        excess = F64(band.count(tile => tile == lot)) - share * F64(band.size)
+        expect excess.abs() <= 3.0 * F64(band.size).sqrt()
+      }
+    }
+  }
+}
+
+test "on the finished wall, each flat area's tiles are scattered, down and across" (seed: u16) {
+  var rng = random.new(seed)
+  (width, height) = (100 + rng.below(100), 100 + rng.below(100))
+  (size, patch) = (width * height, 1 + rng.below(20))
+  palette = List<Rgb>.filled_by(1 + rng.below(6), _ => u32(rng.below(1 << 24)))
+  pixels =
+    List.filled_by(size, at => palette[(at / width / patch + at % width / patch) % palette.size])
+  lots = random_stock(Int(seed) + 1, size)
+  var fixed = Pins(lots, size)
+  for _ in 0..rng.below(2) * rng.below(size / 2) {
+    fixed.add(lots, u32(rng.below(size)), u32(rng.below(lots.lot_count))) catch _ { continue }
+  }
+
+  wall = arrange(lots, Picture { shape: Shape { width, height }, pixels }, fixed, rng.below(13))
+  by_row = List.filled_by(size, at => at)
+  by_column = List.filled_by(size, at => at % height * width + at / height)
+  for order in [by_row, by_column] {
+    for flat in palette {
+      area = order.filter(at => pixels[at] == flat and not wall.is_pinned(at))
+      expect_scattered(area.map(at => wall.tiles[at]), lots.lot_count)
+    }
+  }
+}
+
 test "a stock with too few tiles or too many is refused" {
   size = each(0, 5, 7)
   lots = random_stock(1, size)
