@@ -1,5 +1,6 @@
 // Splitting as it was before tuning, an item at a time. The fast code has to leave both arrays in
 // exactly this order.
+import random
 import ./color { Swatch }
 import ./direction { Direction, Weight }
 
@@ -155,7 +156,15 @@ pub fn select(edit swatches: [Swatch], from: Size, to: Size, rank: Size, along: 
 }
 
 pub fn match_by_medians(edit tiles: [Swatch], edit positions: [Swatch]) {
-  if tiles.size < 2 or tiles.all(tile => tile.color() == tiles[0].color()) { return }
+  if tiles.size < 2 or tiles.all(tile => tile.color() == tiles[0].color()) {
+    if positions.size > 32 {
+      var rng = random.new(positions[0].id())
+      rng.shuffle(edit positions)
+    }
+
+    return
+  }
+
   along = widest(tiles, positions)
   half = tiles.size / 2
   select(edit tiles, 0, tiles.size, half, along)

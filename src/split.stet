@@ -1,5 +1,6 @@
 // The first matching of tiles to positions, by splitting both arrays at their medians.
 import parallel
+import random
 import ./color { Swatch }
 import ./direction { Direction }
 import ./lane_direction { lanes }
@@ -22,6 +23,16 @@ fn halve(edit swatches: [Swatch], along: Direction) {
 // Tiles of one color can go anywhere in their group.
 fn is_settled(tiles: [Swatch]) -> Bool { tiles.all(tile => tile.color() == tiles[0].color()) }
 
+// A settled group's positions are still roughly in wall order. Refining gives different stretches
+// of the array different tiles, which would show as bands. A lane's group is too small for that.
+fn scatter(edit positions: [Swatch]) {
+  claim is_permutation(positions, old positions)
+
+  if positions.size <= largest_group { return }
+  var rng = random.new(positions[0].id())
+  rng.shuffle(edit positions)
+}
+
 // Reorders both arrays in place, so that each tile suits the position that has the same index.
 pub fn match_by_medians(
   edit tiles: [Swatch],
@@ -32,7 +43,7 @@ pub fn match_by_medians(
   claim is_permutation(tiles, old tiles) and is_permutation(positions, old positions)
 
   if tiles.size < smallest_shared { return match_on_one_core(edit tiles, edit positions) }
-  if is_settled(tiles) { return }
+  if is_settled(tiles) { return scatter(edit positions) }
   along = direction.widest(tiles, positions)
   half = tiles.size / 2
   _ = parallel.both_complete(() => halve(edit tiles, along), () => halve(edit positions, along))
@@ -88,7 +99,7 @@ fn split_until_small(
 ) {
   claim is_permutation(tiles, old tiles) and is_permutation(positions, old positions)
 
-  if is_settled(tiles[from..to]) { return }
+  if is_settled(tiles[from..to]) { return scatter(edit positions[from..to]) }
   if to - from <= largest_group { return starts_by_size[to - from].push(from) }
   along = direction.widest(tiles[from..to], positions[from..to])
   halve(edit tiles[from..to], along)
