@@ -71,3 +71,7 @@ test "the first of several mistakes is the one that's reported" {
   expect describe("tile,color\n{lines.join("\n")}")
     == "line 19: \"bad\" isn't a color such as #1a2b3c"
 }
+
+test "two columns that aren't read may have the same name" {
+  expect describe("tile,note,color,note\nsky,from Ann,#3366cc,in daylight") == "1: sky 3366cc 1"
+}
