@@ -121,6 +121,24 @@ test "any bytes read as they do with the csv library alone" (bytes: [u8], size: 
   _ = read_both_ways(concat([each("", "a,b\n"), bytes]), 1 + Int(size))
 }
 
+test "other columns change nothing, whatever they're called and wherever they are" (extras: u8) {
+  var lines: List<List<Text>> = [["a", "b"], ["1", "2"], ["\"3\"", "4"]]
+  others: List<Text> = ["", " ", "x", "X", " x", "ab", "\"x\"", "\"a,b\"", "grès", "stop"]
+  for _ in 0..extras % 8 {
+    at = Sim.below(lines[0].size + 1)
+    for edit cells in lines { cells.insert(at, others[Sim.below(others.size)]) }
+  }
+
+  expect read_both_ways(lines.map(cells => cells.join(",")).join("\n"), each(1, 1000))
+    == ["<1><2><none>", "<3><4><none>"]
+}
+
+test "a column that is read may not be there twice" {
+  (name, again) = each(("a", "a"), ("b", " B"), ("c", "\"c\""))
+  expect read_both_ways("a,b,c,{again}\n1,2,3,4\n", 1000)
+    == ["the header has the column \"{name}\" twice"]
+}
+
 test "a line may end anywhere in a block" {
   name = "x".repeat(each(59, 60, 61, 62, 63, 64, 125, 126))
   ending = each("\n", "\r\n")
