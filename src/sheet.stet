@@ -27,11 +27,17 @@ pub type Piece { header: Header, first_line: Size, text: List<u8> }
 
 pub type Sheet { input: io.Reader, header: Header, lines_read: Size, piece_size: Size }
 
+// Columns that aren't read may share a name. `locate` refuses a repeat of one that is.
+fn new_reader() -> csv.LineReader {
+  header_rules = csv.HeaderRules { duplicate_names: :first }
+  csv.named_line_reader_with(csv.Options { header_rules })
+}
+
 // Reads the header.
 pub fn Sheet.new(take input: io.Reader, columns: [Column; 3], size: Size = piece_size) -> Sheet {
   require size > 0
 
-  var rows = csv.named_line_reader(','), line_number = 0
+  var rows = new_reader(), line_number = 0
   loop {
     line = input.read_line() else refuse("it's empty")
     line_number += 1
@@ -165,7 +171,7 @@ inline fn fallback(column: Column) -> [u8] {
 
 // Returns a reader that has been given the header, as the file's own reader was.
 fn Header.reader(self) -> csv.LineReader {
-  var rows = csv.named_line_reader(',')
+  var rows = new_reader()
   if @line_number > 1 { _ = rows.add_line("") }
   _ = rows.add_line(@line)
   rows

@@ -5,7 +5,8 @@ with Fs, Disk, FileInfo, FileControl = FakeDisk.new()
 
 // The reader as it was before tuning, which gives every line to the csv library.
 fn plain_each_row(take input: io.Reader, columns: [Column; 3], handle: fn([Str; 3]) fails Problem) {
-  var rows = csv.named_line_reader(','), places: [Int?; 3]? = none
+  header_rules = csv.HeaderRules { duplicate_names: :first }
+  var rows = csv.named_line_reader_with(csv.Options { header_rules }), places: [Int?; 3]? = none
   input.each_line(line => match rows.add_line(line) {
     :need_input => {
       // No cell that we read may span lines, so an open quote is reported where it starts.
