@@ -75,3 +75,8 @@ test "the first of several mistakes is the one that's reported" {
 test "two columns that aren't read may have the same name" {
   expect describe("tile,note,color,note\nsky,from Ann,#3366cc,in daylight") == "1: sky 3366cc 1"
 }
+
+test "a name may not have a control character from beyond ASCII" {
+  expect describe("tile,color\nsky,#3366cc\nsky\u{85},#cc0000")
+    == "line 3: the tile's name has a control character"
+}
