@@ -80,3 +80,20 @@ test "a name may not have a control character from beyond ASCII" {
   expect describe("tile,color\nsky,#3366cc\nsky\u{85},#cc0000")
     == "line 3: the tile's name has a control character"
 }
+
+test "a name is refused exactly if it has a control character, wherever that falls in a block" {
+  (before, quote) = each(("a", ""), ("a", "\""), ("a".repeat(63), ""), ("a".repeat(64), ""))
+  for code in 0..0x180 {
+    character = Char.of(u32(code)) else panic("it isn't a surrogate")
+
+    // These are part of a CSV file's syntax.
+    if character is '\n' | '\r' | '"' | ',' { continue }
+    name = "{before}{character}z"
+    expect describe("tile,color\n{quote}{name}{quote},#000000\n")
+      == if code < 0x20 or 0x7f <= code <= 0x9f {
+        "line 2: the tile's name has a control character"
+      } else {
+        "1: {name} 000000 1"
+      }
+  }
+}
