@@ -127,10 +127,11 @@ pub data Row { cells: [[u8]; 3], line_number: Size, is_plain: Bool }
 inline fn split_plain_line(text: [u8], start: Size, edit bounds: [Size]) -> Size? {
   var at = start, count = 1
   bounds[0] = start
-  while at + block_size <= text.size and at - start < longest_plain_line {
+  while at + block_size < text.size and at - start < longest_plain_line {
     special = masks.bitmask_x64(k => {
-      byte = text[at + k]
-      (byte < ' ') | (byte == '"') | (byte == 0x7f)
+      // The control characters U+0080 to U+009F take two bytes.
+      (byte, next) = (text[at + k], text[at + k + 1])
+      (byte < ' ') | (byte == '"') | (byte == 0x7f) | ((byte == 0xc2) & (next < 0xa0))
     })
 
     var commas = masks.bitmask_x64(k => text[at + k] == ',') & (special ^ (special -% 1))

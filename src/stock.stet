@@ -42,10 +42,8 @@ inline fn Batch.add(edit self, name: [u8], measured: Rgb, count: u32, is_plain: 
 
   if name.is_empty() { refuse("the tile has no name") }
   if not is_plain {
-    if name.any(byte => byte < ' ' or byte == 0x7f) {
-      refuse("the tile's name has a control character")
-    }
-
+    text = name.utf8() else panic("a cell is UTF-8")
+    if text.has_controls() { refuse("the tile's name has a control character") }
     if name.find_in(quoted_characters) is not none { @needs_quotes = true }
   }
 
