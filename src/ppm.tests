@@ -6,6 +6,10 @@ test "it reads pixels, past comments, even if the first looks like a space" {
     == Picture { shape: Shape { width: 2, height: 1 }, pixels: [0x200a23, 0x616263] }
 }
 
+test "a comment may end with a CR alone" {
+  expect decode("P6\r# by hand\r1 1\r255\rabc").pixels == [0x616263]
+}
+
 test "other depths are scaled to eight bits" {
   expect decode(concat(["P6 1 1 3\n", [0, 1, 3]])).pixels == [0x0055ff]
   expect decode(concat(["P6 1 1 65535\n", [0xff, 0xff, 0x12, 0x12, 0, 0x7f]])).pixels == [0xff1200]
