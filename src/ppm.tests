@@ -1,3 +1,4 @@
+import sim
 import ./picture { Shape }
 import ./problem { Problem }
 
@@ -8,6 +9,21 @@ test "it reads pixels, past comments, even if the first looks like a space" {
 
 test "a comment may end with a CR alone" {
   expect decode("P6\r# by hand\r1 1\r255\rabc").pixels == [0x616263]
+}
+
+test "spaces and comments between the header's numbers change nothing" (pixel: [u8; 3]) {
+  var header = "P6"
+  for number in [1, 1, 255] {
+    for _ in 0..=Sim.below(3) {
+      comment = "#{sim.one_of(["", " 2 3", "#x"])}{sim.one_of(["\n", "\r", "\r\n"])}"
+      header.add(sim.one_of([comment, " ", "\t", "\r", "\n"]))
+    }
+
+    header.add("{number}")
+  }
+
+  expect decode(concat([header, sim.one_of([" ", "\t", "\r", "\n"]), pixel])).pixels
+    == [color.rgb(pixel[0], pixel[1], pixel[2])]
 }
 
 test "other depths are scaled to eight bits" {
