@@ -5,10 +5,12 @@ import ./problem { refuse }
 
 pub const signature = "P6"
 
+const line_ends = ascii_set("\r\n")
+
 // Reads the header's next number, after any spaces and comments.
 fn next_number(file: [u8], edit at: Size) -> Int {
   while file.get(at) is some(byte) and (byte.is_space() or byte == '#') {
-    at += if byte == '#' { file[at..].find_or_end('\n') } else { 1 }
+    at += if byte == '#' { file[at..].find_in(line_ends) else file.size - at } else { 1 }
   }
 
   start = at
