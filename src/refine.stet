@@ -380,6 +380,7 @@ pub fn refine(edit tiles: [Swatch], positions: [Swatch], rounds: Size) -> Int {
   require tiles.size == positions.size
   claim is_permutation(tiles, old tiles)
   claim 0 <= result <= wall_error(old tiles, positions) - wall_error(tiles, positions)
+  claim if rounds == 0 { tiles == old tiles }
 
   if tiles.size < 2 { return 0 }
   var made = 0

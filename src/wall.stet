@@ -78,6 +78,11 @@ pub fn arrange(lots: Stock, take target: Picture, fixed: Pins, rounds: Size) -> 
         <= result.progress.error_after_split - result.progress.error_after_refining
   }
 
+  // With no refining, the error that's reported for splitting is the wall's too.
+  claim if succeeds and rounds == 0 {
+    result.progress.error_after_split == result.progress.error_after_refining
+  }
+
   shape = target.shape
   if lots.tile_count != shape.area() { fail Mismatch { tiles: lots.tile_count, shape } }
 
@@ -123,6 +128,7 @@ fn match_tiles(
   claim is_permutation(tiles, old tiles) and is_permutation(positions, old positions)
   claim result.error_after_refining == pinned_error + color.wall_error(tiles, positions)
   claim 0 <= result.swaps <= result.error_after_split - result.error_after_refining
+  claim if rounds == 0 { result.error_after_split == result.error_after_refining }
 
   split.match_by_medians(edit tiles, edit positions)
   error_after_split = pinned_error + color.total_error(tiles, positions)
