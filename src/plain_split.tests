@@ -1,5 +1,4 @@
-// Splitting as it was before tuning, an item at a time. The fast code has to leave both arrays in
-// exactly this order.
+// Splitting an item at a time. The fast code has to leave both arrays in exactly this order.
 import random
 import ./color { Swatch }
 import ./direction { Direction, Weight }

@@ -12,7 +12,7 @@ import ./problem { Problem, refuse }
 pub data Column { name: Str, fallback: Str? = none }
 
 // `places` says which of a row's `width` cells are in the three columns.
-type Header { line: List<u8>, line_number: Size, width: Size, places: [Size?; 3] }
+type Header { line: List<u8>, width: Size, places: [Size?; 3] }
 
 // Small enough to stay in a core's cache.
 pub const piece_size = 1 << 19
@@ -43,13 +43,7 @@ pub fn Sheet.new(take input: io.Reader, columns: [Column; 3], size: Size = piece
     line_number += 1
     _ = add_line(edit rows, line, line_number)
     if rows.names.is_empty() { continue }
-    header = Header {
-      line,
-      line_number,
-      width: rows.names.size,
-      places: locate(columns, rows.names),
-    }
-
+    header = Header { line, width: rows.names.size, places: locate(columns, rows.names) }
     return Sheet { input, header, lines_read: line_number, piece_size: size }
   }
 }
@@ -173,7 +167,6 @@ inline fn fallback(column: Column) -> [u8] {
 // Returns a reader that has been given the header, as the file's own reader was.
 fn Header.reader(self) -> csv.LineReader {
   var rows = new_reader()
-  if @line_number > 1 { _ = rows.add_line("") }
   _ = rows.add_line(@line)
   rows
 }

@@ -3,7 +3,7 @@ import system { FakeDisk }
 
 with Fs, Disk, FileInfo, FileControl = FakeDisk.new()
 
-// The reader as it was before tuning, which gives every line to the csv library.
+// A plain reader, which gives every line to the csv library.
 fn plain_each_row(take input: io.Reader, columns: [Column; 3], handle: fn([Str; 3]) fails Problem) {
   header_rules = csv.HeaderRules { duplicate_names: :first }
   var rows = csv.named_line_reader_with(csv.Options { header_rules }), places: [Int?; 3]? = none
