@@ -4,6 +4,9 @@
 - **What is "color error"?** The spec doesn't say. Here it's the squared distance in Oklab between a tile and the picture at its position, with each coordinate rounded to a thousandth. The total is the sum over the wall.
 - **How many positions does a picture have?** Here, one for each pixel. The picture is never resized, so the artists scale it to the wall first.
 - **Is a pinned tile part of the stock?** Here it is, so it counts toward the number of positions and isn't used anywhere else.
+- **Will the lists be opened in a spreadsheet?** Here they give names as written, so a spreadsheet would run `=1+1` and show `007` as 7. The alternatives are to refuse such names, or to mark them with a `'`.
+- **Should a PNG file's profile, gamma or orientation tag count?** Here they're ignored without a warning, so the wall may differ from what a viewer shows. The alternatives are to apply them, or to refuse the file.
+- **How untidy may a CSV file be?** Here a row of only commas or spaces, a space outside a cell's quotes and a line break in a cell are refused, with the line's number. They could be accepted.
 
 ## Rules that must always hold
 1. Every tile is used exactly once.
@@ -16,11 +19,11 @@
 ## Other rules
 - The same inputs give the same plan, on any number of cores.
 - Where the picture is one flat color, the tiles that fall there are scattered, not banded.
-- A CSV file is UTF-8, separated by commas, with each row on one line of at most 1 MiB. Headers may be in any order or case, other columns are ignored, and cells are trimmed.
+- A CSV file is UTF-8, separated by commas, with each row on one line of at most 1 MiB. Headers may be in any order or case. A column that's read can't be there twice, other columns are ignored, and cells are trimmed.
 - A tile's name can't be empty, have a control character or be listed twice. Lists give it as written, even if a spreadsheet would take it for a formula or a number.
 - A count is from 0 to 4,294,967,295, and a wall or a panel has at most 2,147,483,647 positions, since both are kept in 32 bits.
 - A pin is refused if it's off the wall, names an unknown tile, needs more of a tile than the stock has, or disagrees with another pin. The same pin twice counts once.
 - A picture's colors are taken to be sRGB, whatever profile it has, and are rounded to eight bits a channel.
 - Panels are laid from the top left, so those at the right and bottom edges may be smaller.
-- OUT may also be an empty folder, but not `.`. The folder that holds it has to exist.
+- OUT may also be an empty folder, but not `.`. A link won't do, and the folder that holds it has to exist. A run that's interrupted while saving leaves .partial-tree-of-OUT beside it, until the next run into OUT.
 - The preview enlarges a small wall toward 1,600 pixels, at up to 24 for a tile, and shows grout from 8 up. It isn't compressed.

@@ -40,7 +40,8 @@ index goes in the position at that index.
 
 1. src/swatches.stet fills both arrays, and leaves out the pinned pairs.
 2. src/split.stet picks the color direction in which a group varies most, splits both arrays at
-   their medians along it, and repeats on each half.
+   their medians along it, and repeats on each half. It stops where a group's tiles are all one
+   color, and shuffles a large group's positions, so that refining leaves no bands.
 3. src/refine.stet has src/swaps.stet search blocks of 64 tiles, and make the swaps that lower the
    error.
 4. src/wall_order.stet turns the pairs into a list of tiles in wall order, and src/wall.stet checks
@@ -72,7 +73,8 @@ before any is written. The claims are beside the code, and the longer arguments 
 - Otherwise the wall has the picture's shape, exactly the stock's tiles, and each pinned tile at its
   pin.
 - The total error after refining is that of the finished wall against the picture, pins included.
-  It's at least one lower, for each swap, than the total that's given for splitting.
+  It's at least one lower, for each swap, than the total that's given for splitting. With
+  `--rounds 0`, the two are equal.
 
 **The steps,** from which that follows:
 
@@ -113,7 +115,9 @@ to stop a run.
 - Reading the CSV, PNG and PPM files. That includes finding a tile by its name, passing on every pin
   in a file, and noticing names that need quotes.
 - That the conversion is Oklab, the choice of direction, and how good the matching is.
-- That the error after splitting is the wall's, and turning both totals into the printed figures.
+- That a flat area's tiles are scattered.
+- That the error after splitting is right when refining follows, that every swap is counted, and
+  turning both totals into the printed figures.
 - Sharing the output among the cores, naming the lists, and encoding the preview as a PNG file.
 - That OUT appears whole or not at all, and that nothing is overwritten.
 - That the plan is the same on any number of cores.
