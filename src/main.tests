@@ -222,3 +222,57 @@ test "two runs into one folder don't mix their plans" with scenarios {
     check_concurrent("stock.csv wall.ppm plan --panel 2x2", "stock.csv wall.ppm plan --panel 3x1")
   })
 }
+
+const two_grays = "P6 2 1 255\n000zzz"
+const two_tiles = "tile,color,count\nslate,#303030,1\nash,#7a7a7a,1\n"
+
+fn plan_of_two(error: Str) -> CommandResult {
+  CommandResult {
+    stdout: "2 tiles on a 2x1 wall, in 1 panel\n"
+      + "color error after splitting: {error}\ncolor error after 0 swaps: {error}\n",
+  }
+}
+
+test "a stock's blank rows are skipped" with scenarios {
+  with_tool(() => {
+    text = each(
+      "tile,color,count\nslate,#303030,1\n,,\nash,#7a7a7a,1\n",
+      ",\r\n  \r\ntile,color\r\n\"\",\"\"\r\nslate,#303030\r\n , ,,\r\nash,#7a7a7a\r\n,",
+    )
+
+    write_file("stock.csv", text)
+    write_file("wall.ppm", two_grays)
+    expect run_command("stock.csv wall.ppm plan") == plan_of_two("0.00")
+  })
+}
+
+test "blank rows among the pins are skipped" with scenarios {
+  with_tool(() => {
+    write_file("stock.csv", two_tiles)
+    write_file("wall.ppm", two_grays)
+    write_file("pins.csv", ",,\nrow,column,tile\n,,\n1,1,ash\n,,\n")
+    expect run_command("stock.csv wall.ppm plan --pins pins.csv") == plan_of_two("27.10")
+  })
+}
+
+test "a row with one cell filled in is refused, and its number counts blank rows" with scenarios {
+  with_tool(() => {
+    write_file("wall.ppm", two_grays)
+    write_file("stock.csv", ",,\ntile,color,count\nslate,#303030,1\n , ,\n,,1\nash,#7a7a7a,1\n")
+    expect run_command("stock.csv wall.ppm plan")
+      == failure(1, "stock.csv: line 5: \"\" isn't a color such as #1a2b3c")
+
+    write_file("stock.csv", two_tiles)
+    write_file("pins.csv", "row,column,tile,note\n,,,\n,,,the signature goes here\n1,1,ash,\n")
+    expect run_command("stock.csv wall.ppm plan --pins pins.csv")
+      == failure(1, "pins.csv: line 3: \"\" isn't a row from 1 to 1")
+  })
+}
+
+test "a file of only blank rows is empty" with scenarios {
+  with_tool(() => {
+    write_file("blank.csv", ",,\n  \n,,\n")
+    expect run_command(each("blank.csv wall.ppm plan", "stock.csv wall.ppm plan --pins blank.csv"))
+      == failure(1, "blank.csv: it's empty")
+  })
+}
