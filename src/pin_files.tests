@@ -68,3 +68,7 @@ test "many pins are all found, up to a name that isn't in the stock" {
   expect describe_files([lines.replace(",t300\n", ",t600\n")], lots, shape, size)
     == "line 302: the stock has no tile \"t600\""
 }
+
+test "blank rows never change the pins, in small files or large" (seed: u16) {
+  expect describe(samples.with_blank_rows(seed, "1,1,t1\n2,3,t0\n2,1,t1")) == "0=1 3=1 5=0"
+}

@@ -41,3 +41,21 @@ pub fn lots_of_tiles(seed: Int, count: Size, lots: Size, spread: Int) -> List<Sw
 
   List.filled_by(count, _ => kinds[rng.below(lots)])
 }
+
+// Returns a CSV file with runs of blank rows added above, between and below its lines.
+pub fn with_blank_rows(seed: Int, file: Str) -> Text {
+  lines = file.lines()
+  var rng = random.new(seed), text = ""
+  cells: List<Text> = ["", " ", "\"\"", "\" \t\"", "\t\u{c}", " ".repeat(70)]
+  for at in 0..=lines.size {
+    for _ in 0..[0, 1, 2, 9][rng.below(4)] {
+      kinds = 1 + rng.below(cells.size)
+      text.add(List.filled_by(1 + rng.below(5), _ => cells[rng.below(kinds)]).join(","))
+      text.add(["\n", "\r\n"][rng.below(2)])
+    }
+
+    if lines.get(at) is some(line) { text.add("{line}\n") }
+  }
+
+  text
+}

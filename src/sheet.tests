@@ -1,13 +1,20 @@
 import sim
 import system { FakeDisk }
+import ./samples
 
 with Fs, Disk, FileInfo, FileControl = FakeDisk.new()
+
+fn plain_is_blank(line: [u8]) -> Bool {
+  text = "{line.utf8_lossy()}\r\n"
+  var reader = csv.reader_with_blank_lines(text, ',')
+  (reader.next() catch _ { false }) and reader.row.all(cell => cell.trim().is_empty())
+}
 
 // A plain reader, which gives every line to the csv library.
 fn plain_each_row(take input: io.Reader, columns: [Column; 3], handle: fn([Str; 3]) fails Problem) {
   header_rules = csv.HeaderRules { duplicate_names: :first }
   var rows = csv.named_line_reader_with(csv.Options { header_rules }), places: [Int?; 3]? = none
-  input.each_line(line => match rows.add_line(line) {
+  input.each_line(line => match rows.add_line(if plain_is_blank(line) { [] } else { line }) {
     :need_input => {
       // No cell that we read may span lines, so an open quote is reported where it starts.
       if rows.is_mid_row() { refuse("line {rows.line}: a quote isn't closed") }
@@ -152,4 +159,52 @@ test "a row may have a mebibyte, and no more" {
   size = each(longest_plain_line - 9, (1 << 20) - 9, 1 << 20)
   seen = read_both_ways("a,b\n1,{"x".repeat(size)}\n", piece_size)
   expect seen[0].starts_with("line 2: ") == (size == 1 << 20)
+}
+
+test "blank rows change only the line numbers, and no other row is skipped" (seed: u16, size: u8) {
+  rows: List<Text> = ["1,2,3", "1,,", " ,2,", ",,3", "\"\",,\",\"", "\"\"\"\",,", ",,\u{a0}"]
+  file = samples.with_blank_rows(seed, "a,b,x\n{rows.join("\n")}\nstop,,")
+  last_line = file.cut_text("stop").0.count("\n") + 1
+  expect read_both_ways("{each("", "\u{feff}")}{file}", 1 + Int(size) * each(1, 40)) == [
+    "<1><2><none>",
+    "<1><><none>",
+    "<><2><none>",
+    "<><><none>",
+    "<><><none>",
+    "<\"><><none>",
+    "<><><none>",
+    "line {last_line}: it says stop",
+  ]
+}
+
+test "every short line reads as it does with the csv library alone, above the header or below" {
+  (before, after) = each(("", "\na,b\n1,2"), ("a,b\n", "\n1,2"), ("a,b\n", ""))
+  alphabet = " ,\"\rx".bytes
+  for size in 0..=5 {
+    for number in 0..alphabet.size.pow(size) {
+      line = List.filled_by(size, i => alphabet[number / alphabet.size.pow(i) % alphabet.size])
+      _ = read_both_ways(concat([before, line, after]), 1000)
+    }
+  }
+}
+
+test "a row that isn't valid CSV is refused, however little it has" {
+  (line, reason) = each(
+    (" \"\",", "an unquoted cell contains a quote"),
+    ("\"\" ,", "there's text after a cell's closing quote"),
+    ("\"\n\",", "a quote isn't closed"),
+    ("\r,", "a CR isn't followed by an LF"),
+  )
+
+  expect read_both_ways("a,b\n{line}\n", 1000) == ["line 2: {reason}"]
+}
+
+test "a blank row may have any number of cells" {
+  io.save("sheet.csv", "{",".repeat(1 << 21)}\na,b\n{",".repeat(1 << 21)}\n1,2\n")
+  var source = Sheet(io.reader("sheet.csv"), columns()), lines = List<Int>()
+  while source.next_piece() is some(piece) {
+    piece.each_row(columns(), row => lines.push(row.line_number))
+  }
+
+  expect lines == [4]
 }

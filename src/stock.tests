@@ -2,6 +2,7 @@ import random
 import system { FakeDisk }
 import ./names { NameIndex }
 import ./problem { Problem }
+import ./samples
 
 with Fs, Disk, FileInfo, FileControl = FakeDisk.new()
 
@@ -96,4 +97,17 @@ test "a name is refused exactly if it has a control character, wherever that fal
         "1: {name} 000000 1"
       }
   }
+}
+
+test "blank rows never change a stock, even where they fill whole pieces" (seed: u16, piece: u8) {
+  (text, expected) = each(
+    (
+      "tile,color,count\na,#000001,1\nb,#000002,3\ncd,#000003,0",
+      "4: a 000001 1; b 000002 3; cd 000003 0",
+    ),
+    ("color,tile\n#000001,a\n#000002,b\n#000003,cd", "3: a 000001 1; b 000002 1; cd 000003 1"),
+    ("", "it's empty"),
+  )
+
+  expect describe(samples.with_blank_rows(seed, text), 1 + Int(piece)) == expected
 }

@@ -37,6 +37,14 @@ END
 "$PROGRAM" stock.csv sunset.png from_png --pins pins.csv --panel 48x64 | diff - summary
 diff -rq plan from_png
 
+# Blank rows change nothing, whether they're scattered or in runs that are longer than a piece.
+for file in stock pins; do
+  awk 'NR <= 2 || NR == 1000000 { for (i = 0; i < 400000; i++) print ",," }
+    NR % 7 == 0 { print ",," } NR % 11 == 0 { print "\"\", \r" } { print }' $file.csv > gaps_$file.csv
+done
+"$PROGRAM" gaps_stock.csv sunset.ppm gaps --pins gaps_pins.csv --panel 48x64 | diff - summary
+diff -rq plan gaps
+
 # Pinning the upper half's lists keeps those panels as they were. This checksum is the old one too.
 "$PROGRAM" stock.csv sunset.png again --panel 48x64 $(printf -- '--pins %s ' plan/panels/r0[1-8]-*)
 [ "$(cat again/panels/r0[1-8]-* | cut -d, -f1-6)" = "$(cat plan/panels/r0[1-8]-* | cut -d, -f1-6)" ]
