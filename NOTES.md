@@ -6,7 +6,7 @@
 - **Is a pinned tile part of the stock?** Here it is, so it counts toward the number of positions and isn't used anywhere else.
 - **Will the lists be opened in a spreadsheet?** Here they give names as written, so a spreadsheet would run `=1+1` and show `007` as 7. The alternatives are to refuse such names, or to mark them with a `'`.
 - **Should a PNG file's profile, gamma or orientation tag count?** Here they're ignored without a warning, so the wall may differ from what a viewer shows. The alternatives are to apply them, or to refuse the file.
-- **How untidy may a CSV file be?** Here a row of only commas or spaces, a space outside a cell's quotes and a line break in a cell are refused, with the line's number. They could be accepted.
+- **How untidy may a CSV file be?** Here a space outside a cell's quotes and a line break in a cell are refused, with the line's number. They could be accepted.
 
 ## Rules that must always hold
 1. Every tile is used exactly once.
@@ -15,11 +15,14 @@
 4. A refining swap is accepted only if it lowers the total color error.
 5. The preview and the setting lists show the same wall, and each position is on exactly one list.
 6. A run never overwrites anything, and never leaves part of a plan that could pass for a whole one.
+7. Adding blank rows anywhere in a stock or a pins file never changes the plan, in a file of any size.
+8. No row that has anything in it is ever skipped, even if that's in a column that's ignored.
 
 ## Other rules
 - The same inputs give the same plan, on any number of cores.
 - Where the picture is one flat color, the tiles that fall there are scattered, not banded.
-- A CSV file is UTF-8, separated by commas, with each row on one line of at most 1 MiB. Headers may be in any order or case. A column that's read can't be there twice, other columns are ignored, and cells are trimmed.
+- A CSV file is UTF-8, separated by commas, with each row on one line of at most 1 MiB. Headers may be in any order or case. A column that's read can't be there twice, other columns are ignored, and cells are trimmed of ASCII whitespace, so a no-break space stays.
+- A row is blank if every cell is empty once trimmed, however many cells it has (even past 1 MiB), and whether or not they're quoted. A blank row is skipped wherever it is, also above the header, but counts in line numbers. A file of only blank rows is refused as empty.
 - A tile's name can't be empty, have a control character or be listed twice. Lists give it as written, even if a spreadsheet would take it for a formula or a number.
 - A count is from 0 to 4,294,967,295, and a wall or a panel has at most 2,147,483,647 positions, since both are kept in 32 bits.
 - A pin is refused if it's off the wall, names an unknown tile, needs more of a tile than the stock has, or disagrees with another pin. The same pin twice counts once.

@@ -30,6 +30,8 @@ The error is the root mean square distance in Oklab, on a scale where black to w
 - `--panel` is a panel's width and height in tiles, 32x32 by default.
 - `--rounds` is the number of rounds of refining, 12 by default. More gain a little.
 
+Blank rows in the stock and in pins files, such as a spreadsheet's `,,`, are skipped.
+
 It exits with 1 if an input is refused, 2 for a wrong option or a file that can't be read, and 3 if
 the plan can't be saved.
 
@@ -64,8 +66,9 @@ About 0.8 s of each goes on saving the plan, which one core does.
 
 ## What's proved
 
-`stet prove` proves these for every input. They start once the files have been parsed, and stop
-before any is written. The claims are beside the code, and the longer arguments are in src/proofs/.
+`stet prove` proves these for every input. Apart from those on blank rows, they start once the
+files have been parsed, and they all stop before any is written. The claims are beside the code, and
+the longer arguments are in src/proofs/.
 
 **The finished wall** (`arrange` in src/wall.stet):
 
@@ -99,6 +102,10 @@ before any is written. The claims are beside the code, and the longer arguments 
   enlarged, each pixel has its own tile's color, except for the grout at the edges of its cell.
 
 Getting those bytes and rows into the right files is only tested.
+
+**Blank rows** (`is_blank` in src/sheet.stet): a line of only spaces and commas is judged to be
+blank, and one with anything but ASCII whitespace, commas and quotes never is. How other lines are
+judged, and that the reader skips just the blank ones, is only tested.
 
 **Where the proofs stop.** They're about runs that get to the end, so they don't rule out a crash or
 a hang. They take "color error" from the program's own conversion to Oklab and its own way of

@@ -1,8 +1,8 @@
 // Reads a CSV file that has a header, in pieces that any core can parse.
 //
 // No cell that we read may span lines, so a piece is some whole lines. Nearly every line is plain
-// text with commas in it. The csv library reads the header and any other line, so it has the last
-// word on quoting and on what's wrong with a row.
+// text with commas in it. Blank rows are skipped. The csv library reads the header and any other
+// line, so it has the last word on quoting and on what's wrong with a row.
 import csv
 import io
 import masks
@@ -35,7 +35,7 @@ fn new_reader() -> csv.LineReader {
 
 // Reads the header.
 pub fn Sheet.new(take input: io.Reader, columns: [Column; 3], size: Size = piece_size) -> Sheet {
-  require size > 0
+  require size > 0 and columns[0].fallback is none
 
   var rows = new_reader(), line_number = 0
   loop {
@@ -48,9 +48,33 @@ pub fn Sheet.new(take input: io.Reader, columns: [Column; 3], size: Size = piece
   }
 }
 
-// Returns whether the line is a row.
+type CellState = at_start | unquoted | in_quotes | after_quotes
+
+// Takes the next byte of a blank row. It's none if the byte is content, or isn't valid CSV there.
+table after_blank(state: CellState, byte: u8) -> CellState? {
+  :in_quotes             | ' ' or '\t' or 0x0c or '\r' => :in_quotes
+  :in_quotes             | '"'                         => :after_quotes
+  :in_quotes             | _                           => none
+  :at_start              | '"'                         => :in_quotes
+  :at_start or :unquoted | ' ' or '\t' or 0x0c         => :unquoted
+  _                      | ','                         => :at_start
+  _                      | _                           => none
+}
+
+// Whether a line, without its ending, is valid CSV whose cells are all empty once trimmed.
+inline fn is_blank(line: [u8]) -> Bool {
+  claim if result { line.all(byte => byte.is_space() or byte is ',' | '"') }
+  claim if line.all(byte => byte is ' ' | ',') { result }
+
+  var state = CellState.at_start
+  for byte in line { state = after_blank(state, byte) else return false }
+  state is not :in_quotes
+}
+
+// Returns whether the line is a row that isn't blank.
 fn add_line(edit rows: csv.LineReader, line: [u8], line_number: Size) -> Bool {
-  match rows.add_line(line) {
+  // The library only skips a line that's empty.
+  match rows.add_line(if is_blank(line) { [] } else { line }) {
     :need_input if rows.is_mid_row() => refuse("line {line_number}: a quote isn't closed")
     :need_input => false
     :invalid(reason) => refuse("line {line_number}: {reason.message()}")
@@ -151,9 +175,17 @@ inline fn split_plain_line(text: [u8], start: Size, edit bounds: [Size]) -> Size
 }
 
 inline fn plain_cell(text: [u8], bounds: [Size], place: Size?, column: Column) -> [u8] {
-  at = place else return fallback(column)
+  if place is some(at) { trimmed_cell(text, bounds, at) } else { fallback(column) }
+}
+
+inline fn trimmed_cell(text: [u8], bounds: [Size], at: Size) -> [u8] {
   cell = text[bounds[at]..bounds[at + 1] - 1]
   if cell.size > 0 and cell[0] != ' ' and cell[cell.size - 1] != ' ' { cell } else { cell.trim() }
+}
+
+inline fn filled_cell(text: [u8], bounds: [Size], at: Size) -> [u8]? {
+  cell = trimmed_cell(text, bounds, at)
+  if cell.is_empty() { none } else { cell }
 }
 
 fn parsed_cell(row: [Text], place: Size?, column: Column) -> [u8] {
@@ -183,16 +215,21 @@ fn Piece.parse_line(
   (add_line(edit rows, content, line_number), start + line.size + 1)
 }
 
-// Calls `handle` with each row, and adds the line's number to any problem. Call it in a `simd fn`.
+// Calls `handle` with each row that isn't blank, and adds the line's number to any problem. Call it
+// in a `simd fn`.
 pub inline fn Piece.each_row(self, columns: [Column; 3], handle: fn(Row) fails Problem) {
   (text, places) = (@text[..], @header.places)
+  first_place = places[0] else panic("the first column isn't optional")
   is_utf8 = text.utf8() is not none
   var bounds = List<Size>.filled(@header.width + 1, 0), parser: csv.LineReader? = none
   var start: Size = 0, line_number = @first_line
   while start < @size() {
-    if is_utf8 and split_plain_line(text, start, edit bounds) is some(next) {
+    // A row whose first column is empty may be blank, so that's left to `parse_line` too.
+    if is_utf8
+        and split_plain_line(text, start, edit bounds) is some(next)
+        and filled_cell(text, bounds, first_place) is some(first) {
       cells = [
-        plain_cell(text, bounds, places[0], columns[0]),
+        first,
         plain_cell(text, bounds, places[1], columns[1]),
         plain_cell(text, bounds, places[2], columns[2]),
       ]
