@@ -276,3 +276,19 @@ test "a file of only blank rows is empty" with scenarios {
       == failure(1, "blank.csv: it's empty")
   })
 }
+
+const no_count_column = "; the stock has no column \"count\", so each row is one tile"
+
+test "a stock that doesn't match is told if it has no count column" with scenarios {
+  with_tool(() => {
+    write_file("stock.csv", "tile,color,qty\nslate,#303030,2\nash,#7a7a7a,1\n")
+    write_file("wall.ppm", "P6 3 1 255\n000000zzz")
+    too_few = "the 3x1 picture has 3 positions and the stock has 2 tiles, which is 1 too few"
+    expect run_command("stock.csv wall.ppm plan") == failure(1, too_few + no_count_column)
+
+    write_file("stock.csv", "tile,color\nslate,#303030\n,\nash,#7a7a7a\nchalk,#ffffff\n")
+    write_file("wall.ppm", two_grays)
+    too_many = "the 2x1 picture has 2 positions and the stock has 3 tiles, which is 1 too many"
+    expect run_command("stock.csv wall.ppm plan") == failure(1, too_many + no_count_column)
+  })
+}
