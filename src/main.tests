@@ -292,3 +292,30 @@ test "a stock that doesn't match is told if it has no count column" with scenari
     expect run_command("stock.csv wall.ppm plan") == failure(1, too_many + no_count_column)
   })
 }
+
+test "only the header decides whether a refusal mentions the count column" with scenarios {
+  with_tool(() => {
+    (header, has_column) = each(
+      ("tile,color", false),
+      ("tile,color,qty", false),
+      ("tile,color,counts", false),
+      ("tile,color,", false),
+      ("tile,color,count", true),
+      ("tile,color,\" Count\"", true),
+    )
+
+    (rows, count) = (each(0, 1, 6, 7), each(1, 6))
+    last_cell = if header == "tile,color" { "" } else { ",{count}" }
+    lines = List.filled_by(rows, i => "t{i},#000000{last_cell}\n")
+    write_file("stock.csv", "{header}\n{lines.join("")}")
+    tiles = if has_column { rows * count } else { rows }
+    outcome = run_command("stock.csv wall.ppm plan")
+    if tiles == 6 {
+      expect outcome.exit_code == 0 and outcome.stderr == "" and outcome.stdout.lines().size == 3
+    } else {
+      verdict = if tiles < 6 { "{6 - tiles} too few" } else { "{tiles - 6} too many" }
+      reason = if has_column { "" } else { no_count_column }
+      expect outcome.exit_code == 1 and outcome.stderr.ends_with("which is {verdict}{reason}\n")
+    }
+  })
+}
