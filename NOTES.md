@@ -25,6 +25,7 @@
 - A row is blank if every cell is empty once trimmed, however many cells it has (even past 1 MiB), and whether or not they're quoted. A blank row is skipped wherever it is, also above the header, but counts in line numbers. A file of only blank rows is refused as empty.
 - A tile's name can't be empty, have a control character or be listed twice. Lists give it as written, even if a spreadsheet would take it for a formula or a number.
 - A count is from 0 to 4,294,967,295, and a wall or a panel has at most 2,147,483,647 positions, since both are kept in 32 bits.
+- If a stock with no `count` column has too few or too many tiles, the message ends with `; the stock has no column "count", so each row is one tile`. If it matches the wall, there's no warning.
 - A pin is refused if it's off the wall, names an unknown tile, needs more of a tile than the stock has, or disagrees with another pin. The same pin twice counts once.
 - A picture's colors are taken to be sRGB, whatever profile it has, and are rounded to eight bits a channel.
 - Panels are laid from the top left, so those at the right and bottom edges may be smaller.

@@ -78,12 +78,18 @@ fn read_pins(options: Options, lots: Stock, shape: Shape) -> Pins {
   }
 }
 
-fn describe(mismatch: Mismatch) -> Text {
+fn describe(mismatch: Mismatch, lots: Stock) -> Text {
   positions = mismatch.shape.area()
   gap = (mismatch.tiles - positions).abs().with_commas()
   verdict = if mismatch.tiles < positions { "{gap} too few" } else { "{gap} too many" }
+  explanation = if lots.has_count_column {
+    ""
+  } else {
+    "; the stock has no column \"count\", so each row is one tile"
+  }
+
   "the {mismatch.shape} picture has {counted(positions, "position")} and the stock has "
-    + "{counted(mismatch.tiles, "tile")}, which is {verdict}"
+    + "{counted(mismatch.tiles, "tile")}, which is {verdict}{explanation}"
 }
 
 fn counted(number: Int, noun: Str) -> Text {
@@ -111,7 +117,7 @@ fn run(options: Options) {
   target = reading(options.picture, () => decode_picture(io.read(options.picture.path())))
   fixed = read_pins(options, lots, target.shape)
   plan = wall.arrange(lots, target, fixed, options.rounds) catch Mismatch(mismatch) {
-    fail Failure { reason: :refused, message: describe(mismatch) }
+    fail Failure { reason: :refused, message: describe(mismatch, lots) }
   }
 
   grid = Grid { wall: plan.shape, panel: options.panel }

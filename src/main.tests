@@ -165,7 +165,8 @@ test "a stock that doesn't match is refused, and nothing is written" with scenar
     write_file("few.csv", "tile,color\na,#000000\n")
     write_file("many.csv", "{stock_file}extra,#000000,1\n")
     start = "the 3x2 picture has 6 positions and the stock has"
-    expect run_command("few.csv wall.ppm plan") == failure(1, "{start} 1 tile, which is 5 too few")
+    expect run_command("few.csv wall.ppm plan")
+      == failure(1, "{start} 1 tile, which is 5 too few{no_count_column}")
     expect run_command("many.csv wall.ppm plan")
       == failure(1, "{start} 7 tiles, which is 1 too many")
     expect read_file("plan/panels/r1-c1.csv") is none

@@ -48,6 +48,9 @@ pub fn Sheet.new(take input: io.Reader, columns: [Column; 3], size: Size = piece
   }
 }
 
+// `index` is into the columns that the sheet was opened with.
+pub fn Sheet.has_column(self, index: Size) -> Bool { @header.places[index] is not none }
+
 type CellState = at_start | unquoted | in_quotes | after_quotes
 
 // Takes the next byte of a blank row. It's none if the byte is content, or isn't valid CSV there.

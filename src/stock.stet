@@ -68,6 +68,7 @@ pub type Stock {
   pub readonly tile_count: Int = 0,
   pub readonly longest_name: Size = 0,
   pub readonly needs_quotes: Bool = false,  // whether any name does
+  pub readonly has_count_column: Bool,
   records: List<u8> = [],
   bounds: List<u32> = [],
   pages: List<Page> = [],
@@ -134,7 +135,7 @@ pub spec fn Stock.all_counts(self) -> [u32] {
   if @counts.is_empty() { range_list(0, @lot_count).map(_ => u32(1)) } else { @counts }
 }
 
-pub fn Stock.new() -> Stock { Stock {} }
+pub fn Stock.new(has_count_column: Bool = true) -> Stock { Stock { has_count_column } }
 
 pub fn Stock.add(edit self, name: Str, measured: Rgb, count: u32) {
   claim if succeeds { @all_counts() == (old self).all_counts() + [count] }
@@ -305,6 +306,8 @@ fn columns() -> [Column; 3] {
   [Column { name: "tile" }, Column { name: "color" }, Column { name: "count", fallback: "1" }]
 }
 
+const count_column = 2  // its index in `columns`
+
 simd fn parse_lots(piece: Piece) -> Batch {
   var batch = Batch {}
   batch.records.reserve(piece.size())
@@ -325,11 +328,13 @@ inline fn parse_count(digits: [u8]) -> u32? {
 }
 
 pub fn read_stock(take input: io.Reader, piece_size: Size = sheet.piece_size) -> Stock {
+  source = Sheet(input, columns(), piece_size)
+  empty = Stock(has_count_column: source.has_column(count_column))
   (lots, _) = cores.fold_stream(
-    Sheet(input, columns(), piece_size),
+    source,
     Sheet.next_piece,
     :in_order,
-    Stock(),
+    empty,
     piece => parse_lots(piece),
     (edit lots, take batch) => lots.append(batch),
   )
