@@ -1,12 +1,7 @@
 # Notes
 
 ## Open questions about the spec
-- **What is "color error"?** The spec doesn't say. Here it's the squared distance in Oklab between a tile and the picture at its position, with each coordinate rounded to a thousandth. The total is the sum over the wall.
-- **How many positions does a picture have?** Here, one for each pixel. The picture is never resized, so the artists scale it to the wall first.
-- **Is a pinned tile part of the stock?** Here it is, so it counts toward the number of positions and isn't used anywhere else.
-- **Will the lists be opened in a spreadsheet?** Here they give names as written, so a spreadsheet would run `=1+1` and show `007` as 7. The alternatives are to refuse such names, or to mark them with a `'`.
-- **Should a PNG file's profile, gamma or orientation tag count?** Here they're ignored without a warning, so the wall may differ from what a viewer shows. The alternatives are to apply them, or to refuse the file.
-- **How untidy may a CSV file be?** Here a space outside a cell's quotes and a line break in a cell are refused, with the line's number. They could be accepted.
+None.
 
 ## Rules that must always hold
 1. Every tile is used exactly once.
@@ -17,17 +12,23 @@
 6. A run never overwrites anything, and never leaves part of a plan that could pass for a whole one.
 7. Adding blank rows anywhere in a stock or a pins file never changes the plan, in a file of any size.
 8. No row that has anything in it is ever skipped, even if that's in a column that's ignored.
+9. The program writes only to OUT, and isn't given more access to make saving faster.
 
 ## Other rules
+- Color error is the squared distance in Oklab between a tile and the picture at its position, with each coordinate rounded to a thousandth. The total is the sum over the wall.
+- A picture has one position for each pixel, and is never resized.
+- A pinned tile is part of the stock, so it counts toward the number of positions and isn't used anywhere else.
 - The same inputs give the same plan, on any number of cores.
 - Where the picture is one flat color, the tiles that fall there are scattered, not banded.
 - A CSV file is UTF-8, separated by commas, with each row on one line of at most 1 MiB. Headers may be in any order or case. A column that's read can't be there twice, other columns are ignored, and cells are trimmed of ASCII whitespace, so a no-break space stays.
+- A space outside a cell's quotes, a line break in a cell and a lone CR outside quotes are refused, with the line's number, even in a row that has nothing else. A byte-order mark is only dropped at the very start of a file.
 - A row is blank if every cell is empty once trimmed, however many cells it has (even past 1 MiB), and whether or not they're quoted. A blank row is skipped wherever it is, also above the header, but counts in line numbers. A file of only blank rows is refused as empty.
-- A tile's name can't be empty, have a control character or be listed twice. Lists give it as written, even if a spreadsheet would take it for a formula or a number.
+- A tile's name can't be empty, have a control character or be listed twice. Lists give it as written, even if a spreadsheet would take it for a formula or a number, since a list has to work as a pins file.
 - A count is from 0 to 4,294,967,295, and a wall or a panel has at most 2,147,483,647 positions, since both are kept in 32 bits.
 - If a stock with no `count` column has too few or too many tiles, the message ends with `; the stock has no column "count", so each row is one tile`. If it matches the wall, there's no warning.
 - A pin is refused if it's off the wall, names an unknown tile, needs more of a tile than the stock has, or disagrees with another pin. The same pin twice counts once.
-- A picture's colors are taken to be sRGB, whatever profile it has, and are rounded to eight bits a channel.
+- A picture's colors are taken to be sRGB, and are rounded to eight bits a channel. A PNG file's profile, gamma and orientation tag are ignored.
+- A PPM file is refused if a comment comes directly after the maximum value.
 - Panels are laid from the top left, so those at the right and bottom edges may be smaller.
-- OUT may also be an empty folder, but not `.`. A link won't do, and the folder that holds it has to exist. A run that's interrupted while saving leaves .partial-tree-of-OUT beside it, until the next run into OUT.
+- OUT may also be an empty folder, but not `.`. That folder is replaced, so it may lose its permissions. A link won't do, and the folder that holds it has to exist. A run that's interrupted while saving leaves .partial-tree-of-OUT beside it, until the next run into OUT.
 - The preview enlarges a small wall toward 1,600 pixels, at up to 24 for a tile, and shows grout from 8 up. It isn't compressed.

@@ -21,10 +21,13 @@ The error is the root mean square distance in Oklab, on a scale where black to w
 
 - **STOCK** is a CSV file with the columns `tile` (a name), `color` (sRGB, as `#1a2b3c`) and `count`.
   Leave `count` out if each line is one tile. The tiles have to add up to the number of positions.
-- **PICTURE** is an opaque PNG or a binary PPM, with one pixel for each position on the wall.
+- **PICTURE** is an opaque PNG or a binary PPM, with one pixel for each position on the wall. Save it
+  upright and in sRGB, since a PNG's profile, gamma and orientation tag are ignored.
 - **OUT** is a new folder. It gets preview.png, and lists such as panels/r2-c3.csv for the second
   row of panels and the third column. A list's columns are `row`, `column`, `panel_row`,
   `panel_column`, `tile`, `color` and `pinned`. Rows and columns count from 1, at the top left.
+  - Lists give names as written, so a spreadsheet may show `007` as 7, or run `=1+1` as a formula.
+  - If OUT is an empty folder, it's replaced, so it may lose its permissions.
 - `--pins` names a CSV file with the columns `row`, `column` and `tile`, and may be repeated. A
   setting list will do, so you can pin the panels that are already set and plan the rest again.
 - `--panel` is a panel's width and height in tiles, 32x32 by default.
@@ -122,6 +125,7 @@ to stop a run.
 - Reading the CSV, PNG and PPM files. That includes finding a tile by its name, passing on every pin
   in a file, and noticing names that need quotes.
 - That the conversion is Oklab, the choice of direction, and how good the matching is.
+- That a refusal says when the stock has no `count` column.
 - That a flat area's tiles are scattered.
 - That the error after splitting is right when refining follows, that every swap is counted, and
   turning both totals into the printed figures.
