@@ -13,10 +13,16 @@ None.
 7. Adding blank rows anywhere in a stock or a pins file never changes the plan, in a file of any size.
 8. No row that has anything in it is ever skipped, even if that's in a column that's ignored.
 9. The program writes only to OUT, and isn't given more access to make saving faster.
+10. No tile ever goes in an opening. Every position gets exactly one tile.
+11. The picture's colors under openings, or in the part that's cut off, never change the plan or the printed errors. A pixel that's partly under a position counts for that part.
+12. An all-white drawing of the picture's size gives the same files as no drawing.
 
 ## Other rules
-- Color error is the squared distance in Oklab between a tile and the picture at its position, with each coordinate rounded to a thousandth. The total is the sum over the wall.
-- A picture has one position for each pixel, and is never resized.
+- Color error is the squared distance in Oklab between a tile and the picture at its position, with each coordinate rounded to a thousandth. The total is the sum over the positions, so openings don't count.
+- Without `--wall`, a picture has one position for each pixel, and is never resized.
+- With `--wall`, a cell's color is the exact mean of the eight-bit red, green and blue under it, weighted by area, with halves rounded up. The picture is centered exactly, even if that splits pixels. It has to be opaque even under openings and where it's cut off.
+- A drawing's colors are rounded to eight bits, as a picture's are, before they're judged. A cell that isn't opaque counts as another color, so the refusal names the first cell, row by row, that isn't opaque white or opaque black. A drawing with no position is refused.
+- With `--wall`, the refusal of a stock that doesn't match says "wall" in place of "picture", even if the drawing has no opening.
 - A pinned tile is part of the stock, so it counts toward the number of positions and isn't used anywhere else.
 - The same inputs give the same plan, on any number of cores.
 - Where the picture is one flat color, the tiles that fall there are scattered, not banded.
@@ -24,11 +30,11 @@ None.
 - A space outside a cell's quotes, a line break in a cell and a lone CR outside quotes are refused, with the line's number, even in a row that has nothing else. A byte-order mark is only dropped at the very start of a file.
 - A row is blank if every cell is empty once trimmed, however many cells it has (even past 1 MiB), and whether or not they're quoted. A blank row is skipped wherever it is, also above the header, but counts in line numbers. A file of only blank rows is refused as empty.
 - A tile's name can't be empty, have a control character or be listed twice. Lists give it as written, even if a spreadsheet would take it for a formula or a number, since a list has to work as a pins file.
-- A count is from 0 to 4,294,967,295, and a wall or a panel has at most 2,147,483,647 positions, since both are kept in 32 bits.
+- A count is from 0 to 4,294,967,295, and a picture, a wall or a panel has at most 2,147,483,647 pixels or cells, openings included, since both are kept in 32 bits.
 - If a stock with no `count` column has too few or too many tiles, the message ends with `; the stock has no column "count", so each row is one tile`. If it matches the wall, there's no warning.
-- A pin is refused if it's off the wall, names an unknown tile, needs more of a tile than the stock has, or disagrees with another pin. The same pin twice counts once.
+- A pin is refused if it's off the wall, is on an opening, names an unknown tile, needs more of a tile than the stock has, or disagrees with another pin. The same pin twice counts once.
 - A picture's colors are taken to be sRGB, and are rounded to eight bits a channel. A PNG file's profile, gamma and orientation tag are ignored.
 - A PPM file is refused if a comment comes directly after the maximum value.
-- Panels are laid from the top left, so those at the right and bottom edges may be smaller.
+- Panels are laid from the top left, so those at the right and bottom edges may be smaller. One with no position gets no list and isn't counted in the summary, but still counts in the others' names.
 - OUT may also be an empty folder, but not `.`. That folder is replaced, so it may lose its permissions. A link won't do, and the folder that holds it has to exist. A run that's interrupted while saving leaves .partial-tree-of-OUT beside it, until the next run into OUT.
-- The preview enlarges a small wall toward 1,600 pixels, at up to 24 for a tile, and shows grout from 8 up. It isn't compressed.
+- The preview enlarges a small wall toward 1,600 pixels, at up to 24 for a tile, and shows grout from 8 up. It isn't compressed. It has an alpha channel only if the wall has an opening, whose whole cell is then transparent black.
