@@ -79,6 +79,36 @@ pub simd fn count(words: [u64]) -> Int {
   total
 }
 
+// For each word, how many bits are set in those before it.
+pub spec fn are_running_counts(counts: [u32], words: [u64]) -> Bool {
+  counts.size == words.size and every at, total in counts { total == count_before(words, at * 64) }
+}
+
+pub fn running_counts(words: [u64]) -> List<u32> {
+  claim are_running_counts(result, words)
+
+  var counts = List<u32>(), total: u32 = 0
+  for at, word in words {
+    invariant counts.size == at and total == count_before(words, at * 64)
+
+    proof count_after_word(words, at)
+    counts.push(total)
+    total += u32(word.count_ones())
+  }
+
+  counts
+}
+
+// How many of the bits before this one are set.
+pub inline fn rank(words: [u64], counts: [u32], index: Size) -> Int {
+  proved require are_running_counts(counts, words)
+  claim result == count_before(words, index)
+
+  earlier = ones_below(words[index / 64], index % 64)
+  proof count_within_word(words, index / 64, index % 64)
+  Int(counts[index / 64]) + earlier
+}
+
 // Gives the index of each bit that's set in some words, in order. `left` has the bits of the word
 // before `next_word` that are still to come, and `reached` is the first index that it hasn't
 // passed.

@@ -27,6 +27,18 @@ pub fn noise(seed: Int, width: Int, height: Int) -> Picture {
   Picture { shape: Shape { width, height }, pixels }
 }
 
+// Returns a drawing with at least one position. It has no openings, a few, many or nearly all.
+pub fn drawing(seed: Int, width: Int, height: Int) -> Picture {
+  var rng = random.new(seed)
+  percent_open = [0, 5, 30, 50, 70, 95][rng.below(6)]
+  var pixels = List<Rgb>.filled_by(width * height, _ => {
+    if rng.below(100) < percent_open { 0x000000 } else { 0xffffff }
+  })
+
+  pixels[rng.below(width * height)] = 0xffffff
+  Picture { shape: Shape { width, height }, pixels }
+}
+
 // Returns tiles from this many lots, so that some are identical. Their colors are within `spread`
 // levels of each other, and 1024 reaches every corner of the color space.
 pub fn lots_of_tiles(seed: Int, count: Size, lots: Size, spread: Int) -> List<Swatch> {

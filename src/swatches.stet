@@ -12,22 +12,12 @@ const most_tasks = 256
 
 // Says how many pins come before any position.
 type PinRanks { pinned: [u64], before_page: List<u32> }
-  claim @before_page.size == @pinned.size
-  claim every page, count in @before_page { count == count_before(@pinned, page * page_size) }
+  claim bit_list.are_running_counts(@before_page, @pinned)
 
 fn PinRanks.new(fixed: Pins) -> PinRanks {
   claim result.pinned == fixed.pinned
 
-  var before_page = List<u32>(), count: u32 = 0
-  for page, word in fixed.pinned {
-    invariant before_page.size == page and count == count_before(fixed.pinned, page * page_size)
-
-    proof bit_list.count_after_word(fixed.pinned, page)
-    before_page.push(count)
-    count += u32(word.count_ones())
-  }
-
-  PinRanks { pinned: fixed.pinned, before_page }
+  PinRanks { pinned: fixed.pinned, before_page: bit_list.running_counts(fixed.pinned) }
 }
 
 // Think of all the positions in wall order, and swap each pinned one in turn with the first that
@@ -40,9 +30,7 @@ inline fn PinRanks.position_at(self, index: Size) -> Size {
   while bit_list.is_set(@pinned, at) {
     invariant position_left_at(@pinned, at) == position_left_at(@pinned, index)
 
-    proof bit_list.count_within_word(@pinned, at / page_size, at % page_size)
-    earlier = bit_list.ones_below(@pinned[at / page_size], at % page_size)
-    at = Int(@before_page[at / page_size]) + earlier
+    at = bit_list.rank(@pinned, @before_page, at)
   }
 
   at

@@ -1,0 +1,82 @@
+// Which cells of the wall's grid are positions, and which are openings.
+//
+// Cells are numbered row by row from the top left, over the whole rectangle. Positions are numbered
+// in the same order, but skip the openings. Tiles and pins are kept by position, so an opening has
+// no place for one.
+import ./bit_list { count_before }
+import ./color { Rgb }
+import ./picture { Picture, Shape }
+import ./problem { refuse }
+
+pub type Layout {
+  pub readonly shape: Shape,
+  pub readonly position_count: Size,
+  openings: List<u64> = [],     // a bit for each cell, or empty if there's no opening
+  before_word: List<u32> = [],  // how many openings come before each word
+}
+  claim @openings.is_empty() or @openings.size == @shape.area() / 64 + 1
+  claim bit_list.are_running_counts(@before_word, @openings)
+  claim 1 <= @position_count == @position_of(@shape.area())
+
+pub spec fn Layout.has_opening_at(self, cell: Int) -> Bool { bit_list.has(@openings, cell) }
+
+// How many positions come before a cell. If it's a position itself, that's its number.
+pub spec fn Layout.position_of(self, cell: Int) -> Int { cell - count_before(@openings, cell) }
+
+// A wall with no openings.
+pub fn Layout.full(shape: Shape) -> Layout {
+  claim result.shape == shape and result.position_count == shape.area()
+  claim every cell in 0..shape.area() { not result.has_opening_at(cell) }
+
+  Layout { shape, position_count: shape.area() }
+}
+
+const white: Rgb = 0xffffff
+const black: Rgb = 0x000000
+
+pub fn Layout.of_drawing(drawing: Picture) -> Layout {
+  // A drawing is refused exactly when it has another color, or no position.
+  claim succeeds
+    == (drawing.pixels.has(white) and every pixel in drawing.pixels { pixel is 0xffffff | 0 })
+  claim if succeeds {
+    result.shape == drawing.shape
+      and every cell, pixel in drawing.pixels { result.has_opening_at(cell) == (pixel == 0) }
+  }
+
+  shape = drawing.shape
+
+  // The end of the last row is in a word too, so that the positions before it can be counted.
+  var openings = List.filled(shape.area() / 64 + 1, u64(0)), position_count: Size = 0
+  for cell, pixel in drawing.pixels {
+    if pixel == white {
+      position_count += 1
+    } else if pixel == black {
+      bit_list.set(edit openings, cell)
+    } else {
+      refuse(
+        "row {cell / shape.width + 1}, column {cell % shape.width + 1} isn't opaque white "
+          + "(#ffffff) for a position, or opaque black (#000000) for an opening"
+      )
+    }
+  }
+
+  if position_count == 0 { refuse("it has no position, since no cell is white") }
+  if position_count == shape.area() { return Layout.full(shape) }
+  before_word = bit_list.running_counts(openings)
+  Layout { shape, position_count, openings, before_word }
+}
+
+pub inline fn Layout.has_openings(self) -> Bool { not @openings.is_empty() }
+
+pub inline fn Layout.is_opening(self, cell: Size) -> Bool {
+  claim result == @has_opening_at(cell)
+
+  @has_openings() and bit_list.is_set(@openings, cell)
+}
+
+// The cell may be one past the last.
+pub inline fn Layout.positions_before(self, cell: Size) -> Size {
+  claim result == @position_of(cell)
+
+  if @has_openings() { cell - bit_list.rank(@openings, @before_word, cell) } else { cell }
+}
