@@ -181,7 +181,7 @@ pub fn error_between(first: Color, second: Color) -> Int {
 }
 
 // An item of either main array. A tile has its own color and the number of its lot in the stock. A
-// position has the color that the picture wants there, and its number on the wall, row by row.
+// position has the color that the picture wants there, and its number in the wall's layout.
 // It's one word, so that vector code can move it as one lane.
 pub type Swatch = distinct u64
 

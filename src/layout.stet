@@ -80,3 +80,24 @@ pub inline fn Layout.positions_before(self, cell: Size) -> Size {
 
   if @has_openings() { cell - bit_list.rank(@openings, @before_word, cell) } else { cell }
 }
+
+// The picture's colors at the positions among the cells before `end`, in order.
+pub spec fn Layout.colors_before(self, pixels: [Rgb], end: Int) -> [Rgb] {
+  range_list(0, end).filter(cell => not @has_opening_at(cell)).map(cell => pixels.get(cell) else 0)
+}
+
+// Returns a color for each position, and drops those under openings.
+pub fn Layout.wanted_colors(self, take target: Picture) -> List<Rgb> {
+  require target.shape == @shape
+  claim result.size == @position_count
+  claim result == @colors_before(old target.pixels, @shape.area())
+
+  if not @has_openings() { return target.pixels }
+  var wanted = List<Rgb>()
+  wanted.reserve_exact(@position_count)
+  for cell, pixel in target.pixels {
+    if not @is_opening(cell) { wanted.push(pixel) }
+  }
+
+  wanted
+}

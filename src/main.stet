@@ -4,6 +4,7 @@
 import cli
 import io
 import system
+import ./layout { Layout }
 import ./names { NameIndex }
 import ./output
 import ./panels { Grid }
@@ -68,9 +69,9 @@ fn decode_picture(file: [u8]) -> Picture {
 }
 
 // Even with no pins, indexing the names checks that each is listed once.
-fn read_pins(options: Options, lots: Stock, shape: Shape) -> Pins {
+fn read_pins(options: Options, lots: Stock, site: Layout) -> Pins {
   index = reading(options.stock, () => NameIndex(lots))
-  pin_files.read_pins(options.pins.map(file => file.path()), lots, index, shape) catch bad {
+  pin_files.read_pins(options.pins.map(file => file.path()), lots, index, site) catch bad {
     fail match bad.cause {
       :refused(found) => refused(options.pins[bad.file], found)
       :unreadable(cause) => unreadable(cause)
@@ -78,8 +79,8 @@ fn read_pins(options: Options, lots: Stock, shape: Shape) -> Pins {
   }
 }
 
-fn describe(mismatch: Mismatch, lots: Stock) -> Text {
-  positions = mismatch.shape.area()
+fn describe(mismatch: Mismatch, shape: Shape, lots: Stock) -> Text {
+  positions = mismatch.positions
   gap = (mismatch.tiles - positions).abs().with_commas()
   verdict = if mismatch.tiles < positions { "{gap} too few" } else { "{gap} too many" }
   explanation = if lots.has_count_column {
@@ -88,7 +89,7 @@ fn describe(mismatch: Mismatch, lots: Stock) -> Text {
     "; the stock has no column \"count\", so each row is one tile"
   }
 
-  "the {mismatch.shape} picture has {counted(positions, "position")} and the stock has "
+  "the {shape} picture has {counted(positions, "position")} and the stock has "
     + "{counted(mismatch.tiles, "tile")}, which is {verdict}{explanation}"
 }
 
@@ -97,30 +98,31 @@ fn counted(number: Int, noun: Str) -> Text {
 }
 
 // The root mean square of the distances, on a scale where black to white is 100.
-fn typical_error(total: Int, shape: Shape) -> Text {
-  ((F64(total) / F64(shape.area())).sqrt() / 10.0).to_fixed(2)
+fn typical_error(total: Int, plan: Wall) -> Text {
+  ((F64(total) / F64(plan.tiles.size)).sqrt() / 10.0).to_fixed(2)
 }
 
 fn print_summary(plan: Wall, grid: Grid) {
-  (shape, progress) = (plan.shape, plan.progress)
+  (shape, progress) = (plan.layout.shape, plan.progress)
   panel_count = grid.across() * grid.down()
   Console.print(
-    "{counted(shape.area(), "tile")} on a {shape} wall, in {counted(panel_count, "panel")}"
+    "{counted(plan.tiles.size, "tile")} on a {shape} wall, in {counted(panel_count, "panel")}"
   )
-  Console.print("color error after splitting: {typical_error(progress.error_after_split, shape)}")
-  refined = typical_error(progress.error_after_refining, shape)
+  Console.print("color error after splitting: {typical_error(progress.error_after_split, plan)}")
+  refined = typical_error(progress.error_after_refining, plan)
   Console.print("color error after {counted(progress.swaps, "swap")}: {refined}")
 }
 
 fn run(options: Options) {
   lots = reading(options.stock, () => stock.read_stock(io.reader(options.stock.path())))
   target = reading(options.picture, () => decode_picture(io.read(options.picture.path())))
-  fixed = read_pins(options, lots, target.shape)
-  plan = wall.arrange(lots, target, fixed, options.rounds) catch Mismatch(mismatch) {
-    fail Failure { reason: :refused, message: describe(mismatch, lots) }
+  site = Layout.full(target.shape)
+  fixed = read_pins(options, lots, site)
+  plan = wall.arrange(lots, site, target, fixed, options.rounds) catch Mismatch(mismatch) {
+    fail Failure { reason: :refused, message: describe(mismatch, site.shape, lots) }
   }
 
-  grid = Grid { wall: plan.shape, panel: options.panel }
+  grid = Grid { wall: site.shape, panel: options.panel }
   output.save(options.out.path(), plan, lots, grid) catch e {
     fail Failure { reason: :not_saved, message: "{options.out.text()}: {e.text()}" }
   }

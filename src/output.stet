@@ -30,10 +30,10 @@ pub fn save(folder: Path, plan: Wall, lots: Stock, grid: Grid, lines_per_job: Si
 // The setting lists' jobs come first, and then the preview's.
 type Work { plan: read Wall, lots: read Stock, grid: Grid, lines_per_job: Size }
 
-fn Work.list_jobs(self) -> Int { @plan.shape.area().ceil_div(@lines_per_job) }
+fn Work.list_jobs(self) -> Int { @plan.layout.shape.area().ceil_div(@lines_per_job) }
 
 fn Work.send(self, number: Int, senders: Int) {
-  (area, list_jobs, height) = (@plan.shape.area(), @list_jobs(), @plan.shape.height)
+  (area, list_jobs, height) = (@plan.layout.shape.area(), @list_jobs(), @plan.layout.shape.height)
   rows_per_job = height.ceil_div(list_jobs)
   var sender = Sender(number), formatter = panels.Formatter(), bands = List<List<u8>>()
 
@@ -63,7 +63,7 @@ fn Work.send(self, number: Int, senders: Int) {
   }
 
   for colors in take bands {
-    for row in colors.chunks(@plan.shape.width * 3) { sender.add(row, false) }
+    for row in colors.chunks(@plan.layout.shape.width * 3) { sender.add(row, false) }
     sender.end_job()
   }
 }
@@ -87,7 +87,7 @@ fn write_files(folder: Path, work: Work, senders: Int) {
     }
 
     tree.add_file("preview.png", add => {
-      preview.write(work.plan.shape, (edit colors) => {
+      preview.write(work.plan.layout.shape, (edit colors) => {
         _ = receiver.pass_on(row => colors.copy_from(row))
       }, add)
     })

@@ -2,6 +2,7 @@ import io
 import random
 import system { FakeDisk }
 import unix
+import ./layout { Layout }
 import ./picture { Shape }
 import ./pins { Pins }
 import ./png_reader
@@ -17,7 +18,7 @@ fn plain_list(plan: Wall, lots: Stock, panel: panels.Panel) -> Text {
       lot = plan.row(row)[column]
       name = lots.name(lot)
       cell = if name.has(',') or name.has('"') { "\"{name.replace("\"", "\"\"")}\"" } else { name }
-      pinned = if plan.is_pinned(row * plan.shape.width + column) { "yes" } else { "no" }
+      pinned = if plan.is_pinned(row * plan.layout.shape.width + column) { "yes" } else { "no" }
       list.add("{row + 1},{column + 1},{row - panel.top + 1},{column - panel.left + 1},")
       list.add("{cell},#{lots.record(lot).color().hex(6)},{pinned}\n")
     }
@@ -36,7 +37,13 @@ fn expect_saved(names: [Text], grid: Grid, lines_per_job: Size) {
 
   var fixed = Pins(lots, area)
   fixed.add(lots, u32(rng.below(area)), u32(names.size - 1))
-  plan = wall.arrange(lots, samples.noise(1, grid.wall.width, grid.wall.height), fixed, 0)
+  plan = wall.arrange(
+    lots,
+    Layout.full(grid.wall),
+    samples.noise(1, grid.wall.width, grid.wall.height),
+    fixed,
+    0,
+  )
   save("plan", plan, lots, grid, lines_per_job)
   expect io.list_names("plan/panels").size == grid.down() * grid.across()
   for row in 0..grid.down() {
@@ -86,7 +93,7 @@ test "long names take several parcels" {
 test "the files are the same in whatever order the cores run" {
   grid = Grid { wall: Shape { width: 3, height: 4 }, panel: Shape { width: 2, height: 3 } }
   lots = samples.stock_of([(0x102030, 5), (0xf0e0d0, 7)])
-  plan = wall.arrange(lots, samples.noise(1, 3, 4), Pins(lots, 12), 0)
+  plan = wall.arrange(lots, Layout.full(grid.wall), samples.noise(1, 3, 4), Pins(lots, 12), 0)
   is_saved = simulate(
     () => {
       save("plan", plan, lots, grid, 1)

@@ -111,7 +111,7 @@ spec fn line_of(plan: Wall, lots: Stock, panel: Panel, line: Int) -> [u8] {
 
   if panel.right <= panel.left { return [] }
   (row, column) = (line / (panel.right - panel.left), line % (panel.right - panel.left))
-  position = (panel.top + row) * plan.shape.width + panel.left + column
+  position = (panel.top + row) * plan.layout.shape.width + panel.left + column
   record = lots.record_of(plan.tiles.get(position) else 0)
   number_cell(panel.top + row)
     + number_cell(panel.left + column)
@@ -420,7 +420,7 @@ inline fn Run.new(
   width = panel.width()
   (row, column, label) = (line / width, line % width, (line - first) % width)
   count = min(min(end - line, batch_size), width - max(column, label))
-  first_position = (panel.top + row) * plan.shape.width + panel.left + column
+  first_position = (panel.top + row) * plan.layout.shape.width + panel.left + column
   run = Run {
     rows: (Label(panel.top + row), Label(row)),
     columns: labels[label..label + count],

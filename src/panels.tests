@@ -34,7 +34,8 @@ test "a long list with awkward names reads back as the wall has it" {
   var lots = Stock()
   lots.add("blue, \"deep\"", 0x0000aa, 1500)
   lots.add("grès", 0xc0b0a0, 1500)
-  plan = wall.arrange(lots, samples.noise(1, 60, 50), Pins(lots, 3000), 0)
+  plan =
+    wall.arrange(lots, samples.full_wall(60, 50), samples.noise(1, 60, 50), Pins(lots, 3000), 0)
   var written = List<u8>()
   var formatter = Formatter()
   panel = Panel { top: 2, left: 1, bottom: 50, right: 60 }

@@ -1,8 +1,8 @@
 // Reads files of pins. All cores parse them and look up the tiles, and the pins are added in order.
 import cores
 import io
+import ./layout { Layout }
 import ./names { NameIndex }
-import ./picture { Shape }
 import ./pins { Pins }
 import ./problem { Problem, refuse }
 import ./sheet { Column, Piece, Sheet }
@@ -34,6 +34,14 @@ inline fn coordinate(text: [u8], kind: Str, last: Int) -> Int {
   refuse("\"{text.utf8_lossy()}\" isn't a {kind} from 1 to {last}")
 }
 
+inline fn position_at(site: Layout, row: [u8], column: [u8]) -> Size {
+  y = coordinate(row, "row", site.shape.height)
+  x = coordinate(column, "column", site.shape.width)
+  cell = y * site.shape.width + x
+  if site.is_opening(cell) { refuse("row {y + 1}, column {x + 1} is an opening") }
+  site.positions_before(cell)
+}
+
 // Reads up to eight digits, faster than `to_int` does.
 inline fn short_number(text: [u8]) -> Int? {
   if text.size > 8 { return none }
@@ -52,13 +60,12 @@ data Place { position: u32, line_number: Size }
 
 const names_at_once = 128
 
-simd fn find_pins(file: Size, piece: Piece, lots: Stock, names: NameIndex, shape: Shape) -> Found {
+simd fn find_pins(file: Size, piece: Piece, lots: Stock, names: NameIndex, site: Layout) -> Found {
   var found = Found { file }, text = List<u8>(), bounds: List<Size> = [0]
   text.reserve(piece.size())
   piece.each_row(columns(), each => {
     [row, column, name] = each.cells
-    position =
-      coordinate(row, "row", shape.height) * shape.width + coordinate(column, "column", shape.width)
+    position = position_at(site, row, column)
     found.places.push(Place { position: u32(position), line_number: each.line_number })
     text.extend(name)
     bounds.push(text.size)
@@ -127,15 +134,15 @@ fn regular_size(path: Path) -> Int? {
   if stat.kind is :file { stat.size } else { none }
 }
 
-fn Job.run(self, paths: [Path], lots: Stock, names: NameIndex, shape: Shape) -> List<Found> {
+fn Job.run(self, paths: [Path], lots: Stock, names: NameIndex, site: Layout) -> List<Found> {
   var found = List<Found>()
   match self {
-    :piece(file, piece) => found.push(find_pins(file, piece, lots, names, shape))
+    :piece(file, piece) => found.push(find_pins(file, piece, lots, names, site))
     :small_files(from, to) => for file in from..to {
       in_file(file, () => {
         var source = Sheet(io.reader(paths[file]), columns())
         while source.next_piece() is some(piece) {
-          found.push(find_pins(file, piece, lots, names, shape))
+          found.push(find_pins(file, piece, lots, names, site))
         }
       }) catch bad {
         found.push(Found { file, mistake: bad.cause })
@@ -150,17 +157,17 @@ pub fn read_pins(
   paths: [Path],
   lots: Stock,
   names: NameIndex,
-  shape: Shape,
+  site: Layout,
   piece_size: Size = sheet.piece_size,
 ) -> Pins {
-  claim if succeeds { result.are_for(lots, shape.width * shape.height) }
+  claim if succeeds { result.are_for(lots, site.position_count) }
 
   (fixed, _) = cores.fold_stream(
     Source { piece_size },
     (edit source) => source.next(paths),
     :in_order,
-    Pins(lots, shape.area()),
-    job => job.run(paths, lots, names, shape),
+    Pins(lots, site.position_count),
+    job => job.run(paths, lots, names, site),
     (edit fixed, take found) => {
       for each in found { add_found(edit fixed, lots, each) }
     },

@@ -33,13 +33,14 @@ pub spec fn has_pixel(line: [u8], x: Int, red_green_blue: [u8]) -> Bool {
 
 // Returns the measured colors of some rows of the wall, with three bytes for each tile.
 pub fn colors_of_rows(plan: Wall, lots: Stock, first_row: Size, rows: Size) -> List<u8> {
-  spec first = first_row * plan.shape.width
-  claim result.size == rows * plan.shape.width * 3
-  claim every x in 0..rows * plan.shape.width {
+  spec first = first_row * plan.layout.shape.width
+  claim result.size == rows * plan.layout.shape.width * 3
+  claim every x in 0..rows * plan.layout.shape.width {
     has_pixel(result, x, color.channels(lots.color_of(plan.tiles[first + x])))
   }
 
-  tiles = plan.tiles[first_row * plan.shape.width..(first_row + rows) * plan.shape.width]
+  tiles =
+    plan.tiles[first_row * plan.layout.shape.width..(first_row + rows) * plan.layout.shape.width]
 
   // Each color is stored as four bytes, and the next overwrites the last of them.
   var colors = List.filled(tiles.size * 3 + 1, u8(0))

@@ -16,7 +16,7 @@ fn painted(cell: Int, y: Size) -> List<u32> {
   }
 
   var line = List.filled(2 * cell * 3, u8(0))
-  plan = wall.arrange(lots, target, Pins(lots, 4), 0)
+  plan = wall.arrange(lots, samples.full_wall(2, 2), target, Pins(lots, 4), 0)
   paint_line(colors_of_rows(plan, lots, y / cell, 1), cell, y, edit line)
   line.chunks(3).map(pixel => color.rgb(pixel[0], pixel[1], pixel[2]))
 }

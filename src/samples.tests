@@ -1,6 +1,7 @@
 // Inputs that several modules' tests share.
 import random
 import ./color { Color, Rgb, Swatch }
+import ./layout { Layout }
 import ./picture { Picture, Shape }
 import ./plain_color
 import ./stock { Stock }
@@ -38,6 +39,8 @@ pub fn drawing(seed: Int, width: Int, height: Int) -> Picture {
   pixels[rng.below(width * height)] = 0xffffff
   Picture { shape: Shape { width, height }, pixels }
 }
+
+pub fn full_wall(width: Int, height: Int) -> Layout { Layout.full(Shape { width, height }) }
 
 // Returns tiles from this many lots, so that some are identical. Their colors are within `spread`
 // levels of each other, and 1024 reaches every corner of the color space.

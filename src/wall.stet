@@ -4,7 +4,8 @@ part proofs/wall
 import parallel
 import ./bit_list
 import ./color { Rgb, Swatch }
-import ./picture { Picture, Shape }
+import ./layout { Layout }
+import ./picture { Picture }
 import ./pins { Pins, page_size }
 import ./refine
 import ./split
@@ -13,22 +14,25 @@ import ./swatches
 import ./tally { Tally }
 import ./wall_order
 
-pub data Mismatch { tiles: Int, shape: Shape }
+pub data Mismatch { tiles: Int, positions: Int }
 
 // How the matching went. Errors are totals over the wall.
 pub data Progress { error_after_split: Int, error_after_refining: Int, swaps: Int }
 
-// Each tile is the number of its lot, row by row from the top left. Only `arrange` makes a Wall.
+// Each position has a tile, which is the number of its lot. Only `arrange` makes a Wall.
 pub type Wall {
-  pub readonly shape: Shape,
+  pub readonly layout: Layout,
   pub readonly tiles: List<u32>,
   pub readonly progress: Progress,
   pub readonly pinned: List<u64>,  // a bit for each position
 }
-  claim @tiles.size == @shape.width * @shape.height
+  claim @tiles.size == @layout.position_count
 
-// Rows and columns count from 0.
-pub fn Wall.row(self, row: Size) -> [u32] { @tiles.chunk(row, @shape.width) }
+// The tiles in a row, which counts from 0.
+pub fn Wall.row(self, row: Size) -> [u32] {
+  width = @layout.shape.width
+  @tiles[@layout.positions_before(row * width)..@layout.positions_before((row + 1) * width)]
+}
 
 pub inline fn Wall.is_pinned(self, position: Size) -> Bool { bit_list.is_set(@pinned, position) }
 
@@ -49,19 +53,20 @@ pub spec fn has_every_pin(tiles: [u32], fixed: Pins) -> Bool {
   every position in 0..fixed.area { is_kept(tiles, fixed, position) }
 }
 
-// The sum, over the picture, of each pixel's squared distance from the color of the tile there.
+// The sum, over the positions, of each one's squared distance from the color of the tile there.
 pub spec fn picture_error(tiles: [u32], lots: Stock, pixels: [Rgb]) -> Int {
   range_list(0, tiles.size)
     .sum(position => swatches.error_of_tile(lots, tiles[position], pixels, position))
 }
 
-pub fn arrange(lots: Stock, take target: Picture, fixed: Pins, rounds: Size) -> Wall {
-  proved require fixed.are_for(lots, target.shape.width * target.shape.height)
+pub fn arrange(lots: Stock, site: Layout, take target: Picture, fixed: Pins, rounds: Size) -> Wall {
+  require target.shape == site.shape
+  proved require fixed.are_for(lots, site.position_count)
 
   // A stock is refused exactly when its lots' counts don't add up to the number of positions.
-  claim fails == (lots.all_counts().sum() != old target.shape.width * old target.shape.height)
+  claim fails == (lots.all_counts().sum() != site.position_count)
   claim if succeeds {
-    result.shape == old target.shape and result.tiles.size == old target.pixels.size
+    result.layout == site and result.tiles.size == site.position_count
   }
 
   // Every tile is used exactly once, and each pinned tile is at its pin.
@@ -72,7 +77,11 @@ pub fn arrange(lots: Stock, take target: Picture, fixed: Pins, rounds: Size) -> 
 
   // The error that's reported is the wall's, and it fell by at least one for each swap.
   claim if succeeds {
-    result.progress.error_after_refining == picture_error(result.tiles, lots, old target.pixels)
+    result.progress.error_after_refining == picture_error(
+      result.tiles,
+      lots,
+      site.colors_before(old target.pixels, site.shape.area()),
+    )
       and 0
         <= result.progress.swaps
         <= result.progress.error_after_split - result.progress.error_after_refining
@@ -83,13 +92,16 @@ pub fn arrange(lots: Stock, take target: Picture, fixed: Pins, rounds: Size) -> 
     result.progress.error_after_split == result.progress.error_after_refining
   }
 
-  shape = target.shape
-  if lots.tile_count != shape.area() { fail Mismatch { tiles: lots.tile_count, shape } }
+  if lots.tile_count != site.position_count {
+    fail Mismatch { tiles: lots.tile_count, positions: site.position_count }
+  }
+
+  wanted = site.wanted_colors(target)
 
   // The main arrays leave out the pinned pairs, so splitting and refining can't move those.
-  spec pixels = target.pixels
-  pinned_error = swatches.pinned_error(target.pixels, lots, fixed)
-  var positions = list_positions(target, fixed)
+  spec pixels = wanted
+  pinned_error = swatches.pinned_error(wanted, lots, fixed)
+  var positions = list_positions(wanted, fixed)
   var tiles = swatches.list_tiles(lots, fixed)
   spec (listed_tiles, listed_positions) = (tiles, positions)
   progress = match_tiles(edit tiles, edit positions, pinned_error, rounds)
@@ -99,7 +111,7 @@ pub fn arrange(lots: Stock, take target: Picture, fixed: Pins, rounds: Size) -> 
   proof wall_has_the_stock(placed, matched_tiles, matched_positions, lots, fixed)
   proof wall_has_the_error(placed, matched_tiles, matched_positions, lots, pixels, fixed)
   check_wall(placed, lots, fixed)
-  Wall { shape, tiles: placed, progress, pinned: fixed.pinned }
+  Wall { layout: site, tiles: placed, progress, pinned: fixed.pinned }
 }
 
 // A right wall passes, and the caller has to prove that it's right. So this is only a defense
@@ -113,9 +125,9 @@ fn check_wall(tiles: [u32], lots: Stock, fixed: Pins) {
   if not keeps_every_pin(tiles, fixed) { panic("a pinned tile has moved") }
 }
 
-// It takes the picture so that its memory is free again before the tiles are listed.
-fn list_positions(take target: Picture, fixed: Pins) -> List<Swatch> {
-  swatches.list_positions(target.pixels, fixed)
+// It takes the colors so that their memory is free again before the tiles are listed.
+fn list_positions(take wanted: List<Rgb>, fixed: Pins) -> List<Swatch> {
+  swatches.list_positions(wanted, fixed)
 }
 
 fn match_tiles(

@@ -1,5 +1,6 @@
 import random
 import ./color { Rgb }
+import ./picture { Shape }
 import ./plain_color
 import ./plain_refine
 import ./plain_split
@@ -30,7 +31,7 @@ test "every tile is set once, pins stay, and the error reported is the wall's" (
     expected_pins[position] = lot
   }
 
-  wall = arrange(lots, target, fixed, 4)
+  wall = arrange(lots, Layout.full(target.shape), target, fixed, 4)
   var used = [0; 5], error = 0
   for row in 0..height {
     for column in 0..width {
@@ -91,8 +92,31 @@ test "the wall is the plain version's" (seed: u16, width: Small, height: Small, 
     fixed.add(lots, u32(rng.below(size)), u32(rng.below(lots.lot_count))) catch _ { continue }
   }
 
-  wall = arrange(lots, target, fixed, 2)
+  wall = arrange(lots, Layout.full(target.shape), target, fixed, 2)
   expect (wall.tiles, wall.progress) == plain_arrange(lots, target, fixed, 2)
+}
+
+test "a wall with openings is arranged as its positions alone would be" (
+  seed: u16,
+  width: Small,
+  height: Small,
+) {
+  (drawing, target) =
+    (samples.drawing(seed, width, height), samples.noise(Int(seed) + 1, width, height))
+  var pixels = List<Rgb>()
+  for cell, pixel in target.pixels {
+    if drawing.pixels[cell] != 0 { pixels.push(pixel) }
+  }
+
+  lots = random_stock(seed, pixels.size)
+  var fixed = Pins(lots, pixels.size), rng = random.new(seed)
+  for _ in 0..rng.below(pixels.size) {
+    fixed.add(lots, u32(rng.below(pixels.size)), u32(rng.below(5))) catch _ { continue }
+  }
+
+  wall = arrange(lots, Layout.of_drawing(drawing), target, fixed, 2)
+  strip = Picture { shape: Shape { width: pixels.size, height: 1 }, pixels }
+  expect (wall.tiles, wall.progress) == plain_arrange(lots, strip, fixed, 2)
 }
 
 test "refining leaves no bands across a flag's middle stripe" {
@@ -101,7 +125,7 @@ test "refining leaves no bands across a flag's middle stripe" {
   shape = Shape { width: 240, height: 160 }
   pixels = List.filled_by(shape.area(), at => stripes[at % 240 / 48])
   lots = samples.stock_of(List.filled_by(7, lot => (glazes[lot], u32((shape.area() + lot) / 7))))
-  wall = arrange(lots, Picture { shape, pixels }, Pins(lots, shape.area()), 12)
+  wall = arrange(lots, Layout.full(shape), Picture { shape, pixels }, Pins(lots, shape.area()), 12)
   var by_band = [[0; 10]; 7]
   for row in 0..160 {
     for lot in wall.row(row)[96..144] { by_band[lot][row / 16] += 1 }
@@ -138,7 +162,8 @@ test "on the finished wall, each flat area's tiles are scattered, down and acros
     fixed.add(lots, u32(rng.below(size)), u32(rng.below(lots.lot_count))) catch _ { continue }
   }
 
-  wall = arrange(lots, Picture { shape: Shape { width, height }, pixels }, fixed, rng.below(13))
+  shape = Shape { width, height }
+  wall = arrange(lots, Layout.full(shape), Picture { shape, pixels }, fixed, rng.below(13))
   by_row = List.filled_by(size, at => at)
   by_column = List.filled_by(size, at => at % height * width + at / height)
   for order in [by_row, by_column] {
@@ -152,15 +177,24 @@ test "on the finished wall, each flat area's tiles are scattered, down and acros
 test "a stock with too few tiles or too many is refused" {
   size = each(0, 5, 7)
   lots = random_stock(1, size)
-  expect arrange(lots, samples.noise(1, 3, 2), Pins(lots, 6), 4) fails Mismatch {
-    tiles: size,
-    shape: Shape { width: 3, height: 2 },
-  }
+  expect arrange(
+    lots,
+    samples.full_wall(3, 2),
+    samples.noise(1, 3, 2),
+    Pins(lots, 6),
+    4,
+  ) fails Mismatch { tiles: size, positions: 6 }
 }
 
 test "counts that only match modulo 2^32 are refused" {
   lots = samples.stock_of([(0, u32.max_value()), (0, 7)])
-  expect arrange(lots, samples.noise(1, 3, 2), Pins(lots, 6), 4) fails Mismatch { .. }
+  expect arrange(
+    lots,
+    samples.full_wall(3, 2),
+    samples.noise(1, 3, 2),
+    Pins(lots, 6),
+    4,
+  ) fails Mismatch { .. }
 }
 
 test "a wall may be pinned all over, even in the worst places" {
@@ -169,7 +203,7 @@ test "a wall may be pinned all over, even in the worst places" {
   fixed.add(lots, 1, 0)
   fixed.add(lots, 0, 1)
   target = Picture { shape: Shape { width: 2, height: 1 }, pixels: [0x000000, 0xffffff] }
-  expect arrange(lots, target, fixed, 4).tiles == [1, 0]
+  expect arrange(lots, Layout.full(target.shape), target, fixed, 4).tiles == [1, 0]
 }
 
 test "the final check notices a lost, repeated or unknown tile" {
