@@ -81,6 +81,19 @@ pub inline fn Layout.positions_before(self, cell: Size) -> Size {
   if @has_openings() { cell - bit_list.rank(@openings, @before_word, cell) } else { cell }
 }
 
+// How many successive cells from `first` on are positions, up to `most`.
+pub inline fn Layout.run_from(self, first: Size, most: Size) -> Size {
+  claim result <= most and every cell in first..first + result { not @has_opening_at(cell) }
+  claim result == most or @has_opening_at(first + result)
+
+  if not @has_openings() { return most }
+  for count in 0..most {
+    if @is_opening(first + count) { return count }
+  }
+
+  most
+}
+
 // The picture's colors at the positions among the cells before `end`, in order.
 pub spec fn Layout.colors_before(self, pixels: [Rgb], end: Int) -> [Rgb] {
   range_list(0, end).filter(cell => not @has_opening_at(cell)).map(cell => pixels.get(cell) else 0)

@@ -104,7 +104,7 @@ fn typical_error(total: Int, plan: Wall) -> Text {
 
 fn print_summary(plan: Wall, grid: Grid) {
   (shape, progress) = (plan.layout.shape, plan.progress)
-  panel_count = grid.across() * grid.down()
+  panel_count = grid.list_count(plan.layout)
   Console.print(
     "{counted(plan.tiles.size, "tile")} on a {shape} wall, in {counted(panel_count, "panel")}"
   )

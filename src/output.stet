@@ -80,9 +80,14 @@ fn write_files(folder: Path, work: Work, senders: Int) {
   file_trees.save_tree_with(folder, options, (edit tree) => {
     for row in 0..work.grid.down() {
       for column in 0..work.grid.across() {
-        tree.add_file("panels/{work.grid.file_name(row, column)}", add => {
-          while not receiver.pass_on(add) {}
-        })
+        if work.grid.panel_at(row, column).has_position(work.plan.layout) {
+          tree.add_file("panels/{work.grid.file_name(row, column)}", add => {
+            while not receiver.pass_on(add) {}
+          })
+        } else {
+          // Its list is only a header, which is dropped.
+          while not receiver.pass_on(_ => {}) {}
+        }
       }
     }
 

@@ -15,10 +15,13 @@ fn plain_list(plan: Wall, lots: Stock, panel: panels.Panel) -> Text {
   var list = "row,column,panel_row,panel_column,tile,color,pinned\n"
   for row in panel.top..panel.bottom {
     for column in panel.left..panel.right {
-      lot = plan.row(row)[column]
+      at = row * plan.layout.shape.width + column
+      if plan.layout.is_opening(at) { continue }
+      position = plan.layout.positions_before(at)
+      lot = plan.tiles[position]
       name = lots.name(lot)
       cell = if name.has(',') or name.has('"') { "\"{name.replace("\"", "\"\"")}\"" } else { name }
-      pinned = if plan.is_pinned(row * plan.layout.shape.width + column) { "yes" } else { "no" }
+      pinned = if plan.is_pinned(position) { "yes" } else { "no" }
       list.add("{row + 1},{column + 1},{row - panel.top + 1},{column - panel.left + 1},")
       list.add("{cell},#{lots.record(lot).color().hex(6)},{pinned}\n")
     }
@@ -27,32 +30,36 @@ fn plain_list(plan: Wall, lots: Stock, panel: panels.Panel) -> Text {
   list
 }
 
-// Saves a wall whose lots have these names, and checks every file.
-fn expect_saved(names: [Text], grid: Grid, lines_per_job: Size) {
+// Saves a wall whose lots have these names, and checks its lists.
+fn expect_listed(names: [Text], site: Layout, grid: Grid, lines_per_job: Size) -> (Wall, Stock) {
   var lots = Stock(), rng = random.new(lines_per_job)
-  area = grid.wall.area()
+  area = site.position_count
   for i, name in names {
     lots.add(name, u32(rng.below(1 << 24)), u32((area + i) / names.size))
   }
 
   var fixed = Pins(lots, area)
   fixed.add(lots, u32(rng.below(area)), u32(names.size - 1))
-  plan = wall.arrange(
-    lots,
-    Layout.full(grid.wall),
-    samples.noise(1, grid.wall.width, grid.wall.height),
-    fixed,
-    0,
-  )
+  plan = wall.arrange(lots, site, samples.noise(1, grid.wall.width, grid.wall.height), fixed, 0)
   save("plan", plan, lots, grid, lines_per_job)
-  expect io.list_names("plan/panels").size == grid.down() * grid.across()
+  var lists = 0
   for row in 0..grid.down() {
     for column in 0..grid.across() {
-      expect io.read_text("plan/panels/{grid.file_name(row, column)}")
-        == plain_list(plan, lots, grid.panel_at(row, column))
+      list = plain_list(plan, lots, grid.panel_at(row, column))
+      if list.lines().size == 1 { continue }
+      expect io.read_text("plan/panels/{grid.file_name(row, column)}") == list
+      lists += 1
     }
   }
 
+  expect io.list_names("plan/panels").size == lists == grid.list_count(site)
+  (plan, lots)
+}
+
+// The same for a wall with no openings, and its preview too.
+fn expect_saved(names: [Text], grid: Grid, lines_per_job: Size) {
+  (plan, lots) = expect_listed(names, Layout.full(grid.wall), grid, lines_per_job)
+  expect grid.list_count(plan.layout) == grid.down() * grid.across()
   shown = png_reader.decode(io.read("plan/preview.png"))
   cell = shown.shape.width / grid.wall.width
   for position, lot in plan.tiles {

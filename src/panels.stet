@@ -4,6 +4,7 @@ part proofs/panels
 import ./bit_list
 import ./color { Rgb }
 import ./division { divides }
+import ./layout { Layout }
 import ./picture { Shape }
 import ./stock { Record, Stock }
 import ./wall { Wall }
@@ -35,7 +36,7 @@ pub fn Grid.panel_at(self, row: Size, column: Size) -> Panel {
 
 pub spec fn Panel.has(self, y: Int, x: Int) -> Bool { @top <= y < @bottom and @left <= x < @right }
 
-// Each position is on exactly one panel.
+// Each cell is on exactly one panel.
 pub proof fn panels_cover_once(grid: Grid, y: Size, x: Size, row: Size, column: Size) {
   require y < grid.wall.height, x < grid.wall.width
   claim y / grid.panel.height < grid.down() and x / grid.panel.width < grid.across()
@@ -45,13 +46,37 @@ pub proof fn panels_cover_once(grid: Grid, y: Size, x: Size, row: Size, column: 
   }
 }
 
+// A panel gets a list unless it's all openings.
+pub fn Panel.has_position(self, site: Layout) -> Bool {
+  claim result == any y in @top..@bottom {
+    any x in @left..@right { not site.has_opening_at(y * site.shape.width + x) }
+  }
+
+  for y in @top..@bottom {
+    for x in @left..@right {
+      if not site.is_opening(y * site.shape.width + x) { return true }
+    }
+  }
+
+  false
+}
+
+pub fn Grid.list_count(self, site: Layout) -> Int {
+  var count = 0
+  for row in 0..@down() {
+    for column in 0..@across() { count += Int(@panel_at(row, column).has_position(site)) }
+  }
+
+  count
+}
+
 // A name such as r03-c12.csv. The numbers are padded so that the names sort in order.
 pub fn Grid.file_name(self, row: Size, column: Size) -> Text {
   "r{(row + 1).zero_pad("{@down()}".size)}-c{(column + 1).zero_pad("{@across()}".size)}.csv"
 }
 
-// Think of all the lists' lines as one sequence, panel after panel. This returns the panel that has
-// a line, and how many of that panel's lines come before it.
+// Think of all the lists' lines as one sequence, panel after panel, in which an opening has a line
+// of no bytes. This returns the panel that has a line, and how many of its lines come before that.
 fn Grid.locate(self, line: Size) -> (Panel, Size) {
   require line < @wall.area()
   claim result.0 == @panel_of(line) and result.1 == line - @first_line(result.0)
@@ -96,6 +121,11 @@ pub proof fn lines_are_their_panels(grid: Grid, panel: Panel, line: Int) {
 fn Panel.width(self) -> Int { @right - @left }
 fn Panel.area(self) -> Int { @width() * (@bottom - @top) }
 
+// The wall's cell that one of this panel's lines is for.
+inline fn Panel.cell_for(self, line: Size, site: Layout) -> Size {
+  (@top + line / @width()) * site.shape.width + @left + line % @width()
+}
+
 const header = "row,column,panel_row,panel_column,tile,color,pinned\n"
 const flush_size = 1 << 16
 
@@ -111,7 +141,9 @@ spec fn line_of(plan: Wall, lots: Stock, panel: Panel, line: Int) -> [u8] {
 
   if panel.right <= panel.left { return [] }
   (row, column) = (line / (panel.right - panel.left), line % (panel.right - panel.left))
-  position = (panel.top + row) * plan.layout.shape.width + panel.left + column
+  cell = (panel.top + row) * plan.layout.shape.width + panel.left + column
+  if plan.layout.has_opening_at(cell) { return [] }
+  position = plan.layout.position_of(cell)
   record = lots.record_of(plan.tiles.get(position) else 0)
   number_cell(panel.top + row)
     + number_cell(panel.left + column)
@@ -346,6 +378,11 @@ fn Formatter.write_part<E>(
     invariant first <= line <= end
       and @output() == started + as_output(lines_of(plan, lots, panel, first, line))
 
+    if plan.layout.is_opening(panel.cell_for(line, plan.layout)) {
+      line += 1
+      continue
+    }
+
     run = Run(plan, lots, panel, columns, first, line, end)
     @write_run(run, plan, lots, add)
     proof run_continues(run, plan, lots, panel, first, line, run.records.size)
@@ -399,7 +436,8 @@ type Run {
   first_position: Size,
 } where columns.size == records.size
 
-// The run that starts at a panel's `line`, and ends by `end`. The labels start at the line `first`.
+// The run that starts at a panel's `line`, and ends by `end` or at an opening. The labels start
+// at the line `first`.
 inline fn Run.new(
   plan: Wall,
   lots: Stock,
@@ -419,8 +457,9 @@ inline fn Run.new(
 
   width = panel.width()
   (row, column, label) = (line / width, line % width, (line - first) % width)
-  count = min(min(end - line, batch_size), width - max(column, label))
-  first_position = (panel.top + row) * plan.layout.shape.width + panel.left + column
+  cell = panel.cell_for(line, plan.layout)
+  count = plan.layout.run_from(cell, min(min(end - line, batch_size), width - max(column, label)))
+  first_position = plan.layout.positions_before(cell)
   run = Run {
     rows: (Label(panel.top + row), Label(row)),
     columns: labels[label..label + count],
