@@ -92,7 +92,7 @@ fn write_files(folder: Path, work: Work, senders: Int) {
     }
 
     tree.add_file("preview.png", add => {
-      preview.write(work.plan.layout.shape, (edit colors) => {
+      preview.write(work.plan.layout, (edit colors) => {
         _ = receiver.pass_on(row => colors.copy_from(row))
       }, add)
     })

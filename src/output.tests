@@ -81,6 +81,44 @@ test "the files show the wall, however the work is divided" (
   expect_saved(["a", "b, \"c\"", "grès d'Alsace, or like it"], grid, lines_per_job)
 }
 
+// Stands for a pixel that isn't opaque.
+const clear: u32 = 0x010101
+
+fn expect_saved_with_openings(seed: Int, grid: Grid, lines_per_job: Size) {
+  drawing = samples.drawing(seed, grid.wall.width, grid.wall.height)
+  (plan, lots) = expect_listed(["a", "b, c"], Layout.of_drawing(drawing), grid, lines_per_job)
+  shown = png_reader.decode(io.read("plan/preview.png"), stand_in: clear)
+  cell = shown.shape.width / grid.wall.width
+  var next = 0
+  for at, drawn in drawing.pixels {
+    first = (at / grid.wall.width * shown.shape.width + at % grid.wall.width) * cell
+    last = first + (cell - 1) * (shown.shape.width + 1)
+    expect shown.pixels[first]
+      == if drawn == 0 { clear } else { lots.record(plan.tiles[next]).color() }
+    expect (shown.pixels[last] == clear) == (drawn == 0)
+    next += Int(drawn != 0)
+  }
+}
+
+test "the files show a wall with openings, however the work is divided" (
+  seed: u16,
+  width: Small,
+  height: Small,
+  across: Small,
+  down: Small,
+  lines_per_job: Small,
+) {
+  set_time_limit(120s)
+  grid = Grid { wall: Shape { width, height }, panel: Shape { width: across, height: down } }
+  expect_saved_with_openings(seed, grid, lines_per_job)
+}
+
+test "so do those of a wall with openings that's too wide to enlarge" {
+  set_time_limit(120s)
+  grid = Grid { wall: Shape { width: 1001, height: 3 }, panel: Shape { width: 300, height: 2 } }
+  expect_saved_with_openings(each(0..8), grid, 700)
+}
+
 test "a wide wall's files do too" {
   set_time_limit(120s)
   grid = Grid {

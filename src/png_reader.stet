@@ -148,6 +148,7 @@ simd fn convert_quickly(header: Header, chunks: Chunks, line: [u8], edit pixels:
 // Turns the decompressed bytes into pixels as they arrive. The lists grow only as bytes turn up, so
 // a false size costs nothing.
 type Canvas {
+  stand_in: Rgb? = none,  // for a pixel that isn't opaque
   pixels: List<Rgb> = [],
   pass: Size = 0,
   row: Size = 0,           // within the pass
@@ -204,7 +205,7 @@ fn Canvas.add_line(edit self, header: Header, chunks: Chunks, pass: Pass, column
   if across > 1 or not convert_quickly(header, chunks, @line, edit pixels) {
     for column in 0..columns {
       x = left + column * across
-      pixels[x] = pixel_at(header, chunks, @line, column)
+      pixels[x] = (pixel_at(header, chunks, @line, column) else @stand_in)
         else refuse("row {y + 1}, column {x + 1} isn't opaque, and every position needs a color")
     }
   }
@@ -215,8 +216,8 @@ fn Canvas.add_line(edit self, header: Header, chunks: Chunks, pass: Pass, column
 }
 
 // Fails if the stream is damaged. One core paints while the others decompress what comes next.
-fn paint(header: Header, chunks: Chunks, size: Size) -> Canvas {
-  var canvas = Canvas {}, reader = zlib.Reader(chunks.stream, size)
+fn paint(header: Header, chunks: Chunks, size: Size, stand_in: Rgb?) -> Canvas {
+  var canvas = Canvas { stand_in }, reader = zlib.Reader(chunks.stream, size)
 
   // An interlaced file's first pass reaches all over the picture, so it waits until its size is
   // known to be true.
@@ -236,7 +237,8 @@ fn paint(header: Header, chunks: Chunks, size: Size) -> Canvas {
   canvas
 }
 
-pub fn decode(file: [u8]) -> Picture {
+// A pixel that isn't opaque gets the color `stand_in`. With none, the file is refused.
+pub fn decode(file: [u8], stand_in: Rgb? = none) -> Picture {
   require file.starts_with(png.signature)
 
   chunks = read_chunks(file)
@@ -246,7 +248,7 @@ pub fn decode(file: [u8]) -> Picture {
     rows * (1 + header.bytes_for(columns))
   })
 
-  canvas = paint(header, chunks, size) catch _ { damaged() }
+  canvas = paint(header, chunks, size, stand_in) catch _ { damaged() }
   if canvas.problem is some(problem) { fail problem }
   Picture { shape: header.shape, pixels: canvas.pixels }
 }

@@ -39,6 +39,7 @@ test "what the writer writes reads back" {
   var file = List<u8>()
   png.write(
     original.shape,
+    :rgb,
     (row, edit line) => {
       pixels = original.pixels.chunk(row, original.shape.width)
       line.copy_from(pixels.flat_map(pixel => copy color.channels(pixel)[..]))
@@ -78,6 +79,11 @@ test "a pixel that isn't opaque is refused" {
   palette: List<u8> = [1, 2, 3, 4, 5, 6]
   expect describe(file_of(2, 1, [8, 3, 0], [("PLTE", palette), ("tRNS", [0])], [0, 1, 0]))
     == message
+}
+
+test "a pixel that isn't opaque may get a stand-in" {
+  file = file_of(3, 1, [8, 6, 0], [], [0, 1, 2, 3, 0, 1, 2, 3, 255, 1, 2, 3, 254])
+  expect decode(file, stand_in: 0x808080).pixels == [0x808080, 0x010203, 0x808080]
 }
 
 test "a damaged file is refused" {

@@ -1,6 +1,7 @@
 // Draws the wall in its tiles' measured colors.
 import ./color { Rgb }
 import ./division { divides }
+import ./layout { Layout }
 import ./picture { Shape }
 import ./png
 import ./stock { Stock }
@@ -31,16 +32,37 @@ pub spec fn has_pixel(line: [u8], x: Int, red_green_blue: [u8]) -> Bool {
     and line[x * 3 + 2] == red_green_blue[2]
 }
 
-// Returns the measured colors of some rows of the wall, with three bytes for each tile.
+// Returns the measured colors of some rows of the wall, with three bytes for each cell.
 pub fn colors_of_rows(plan: Wall, lots: Stock, first_row: Size, rows: Size) -> List<u8> {
-  spec first = first_row * plan.layout.shape.width
+  spec start = first_row * plan.layout.shape.width
   claim result.size == rows * plan.layout.shape.width * 3
   claim every x in 0..rows * plan.layout.shape.width {
-    has_pixel(result, x, color.channels(lots.color_of(plan.tiles[first + x])))
+    plan.layout.has_opening_at(start + x)
+      or has_pixel(
+        result,
+        x,
+        color.channels(lots.color_of(plan.tiles[plan.layout.position_of(start + x)])),
+      )
   }
 
-  tiles =
-    plan.tiles[first_row * plan.layout.shape.width..(first_row + rows) * plan.layout.shape.width]
+  site = plan.layout
+  (first, cells) = (first_row * site.shape.width, rows * site.shape.width)
+  packed =
+    colors_of(plan.tiles[site.positions_before(first)..site.positions_before(first + cells)], lots)
+  if not site.has_openings() { return packed }
+  var colors = List.filled(cells * 3, u8(0)), next: Size = 0
+  for x in 0..cells {
+    if site.is_opening(first + x) { continue }
+    colors[x * 3..x * 3 + 3].copy_from(packed[next * 3..next * 3 + 3])
+    next += 1
+  }
+
+  colors
+}
+
+fn colors_of(tiles: [u32], lots: Stock) -> List<u8> {
+  claim result.size == tiles.size * 3
+  claim every x, lot in tiles { has_pixel(result, x, color.channels(lots.color_of(lot))) }
 
   // Each color is stored as four bytes, and the next overwrites the last of them.
   var colors = List.filled(tiles.size * 3 + 1, u8(0))
@@ -70,18 +92,23 @@ inline fn store_color(edit colors: [u8], x: Size, measured: Rgb) {
 }
 
 // Passes `add` a PNG file in pieces. `next_row` fills in the colors of each of the wall's rows.
-pub fn write<E>(wall_shape: Shape, next_row: fn(edit [u8]) fails E, add: fn([u8]) fails E) {
-  cell = cell_size(wall_shape)
-  if cell == 1 {
-    return png.write(wall_shape, (_, edit line) => next_row(edit line), add)
+pub fn write<E>(site: Layout, next_row: fn(edit [u8]) fails E, add: fn([u8]) fails E) {
+  cell = cell_size(site.shape)
+  if cell == 1 and not site.has_openings() {
+    return png.write(site.shape, :rgb, (_, edit line) => next_row(edit line), add)
   }
 
-  var colors = List.filled(wall_shape.width * 3, u8(0))
+  shape = Shape { width: site.shape.width * cell, height: site.shape.height * cell }
+  var colors = List.filled(site.shape.width * 3, u8(0))
+  var opaque_line = List.filled(shape.width * 3, u8(0))
   png.write(
-    Shape { width: wall_shape.width * cell, height: wall_shape.height * cell },
+    shape,
+    if site.has_openings() { :rgb_alpha } else { :rgb },
     (y, edit line) => {
       if y % cell == 0 { next_row(edit colors) }
-      paint_line(colors, cell, y, edit line)
+      if not site.has_openings() { return paint_line(colors, cell, y, edit line) }
+      paint_line(colors, cell, y, edit opaque_line)
+      cut_openings(opaque_line, site, cell, y, edit line)
     },
     add,
   )
@@ -115,5 +142,36 @@ fn paint_line(colors: [u8], cell: Int, y: Size, edit line: [u8]) {
       at = (column * cell + offset) * 3
       line[at..at + 3].copy_from(if is_below_face or offset >= face { grout[..] } else { tile })
     }
+  }
+}
+
+spec fn is_cut(line: [u8], painted: [u8], site: Layout, cell: Int, y: Int, x: Int) -> Bool {
+  require cell > 0
+
+  0 <= x
+    and x * 4 + 4 <= line.size
+    and if site.has_opening_at(y / cell * site.shape.width + x / cell) {
+      line[x * 4 + 3] == 0
+    } else {
+      line[x * 4 + 3] == 255 and has_pixel(painted, x, line[x * 4..x * 4 + 3])
+    }
+}
+
+// Copies a painted line into one that has a fourth byte, the alpha, for each pixel.
+fn cut_openings(painted: [u8], site: Layout, cell: Int, y: Size, edit line: [u8]) {
+  require cell > 0
+
+  // An opening's whole cell is transparent, and every other pixel is opaque and as it was painted.
+  claim every x in 0..site.shape.width * cell { is_cut(line, painted, site, cell, y, x) }
+
+  first = y / cell * site.shape.width
+  for x in 0..site.shape.width * cell {
+    pixel: [u8; 4] = if site.is_opening(first + x / cell) {
+      [0, 0, 0, 0]
+    } else {
+      [painted[x * 3], painted[x * 3 + 1], painted[x * 3 + 2], 255]
+    }
+
+    line[x * 4..x * 4 + 4].copy_from(pixel)
   }
 }
