@@ -4,6 +4,7 @@
 import cli
 import io
 import system
+import ./color { Rgb }
 import ./layout { Layout }
 import ./names { NameIndex }
 import ./output
@@ -15,14 +16,16 @@ import ./png
 import ./png_reader
 import ./ppm
 import ./problem { Problem, refuse }
+import ./scaling
 import ./stock { Stock }
 import ./wall { Mismatch, Wall }
 
 // Arranges a stock of tiles into a picture, using every tile exactly once.
 data Options {
   stock: cli.File,  // a CSV file with the columns tile, color and, if you like, count
-  picture: cli.File,  // a PNG or PPM file with one pixel for each position
+  picture: cli.File,  // a PNG or PPM file with one pixel for each position, or any size with --wall
   out: cli.File,  // a new folder for the plan
+  wall: cli.File?,  // a PNG or PPM file with white for each position and black for each opening
   pins: List<cli.File>,  // a CSV file with the columns row, column and tile
   panel: Shape = Shape { width: 32, height: 32 },  // a panel's size, in tiles
   rounds: Size = 12,  // rounds of refining swaps
@@ -32,6 +35,7 @@ Options is cli.Cli {
   stock as "STOCK",
   picture as "PICTURE",
   out as "OUT",
+  wall as "--wall DRAWING",
   pins as "--pins FILE",
   panel as "--panel WxH"
 }
@@ -62,10 +66,23 @@ fn reading<T: Owned>(file: cli.File, work: fn() -> T fails Problem | io.Error) -
   }
 }
 
-fn decode_picture(file: [u8]) -> Picture {
-  if file.starts_with(png.signature) { return png_reader.decode(file) }
+fn decode_picture(file: [u8], stand_in: Rgb? = none) -> Picture {
+  if file.starts_with(png.signature) { return png_reader.decode(file, stand_in) }
   if file.starts_with(ppm.signature) { return ppm.decode(file) }
   refuse("it isn't a PNG or a binary PPM file")
+}
+
+// In a drawing, a cell that isn't opaque is read as this, and so refused in its turn.
+const gray: Rgb = 0x808080
+
+// Returns the wall's layout, and the picture with one pixel for each of its cells.
+fn read_target(options: Options) -> (Layout, Picture) {
+  art = reading(options.picture, () => decode_picture(io.read(options.picture.path())))
+  file = options.wall else return (Layout.full(art.shape), art)
+  site =
+    reading(file, () => Layout.of_drawing(decode_picture(io.read(file.path()), stand_in: gray)))
+  target = scaling.cover(art, site.shape)
+  (site, target)
 }
 
 // Even with no pins, indexing the names checks that each is listed once.
@@ -79,7 +96,7 @@ fn read_pins(options: Options, lots: Stock, site: Layout) -> Pins {
   }
 }
 
-fn describe(mismatch: Mismatch, shape: Shape, lots: Stock) -> Text {
+fn describe(mismatch: Mismatch, subject: Str, lots: Stock) -> Text {
   positions = mismatch.positions
   gap = (mismatch.tiles - positions).abs().with_commas()
   verdict = if mismatch.tiles < positions { "{gap} too few" } else { "{gap} too many" }
@@ -89,7 +106,7 @@ fn describe(mismatch: Mismatch, shape: Shape, lots: Stock) -> Text {
     "; the stock has no column \"count\", so each row is one tile"
   }
 
-  "the {shape} picture has {counted(positions, "position")} and the stock has "
+  "the {subject} has {counted(positions, "position")} and the stock has "
     + "{counted(mismatch.tiles, "tile")}, which is {verdict}{explanation}"
 }
 
@@ -115,11 +132,11 @@ fn print_summary(plan: Wall, grid: Grid) {
 
 fn run(options: Options) {
   lots = reading(options.stock, () => stock.read_stock(io.reader(options.stock.path())))
-  target = reading(options.picture, () => decode_picture(io.read(options.picture.path())))
-  site = Layout.full(target.shape)
+  (site, target) = read_target(options)
   fixed = read_pins(options, lots, site)
   plan = wall.arrange(lots, site, target, fixed, options.rounds) catch Mismatch(mismatch) {
-    fail Failure { reason: :refused, message: describe(mismatch, site.shape, lots) }
+    subject = "{site.shape} {if options.wall is none { "picture" } else { "wall" }}"
+    fail Failure { reason: :refused, message: describe(mismatch, subject, lots) }
   }
 
   grid = Grid { wall: site.shape, panel: options.panel }

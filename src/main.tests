@@ -320,3 +320,163 @@ test "only the header decides whether a refusal mentions the count column" with 
     }
   })
 }
+
+// A drawing, from rows such as ".#.", where # is an opening. Any other letter is a gray.
+fn drawing_file(rows: [Str]) -> List<u8> {
+  levels = rows.flat_map(row => row.bytes.map(cell => match cell {
+    '.' => u8('z')
+    '#' => 0
+    else => cell
+  }))
+
+  concat(["P6 {rows[0].size} {rows.size} 122\n", levels.flat_map(level => List.filled(3, level))])
+}
+
+fn write_site(lots: Str, art: [u8], rows: [Str]) {
+  write_file("stock.csv", "tile,color,count\n{lots}")
+  write_file("art.ppm", art)
+  write_file("wall.ppm", drawing_file(rows))
+}
+
+const with_wall = "stock.csv art.ppm plan --wall wall.ppm"
+const door_lots = "slate,#303030,3\nash,#7a7a7a,2\n"
+const door_art = "P6\n3 2\n255\n000zzz000zzzz00000"
+const list_header = "row,column,panel_row,panel_column,tile,color,pinned\n"
+
+fn summary(first_line: Str, error: Str) -> CommandResult {
+  CommandResult {
+    stdout: "{first_line}\ncolor error after splitting: {error}\ncolor error after 0 swaps: {error}\n",
+  }
+}
+
+test "a door gets no tile, and its wall's list works as pins" with scenarios {
+  with_tool(() => {
+    write_site(door_lots, door_art, ["...", ".#."])
+    expect run_command(with_wall) == summary("5 tiles on a 3x2 wall, in 1 panel", "0.00")
+    list = """
+      {list_header}1,1,1,1,slate,#303030,no
+      1,2,1,2,ash,#7a7a7a,no
+      1,3,1,3,slate,#303030,no
+      2,1,2,1,ash,#7a7a7a,no
+      2,3,2,3,slate,#303030,no
+
+      """
+
+    expect read_file("plan/panels/r1-c1.csv") == list
+    write_file("new.ppm", two_grays)
+    again = "stock.csv new.ppm again --wall wall.ppm --pins plan/panels/r1-c1.csv"
+    expect run_command(again).exit_code == 0
+    expect read_file("again/panels/r1-c1.csv") == list.replace(",no\n", ",yes\n")
+  })
+}
+
+test "a panel with no position gets no list, and the others keep their names" with scenarios {
+  with_tool(() => {
+    art = "P6\n5 2\n255\nAAA000AAAAAAzzz000zzzAAAAAAAAA"
+    write_site("slate,#303030,2\nash,#7a7a7a,2\n", art, ["#.##.", "..###"])
+    write_file("pins.csv", "row,column,tile\n1,5,slate\n2,1,ash\n")
+    expect run_command("{with_wall} --pins pins.csv --panel 2x2")
+      == summary("4 tiles on a 5x2 wall, in 2 panels", "19.16")
+    expect read_file("plan/panels/r1-c1.csv")
+      == "{list_header}1,2,1,2,slate,#303030,no\n2,1,2,1,ash,#7a7a7a,yes\n2,2,2,2,ash,#7a7a7a,no\n"
+    expect read_file("plan/panels/r1-c2.csv") is none
+    expect read_file("plan/panels/r1-c3.csv") == "{list_header}1,5,1,1,slate,#303030,yes\n"
+  })
+}
+
+test "a wide picture is cut off at the sides" with scenarios {
+  with_tool(() => {
+    art = "P6\n5 2\n255\n000@@@PPPdddxxx000@@@TTTdddxxx"
+    write_site("slate,#414141,1\nash,#656565,1\n", art, [".."])
+    expect run_command(with_wall) == summary("2 tiles on a 2x1 wall, in 1 panel", "0.00")
+  })
+}
+
+test "a tall picture is cut off at the top and the bottom" with scenarios {
+  with_tool(() => {
+    art = "P6\n2 5\n255\nzzzzzz000zzz@@@dddppp000zzzzzz"
+    write_site("slate,#383838,1\nflint,#585858,1\nsmoke,#4a4a4a,1\n", art, [".#", ".."])
+    expect run_command(with_wall) == summary("3 tiles on a 2x2 wall, in 1 panel", "0.00")
+  })
+}
+
+test "a small picture is scaled up" with scenarios {
+  with_tool(() => {
+    write_site("blue,#303c64,1\nplum,#553c4b,1\nrust,#793c31,1\n", "P6\n2 1\n255\n0<dy<1", ["..."])
+    write_file("pins.csv", "row,column,tile\n1,2,plum\n1,1,blue\n")
+    expect run_command("{with_wall} --pins pins.csv")
+      == summary("3 tiles on a 3x1 wall, in 1 panel", "0.00")
+  })
+}
+
+test "the stock has to match the wall's positions" with scenarios {
+  with_tool(() => {
+    write_site("slate,#303030,3\nash,#7a7a7a,3\n", "P6\n6 4\n255\n{"A".repeat(72)}", ["...", ".#."])
+    start = "the 3x2 wall has 5 positions and the stock has"
+    expect run_command(with_wall) == failure(1, "{start} 6 tiles, which is 1 too many")
+    write_file("stock.csv", "tile,color\na,#000000\n")
+    expect run_command(with_wall)
+      == failure(1, "{start} 1 tile, which is 4 too few{no_count_column}")
+    expect read_file_bytes("plan/preview.png") is none
+  })
+}
+
+test "a pin on an opening is refused" with scenarios {
+  with_tool(() => {
+    write_site(door_lots, door_art, ["...", ".#."])
+    write_file("pins.csv", "row,column,tile\n2,3,slate\n2,2,ash\n")
+    expect run_command("{with_wall} --pins pins.csv")
+      == failure(1, "pins.csv: line 3: row 2, column 2 is an opening")
+  })
+}
+
+const not_white_or_black =
+  "isn't opaque white (#ffffff) for a position, or opaque black (#000000) for an opening"
+
+test "a bad drawing is named" with scenarios {
+  with_tool(() => {
+    write_site(door_lots, door_art, ["...", "y#y"])
+    expect run_command(with_wall) == failure(1, "wall.ppm: row 2, column 1 {not_white_or_black}")
+    write_file("wall.ppm", drawing_file(["###", "###"]))
+    expect run_command(with_wall)
+      == failure(1, "wall.ppm: it has no position, since no cell is white")
+    expect run_command("stock.csv art.ppm plan --wall stock.csv")
+      == failure(1, "stock.csv: it isn't a PNG or a binary PPM file")
+    expect run_command("stock.csv art.ppm plan --wall none.png")
+      == failure(2, "none.png: no such file or folder")
+  })
+}
+
+// A PNG file of one row, whose pixels are 0xRRGGBBAA.
+fn png_row(pixels: [u32]) -> List<u8> {
+  var file = List<u8>()
+  png.write(
+    Shape { width: pixels.size, height: 1 },
+    :rgb_alpha,
+    (_, edit line) => line.copy_from(pixels.flat_map(pixel => pixel.be_bytes().list())),
+    piece => file.extend(piece),
+  )
+
+  file
+}
+
+test "a drawing's transparent cell is refused in its turn, as another color is" with scenarios {
+  with_tool(() => {
+    write_file("drawing.png", png_row([
+      0xffffffff,
+      each(u32(0), 0xfffffffe, 0xfefefeff),
+      0,
+      0x123456ff,
+    ]))
+    expect run_command("stock.csv wall.ppm plan --wall drawing.png")
+      == failure(1, "drawing.png: row 1, column 2 {not_white_or_black}")
+  })
+}
+
+test "the picture has to be opaque even where it's cut off" with scenarios {
+  with_tool(() => {
+    write_site("ash,#7a7a7a,1\n", png_row([0x7a7a7aff, 0x7a7a7aff, 0]), ["."])
+    expect run_command(with_wall)
+      == failure(1, "art.ppm: row 1, column 3 isn't opaque, and every position needs a color")
+  })
+}
