@@ -80,11 +80,12 @@ fn write_inputs(example: [Setting], palette: [Rgb], target: Picture) {
 
   write_file("stock.csv", stock_text)
   write_file("pins.csv", pins_text)
-  header = "P6 {target.shape.width} {target.shape.height} 255\n"
-  write_file(
-    "wall.ppm",
-    header.bytes + target.pixels.flat_map(pixel => color.channels(pixel).list()),
-  )
+  write_picture("wall.ppm", target)
+}
+
+fn write_picture(name: Str, image: Picture) {
+  header = "P6 {image.shape.width} {image.shape.height} 255\n"
+  write_file(name, header.bytes + image.pixels.flat_map(pixel => color.channels(pixel).list()))
 }
 
 // Returns the wall as its setters would lay it.
@@ -478,5 +479,75 @@ test "the picture has to be opaque even where it's cut off" with scenarios {
     write_site("ash,#7a7a7a,1\n", png_row([0x7a7a7aff, 0x7a7a7aff, 0]), ["."])
     expect run_command(with_wall)
       == failure(1, "art.ppm: row 1, column 3 isn't opaque, and every position needs a color")
+  })
+}
+
+// Plans a wall of at most 6 by 6, and returns all that's printed and saved.
+fn whole_plan(art: Picture, out: Str, options: Str) -> (CommandResult, List<List<u8>?>) {
+  write_picture("art.ppm", art)
+  outcome = run_command("stock.csv art.ppm {out} --pins pins.csv --panel 2x2{options}")
+  expect outcome.exit_code == 0
+  names = List.filled_by(9, i => "panels/r{i / 3 + 1}-c{i % 3 + 1}.csv") + ["preview.png"]
+  (outcome, names.map(name => read_file_bytes("{out}/{name}")))
+}
+
+// Writes a drawing, a stock of single tiles for it, and a pin at its last position.
+fn write_drawn_site(seed: Int, drawing: Picture) {
+  colors = samples.noise(seed, drawing.pixels.count(pixel => pixel != 0), 1).pixels
+  lots = List.filled_by(colors.size, i => "t{i},#{colors[i].hex(6)}\n")
+  write_file("stock.csv", "tile,color\n{lots.join("")}")
+  last = drawing.pixels.find_last_where(pixel => pixel != 0) else panic("it has a position")
+  width = drawing.shape.width
+  write_file("pins.csv", "row,column,tile\n{last / width + 1},{last % width + 1},t0\n")
+  write_picture("wall.ppm", drawing)
+}
+
+test "an all-white drawing of the picture's size changes nothing" (
+  seed: u16,
+  width: Small,
+  height: Small,
+) with scenarios {
+  with_tool(() => {
+    art = samples.noise(Int(seed) + 1, width, height)
+    write_drawn_site(seed, Picture {
+      shape: art.shape,
+      pixels: List.filled(width * height, 0xffffff),
+    })
+
+    expect whole_plan(art, "drawn", " --wall wall.ppm") == whole_plan(art, "plain", "")
+  })
+}
+
+test "colors that are under openings or cut off change nothing" (
+  seed: u16,
+  width: Small,
+  height: Small,
+  art_width: Small,
+  art_height: Small,
+) with scenarios {
+  with_tool(() => {
+    drawing = samples.drawing(seed, width, height)
+    write_drawn_site(seed, drawing)
+    art = samples.noise(Int(seed) + 1, art_width * 3, art_height * 3)
+
+    // Lengths are in cells. A pixel overlaps a cell if their centers are within `reach` both ways.
+    scale = max(F64(width) / F64(art.shape.width), F64(height) / F64(art.shape.height))
+    reach = (scale + 1.0) / 2.0 - 0.000001
+    var changed = copy art
+    for at in 0..art.pixels.size {
+      x = (F64(at % art.shape.width) + 0.5 - F64(art.shape.width) / 2.0) * scale + F64(width) / 2.0
+      y = (F64(at / art.shape.width) + 0.5 - F64(art.shape.height) / 2.0) * scale
+        + F64(height) / 2.0
+      is_seen = any cell, drawn in drawing.pixels {
+        drawn != 0
+          and (F64(cell % width) + 0.5 - x).abs() < reach
+          and (F64(cell / width) + 0.5 - y).abs() < reach
+      }
+
+      if not is_seen { changed.pixels[at] ^= 0x808080 }
+    }
+
+    expect whole_plan(changed, "changed", " --wall wall.ppm")
+      == whole_plan(art, "original", " --wall wall.ppm")
   })
 }
