@@ -66,6 +66,10 @@ pub proof fn count_is_full(words: [u64], end: Int) {
   if end > 0 { count_is_full(words, end - 1) }
 }
 
+pub proof fn count_is_zero(words: [u64], end: Int) {
+  claim (count_before(words, end) == 0) == every index in 0..end { not has(words, index) }
+}
+
 // How many bits are set.
 pub simd fn count(words: [u64]) -> Int {
   claim result == count_before(words, words.size * 64)

@@ -23,6 +23,17 @@ pub spec fn Layout.has_opening_at(self, cell: Int) -> Bool { bit_list.has(@openi
 // How many positions come before a cell. If it's a position itself, that's its number.
 pub spec fn Layout.position_of(self, cell: Int) -> Int { cell - count_before(@openings, cell) }
 
+// The cells that aren't openings get the positions' numbers in order, with none left out.
+pub proof fn positions_are_in_order(site: Layout, cell: Int, end: Int) {
+  require 0 <= cell <= end
+  decreases end
+  claim 0 <= site.position_of(cell) <= site.position_of(end)
+  claim site.position_of(end + 1) == site.position_of(end) + Int(not site.has_opening_at(end))
+  claim cell == end or site.has_opening_at(cell) or site.position_of(cell) < site.position_of(end)
+
+  if cell < end { positions_are_in_order(site, cell, end - 1) }
+}
+
 // A wall with no openings.
 pub fn Layout.full(shape: Shape) -> Layout {
   claim result.shape == shape and result.position_count == shape.area()
@@ -48,10 +59,21 @@ pub fn Layout.of_drawing(drawing: Picture) -> Layout {
   // The end of the last row is in a word too, so that the positions before it can be counted.
   var openings = List.filled(shape.area() / 64 + 1, u64(0)), position_count: Size = 0
   for cell, pixel in drawing.pixels {
+    invariant openings.size == shape.area() / 64 + 1
+    invariant every other in 0..openings.size * 64 {
+      bit_list.has(openings, other) == (other < cell and drawing.pixels[other] == black)
+    }
+
+    invariant every other in 0..cell { drawing.pixels[other] is 0xffffff | 0 }
+    invariant position_count == cell - count_before(openings, cell)
+    invariant (position_count > 0) == any other in 0..cell { drawing.pixels[other] == white }
+
     if pixel == white {
       position_count += 1
     } else if pixel == black {
+      spec earlier = openings
       bit_list.set(edit openings, cell)
+      prove count_before(openings, cell) == count_before(earlier, cell)
     } else {
       refuse(
         "row {cell / shape.width + 1}, column {cell % shape.width + 1} isn't opaque white "
@@ -61,6 +83,7 @@ pub fn Layout.of_drawing(drawing: Picture) -> Layout {
   }
 
   if position_count == 0 { refuse("it has no position, since no cell is white") }
+  proof bit_list.count_is_zero(openings, shape.area())
   if position_count == shape.area() { return Layout.full(shape) }
   before_word = bit_list.running_counts(openings)
   Layout { shape, position_count, openings, before_word }
@@ -109,6 +132,8 @@ pub fn Layout.wanted_colors(self, take target: Picture) -> List<Rgb> {
   var wanted = List<Rgb>()
   wanted.reserve_exact(@position_count)
   for cell, pixel in target.pixels {
+    invariant wanted.size == @position_of(cell) and wanted == @colors_before(target.pixels, cell)
+
     if not @is_opening(cell) { wanted.push(pixel) }
   }
 

@@ -32,17 +32,19 @@ pub spec fn has_pixel(line: [u8], x: Int, red_green_blue: [u8]) -> Bool {
     and line[x * 3 + 2] == red_green_blue[2]
 }
 
+// Unless this cell is an opening, it has a tile, whose color is at `x`.
+spec fn shows_cell(colors: [u8], x: Int, plan: Wall, lots: Stock, cell: Int) -> Bool {
+  if plan.layout.has_opening_at(cell) { return true }
+  lot = plan.tiles.get(plan.layout.position_of(cell)) else return false
+  has_pixel(colors, x, color.channels(lots.color_of(lot)))
+}
+
 // Returns the measured colors of some rows of the wall, with three bytes for each cell.
 pub fn colors_of_rows(plan: Wall, lots: Stock, first_row: Size, rows: Size) -> List<u8> {
   spec start = first_row * plan.layout.shape.width
   claim result.size == rows * plan.layout.shape.width * 3
   claim every x in 0..rows * plan.layout.shape.width {
-    plan.layout.has_opening_at(start + x)
-      or has_pixel(
-        result,
-        x,
-        color.channels(lots.color_of(plan.tiles[plan.layout.position_of(start + x)])),
-      )
+    shows_cell(result, x, plan, lots, start + x)
   }
 
   site = plan.layout
@@ -52,6 +54,11 @@ pub fn colors_of_rows(plan: Wall, lots: Stock, first_row: Size, rows: Size) -> L
   if not site.has_openings() { return packed }
   var colors = List.filled(cells * 3, u8(0)), next: Size = 0
   for x in 0..cells {
+    invariant colors.size == cells * 3
+      and next == site.position_of(first + x) - site.position_of(first)
+    invariant every done in 0..x { shows_cell(colors, done, plan, lots, first + done) }
+
+    proof layout.positions_are_in_order(site, first, first + x)
     if site.is_opening(first + x) { continue }
     colors[x * 3..x * 3 + 3].copy_from(packed[next * 3..next * 3 + 3])
     next += 1
