@@ -122,6 +122,21 @@ pub spec fn Layout.colors_before(self, pixels: [Rgb], end: Int) -> [Rgb] {
   range_list(0, end).filter(cell => not @has_opening_at(cell)).map(cell => pixels.get(cell) else 0)
 }
 
+// Each position has the color of its own cell, so that no other cell's matters.
+pub proof fn colors_are_their_cells(site: Layout, pixels: [Rgb], cell: Int, end: Int) {
+  require 0 <= cell < end <= pixels.size, not site.has_opening_at(cell)
+  decreases end
+  claim site.colors_before(pixels, end).size == site.position_of(end)
+  claim site.colors_before(pixels, end).get(site.position_of(cell)) == pixels[cell]
+
+  prove site.colors_before(pixels, cell).size == site.position_of(cell)
+  prove site.colors_before(pixels, end)
+    == site.colors_before(pixels, end - 1)
+      + if site.has_opening_at(end - 1) { [] } else { [pixels[end - 1]] }
+
+  if cell < end - 1 { colors_are_their_cells(site, pixels, cell, end - 1) }
+}
+
 // Returns a color for each position, and drops those under openings.
 pub fn Layout.wanted_colors(self, take target: Picture) -> List<Rgb> {
   require target.shape == @shape
