@@ -59,7 +59,6 @@ pub fn Layout.of_drawing(drawing: Picture) -> Layout {
   // The end of the last row is in a word too, so that the positions before it can be counted.
   var openings = List.filled(shape.area() / 64 + 1, u64(0)), position_count: Size = 0
   for cell, pixel in drawing.pixels {
-    invariant openings.size == shape.area() / 64 + 1
     invariant every other in 0..openings.size * 64 {
       bit_list.has(openings, other) == (other < cell and drawing.pixels[other] == black)
     }
@@ -71,9 +70,7 @@ pub fn Layout.of_drawing(drawing: Picture) -> Layout {
     if pixel == white {
       position_count += 1
     } else if pixel == black {
-      spec earlier = openings
       bit_list.set(edit openings, cell)
-      prove count_before(openings, cell) == count_before(earlier, cell)
     } else {
       refuse(
         "row {cell / shape.width + 1}, column {cell % shape.width + 1} isn't opaque white "

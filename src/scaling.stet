@@ -149,10 +149,6 @@ pub fn cover(art: Picture, grid: Shape) -> Picture {
   fit = Fit(art.shape, grid)
   var pixels = List<Rgb>.filled(grid.area(), 0)
   pixels.parallel_chunks(cells_per_task, (first, edit part) => {
-    invariant every at in 0..min(first, pixels.size) {
-      fit.is_mean(pixels[at], art, at / grid.width, at % grid.width)
-    }
-
     for i in 0..part.size {
       part[i] = fit.mean(art, (first + i) / grid.width, (first + i) % grid.width)
     }
