@@ -15,19 +15,41 @@ That prints the following, and tmp/demo/plan/preview.png shows the wall.
 
 The error is the root mean square distance in Oklab, on a scale where black to white is 100.
 
+A real wall has doors and windows. Draw it, and give the artwork at any size. This one has an arched
+door and a round window, and its picture is 800x600:
+
+    python3 demo/make_door.py tmp/door
+    tmp/mosaic tmp/door/stock.csv tmp/door/sunset.ppm tmp/door/plan --wall tmp/door/wall.ppm
+
+That prints the following, and the door and the window are transparent in the preview.
+
+    13,806 tiles on a 150x100 wall, in 20 panels
+    color error after splitting: 6.05
+    color error after 19,033 swaps: 5.84
+
 ## Usage
 
-    mosaic STOCK PICTURE OUT [--pins FILE] [--panel WxH] [--rounds N]
+    mosaic STOCK PICTURE OUT [--wall DRAWING] [--pins FILE] [--panel WxH] [--rounds N]
 
 - **STOCK** is a CSV file with the columns `tile` (a name), `color` (sRGB, as `#1a2b3c`) and `count`.
   Leave `count` out if each line is one tile. The tiles have to add up to the number of positions.
-- **PICTURE** is an opaque PNG or a binary PPM, with one pixel for each position on the wall. Save it
-  upright and in sRGB, since a PNG's profile, gamma and orientation tag are ignored.
+- **PICTURE** is an opaque PNG or a binary PPM, with one pixel for each position on the wall, or of
+  any size with `--wall`. Save it upright and in sRGB, since a PNG's profile, gamma and orientation
+  tag are ignored.
 - **OUT** is a new folder. It gets preview.png, and lists such as panels/r2-c3.csv for the second
   row of panels and the third column. A list's columns are `row`, `column`, `panel_row`,
   `panel_column`, `tile`, `color` and `pinned`. Rows and columns count from 1, at the top left.
   - Lists give names as written, so a spreadsheet may show `007` as 7, or run `=1+1` as a formula.
   - If OUT is an empty folder, it's replaced, so it may lose its permissions.
+- `--wall` names a drawing: a PNG or PPM file with one pixel for each cell of the wall's grid. White
+  (`#ffffff`) is a position, and black (`#000000`) is an opening, which gets no tile. Any other color
+  is refused, and so is transparency, so draw without smoothing.
+  - The picture is scaled, keeping its proportions, until it just covers the drawing. It's centered,
+    and what overhangs is cut off. A cell's color is the mean of the pixels under it.
+  - The stock has to match the positions, and the errors are taken over those alone.
+  - Rows, columns and panels count over the whole rectangle. An opening is on no list and can't be
+    pinned. A panel with no position gets no list, so r1-c3.csv may follow r1-c1.csv.
+  - Openings are transparent in the preview, so you can lay it over a photograph of the building.
 - `--pins` names a CSV file with the columns `row`, `column` and `tile`, and may be repeated. A
   setting list will do, so you can pin the panels that are already set and plan the rest again.
 - `--panel` is a panel's width and height in tiles, 32x32 by default.
@@ -39,6 +61,9 @@ It exits with 1 if an input is refused, 2 for a wrong option or a file that can'
 the plan can't be saved.
 
 ## How it works
+
+src/layout.stet numbers the positions, skipping any openings, and src/scaling.stet gives the picture
+one pixel for each cell. Matching then sees only the positions.
 
 The two main arrays hold the tiles and the positions, at eight bytes an item, and the tile at an
 index goes in the position at that index.
@@ -65,7 +90,9 @@ PNG photograph took:
 | every tile measured and named | none | 1.9 s | 335 MB |
 | every tile measured and named | the upper half's setting lists | 1.7 s | 335 MB |
 
-About 0.8 s of each goes on saving the plan, which one core does.
+About 0.8 s of each goes on saving the plan, which one core does. With `--wall`, a 4000x3000
+wall with a door took 1.2 s from a PPM picture of 800x600, and 1.9 s and 720 MB from one of
+12000x9000.
 
 ## What's proved
 
@@ -73,14 +100,23 @@ About 0.8 s of each goes on saving the plan, which one core does.
 files have been parsed, and they all stop before any is written. The claims are beside the code, and
 the longer arguments are in src/proofs/.
 
+**The drawing and the picture** (src/layout.stet and src/scaling.stet):
+
+- A drawing is refused exactly when it has a color other than white and black, or no white. Otherwise
+  its openings are just its black cells, and the other cells are the positions, in order.
+- The scaled picture covers the wall's rectangle, is centered on it exactly, and can't be smaller.
+- A cell's red, green and blue are the exact means of the picture's, weighted by the area that each
+  pixel covers, and rounded with halves going up.
+- The colors that are matched are just those of the positions' own cells, so none from an opening.
+
 **The finished wall** (`arrange` in src/wall.stet):
 
 - A stock is refused exactly when its lots' counts don't add up to the number of positions.
-- Otherwise the wall has the picture's shape, exactly the stock's tiles, and each pinned tile at its
-  pin.
-- The total error after refining is that of the finished wall against the picture, pins included.
-  It's at least one lower, for each swap, than the total that's given for splitting. With
-  `--rounds 0`, the two are equal.
+- Otherwise the wall has one tile for each position and none for an opening, exactly the stock's
+  tiles, and each pinned tile at its pin.
+- The total error after refining is that of the finished wall against the picture, over all the
+  positions, pins included. It's at least one lower, for each swap, than the total that's given for
+  splitting. With `--rounds 0`, the two are equal.
 
 **The steps,** from which that follows:
 
@@ -97,12 +133,16 @@ the longer arguments are in src/proofs/.
 
 **The lists and the preview:**
 
-- The panels cover each position exactly once.
+- The panels cover each cell exactly once, and a panel is judged to need a list exactly when it has
+  a position.
 - The bytes that are formatted for a panel's list are the header and then one line for each of its
-  positions, with the right numbers and the name, color and pin of the wall's tile there. A name
-  with a comma or a quote is quoted, provided that such a name was noticed as the stock was read.
+  positions, with the right numbers and the name, color and pin of the wall's tile there. An opening
+  has no line. A name with a comma or a quote is quoted, provided that such a name was noticed as the
+  stock was read.
 - The colors that are gathered for the preview's rows are those of the wall's tiles. When a row is
   enlarged, each pixel has its own tile's color, except for the grout at the edges of its cell.
+  When its openings are cut out, all of their pixels are fully transparent, and the rest are opaque
+  and unchanged.
 
 Getting those bytes and rows into the right files is only tested.
 
@@ -123,15 +163,21 @@ to stop a run.
 **Only tested:**
 
 - Reading the CSV, PNG and PPM files. That includes finding a tile by its name, passing on every pin
-  in a file, and noticing names that need quotes.
+  in a file, turning its row and column into a position or refusing it on an opening, and noticing
+  names that need quotes.
+- Which cell a drawing's refusal names, and that a transparent cell is refused.
+- That, over a whole run, colors under openings or cut off change nothing, and an all-white drawing
+  of the picture's size gives the same files as none.
 - That the conversion is Oklab, the choice of direction, and how good the matching is.
 - That a refusal says when the stock has no `count` column.
 - That a flat area's tiles are scattered.
 - That the error after splitting is right when refining follows, that every swap is counted, and
   turning both totals into the printed figures.
-- Sharing the output among the cores, naming the lists, and encoding the preview as a PNG file.
+- Sharing the output among the cores, naming and counting the lists, dropping those of panels with
+  no position, and encoding the preview as a PNG file.
 - That OUT appears whole or not at all, and that nothing is overwritten.
 - That the plan is the same on any number of cores.
 
 src/main.tests runs the whole program on generated inputs and reads the plan back. test/large.sh
-checks a plan of two million tiles with a separate reader.
+checks a plan of two million tiles with a separate reader. test/door.sh does the same for walls with
+openings, and compares the scaling with one in exact fractions.
