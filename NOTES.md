@@ -1,13 +1,13 @@
 # Notes
 
 ## Open questions about the spec
-None.
+- Should `--swap` be able to move a pinned tile? Its ticket doesn't mention pins, so rule 3 stands, and such a swap is refused. To move one, change the pin.
 
 ## Rules that must always hold
 1. Every tile is used exactly once.
 2. A stock that doesn't match the number of positions is refused.
-3. Tiles pinned by the artists never move.
-4. A refining swap is accepted only if it lowers the total color error.
+3. Tiles pinned by the artists never move, even by `--swap`.
+4. A refining swap is accepted only if it lowers the total color error. A swap by hand is no part of refining, and may raise it.
 5. The preview and the setting lists show the same wall, and each position is on exactly one list.
 6. A run never overwrites anything, and never leaves part of a plan that could pass for a whole one.
 7. Adding blank rows anywhere in a stock or a pins file never changes the plan, in a file of any size.
@@ -16,6 +16,9 @@ None.
 10. No tile ever goes in an opening. Every position gets exactly one tile.
 11. The picture's colors under openings, or in the part that's cut off, never change the plan or the printed errors. A pixel that's partly under a position counts for that part.
 12. An all-white drawing of the picture's size gives the same files as no drawing.
+13. Every position that no swap by hand names has the tile that it would have without `--swap`.
+14. The last error that's printed is that of the wall that the preview and the lists show.
+15. Without `--swap`, the option changes no answer and costs no time.
 
 ## Other rules
 - Color error is the squared distance in Oklab between a tile and the picture at its position, with each coordinate rounded to a thousandth. The total is the sum over the positions, so openings don't count.
@@ -33,6 +36,9 @@ None.
 - A count is from 0 to 4,294,967,295, and a picture, a wall or a panel has at most 2,147,483,647 pixels or cells, openings included, since both are kept in 32 bits.
 - If a stock with no `count` column has too few or too many tiles, the message ends with `; the stock has no column "count", so each row is one tile`. If it matches the wall, there's no warning.
 - A pin is refused if it's off the wall, is on an opening, names an unknown tile, needs more of a tile than the stock has, or disagrees with another pin. The same pin twice counts once.
+- A swap by hand that would put another tile at a pin is refused with exit code 1, even if a later swap would put it back. One that changes nothing, because it names one position twice or two tiles of one lot, is accepted and counted, and the pin stays where it is.
+- A swap's numbers may have leading zeros and any number of digits, so a huge one is off the wall and not a wrong option.
+- Only one swap is refused: the first that names an opening or a cell off the wall, or else the first that would move a pinned tile. If it names both an opening and a cell off the wall, the message is about the opening.
 - A picture's colors are taken to be sRGB, and are rounded to eight bits a channel. A PNG file's profile, gamma and orientation tag are ignored.
 - A PPM file is refused if a comment comes directly after the maximum value.
 - Panels are laid from the top left, so those at the right and bottom edges may be smaller. One with no position gets no list and isn't counted in the summary, but still counts in the others' names.
