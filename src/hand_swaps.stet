@@ -2,7 +2,11 @@
 import ./color { Rgb }
 import ./layout { Layout }
 import ./picture { Picture }
+import ./pins { Pins }
 import ./problem
+import ./stock { Stock }
+import ./swatches
+import ./wall { Wall }
 
 // Both count from 1, as in the lists. It may be off the wall.
 pub data Cell { row: Size, column: Size }
@@ -62,4 +66,37 @@ fn HandSwap.locate(self, site: Layout, target: Picture) -> (Spot, Spot) {
 fn Cell.spot(self, site: Layout, target: Picture) -> Spot {
   number = @number(site)
   Spot { position: site.positions_before(number), wanted: target.pixels[number] }
+}
+
+// Plans the wall and then makes the swaps, in order. Returns it with its total error after those.
+pub fn arrange_and_swap(
+  lots: Stock,
+  site: Layout,
+  take target: Picture,
+  fixed: Pins,
+  rounds: Size,
+  swaps: [HandSwap],
+) -> (Wall, Int) {
+  require target.shape == site.shape
+  proved require fixed.are_for(lots, site.position_count)
+
+  // Arranging frees the picture, so the few colors that the swaps need are looked up first.
+  pairs = swaps.map(each => each.locate(site, target))
+  var plan = wall.arrange(lots, site, target, fixed, rounds)
+  var error = plan.progress.error_after_refining
+  for i, (first, second) in pairs {
+    before = first.error(plan, lots) + second.error(plan, lots)
+    if not plan.try_swap(first.position, second.position) {
+      swaps[i].refuse("it would move a pinned tile")
+    }
+
+    error += first.error(plan, lots) + second.error(plan, lots) - before
+  }
+
+  if not swaps.is_empty() { wall.check_wall(plan.tiles, lots, fixed) }
+  (plan, error)
+}
+
+fn Spot.error(self, plan: Wall, lots: Stock) -> Int {
+  swatches.tile_error(lots, plan.tiles[@position], @wanted)
 }

@@ -1,4 +1,7 @@
+import random
+import ./color
 import ./picture { Shape }
+import ./plain_color
 import ./problem { Problem }
 import ./samples
 
@@ -66,4 +69,78 @@ test "an opening is refused, whatever it's swapped with" {
   expect swap_of(text).locate(wall_with_window(), samples.noise(1, 3, 2)) fails Problem {
     message: "--swap \"{text}\": row 1, column 2 is an opening",
   }
+}
+
+// Returns the tiles of a 4x1 wall whose plan is [0, 1, 0, 2], with the first one pinned.
+fn swap_beside_pin(texts: [Str]) -> List<u32> {
+  lots = samples.stock_of([(0x000000, 2), (0x808080, 1), (0xffffff, 1)])
+  target = Picture { shape: Shape { width: 4, height: 1 }, pixels: [0, 0x808080, 0, 0xffffff] }
+  var fixed = Pins(lots, 4)
+  fixed.add(lots, 0, 0)
+  (plan, _) =
+    arrange_and_swap(lots, Layout.full(target.shape), target, fixed, 1, texts.map(swap_of))
+  expect plan.pinned == [1]
+  plan.tiles
+}
+
+fn moves_pin(text: Str) -> Text { "--swap \"{text}\": it would move a pinned tile" }
+
+test "a pinned tile isn't moved, even to be put back" {
+  text = each("1,1:1,2", "1,4:1,1")
+  expect swap_beside_pin([text]) fails Problem { message: moves_pin(text) }
+  expect swap_beside_pin([text, text]) fails Problem { message: moves_pin(text) }
+}
+
+test "a swap may name a pin if it changes nothing on the wall that the one before left" {
+  expect swap_beside_pin(["1,1:1,1", "1,1:1,3"]) == [0, 1, 0, 2]
+  expect swap_beside_pin(["1,2:1,3", "1,1:1,2"]) == [0, 0, 1, 2]
+  expect swap_beside_pin(["1,2:1,3", "1,1:1,3"]) fails Problem { message: moves_pin("1,1:1,3") }
+}
+
+type Small = Int where 1 <= it <= 12
+
+test "the swaps are made in order on the usual plan, and the error is the finished wall's" (
+  seed: u16,
+  width: Small,
+  height: Small,
+  wishes: [(u8, u8)],
+) {
+  var rng = random.new(seed)
+  drawing = samples.drawing(seed, width, height)
+  (site, target) = (Layout.of_drawing(drawing), samples.noise(Int(seed) + 1, width, height))
+  cells = List.filled_by(width * height, cell => cell).filter(cell => drawing.pixels[cell] != 0)
+  var counts = List<(Rgb, u32)>.filled_by(1 + rng.below(20), _ => (u32(rng.below(1 << 24)), 0))
+  for _ in cells { counts[rng.below(counts.size)].1 += 1 }
+  lots = samples.stock_of(counts)
+  var fixed = Pins(lots, cells.size)
+  for _ in 0..rng.below(cells.size) {
+    fixed.add(lots, u32(rng.below(cells.size)), u32(rng.below(counts.size))) catch _ { continue }
+  }
+
+  usual = wall.arrange(lots, site, target, fixed, 2)
+  names = cells.map(cell => "{cell / width + 1},{cell % width + 1}")
+  var tiles = copy usual.tiles, swaps = List<HandSwap>()
+  for wish in wishes {
+    (first, second) = (Int(wish.0) % cells.size, Int(wish.1) % cells.size)
+    asked = swap_of("{names[first]}:{names[second]}")
+    var next = copy tiles
+    (next[first], next[second]) = (tiles[second], tiles[first])
+    if any at, tile in next { fixed.lot_at(at) is some(pin) and tile != pin } {
+      expect arrange_and_swap(lots, site, target, fixed, 2, swaps + [asked]) fails Problem {
+        message: moves_pin(asked.given),
+      }
+    } else {
+      tiles = next
+      swaps.push(asked)
+    }
+  }
+
+  (plan, error) = arrange_and_swap(lots, site, target, fixed, 2, swaps)
+  expect (plan.tiles, plan.progress, plan.pinned) == (tiles, usual.progress, usual.pinned)
+  errors = List.filled_by(cells.size, at => {
+    measured = plain_color.of_rgb(counts[tiles[at]].0)
+    color.error_between(measured, plain_color.of_rgb(target.pixels[cells[at]]))
+  })
+
+  expect error == errors.sum()
 }

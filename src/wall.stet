@@ -36,6 +36,13 @@ pub fn Wall.row(self, row: Size) -> [u32] {
 
 pub inline fn Wall.is_pinned(self, position: Size) -> Bool { bit_list.is_set(@pinned, position) }
 
+// Returns false, and changes nothing, if that would put another tile at a pin.
+pub fn Wall.try_swap(edit self, first: Size, second: Size) -> Bool {
+  if @tiles[first] != @tiles[second] and (@is_pinned(first) or @is_pinned(second)) { return false }
+  @tiles.swap(first, second)
+  true
+}
+
 // Each lot has as many tiles among these as it has in the stock, and there are no others.
 pub spec fn is_exactly_the_stock(tiles: [u32], lots: Stock) -> Bool {
   (every tile in tiles { tile < lots.lot_count }) and every lot in 0..lots.lot_count {
@@ -116,7 +123,7 @@ pub fn arrange(lots: Stock, site: Layout, take target: Picture, fixed: Pins, rou
 
 // A right wall passes, and the caller has to prove that it's right. So this is only a defense
 // against what no proof covers, such as a faulty compiler or memory.
-fn check_wall(tiles: [u32], lots: Stock, fixed: Pins) {
+pub fn check_wall(tiles: [u32], lots: Stock, fixed: Pins) {
   proved require is_exactly_the_stock(tiles, lots) and has_every_pin(tiles, fixed)
   proved require tiles.size <= picture.max_positions
   claim never panics
