@@ -5,6 +5,7 @@ import cli
 import io
 import system
 import ./color { Rgb }
+import ./hand_swaps { HandSwap }
 import ./layout { Layout }
 import ./names { NameIndex }
 import ./output
@@ -29,6 +30,7 @@ data Options {
   pins: List<cli.File>,  // a CSV file with the columns row, column and tile
   panel: Shape = Shape { width: 32, height: 32 },  // a panel's size, in tiles
   rounds: Size = 12,  // rounds of refining swaps
+  swaps: List<HandSwap>,  // two positions whose tiles trade places once the wall is planned
 }
 
 Options is cli.Cli {
@@ -37,7 +39,8 @@ Options is cli.Cli {
   out as "OUT",
   wall as "--wall DRAWING",
   pins as "--pins FILE",
-  panel as "--panel WxH"
+  panel as "--panel WxH",
+  swaps as "--swap ROW,COLUMN:ROW,COLUMN"
 }
 
 table Reason | exit_code: u8 {
@@ -119,7 +122,7 @@ fn typical_error(total: Int, plan: Wall) -> Text {
   ((F64(total) / F64(plan.tiles.size)).sqrt() / 10.0).to_fixed(2)
 }
 
-fn print_summary(plan: Wall, grid: Grid) {
+fn print_summary(plan: Wall, grid: Grid, swaps_by_hand: Size, final_error: Int) {
   (shape, progress) = (plan.layout.shape, plan.progress)
   panel_count = grid.list_count(plan.layout)
   Console.print(
@@ -128,15 +131,26 @@ fn print_summary(plan: Wall, grid: Grid) {
   Console.print("color error after splitting: {typical_error(progress.error_after_split, plan)}")
   refined = typical_error(progress.error_after_refining, plan)
   Console.print("color error after {counted(progress.swaps, "swap")}: {refined}")
+  if swaps_by_hand > 0 {
+    finished = typical_error(final_error, plan)
+    Console.print("color error after {counted(swaps_by_hand, "swap")} by hand: {finished}")
+  }
 }
 
 fn run(options: Options) {
   lots = reading(options.stock, () => stock.read_stock(io.reader(options.stock.path())))
   (site, target) = read_target(options)
   fixed = read_pins(options, lots, site)
-  plan = wall.arrange(lots, site, target, fixed, options.rounds) catch Mismatch(mismatch) {
+  (plan, final_error) = hand_swaps.arrange_and_swap(
+    lots, site, target, fixed, options.rounds, options.swaps,
+  ) catch e {
     subject = "{site.shape} {if options.wall is none { "picture" } else { "wall" }}"
-    fail Failure { reason: :refused, message: describe(mismatch, subject, lots) }
+    message = match e {
+      Mismatch(mismatch) => describe(mismatch, subject, lots)
+      Problem(found) => found.message
+    }
+
+    fail Failure { reason: :refused, message }
   }
 
   grid = Grid { wall: site.shape, panel: options.panel }
@@ -144,7 +158,7 @@ fn run(options: Options) {
     fail Failure { reason: :not_saved, message: "{options.out.text()}: {e.text()}" }
   }
 
-  print_summary(plan, grid)
+  print_summary(plan, grid, options.swaps.size, final_error)
 }
 
 fn main() -> u8 {

@@ -89,11 +89,11 @@ fn write_picture(name: Str, image: Picture) {
 }
 
 // Returns the wall as its setters would lay it.
-fn read_lists(shape: Shape, panel: Shape, palette: [Rgb]) -> List<Setting> {
+fn read_lists(shape: Shape, panel: Shape, palette: [Rgb], out: Str = "plan") -> List<Setting> {
   var laid = List<Setting?>.filled(shape.area(), none)
   for top in 0..shape.height by panel.height {
     for left in 0..shape.width by panel.width {
-      name = "plan/panels/r{top / panel.height + 1}-c{left / panel.width + 1}.csv"
+      name = "{out}/panels/r{top / panel.height + 1}-c{left / panel.width + 1}.csv"
       for cells in csv.rows(read_file(name) else panic("{name} is missing"), ',')[1..] {
         numbers = cells[..4].map(cell => (cell.to_int() else panic("it isn't a number")) - 1)
         (row, column) = (numbers[0], numbers[1])
@@ -110,8 +110,8 @@ fn read_lists(shape: Shape, panel: Shape, palette: [Rgb]) -> List<Setting> {
 }
 
 // So small a wall has 24 pixels for a tile, of which the last is grout.
-fn expect_previewed(laid: [Setting], shape: Shape, palette: [Rgb]) {
-  shown = png_reader.decode(read_file_bytes("plan/preview.png") else panic("it's missing"))
+fn expect_previewed(laid: [Setting], shape: Shape, palette: [Rgb], out: Str = "plan") {
+  shown = png_reader.decode(read_file_bytes("{out}/preview.png") else panic("it's missing"))
   expect shown.shape == Shape { width: shape.width * 24, height: shape.height * 24 }
   expect shown.pixels == List.filled_by(shown.pixels.size, at => {
     (y, x) = (at / shown.shape.width, at % shown.shape.width)
@@ -549,5 +549,135 @@ test "colors that are under openings or cut off change nothing" (
 
     expect whole_plan(changed, "changed", " --wall wall.ppm")
       == whole_plan(art, "original", " --wall wall.ppm")
+  })
+}
+
+// Writes a 3x2 picture of black, white, red, green, blue and yellow, and a tile for each.
+fn write_six_colors() {
+  write_file("stock.csv", "tile,color\n{five_tiles}milk,#f0ece0\n")
+  write_file("art.ppm", "P6\n3 2\n122\n...zzzz...z...zzz.".replace(".", "\u{0}"))
+}
+
+const five_tiles = "coal,#18161a\nbrick,#b03428\nmoss,#54a048\nnavy,#203096\nstraw,#e2cc60\n"
+
+fn with_last_line(usual: CommandResult, line: Str) -> CommandResult {
+  CommandResult { stdout: "{usual.stdout}color error after {line}\n" }
+}
+
+test "a swap by hand may raise the error, which a fourth line gives" with scenarios {
+  with_tool(() => {
+    write_file("stock.csv", "tile,color\nblack,#000000\nwhite,#ffffff\n")
+    write_file("art.ppm", "P6\n2 1\n122\n\u{0}\u{0}\u{0}zzz")
+    expect run_command("stock.csv art.ppm plan --swap 1,1:1,2")
+      == with_last_line(plan_of_two("0.00"), "1 swap by hand: 100.00")
+  })
+}
+
+test "tiles are swapped between panels" with scenarios {
+  with_tool(() => {
+    write_six_colors()
+    usual = summary("6 tiles on a 3x2 wall, in 4 panels", "18.05")
+    expect run_command("stock.csv art.ppm plan --panel 2x1 --swap 1,3:2,1")
+      == with_last_line(usual, "1 swap by hand: 28.60")
+    expect read_file("plan/panels/r1-c2.csv") == "{list_header}1,3,1,1,moss,#54a048,no\n"
+    expect read_file("plan/panels/r2-c1.csv")
+      == "{list_header}2,1,1,1,brick,#b03428,no\n2,2,1,2,navy,#203096,no\n"
+  })
+}
+
+test "swaps are made in order, and all of them are counted" with scenarios {
+  with_tool(() => {
+    write_six_colors()
+    (swaps, last_line) = each(
+      ("--swap 1,1:1,2 --swap 1,2:2,3", "2 swaps by hand: 53.07"),
+      ("--swap 1,2:2,2 --swap 2,3:2,3 --swap 2,2:1,2", "3 swaps by hand: 18.05"),
+    )
+
+    expect run_command("stock.csv art.ppm plan {swaps}")
+      == with_last_line(summary("6 tiles on a 3x2 wall, in 1 panel", "18.05"), last_line)
+  })
+}
+
+test "a swap counts openings in its columns, and can't name one" with scenarios {
+  with_tool(() => {
+    top = "......zzzzzzz..z..".replace(".", "\u{0}")
+    bottom = ".z..z...z..zzz.zz.".replace(".", "\u{0}")
+    write_file("stock.csv", "tile,color\n{five_tiles}")
+    write_file("art.ppm", "P6\n6 4\n122\n{top}{top}{bottom}{bottom}")
+    write_file("wall.ppm", drawing_file([".#.", "..."]))
+    expect run_command("{with_wall} --swap 1,1:1,2")
+      == failure(1, "--swap \"1,1:1,2\": row 1, column 2 is an opening")
+    expect read_file_bytes("plan/preview.png") is none
+    expect run_command("{with_wall} --swap 1,3:2,2") == CommandResult {
+      stdout: """
+        5 tiles on a 3x2 wall, in 1 panel
+        color error after splitting: 23.09
+        color error after 1 swap: 19.59
+        color error after 1 swap by hand: 32.56
+
+        """,
+    }
+  })
+}
+
+test "nothing is written if a swap is off the wall, or would move a pin" with scenarios {
+  with_tool(() => {
+    write_six_colors()
+    off_wall = "it names a cell off the wall, whose rows are 1 to 2 and columns 1 to 3"
+    expect run_command("stock.csv art.ppm plan --swap 1,1:2,3 --swap 1,1:3,2")
+      == failure(1, "--swap \"1,1:3,2\": {off_wall}")
+    write_file("pins.csv", "row,column,tile\n2,2,navy\n")
+    expect run_command("stock.csv art.ppm plan --pins pins.csv --swap 1,1:2,3 --swap 1,1:02,2")
+      == failure(1, "--swap \"1,1:02,2\": it would move a pinned tile")
+    expect read_file_bytes("plan/preview.png") is none
+  })
+}
+
+test "a swap in another form is a wrong option" with scenarios {
+  with_tool(() => {
+    write_six_colors()
+    form = "must be the row and column of two positions, such as 12,40:87,3"
+    expect run_command("stock.csv art.ppm plan --swap {each("1,1:2", "-1,1:2,2")}")
+      == failure(2, "--swap {form} (see --help)")
+  })
+}
+
+test "the lists, the preview and the last error are all of the wall after the swaps" (
+  seed: u16,
+  width: Small,
+  height: Small,
+  swap_count: Small,
+) with scenarios {
+  with_tool(() => {
+    var rng = random.new(seed)
+    palette = List<Rgb>.filled_by(sample_names.size, _ => u32(rng.below(1 << 24)))
+    target = samples.noise(Int(seed) + 1, width, height)
+    example = List.filled_by(width * height, at => {
+      Setting { lot: rng.below(palette.size), is_pinned: at > 0 and rng.below(4) == 0 }
+    })
+
+    write_inputs(example, palette, target)
+    (command, panel) =
+      ("stock.csv wall.ppm plan --pins pins.csv --panel 2x2", Shape { width: 2, height: 2 })
+    usual = run_command(command)
+    var laid = read_lists(target.shape, panel, palette), options = ""
+    free = List.filled_by(laid.size, at => at).filter(at => not laid[at].is_pinned)
+    for _ in 0..swap_count {
+      (a, b) = (free[rng.below(free.size)], free[rng.below(free.size)])
+      options.add(" --swap {a / width + 1},{a % width + 1}:{b / width + 1},{b % width + 1}")
+      laid.swap(a, b)
+    }
+
+    outcome = run_command(command.replace("plan", "swapped") + options)
+    expect read_lists(target.shape, panel, palette, "swapped") == laid
+    expect_previewed(laid, target.shape, palette, "swapped")
+    errors = List.filled_by(laid.size, at => {
+      measured = plain_color.of_rgb(palette[laid[at].lot])
+      color.error_between(measured, plain_color.of_rgb(target.pixels[at]))
+    })
+
+    typical = (F64(errors.sum()) / F64(laid.size)).sqrt() / 10.0
+    noun = if swap_count == 1 { "swap" } else { "swaps" }
+    expect outcome == with_last_line(usual, "{swap_count} {noun} by hand: {typical.to_fixed(2)}")
   })
 }
