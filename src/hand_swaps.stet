@@ -1,4 +1,6 @@
 // The swaps that people ask for with --swap, which are made once the wall has been planned.
+part proofs/hand_swaps
+
 import ./color { Rgb }
 import ./layout { Layout }
 import ./picture { Picture }
@@ -24,6 +26,16 @@ fn Cell.is_within(self, site: Layout) -> Bool {
 // Its number in the layout.
 fn Cell.number(self, site: Layout) -> Size { (@row - 1) * site.shape.width + @column - 1 }
 
+spec fn Cell.is_position(self, site: Layout) -> Bool {
+  1 <= @row <= site.shape.height
+    and 1 <= @column <= site.shape.width
+    and not site.has_opening_at((@row - 1) * site.shape.width + @column - 1)
+}
+
+spec fn Cell.position(self, site: Layout) -> Int {
+  site.position_of((@row - 1) * site.shape.width + @column - 1)
+}
+
 pub data HandSwap { given: Text, first: Cell, second: Cell }
 
 pub HandSwap is Shown {
@@ -44,8 +56,22 @@ fn HandSwap.refuse(self, reason: Str) -> never { problem.refuse("--swap \"{@give
 // A position, and the color that the picture wants there.
 data Spot { position: Size, wanted: Rgb }
 
+// `wanted` has a color for each position.
+spec fn Spot.is_at(self, cell: Cell, site: Layout, wanted: [Rgb]) -> Bool {
+  @position == cell.position(site) and wanted.get(@position) == @wanted
+}
+
+spec fn HandSwap.names_positions(self, site: Layout) -> Bool {
+  @first.is_position(site) and @second.is_position(site)
+}
+
 fn HandSwap.locate(self, site: Layout, target: Picture) -> (Spot, Spot) {
   require target.shape == site.shape
+  spec wanted = site.colors_before(target.pixels, site.shape.area())
+  claim succeeds == @names_positions(site)
+  claim if succeeds {
+    result.0.is_at(@first, site, wanted) and result.1.is_at(@second, site, wanted)
+  }
 
   for cell in [@first, @second] {
     if cell.is_within(site) and site.is_opening(cell.number(site)) {
@@ -64,8 +90,40 @@ fn HandSwap.locate(self, site: Layout, target: Picture) -> (Spot, Spot) {
 }
 
 fn Cell.spot(self, site: Layout, target: Picture) -> Spot {
+  proved require target.shape == site.shape and @is_position(site)
+  claim result.is_at(self, site, site.colors_before(target.pixels, site.shape.area()))
+
   number = @number(site)
+  proof layout.colors_are_their_cells(site, target.pixels, number, site.shape.area())
   Spot { position: site.positions_before(number), wanted: target.pixels[number] }
+}
+
+// The wall once the first `count` swaps have been made, each on the wall that the one before left.
+spec fn after_swaps(tiles: [u32], site: Layout, swaps: [HandSwap], count: Int) -> [u32] {
+  decreases count
+  claim result.size == tiles.size
+
+  last = swaps.get(count - 1) else return tiles
+  before = after_swaps(tiles, site, swaps, count - 1)
+  (first, second) = (last.first.position(site), last.second.position(site))
+  if 0 <= first < tiles.size and 0 <= second < tiles.size {
+    before.swapped(first, second)
+  } else {
+    before
+  }
+}
+
+spec fn is_named(position: Int, site: Layout, swaps: [HandSwap]) -> Bool {
+  any each in swaps {
+    position == each.first.position(site) or position == each.second.position(site)
+  }
+}
+
+// After each of the first `count` swaps, every pin has its tile.
+spec fn keeps_pins(tiles: [u32], site: Layout, fixed: Pins, swaps: [HandSwap], count: Int) -> Bool {
+  every i in 0..count {
+    wall.has_every_pin(after_swaps(tiles, site, swaps, i + 1), fixed)
+  }
 }
 
 // Plans the wall and then makes the swaps, in order. Returns it with its total error after those.
@@ -79,20 +137,80 @@ pub fn arrange_and_swap(
 ) -> (Wall, Int) {
   require target.shape == site.shape
   proved require fixed.are_for(lots, site.position_count)
+  spec wanted = site.colors_before(old target.pixels, site.shape.area())
+  spec is_plannable = lots.all_counts().sum() == site.position_count
+
+  // The wall and the summary are the usual ones, with the swaps then made in order.
+  claim if succeeds {
+    usual = wall.arrange(lots, site, old target, fixed, rounds)
+    result.0.tiles == after_swaps(usual.tiles, site, swaps, swaps.size)
+      and result.0.progress == usual.progress
+      and every position, tile in result.0.tiles {
+        is_named(position, site, swaps) or tile == usual.tiles[position]
+      }
+  }
+
+  // No swap loses a tile or moves a pin, and the error is the finished wall's.
+  claim if succeeds {
+    result.0.layout == site and wall.is_exactly_the_stock(result.0.tiles, lots)
+  }
+
+  claim if succeeds {
+    wall.has_every_pin(result.0.tiles, fixed) and result.0.pinned == fixed.pinned
+  }
+
+  claim if succeeds { result.1 == wall.picture_error(result.0.tiles, lots, wanted) }
+
+  // Apart from a stock that doesn't match, it only refuses a swap that names something other than
+  // a position, or would leave a pin without its tile.
+  claim succeeds
+    == (is_plannable
+      and (every each in swaps { each.names_positions(site) })
+      and keeps_pins(
+        wall.arrange(lots, site, old target, fixed, rounds).tiles,
+        site,
+        fixed,
+        swaps,
+        swaps.size,
+      ))
 
   // Arranging frees the picture, so the few colors that the swaps need are looked up first.
-  pairs = swaps.map(each => each.locate(site, target))
+  var pairs = List<(Spot, Spot)>()
+  for i, each in swaps {
+    invariant are_located(pairs, swaps[..i], site, wanted)
+
+    pairs.push(each.locate(site, target))
+  }
+
   var plan = wall.arrange(lots, site, target, fixed, rounds)
+  spec usual = plan
   var error = plan.progress.error_after_refining
   for i, (first, second) in pairs {
+    invariant plan.layout == site
+      and plan.progress == usual.progress
+      and plan.pinned == fixed.pinned
+    invariant plan.tiles == after_swaps(usual.tiles, site, swaps, i)
+    invariant keeps_pins(usual.tiles, site, fixed, swaps, i)
+    invariant wall.is_exactly_the_stock(plan.tiles, lots) and wall.has_every_pin(plan.tiles, fixed)
+    invariant error == wall.picture_error(plan.tiles, lots, wanted)
+
+    proof swap_keeps_the_stock(plan.tiles, lots, first.position, second.position)
+    proof error_after_swap(plan.tiles, lots, wanted, first, second)
     before = first.error(plan, lots) + second.error(plan, lots)
     if not plan.try_swap(first.position, second.position) {
+      spec moved = after_swaps(usual.tiles, site, swaps, i + 1)
+      prove moved == plan.tiles.swapped(first.position, second.position)
+      prove not (wall.is_kept(moved, fixed, first.position)
+        and wall.is_kept(moved, fixed, second.position))
+      prove not wall.has_every_pin(moved, fixed)
+      prove not keeps_pins(usual.tiles, site, fixed, swaps, swaps.size)
       swaps[i].refuse("it would move a pinned tile")
     }
 
     error += first.error(plan, lots) + second.error(plan, lots) - before
   }
 
+  proof others_stay(usual.tiles, site, swaps, swaps.size)
   if not swaps.is_empty() { wall.check_wall(plan.tiles, lots, fixed) }
   (plan, error)
 }

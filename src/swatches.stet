@@ -350,7 +350,11 @@ fn error_in_pages(pixels: [Rgb], lots: Stock, fixed: Pins, from: Size, to: Size)
 }
 
 // The color error of one tile from this lot, where the picture has this color.
-pub fn tile_error(lots: Stock, lot: u32, wanted: Rgb) -> Int { error_of(lots, [lot], [wanted]) }
+pub fn tile_error(lots: Stock, lot: u32, wanted: Rgb) -> Int {
+  claim result == error_of_tile(lots, lot, [wanted], 0)
+
+  error_of(lots, [lot], [wanted])
+}
 
 simd fn error_of(lots: Stock, tiles: [u32], pixels: [Rgb]) -> Int {
   require tiles.size == pixels.size

@@ -38,6 +38,13 @@ pub inline fn Wall.is_pinned(self, position: Size) -> Bool { bit_list.is_set(@pi
 
 // Returns false, and changes nothing, if that would put another tile at a pin.
 pub fn Wall.try_swap(edit self, first: Size, second: Size) -> Bool {
+  require first < @tiles.size, second < @tiles.size
+  claim result
+    == (old @tiles[first] == old @tiles[second]
+      or not (bit_list.has(@pinned, first) or bit_list.has(@pinned, second)))
+  claim @tiles == if result { (old @tiles).swapped(first, second) } else { old @tiles }
+  claim @layout == old @layout and @progress == old @progress and @pinned == old @pinned
+
   if @tiles[first] != @tiles[second] and (@is_pinned(first) or @is_pinned(second)) { return false }
   @tiles.swap(first, second)
   true

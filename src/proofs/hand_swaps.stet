@@ -1,0 +1,67 @@
+// What a swap by hand does to the wall's tiles, and to its error.
+part of hand_swaps
+
+spec fn are_located(pairs: [(Spot, Spot)], swaps: [HandSwap], site: Layout, wanted: [Rgb]) -> Bool {
+  pairs.size == swaps.size and every i, each in swaps {
+    each.names_positions(site)
+      and pairs[i].0.is_at(each.first, site, wanted)
+      and pairs[i].1.is_at(each.second, site, wanted)
+  }
+}
+
+proof fn swap_keeps_the_stock(tiles: [u32], lots: Stock, first: Int, second: Int) {
+  require 0 <= first < tiles.size, 0 <= second < tiles.size, wall.is_exactly_the_stock(tiles, lots)
+  claim wall.is_exactly_the_stock(tiles.swapped(first, second), lots)
+
+  permutation_swapped(tiles, first, second)
+}
+
+spec fn Spot.error_with(self, lots: Stock, lot: Int) -> Int {
+  swatches.error_of_tile(lots, lot, [@wanted], 0)
+}
+
+proof fn error_after_replacing(tiles: [u32], lots: Stock, wanted: [Rgb], spot: Spot, lot: u32) {
+  require spot.position < tiles.size, wanted.get(spot.position) == spot.wanted
+
+  spec replaced = tiles.with_item_at(spot.position, lot)
+  claim wall.picture_error(replaced, lots, wanted) - spot.error_with(lots, lot)
+    == wall.picture_error(tiles, lots, wanted) - spot.error_with(lots, tiles[spot.position])
+
+  sum_differs_at(
+    range_list(0, tiles.size),
+    spot.position,
+    at => swatches.error_of_tile(lots, replaced[at], wanted, at),
+    at => swatches.error_of_tile(lots, tiles[at], wanted, at),
+  )
+  unfold swatches.error_of_tile(lots, lot, wanted, spot.position)
+  unfold swatches.error_of_tile(lots, lot, [spot.wanted], 0)
+  unfold swatches.error_of_tile(lots, tiles[spot.position], wanted, spot.position)
+  unfold swatches.error_of_tile(lots, tiles[spot.position], [spot.wanted], 0)
+}
+
+// Only the two positions' shares change.
+proof fn error_after_swap(tiles: [u32], lots: Stock, wanted: [Rgb], first: Spot, second: Spot) {
+  require first.position < tiles.size, wanted.get(first.position) == first.wanted
+  require second.position < tiles.size, wanted.get(second.position) == second.wanted
+
+  spec (one, other) = (tiles[first.position], tiles[second.position])
+  claim wall.picture_error(tiles.swapped(first.position, second.position), lots, wanted)
+    == wall.picture_error(tiles, lots, wanted)
+      + first.error_with(lots, other)
+      + second.error_with(lots, one)
+      - first.error_with(lots, one)
+      - second.error_with(lots, other)
+
+  error_after_replacing(tiles, lots, wanted, first, other)
+  error_after_replacing(tiles.with_item_at(first.position, other), lots, wanted, second, one)
+}
+
+proof fn others_stay(tiles: [u32], site: Layout, swaps: [HandSwap], count: Int) {
+  require count >= 0
+  decreases count
+  claim every position, tile in after_swaps(tiles, site, swaps, count) {
+    is_named(position, site, swaps) or tile == tiles[position]
+  }
+
+  if count > 0 { others_stay(tiles, site, swaps, count - 1) }
+}
