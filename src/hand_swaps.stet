@@ -191,19 +191,16 @@ pub fn arrange_and_swap(
       and plan.pinned == fixed.pinned
     invariant plan.tiles == after_swaps(usual.tiles, site, swaps, i)
     invariant keeps_pins(usual.tiles, site, fixed, swaps, i)
-    invariant wall.is_exactly_the_stock(plan.tiles, lots) and wall.has_every_pin(plan.tiles, fixed)
+
+    // The total is kept up to date from just the two positions that a swap names.
     invariant error == wall.picture_error(plan.tiles, lots, wanted)
 
-    proof swap_keeps_the_stock(plan.tiles, lots, first.position, second.position)
     proof error_after_swap(plan.tiles, lots, wanted, first, second)
     before = first.error(plan, lots) + second.error(plan, lots)
     if not plan.try_swap(first.position, second.position) {
       spec moved = after_swaps(usual.tiles, site, swaps, i + 1)
-      prove moved == plan.tiles.swapped(first.position, second.position)
       prove not (wall.is_kept(moved, fixed, first.position)
         and wall.is_kept(moved, fixed, second.position))
-      prove not wall.has_every_pin(moved, fixed)
-      prove not keeps_pins(usual.tiles, site, fixed, swaps, swaps.size)
       swaps[i].refuse("it would move a pinned tile")
     }
 

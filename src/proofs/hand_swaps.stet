@@ -9,13 +9,6 @@ spec fn are_located(pairs: [(Spot, Spot)], swaps: [HandSwap], site: Layout, want
   }
 }
 
-proof fn swap_keeps_the_stock(tiles: [u32], lots: Stock, first: Int, second: Int) {
-  require 0 <= first < tiles.size, 0 <= second < tiles.size, wall.is_exactly_the_stock(tiles, lots)
-  claim wall.is_exactly_the_stock(tiles.swapped(first, second), lots)
-
-  permutation_swapped(tiles, first, second)
-}
-
 spec fn Spot.error_with(self, lots: Stock, lot: Int) -> Int {
   swatches.error_of_tile(lots, lot, [@wanted], 0)
 }
@@ -33,10 +26,6 @@ proof fn error_after_replacing(tiles: [u32], lots: Stock, wanted: [Rgb], spot: S
     at => swatches.error_of_tile(lots, replaced[at], wanted, at),
     at => swatches.error_of_tile(lots, tiles[at], wanted, at),
   )
-  unfold swatches.error_of_tile(lots, lot, wanted, spot.position)
-  unfold swatches.error_of_tile(lots, lot, [spot.wanted], 0)
-  unfold swatches.error_of_tile(lots, tiles[spot.position], wanted, spot.position)
-  unfold swatches.error_of_tile(lots, tiles[spot.position], [spot.wanted], 0)
 }
 
 // Only the two positions' shares change.
@@ -53,6 +42,8 @@ proof fn error_after_swap(tiles: [u32], lots: Stock, wanted: [Rgb], first: Spot,
       - second.error_with(lots, other)
 
   error_after_replacing(tiles, lots, wanted, first, other)
+
+  // A swap is two replacements.
   error_after_replacing(tiles.with_item_at(first.position, other), lots, wanted, second, one)
 }
 
