@@ -54,3 +54,28 @@ diff -rq large one_core
 # Its lists, as pins, keep the wall as it is under another picture.
 "$PROGRAM" stock.csv sunset.ppm again --wall wall.ppm $(printf -- '--pins %s ' large/panels/*)
 cmp large/preview.png again/preview.png
+
+# Thousands of swaps by hand give the wall that editing its lists would. Pinning those edited lists
+# has the program draw that wall and measure it afresh.
+python3 - <<'END'
+import pathlib, random
+from check_plan import read_rows
+
+paths = sorted(pathlib.Path("large/panels").iterdir())
+wall = {f"{x['row']},{x['column']}": x["tile"] for path in paths for x in read_rows(path)}
+rng = random.Random(1)
+cells = rng.sample(list(wall), 8000)
+with open("swaps", "w") as swaps:
+    for _ in range(5000):
+        first, second = rng.choice(cells), rng.choice(cells)
+        wall[first], wall[second] = wall[second], wall[first]
+        print(f"--swap {first}:{second}", file=swaps)
+with open("edited.csv", "w") as pins:
+    pins.write("row,column,tile\n")
+    pins.writelines(f"{cell},{tile}\n" for cell, tile in wall.items())
+END
+"$PROGRAM" stock.csv photo.ppm swapped --wall wall.ppm $(cat swaps) > swapped_summary
+error=$("$PROGRAM" stock.csv photo.ppm edited --wall wall.ppm --pins edited.csv | sed -n '3s/.* //p')
+echo "color error after 5,000 swaps by hand: $error" | cat summary - | diff - swapped_summary
+cmp swapped/preview.png edited/preview.png
+[ "$(cat swapped/panels/* | cksum)" = "$(cat edited/panels/* | sed 's/,yes$/,no/' | cksum)" ]
