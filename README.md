@@ -30,6 +30,7 @@ That prints the following, and the door and the window are transparent in the pr
 ## Usage
 
     mosaic STOCK PICTURE OUT [--wall DRAWING] [--pins FILE] [--panel WxH] [--rounds N]
+           [--swap ROW,COLUMN:ROW,COLUMN]
 
 - **STOCK** is a CSV file with the columns `tile` (a name), `color` (sRGB, as `#1a2b3c`) and `count`.
   Leave `count` out if each line is one tile. The tiles have to add up to the number of positions.
@@ -54,11 +55,22 @@ That prints the following, and the door and the window are transparent in the pr
   setting list will do, so you can pin the panels that are already set and plan the rest again.
 - `--panel` is a panel's width and height in tiles, 32x32 by default.
 - `--rounds` is the number of rounds of refining, 12 by default. More gain a little.
+- `--swap 12,40:87,3` has the tile at row 12, column 40 trade places with the one at row 87,
+  column 3. Rows and columns count as in the lists. The wall is first planned just as without the
+  option, so keep the other inputs as they were, and no other tile moves.
+  - It may be repeated. The swaps are made in order, each on the wall that the one before left, and
+    the preview and the lists show the wall after them. Swapping a position with itself changes
+    nothing.
+  - The summary's three lines stay the same. A fourth counts the swaps and gives the finished wall's
+    error, which may be higher: `color error after 2 swaps by hand: 6.01`.
+  - A swap is refused if it names a cell off the wall or an opening, or would put another tile at a
+    pin. That includes a setting list that's given as `--pins`. To move a pinned tile, change its
+    pin.
 
 Blank rows in the stock and in pins files, such as a spreadsheet's `,,`, are skipped.
 
-It exits with 1 if an input is refused, 2 for a wrong option or a file that can't be read, and 3 if
-the plan can't be saved.
+It exits with 1 if an input or a swap is refused, 2 for a wrong option or a file that can't be read,
+and 3 if the plan can't be saved.
 
 ## How it works
 
@@ -76,6 +88,7 @@ index goes in the position at that index.
    error.
 4. src/wall_order.stet turns the pairs into a list of tiles in wall order, and src/wall.stet checks
    that list.
+5. src/hand_swaps.stet makes any swaps by hand in that list, and brings the error up to date.
 
 Reading, matching and formatting use all cores, and vector instructions that work on sixteen
 colors, groups or blocks at once. The files src/plain_*.tests have simple versions of those steps,
@@ -97,8 +110,8 @@ wall with a door took 1.2 s from a PPM picture of 800x600, and 1.9 s and 720 MB 
 ## What's proved
 
 `stet prove` proves these for every input. Apart from those on blank rows, they start once the
-files have been parsed, and they all stop before any is written. The claims are beside the code, and
-the longer arguments are in src/proofs/.
+files and options have been parsed, and they all stop before any file is written. The claims are
+beside the code, and the longer arguments are in src/proofs/.
 
 **The drawing and the picture** (src/layout.stet and src/scaling.stet):
 
@@ -109,12 +122,12 @@ the longer arguments are in src/proofs/.
   pixel covers, and rounded with halves going up.
 - The colors that are matched are just those of the positions' own cells, so none from an opening.
 
-**The finished wall** (`arrange` in src/wall.stet):
+**The planned wall,** before any swaps by hand (`arrange` in src/wall.stet):
 
 - A stock is refused exactly when its lots' counts don't add up to the number of positions.
 - Otherwise the wall has one tile for each position and none for an opening, exactly the stock's
   tiles, and each pinned tile at its pin.
-- The total error after refining is that of the finished wall against the picture, over all the
+- The total error after refining is that of the planned wall against the picture, over all the
   positions, pins included. It's at least one lower, for each swap, than the total that's given for
   splitting. With `--rounds 0`, the two are equal.
 
@@ -130,6 +143,15 @@ the longer arguments are in src/proofs/.
   swaps it exactly when some swap within its block would do so. In each round, every unpinned tile
   is in just one block. That the search comes to every tile, and picks the best swap, is only
   tested.
+
+**The finished wall** (`arrange_and_swap` in src/hand_swaps.stet):
+
+- It's the planned wall with the swaps by hand made in order, so a position that no swap names keeps
+  its tile. The totals for splitting and refining, and the count of refining swaps, are unchanged.
+- It still has exactly the stock's tiles, and each pinned tile at its pin.
+- The last total error is that of the finished wall against the picture.
+- If the stock matches, the swaps are refused exactly when one names a cell off the wall or an
+  opening, or would leave a pin without its tile.
 
 **The lists and the preview:**
 
@@ -165,6 +187,7 @@ to stop a run.
 - Reading the CSV, PNG and PPM files. That includes finding a tile by its name, passing on every pin
   in a file, turning its row and column into a position or refusing it on an opening, and noticing
   names that need quotes.
+- Reading a `--swap` value, and which swap a refusal quotes and why.
 - Which cell a drawing's refusal names, and that a transparent cell is refused.
 - That, over a whole run, colors under openings or cut off change nothing, and an all-white drawing
   of the picture's size gives the same files as none.
@@ -172,7 +195,7 @@ to stop a run.
 - That a refusal says when the stock has no `count` column.
 - That a flat area's tiles are scattered.
 - That the error after splitting is right when refining follows, that every swap is counted, and
-  turning both totals into the printed figures.
+  turning the totals into the printed figures.
 - Sharing the output among the cores, naming and counting the lists, dropping those of panels with
   no position, and encoding the preview as a PNG file.
 - That OUT appears whole or not at all, and that nothing is overwritten.
@@ -180,4 +203,5 @@ to stop a run.
 
 src/main.tests runs the whole program on generated inputs and reads the plan back. test/large.sh
 checks a plan of two million tiles with a separate reader. test/door.sh does the same for walls with
-openings, and compares the scaling with one in exact fractions.
+openings, compares the scaling with one in exact fractions, and compares 5,000 swaps by hand with
+editing the lists.
