@@ -109,9 +109,9 @@ wall with a door took 1.2 s from a PPM picture of 800x600, and 1.9 s and 720 MB 
 
 ## What's proved
 
-`stet prove` proves these for every input. Apart from those on blank rows, they start once the
-files and options have been parsed, and they all stop before any file is written. The claims are
-beside the code, and the longer arguments are in src/proofs/.
+`stet prove` proves these rules for every input. They're about the stock, pictures, pins and swaps as
+the program has read them. Reading the files and saving the plan are only tested. The claims are
+beside the code, and the longer arguments are in src/proofs/. Below, a *lot* is one row of the stock.
 
 **The drawing and the picture** (src/layout.stet and src/scaling.stet):
 
@@ -128,21 +128,22 @@ beside the code, and the longer arguments are in src/proofs/.
 - Otherwise the wall has one tile for each position and none for an opening, exactly the stock's
   tiles, and each pinned tile at its pin.
 - The total error after refining is that of the planned wall against the picture, over all the
-  positions, pins included. It's at least one lower, for each swap, than the total that's given for
-  splitting. With `--rounds 0`, the two are equal.
+  positions, pins included.
+- That total is never above the one given for splitting, and is below it if any refining swap is
+  counted, though the printed figures may round alike. With `--rounds 0`, the two are equal.
 
 **The steps,** from which that follows:
 
-- A pin that has been accepted is never moved or lost. A new one is turned down exactly when another
-  tile is pinned there, or its lot has no tile left.
+- A pin that has been accepted is never moved or lost. A new pin that names a position and a known
+  tile is refused exactly when another tile is pinned there, or its lot has no tile left.
 - The two arrays start with just the unpinned tiles and positions, each in its own color. Splitting
   and refining only reorder them, and each tile stays with its position as the wall is put in order.
 - When a group of more than 32 is halved, it's cut at its median along the chosen direction. Smaller
   groups go through other code, which is only proved to reorder them.
-- A refining swap is made only if it lowers the wall's error. When the search comes to a tile, it
-  swaps it exactly when some swap within its block would do so. In each round, every unpinned tile
-  is in just one block. That the search comes to every tile, and picks the best swap, is only
-  tested.
+- A refining swap is made only if it lowers the wall's error.
+- In each round, every unpinned tile is in just one block. When refining looks at a tile, it swaps
+  it if any partner in its block would lower the error. That it looks at every tile, and picks the
+  best partner, is only tested.
 
 **The finished wall** (`arrange_and_swap` in src/hand_swaps.stet):
 
@@ -151,31 +152,34 @@ beside the code, and the longer arguments are in src/proofs/.
 - It still has exactly the stock's tiles, and each pinned tile at its pin.
 - The last total error is that of the finished wall against the picture.
 - If the stock matches, the swaps are refused exactly when one names a cell off the wall or an
-  opening, or would leave a pin without its tile.
+  opening, or would leave a pin without its tile, even if a later swap would put it back.
 
 **The lists and the preview:**
 
 - The panels cover each cell exactly once, and a panel is judged to need a list exactly when it has
   a position.
-- The bytes that are formatted for a panel's list are the header and then one line for each of its
-  positions, with the right numbers and the name, color and pin of the wall's tile there. An opening
-  has no line. A name with a comma or a quote is quoted, provided that such a name was noticed as the
-  stock was read.
-- The colors that are gathered for the preview's rows are those of the wall's tiles. When a row is
-  enlarged, each pixel has its own tile's color, except for the grout at the edges of its cell.
-  When its openings are cut out, all of their pixels are fully transparent, and the rest are opaque
-  and unchanged.
-
-Getting those bytes and rows into the right files is only tested.
+- A list's text is the header and then one line for each of its panel's positions, with the right
+  rows and columns, the tile's name and color, and whether it's pinned. An opening has no line. A
+  name with a comma or a quote is quoted, provided that such a name was noticed as the stock was read.
+- Each row of the preview starts with the colors of the wall's tiles. Enlarging it gives each pixel
+  its own tile's color, except for the grout. Cutting out its openings makes them fully transparent,
+  and leaves the rest opaque and unchanged.
 
 **Blank rows** (`is_blank` in src/sheet.stet): a line of only spaces and commas is judged to be
 blank, and one with anything but ASCII whitespace, commas and quotes never is. How other lines are
 judged, and that the reader skips just the blank ones, is only tested.
 
-**Where the proofs stop.** They're about runs that get to the end, so they don't rule out a crash or
-a hang. They take "color error" from the program's own conversion to Oklab and its own way of
-packing a color, so a slip in those is for the tests to catch. The proof about the lists follows
-what `Formatter.flush` passes on, and relies on no other code passing anything on.
+**Where the proofs stop:**
+
+- They don't say that the wall looks like the picture. A poor matching would meet them all, and
+  REVIEWS.md shows one, so look at the preview.
+- Scaling, arranging the wall, a list's text and each step of the preview are proved separately.
+  That each is handed the right input, and that just their results reach the right files, is only
+  tested. So it's tested, and not proved, that the saved preview, the saved lists and the printed
+  error all describe the same wall.
+- They're about runs that get to the end, so they don't rule out a crash or a hang.
+- They take "color error" from the program's own conversion to Oklab and its own way of storing a
+  color, so a slip in those is for the tests to catch.
 
 **Also checked on every run,** before anything is written: the finished wall has exactly the stock's
 tiles, and each pinned tile is at its pin. The proofs don't rely on these checks, which are a
