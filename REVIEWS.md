@@ -68,3 +68,82 @@ These follow README.md and NOTES.md, so they aren't bugs, but each could hurt.
 - A 46336x46336 drawing, just under the limit on cells, with 92,672 positions and a swap between its
   corners. It took 91 s and 9 GB, and wrote an 8.6 GB preview. I didn't try more than 12 million
   positions.
+
+## 2027-01-08, of commit c565ff0
+
+The code is as it was for the review above, so I looked where that one didn't. I found two more bugs,
+both in the matching. Unlike the small shape above, they spoil large areas. README.md allows a
+matching that's "not always the best possible", but in both the stock has just the right number of
+nearly the right tiles for each area, so no owner would accept these.
+
+Both use a picture of equal stripes, with one lot for each stripe. Save this as tmp/stripes.py:
+
+    import sys
+    w, rows = map(int, sys.argv[1:3])
+    stripes = [each.split(":") for each in sys.argv[3:]]  # name:picture's color:tile's color
+    pixels = "".join(wanted * w * rows for _, wanted, _ in stripes)
+    header = b"P6 %d %d 255\n" % (w, rows * len(stripes))
+    open("stripes.ppm", "wb").write(header + bytes.fromhex(pixels))
+    print("tile,color,count")
+    for name, _, color in stripes: print(f"{name},#{color},{w * rows}")
+
+### Bug 1: whole areas can get each other's colors
+
+**Input.** In tmp/:
+
+    python3 stripes.py 160 12 purple:750787:7c0a80 blue:004dff:0048f7 green:008026:007730 \
+      magenta:ff00ff:f30bff maroon:800000:7a0003 brown:8b4513:874e0a lime:32cd32:38cf29 \
+      wheat:f5deb3:ecd3ad > stock.csv
+    ./main stock.csv stripes.ppm eight
+
+**The right answer.** Each stripe gets the lot of its own name, which is its nearest. Pinning that
+wall gives an error of 2.30.
+
+**What it did.** Six of the eight stripes are wholly the wrong color, which is 11,520 of 15,360 tiles.
+The purple stripe is set in magenta, the magenta in wheat, the wheat in lime, the lime in green, the
+green in brown, and the brown in purple. It prints an error of 24.00 after 0 swaps, and exits with 0.
+`--rounds 10000` changes nothing.
+
+**How often.** These colors failed in 39 of 40 random sizes and orders of the stock, and also with 8
+tiles and with 3.2 million. With 150 in place of 160 they come out right. Such palettes are rare: of
+about 30,000 with three to eight stripes, five had an error more than 5 above the best.
+
+### Bug 2: two large areas can be speckled with each other's tiles
+
+**Input.** In tmp/:
+
+    python3 stripes.py 150 33 white:ffffff:fffffa brown:8b4513:8e4213 blue:004dff:0055fd > stock.csv
+    ./main stock.csv stripes.ppm three
+
+**The right answer.** Three clean stripes, for an error of 1.08, since each lot is nearest to its own.
+
+**What it did.** There are 64 bright blue tiles dotted over the brown stripe, and 64 brown ones over
+the blue. It prints an error of 3.58, and exits with 0. `--rounds 100` still misplaces 20 tiles, and
+`--rounds 1000` two.
+
+**How often.** These colors failed in all of 40 random sizes and orders of the stock. Misses of some
+size are common: 13% of those 30,000 palettes missed the best error, and 250 more than doubled it.
+
+### For the owner to decide
+
+1. **A second `--wall` silently replaces the first,** though `--pins` and `--swap` add up. With one
+   drawing for a door and another for a window, tiles are listed in the door, if the stock fits the
+   second drawing alone. Should a repeat be refused?
+2. **One message says to remove the wrong thing.** If .partial-tree-of-plan is a link, saving to
+   `plan` safely stops, but says `plan: this is blocking a save … remove it and try again`, though
+   there's no `plan`. Should it name the link?
+
+### What I tried, and found no fault in
+
+- A wall of 300 million positions (32 s, 4.6 GB of memory), and one of 72 million separately named
+  tiles from a 4.7 GB stock (21 s, 5.2 GB). A separate reader checked every list against the stock
+  and the preview. The limit of 2.1 billion positions needs more memory than I had.
+- 250 valid PNG files of up to 4 million pixels, with several levels and every strategy of zlib,
+  small windows, flushes, and pixels that are themselves compressed data. Each gave the same preview
+  as its PPM file.
+- 600 walls with flat areas, measured by rows and columns for bands.
+- For time and panics only: 12 million quoted rows, one name 12 million times, 5 million tiles in one
+  row or one column, and a million panels (30 s).
+- Options before the files, file names that aren't UTF-8, a byte-order mark on a blank row, odd
+  numbers in pins, files joined end to end, a plan inside a plan, low limits on open files and the
+  stack, and a file of my own in .partial-tree-of-OUT, which was kept.
