@@ -1,7 +1,7 @@
 # Notes
 
 ## Open questions about the spec
-- Should `--swap` be able to move a pinned tile? Its ticket doesn't mention pins, so rule 3 stands, and such a swap is refused. To move one, change the pin.
+None.
 
 ## Rules that must always hold
 1. Every tile is used exactly once.
