@@ -681,3 +681,13 @@ test "the lists, the preview and the last error are all of the wall after the sw
     expect outcome == with_last_line(usual, "{swap_count} {noun} by hand: {typical.to_fixed(2)}")
   })
 }
+
+test "a second drawing is a wrong option, and nothing is written" with scenarios {
+  with_tool(() => {
+    write_site("slate,#303030,1\nash,#7a7a7a,1\n", two_grays, ["#.."])
+    write_file("window.ppm", drawing_file(["..#"]))
+    expect run_command("{with_wall} --wall window.ppm")
+      == failure(2, "--wall was given more than once (see --help)")
+    expect read_file_bytes("plan/preview.png") is none
+  })
+}
