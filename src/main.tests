@@ -691,3 +691,32 @@ test "a second drawing is a wrong option, and nothing is written" with scenarios
     expect read_file_bytes("plan/preview.png") is none
   })
 }
+
+// A drawing that's named again, or can't be read, counts like any other.
+const drawing_options = ["--wall wall.ppm", "--wall=wall.ppm", "--wall same.ppm", "--wall none.ppm"]
+
+test "any command line with two drawings is wrong, and other options may be repeated" (seed: u16)
+    with scenarios {
+  with_tool(() => {
+    write_site(door_lots, door_art, ["...", ".#."])
+    write_file("same.ppm", drawing_file(["...", ".#."]))
+    write_file("pins.csv", "row,column,tile\n1,1,slate\n")
+    var rng = random.new(seed)
+    drawings = 1 + rng.below(3)
+    choices = if drawings == 1 { 3 } else { 4 }
+    var words = List<Text>.filled_by(drawings, _ => drawing_options[rng.below(choices)])
+    for other in ["--panel 3x2", "--rounds 1", "--pins pins.csv", "--swap 1,2:1,2"] {
+      words.grow_by(rng.below(3), other)
+    }
+
+    words.push("stock.csv art.ppm plan")
+    rng.shuffle(edit words)
+    outcome = run_command(words.join(" "))
+    if drawings == 1 {
+      expect outcome.exit_code == 0
+    } else {
+      expect outcome == failure(2, "--wall was given more than once (see --help)")
+      expect read_file_bytes("plan/preview.png") is none
+    }
+  })
+}
