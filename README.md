@@ -45,6 +45,7 @@ That prints the following, and the door and the window are transparent in the pr
 - `--wall` names a drawing: a PNG or PPM file with one pixel for each cell of the wall's grid. White
   (`#ffffff`) is a position, and black (`#000000`) is an opening, which gets no tile. Any other color
   is refused, and so is transparency, so draw without smoothing.
+  - It can only be given once, so put all the openings in one drawing.
   - The picture is scaled, keeping its proportions, until it just covers the drawing. It's centered,
     and what overhangs is cut off. A cell's color is the mean of the pixels under it.
   - The stock has to match the positions, and the errors are taken over those alone.

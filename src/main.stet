@@ -161,8 +161,21 @@ fn run(options: Options) {
   print_summary(plan, grid, options.swaps.size, final_error)
 }
 
+// The library keeps a repeated option's last value, unless it's a List, which --help then says can
+// be repeated. So the drawings are counted here. Up to `--`, only an option starts with two dashes.
+fn read_options() -> Options {
+  options = cli.read<Options>("mosaic")
+  words = Env.args()
+  named = words.first_items(words.find_where(word => word == "--") else words.size)
+  if named.count(word => word == "--wall" or word.starts_with("--wall=")) > 1 {
+    fail cli.invalid("mosaic", "--wall was given more than once")
+  }
+
+  options
+}
+
 fn main() -> u8 {
-  options = cli.read<Options>("mosaic") catch e { return cli.report(e) }
+  options = read_options() catch e { return cli.report(e) }
   run(options) catch failure {
     return io.report(failure.reason.exit_code, "mosaic: {system.unquoted_line(failure.message)}")
   }

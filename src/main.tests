@@ -720,3 +720,11 @@ test "any command line with two drawings is wrong, and other options may be repe
     }
   })
 }
+
+test "a file that's called --wall isn't a second drawing" with scenarios {
+  with_tool(() => {
+    write_site(door_lots, door_art, ["...", ".#."])
+    write_file("--wall", door_art)
+    expect run_command("--wall wall.ppm -- stock.csv --wall plan").exit_code == 0
+  })
+}
