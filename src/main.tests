@@ -728,3 +728,28 @@ test "a file that's called --wall isn't a second drawing" with scenarios {
     expect run_command("--wall wall.ppm -- stock.csv --wall plan").exit_code == 0
   })
 }
+
+// Writes a picture of black and white, and a tile for each.
+fn write_black_and_white() {
+  write_file("stock.csv", "tile,color\nt1,#000000\nt12,#ffffff\n")
+  write_file("art.ppm", "P6 2 1 122\n\u{0}\u{0}\u{0}zzz")
+}
+
+test "an old list is refused if a tile's color isn't the stock's" with scenarios {
+  with_tool(() => {
+    write_black_and_white()
+    write_file("r1-c1.csv", "{list_header}1,2,1,2,t1,#ffffff,no\n")
+    expect run_command("stock.csv art.ppm plan --pins r1-c1.csv")
+      == failure(1, "r1-c1.csv: line 2: \"t1\" is #000000 in the stock, not #ffffff")
+    expect read_file_bytes("plan/preview.png") is none
+  })
+}
+
+test "a pin's color has to be a color" with scenarios {
+  with_tool(() => {
+    write_black_and_white()
+    write_file("pins.csv", "row,column,tile,color\n1,2,t12,#ffffff\n,,,\n1,1,t1,black\n")
+    expect run_command("stock.csv art.ppm plan --pins pins.csv")
+      == failure(1, "pins.csv: line 4: \"black\" isn't a color such as #1a2b3c")
+  })
+}
