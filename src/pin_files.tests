@@ -1,3 +1,4 @@
+import random
 import system { FakeDisk }
 import ./color { Rgb }
 import ./picture { Picture, Shape }
@@ -5,11 +6,17 @@ import ./samples
 
 with Fs, Disk, FileInfo, FileControl = FakeDisk.new()
 
-fn describe_files(files: [Text], lots: Stock, site: Layout, piece_size: Size) -> Text {
+fn describe_files(
+  files: [Text],
+  lots: Stock,
+  site: Layout,
+  piece_size: Size,
+  header: Str = "row,column,tile",
+) -> Text {
   var paths = List<Path>()
   for i, lines in files {
     paths.push("pins{i}.csv")
-    if lines != "missing" { io.save("pins{i}.csv", "row,column,tile\n{lines}") }
+    if lines != "missing" { io.save("pins{i}.csv", "{header}\n{lines}") }
   }
 
   pins = read_pins(paths, lots, NameIndex(lots), site, piece_size) catch BadFile(bad) {
@@ -81,4 +88,48 @@ test "many pins are all found, up to a name that isn't in the stock" {
 
 test "blank rows never change the pins, in small files or large" (seed: u16) {
   expect describe(samples.with_blank_rows(seed, "1,1,t1\n2,3,t0\n2,1,t1")) == "0=1 3=1 5=0"
+}
+
+// Returns a cell that gives this color, in one of the ways that the stock could.
+fn spelled(value: Rgb, edit rng: random.Rng) -> Text {
+  digits = if rng.below(2) == 0 { value.hex(6) } else { value.hex(6).upper_ascii() }
+  if rng.below(4) == 0 { digits } else { "#{digits}" }
+}
+
+test "pins are accepted just when each color that's given is the stock's" (seed: u16) {
+  var rng = random.new(seed)
+  measured = List<Rgb>.filled_by(1 + rng.below(200), _ => u32(rng.below(1 << 24)))
+  lots = samples.stock_of(measured.map(value => (value, u32(1))))
+  var order = List.filled_by(4, i => i), files = List<Text>(), pinned = Set<Int>()
+  rng.shuffle(edit order)
+  var refusal: Text? = none
+  for file in 0..2 + rng.below(2) {
+    var lines = ""
+    for line in 2..2 + rng.below(300) {
+      // A lot is always pinned at the position that has its number, so some pins are repeats.
+      lot = rng.below(measured.size)
+      _ = pinned.add(lot)
+      var given = if rng.below(4) == 0 { "" } else { spelled(measured[lot], edit rng) }
+      if rng.below(500) == 0 {
+        given = spelled(measured[lot] ^ (u32(1) << rng.below(24)), edit rng)
+        var reason = "\"t{lot}\" is #{measured[lot].hex(6)} in the stock, not {given}"
+        if rng.below(3) == 0 {
+          given = given[..rng.below(5) + 1]
+          reason = "\"{given}\" isn't a color such as #1a2b3c"
+        }
+
+        if refusal is none { refusal = "file {file}: line {line}: {reason}" }
+      }
+
+      cell = [given, " {given} ", "\"{given}\""][rng.below(3)]
+      cells: List<Text> = ["1", "{lot + 1}", "t{lot}", cell]
+      lines.add("{order.map(i => cells[i]).join(",")}\n")
+    }
+
+    files.push(lines)
+  }
+
+  header = order.map(i => ["row", "column", "tile", "Color"][i]).join(",")
+  expect describe_files(files, lots, samples.full_wall(200, 1), each(100, 100_000), header)
+    == (refusal else pinned.keys().sorted().map(lot => "{lot}={lot}").join(" "))
 }
