@@ -19,6 +19,7 @@ None.
 13. Every position that no swap by hand names has the tile that it would have without `--swap`.
 14. The last error that's printed is that of the wall that the preview and the lists show.
 15. Without `--swap`, the option changes no answer and costs no time.
+16. A pin whose color disagrees with the stock is never accepted.
 
 ## Other rules
 - Color error is the squared distance in Oklab between a tile and the picture at its position, with each coordinate rounded to a thousandth. The total is the sum over the positions, so openings don't count.
@@ -36,6 +37,8 @@ None.
 - A count is from 0 to 4,294,967,295, and a picture, a wall or a panel has at most 2,147,483,647 pixels or cells, openings included, since both are kept in 32 bits.
 - If a stock with no `count` column has too few or too many tiles, the message ends with `; the stock has no column "count", so each row is one tile`. If it matches the wall, there's no warning.
 - A pin is refused if it's off the wall, is on an opening, names an unknown tile, needs more of a tile than the stock has, or disagrees with another pin. The same pin twice counts once.
+- A pin's color is read as the stock's is, so its `#` may be left out, and it's compared as red, green and blue, not in Oklab. It's checked even if the pin is a repeat. The refusal quotes it as it was written.
+- A repeated `--panel` or `--rounds` takes its last value.
 - A swap by hand that would put another tile at a pin is refused with exit code 1, even if a later swap would put it back. One that changes nothing, because it names one position twice or two tiles of one lot, is accepted and counted, and the pin stays where it is.
 - A swap's numbers may have leading zeros and any number of digits, so a huge one is off the wall and not a wrong option.
 - Only one swap is refused: the first that names an opening or a cell off the wall, or else the first that would move a pinned tile. If it names both an opening and a cell off the wall, the message is about the opening.

@@ -54,6 +54,9 @@ That prints the following, and the door and the window are transparent in the pr
   - Openings are transparent in the preview, so you can lay it over a photograph of the building.
 - `--pins` names a CSV file with the columns `row`, `column` and `tile`, and may be repeated. A
   setting list will do, so you can pin the panels that are already set and plan the rest again.
+  - If it has a `color` column, as a setting list does, each color has to be exactly the stock's for
+    that tile, with its letters in either case, or the run is refused. An empty cell isn't checked.
+  - Without colors, a wrong name that's in the stock can't be noticed, so keep that column.
 - `--panel` is a panel's width and height in tiles, 32x32 by default.
 - `--rounds` is the number of rounds of refining, 12 by default. More gain a little.
 - `--swap 12,40:87,3` has the tile at row 12, column 40 trade places with the one at row 87,
@@ -137,6 +140,8 @@ beside the code, and the longer arguments are in src/proofs/. Below, a *lot* is 
 
 - A pin that has been accepted is never moved or lost. A new pin that names a position and a known
   tile is refused exactly when another tile is pinned there, or its lot has no tile left.
+- A pin's color passes its check exactly when the cell is empty, or reads as the stock's color for
+  that tile. That every pin's cell gets this check is only tested.
 - The two arrays start with just the unpinned tiles and positions, each in its own color. Splitting
   and refining only reorder them, and each tile stays with its position as the wall is put in order.
 - When a group of more than 32 is halved, it's cut at its median along the chosen direction. Smaller

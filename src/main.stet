@@ -27,7 +27,7 @@ data Options {
   picture: cli.File,  // a PNG or PPM file with one pixel for each position, or any size with --wall
   out: cli.File,  // a new folder for the plan
   wall: cli.File?,  // a PNG or PPM file with white for each position and black for each opening
-  pins: List<cli.File>,  // a CSV file with the columns row, column and tile
+  pins: List<cli.File>,  // a CSV file with the columns row, column, tile and, if you like, color
   panel: Shape = Shape { width: 32, height: 32 },  // a panel's size, in tiles
   rounds: Size = 12,  // rounds of refining swaps
   swaps: List<HandSwap>,  // two positions whose tiles trade places once the wall is planned

@@ -1,6 +1,7 @@
 // Reads files of pins. All cores parse them and look up the tiles, and the pins are added in order.
 import cores
 import io
+import ./color
 import ./layout { Layout }
 import ./names { NameIndex }
 import ./pins { Pins }
@@ -21,8 +22,13 @@ fn in_file<T: Owned>(file: Size, work: fn() -> T fails Problem | io.Error) -> T 
   }
 }
 
-fn columns() -> [Column; 3] {
-  [Column { name: "row" }, Column { name: "column" }, Column { name: "tile" }]
+fn columns() -> [Column; 4] {
+  [
+    Column { name: "row" },
+    Column { name: "column" },
+    Column { name: "tile" },
+    Column { name: "color", fallback: "" },
+  ]
 }
 
 // People count from 1, and the result counts from 0.
@@ -54,33 +60,61 @@ inline fn short_number(text: [u8]) -> Int? {
   number
 }
 
+// A name may mean another tile than it did when a list was written, and the color gives that away.
+inline fn check_color(lots: Stock, lot: u32, cell: [u8]) {
+  claim succeeds == (cell.is_empty() or color.parse_hex(cell) == lots.color_of(lot))
+
+  if cell.is_empty() { return }
+  measured = lots.record(lot).color()
+  if stock.read_color(cell) != measured {
+    refuse("\"{lots.name(lot)}\" is #{measured.hex(6)} in the stock, not {cell.utf8_lossy()}")
+  }
+}
+
 // A piece's pins, up to its first mistake. There may be more places than lots.
 type Found { file: Size, places: List<Place> = [], lots: List<u32> = [], mistake: Cause? = none }
 data Place { position: u32, line_number: Size }
 
 const names_at_once = 128
 
-simd fn find_pins(file: Size, piece: Piece, lots: Stock, names: NameIndex, site: Layout) -> Found {
+simd fn find_pins(
+  file: Size,
+  piece: Piece<4>,
+  lots: Stock,
+  names: NameIndex,
+  site: Layout,
+) -> Found {
+  // `text` has each pin's name and then its color.
   var found = Found { file }, text = List<u8>(), bounds: List<Size> = [0]
   text.reserve(piece.size())
   piece.each_row(columns(), each => {
-    [row, column, name] = each.cells
+    [row, column, name, hex] = each.cells
     position = position_at(site, row, column)
     found.places.push(Place { position: u32(position), line_number: each.line_number })
-    text.extend(name)
-    bounds.push(text.size)
+    for cell in [name, hex] {
+      text.extend(cell)
+      bounds.push(text.size)
+    }
   }) catch e {
     found.mistake = :refused(e)
   }
 
+  var named = List<u32>()
   for first in 0..found.places.size by names_at_once {
     count = min(names_at_once, found.places.size - first)
-    wanted = List.filled_by(count, i => text[bounds[first + i]..bounds[first + i + 1]])
-    names.find_all(lots, wanted, edit found.lots)
-    if wanted.get(found.lots.size - first) is some(name) {
-      unknown = Problem { message: "the stock has no tile \"{name.utf8_lossy()}\"" }
-      found.mistake = :refused(sheet.on_line(found.places[found.lots.size].line_number, unknown))
-      break
+    starts = bounds[2 * first..]
+    wanted = List.filled_by(count, i => text[starts[2 * i]..starts[2 * i + 1]])
+    named.clear()
+    names.find_all(lots, wanted, edit named)
+    for i, name in wanted {
+      {
+        lot = named.get(i) else refuse("the stock has no tile \"{name.utf8_lossy()}\"")
+        check_color(lots, lot, text[starts[2 * i + 1]..starts[2 * i + 2]])
+        found.lots.push(lot)
+      } catch e {
+        found.mistake = :refused(sheet.on_line(found.places[first + i].line_number, e))
+        return found
+      }
     }
   }
 
@@ -102,10 +136,10 @@ fn add_found(edit fixed: Pins, lots: Stock, found: Found) {
 }
 
 // One core's work at a time. There may be thousands of setting lists, so the cores open those too.
-type Job = piece(file: Size, Piece) | small_files(from: Size, to: Size)
+type Job = piece(file: Size, Piece<4>) | small_files(from: Size, to: Size)
 
 // How many of the files have been handed out, and any that's partly read.
-type Source { piece_size: Size, started: Size = 0, current: Sheet? = none }
+type Source { piece_size: Size, started: Size = 0, current: Sheet<4>? = none }
 
 fn Source.next(edit self, paths: [Path]) -> Job? {
   loop {

@@ -11,8 +11,8 @@ import ./problem { Problem, refuse }
 // A column that a reader wants. An optional one has the text that stands in when it's absent.
 pub data Column { name: Str, fallback: Str? = none }
 
-// `places` says which of a row's `width` cells are in the three columns.
-type Header { line: List<u8>, width: Size, places: [Size?; 3] }
+// `places` says which of a row's `width` cells are in the `n` columns that are read.
+type Header<n> { line: List<u8>, width: Size, places: [Size?; n] }
 
 // Small enough to stay in a core's cache.
 pub const piece_size = 1 << 19
@@ -23,9 +23,9 @@ const block_size = 64
 // The csv library refuses a row of about twice this size.
 const longest_plain_line = 1 << 19
 
-pub type Piece { header: Header, first_line: Size, text: List<u8> }
+pub type Piece<n> { header: Header<n>, first_line: Size, text: List<u8> }
 
-pub type Sheet { input: io.Reader, header: Header, lines_read: Size, piece_size: Size }
+pub type Sheet<n> { input: io.Reader, header: Header<n>, lines_read: Size, piece_size: Size }
 
 // Columns that aren't read may share a name. `locate` refuses a repeat of one that is.
 fn new_reader() -> csv.LineReader {
@@ -34,7 +34,11 @@ fn new_reader() -> csv.LineReader {
 }
 
 // Reads the header.
-pub fn Sheet.new(take input: io.Reader, columns: [Column; 3], size: Size = piece_size) -> Sheet {
+pub fn Sheet.new<n>(
+  take input: io.Reader,
+  columns: [Column; n],
+  size: Size = piece_size,
+) -> Sheet<n> {
   require size > 0 and columns[0].fallback is none
 
   var rows = new_reader(), line_number = 0
@@ -85,9 +89,9 @@ fn add_line(edit rows: csv.LineReader, line: [u8], line_number: Size) -> Bool {
   }
 }
 
-fn locate(columns: [Column; 3], header: [Text]) -> [Size?; 3] {
+fn locate<n>(columns: [Column; n], header: [Text]) -> [Size?; n] {
   names = header.map(name => name.trim().lower_ascii())
-  var places: [Size?; 3] = [none; 3]
+  var places: [Size?; n] = [none; n]
   for i, column in columns {
     times = names.count(name => name == column.name)
     if times > 1 { refuse("the header has the column \"{column.name}\" twice") }
@@ -112,7 +116,7 @@ simd fn count_lines(text: [u8]) -> Int {
 }
 
 // Returns none at the end of the file.
-pub fn Sheet.next_piece(edit self) -> Piece? {
+pub fn Sheet.next_piece(edit self) -> Piece<n>? {
   var wanted = @piece_size
   loop {
     available = @input.fill(wanted)
@@ -138,9 +142,9 @@ pub fn Sheet.next_piece(edit self) -> Piece? {
 // The piece's size in bytes.
 pub fn Piece.size(self) -> Int { @text.size - block_size }
 
-// A row's cells in the three columns, trimmed. They're valid UTF-8. If it `is_plain`, they have no
-// control character, comma or quote.
-pub data Row { cells: [[u8]; 3], line_number: Size, is_plain: Bool }
+// A row's cells in the columns that are read, trimmed. They're valid UTF-8. If it `is_plain`, they
+// have no control character, comma or quote.
+pub data Row<n> { cells: [[u8]; n], line_number: Size, is_plain: Bool }
 
 // If the line at `start` is plain and has the right number of cells, this sets `bounds` to where
 // each of them starts, and then one more than where the last ends. It returns the next line's
@@ -220,7 +224,7 @@ fn Piece.parse_line(
 
 // Calls `handle` with each row that isn't blank, and adds the line's number to any problem. Call it
 // in a `simd fn`.
-pub inline fn Piece.each_row(self, columns: [Column; 3], handle: fn(Row) fails Problem) {
+pub inline fn Piece.each_row(self, columns: [Column; n], handle: fn(Row<n>) fails Problem) {
   (text, places) = (@text[..], @header.places)
   first_place = places[0] else panic("the first column isn't optional")
   is_utf8 = text.utf8() is not none
@@ -231,12 +235,8 @@ pub inline fn Piece.each_row(self, columns: [Column; 3], handle: fn(Row) fails P
     if is_utf8
         and split_plain_line(text, start, edit bounds) is some(next)
         and filled_cell(text, bounds, first_place) is some(first) {
-      cells = [
-        first,
-        plain_cell(text, bounds, places[1], columns[1]),
-        plain_cell(text, bounds, places[2], columns[2]),
-      ]
-
+      var cells = [first; n]
+      for i in 1..n { cells[i] = plain_cell(text, bounds, places[i], columns[i]) }
       handle(Row { cells, line_number, is_plain: true }) catch e { fail on_line(line_number, e) }
       start = next
     } else {
@@ -244,12 +244,8 @@ pub inline fn Piece.each_row(self, columns: [Column; 3], handle: fn(Row) fails P
       edit rows = parser else panic("it has just been made")
       (is_row, next) = @parse_line(start, line_number, edit rows)
       if is_row {
-        cells = [
-          parsed_cell(rows.row, places[0], columns[0]),
-          parsed_cell(rows.row, places[1], columns[1]),
-          parsed_cell(rows.row, places[2], columns[2]),
-        ]
-
+        var cells = [parsed_cell(rows.row, places[0], columns[0]); n]
+        for i in 1..n { cells[i] = parsed_cell(rows.row, places[i], columns[i]) }
         handle(Row { cells, line_number, is_plain: false }) catch e { fail on_line(line_number, e) }
       }
 

@@ -308,19 +308,22 @@ fn columns() -> [Column; 3] {
 
 const count_column = 2  // its index in `columns`
 
-simd fn parse_lots(piece: Piece) -> Batch {
+simd fn parse_lots(piece: Piece<3>) -> Batch {
   var batch = Batch {}
   batch.records.reserve(piece.size())
   piece.each_row(columns(), row => {
     [name, hex, digits] = row.cells
-    measured =
-      color.parse_hex(hex) else refuse("\"{hex.utf8_lossy()}\" isn't a color such as #1a2b3c")
+    measured = read_color(hex)
     count = parse_count(digits)
       else refuse("\"{digits.utf8_lossy()}\" isn't a count from 0 to 4,294,967,295")
     batch.add(name, measured, count, row.is_plain)
   })
 
   batch
+}
+
+pub inline fn read_color(cell: [u8]) -> Rgb {
+  color.parse_hex(cell) else refuse("\"{cell.utf8_lossy()}\" isn't a color such as #1a2b3c")
 }
 
 inline fn parse_count(digits: [u8]) -> u32? {
