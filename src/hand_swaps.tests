@@ -101,10 +101,12 @@ type Small = Int where 1 <= it <= 12
 
 test "the swaps are made in order on the usual plan, and the error is the finished wall's" (
   seed: u16,
-  width: Small,
-  height: Small,
+  across: Small,
+  down: Small,
   wishes: [(u8, u8)],
 ) {
+  // Only a larger wall has enough colors to be split and refined.
+  (width, height) = each((across, down), (across + 30, down + 30))
   var rng = random.new(seed)
   drawing = samples.drawing(seed, width, height)
   (site, target) = (Layout.of_drawing(drawing), samples.noise(Int(seed) + 1, width, height))

@@ -53,6 +53,13 @@ test "it writes a setting list for each panel" with scenarios {
 
 type Small = Int where 1 <= it <= 5
 
+// A small wall has few colors, so it's matched exactly. This also tries one that's large enough to
+// be split and refined.
+fn each_size(width: Small, height: Small) -> (Int, Int) {
+  margin = each(0, 21)
+  (width + margin, height + margin)
+}
+
 // Each name, and how a CSV file has it.
 const sample_names = [
   ("ash", "ash"),
@@ -122,12 +129,14 @@ fn expect_previewed(laid: [Setting], shape: Shape, palette: [Rgb], out: Str = "p
 
 test "the saved plan has the stock and the pins that were read, and the error that's printed" (
   seed: u16,
-  width: Small,
-  height: Small,
-  across: Small,
-  down: Small,
+  columns: Small,
+  rows: Small,
+  panel_columns: Small,
+  panel_rows: Small,
 ) with scenarios {
   with_tool(() => {
+    (width, height) = each_size(columns, rows)
+    (across, down) = (panel_columns + width / 9, panel_rows + height / 9)
     var rng = random.new(seed)
     palette = List<Rgb>.filled_by(1 + rng.below(sample_names.size), _ => u32(rng.below(1 << 24)))
     target = samples.noise(Int(seed) + 1, width, height)
@@ -482,10 +491,17 @@ test "the picture has to be opaque even where it's cut off" with scenarios {
   })
 }
 
-// Plans a wall of at most 6 by 6, and returns all that's printed and saved.
-fn whole_plan(art: Picture, out: Str, options: Str) -> (CommandResult, List<List<u8>?>) {
+// Plans a wall that's this wide and high, and returns all that's printed and saved.
+fn whole_plan(
+  width: Int,
+  height: Int,
+  art: Picture,
+  out: Str,
+  options: Str,
+) -> (CommandResult, List<List<u8>?>) {
   write_picture("art.ppm", art)
-  outcome = run_command("stock.csv art.ppm {out} --pins pins.csv --panel 2x2{options}")
+  panel = "{max(width / 3 + 1, 2)}x{max(height / 3 + 1, 2)}"
+  outcome = run_command("stock.csv art.ppm {out} --pins pins.csv --panel {panel}{options}")
   expect outcome.exit_code == 0
   names = List.filled_by(9, i => "panels/r{i / 3 + 1}-c{i % 3 + 1}.csv") + ["preview.png"]
   (outcome, names.map(name => read_file_bytes("{out}/{name}")))
@@ -504,28 +520,31 @@ fn write_drawn_site(seed: Int, drawing: Picture) {
 
 test "an all-white drawing of the picture's size changes nothing" (
   seed: u16,
-  width: Small,
-  height: Small,
+  columns: Small,
+  rows: Small,
 ) with scenarios {
   with_tool(() => {
+    (width, height) = each_size(columns, rows)
     art = samples.noise(Int(seed) + 1, width, height)
     write_drawn_site(seed, Picture {
       shape: art.shape,
       pixels: List.filled(width * height, 0xffffff),
     })
 
-    expect whole_plan(art, "drawn", " --wall wall.ppm") == whole_plan(art, "plain", "")
+    expect whole_plan(width, height, art, "drawn", " --wall wall.ppm")
+      == whole_plan(width, height, art, "plain", "")
   })
 }
 
 test "colors that are under openings or cut off change nothing" (
   seed: u16,
-  width: Small,
-  height: Small,
+  columns: Small,
+  rows: Small,
   art_width: Small,
   art_height: Small,
 ) with scenarios {
   with_tool(() => {
+    (width, height) = each_size(columns, rows)
     drawing = samples.drawing(seed, width, height)
     write_drawn_site(seed, drawing)
     art = samples.noise(Int(seed) + 1, art_width * 3, art_height * 3)
@@ -547,8 +566,8 @@ test "colors that are under openings or cut off change nothing" (
       if not is_seen { changed.pixels[at] ^= 0x808080 }
     }
 
-    expect whole_plan(changed, "changed", " --wall wall.ppm")
-      == whole_plan(art, "original", " --wall wall.ppm")
+    expect whole_plan(width, height, changed, "changed", " --wall wall.ppm")
+      == whole_plan(width, height, art, "original", " --wall wall.ppm")
   })
 }
 
@@ -644,11 +663,12 @@ test "a swap in another form is a wrong option" with scenarios {
 
 test "the lists, the preview and the last error are all of the wall after the swaps" (
   seed: u16,
-  width: Small,
-  height: Small,
+  columns: Small,
+  rows: Small,
   swap_count: Small,
 ) with scenarios {
   with_tool(() => {
+    (width, height) = each_size(columns, rows)
     var rng = random.new(seed)
     palette = List<Rgb>.filled_by(sample_names.size, _ => u32(rng.below(1 << 24)))
     target = samples.noise(Int(seed) + 1, width, height)
@@ -657,8 +677,8 @@ test "the lists, the preview and the last error are all of the wall after the sw
     })
 
     write_inputs(example, palette, target)
-    (command, panel) =
-      ("stock.csv wall.ppm plan --pins pins.csv --panel 2x2", Shape { width: 2, height: 2 })
+    panel = Shape { width: 2 + width / 9, height: 2 + height / 9 }
+    command = "stock.csv wall.ppm plan --pins pins.csv --panel {panel}"
     usual = run_command(command)
     var laid = read_lists(target.shape, panel, palette), options = ""
     free = List.filled_by(laid.size, at => at).filter(at => not laid[at].is_pinned)

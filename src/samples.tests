@@ -28,6 +28,13 @@ pub fn noise(seed: Int, width: Int, height: Int) -> Picture {
   Picture { shape: Shape { width, height }, pixels }
 }
 
+// Fills the first six columns with noise. In a hundred rows, that's well over 256 colors.
+pub fn add_noisy_edge(edit target: Picture) {
+  for at, speck in noise(1, 6, target.shape.height).pixels {
+    target.pixels[at / 6 * target.shape.width + at % 6] = speck
+  }
+}
+
 // Returns a drawing with at least one position. It has no openings, a few, many or nearly all.
 pub fn drawing(seed: Int, width: Int, height: Int) -> Picture {
   var rng = random.new(seed)

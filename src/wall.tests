@@ -2,11 +2,16 @@ import random
 import ./color { Rgb }
 import ./picture { Shape }
 import ./plain_color
+import ./plain_limits { Free }
 import ./plain_refine
 import ./plain_split
 import ./samples
 
 type Small = Int where 1 <= it <= 12
+
+// A small wall has few colors, so it's matched exactly. With this many more rows and columns of
+// noise, it's split and refined.
+const margin = 20
 
 // Shares out this many tiles among five colors, at random.
 fn random_stock(seed: Int, size: Int) -> Stock {
@@ -18,10 +23,11 @@ fn random_stock(seed: Int, size: Int) -> Stock {
 
 test "every tile is set once, pins stay, and the error reported is the wall's" (
   seed: u16,
-  width: Small,
-  height: Small,
+  across: Small,
+  down: Small,
   wishes: [(u8, u8)],
 ) {
+  (width, height) = each((across, down), (across + margin, down + margin))
   lots = random_stock(seed, width * height)
   target = samples.noise(Int(seed) + 1, width, height)
   var fixed = Pins(lots, width * height), expected_pins = List<u32?>.filled(width * height, none)
@@ -83,10 +89,11 @@ fn plain_arrange(lots: Stock, target: Picture, fixed: Pins, rounds: Int) -> (Lis
 
 test "the wall is the plain version's" (seed: u16, width: Small, height: Small, pin_count: u16) {
   var rng = random.new(seed)
-  size = width * height * 5
+  columns = width * 5 + each(0, 400 / height)
+  size = columns * height
   singles = List<(Rgb, u32)>.filled_by(size, _ => (u32(rng.below(1 << 24)) & 0xe0e0c0, 1))
   lots = if each(true, false) { samples.stock_of(singles) } else { random_stock(seed, size) }
-  target = samples.noise(Int(seed) + 1, width * 5, height)
+  target = samples.noise(Int(seed) + 1, columns, height)
   var fixed = Pins(lots, size)
   for _ in 0..Int(pin_count) % (size * 2) {
     fixed.add(lots, u32(rng.below(size)), u32(rng.below(lots.lot_count))) catch _ { continue }
@@ -98,9 +105,10 @@ test "the wall is the plain version's" (seed: u16, width: Small, height: Small, 
 
 test "a wall with openings is arranged as its positions alone would be" (
   seed: u16,
-  width: Small,
-  height: Small,
+  across: Small,
+  down: Small,
 ) {
+  (width, height) = each((across, down), (across + 2 * margin, down + 2 * margin))
   (drawing, target) =
     (samples.drawing(seed, width, height), samples.noise(Int(seed) + 1, width, height))
   var pixels = List<Rgb>()
@@ -123,9 +131,13 @@ test "refining leaves no bands across a flag's middle stripe" {
   stripes: List<Rgb> = [0x5e915f, 0xeb6244, 0x517723, 0x32a72f, 0xffd6dd]
   glazes: List<Rgb> = [0x8338ad, 0xbaa501, 0x809c56, 0x53b680, 0x74b676, 0xdbf6e5, 0x8acd9a]
   shape = Shape { width: 240, height: 160 }
-  pixels = List.filled_by(shape.area(), at => stripes[at % 240 / 48])
+  var target = Picture { shape, pixels: List.filled_by(shape.area(), at => stripes[at % 240 / 48]) }
+  is_flat = each(true, false)
+  if not is_flat { samples.add_noisy_edge(edit target) }
   lots = samples.stock_of(List.filled_by(7, lot => (glazes[lot], u32((shape.area() + lot) / 7))))
-  wall = arrange(lots, Layout.full(shape), Picture { shape, pixels }, Pins(lots, shape.area()), 12)
+  fixed = Pins(lots, shape.area())
+  expect Free(lots, target.pixels, fixed).is_within_limits() == is_flat
+  wall = arrange(lots, Layout.full(shape), target, fixed, 12)
   var by_band = [[0; 10]; 7]
   for row in 0..160 {
     for lot in wall.row(row)[96..144] { by_band[lot][row / 16] += 1 }
@@ -162,13 +174,14 @@ test "on the finished wall, each flat area's tiles are scattered, down and acros
     fixed.add(lots, u32(rng.below(size)), u32(rng.below(lots.lot_count))) catch _ { continue }
   }
 
-  shape = Shape { width, height }
-  wall = arrange(lots, Layout.full(shape), Picture { shape, pixels }, fixed, rng.below(13))
+  var target = Picture { shape: Shape { width, height }, pixels }
+  if each(false, true) { samples.add_noisy_edge(edit target) }
+  wall = arrange(lots, Layout.full(target.shape), target, fixed, rng.below(13))
   by_row = List.filled_by(size, at => at)
   by_column = List.filled_by(size, at => at % height * width + at / height)
   for order in [by_row, by_column] {
     for flat in palette {
-      area = order.filter(at => pixels[at] == flat and not wall.is_pinned(at))
+      area = order.filter(at => target.pixels[at] == flat and not wall.is_pinned(at))
       expect_scattered(area.map(at => wall.tiles[at]), lots.lot_count)
     }
   }
