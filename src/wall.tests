@@ -250,3 +250,53 @@ test "a small red square isn't dissolved in the blue" {
   expect List.filled_by(shape.area(), at => in_square[at] and wall.tiles[at] == 1).count(x => x)
     == 100
 }
+
+// Adds a row of pinned tiles, and empty lots, in colors that mustn't count toward any limit.
+fn arrange_beside_pins(seed: Int, free_lots: [(Rgb, u32)], pixels: [Rgb], rounds: Size) -> Wall {
+  extras = samples.noise(seed, 1 + seed % 300, 1).pixels
+  empty_lots = samples.noise(seed + 1, 70, 1).pixels.map(measured => (measured, u32(0)))
+  lots = samples.stock_of(free_lots + extras.map(measured => (measured, u32(1))) + empty_lots)
+  target = Picture {
+    shape: Shape { width: pixels.size + extras.size, height: 1 },
+    pixels: pixels + extras,
+  }
+
+  var fixed = Pins(lots, target.pixels.size)
+  for i in 0..extras.size {
+    fixed.add(lots, u32(pixels.size + i), u32(free_lots.size + i))
+  }
+
+  // Each pinned tile has just its position's color, so it adds no error.
+  arrange(lots, Layout.full(target.shape), target, fixed, rounds)
+}
+
+fn unrefined(error: Int) -> Progress {
+  Progress { error_after_split: error, error_after_refining: error, swaps: 0 }
+}
+
+fn error_of_rgb(measured: Rgb, wanted: Rgb) -> Int {
+  color.error_between(plain_color.of_rgb(measured), plain_color.of_rgb(wanted))
+}
+
+test "if there are just enough tiles for it, each position gets its nearest color" (seed: u16) {
+  var rng = random.new(seed)
+  glazes = samples.noise(Int(seed) + 1, each(1 + rng.below(8), 64), 1).pixels
+  var lots = (glazes + glazes).map(measured => (measured, u32(0)))
+  var pixels = List<Rgb>(), least_errors = List<Int>()
+  longest_run = each(1, 12)
+  for wanted in samples.noise(Int(seed) + 2, 1 + rng.below(600 / longest_run), 1).pixels {
+    errors = glazes.map(measured => error_of_rgb(measured, wanted))
+    least = errors.min() else panic("there's a glaze")
+    if errors.count(error => error == least) > 1 { continue }
+    for _ in 0..1 + rng.below(longest_run) {
+      lots[(errors.find(least) else panic("it's there")) + rng.below(2) * glazes.size].1 += 1
+      pixels.push(wanted)
+      least_errors.push(least)
+    }
+  }
+
+  wall = arrange_beside_pins(seed, lots, pixels, rng.below(3))
+  expect List.filled_by(pixels.size, at => error_of_rgb(lots[wall.tiles[at]].0, pixels[at]))
+    == least_errors
+  expect wall.progress == unrefined(least_errors.sum())
+}
