@@ -1,4 +1,5 @@
-// Which walls have to get the least possible error, worked out plainly from the rule's words.
+// Which walls have to get the least possible error, and what that is, worked out plainly.
+import graph
 import ./color { Color, Rgb }
 import ./pins { Pins }
 import ./plain_color
@@ -25,9 +26,12 @@ pub fn Free.new(lots: Stock, pixels: [Rgb], fixed: Pins) -> Free {
 }
 
 pub fn Free.is_within_limits(self) -> Bool {
+  (Set.of(@tiles).size <= 64 and Set.of(@positions).size <= 256) or @suits_nearest()
+}
+
+pub fn Free.suits_nearest(self) -> Bool {
   glazes = Set.of(@tiles).keys()
   if glazes.size > 64 { return false }
-  if Set.of(@positions).size <= 256 { return true }
   var nearest = List<Color>()
   for position in @positions {
     least = glazes.map(glaze => color.error_between(glaze, position)).min()
@@ -36,4 +40,16 @@ pub fn Free.is_within_limits(self) -> Bool {
   }
 
   nearest.sorted_by(each => each.bits) == @tiles.sorted_by(each => each.bits)
+}
+
+// It takes each tile and each position by itself, which the program never does.
+pub fn Free.least_error(self) -> Int {
+  size = @tiles.size
+  costs = @tiles.flat_map(tile => @positions.map(x => u32(color.error_between(tile, x))))
+  chosen = graph.min_cost_assignment(size, size, costs)
+  List
+    .filled_by(size, tile => {
+      Int(costs[tile * size + (chosen[tile] else panic("there are as many positions as tiles"))])
+    })
+    .sum()
 }

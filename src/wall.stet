@@ -4,6 +4,7 @@ part proofs/wall
 import parallel
 import ./bit_list
 import ./color { Rgb, Swatch }
+import ./exact
 import ./layout { Layout }
 import ./picture { Picture }
 import ./pins { Pins, page_size }
@@ -156,9 +157,10 @@ fn match_tiles(
   claim 0 <= result.swaps <= result.error_after_split - result.error_after_refining
   claim if rounds == 0 { result.error_after_split == result.error_after_refining }
 
-  split.match_by_medians(edit tiles, edit positions)
+  is_exact = exact.try_match(edit tiles, edit positions)
+  if not is_exact { split.match_by_medians(edit tiles, edit positions) }
   error_after_split = pinned_error + color.total_error(tiles, positions)
-  swaps = refine.refine(edit tiles, positions, rounds)
+  swaps = if is_exact { 0 } else { refine.refine(edit tiles, positions, rounds) }
   error_after_refining = pinned_error + color.total_error(tiles, positions)
   Progress { error_after_split, error_after_refining, swaps }
 }

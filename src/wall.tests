@@ -87,6 +87,26 @@ fn plain_arrange(lots: Stock, target: Picture, fixed: Pins, rounds: Int) -> (Lis
   )
 }
 
+// Within the limits, it has the least error before any refining. Otherwise it's the plain
+// version's.
+fn expect_planned(wall: Wall, lots: Stock, target: Picture, fixed: Pins, rounds: Int) {
+  free = Free(lots, target.pixels, fixed)
+  if not free.suits_nearest() {
+    expect (wall.tiles, wall.progress) == plain_arrange(lots, target, fixed, rounds)
+    return
+  }
+
+  var least = free.least_error(), error = 0
+  for position, pixel in target.pixels {
+    error += error_of_rgb(lots.record(wall.tiles[position]).color(), pixel)
+    if fixed.lot_at(position) is some(lot) {
+      least += error_of_rgb(lots.record(lot).color(), pixel)
+    }
+  }
+
+  expect error == least and wall.progress == unrefined(least)
+}
+
 test "the wall is the plain version's" (seed: u16, width: Small, height: Small, pin_count: u16) {
   var rng = random.new(seed)
   columns = width * 5 + each(0, 400 / height)
@@ -100,7 +120,7 @@ test "the wall is the plain version's" (seed: u16, width: Small, height: Small, 
   }
 
   wall = arrange(lots, Layout.full(target.shape), target, fixed, 2)
-  expect (wall.tiles, wall.progress) == plain_arrange(lots, target, fixed, 2)
+  expect_planned(wall, lots, target, fixed, 2)
 }
 
 test "a wall with openings is arranged as its positions alone would be" (
@@ -124,7 +144,9 @@ test "a wall with openings is arranged as its positions alone would be" (
 
   wall = arrange(lots, Layout.of_drawing(drawing), target, fixed, 2)
   strip = Picture { shape: Shape { width: pixels.size, height: 1 }, pixels }
-  expect (wall.tiles, wall.progress) == plain_arrange(lots, strip, fixed, 2)
+  alone = arrange(lots, Layout.full(strip.shape), strip, fixed, 2)
+  expect (wall.tiles, wall.progress) == (alone.tiles, alone.progress)
+  expect_planned(wall, lots, strip, fixed, 2)
 }
 
 test "refining leaves no bands across a flag's middle stripe" {
