@@ -849,3 +849,23 @@ test "a flag's stripes aren't speckled" with scenarios {
       == summary("600 tiles on a 40x15 wall, in 2 panels", "1.13")
   })
 }
+
+test "a small shape is kept when there's a tile to spare for it" with scenarios {
+  with_tool(() => {
+    (blue, red) = (Rgb(0x183860), Rgb(0x681818))
+    runs = [(blue, 61), (red, 2), (blue, 58), (red, 2), (blue, 2277)]
+    write_file("stock.csv", "tile,color,count\nblue,#3070c0,2395\nred,#c02828,5\n")
+    write_file("art.ppm", flat_art("60 40", runs))
+    expect run_command("stock.csv art.ppm plan")
+      == summary("2,400 tiles on a 60x40 wall, in 4 panels", "0.65")
+  })
+}
+
+test "uneven lots and pins get the least error with no refining" with scenarios {
+  with_tool(() => {
+    write_eight_stripes(3, 1, [2, 4, 3, 3, 5, 1, 3, 3])
+    write_file("pins.csv", "row,column,tile,Color\n1,1,wheat,#ECD3AD\n2,3,maroon,\n")
+    expect run_command("stock.csv art.ppm plan --rounds 0 --pins pins.csv")
+      == summary("24 tiles on a 3x8 wall, in 1 panel", "18.69")
+  })
+}

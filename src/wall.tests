@@ -267,7 +267,8 @@ test "a small red square isn't dissolved in the blue" {
   shape = Shape { width: 400, height: 300 }
   in_square = List.filled_by(shape.area(), at => at / 400 / 10 == 15 and at % 400 / 10 == 20)
   pixels = in_square.map(is_red => Rgb(if is_red { 0xd03030 } else { 0x3070c0 }))
-  lots = samples.stock_of([(0x3070c0, 119_900), (0xc02828, 100)])
+  spare = each(u32(0), 5)
+  lots = samples.stock_of([(0x3070c0, 119_900 - spare), (0xc02828, 100 + spare)])
   wall = arrange(lots, Layout.full(shape), Picture { shape, pixels }, Pins(lots, shape.area()), 12)
   expect List.filled_by(shape.area(), at => in_square[at] and wall.tiles[at] == 1).count(x => x)
     == 100
