@@ -26,12 +26,9 @@ pub fn Free.new(lots: Stock, pixels: [Rgb], fixed: Pins) -> Free {
 }
 
 pub fn Free.is_within_limits(self) -> Bool {
-  (Set.of(@tiles).size <= 64 and Set.of(@positions).size <= 256) or @suits_nearest()
-}
-
-pub fn Free.suits_nearest(self) -> Bool {
   glazes = Set.of(@tiles).keys()
   if glazes.size > 64 { return false }
+  if Set.of(@positions).size <= 256 { return true }
   var nearest = List<Color>()
   for position in @positions {
     least = glazes.map(glaze => color.error_between(glaze, position)).min()

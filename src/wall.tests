@@ -13,10 +13,11 @@ type Small = Int where 1 <= it <= 12
 // noise, it's split and refined.
 const margin = 20
 
-// Shares out this many tiles among five colors, at random.
-fn random_stock(seed: Int, size: Int) -> Stock {
+// Shares out this many tiles among five lots, at random. Some lots may be of one color.
+fn random_stock(seed: Int, size: Int, color_count: Int = 5) -> Stock {
   var rng = random.new(seed)
-  var lots = List<(Rgb, u32)>.filled_by(5, _ => (u32(rng.below(1 << 24)), 0))
+  colors = List<Rgb>.filled_by(color_count, _ => u32(rng.below(1 << 24)))
+  var lots = List<(Rgb, u32)>.filled_by(5, lot => (colors[lot % color_count], 0))
   for _ in 0..size { lots[rng.below(5)].1 += 1 }
   samples.stock_of(lots)
 }
@@ -91,7 +92,7 @@ fn plain_arrange(lots: Stock, target: Picture, fixed: Pins, rounds: Int) -> (Lis
 // version's.
 fn expect_planned(wall: Wall, lots: Stock, target: Picture, fixed: Pins, rounds: Int) {
   free = Free(lots, target.pixels, fixed)
-  if not free.suits_nearest() {
+  if not free.is_within_limits() {
     expect (wall.tiles, wall.progress) == plain_arrange(lots, target, fixed, rounds)
     return
   }
@@ -190,7 +191,7 @@ test "on the finished wall, each flat area's tiles are scattered, down and acros
   palette = List<Rgb>.filled_by(1 + rng.below(6), _ => u32(rng.below(1 << 24)))
   pixels =
     List.filled_by(size, at => palette[(at / width / patch + at % width / patch) % palette.size])
-  lots = random_stock(Int(seed) + 1, size)
+  lots = random_stock(Int(seed) + 1, size, each(1, 2, 5))
   var fixed = Pins(lots, size)
   for _ in 0..rng.below(2) * rng.below(size / 2) {
     fixed.add(lots, u32(rng.below(size)), u32(rng.below(lots.lot_count))) catch _ { continue }
@@ -322,4 +323,42 @@ test "if there are just enough tiles for it, each position gets its nearest colo
   expect List.filled_by(pixels.size, at => error_of_rgb(lots[wall.tiles[at]].0, pixels[at]))
     == least_errors
   expect wall.progress == unrefined(least_errors.sum())
+}
+
+test "a wall with few colors has the least possible error, whatever the counts" (seed: u16) {
+  var rng = random.new(seed)
+  mask = each(u32(0xffffff), 0xc0c0c0, 0x030303)  // Fewer bits make for more ties.
+  glazes = samples.noise(Int(seed) + 1, 1 + rng.below(64), 1).pixels.map(x => x & mask)
+  shades = samples.noise(Int(seed) + 2, 1 + rng.below(40), 1).pixels.map(x => x & mask)
+  var lots = glazes.map(measured => (Rgb(measured), u32(0)))
+  pixels = List<Rgb>.filled_by(rng.below(120), _ => shades[rng.below(1 + rng.below(shades.size))])
+  for _ in pixels { lots[rng.below(1 + rng.below(lots.size))].1 += 1 }
+  stock = samples.stock_of(lots)
+  least = Free(stock, pixels, Pins(stock, pixels.size)).least_error()
+  expect arrange_beside_pins(seed, lots, pixels, rng.below(3)).progress == unrefined(least)
+}
+
+// Returns this many colors that the error can tell apart, and then one that it can't from the
+// first.
+fn colors_and_twin(seed: Int, count: Size) -> List<Rgb> {
+  first = (List<Rgb>
+      .filled_by(255, blue => 0xffff00 + u32(blue))
+      .first_where(x => plain_color.of_rgb(x) == plain_color.of_rgb(x + 1)))
+    else panic("yellows are close")
+  colors = [first] + samples.noise(seed, count - 1, 1).pixels + [first + 1]
+  expect Set.of(colors.map(plain_color.of_rgb)).size == count
+  colors
+}
+
+test "the limits are 64 and 256 colors that the error can tell apart" {
+  (glaze_count, shade_count) = (each(64, 65), each(256, 257))
+  (glazes, pixels) = (colors_and_twin(1, glaze_count), colors_and_twin(2, shade_count))
+  lots = samples.stock_of(List.filled_by(glazes.size, lot => {
+    (glazes[lot], u32((pixels.size + lot) / glazes.size))
+  }))
+
+  target = Picture { shape: Shape { width: pixels.size, height: 1 }, pixels }
+  fixed = Pins(lots, pixels.size)
+  expect Free(lots, pixels, fixed).is_within_limits() == (glaze_count == 64 and shade_count == 256)
+  expect_planned(arrange(lots, Layout.full(target.shape), target, fixed, 2), lots, target, fixed, 2)
 }
