@@ -1,4 +1,5 @@
-// The best matching that there is, for tiles in only a few colors. Here those are called *glazes*.
+// The best matching that there is, for tiles in only a few colors. Here those are called *glazes*,
+// and the positions' colors are *shades*.
 //
 // Both arrays are dealt into piles, one for each glaze. A pile's tiles are those of its glaze, and
 // its positions are the ones that are to get them.
@@ -8,8 +9,10 @@ import cpu/simd512
 import ./color { Color, Swatch }
 import ./palette { Palette, chunk_size }
 import ./piles { Piles }
+import ./sharing { Sharing }
 
 const most_glazes = 64
+const most_shades = 256
 
 // Returns the number of the glaze that's nearest to a color, or none if there's a tie.
 inline fn nearest(glazes: [Color], wanted: Color) -> Size? {
@@ -63,7 +66,7 @@ fn deal_tiles(edit tiles: [Swatch], stock: Palette) {
   Piles(stock.counts.values()).deal(edit tiles, own_piles(stock), tile => stock.number_of(tile))
 }
 
-// In wall order, a flat area's positions would get their lots in bands.
+// In wall order, a flat area's positions would get their glazes and lots in bands.
 fn scatter(edit positions: [Swatch]) {
   var rng = random.new(0)
   rng.shuffle(edit positions)
@@ -78,16 +81,26 @@ simd fn deal_to_nearest(edit positions: [Swatch], stock: Palette) {
   })
 }
 
+fn deal_by_shares(edit positions: [Swatch], stock: Palette, wanted: Palette) {
+  shares = Sharing.cheapest(stock, wanted).shares
+  scatter(edit positions)
+  Piles(stock.counts.values()).deal(edit positions, shares, position => wanted.number_of(position))
+}
+
 // Reorders both arrays for the least possible error. Beyond the limits, it returns false and
 // changes nothing.
 pub fn try_match(edit tiles: [Swatch], edit positions: [Swatch]) -> Bool {
   require tiles.size == positions.size
 
   stock = Palette.of(tiles, most_glazes) else return false
-  if not suits_nearest(stock, positions) { return false }
+  few_shades = Palette.of(positions, most_shades)
+  if few_shades is none and not suits_nearest(stock, positions) { return false }
   _ = parallel.both_complete(
     () => deal_tiles(edit tiles, stock),
-    () => deal_to_nearest(edit positions, stock),
+    () => match few_shades {
+      some(wanted) => deal_by_shares(edit positions, stock, wanted)
+      none => deal_to_nearest(edit positions, stock)
+    },
   )
 
   true

@@ -630,8 +630,8 @@ test "a swap counts openings in its columns, and can't name one" with scenarios 
     expect run_command("{with_wall} --swap 1,3:2,2") == CommandResult {
       stdout: """
         5 tiles on a 3x2 wall, in 1 panel
-        color error after splitting: 23.09
-        color error after 1 swap: 19.59
+        color error after splitting: 19.59
+        color error after 0 swaps: 19.59
         color error after 1 swap by hand: 32.56
 
         """,

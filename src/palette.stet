@@ -6,7 +6,7 @@ import ./color { Color, Swatch }
 pub const chunk_size = 1 << 16
 
 // How many swatches have each color. The colors are numbered in the order that they first appear.
-pub type Palette { pub readonly counts: Map<Color, Int> }
+pub data Palette { counts: Map<Color, Int> }
 
 // Returns none if there are more than `most` colors.
 pub fn Palette.of(swatches: [Swatch], most: Size) -> Palette? {
