@@ -66,25 +66,50 @@ fn deal_tiles(edit tiles: [Swatch], stock: Palette) {
   Piles(stock.counts.values()).deal(edit tiles, own_piles(stock), tile => stock.number_of(tile))
 }
 
-// In wall order, a flat area's positions would get their glazes and lots in bands.
-fn scatter(edit positions: [Swatch]) {
-  var rng = random.new(0)
-  rng.shuffle(edit positions)
-}
-
 simd fn deal_to_nearest(edit positions: [Swatch], stock: Palette) {
   simd512.enable()
   glazes = stock.counts.keys()
-  scatter(edit positions)
   Piles(stock.counts.values()).deal(edit positions, own_piles(stock), position => {
     nearest(glazes, position.color()) else panic("there was no tie when they were counted")
   })
 }
 
-fn deal_by_shares(edit positions: [Swatch], stock: Palette, wanted: Palette) {
-  shares = Sharing.cheapest(stock, wanted).shares
-  scatter(edit positions)
+fn deal_by_shares(edit positions: [Swatch], stock: Palette, wanted: Palette, shares: [List<Size>]) {
   Piles(stock.counts.values()).deal(edit positions, shares, position => wanted.number_of(position))
+}
+
+// In the order that they were listed, a flat area would get its glazes and lots in bands.
+fn scatter(edit swatches: [Swatch]) {
+  var rng = random.new(0)
+  rng.shuffle(edit swatches)
+}
+
+fn match_by_shares(
+  edit tiles: [Swatch],
+  edit positions: [Swatch],
+  stock: Palette,
+  wanted: Palette,
+) {
+  cheapest = Sharing.cheapest(stock, wanted)
+  _ = parallel.both_complete(
+    () => deal_tiles(edit tiles, stock),
+    () => {
+      scatter(edit positions)
+      deal_by_shares(edit positions, stock, wanted, cheapest.shares)
+    },
+  )
+}
+
+// A flat area gets only one glaze here, so it's enough to scatter the tiles, whose core has less
+// to do.
+fn match_to_nearest(edit tiles: [Swatch], edit positions: [Swatch], stock: Palette) {
+  _ = parallel.both_complete(
+    () => {
+      scatter(edit tiles)
+      deal_tiles(edit tiles, stock)
+    },
+    () => deal_to_nearest(edit positions, stock),
+  )
 }
 
 // Reorders both arrays for the least possible error. Beyond the limits, it returns false and
@@ -93,15 +118,12 @@ pub fn try_match(edit tiles: [Swatch], edit positions: [Swatch]) -> Bool {
   require tiles.size == positions.size
 
   stock = Palette.of(tiles, most_glazes) else return false
-  few_shades = Palette.of(positions, most_shades)
-  if few_shades is none and not suits_nearest(stock, positions) { return false }
-  _ = parallel.both_complete(
-    () => deal_tiles(edit tiles, stock),
-    () => match few_shades {
-      some(wanted) => deal_by_shares(edit positions, stock, wanted)
-      none => deal_to_nearest(edit positions, stock)
-    },
-  )
+  if Palette.of(positions, most_shades) is some(wanted) {
+    match_by_shares(edit tiles, edit positions, stock, wanted)
+    return true
+  }
 
+  if not suits_nearest(stock, positions) { return false }
+  match_to_nearest(edit tiles, edit positions, stock)
   true
 }
