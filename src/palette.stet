@@ -8,31 +8,109 @@ pub const chunk_size = 1 << 16
 // How many swatches have each color. The colors are numbered in the order that they first appear.
 pub data Palette { counts: Map<Color, Int> }
 
-// Returns none if there are more than `most` colors.
+// Each of their colors, once.
+pub spec fn colors_in(swatches: [Swatch]) -> [Color] {
+  claim result.all_distinct(shade => shade)
+  claim every shade: Color { result.has(shade) == (count_in(swatches, shade) > 0) }
+
+  last = swatches.last() else return []
+  earlier = colors_in(swatches[..swatches.size - 1])
+  if earlier.has(last.color()) { earlier } else { earlier + [last.color()] }
+}
+
+pub spec fn count_in(swatches: [Swatch], shade: Color) -> Int {
+  swatches.count(swatch => swatch.color() == shade)
+}
+
+// It has just their colors, with the right count for each.
+pub spec fn are_counts_of(counts: Map<Color, Int>, swatches: [Swatch]) -> Bool {
+  every shade: Color {
+    counts.has(shade) == (count_in(swatches, shade) > 0)
+      and (counts.get(shade) else 0) == count_in(swatches, shade)
+  }
+}
+
+proof fn has_no_more_colors(counts: Map<Color, Int>, swatches: [Swatch]) {
+  require every shade: Color {
+    if counts.has(shade) { count_in(swatches, shade) > 0 }
+  }
+
+  claim counts.size <= colors_in(swatches).size
+
+  pigeonhole(counts.keys(), shade => shade, colors_in(swatches))
+}
+
+proof fn has_as_many_colors(counts: Map<Color, Int>, swatches: [Swatch]) {
+  require are_counts_of(counts, swatches)
+  claim counts.size == colors_in(swatches).size
+
+  has_no_more_colors(counts, swatches)
+  pigeonhole(colors_in(swatches), shade => shade, counts.keys())
+}
+
+proof fn part_has_no_more_colors(swatches: [Swatch], from: Int, to: Int) {
+  require 0 <= from <= to <= swatches.size
+  claim colors_in(swatches[from..to]).size <= colors_in(swatches).size
+
+  prove every shade: Color {
+    count_in(swatches[from..to], shade) <= count_in(swatches, shade)
+  }
+
+  pigeonhole(colors_in(swatches[from..to]), shade => shade, colors_in(swatches))
+}
+
 pub fn Palette.of(swatches: [Swatch], most: Size) -> Palette? {
+  claim (result is none) == (colors_in(swatches).size > most)
+  claim if result is some(found) { are_counts_of(found.counts, swatches) }
+
   parts = parallel.filled_by(swatches.size.ceil_div(chunk_size), chunk => {
     count_colors(swatches.chunk_up_to(chunk, chunk_size), most)
   })
 
   var counts = Map<Color, Int>()
-  for part in parts {
-    for shade, count in try part { counts.get_or_insert(shade, 0) += count }
+  for chunk, part in parts {
+    spec start = min(chunk * chunk_size, swatches.size)
+
+    invariant are_counts_of(counts, swatches[..start]) and counts.size <= most
+
+    spec end = min(start + chunk_size, swatches.size)
+    proof part_has_no_more_colors(swatches, start, end)
+    add_counts(edit counts, try part)
+    prove swatches[..end] == swatches[..start] + swatches[start..end]
+    prove are_counts_of(counts, swatches[..end])
+    proof has_no_more_colors(counts, swatches)
     if counts.size > most { return none }
   }
 
+  proof has_as_many_colors(counts, swatches)
   Palette { counts }
 }
 
 fn count_colors(swatches: [Swatch], most: Size) -> Map<Color, Int>? {
+  claim if result is some(counts) {
+    are_counts_of(counts, swatches)
+  } else {
+    colors_in(swatches).size > most
+  }
+
   var counts = Map<Color, Int>()
-  for swatch in swatches {
+  for at, swatch in swatches {
+    invariant are_counts_of(counts, swatches[..at])
+
     counts.increment(swatch.color())
+    prove are_counts_of(counts, swatches[..at + 1])
+    proof has_no_more_colors(counts, swatches)
     if counts.size > most { return none }
   }
 
   counts
 }
 
-pub inline fn Palette.number_of(self, swatch: Swatch) -> Size {
-  @counts.position(swatch.color()) else panic("a palette has all of its swatches' colors")
+fn add_counts(edit counts: Map<Color, Int>, more: Map<Color, Int>) {
+  claim every shade: Color {
+    counts.has(shade) == ((old counts).has(shade) or more.has(shade))
+      and (counts.get(shade) else 0) == ((old counts).get(shade) else 0) + (more.get(shade) else 0)
+  }
+
+  for shade, count in more { counts.get_or_insert(shade, 0) += count }
 }

@@ -8,7 +8,6 @@ test "it counts each color, unless there are too many" (seed: u16, count: u8, mo
   if found is some(counted) {
     expect counted.counts.keys() == colors
     expect counted.counts.values() == colors.map(x => swatches.count(swatch => swatch.color() == x))
-    expect swatches.all(swatch => colors[counted.number_of(swatch)] == swatch.color())
   }
 }
 

@@ -9,11 +9,13 @@ import ./palette { Palette }
 pub data Sharing { shares: List<List<Size>>, prices: List<Int> }
 
 pub fn Sharing.cheapest(stock: Palette, wanted: Palette) -> Sharing {
+  claim result.has_best_buys(stock.counts.keys(), wanted.counts.keys())
+
   (glazes, shades) = (stock.counts.keys(), wanted.counts.keys())
   shares = cheapest_flow(stock, wanted)
-  prices = find_prices(glazes, shades, shares)
-  if not are_best_buys(glazes, shades, shares, prices) { panic("the flow isn't the cheapest") }
-  Sharing { shares, prices }
+  found = Sharing { prices: find_prices(glazes, shades, shares), shares }
+  if not found.has_best_buys(glazes, shades) { panic("the flow isn't the cheapest") }
+  found
 }
 
 // The positions flow from a source to their shades, on to the glazes, and into a sink.
@@ -63,12 +65,12 @@ fn find_prices(glazes: [Color], shades: [Color], shares: [List<Size>]) -> List<I
 }
 
 // Whether no shade gets a glaze that costs it more than another would, in error and price together.
-fn are_best_buys(glazes: [Color], shades: [Color], shares: [List<Size>], prices: [Int]) -> Bool {
-  every number, shade in shades {
-    every given, glaze in glazes {
-      shares[number][given] == 0 or every other, rival in glazes {
-        color.error_between(glaze, shade) + prices[given]
-          <= color.error_between(rival, shade) + prices[other]
+pub fn Sharing.has_best_buys(self, glazes: [Color], shades: [Color]) -> Bool {
+  @prices.size == glazes.size and @shares.size == shades.size and every number, shade in shades {
+    @shares[number].size == glazes.size and every given, glaze in glazes {
+      @shares[number][given] == 0 or every other, rival in glazes {
+        i128(@prices[given]) + color.error_between(glaze, shade)
+          <= i128(@prices[other]) + color.error_between(rival, shade)
       }
     }
   }

@@ -27,5 +27,6 @@ test "the check refuses shares that aren't the cheapest" {
   grays = [Color(0, 512, 512), Color(1000, 512, 512)]
   stray = each(0, 1)
   shares: List<List<Size>> = [[9, stray], [stray, 9]]
-  expect are_best_buys(grays, grays, shares, find_prices(grays, grays, shares)) == (stray == 0)
+  found = Sharing { prices: find_prices(grays, grays, shares), shares }
+  expect found.has_best_buys(grays, grays) == (stray == 0)
 }

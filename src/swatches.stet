@@ -47,6 +47,15 @@ pub spec fn are_the_free_positions(positions: [Swatch], pixels: [Rgb], fixed: Pi
     and every position in positions { is_position(position, pixels) }
 }
 
+// The same, in wall order.
+pub spec fn free_positions(pixels: [Rgb], fixed: Pins) -> [Swatch] {
+  fixed.free_positions().map(position => swatch_at(pixels, position))
+}
+
+pub spec fn swatch_at(pixels: [Rgb], position: Int) -> Swatch {
+  color.of_rgb(pixels.get(position) else 0).with_id(u32.of(position) else 0)
+}
+
 pub fn list_positions(pixels: [Rgb], fixed: Pins) -> List<Swatch> {
   require pixels.size == fixed.area
   claim are_the_free_positions(result, pixels, fixed)
@@ -145,10 +154,14 @@ pub spec fn are_the_free_tiles(tiles: [Swatch], lots: Stock, fixed: Pins) -> Boo
     }
 }
 
-// The tiles are in the stock's order.
+// The tiles that aren't pinned, in the stock's order.
+pub spec fn free_tiles(lots: Stock, fixed: Pins) -> [Swatch] {
+  tiles_left(lots, fixed, 0, lots.lot_count)
+}
+
 pub fn list_tiles(lots: Stock, fixed: Pins) -> List<Swatch> {
   proved require fixed.are_for(lots, fixed.area)
-  claim are_the_free_tiles(result, lots, fixed)
+  claim are_the_free_tiles(result, lots, fixed) and result == free_tiles(lots, fixed)
 
   lots_per_task = lots.lot_count / most_tasks + 1
   firsts = List<Size>.filled_by(most_tasks + 1, task => min(task * lots_per_task, lots.lot_count))

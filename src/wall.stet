@@ -20,6 +20,10 @@ pub data Mismatch { tiles: Int, positions: Int }
 // How the matching went. Errors are totals over the wall.
 pub data Progress { error_after_split: Int, error_after_refining: Int, swaps: Int }
 
+spec fn Progress.is_unrefined(self) -> Bool {
+  @swaps == 0 and @error_after_split == @error_after_refining
+}
+
 // Each position has a tile, which is the number of its lot. Only `arrange` makes a Wall.
 pub type Wall {
   pub readonly layout: Layout,
@@ -74,6 +78,24 @@ pub spec fn picture_error(tiles: [u32], lots: Stock, pixels: [Rgb]) -> Int {
     .sum(position => swatches.error_of_tile(lots, tiles[position], pixels, position))
 }
 
+// The limits are on the tiles and the positions that aren't pinned.
+spec fn is_within_limits(lots: Stock, pixels: [Rgb], fixed: Pins) -> Bool {
+  exact.is_within_limits(swatches.free_tiles(lots, fixed), swatches.free_positions(pixels, fixed))
+}
+
+// No other arrangement of the same stock, with the same pins, has a lower error.
+spec fn is_best(tiles: [u32], lots: Stock, pixels: [Rgb], fixed: Pins) -> Bool {
+  opaque
+
+  every other: List<u32> {
+    if other.size == tiles.size
+        and is_exactly_the_stock(other, lots)
+        and has_every_pin(other, fixed) {
+      picture_error(tiles, lots, pixels) <= picture_error(other, lots, pixels)
+    }
+  }
+}
+
 pub fn arrange(lots: Stock, site: Layout, take target: Picture, fixed: Pins, rounds: Size) -> Wall {
   require target.shape == site.shape
   proved require fixed.are_for(lots, site.position_count)
@@ -107,6 +129,12 @@ pub fn arrange(lots: Stock, site: Layout, take target: Picture, fixed: Pins, rou
     result.progress.error_after_split == result.progress.error_after_refining
   }
 
+  // Within the limits, the wall has the least possible error, and has it before any refining.
+  spec shown = site.colors_before(old target.pixels, site.shape.area())
+  claim if succeeds and is_within_limits(lots, shown, fixed) {
+    is_best(result.tiles, lots, shown, fixed) and result.progress.is_unrefined()
+  }
+
   if lots.tile_count != site.position_count {
     fail Mismatch { tiles: lots.tile_count, positions: site.position_count }
   }
@@ -125,6 +153,8 @@ pub fn arrange(lots: Stock, site: Layout, take target: Picture, fixed: Pins, rou
   placed = wall_order.place_lots(tiles, positions, fixed)
   proof wall_has_the_stock(placed, matched_tiles, matched_positions, lots, fixed)
   proof wall_has_the_error(placed, matched_tiles, matched_positions, lots, pixels, fixed)
+  proof limits_are_the_arrays(listed_positions, lots, pixels, fixed)
+  proof wall_is_best(placed, matched_tiles, matched_positions, lots, pixels, fixed)
   check_wall(placed, lots, fixed)
   Wall { layout: site, tiles: placed, progress, pinned: fixed.pinned }
 }
@@ -156,6 +186,9 @@ fn match_tiles(
   claim result.error_after_refining == pinned_error + color.wall_error(tiles, positions)
   claim 0 <= result.swaps <= result.error_after_split - result.error_after_refining
   claim if rounds == 0 { result.error_after_split == result.error_after_refining }
+  claim if exact.is_within_limits(old tiles, old positions) {
+    exact.has_least_error(tiles, positions) and result.is_unrefined()
+  }
 
   is_exact = exact.try_match(edit tiles, edit positions)
   if not is_exact { split.match_by_medians(edit tiles, edit positions) }
