@@ -113,8 +113,6 @@ fn count_all_nearest(glazes: Glazes, positions: [Swatch]) -> List<Int>? {
     invariant are_nearest_counts(counts, glazes, positions[..start])
 
     more = try part
-    spec end = min(start + chunk_size, positions.size)
-    prove positions[..end] == positions[..start] + positions[start..end]
     counts = List.filled_by(glazes.size, number => counts[number] + more[number])
   }
 

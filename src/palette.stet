@@ -1,4 +1,6 @@
 // The different colors among some tiles or positions, if there are only a few.
+part proofs/palette
+
 import parallel
 import ./color { Color, Swatch }
 
@@ -30,35 +32,6 @@ pub spec fn are_counts_of(counts: Map<Color, Int>, swatches: [Swatch]) -> Bool {
   }
 }
 
-proof fn has_no_more_colors(counts: Map<Color, Int>, swatches: [Swatch]) {
-  require every shade: Color {
-    if counts.has(shade) { count_in(swatches, shade) > 0 }
-  }
-
-  claim counts.size <= colors_in(swatches).size
-
-  pigeonhole(counts.keys(), shade => shade, colors_in(swatches))
-}
-
-proof fn has_as_many_colors(counts: Map<Color, Int>, swatches: [Swatch]) {
-  require are_counts_of(counts, swatches)
-  claim counts.size == colors_in(swatches).size
-
-  has_no_more_colors(counts, swatches)
-  pigeonhole(colors_in(swatches), shade => shade, counts.keys())
-}
-
-proof fn part_has_no_more_colors(swatches: [Swatch], from: Int, to: Int) {
-  require 0 <= from <= to <= swatches.size
-  claim colors_in(swatches[from..to]).size <= colors_in(swatches).size
-
-  prove every shade: Color {
-    count_in(swatches[from..to], shade) <= count_in(swatches, shade)
-  }
-
-  pigeonhole(colors_in(swatches[from..to]), shade => shade, colors_in(swatches))
-}
-
 pub fn Palette.of(swatches: [Swatch], most: Size) -> Palette? {
   claim (result is none) == (colors_in(swatches).size > most)
   claim if result is some(found) { are_counts_of(found.counts, swatches) }
@@ -76,8 +49,6 @@ pub fn Palette.of(swatches: [Swatch], most: Size) -> Palette? {
     spec end = min(start + chunk_size, swatches.size)
     proof part_has_no_more_colors(swatches, start, end)
     add_counts(edit counts, try part)
-    prove swatches[..end] == swatches[..start] + swatches[start..end]
-    prove are_counts_of(counts, swatches[..end])
     proof has_no_more_colors(counts, swatches)
     if counts.size > most { return none }
   }
@@ -98,7 +69,6 @@ fn count_colors(swatches: [Swatch], most: Size) -> Map<Color, Int>? {
     invariant are_counts_of(counts, swatches[..at])
 
     counts.increment(swatch.color())
-    prove are_counts_of(counts, swatches[..at + 1])
     proof has_no_more_colors(counts, swatches)
     if counts.size > most { return none }
   }

@@ -51,15 +51,15 @@ pub inline fn Piles.deal(
   var filling = List<Size>.filled(shares.size, 0)
   while next != ends {
     invariant is_permutation(swatches, old swatches) and is_left_of(left, shares)
+
+    // Each step finishes one more place, and never disturbs a finished one.
     invariant @is_dealt(swatches, next, shares, kind_of)
 
     for unfinished, end in ends {
       invariant is_permutation(swatches, old swatches) and is_left_of(left, shares)
-      invariant @is_dealt(swatches, next, shares, kind_of)
 
       // What a swap brings here waits for another pass, so that no step waits for the one before.
       for at in next[unfinished]..end {
-        invariant is_permutation(swatches, old swatches) and is_left_of(left, shares)
         invariant @is_dealt(swatches, next, shares, kind_of) and next[unfinished] <= at
 
         kind = kind_of(swatches[at]) else panic("every swatch was counted")
@@ -74,12 +74,14 @@ pub inline fn Piles.deal(
   }
 }
 
+// No share has more left than it started with.
 spec fn is_left_of(left: [List<Size>], shares: [List<Size>]) -> Bool {
   left.size == shares.size and every kind, row in left {
     row.size == shares[kind].size and every pile, count in row { count <= shares[kind][pile] }
   }
 }
 
+// Up to its `next`, each pile only has kinds that have a share in it.
 spec fn Piles.is_dealt(
   self,
   swatches: [Swatch],

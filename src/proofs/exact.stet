@@ -51,22 +51,15 @@ proof fn counts_decide(tiles: [Swatch], positions: [Swatch], stock: Palette, fou
   claim (found == stock.counts.values()) == can_all_get_nearest(tiles, positions)
 
   prove every tile in tiles { stock.counts.has(tile.color()) }
-  prove every tile in tiles { glazes.has(tile.color()) }
   prove every glaze in glazes {
     any tile in tiles { tile.color() == glaze }
   }
 
-  prove every number, glaze in glazes { stock.counts.values()[number] == count_in(tiles, glaze) }
   prove every number, glaze in glazes {
     every position in positions {
       beats_the_rest(glazes, number, position.color())
         == is_single_nearest(glaze, position.color(), tiles)
     }
-  }
-
-  prove every number, glaze in glazes {
-    positions.count(position => beats_the_rest(glazes, number, position.color()))
-      == positions.count(position => is_single_nearest(glaze, position.color(), tiles))
   }
 }
 
@@ -97,7 +90,6 @@ proof fn best_buys_are_best(tiles: [Swatch], positions: [Swatch], price: fn(Swat
     if is_permutation(other, tiles) { wall_error(tiles, positions) <= wall_error(other, positions) }
   } by {
     permutation_sum(other, tiles, price)
-    prove every tile in other { tiles.has(tile) }
     priced_error(tiles, positions, price)
     priced_error(other, positions, price)
     sum_le(
@@ -148,8 +140,6 @@ proof fn shares_are_best(
 pub proof fn limits_ignore_order(tiles: [Swatch], positions: [Swatch], reordered: [Swatch]) {
   require is_permutation(positions, reordered)
   claim is_within_limits(tiles, positions) == is_within_limits(tiles, reordered)
-
-  prove every shade: Color { count_in(positions, shade) == count_in(reordered, shade) }
 
   pigeonhole(colors_in(positions), shade => shade, colors_in(reordered))
   pigeonhole(colors_in(reordered), shade => shade, colors_in(positions))

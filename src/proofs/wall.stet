@@ -101,7 +101,6 @@ proof fn limits_are_the_arrays(positions: [Swatch], lots: Stock, pixels: [Rgb], 
   claim is_within_limits(lots, pixels, fixed)
     == exact.is_within_limits(swatches.free_tiles(lots, fixed), positions)
 
-  prove every position in positions { position == swatches.swatch_at(pixels, position.id()) }
   prove positions == color.ids_of(positions).map(at => swatches.swatch_at(pixels, at))
 
   permutation_map(
@@ -135,7 +134,6 @@ proof fn wall_has_the_free_tiles(wall: [u32], positions: [Swatch], lots: Stock, 
   prove every position in positions { fixed.free_positions().has(position.id()) }
   prove every position in positions { position.id() < wall.size }
   prove every i, tile in tiles { tile.id() == wall[positions[i].id()] }
-  prove wall_order.is_placed(wall, tiles, positions, fixed)
   prove every lot, count in lots.all_counts() {
     tiles.count(tile => tile.id() == lot) == count - fixed.used.tiles_of(lot)
   } by {
@@ -151,18 +149,12 @@ proof fn lot_over_wall(wall: [u32], tiles: [Swatch], positions: [Swatch], fixed:
 
   sum_over_wall(wall, tiles, positions, fixed, (each, _) => Int(each == lot))
   prove range_list(0, wall.size).sum(at => Int(wall[at] == lot)) == wall.count(tile => tile == lot)
-  prove range_list(0, wall.size)
-      .sum(at => if fixed.pin_at(at) == -1 { 0 } else { Int(fixed.pin_at(at) == lot) })
-    == range_list(0, fixed.area).count(at => fixed.pin_at(at) == lot)
 }
 
 proof fn count_of_free_tile(tiles: [Swatch], lots: Stock, fixed: Pins, each: Swatch) {
   require swatches.are_the_free_tiles(tiles, lots, fixed)
   require each.id() < lots.lot_count, each == swatches.tile_from(lots, each.id())
   claim tiles.count_of(each) == lots.all_counts()[each.id()] - fixed.used.tiles_of(each.id())
-
-  count_same(tiles, tile => tile == each, tile => tile.id() == each.id())
-  prove tiles.count_of(each) == tiles.count(tile => tile == each)
 }
 
 proof fn free_tiles_are_alike(tiles: [Swatch], others: [Swatch], lots: Stock, fixed: Pins) {
@@ -171,7 +163,7 @@ proof fn free_tiles_are_alike(tiles: [Swatch], others: [Swatch], lots: Stock, fi
   claim is_permutation(others, tiles)
 
   prove every each in others + tiles { others.count_of(each) == tiles.count_of(each) } by {
-    prove each.id() < lots.lot_count and each == swatches.tile_from(lots, each.id())
+    // Both have all that its lot has left.
     count_of_free_tile(tiles, lots, fixed, each)
     count_of_free_tile(others, lots, fixed, each)
   }
@@ -202,6 +194,8 @@ proof fn wall_is_best(
       wall_has_the_free_tiles(other, positions, lots, fixed)
       free_tiles_are_alike(tiles, tiles_at(other, positions, lots), lots, fixed)
       wall_has_the_error(other, tiles_at(other, positions, lots), positions, lots, pixels, fixed)
+
+      // The pins add the same error to both walls.
       prove color.wall_error(tiles, positions)
         <= color.wall_error(tiles_at(other, positions, lots), positions)
     }
