@@ -150,20 +150,29 @@ test "a wall with openings is arranged as its positions alone would be" (
   expect_planned(wall, lots, strip, fixed, 2)
 }
 
+// The wall that it would be if it were beyond the limits.
+fn split_and_refine(lots: Stock, pixels: [Rgb], fixed: Pins) -> List<u32> {
+  var tiles = swatches.list_tiles(lots, fixed), positions = swatches.list_positions(pixels, fixed)
+  split.match_by_medians(edit tiles, edit positions)
+  _ = refine.refine(edit tiles, positions, 12)
+  wall_order.place_lots(tiles, positions, fixed)
+}
+
 test "refining leaves no bands across a flag's middle stripe" {
   stripes: List<Rgb> = [0x5e915f, 0xeb6244, 0x517723, 0x32a72f, 0xffd6dd]
   glazes: List<Rgb> = [0x8338ad, 0xbaa501, 0x809c56, 0x53b680, 0x74b676, 0xdbf6e5, 0x8acd9a]
   shape = Shape { width: 240, height: 160 }
-  var target = Picture { shape, pixels: List.filled_by(shape.area(), at => stripes[at % 240 / 48]) }
-  is_flat = each(true, false)
-  if not is_flat { samples.add_noisy_edge(edit target) }
+  pixels = List.filled_by(shape.area(), at => stripes[at % 240 / 48])
   lots = samples.stock_of(List.filled_by(7, lot => (glazes[lot], u32((shape.area() + lot) / 7))))
   fixed = Pins(lots, shape.area())
-  expect Free(lots, target.pixels, fixed).is_within_limits() == is_flat
-  wall = arrange(lots, Layout.full(shape), target, fixed, 12)
+  laid = each(
+    arrange(lots, Layout.full(shape), Picture { shape, pixels }, fixed, 12).tiles,
+    split_and_refine(lots, pixels, fixed),
+  )
+
   var by_band = [[0; 10]; 7]
   for row in 0..160 {
-    for lot in wall.row(row)[96..144] { by_band[lot][row / 16] += 1 }
+    for lot in laid[row * 240..][96..144] { by_band[lot][row / 16] += 1 }
   }
 
   // A band has 768 tiles, so chance alone would make a difference of about 45.
