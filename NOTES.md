@@ -20,16 +20,18 @@ None.
 14. The last error that's printed is that of the wall that the preview and the lists show.
 15. Without `--swap`, the option changes no answer and costs no time.
 16. A pin whose color disagrees with the stock is never accepted.
+17. Within the limits on colors that README.md gives, no other arrangement of the same stock, with the same pins, has a lower error than the planned wall, even with `--rounds 0`.
+18. Beyond those limits, trying the exact matching never changes the plan that splitting and refining give. Walls of millions of tiles take about as long on either side of the limits.
 
 ## Other rules
-- Color error is the squared distance in Oklab between a tile and the picture at its position, with each coordinate rounded to a thousandth. The total is the sum over the positions, so openings don't count.
+- Color error is the squared distance in Oklab between a tile and the picture at its position, with each coordinate rounded to a thousandth. The total is the sum over the positions, so openings don't count. Colors that round alike count as one toward the limits.
 - Without `--wall`, a picture has one position for each pixel, and is never resized.
 - With `--wall`, a cell's color is the exact mean of the eight-bit red, green and blue under it, weighted by area, with halves rounded up. The picture is centered exactly, even if that splits pixels. It has to be opaque even under openings and where it's cut off.
 - A drawing's colors are rounded to eight bits, as a picture's are, before they're judged. A cell that isn't opaque counts as another color, so the refusal names the first cell, row by row, that isn't opaque white or opaque black. A drawing with no position is refused.
 - With `--wall`, the refusal of a stock that doesn't match says "wall" in place of "picture", even if the drawing has no opening.
 - A pinned tile is part of the stock, so it counts toward the number of positions and isn't used anywhere else.
 - The same inputs give the same plan, on any number of cores.
-- Where the picture is one flat color, the tiles that fall there are scattered, not banded.
+- Where the picture is one flat color, the tiles that fall there are scattered, not banded, even if they're lots of one color.
 - A CSV file is UTF-8, separated by commas, with each row on one line of at most 1 MiB. Headers may be in any order or case. A column that's read can't be there twice, other columns are ignored, and cells are trimmed of ASCII whitespace, so a no-break space stays.
 - A space outside a cell's quotes, a line break in a cell and a lone CR outside quotes are refused, with the line's number, even in a row that has nothing else. A byte-order mark is only dropped at the very start of a file.
 - A row is blank if every cell is empty once trimmed, however many cells it has (even past 1 MiB), and whether or not they're quoted. A blank row is skipped wherever it is, also above the header, but counts in line numbers. A file of only blank rows is refused as empty.

@@ -76,6 +76,23 @@ Blank rows in the stock and in pins files, such as a spreadsheet's `,,`, are ski
 It exits with 1 if an input or a swap is refused, 2 for a wrong option or a file that can't be read,
 and 3 if the plan can't be saved.
 
+## When the wall is the best possible
+
+Leave out pinned tiles, their positions, openings and empty lots, and count colors that the error
+can't tell apart as one. The planned wall has the least possible error if the tiles have **at most 64
+colors,** and either:
+
+- the positions have **at most 256 colors,** after any scaling; or
+- each position has a single nearest tile color, and there are just enough tiles of each color for
+  every position to get its nearest.
+
+Such a wall needs no refining, so whatever `--rounds` is, the summary gives its error twice, with
+`0 swaps`. Where a flat area gets several lots, they're scattered over it.
+
+**Beyond those limits, check the preview.** The matching is then usually good, but areas can get each
+other's colors or be speckled, and a small shape can dissolve. A summary with `0 swaps` doesn't show
+that a wall is within the limits.
+
 ## How it works
 
 src/layout.stet numbers the positions, skipping any openings, and src/scaling.stet gives the picture
@@ -85,21 +102,23 @@ The two main arrays hold the tiles and the positions, at eight bytes an item, an
 index goes in the position at that index.
 
 1. src/swatches.stet fills both arrays, and leaves out the pinned pairs.
-2. src/split.stet picks the color direction in which a group varies most, splits both arrays at
+2. Within the limits above, src/exact.stet deals both arrays into a pile for each color of tile, and
+   the next two steps are skipped. With up to 256 colors of position, src/sharing.stet first finds
+   how many of each go in each pile, as a minimum-cost flow.
+3. src/split.stet picks the color direction in which a group varies most, splits both arrays at
    their medians along it, and repeats on each half. It stops where a group's tiles are all one
    color, and shuffles a large group's positions, so that refining leaves no bands.
-3. src/refine.stet has src/swaps.stet search blocks of 64 tiles, and make the swaps that lower the
+4. src/refine.stet has src/swaps.stet search blocks of 64 tiles, and make the swaps that lower the
    error.
-4. src/wall_order.stet turns the pairs into a list of tiles in wall order, and src/wall.stet checks
+5. src/wall_order.stet turns the pairs into a list of tiles in wall order, and src/wall.stet checks
    that list.
-5. src/hand_swaps.stet makes any swaps by hand in that list, and brings the error up to date.
+6. src/hand_swaps.stet makes any swaps by hand in that list, and brings the error up to date.
 
 Reading, matching and formatting use all cores, and vector instructions that work on sixteen
 colors, groups or blocks at once. The files src/plain_*.tests have simple versions of those steps,
 and the tests check that the answers are the same.
 
-The matching is good, but not always the best possible. On four cores, a whole run on a 4000x3000
-PNG photograph took:
+On four cores, a whole run on a 4000x3000 PNG photograph took:
 
 | Stock | Pins | Time | Memory |
 |-|-|-|-|
@@ -109,7 +128,8 @@ PNG photograph took:
 
 About 0.8 s of each goes on saving the plan, which one core does. With `--wall`, a 4000x3000
 wall with a door took 1.2 s from a PPM picture of 800x600, and 1.9 s and 720 MB from one of
-12000x9000.
+12000x9000. A 4000x3000 wall with 64 lots that's matched exactly took about 1 s and 190 MB from a PPM
+file.
 
 ## What's proved
 
@@ -135,6 +155,10 @@ beside the code, and the longer arguments are in src/proofs/. Below, a *lot* is 
   positions, pins included.
 - That total is never above the one given for splitting, and is below it if any refining swap is
   counted, though the printed figures may round alike. With `--rounds 0`, the two are equal.
+- Within the limits on colors above, no other arrangement of the same stock with the same pins has a
+  lower error. The two totals are then equal, and no refining swap is counted. Where the positions
+  have at most 256 colors, this rests on a check that's made on every run, which would stop the
+  program if the flow weren't the cheapest. That the check passes is only tested.
 
 **The steps,** from which that follows:
 
@@ -142,8 +166,11 @@ beside the code, and the longer arguments are in src/proofs/. Below, a *lot* is 
   tile is refused exactly when another tile is pinned there, or its lot has no tile left.
 - A pin's color passes its check exactly when the cell is empty, or reads as the stock's color for
   that tile. That every pin's cell gets this check is only tested.
-- The two arrays start with just the unpinned tiles and positions, each in its own color. Splitting
-  and refining only reorder them, and each tile stays with its position as the wall is put in order.
+- The two arrays start with just the unpinned tiles and positions, each in its own color. Exact
+  matching, splitting and refining only reorder them, and each tile stays with its position as the
+  wall is put in order.
+- Exact matching takes just the walls that are within the limits, and leaves any other wall's arrays
+  as they were.
 - When a group of more than 32 is halved, it's cut at its median along the chosen direction. Smaller
   groups go through other code, which is only proved to reorder them.
 - A refining swap is made only if it lowers the wall's error.
@@ -177,8 +204,8 @@ judged, and that the reader skips just the blank ones, is only tested.
 
 **Where the proofs stop:**
 
-- They don't say that the wall looks like the picture. A poor matching would meet them all, and
-  REVIEWS.md shows one, so look at the preview.
+- Beyond the limits, they don't say that the wall looks like the picture. A poor matching would meet
+  them all, so look at the preview.
 - Scaling, arranging the wall, a list's text and each step of the preview are proved separately.
   That each is handed the right input, and that just their results reach the right files, is only
   tested. So it's tested, and not proved, that the saved preview, the saved lists and the printed
@@ -197,11 +224,13 @@ to stop a run.
 - Reading the CSV, PNG and PPM files. That includes finding a tile by its name, passing on every pin
   in a file, turning its row and column into a position or refusing it on an opening, and noticing
   names that need quotes.
-- Reading a `--swap` value, and which swap a refusal quotes and why.
+- Reading a `--swap` value, which swap a refusal quotes and why, and that a second `--wall` is
+  refused.
 - Which cell a drawing's refusal names, and that a transparent cell is refused.
 - That, over a whole run, colors under openings or cut off change nothing, and an all-white drawing
   of the picture's size gives the same files as none.
-- That the conversion is Oklab, the choice of direction, and how good the matching is.
+- That the conversion is Oklab, the choice of direction, and how good the matching is beyond the
+  limits.
 - That a refusal says when the stock has no `count` column.
 - That a flat area's tiles are scattered.
 - That the error after splitting is right when refining follows, that every swap is counted, and
@@ -214,4 +243,4 @@ to stop a run.
 src/main.tests runs the whole program on generated inputs and reads the plan back. test/large.sh
 checks a plan of two million tiles with a separate reader. test/door.sh does the same for walls with
 openings, compares the scaling with one in exact fractions, and compares 5,000 swaps by hand with
-editing the lists.
+editing the lists. test/flat.sh plans flat artwork, and large walls on either side of the limits.
