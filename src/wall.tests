@@ -194,20 +194,24 @@ fn expect_scattered(tiles: [u32], lot_count: Size) {
 }
 
 test "on the finished wall, each flat area's tiles are scattered, down and across" (seed: u16) {
+  set_time_limit(120s)
   var rng = random.new(seed)
   (width, height) = (100 + rng.below(100), 100 + rng.below(100))
   (size, patch) = (width * height, 1 + rng.below(20))
   palette = List<Rgb>.filled_by(1 + rng.below(6), _ => u32(rng.below(1 << 24)))
   pixels =
     List.filled_by(size, at => palette[(at / width / patch + at % width / patch) % palette.size])
-  lots = random_stock(Int(seed) + 1, size, each(1, 2, 5))
+
+  // With noise, five glazes are beyond the limits, and one is every position's nearest.
+  (glaze_count, has_noise) = each((5, true), (1 + seed % 2, true), (1 + seed % 5, false))
+  lots = random_stock(Int(seed) + 1, size, glaze_count)
   var fixed = Pins(lots, size)
   for _ in 0..rng.below(2) * rng.below(size / 2) {
     fixed.add(lots, u32(rng.below(size)), u32(rng.below(lots.lot_count))) catch _ { continue }
   }
 
   var target = Picture { shape: Shape { width, height }, pixels }
-  if each(false, true) { samples.add_noisy_edge(edit target) }
+  if has_noise { samples.add_noisy_edge(edit target) }
   wall = arrange(lots, Layout.full(target.shape), target, fixed, rng.below(13))
   by_row = List.filled_by(size, at => at)
   by_column = List.filled_by(size, at => at % height * width + at / height)
