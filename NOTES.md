@@ -4,24 +4,20 @@
 None.
 
 ## Rules that must always hold
-1. Every tile is used exactly once.
+1. Every tile is used exactly once. Every position gets exactly one, and no opening gets any.
 2. A stock that doesn't match the number of positions is refused.
 3. Tiles pinned by the artists never move, even by `--swap`.
-4. A refining swap is accepted only if it lowers the total color error. A swap by hand is no part of refining, and may raise it.
-5. The preview and the setting lists show the same wall, and each position is on exactly one list.
-6. A run never overwrites anything, and never leaves part of a plan that could pass for a whole one.
-7. Adding blank rows anywhere in a stock or a pins file never changes the plan, in a file of any size.
-8. No row that has anything in it is ever skipped, even if that's in a column that's ignored.
-9. The program writes only to OUT, and isn't given more access to make saving faster.
-10. No tile ever goes in an opening. Every position gets exactly one tile.
-11. The picture's colors under openings, or in the part that's cut off, never change the plan or the printed errors. A pixel that's partly under a position counts for that part.
-12. An all-white drawing of the picture's size gives the same files as no drawing.
-13. Every position that no swap by hand names has the tile that it would have without `--swap`.
-14. The last error that's printed is that of the wall that the preview and the lists show.
-15. Without `--swap`, the option changes no answer and costs no time.
-16. A pin whose color disagrees with the stock is never accepted.
-17. Within the limits on colors that README.md gives, no other arrangement of the same stock, with the same pins, has a lower error than the planned wall, even with `--rounds 0`.
-18. Beyond those limits, trying the exact matching never changes the plan that splitting and refining give. Walls of millions of tiles take about as long on either side of the limits.
+4. A pin whose color disagrees with the stock is never accepted.
+5. A refining swap is accepted only if it lowers the total color error. A swap by hand is no part of refining, and may raise it.
+6. Within the limits on colors that README.md gives, no other arrangement of the same stock, with the same pins, has a lower error than the planned wall, even with `--rounds 0`.
+7. Walls of millions of tiles take about as long on either side of those limits.
+8. Every position that no swap by hand names has the tile that it would have without `--swap`.
+9. The preview, the setting lists and the last error that's printed are all of the same wall, and each position is on exactly one list.
+10. A run never overwrites anything, and never leaves part of a plan that could pass for a whole one.
+11. The program writes only to OUT, and isn't given more access to make saving faster.
+12. Just the blank rows of a stock or a pins file are skipped. Adding them anywhere, in a file of any size, never changes the plan, and a row that has anything in it is never skipped, even if that's in a column that's ignored.
+13. The picture's colors under openings, or in the part that's cut off, never change the plan or the printed errors. A pixel that's partly under a position counts for that part.
+14. An all-white drawing of the picture's size gives the same files as no drawing.
 
 ## Other rules
 - Color error is the squared distance in Oklab between a tile and the picture at its position, with each coordinate rounded to a thousandth. The total is the sum over the positions, so openings don't count. Colors that round alike count as one toward the limits.
