@@ -7,16 +7,35 @@ import server/scenarios {
 }
 import ./color { Rgb }
 import ./plain_color
-import ./samples
+import ./samples { drawing_of, grays, picture_of }
 
-// A picture of 3 by 2 grays, which is light on the left and dark on the right.
-const picture_file = "P6 3 2 255\n~~~PPP!!!}}}OOO###"
 const stock_file = "tile,color,count\nslate,#202020,2\nash,#505050,2\nstone,#808080,2\n"
 
+// The machine starts with that stock in stock.csv, and with picture.ppm, whose 3 by 2 grays are
+// light on the left and dark on the right.
 fn with_tool(scene: fn()) {
-  files = [("stock.csv", stock_file), ("wall.ppm", picture_file)]
-  scenarios.run(main, autostart: false, files: files.map(x => (x.0, x.1.bytes)), scene)
+  picture_file = ppm_file(grays(3, [0x7e, 0x50, 0x21, 0x7d, 0x4f, 0x23]))
+  files = [("stock.csv", stock_file.bytes), ("picture.ppm", picture_file[..])]
+  scenarios.run(main, autostart: false, files: files, scene)
 }
+
+// The image's levels are written as they are, and the header says that `brightest` stands for 255.
+fn ppm_file(image: Picture, brightest: u8 = 255) -> List<u8> {
+  header = "P6 {image.shape.width} {image.shape.height} {brightest}\n"
+  concat([header, image.pixels.flat_map(pixel => color.channels(pixel).list())])
+}
+
+fn write_picture(image: Picture, brightest: u8 = 255) {
+  write_file("picture.ppm", ppm_file(image, brightest))
+}
+
+fn write_drawing(drawing: Picture) { write_file("drawing.ppm", ppm_file(drawing)) }
+
+// Each line has a lot's name, color and count.
+fn write_stock(lines: Str) { write_file("stock.csv", "tile,color,count\n{lines}") }
+
+// Each line has a pin's row, column and tile.
+fn write_pins(lines: Str) { write_file("pins.csv", "row,column,tile\n{lines}") }
 
 fn failure(exit_code: u8, message: Str) -> CommandResult {
   CommandResult { exit_code, stderr: "mosaic: {message}\n" }
@@ -24,7 +43,7 @@ fn failure(exit_code: u8, message: Str) -> CommandResult {
 
 test "it writes a setting list for each panel" with scenarios {
   with_tool(() => {
-    expect run_command("stock.csv wall.ppm plan --panel 2x2") == CommandResult {
+    expect run_command("stock.csv picture.ppm plan --panel 2x2") == CommandResult {
       stdout: """
         6 tiles on a 3x2 wall, in 2 panels
         color error after splitting: 0.73
@@ -73,7 +92,7 @@ data Setting { lot: Size, is_pinned: Bool }
 
 // Writes inputs that this wall would satisfy.
 fn write_inputs(example: [Setting], palette: [Rgb], target: Picture) {
-  var stock_text = "tile,color,count\n", pins_text = "row,column,tile\n"
+  var stock_text = "", pins_text = ""
   for lot, measured in palette {
     stock_text.add("{sample_names[lot].1},#{measured.hex(6)},{example.count(x => x.lot == lot)}\n")
   }
@@ -85,14 +104,9 @@ fn write_inputs(example: [Setting], palette: [Rgb], target: Picture) {
     }
   }
 
-  write_file("stock.csv", stock_text)
-  write_file("pins.csv", pins_text)
-  write_picture("wall.ppm", target)
-}
-
-fn write_picture(name: Str, image: Picture) {
-  header = "P6 {image.shape.width} {image.shape.height} 255\n"
-  write_file(name, header.bytes + image.pixels.flat_map(pixel => color.channels(pixel).list()))
+  write_stock(stock_text)
+  write_pins(pins_text)
+  write_picture(target)
 }
 
 // Returns the wall as its setters would lay it.
@@ -145,7 +159,7 @@ test "the saved plan has the stock and the pins that were read, and the error th
     })
 
     write_inputs(example, palette, target)
-    outcome = run_command("stock.csv wall.ppm plan --pins pins.csv --panel {across}x{down}")
+    outcome = run_command("stock.csv picture.ppm plan --pins pins.csv --panel {across}x{down}")
     expect outcome.exit_code == 0
     laid = read_lists(target.shape, Shape { width: across, height: down }, palette)
     expect laid.map(x => x.lot).sorted() == example.map(x => x.lot).sorted()
@@ -175,9 +189,9 @@ test "a stock that doesn't match is refused, and nothing is written" with scenar
     write_file("few.csv", "tile,color\na,#000000\n")
     write_file("many.csv", "{stock_file}extra,#000000,1\n")
     start = "the 3x2 picture has 6 positions and the stock has"
-    expect run_command("few.csv wall.ppm plan")
+    expect run_command("few.csv picture.ppm plan")
       == failure(1, "{start} 1 tile, which is 5 too few{no_count_column}")
-    expect run_command("many.csv wall.ppm plan")
+    expect run_command("many.csv picture.ppm plan")
       == failure(1, "{start} 7 tiles, which is 1 too many")
     expect read_file("plan/panels/r1-c1.csv") is none
   })
@@ -185,18 +199,18 @@ test "a stock that doesn't match is refused, and nothing is written" with scenar
 
 test "pins stay put, and a finished panel's list can be pinned for a new picture" with scenarios {
   with_tool(() => {
-    write_file("pins.csv", "row,column,tile\n1,1,slate\n")
-    expect run_command("stock.csv wall.ppm plan --pins pins.csv --panel 1x2").exit_code == 0
+    write_pins("1,1,slate\n")
+    expect run_command("stock.csv picture.ppm plan --pins pins.csv --panel 1x2").exit_code == 0
     header = "row,column,panel_row,panel_column,tile,color,pinned\n"
     expect read_file("plan/panels/r1-c1.csv")
       == "{header}1,1,1,1,slate,#202020,yes\n2,1,2,1,stone,#808080,no\n"
 
-    write_file("new.ppm", "P6 3 2 255\n~~~~~~PPP!!!!!!PPP")
+    write_file("new.ppm", ppm_file(grays(3, [0x7e, 0x7e, 0x50, 0x21, 0x21, 0x50])))
     both = "--pins pins.csv --pins plan/panels/r1-c1.csv"
     expect run_command("stock.csv new.ppm second {both} --panel 1x2").exit_code == 0
     expect read_file("second/panels/r1-c1.csv")
       == "{header}1,1,1,1,slate,#202020,yes\n2,1,2,1,stone,#808080,yes\n"
-    expect run_command("stock.csv wall.ppm third --pins stock.csv")
+    expect run_command("stock.csv picture.ppm third --pins stock.csv")
       == failure(1, "stock.csv: the header has no column \"row\"")
   })
 }
@@ -204,37 +218,42 @@ test "pins stay put, and a finished panel's list can be pinned for a new picture
 test "a bad input is named" with scenarios {
   with_tool(() => {
     write_file("twice.csv", "{stock_file}ash,#000000,0\n")
-    expect run_command("twice.csv wall.ppm plan")
+    expect run_command("twice.csv picture.ppm plan")
       == failure(1, "twice.csv: the tile \"ash\" is listed twice")
     expect run_command("stock.csv stock.csv plan")
       == failure(1, "stock.csv: it isn't a PNG or a binary PPM file")
-    expect run_command("none.csv wall.ppm plan") == failure(2, "none.csv: no such file or folder")
+    expect run_command("none.csv picture.ppm plan")
+      == failure(2, "none.csv: no such file or folder")
     option = each("--panel 0x4", "--panel 4", "--rounds -1")
-    expect run_command("stock.csv wall.ppm plan {option}").exit_code == 2
+    expect run_command("stock.csv picture.ppm plan {option}").exit_code == 2
   })
 }
 
 test "an earlier plan is never overwritten" with scenarios {
   with_tool(() => {
-    expect run_command("stock.csv wall.ppm plan --panel 2x2").exit_code == 0
+    expect run_command("stock.csv picture.ppm plan --panel 2x2").exit_code == 0
     before = read_file("plan/panels/r1-c1.csv")
-    expect run_command("stock.csv wall.ppm plan") == failure(3, "plan: it already exists")
-    expect run_command("stock.csv wall.ppm stock.csv") == failure(3, "stock.csv: it already exists")
+    expect run_command("stock.csv picture.ppm plan") == failure(3, "plan: it already exists")
+    expect run_command("stock.csv picture.ppm stock.csv")
+      == failure(3, "stock.csv: it already exists")
     expect read_file("plan/panels/r1-c1.csv") == before and read_file("stock.csv") == stock_file
   })
 }
 
 test "whatever fails, the plan is whole or missing" with scenarios {
-  with_tool(() => check_all_or_nothing("stock.csv wall.ppm plan --panel 2x2"))
+  with_tool(() => check_all_or_nothing("stock.csv picture.ppm plan --panel 2x2"))
 }
 
 test "two runs into one folder don't mix their plans" with scenarios {
   with_tool(() => {
-    check_concurrent("stock.csv wall.ppm plan --panel 2x2", "stock.csv wall.ppm plan --panel 3x1")
+    check_concurrent(
+      "stock.csv picture.ppm plan --panel 2x2",
+      "stock.csv picture.ppm plan --panel 3x1",
+    )
   })
 }
 
-const two_grays = "P6 2 1 255\n000zzz"
+const two_grays = grays(2, [0x30, 0x7a])
 const two_tiles = "tile,color,count\nslate,#303030,1\nash,#7a7a7a,1\n"
 
 fn plan_of_two(error: Str) -> CommandResult {
@@ -252,30 +271,30 @@ test "a stock's blank rows are skipped" with scenarios {
     )
 
     write_file("stock.csv", text)
-    write_file("wall.ppm", two_grays)
-    expect run_command("stock.csv wall.ppm plan") == plan_of_two("0.00")
+    write_picture(two_grays)
+    expect run_command("stock.csv picture.ppm plan") == plan_of_two("0.00")
   })
 }
 
 test "blank rows among the pins are skipped" with scenarios {
   with_tool(() => {
     write_file("stock.csv", two_tiles)
-    write_file("wall.ppm", two_grays)
+    write_picture(two_grays)
     write_file("pins.csv", ",,\nrow,column,tile\n,,\n1,1,ash\n,,\n")
-    expect run_command("stock.csv wall.ppm plan --pins pins.csv") == plan_of_two("27.10")
+    expect run_command("stock.csv picture.ppm plan --pins pins.csv") == plan_of_two("27.10")
   })
 }
 
 test "a row with one cell filled in is refused, and its number counts blank rows" with scenarios {
   with_tool(() => {
-    write_file("wall.ppm", two_grays)
+    write_picture(two_grays)
     write_file("stock.csv", ",,\ntile,color,count\nslate,#303030,1\n , ,\n,,1\nash,#7a7a7a,1\n")
-    expect run_command("stock.csv wall.ppm plan")
+    expect run_command("stock.csv picture.ppm plan")
       == failure(1, "stock.csv: line 5: \"\" isn't a color such as #1a2b3c")
 
     write_file("stock.csv", two_tiles)
     write_file("pins.csv", "row,column,tile,note\n,,,\n,,,the signature goes here\n1,1,ash,\n")
-    expect run_command("stock.csv wall.ppm plan --pins pins.csv")
+    expect run_command("stock.csv picture.ppm plan --pins pins.csv")
       == failure(1, "pins.csv: line 3: \"\" isn't a row from 1 to 1")
   })
 }
@@ -283,8 +302,9 @@ test "a row with one cell filled in is refused, and its number counts blank rows
 test "a file of only blank rows is empty" with scenarios {
   with_tool(() => {
     write_file("blank.csv", ",,\n  \n,,\n")
-    expect run_command(each("blank.csv wall.ppm plan", "stock.csv wall.ppm plan --pins blank.csv"))
-      == failure(1, "blank.csv: it's empty")
+    expect run_command(
+      each("blank.csv picture.ppm plan", "stock.csv picture.ppm plan --pins blank.csv")
+    ) == failure(1, "blank.csv: it's empty")
   })
 }
 
@@ -293,14 +313,14 @@ const no_count_column = "; the stock has no column \"count\", so each row is one
 test "a stock that doesn't match is told if it has no count column" with scenarios {
   with_tool(() => {
     write_file("stock.csv", "tile,color,qty\nslate,#303030,2\nash,#7a7a7a,1\n")
-    write_file("wall.ppm", "P6 3 1 255\n000000zzz")
+    write_picture(grays(3, [0x30, 0x30, 0x7a]))
     too_few = "the 3x1 picture has 3 positions and the stock has 2 tiles, which is 1 too few"
-    expect run_command("stock.csv wall.ppm plan") == failure(1, too_few + no_count_column)
+    expect run_command("stock.csv picture.ppm plan") == failure(1, too_few + no_count_column)
 
     write_file("stock.csv", "tile,color\nslate,#303030\n,\nash,#7a7a7a\nchalk,#ffffff\n")
-    write_file("wall.ppm", two_grays)
+    write_picture(two_grays)
     too_many = "the 2x1 picture has 2 positions and the stock has 3 tiles, which is 1 too many"
-    expect run_command("stock.csv wall.ppm plan") == failure(1, too_many + no_count_column)
+    expect run_command("stock.csv picture.ppm plan") == failure(1, too_many + no_count_column)
   })
 }
 
@@ -320,7 +340,7 @@ test "only the header decides whether a refusal mentions the count column" with 
     lines = List.filled_by(rows, i => "t{i},#000000{last_cell}\n")
     write_file("stock.csv", "{header}\n{lines.join("")}")
     tiles = if has_column { rows * count } else { rows }
-    outcome = run_command("stock.csv wall.ppm plan")
+    outcome = run_command("stock.csv picture.ppm plan")
     if tiles == 6 {
       expect outcome.exit_code == 0 and outcome.stderr == "" and outcome.stdout.lines().size == 3
     } else {
@@ -331,26 +351,14 @@ test "only the header decides whether a refusal mentions the count column" with 
   })
 }
 
-// A drawing, from rows such as ".#.", where # is an opening. Any other letter is a gray.
-fn drawing_file(rows: [Str]) -> List<u8> {
-  levels = rows.flat_map(row => row.bytes.map(cell => match cell {
-    '.' => u8('z')
-    '#' => 0
-    else => cell
-  }))
-
-  concat(["P6 {rows[0].size} {rows.size} 122\n", levels.flat_map(level => List.filled(3, level))])
+// Writes a 3x2 wall with a door in the middle of its bottom row, and a picture and a stock for it.
+fn write_wall_with_door() {
+  write_stock("slate,#303030,3\nash,#7a7a7a,2\n")
+  write_picture(picture_of(3, [0x303030, 0x7a7a7a, 0x303030, 0x7a7a7a, 0x7a3030, 0x303030]))
+  write_drawing(drawing_of(["...", ".#."]))
 }
 
-fn write_site(lots: Str, art: [u8], rows: [Str]) {
-  write_file("stock.csv", "tile,color,count\n{lots}")
-  write_file("art.ppm", art)
-  write_file("wall.ppm", drawing_file(rows))
-}
-
-const with_wall = "stock.csv art.ppm plan --wall wall.ppm"
-const door_lots = "slate,#303030,3\nash,#7a7a7a,2\n"
-const door_art = "P6\n3 2\n255\n000zzz000zzzz00000"
+const with_wall = "stock.csv picture.ppm plan --wall drawing.ppm"
 const list_header = "row,column,panel_row,panel_column,tile,color,pinned\n"
 
 fn summary(first_line: Str, error: Str) -> CommandResult {
@@ -361,7 +369,7 @@ fn summary(first_line: Str, error: Str) -> CommandResult {
 
 test "a door gets no tile, and its wall's list works as pins" with scenarios {
   with_tool(() => {
-    write_site(door_lots, door_art, ["...", ".#."])
+    write_wall_with_door()
     expect run_command(with_wall) == summary("5 tiles on a 3x2 wall, in 1 panel", "0.00")
     list = """
       {list_header}1,1,1,1,slate,#303030,no
@@ -373,8 +381,8 @@ test "a door gets no tile, and its wall's list works as pins" with scenarios {
       """
 
     expect read_file("plan/panels/r1-c1.csv") == list
-    write_file("new.ppm", two_grays)
-    again = "stock.csv new.ppm again --wall wall.ppm --pins plan/panels/r1-c1.csv"
+    write_file("new.ppm", ppm_file(grays(2, [0x30, 0x7a])))
+    again = "stock.csv new.ppm again --wall drawing.ppm --pins plan/panels/r1-c1.csv"
     expect run_command(again).exit_code == 0
     expect read_file("again/panels/r1-c1.csv") == list.replace(",no\n", ",yes\n")
   })
@@ -382,9 +390,10 @@ test "a door gets no tile, and its wall's list works as pins" with scenarios {
 
 test "a panel with no position gets no list, and the others keep their names" with scenarios {
   with_tool(() => {
-    art = "P6\n5 2\n255\nAAA000AAAAAAzzz000zzzAAAAAAAAA"
-    write_site("slate,#303030,2\nash,#7a7a7a,2\n", art, ["#.##.", "..###"])
-    write_file("pins.csv", "row,column,tile\n1,5,slate\n2,1,ash\n")
+    write_picture(grays(5, [0x41, 0x30, 0x41, 0x41, 0x7a, 0x30, 0x7a, 0x41, 0x41, 0x41]))
+    write_stock("slate,#303030,2\nash,#7a7a7a,2\n")
+    write_drawing(drawing_of(["#.##.", "..###"]))
+    write_pins("1,5,slate\n2,1,ash\n")
     expect run_command("{with_wall} --pins pins.csv --panel 2x2")
       == summary("4 tiles on a 5x2 wall, in 2 panels", "19.16")
     expect read_file("plan/panels/r1-c1.csv")
@@ -396,24 +405,28 @@ test "a panel with no position gets no list, and the others keep their names" wi
 
 test "a wide picture is cut off at the sides" with scenarios {
   with_tool(() => {
-    art = "P6\n5 2\n255\n000@@@PPPdddxxx000@@@TTTdddxxx"
-    write_site("slate,#414141,1\nash,#656565,1\n", art, [".."])
+    write_picture(grays(5, [0x30, 0x40, 0x50, 0x64, 0x78, 0x30, 0x40, 0x54, 0x64, 0x78]))
+    write_stock("slate,#414141,1\nash,#656565,1\n")
+    write_drawing(drawing_of([".."]))
     expect run_command(with_wall) == summary("2 tiles on a 2x1 wall, in 1 panel", "0.00")
   })
 }
 
 test "a tall picture is cut off at the top and the bottom" with scenarios {
   with_tool(() => {
-    art = "P6\n2 5\n255\nzzzzzz000zzz@@@dddppp000zzzzzz"
-    write_site("slate,#383838,1\nflint,#585858,1\nsmoke,#4a4a4a,1\n", art, [".#", ".."])
+    write_picture(grays(2, [0x7a, 0x7a, 0x30, 0x7a, 0x40, 0x64, 0x70, 0x30, 0x7a, 0x7a]))
+    write_stock("slate,#383838,1\nflint,#585858,1\nsmoke,#4a4a4a,1\n")
+    write_drawing(drawing_of([".#", ".."]))
     expect run_command(with_wall) == summary("3 tiles on a 2x2 wall, in 1 panel", "0.00")
   })
 }
 
 test "a small picture is scaled up" with scenarios {
   with_tool(() => {
-    write_site("blue,#303c64,1\nplum,#553c4b,1\nrust,#793c31,1\n", "P6\n2 1\n255\n0<dy<1", ["..."])
-    write_file("pins.csv", "row,column,tile\n1,2,plum\n1,1,blue\n")
+    write_stock("blue,#303c64,1\nplum,#553c4b,1\nrust,#793c31,1\n")
+    write_picture(picture_of(2, [0x303c64, 0x793c31]))
+    write_drawing(drawing_of(["..."]))
+    write_pins("1,2,plum\n1,1,blue\n")
     expect run_command("{with_wall} --pins pins.csv")
       == summary("3 tiles on a 3x1 wall, in 1 panel", "0.00")
   })
@@ -421,7 +434,9 @@ test "a small picture is scaled up" with scenarios {
 
 test "the stock has to match the wall's positions" with scenarios {
   with_tool(() => {
-    write_site("slate,#303030,3\nash,#7a7a7a,3\n", "P6\n6 4\n255\n{"A".repeat(72)}", ["...", ".#."])
+    write_stock("slate,#303030,3\nash,#7a7a7a,3\n")
+    write_picture(grays(6, [0x41; 24]))
+    write_drawing(drawing_of(["...", ".#."]))
     start = "the 3x2 wall has 5 positions and the stock has"
     expect run_command(with_wall) == failure(1, "{start} 6 tiles, which is 1 too many")
     write_file("stock.csv", "tile,color\na,#000000\n")
@@ -433,8 +448,8 @@ test "the stock has to match the wall's positions" with scenarios {
 
 test "a pin on an opening is refused" with scenarios {
   with_tool(() => {
-    write_site(door_lots, door_art, ["...", ".#."])
-    write_file("pins.csv", "row,column,tile\n2,3,slate\n2,2,ash\n")
+    write_wall_with_door()
+    write_pins("2,3,slate\n2,2,ash\n")
     expect run_command("{with_wall} --pins pins.csv")
       == failure(1, "pins.csv: line 3: row 2, column 2 is an opening")
   })
@@ -445,15 +460,26 @@ const not_white_or_black =
 
 test "a bad drawing is named" with scenarios {
   with_tool(() => {
-    write_site(door_lots, door_art, ["...", "y#y"])
-    expect run_command(with_wall) == failure(1, "wall.ppm: row 2, column 1 {not_white_or_black}")
-    write_file("wall.ppm", drawing_file(["###", "###"]))
+    write_wall_with_door()
+    write_drawing(grays(3, [0xff, 0xff, 0xff, 0xfd, 0x00, 0xfd]))
+    expect run_command(with_wall) == failure(1, "drawing.ppm: row 2, column 1 {not_white_or_black}")
+    write_drawing(drawing_of(["###", "###"]))
     expect run_command(with_wall)
-      == failure(1, "wall.ppm: it has no position, since no cell is white")
-    expect run_command("stock.csv art.ppm plan --wall stock.csv")
+      == failure(1, "drawing.ppm: it has no position, since no cell is white")
+    expect run_command("stock.csv picture.ppm plan --wall stock.csv")
       == failure(1, "stock.csv: it isn't a PNG or a binary PPM file")
-    expect run_command("stock.csv art.ppm plan --wall none.png")
+    expect run_command("stock.csv picture.ppm plan --wall none.png")
       == failure(2, "none.png: no such file or folder")
+  })
+}
+
+test "in a picture or a drawing, white is the level that its header gives" with scenarios {
+  with_tool(() => {
+    white = each(u8(1), 122, 255)
+    write_stock("black,#000000,1\nwhite,#ffffff,1\n")
+    write_picture(grays(3, [0, 0, white]), brightest: white)
+    write_file("drawing.ppm", ppm_file(grays(3, [white, 0, white]), brightest: white))
+    expect run_command(with_wall) == summary("2 tiles on a 3x1 wall, in 1 panel", "0.00")
   })
 }
 
@@ -478,16 +504,18 @@ test "a drawing's transparent cell is refused in its turn, as another color is" 
       0,
       0x123456ff,
     ]))
-    expect run_command("stock.csv wall.ppm plan --wall drawing.png")
+    expect run_command("stock.csv picture.ppm plan --wall drawing.png")
       == failure(1, "drawing.png: row 1, column 2 {not_white_or_black}")
   })
 }
 
 test "the picture has to be opaque even where it's cut off" with scenarios {
   with_tool(() => {
-    write_site("ash,#7a7a7a,1\n", png_row([0x7a7a7aff, 0x7a7a7aff, 0]), ["."])
-    expect run_command(with_wall)
-      == failure(1, "art.ppm: row 1, column 3 isn't opaque, and every position needs a color")
+    write_stock("ash,#7a7a7a,1\n")
+    write_file("picture.png", png_row([0x7a7a7aff, 0x7a7a7aff, 0]))
+    write_drawing(drawing_of(["."]))
+    expect run_command("stock.csv picture.png plan --wall drawing.ppm")
+      == failure(1, "picture.png: row 1, column 3 isn't opaque, and every position needs a color")
   })
 }
 
@@ -499,9 +527,9 @@ fn whole_plan(
   out: Str,
   options: Str,
 ) -> (CommandResult, List<List<u8>?>) {
-  write_picture("art.ppm", art)
+  write_picture(art)
   panel = "{max(width / 3 + 1, 2)}x{max(height / 3 + 1, 2)}"
-  outcome = run_command("stock.csv art.ppm {out} --pins pins.csv --panel {panel}{options}")
+  outcome = run_command("stock.csv picture.ppm {out} --pins pins.csv --panel {panel}{options}")
   expect outcome.exit_code == 0
   names = List.filled_by(9, i => "panels/r{i / 3 + 1}-c{i % 3 + 1}.csv") + ["preview.png"]
   (outcome, names.map(name => read_file_bytes("{out}/{name}")))
@@ -514,8 +542,8 @@ fn write_drawn_site(seed: Int, drawing: Picture) {
   write_file("stock.csv", "tile,color\n{lots.join("")}")
   last = drawing.pixels.find_last_where(pixel => pixel != 0) else panic("it has a position")
   width = drawing.shape.width
-  write_file("pins.csv", "row,column,tile\n{last / width + 1},{last % width + 1},t0\n")
-  write_picture("wall.ppm", drawing)
+  write_pins("{last / width + 1},{last % width + 1},t0\n")
+  write_drawing(drawing)
 }
 
 test "an all-white drawing of the picture's size changes nothing" (
@@ -526,12 +554,9 @@ test "an all-white drawing of the picture's size changes nothing" (
   with_tool(() => {
     (width, height) = each_size(columns, rows)
     art = samples.noise(Int(seed) + 1, width, height)
-    write_drawn_site(seed, Picture {
-      shape: art.shape,
-      pixels: List.filled(width * height, 0xffffff),
-    })
+    write_drawn_site(seed, grays(width, List.filled(width * height, 0xff)))
 
-    expect whole_plan(width, height, art, "drawn", " --wall wall.ppm")
+    expect whole_plan(width, height, art, "drawn", " --wall drawing.ppm")
       == whole_plan(width, height, art, "plain", "")
   })
 }
@@ -566,15 +591,15 @@ test "colors that are under openings or cut off change nothing" (
       if not is_seen { changed.pixels[at] ^= 0x808080 }
     }
 
-    expect whole_plan(width, height, changed, "changed", " --wall wall.ppm")
-      == whole_plan(width, height, art, "original", " --wall wall.ppm")
+    expect whole_plan(width, height, changed, "changed", " --wall drawing.ppm")
+      == whole_plan(width, height, art, "original", " --wall drawing.ppm")
   })
 }
 
 // Writes a 3x2 picture of black, white, red, green, blue and yellow, and a tile for each.
 fn write_six_colors() {
   write_file("stock.csv", "tile,color\n{five_tiles}milk,#f0ece0\n")
-  write_file("art.ppm", "P6\n3 2\n122\n...zzzz...z...zzz.".replace(".", "\u{0}"))
+  write_picture(picture_of(3, [0x000000, 0xffffff, 0xff0000, 0x00ff00, 0x0000ff, 0xffff00]))
 }
 
 const five_tiles = "coal,#18161a\nbrick,#b03428\nmoss,#54a048\nnavy,#203096\nstraw,#e2cc60\n"
@@ -586,8 +611,8 @@ fn with_last_line(usual: CommandResult, line: Str) -> CommandResult {
 test "a swap by hand may raise the error, which a fourth line gives" with scenarios {
   with_tool(() => {
     write_file("stock.csv", "tile,color\nblack,#000000\nwhite,#ffffff\n")
-    write_file("art.ppm", "P6\n2 1\n122\n\u{0}\u{0}\u{0}zzz")
-    expect run_command("stock.csv art.ppm plan --swap 1,1:1,2")
+    write_picture(grays(2, [0x00, 0xff]))
+    expect run_command("stock.csv picture.ppm plan --swap 1,1:1,2")
       == with_last_line(plan_of_two("0.00"), "1 swap by hand: 100.00")
   })
 }
@@ -596,7 +621,7 @@ test "tiles are swapped between panels" with scenarios {
   with_tool(() => {
     write_six_colors()
     usual = summary("6 tiles on a 3x2 wall, in 4 panels", "18.05")
-    expect run_command("stock.csv art.ppm plan --panel 2x1 --swap 1,3:2,1")
+    expect run_command("stock.csv picture.ppm plan --panel 2x1 --swap 1,3:2,1")
       == with_last_line(usual, "1 swap by hand: 28.60")
     expect read_file("plan/panels/r1-c2.csv") == "{list_header}1,3,1,1,moss,#54a048,no\n"
     expect read_file("plan/panels/r2-c1.csv")
@@ -612,18 +637,18 @@ test "swaps are made in order, and all of them are counted" with scenarios {
       ("--swap 1,2:2,2 --swap 2,3:2,3 --swap 2,2:1,2", "3 swaps by hand: 18.05"),
     )
 
-    expect run_command("stock.csv art.ppm plan {swaps}")
+    expect run_command("stock.csv picture.ppm plan {swaps}")
       == with_last_line(summary("6 tiles on a 3x2 wall, in 1 panel", "18.05"), last_line)
   })
 }
 
 test "a swap counts openings in its columns, and can't name one" with scenarios {
   with_tool(() => {
-    top = "......zzzzzzz..z..".replace(".", "\u{0}")
-    bottom = ".z..z...z..zzz.zz.".replace(".", "\u{0}")
+    top: List<Rgb> = [0x000000, 0x000000, 0xffffff, 0xffffff, 0xff0000, 0xff0000]
+    bottom: List<Rgb> = [0x00ff00, 0x00ff00, 0x0000ff, 0x0000ff, 0xffff00, 0xffff00]
     write_file("stock.csv", "tile,color\n{five_tiles}")
-    write_file("art.ppm", "P6\n6 4\n122\n{top}{top}{bottom}{bottom}")
-    write_file("wall.ppm", drawing_file([".#.", "..."]))
+    write_picture(picture_of(6, top + top + bottom + bottom))
+    write_drawing(drawing_of([".#.", "..."]))
     expect run_command("{with_wall} --swap 1,1:1,2")
       == failure(1, "--swap \"1,1:1,2\": row 1, column 2 is an opening")
     expect read_file_bytes("plan/preview.png") is none
@@ -643,10 +668,10 @@ test "nothing is written if a swap is off the wall, or would move a pin" with sc
   with_tool(() => {
     write_six_colors()
     off_wall = "it names a cell off the wall, whose rows are 1 to 2 and columns 1 to 3"
-    expect run_command("stock.csv art.ppm plan --swap 1,1:2,3 --swap 1,1:3,2")
+    expect run_command("stock.csv picture.ppm plan --swap 1,1:2,3 --swap 1,1:3,2")
       == failure(1, "--swap \"1,1:3,2\": {off_wall}")
-    write_file("pins.csv", "row,column,tile\n2,2,navy\n")
-    expect run_command("stock.csv art.ppm plan --pins pins.csv --swap 1,1:2,3 --swap 1,1:02,2")
+    write_pins("2,2,navy\n")
+    expect run_command("stock.csv picture.ppm plan --pins pins.csv --swap 1,1:2,3 --swap 1,1:02,2")
       == failure(1, "--swap \"1,1:02,2\": it would move a pinned tile")
     expect read_file_bytes("plan/preview.png") is none
   })
@@ -656,7 +681,7 @@ test "a swap in another form is a wrong option" with scenarios {
   with_tool(() => {
     write_six_colors()
     form = "must be the row and column of two positions, such as 12,40:87,3"
-    expect run_command("stock.csv art.ppm plan --swap {each("1,1:2", "-1,1:2,2")}")
+    expect run_command("stock.csv picture.ppm plan --swap {each("1,1:2", "-1,1:2,2")}")
       == failure(2, "--swap {form} (see --help)")
   })
 }
@@ -678,7 +703,7 @@ test "the lists, the preview and the last error are all of the wall after the sw
 
     write_inputs(example, palette, target)
     panel = Shape { width: 2 + width / 9, height: 2 + height / 9 }
-    command = "stock.csv wall.ppm plan --pins pins.csv --panel {panel}"
+    command = "stock.csv picture.ppm plan --pins pins.csv --panel {panel}"
     usual = run_command(command)
     var laid = read_lists(target.shape, panel, palette), options = ""
     free = List.filled_by(laid.size, at => at).filter(at => not laid[at].is_pinned)
@@ -704,8 +729,10 @@ test "the lists, the preview and the last error are all of the wall after the sw
 
 test "a second drawing is a wrong option, and nothing is written" with scenarios {
   with_tool(() => {
-    write_site("slate,#303030,1\nash,#7a7a7a,1\n", two_grays, ["#.."])
-    write_file("window.ppm", drawing_file(["..#"]))
+    write_stock("slate,#303030,1\nash,#7a7a7a,1\n")
+    write_picture(grays(2, [0x30, 0x7a]))
+    write_drawing(drawing_of(["#.."]))
+    write_file("window.ppm", ppm_file(drawing_of(["..#"])))
     expect run_command("{with_wall} --wall window.ppm")
       == failure(2, "--wall was given more than once (see --help)")
     expect read_file_bytes("plan/preview.png") is none
@@ -713,14 +740,16 @@ test "a second drawing is a wrong option, and nothing is written" with scenarios
 }
 
 // A drawing that's named again, or can't be read, counts like any other.
-const drawing_options = ["--wall wall.ppm", "--wall=wall.ppm", "--wall same.ppm", "--wall none.ppm"]
+const drawing_options = [
+  "--wall drawing.ppm", "--wall=drawing.ppm", "--wall same.ppm", "--wall none.ppm",
+]
 
 test "any command line with two drawings is wrong, and other options may be repeated" (seed: u16)
     with scenarios {
   with_tool(() => {
-    write_site(door_lots, door_art, ["...", ".#."])
-    write_file("same.ppm", drawing_file(["...", ".#."]))
-    write_file("pins.csv", "row,column,tile\n1,1,slate\n")
+    write_wall_with_door()
+    write_file("same.ppm", ppm_file(drawing_of(["...", ".#."])))
+    write_pins("1,1,slate\n")
     var rng = random.new(seed)
     drawings = 1 + rng.below(3)
     choices = if drawings == 1 { 3 } else { 4 }
@@ -729,7 +758,7 @@ test "any command line with two drawings is wrong, and other options may be repe
       words.grow_by(rng.below(3), other)
     }
 
-    words.push("stock.csv art.ppm plan")
+    words.push("stock.csv picture.ppm plan")
     rng.shuffle(edit words)
     outcome = run_command(words.join(" "))
     if drawings == 1 {
@@ -743,23 +772,23 @@ test "any command line with two drawings is wrong, and other options may be repe
 
 test "a file that's called --wall isn't a second drawing" with scenarios {
   with_tool(() => {
-    write_site(door_lots, door_art, ["...", ".#."])
-    write_file("--wall", door_art)
-    expect run_command("--wall wall.ppm -- stock.csv --wall plan").exit_code == 0
+    write_wall_with_door()
+    write_file("--wall", read_file_bytes("picture.ppm") else panic("it has been written"))
+    expect run_command("--wall drawing.ppm -- stock.csv --wall plan").exit_code == 0
   })
 }
 
 // Writes a picture of black and white, and a tile for each.
 fn write_black_and_white() {
   write_file("stock.csv", "tile,color\nt1,#000000\nt12,#ffffff\n")
-  write_file("art.ppm", "P6 2 1 122\n\u{0}\u{0}\u{0}zzz")
+  write_picture(grays(2, [0x00, 0xff]))
 }
 
 test "an old list is refused if a tile's color isn't the stock's" with scenarios {
   with_tool(() => {
     write_black_and_white()
     write_file("r1-c1.csv", "{list_header}1,2,1,2,t1,#ffffff,no\n")
-    expect run_command("stock.csv art.ppm plan --pins r1-c1.csv")
+    expect run_command("stock.csv picture.ppm plan --pins r1-c1.csv")
       == failure(1, "r1-c1.csv: line 2: \"t1\" is #000000 in the stock, not #ffffff")
     expect read_file_bytes("plan/preview.png") is none
   })
@@ -769,18 +798,22 @@ test "a pin's color has to be a color" with scenarios {
   with_tool(() => {
     write_black_and_white()
     write_file("pins.csv", "row,column,tile,color\n1,2,t12,#ffffff\n,,,\n1,1,t1,black\n")
-    expect run_command("stock.csv art.ppm plan --pins pins.csv")
+    expect run_command("stock.csv picture.ppm plan --pins pins.csv")
       == failure(1, "pins.csv: line 4: \"black\" isn't a color such as #1a2b3c")
   })
 }
 
-// A PPM file whose levels go up to 127, from runs of pixels.
-fn flat_art(shape: Str, runs: [(Rgb, Int)]) -> List<u8> {
-  pixels = runs.flat_map(((value, length)) => List.filled(length, value))
-  concat(["P6 {shape} 127\n", pixels.flat_map(pixel => color.channels(pixel).list())])
+// These pictures were reported as ASCII text, so their levels stop at 127, which stands for 255.
+// They're kept that way, since a slightly different picture may not show the same fault.
+const ascii_white: u8 = 127
+
+// Writes a picture from runs of pixels, each a color and a length.
+fn write_runs(width: Int, runs: [(Rgb, Int)]) {
+  pixels = runs.flat_map(((value, length)) => List<Rgb>.filled(length, value))
+  write_picture(picture_of(width, pixels), brightest: ascii_white)
 }
 
-// Each stripe's color in the picture, where levels go up to 127, and its lot.
+// Each stripe's color in the picture, and its lot.
 const eight_stripes: List<(Rgb, Text)> = [
   (0x3a0343, "purple,#7c0a80"),
   (0x00267f, "blue,#0048f7"),
@@ -794,16 +827,21 @@ const eight_stripes: List<(Rgb, Text)> = [
 
 fn write_eight_stripes(width: Int, rows: Int, counts: [Int]) {
   lots = List.filled_by(8, i => "{eight_stripes[i].1},{counts[i]}\n")
-  write_file("stock.csv", "tile,color,count\n{lots.join("")}")
-  write_file("art.ppm", flat_art("{width} {rows * 8}", eight_stripes.map(x => (x.0, width * rows))))
+  write_stock(lots.join(""))
+  write_runs(width, eight_stripes.map(x => (x.0, width * rows)))
 }
 
 test "each of eight stripes gets its own lot" with scenarios {
   with_tool(() => {
     write_eight_stripes(2, 1, [2; 8])
-    expect run_command("stock.csv art.ppm plan{each("", " --rounds 0")}")
+    expect run_command("stock.csv picture.ppm plan{each("", " --rounds 0")}")
       == summary("16 tiles on a 2x8 wall, in 1 panel", "2.45")
   })
+}
+
+// The levels are each pixel's red, green and blue in turn.
+fn picture_of_levels(width: Int, levels: [u8]) -> Picture {
+  picture_of(width, levels.chunks(3).map(pixel => color.rgb(pixel[0], pixel[1], pixel[2])))
 }
 
 // How far each level of a 20x24 picture is from its stripe's, plus 2.
@@ -834,8 +872,8 @@ test "so does each stripe of a grainy picture" with scenarios {
       u8(Int(color.channels(eight_stripes[at / 180].0)[at % 3]) + steps[at] - '2')
     })
 
-    write_file("art.ppm", concat(["P6 20 24 127\n", levels]))
-    expect run_command("stock.csv art.ppm plan")
+    write_picture(picture_of_levels(20, levels), brightest: ascii_white)
+    expect run_command("stock.csv picture.ppm plan")
       == summary("480 tiles on a 20x24 wall, in 1 panel", "2.54")
   })
 }
@@ -843,9 +881,9 @@ test "so does each stripe of a grainy picture" with scenarios {
 test "a flag's stripes aren't speckled" with scenarios {
   with_tool(() => {
     lots = "white,#fffffa,200\nbrown,#8e4213,200\nblue,#0055fd,200\n"
-    write_file("stock.csv", "tile,color,count\n{lots}")
-    write_file("art.ppm", flat_art("40 15", [(0x7f7f7f, 200), (0x452209, 200), (0x00267f, 200)]))
-    expect run_command("stock.csv art.ppm plan")
+    write_stock(lots)
+    write_runs(40, [(0x7f7f7f, 200), (0x452209, 200), (0x00267f, 200)])
+    expect run_command("stock.csv picture.ppm plan")
       == summary("600 tiles on a 40x15 wall, in 2 panels", "1.13")
   })
 }
@@ -854,9 +892,9 @@ test "a small shape is kept when there's a tile to spare for it" with scenarios 
   with_tool(() => {
     (blue, red) = (Rgb(0x183860), Rgb(0x681818))
     runs = [(blue, 61), (red, 2), (blue, 58), (red, 2), (blue, 2277)]
-    write_file("stock.csv", "tile,color,count\nblue,#3070c0,2395\nred,#c02828,5\n")
-    write_file("art.ppm", flat_art("60 40", runs))
-    expect run_command("stock.csv art.ppm plan")
+    write_stock("blue,#3070c0,2395\nred,#c02828,5\n")
+    write_runs(60, runs)
+    expect run_command("stock.csv picture.ppm plan")
       == summary("2,400 tiles on a 60x40 wall, in 4 panels", "0.65")
   })
 }
@@ -865,7 +903,7 @@ test "uneven lots and pins get the least error with no refining" with scenarios 
   with_tool(() => {
     write_eight_stripes(3, 1, [2, 4, 3, 3, 5, 1, 3, 3])
     write_file("pins.csv", "row,column,tile,Color\n1,1,wheat,#ECD3AD\n2,3,maroon,\n")
-    expect run_command("stock.csv art.ppm plan --rounds 0 --pins pins.csv")
+    expect run_command("stock.csv picture.ppm plan --rounds 0 --pins pins.csv")
       == summary("24 tiles on a 3x8 wall, in 1 panel", "18.69")
   })
 }

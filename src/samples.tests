@@ -22,6 +22,15 @@ pub fn stock_of(lots: [(Rgb, u32)]) -> Stock {
   result
 }
 
+// Returns a picture that's this wide, from its pixels row by row.
+pub fn picture_of(width: Int, pixels: [Rgb]) -> Picture {
+  Picture { shape: Shape { width, height: pixels.size / width }, pixels }
+}
+
+pub fn grays(width: Int, levels: [u8]) -> Picture {
+  picture_of(width, levels.map(level => color.rgb(level, level, level)))
+}
+
 pub fn noise(seed: Int, width: Int, height: Int) -> Picture {
   var rng = random.new(seed)
   pixels = List<Rgb>.filled_by(width * height, _ => u32(rng.below(1 << 24)))
@@ -33,6 +42,15 @@ pub fn add_noisy_edge(edit target: Picture) {
   for at, speck in noise(1, 6, target.shape.height).pixels {
     target.pixels[at / 6 * target.shape.width + at % 6] = speck
   }
+}
+
+// Returns a drawing from rows such as ".#.", where # is an opening and a dot is a position.
+pub fn drawing_of(rows: [Str]) -> Picture {
+  cells = rows.join("")
+  picture_of(
+    rows[0].size,
+    cells.bytes.map(cell => Rgb(if cell == '#' { 0x000000 } else { 0xffffff })),
+  )
 }
 
 // Returns a drawing with at least one position. It has no openings, a few, many or nearly all.

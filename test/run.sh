@@ -3,18 +3,18 @@
 set -eu
 
 printf 'tile,color,count\nslate,#202020,1\nstone,#808080,1\n' > stock.csv
-printf 'P6 2 1 255\n~~~!!!' > wall.ppm
+printf 'P6 2 1 255\n~~~!!!' > picture.ppm
 
 # The stock may come through a pipe, and the folder may be there already if it's empty.
 mkdir plan
-cat stock.csv | "$PROGRAM" /dev/stdin wall.ppm plan/ > summary
+cat stock.csv | "$PROGRAM" /dev/stdin picture.ppm plan/ > summary
 cut -d, -f1,2,5 plan/panels/r1-c1.csv > got
 printf 'row,column,tile\n1,1,stone\n1,2,slate\n' | diff - got
 
 # A refused stock leaves nothing behind.
 echo 'extra,#000000,1' >> stock.csv
 code=0
-"$PROGRAM" stock.csv wall.ppm refused 2> message || code=$?
+"$PROGRAM" stock.csv picture.ppm refused 2> message || code=$?
 [ "$code" = 1 ]
 grep -q '1 too many' message
 [ ! -e refused ]
