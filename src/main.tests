@@ -41,32 +41,39 @@ fn failure(exit_code: u8, message: Str) -> CommandResult {
   CommandResult { exit_code, stderr: "mosaic: {message}\n" }
 }
 
+// What a run prints if refining makes no swap.
+fn summary(first_line: Str, error: Str) -> CommandResult {
+  CommandResult {
+    stdout: "{first_line}\n"
+      + "color error after splitting: {error}\ncolor error after 0 swaps: {error}\n",
+  }
+}
+
+// `ending` is such as "1 swap by hand: 6.01".
+fn with_last_line(usual: CommandResult, ending: Str) -> CommandResult {
+  CommandResult { stdout: "{usual.stdout}color error after {ending}\n" }
+}
+
+fn setting_list(lines: [Str]) -> Text {
+  "row,column,panel_row,panel_column,tile,color,pinned\n{lines.join("\n")}\n"
+}
+
+fn expect_no_plan() {
+  expect read_file_bytes("plan/preview.png") is none and read_file("plan/panels/r1-c1.csv") is none
+}
+
 test "it writes a setting list for each panel" with scenarios {
   with_tool(() => {
-    expect run_command("stock.csv picture.ppm plan --panel 2x2") == CommandResult {
-      stdout: """
-        6 tiles on a 3x2 wall, in 2 panels
-        color error after splitting: 0.73
-        color error after 0 swaps: 0.73
+    expect run_command("stock.csv picture.ppm plan --panel 2x2")
+      == summary("6 tiles on a 3x2 wall, in 2 panels", "0.73")
 
-        """,
-    }
+    expect read_file("plan/panels/r1-c1.csv") == setting_list([
+      "1,1,1,1,stone,#808080,no", "1,2,1,2,ash,#505050,no", "2,1,2,1,stone,#808080,no",
+      "2,2,2,2,ash,#505050,no",
+    ])
 
-    expect read_file("plan/panels/r1-c1.csv") == """
-      row,column,panel_row,panel_column,tile,color,pinned
-      1,1,1,1,stone,#808080,no
-      1,2,1,2,ash,#505050,no
-      2,1,2,1,stone,#808080,no
-      2,2,2,2,ash,#505050,no
-
-      """
-
-    expect read_file("plan/panels/r1-c2.csv") == """
-      row,column,panel_row,panel_column,tile,color,pinned
-      1,3,1,1,slate,#202020,no
-      2,3,2,1,slate,#202020,no
-
-      """
+    expect read_file("plan/panels/r1-c2.csv")
+      == setting_list(["1,3,1,1,slate,#202020,no", "2,3,2,1,slate,#202020,no"])
   })
 }
 
@@ -193,7 +200,7 @@ test "a stock that doesn't match is refused, and nothing is written" with scenar
       == failure(1, "{start} 1 tile, which is 5 too few{no_count_column}")
     expect run_command("many.csv picture.ppm plan")
       == failure(1, "{start} 7 tiles, which is 1 too many")
-    expect read_file("plan/panels/r1-c1.csv") is none
+    expect_no_plan()
   })
 }
 
@@ -201,15 +208,14 @@ test "pins stay put, and a finished panel's list can be pinned for a new picture
   with_tool(() => {
     write_pins("1,1,slate\n")
     expect run_command("stock.csv picture.ppm plan --pins pins.csv --panel 1x2").exit_code == 0
-    header = "row,column,panel_row,panel_column,tile,color,pinned\n"
     expect read_file("plan/panels/r1-c1.csv")
-      == "{header}1,1,1,1,slate,#202020,yes\n2,1,2,1,stone,#808080,no\n"
+      == setting_list(["1,1,1,1,slate,#202020,yes", "2,1,2,1,stone,#808080,no"])
 
     write_file("new.ppm", ppm_file(grays(3, [0x7e, 0x7e, 0x50, 0x21, 0x21, 0x50])))
     both = "--pins pins.csv --pins plan/panels/r1-c1.csv"
     expect run_command("stock.csv new.ppm second {both} --panel 1x2").exit_code == 0
     expect read_file("second/panels/r1-c1.csv")
-      == "{header}1,1,1,1,slate,#202020,yes\n2,1,2,1,stone,#808080,yes\n"
+      == setting_list(["1,1,1,1,slate,#202020,yes", "2,1,2,1,stone,#808080,yes"])
     expect run_command("stock.csv picture.ppm third --pins stock.csv")
       == failure(1, "stock.csv: the header has no column \"row\"")
   })
@@ -253,14 +259,10 @@ test "two runs into one folder don't mix their plans" with scenarios {
   })
 }
 
-const two_grays = grays(2, [0x30, 0x7a])
-const two_tiles = "tile,color,count\nslate,#303030,1\nash,#7a7a7a,1\n"
-
-fn plan_of_two(error: Str) -> CommandResult {
-  CommandResult {
-    stdout: "2 tiles on a 2x1 wall, in 1 panel\n"
-      + "color error after splitting: {error}\ncolor error after 0 swaps: {error}\n",
-  }
+// Writes a picture of two grays, and a tile for each.
+fn write_two_grays() {
+  write_stock("slate,#303030,1\nash,#7a7a7a,1\n")
+  write_picture(grays(2, [0x30, 0x7a]))
 }
 
 test "a stock's blank rows are skipped" with scenarios {
@@ -270,29 +272,30 @@ test "a stock's blank rows are skipped" with scenarios {
       ",\r\n  \r\ntile,color\r\n\"\",\"\"\r\nslate,#303030\r\n , ,,\r\nash,#7a7a7a\r\n,",
     )
 
+    write_two_grays()
     write_file("stock.csv", text)
-    write_picture(two_grays)
-    expect run_command("stock.csv picture.ppm plan") == plan_of_two("0.00")
+    expect run_command("stock.csv picture.ppm plan")
+      == summary("2 tiles on a 2x1 wall, in 1 panel", "0.00")
   })
 }
 
 test "blank rows among the pins are skipped" with scenarios {
   with_tool(() => {
-    write_file("stock.csv", two_tiles)
-    write_picture(two_grays)
+    write_two_grays()
     write_file("pins.csv", ",,\nrow,column,tile\n,,\n1,1,ash\n,,\n")
-    expect run_command("stock.csv picture.ppm plan --pins pins.csv") == plan_of_two("27.10")
+    expect run_command("stock.csv picture.ppm plan --pins pins.csv")
+      == summary("2 tiles on a 2x1 wall, in 1 panel", "27.10")
   })
 }
 
 test "a row with one cell filled in is refused, and its number counts blank rows" with scenarios {
   with_tool(() => {
-    write_picture(two_grays)
+    write_picture(grays(2, [0x30, 0x7a]))
     write_file("stock.csv", ",,\ntile,color,count\nslate,#303030,1\n , ,\n,,1\nash,#7a7a7a,1\n")
     expect run_command("stock.csv picture.ppm plan")
       == failure(1, "stock.csv: line 5: \"\" isn't a color such as #1a2b3c")
 
-    write_file("stock.csv", two_tiles)
+    write_two_grays()
     write_file("pins.csv", "row,column,tile,note\n,,,\n,,,the signature goes here\n1,1,ash,\n")
     expect run_command("stock.csv picture.ppm plan --pins pins.csv")
       == failure(1, "pins.csv: line 3: \"\" isn't a row from 1 to 1")
@@ -318,7 +321,7 @@ test "a stock that doesn't match is told if it has no count column" with scenari
     expect run_command("stock.csv picture.ppm plan") == failure(1, too_few + no_count_column)
 
     write_file("stock.csv", "tile,color\nslate,#303030\n,\nash,#7a7a7a\nchalk,#ffffff\n")
-    write_picture(two_grays)
+    write_picture(grays(2, [0x30, 0x7a]))
     too_many = "the 2x1 picture has 2 positions and the stock has 3 tiles, which is 1 too many"
     expect run_command("stock.csv picture.ppm plan") == failure(1, too_many + no_count_column)
   })
@@ -359,26 +362,15 @@ fn write_wall_with_door() {
 }
 
 const with_wall = "stock.csv picture.ppm plan --wall drawing.ppm"
-const list_header = "row,column,panel_row,panel_column,tile,color,pinned\n"
-
-fn summary(first_line: Str, error: Str) -> CommandResult {
-  CommandResult {
-    stdout: "{first_line}\ncolor error after splitting: {error}\ncolor error after 0 swaps: {error}\n",
-  }
-}
 
 test "a door gets no tile, and its wall's list works as pins" with scenarios {
   with_tool(() => {
     write_wall_with_door()
     expect run_command(with_wall) == summary("5 tiles on a 3x2 wall, in 1 panel", "0.00")
-    list = """
-      {list_header}1,1,1,1,slate,#303030,no
-      1,2,1,2,ash,#7a7a7a,no
-      1,3,1,3,slate,#303030,no
-      2,1,2,1,ash,#7a7a7a,no
-      2,3,2,3,slate,#303030,no
-
-      """
+    list = setting_list([
+      "1,1,1,1,slate,#303030,no", "1,2,1,2,ash,#7a7a7a,no", "1,3,1,3,slate,#303030,no",
+      "2,1,2,1,ash,#7a7a7a,no", "2,3,2,3,slate,#303030,no",
+    ])
 
     expect read_file("plan/panels/r1-c1.csv") == list
     write_file("new.ppm", ppm_file(grays(2, [0x30, 0x7a])))
@@ -396,10 +388,11 @@ test "a panel with no position gets no list, and the others keep their names" wi
     write_pins("1,5,slate\n2,1,ash\n")
     expect run_command("{with_wall} --pins pins.csv --panel 2x2")
       == summary("4 tiles on a 5x2 wall, in 2 panels", "19.16")
-    expect read_file("plan/panels/r1-c1.csv")
-      == "{list_header}1,2,1,2,slate,#303030,no\n2,1,2,1,ash,#7a7a7a,yes\n2,2,2,2,ash,#7a7a7a,no\n"
+    expect read_file("plan/panels/r1-c1.csv") == setting_list([
+      "1,2,1,2,slate,#303030,no", "2,1,2,1,ash,#7a7a7a,yes", "2,2,2,2,ash,#7a7a7a,no",
+    ])
     expect read_file("plan/panels/r1-c2.csv") is none
-    expect read_file("plan/panels/r1-c3.csv") == "{list_header}1,5,1,1,slate,#303030,yes\n"
+    expect read_file("plan/panels/r1-c3.csv") == setting_list(["1,5,1,1,slate,#303030,yes"])
   })
 }
 
@@ -442,7 +435,7 @@ test "the stock has to match the wall's positions" with scenarios {
     write_file("stock.csv", "tile,color\na,#000000\n")
     expect run_command(with_wall)
       == failure(1, "{start} 1 tile, which is 4 too few{no_count_column}")
-    expect read_file_bytes("plan/preview.png") is none
+    expect_no_plan()
   })
 }
 
@@ -604,16 +597,13 @@ fn write_six_colors() {
 
 const five_tiles = "coal,#18161a\nbrick,#b03428\nmoss,#54a048\nnavy,#203096\nstraw,#e2cc60\n"
 
-fn with_last_line(usual: CommandResult, line: Str) -> CommandResult {
-  CommandResult { stdout: "{usual.stdout}color error after {line}\n" }
-}
-
 test "a swap by hand may raise the error, which a fourth line gives" with scenarios {
   with_tool(() => {
-    write_file("stock.csv", "tile,color\nblack,#000000\nwhite,#ffffff\n")
-    write_picture(grays(2, [0x00, 0xff]))
-    expect run_command("stock.csv picture.ppm plan --swap 1,1:1,2")
-      == with_last_line(plan_of_two("0.00"), "1 swap by hand: 100.00")
+    write_black_and_white()
+    expect run_command("stock.csv picture.ppm plan --swap 1,1:1,2") == with_last_line(
+      summary("2 tiles on a 2x1 wall, in 1 panel", "0.00"),
+      "1 swap by hand: 100.00",
+    )
   })
 }
 
@@ -623,9 +613,9 @@ test "tiles are swapped between panels" with scenarios {
     usual = summary("6 tiles on a 3x2 wall, in 4 panels", "18.05")
     expect run_command("stock.csv picture.ppm plan --panel 2x1 --swap 1,3:2,1")
       == with_last_line(usual, "1 swap by hand: 28.60")
-    expect read_file("plan/panels/r1-c2.csv") == "{list_header}1,3,1,1,moss,#54a048,no\n"
+    expect read_file("plan/panels/r1-c2.csv") == setting_list(["1,3,1,1,moss,#54a048,no"])
     expect read_file("plan/panels/r2-c1.csv")
-      == "{list_header}2,1,1,1,brick,#b03428,no\n2,2,1,2,navy,#203096,no\n"
+      == setting_list(["2,1,1,1,brick,#b03428,no", "2,2,1,2,navy,#203096,no"])
   })
 }
 
@@ -651,16 +641,11 @@ test "a swap counts openings in its columns, and can't name one" with scenarios 
     write_drawing(drawing_of([".#.", "..."]))
     expect run_command("{with_wall} --swap 1,1:1,2")
       == failure(1, "--swap \"1,1:1,2\": row 1, column 2 is an opening")
-    expect read_file_bytes("plan/preview.png") is none
-    expect run_command("{with_wall} --swap 1,3:2,2") == CommandResult {
-      stdout: """
-        5 tiles on a 3x2 wall, in 1 panel
-        color error after splitting: 19.59
-        color error after 0 swaps: 19.59
-        color error after 1 swap by hand: 32.56
-
-        """,
-    }
+    expect_no_plan()
+    expect run_command("{with_wall} --swap 1,3:2,2") == with_last_line(
+      summary("5 tiles on a 3x2 wall, in 1 panel", "19.59"),
+      "1 swap by hand: 32.56",
+    )
   })
 }
 
@@ -673,7 +658,7 @@ test "nothing is written if a swap is off the wall, or would move a pin" with sc
     write_pins("2,2,navy\n")
     expect run_command("stock.csv picture.ppm plan --pins pins.csv --swap 1,1:2,3 --swap 1,1:02,2")
       == failure(1, "--swap \"1,1:02,2\": it would move a pinned tile")
-    expect read_file_bytes("plan/preview.png") is none
+    expect_no_plan()
   })
 }
 
@@ -729,13 +714,12 @@ test "the lists, the preview and the last error are all of the wall after the sw
 
 test "a second drawing is a wrong option, and nothing is written" with scenarios {
   with_tool(() => {
-    write_stock("slate,#303030,1\nash,#7a7a7a,1\n")
-    write_picture(grays(2, [0x30, 0x7a]))
+    write_two_grays()
     write_drawing(drawing_of(["#.."]))
     write_file("window.ppm", ppm_file(drawing_of(["..#"])))
     expect run_command("{with_wall} --wall window.ppm")
       == failure(2, "--wall was given more than once (see --help)")
-    expect read_file_bytes("plan/preview.png") is none
+    expect_no_plan()
   })
 }
 
@@ -765,7 +749,7 @@ test "any command line with two drawings is wrong, and other options may be repe
       expect outcome.exit_code == 0
     } else {
       expect outcome == failure(2, "--wall was given more than once (see --help)")
-      expect read_file_bytes("plan/preview.png") is none
+      expect_no_plan()
     }
   })
 }
@@ -787,10 +771,10 @@ fn write_black_and_white() {
 test "an old list is refused if a tile's color isn't the stock's" with scenarios {
   with_tool(() => {
     write_black_and_white()
-    write_file("r1-c1.csv", "{list_header}1,2,1,2,t1,#ffffff,no\n")
+    write_file("r1-c1.csv", setting_list(["1,2,1,2,t1,#ffffff,no"]))
     expect run_command("stock.csv picture.ppm plan --pins r1-c1.csv")
       == failure(1, "r1-c1.csv: line 2: \"t1\" is #000000 in the stock, not #ffffff")
-    expect read_file_bytes("plan/preview.png") is none
+    expect_no_plan()
   })
 }
 
