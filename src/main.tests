@@ -28,6 +28,12 @@ pub fn write_drawing(drawing: Picture) { write_file("drawing.ppm", ppm_file(draw
 // Each line has a lot's name, color and count.
 pub fn write_stock(lines: Str) { write_file("stock.csv", "tile,color,count\n{lines}") }
 
+// Writes a stock with no count column, whose tiles are named t0, t1 and so on.
+pub fn write_single_tiles(colors: [Rgb]) {
+  lines = List.filled_by(colors.size, i => "t{i},#{colors[i].hex(6)}\n")
+  write_file("stock.csv", "tile,color\n{lines.join("")}")
+}
+
 // Each line has a pin's row, column and tile.
 pub fn write_pins(lines: Str) { write_file("pins.csv", "row,column,tile\n{lines}") }
 

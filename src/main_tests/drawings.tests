@@ -2,7 +2,7 @@
 import server/scenarios { CommandResult, read_file, read_file_bytes, run_command, write_file }
 import ../main {
   failure, ppm_file, setting_list, summary, with_tool, with_wall, write_drawing, write_picture,
-  write_pins, write_stock, write_wall_with_door,
+  write_pins, write_single_tiles, write_stock, write_wall_with_door,
 }
 import ../picture { Picture, Shape }
 import ../png
@@ -153,9 +153,7 @@ fn whole_plan(
 
 // Writes a drawing, a stock of single tiles for it, and a pin at its last position.
 fn write_drawn_site(seed: Int, drawing: Picture) {
-  colors = samples.noise(seed, drawing.pixels.count(pixel => pixel != 0), 1).pixels
-  lots = List.filled_by(colors.size, i => "t{i},#{colors[i].hex(6)}\n")
-  write_file("stock.csv", "tile,color\n{lots.join("")}")
+  write_single_tiles(samples.noise(seed, drawing.pixels.count(pixel => pixel != 0), 1).pixels)
   last = drawing.pixels.find_last_where(pixel => pixel != 0) else panic("it has a position")
   width = drawing.shape.width
   write_pins("{last / width + 1},{last % width + 1},t0\n")

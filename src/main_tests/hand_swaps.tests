@@ -4,11 +4,11 @@ import server/scenarios { CommandResult, read_file, run_command, write_file }
 import ../color { Rgb }
 import ../main {
   expect_no_plan, failure, setting_list, summary, with_tool, with_wall, write_black_and_white,
-  write_drawing, write_picture, write_pins,
+  write_drawing, write_picture, write_pins, write_stock,
 }
 import ../picture { Shape }
 import ../plain_color
-import ../samples { drawing_of, picture_of }
+import ../samples { drawing_of, grays, picture_of }
 import ./read_back {
   Setting, Small, each_size, expect_previewed, read_lists, sample_names, write_inputs,
 }
@@ -88,6 +88,22 @@ test "nothing is written if a swap is off the wall, or would move a pin" with sc
     expect run_command("stock.csv picture.ppm plan --pins pins.csv --swap 1,1:2,3 --swap 1,1:02,2")
       == failure(1, "--swap \"1,1:02,2\": it would move a pinned tile")
     expect_no_plan()
+  })
+}
+
+test "a swap may bring a pin a tile of its own lot, but no other, even for a moment"
+    with scenarios {
+  with_tool(() => {
+    write_stock("slate,#303030,2\nash,#7a7a7a,1\n")
+    write_picture(grays(3, [0x30, 0x7a, 0x30]))
+    write_pins("1,1,slate\n")
+    command = "stock.csv picture.ppm plan --pins pins.csv"
+    expect run_command("{command} --swap 1,1:1,2 --swap 1,2:1,1")
+      == failure(1, "--swap \"1,1:1,2\": it would move a pinned tile")
+    expect run_command("{command} --swap 1,2:1,3 --swap 1,1:1,2") == with_last_line(
+      summary("3 tiles on a 3x1 wall, in 1 panel", "0.00"),
+      "2 swaps by hand: 22.13",
+    )
   })
 }
 

@@ -1,7 +1,7 @@
 // How well the tiles are matched to the picture.
-import server/scenarios { run_command, write_file }
+import server/scenarios { CommandResult, run_command, write_file }
 import ../color { Rgb }
-import ../main { summary, with_tool, write_picture, write_stock }
+import ../main { summary, with_tool, write_picture, write_single_tiles, write_stock }
 import ../picture { Picture }
 import ../samples { picture_of }
 
@@ -107,5 +107,47 @@ test "uneven lots and pins get the least error with no refining" with scenarios 
     write_file("pins.csv", "row,column,tile,Color\n1,1,wheat,#ECD3AD\n2,3,maroon,\n")
     expect run_command("stock.csv picture.ppm plan --rounds 0 --pins pins.csv")
       == summary("24 tiles on a 3x8 wall, in 1 panel", "18.69")
+  })
+}
+
+const many_glazes: List<Rgb> = [
+  0x4c3a79, 0x5a767c, 0x2f306f, 0x4c4d79, 0x3f5b38, 0x2d4e76, 0x3e6b5c, 0x453f32, 0x27663b,
+  0x4b6c3a, 0x464e75, 0x2d724f, 0x6e3358, 0x486545, 0x5e4f74, 0x584858, 0x6b5727, 0x57363c,
+  0x236072, 0x645a6a, 0x7e3f27, 0x5d7765, 0x47684e, 0x402b6e, 0x473242, 0x28277b, 0x643c5a,
+  0x6c2924, 0x603238, 0x634941, 0x772566, 0x675729, 0x71314e, 0x334368, 0x602a50, 0x3f3c32,
+  0x673238, 0x414633, 0x236173, 0x6c5629, 0x454245, 0x726665, 0x59295f, 0x4c232a, 0x332832,
+  0x292b60, 0x277e2e, 0x646361, 0x4b374b, 0x2c4f54, 0x75546e, 0x495144, 0x3b4d59, 0x32336a,
+  0x237e53, 0x2d6b39, 0x28525d, 0x707668, 0x537428, 0x725a29, 0x527362, 0x7c4b58, 0x7b585d,
+  0x25423e, 0x67457b, 0x6e2c59, 0x3f5933, 0x264c52, 0x6a4432, 0x5e7b32, 0x776653, 0x78304b,
+]
+
+const many_shades: List<Rgb> = [
+  0x416e68, 0x335270, 0x5f736d, 0x2b7024, 0x5f4469, 0x403b7e, 0x5f6869, 0x5f5574, 0x364074,
+  0x366554, 0x24782b, 0x376e28, 0x492645, 0x5f6f54, 0x7e5955, 0x6c5b34, 0x512f27, 0x34623e,
+  0x44795a, 0x734958, 0x63546c, 0x4f676d, 0x576d40, 0x4e7a26, 0x467078, 0x7c377c, 0x4c686c,
+  0x6b307e, 0x763e74, 0x6c4547, 0x322b60, 0x74602e, 0x4f2b57, 0x362548, 0x595832, 0x287071,
+  0x28537e, 0x6e4d69, 0x466341, 0x274a23, 0x2c306f, 0x67273c, 0x574871, 0x44367b, 0x284e4b,
+  0x513453, 0x535d65, 0x54756f, 0x7a6a30, 0x726345, 0x5a747e, 0x41495a, 0x446549, 0x694e24,
+  0x586d4b, 0x255371, 0x6e7334, 0x2a7473, 0x4d5e50, 0x795070, 0x7d4661, 0x256e2a, 0x792552,
+  0x43735d, 0x496e6f, 0x4b3951, 0x3a4b52, 0x6f4449, 0x533026, 0x6b7a33, 0x4a633f, 0x764541,
+]
+
+// Writes a 9x8 picture, and 72 tiles whose colors all differ, which is beyond the limits.
+pub fn write_many_colors() {
+  write_single_tiles(many_glazes)
+  write_picture(picture_of(9, many_shades))
+}
+
+test "a wall with many colors is split and refined" with scenarios {
+  with_tool(() => {
+    write_many_colors()
+    expect run_command("stock.csv picture.ppm plan") == CommandResult {
+      stdout: """
+        72 tiles on a 9x8 wall, in 1 panel
+        color error after splitting: 5.36
+        color error after 49 swaps: 4.64
+
+        """,
+    }
   })
 }

@@ -2,10 +2,11 @@
 import random
 import server/scenarios { read_file_bytes, run_command, write_file }
 import ../main {
-  expect_no_plan, failure, ppm_file, stock_file, with_tool, with_wall, write_drawing, write_pins,
-  write_two_grays, write_wall_with_door,
+  expect_no_plan, failure, ppm_file, stock_file, summary, with_tool, with_wall, write_drawing,
+  write_pins, write_two_grays, write_wall_with_door,
 }
 import ../samples { drawing_of }
+import ./matching { write_many_colors }
 
 test "a bad input is named" with scenarios {
   with_tool(() => {
@@ -31,6 +32,14 @@ test "a swap in another form is a wrong option" with scenarios {
     form = "must be the row and column of two positions, such as 12,40:87,3"
     expect run_command("stock.csv picture.ppm plan --swap {each("1,1:2", "-1,1:2,2")}")
       == failure(2, "--swap {form} (see --help)")
+  })
+}
+
+test "a repeated --rounds or --panel takes its last value" with scenarios {
+  with_tool(() => {
+    write_many_colors()
+    expect run_command("stock.csv picture.ppm plan --rounds 5 --panel 2x2 --rounds 0 --panel 4x5")
+      == summary("72 tiles on a 9x8 wall, in 6 panels", "5.36")
   })
 }
 

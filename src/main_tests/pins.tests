@@ -1,8 +1,8 @@
 // Pins files, and setting lists that are given as pins.
 import server/scenarios { read_file, run_command, write_file }
 import ../main {
-  expect_no_plan, failure, ppm_file, setting_list, with_tool, with_wall, write_black_and_white,
-  write_pins, write_wall_with_door,
+  expect_no_plan, failure, ppm_file, setting_list, summary, with_tool, with_wall,
+  write_black_and_white, write_picture, write_pins, write_stock, write_wall_with_door,
 }
 import ../samples { grays }
 
@@ -20,6 +20,33 @@ test "pins stay put, and a finished panel's list can be pinned for a new picture
       == setting_list(["1,1,1,1,slate,#202020,yes", "2,1,2,1,stone,#808080,yes"])
     expect run_command("stock.csv picture.ppm third --pins stock.csv")
       == failure(1, "stock.csv: the header has no column \"row\"")
+  })
+}
+
+test "a list works as pins even if its tile's name needs quotes" with scenarios {
+  with_tool(() => {
+    slate = `"slate, 6""",#303030`
+    write_file("stock.csv", "tile,color\n{slate}\n007,#505050\nash,#7a7a7a\n")
+    write_picture(grays(3, [0x30, 0x50, 0x7a]))
+    expect run_command("stock.csv picture.ppm plan --panel 1x1")
+      == summary("3 tiles on a 3x1 wall, in 3 panels", "0.00")
+
+    write_file("new.ppm", ppm_file(grays(3, [0x7a, 0x50, 0x30])))
+    expect run_command("stock.csv new.ppm plan") == failure(3, "plan: it already exists")
+    expect run_command("stock.csv new.ppm again --pins plan/panels/r1-c1.csv")
+      == summary("3 tiles on a 3x1 wall, in 1 panel", "19.19")
+    expect read_file("again/panels/r1-c1.csv")
+      == setting_list(["1,1,1,1,{slate},yes", "1,2,1,2,ash,#7a7a7a,no", "1,3,1,3,007,#505050,no"])
+  })
+}
+
+test "of several pins files, the one that can't be read is named" with scenarios {
+  with_tool(() => {
+    write_stock("slate,#303030,2\nash,#7a7a7a,1\n")
+    write_picture(grays(3, [0x30, 0x7a, 0x30]))
+    write_pins("1,1,slate\n")
+    expect run_command("stock.csv picture.ppm plan --pins pins.csv --pins missing.csv")
+      == failure(2, "missing.csv: no such file or folder")
   })
 }
 
