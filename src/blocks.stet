@@ -55,33 +55,33 @@ spec fn Blocks.wrapped(self, column: Int) -> Int {
 }
 
 // No two blocks share an item, and no block has one twice.
-pub proof fn blocks_are_apart(layout: Blocks, block: Int, strip: Int) {
+pub proof fn blocks_are_apart(blocks: Blocks, block: Int, strip: Int) {
   require block >= 0, 0 <= strip < block_size
 
-  about layout.place_of(block, strip)
-  spec place = layout.place_of(block, strip)
-  claim place >= 0 and layout.block_of(place) == block and layout.strip_of(place) == strip
+  about blocks.place_of(block, strip)
+  spec place = blocks.place_of(block, strip)
+  claim place >= 0 and blocks.block_of(place) == block and blocks.strip_of(place) == strip
 }
 
 // Every item is in a block.
-pub proof fn blocks_cover(layout: Blocks, place: Int) {
+pub proof fn blocks_cover(blocks: Blocks, place: Int) {
   require place >= 0
 
-  about layout.block_of(place)
-  spec block = layout.block_of(place)
-  claim block >= 0 and layout.place_of(block, layout.strip_of(place)) == place
+  about blocks.block_of(place)
+  spec block = blocks.block_of(place)
+  claim block >= 0 and blocks.place_of(block, blocks.strip_of(place)) == place
 }
 
 // A region's blocks have just that region's items.
-pub proof fn blocks_stay_in_regions(layout: Blocks, place: Int, region: Int) {
+pub proof fn blocks_stay_in_regions(blocks: Blocks, place: Int, region: Int) {
   require place >= 0, region >= 0
-  claim (layout.block_of(place) >= region * layout.strip_size)
-    == (place >= region * layout.strip_size * block_size)
+  claim (blocks.block_of(place) >= region * blocks.strip_size)
+    == (place >= region * blocks.strip_size * block_size)
 }
 
-pub proof fn strip_in_first_region(layout: Blocks, place: Int) {
-  require 0 <= place < layout.strip_size * block_size
-  claim layout.strip_of(place) == place / layout.strip_size
+pub proof fn strip_in_first_region(blocks: Blocks, place: Int) {
+  require 0 <= place < blocks.strip_size * block_size
+  claim blocks.strip_of(place) == place / blocks.strip_size
 }
 
 // Successive rounds use 1, 8, 64 and 512 regions, to mend both coarse and fine mistakes.
@@ -126,41 +126,41 @@ pub fn Blocks.strips_used(self, span: Span) -> StripCount {
 pub data Run { done: Place, place: Place, size: Place }
 
 pub type Runs {
-  pub readonly layout: read Blocks,
+  pub readonly blocks: read Blocks,
   pub readonly span: Span,
   pub readonly strip: Size,
   pub readonly done: Place = 0,
   column: Place,
 } where strip < block_size
   claim @done <= @span.count
-  claim @column == (@span.first + @done) % @layout.strip_size
+  claim @column == (@span.first + @done) % @blocks.strip_size
 
 pub inline fn Blocks.runs(self, span: Span, strip: Size) -> Runs {
   require strip < block_size
   proved require @has_span(span)
 
-  Runs { layout: self, span, strip, column: span.column }
+  Runs { blocks: self, span, strip, column: span.column }
 }
 
 pub Runs is Iterator {
   inline fn next(edit self) -> Run? {
-    claim @layout == old @layout and @span == old @span and @strip == old @strip
+    claim @blocks == old @blocks and @span == old @span and @strip == old @strip
     claim (result is none) == (old @done == @span.count)
     claim if result is some(run) {
       run.done == old @done
         and @done == run.done + run.size
         and every taken in run.done..@done {
-          @layout.place_of(@span.first + taken, @strip) == run.place + taken - run.done
+          @blocks.place_of(@span.first + taken, @strip) == run.place + taken - run.done
         }
         and every place in run.place..run.place + run.size {
-          @layout.strip_of(place) == @strip
-            and @layout.block_of(place) == @span.first + run.done + place - run.place
+          @blocks.strip_of(place) == @strip
+            and @blocks.block_of(place) == @span.first + run.done + place - run.place
         }
     }
 
     if @done >= @span.count { return none }
-    (block, strip_size) = (@span.first + @done, @layout.strip_size)
-    unwrapped = @column + @layout.offsets[@strip]
+    (block, strip_size) = (@span.first + @done, @blocks.strip_size)
+    unwrapped = @column + @blocks.offsets[@strip]
     shifted = if unwrapped >= strip_size { unwrapped - strip_size } else { unwrapped }
     size = min(@span.count - @done, strip_size - max(@column, shifted))
     run = Run {
@@ -170,9 +170,9 @@ pub Runs is Iterator {
     }
 
     prove every place in run.place..run.place + size {
-      @layout.strip_of(place) == @strip and @layout.block_of(place) == block + place - run.place
+      @blocks.strip_of(place) == @strip and @blocks.block_of(place) == block + place - run.place
     } by {
-      blocks_are_apart(@layout, block + place - run.place, @strip)
+      blocks_are_apart(@blocks, block + place - run.place, @strip)
     }
 
     @done += size

@@ -3,19 +3,19 @@
 import ./blocks { Blocks, block_size }
 import ./color { Swatch, error_between }
 
-pub fn block_count(layout: Blocks) -> Int {
-  layout.item_count.ceil_div(layout.strip_size * block_size) * layout.strip_size
+pub fn block_count(blocks: Blocks) -> Int {
+  blocks.item_count.ceil_div(blocks.strip_size * block_size) * blocks.strip_size
 }
 
 // A block's indexes. Only the last region has short blocks.
-pub fn members(layout: Blocks, block: Int) -> List<Int> {
-  column = block % layout.strip_size
+pub fn members(blocks: Blocks, block: Int) -> List<Int> {
+  column = block % blocks.strip_size
   var indexes = List<Int>()
-  for strip, offset in layout.offsets {
+  for strip, offset in blocks.offsets {
     at = (block - column) * block_size
-      + strip * layout.strip_size
-      + (column + offset) % layout.strip_size
-    if at < layout.item_count { indexes.push((at + layout.rotation) % layout.item_count) }
+      + strip * blocks.strip_size
+      + (column + offset) % blocks.strip_size
+    if at < blocks.item_count { indexes.push((at + blocks.rotation) % blocks.item_count) }
   }
 
   indexes
@@ -29,10 +29,10 @@ pub fn gain(tiles: [Swatch], positions: [Swatch], first: Int, second: Int) -> In
     - error_between(tiles[first].color(), positions[second].color())
 }
 
-pub fn refine_round(layout: Blocks, edit tiles: [Swatch], positions: [Swatch]) -> Int {
+pub fn refine_round(blocks: Blocks, edit tiles: [Swatch], positions: [Swatch]) -> Int {
   var made = 0
-  for block in 0..block_count(layout) {
-    indexes = members(layout, block)
+  for block in 0..block_count(blocks) {
+    indexes = members(blocks, block)
     for first in indexes {
       var partner = first, best = 0
       for second in indexes {

@@ -3,15 +3,15 @@
 part proofs/refine
 
 import parallel
-import ./blocks { Blocks, Place, Run, Span, block_size }
+import ./blocks { Blocks, Place, Run, Span, block_size, strip_in_first_region }
 import ./color { Swatch, wall_error }
 import ./swaps { Bundle, Row, Stretch, is_improved, lanes }
 
 // A batch is the least work that's worth handing to another core.
 const blocks_per_batch = 128
 
-fn whole_stretch(items: [Swatch], layout: Blocks) -> Stretch {
-  Stretch { start: 0, front: items[layout.rotation..], back: items[..layout.rotation] }
+fn whole_stretch(items: [Swatch], blocks: Blocks) -> Stretch {
+  Stretch { start: 0, front: items[blocks.rotation..], back: items[..blocks.rotation] }
 }
 
 // Copies `items` to the index `at`, leaving out any that fall before or after `piece`.
@@ -24,7 +24,7 @@ fn store(edit piece: [Swatch], at: Int, items: [Swatch]) {
 
 // Stores what a span's blocks have from a strip. `front` starts at the place `start`.
 inline fn store_row(
-  layout: Blocks,
+  blocks: Blocks,
   span: Span,
   strip: Size,
   row: Row,
@@ -32,14 +32,14 @@ inline fn store_row(
   edit front: [Swatch],
   edit back: [Swatch],
 ) {
-  proved require layout.has_span(span) and span.count <= lanes
+  proved require blocks.has_span(span) and span.count <= lanes
   spec back_start = start + (old front).size
-  claim has_strip(front, old front, start, layout, span.first, strip, row[..span.count])
-  claim has_strip(back, old back, back_start, layout, span.first, strip, row[..span.count])
+  claim has_strip(front, old front, start, blocks, span.first, strip, row[..span.count])
+  claim has_strip(back, old back, back_start, blocks, span.first, strip, row[..span.count])
 
-  for Run { done: lane, place, size } in layout.runs(span, strip) {
-    invariant has_strip(front, old front, start, layout, span.first, strip, row[.._rest.done])
-    invariant has_strip(back, old back, back_start, layout, span.first, strip, row[.._rest.done])
+  for Run { done: lane, place, size } in blocks.runs(span, strip) {
+    invariant has_strip(front, old front, start, blocks, span.first, strip, row[.._rest.done])
+    invariant has_strip(back, old back, back_start, blocks, span.first, strip, row[.._rest.done])
 
     spec (earlier_front, earlier_back) = (front, back)
     (at, after_front) = (place - start, place - start - front.size)
@@ -53,7 +53,7 @@ inline fn store_row(
     }
 
     spec run = Run { done: lane, place, size }
-    proof run_is_stored(front, earlier_front, old front, start, layout, span.first, strip, row, run)
+    proof run_is_stored(front, earlier_front, old front, start, blocks, span.first, strip, row, run)
 
     // The same holds for whatever part of the run is in the back.
     proof run_is_stored(
@@ -61,7 +61,7 @@ inline fn store_row(
       earlier_back,
       old back,
       back_start,
-      layout,
+      blocks,
       span.first,
       strip,
       row,
@@ -73,7 +73,7 @@ inline fn store_row(
 // Refines a span's blocks in place. `front` starts at the place `start`.
 inline fn refine_span(
   edit bundle: Bundle,
-  layout: Blocks,
+  blocks: Blocks,
   span: Span,
   start: Place,
   edit front: [Swatch],
@@ -81,17 +81,17 @@ inline fn refine_span(
   positions: Stretch,
 ) -> Int {
   spec size = (old front).size + (old back).size
-  proved require is_part_of(positions, layout, start, size)
-  proved require layout.has_span(span) and span.count <= lanes
+  proved require is_part_of(positions, blocks, start, size)
+  proved require blocks.has_span(span) and span.count <= lanes
   claim is_improved(front + back, old front + old back, positions.items_at(start, size), result)
 
   tiles = Stretch { start, front, back }
-  spec scene = swaps.scene_of(layout, span, tiles, positions)
-  made = bundle.improve(layout, span, tiles, positions)
-  for strip in 0..layout.strips_used(span) {
+  spec scene = swaps.scene_of(blocks, span, tiles, positions)
+  made = bundle.improve(blocks, span, tiles, positions)
+  for strip in 0..blocks.strips_used(span) {
     invariant every at, tile in front {
       tile
-        == if layout.strip_of(start + at) < strip {
+        == if blocks.strip_of(start + at) < strip {
           scene.tile_at(bundle.tiles, at)
         } else {
           (old front)[at]
@@ -100,14 +100,14 @@ inline fn refine_span(
 
     invariant every at, tile in back {
       tile
-        == if layout.strip_of(start + front.size + at) < strip {
+        == if blocks.strip_of(start + front.size + at) < strip {
           scene.tile_at(bundle.tiles, front.size + at)
         } else {
           (old back)[at]
         }
     }
 
-    store_row(layout, span, strip, bundle.tiles[strip], start, edit front, edit back)
+    store_row(blocks, span, strip, bundle.tiles[strip], start, edit front, edit back)
   }
 
   prove every at, tile in front + back { tile == scene.tile_at(bundle.tiles, at) }
@@ -117,24 +117,24 @@ inline fn refine_span(
 
 // Refines the regions `from..to` in place, on one core. `front` and `back` hold their tiles.
 simd fn refine_in_place(
-  layout: Blocks,
+  blocks: Blocks,
   edit front: [Swatch],
   edit back: [Swatch],
   positions: Stretch,
   from: Size,
   to: Size,
 ) -> Int {
-  spec first_place = from * layout.region_size()
+  spec first_place = from * blocks.region_size()
   spec size = (old front).size + (old back).size
   spec wanted = positions.items_at(first_place, size)
-  proved require is_part_of(positions, layout, first_place, size)
+  proved require is_part_of(positions, blocks, first_place, size)
   claim is_improved(front + back, old front + old back, wanted, result)
 
-  (start, end_block) = (from * layout.region_size(), to * layout.strip_size)
+  (start, end_block) = (from * blocks.region_size(), to * blocks.strip_size)
   var bundle = Bundle(), made = 0
-  for first in from * layout.strip_size..end_block by lanes {
-    span = layout.span(first, min(lanes, end_block - first))
-    made += refine_span(edit bundle, layout, span, start, edit front, edit back, positions)
+  for first in from * blocks.strip_size..end_block by lanes {
+    span = blocks.span(first, min(lanes, end_block - first))
+    made += refine_span(edit bundle, blocks, span, start, edit front, edit back, positions)
   }
 
   made
@@ -142,7 +142,7 @@ simd fn refine_in_place(
 
 // Does the same on all cores, by halving the regions.
 fn refine_regions(
-  layout: Blocks,
+  blocks: Blocks,
   edit front: [Swatch],
   edit back: [Swatch],
   positions: Stretch,
@@ -150,9 +150,9 @@ fn refine_regions(
   to: Size,
 ) -> Int {
   // These are tested as it runs, since the prover can't use a `proved require` on this recursion.
-  require positions.start == 0, positions.front.size + positions.back.size == layout.item_count
-  require from * layout.region_size() + front.size + back.size <= layout.item_count
-  spec first_place = from * layout.region_size()
+  require positions.start == 0, positions.front.size + positions.back.size == blocks.item_count
+  require from * blocks.region_size() + front.size + back.size <= blocks.item_count
+  spec first_place = from * blocks.region_size()
   spec size = (old front).size + (old back).size
   claim is_improved(
     front + back,
@@ -161,20 +161,20 @@ fn refine_regions(
     result,
   )
 
-  if to - from < 2 or (to - from) * layout.strip_size <= blocks_per_batch {
-    return refine_in_place(layout, edit front, edit back, positions, from, to)
+  if to - from < 2 or (to - from) * blocks.strip_size <= blocks_per_batch {
+    return refine_in_place(blocks, edit front, edit back, positions, from, to)
   }
 
   middle = (from + to) / 2
-  early_size = (middle - from) * layout.region_size()
+  early_size = (middle - from) * blocks.region_size()
   in_front = min(early_size, front.size)
   in_back = early_size - in_front
   (early, late) = front.edit_split(in_front, (edit early_front, edit late_front) => {
     back.edit_split(
       in_back,
       (edit early_back, edit late_back) => parallel.both_complete(
-        () => refine_regions(layout, edit early_front, edit early_back, positions, from, middle),
-        () => refine_regions(layout, edit late_front, edit late_back, positions, middle, to),
+        () => refine_regions(blocks, edit early_front, edit early_back, positions, from, middle),
+        () => refine_regions(blocks, edit late_front, edit late_back, positions, middle, to),
       ),
     )
   })
@@ -188,30 +188,30 @@ fn refine_regions(
 type Batch { span: Span, swaps: Int = 0, tiles: List<Swatch> }
   claim @span.count <= blocks_per_batch and @tiles.size == blocks_per_batch * block_size
 
-simd fn Batch.refine(edit self, layout: Blocks, span: Span, tiles: Stretch, positions: Stretch) {
+simd fn Batch.refine(edit self, blocks: Blocks, span: Span, tiles: Stretch, positions: Stretch) {
   spec before = tiles.items()
   spec wanted = positions.items()
   proved require span.count <= blocks_per_batch and tiles.start == 0
-  proved require is_part_of(positions, layout, 0, before.size) and before.size == wanted.size
-  claim @span == span and @improves(layout, before, wanted)
+  proved require is_part_of(positions, blocks, 0, before.size) and before.size == wanted.size
+  claim @span == span and @improves(blocks, before, wanted)
 
   var bundle = Bundle(), done: Size = 0
   (@span, @swaps) = (span, 0)
   while done < span.count {
     invariant done <= span.count and (done % lanes == 0 or done == span.count)
     invariant is_improved(
-      with_saved(layout, span.first, done, @tiles, before),
+      with_saved(blocks, span.first, done, @tiles, before),
       before,
       wanted,
       @swaps,
     )
 
-    part = layout.span(span.first + done, min(lanes, span.count - done))
-    made = bundle.improve(layout, part, tiles, positions)
+    part = blocks.span(span.first + done, min(lanes, span.count - done))
+    made = bundle.improve(blocks, part, tiles, positions)
     spec earlier = @tiles
-    used = layout.strips_used(part)
+    used = blocks.strips_used(part)
     save_rows(bundle.tiles[..used], done, edit @tiles)
-    spec scene = swaps.scene_of(layout, part, tiles, positions)
+    spec scene = swaps.scene_of(blocks, part, tiles, positions)
     proof bundle_is_saved(scene, bundle.tiles, span.first, used, earlier, @tiles, @swaps, made)
     (@swaps, done) = (@swaps + made, done + part.count)
   }
@@ -229,78 +229,78 @@ inline fn save_rows(rows: [Row], done: Size, edit saved: [Swatch]) {
 }
 
 // Copies its tiles into `piece`, which starts at the place `start`, and is in the first region.
-inline fn Batch.store(self, layout: Blocks, start: Size, edit piece: [Swatch]) {
-  proved require layout.has_span(@span)
-  proved require start + piece.size <= layout.strip_size * block_size
-  claim every at, tile in piece { tile == @tile_at(layout, start + at, (old piece)[at]) }
+inline fn Batch.store(self, blocks: Blocks, start: Size, edit piece: [Swatch]) {
+  proved require blocks.has_span(@span)
+  proved require start + piece.size <= blocks.strip_size * block_size
+  claim every at, tile in piece { tile == @tile_at(blocks, start + at, (old piece)[at]) }
 
   (first_strip, end_strip) =
-    (start / layout.strip_size, (start + piece.size).ceil_div(layout.strip_size))
+    (start / blocks.strip_size, (start + piece.size).ceil_div(blocks.strip_size))
   prove every place in start..start + piece.size {
-    first_strip <= layout.strip_of(place) < end_strip
+    first_strip <= blocks.strip_of(place) < end_strip
   } by {
-    blocks.strip_in_first_region(layout, place)
+    strip_in_first_region(blocks, place)
   }
 
   for strip in first_strip..end_strip {
-    store_strip(layout, @span, strip, @tiles.chunk(strip, blocks_per_batch), start, edit piece)
+    store_strip(blocks, @span, strip, @tiles.chunk(strip, blocks_per_batch), start, edit piece)
   }
 }
 
 inline fn store_strip(
-  layout: Blocks,
+  blocks: Blocks,
   span: Span,
   strip: Size,
   saved: [Swatch],
   start: Size,
   edit piece: [Swatch],
 ) {
-  proved require layout.has_span(span) and span.count <= saved.size
-  claim has_strip(piece, old piece, start, layout, span.first, strip, saved[..span.count])
+  proved require blocks.has_span(span) and span.count <= saved.size
+  claim has_strip(piece, old piece, start, blocks, span.first, strip, saved[..span.count])
 
-  for run in layout.runs(span, strip) {
-    invariant has_strip(piece, old piece, start, layout, span.first, strip, saved[.._rest.done])
+  for run in blocks.runs(span, strip) {
+    invariant has_strip(piece, old piece, start, blocks, span.first, strip, saved[.._rest.done])
 
     store(edit piece, run.place - start, saved[run.done..run.done + run.size])
   }
 }
 
 // Copies the batches' tiles into `items`, which start at the place `start`, on all cores.
-fn store_batches(layout: Blocks, batches: [Batch], start: Size, edit items: [Swatch]) {
-  proved require every batch in batches { layout.has_span(batch.span) }
-  proved require start + items.size <= layout.strip_size * block_size
+fn store_batches(blocks: Blocks, batches: [Batch], start: Size, edit items: [Swatch]) {
+  proved require every batch in batches { blocks.has_span(batch.span) }
+  proved require start + items.size <= blocks.strip_size * block_size
   claim every at, tile in items {
-    tile == stored_tile(layout, batches, start + at, (old items)[at])
+    tile == stored_tile(blocks, batches, start + at, (old items)[at])
   }
 
-  items.parallel_chunks(layout.strip_size, (first, edit piece) => {
+  items.parallel_chunks(blocks.strip_size, (first, edit piece) => {
     invariant every at, tile in items {
       tile
         == if at < first {
-          stored_tile(layout, batches, start + at, (old items)[at])
+          stored_tile(blocks, batches, start + at, (old items)[at])
         } else {
           (old items)[at]
         }
     }
 
-    store_in_piece(layout, batches, start + first, edit piece)
+    store_in_piece(blocks, batches, start + first, edit piece)
   })
 }
 
-fn store_in_piece(layout: Blocks, batches: [Batch], start: Size, edit piece: [Swatch]) {
-  proved require every batch in batches { layout.has_span(batch.span) }
-  proved require start + piece.size <= layout.strip_size * block_size
+fn store_in_piece(blocks: Blocks, batches: [Batch], start: Size, edit piece: [Swatch]) {
+  proved require every batch in batches { blocks.has_span(batch.span) }
+  proved require start + piece.size <= blocks.strip_size * block_size
   claim every at, tile in piece {
-    tile == stored_tile(layout, batches, start + at, (old piece)[at])
+    tile == stored_tile(blocks, batches, start + at, (old piece)[at])
   }
 
-  for batch in batches { batch.store(layout, start, edit piece) }
+  for batch in batches { batch.store(blocks, start, edit piece) }
 }
 
 // Has each batch refine a copy of some blocks, on all cores. The first of those blocks is `first`.
 fn refine_batches(
   edit batches: [Batch],
-  layout: Blocks,
+  blocks: Blocks,
   first: Size,
   tiles: Stretch,
   positions: Stretch,
@@ -308,23 +308,23 @@ fn refine_batches(
   spec before = tiles.items()
   spec wanted = positions.items()
   proved require tiles.start == 0
-    and is_part_of(positions, layout, 0, before.size)
+    and is_part_of(positions, blocks, 0, before.size)
     and before.size == wanted.size
   claim every number, batch in batches {
-    batch.is_numbered(layout, first, number) and batch.improves(layout, before, wanted)
+    batch.is_numbered(blocks, first, number) and batch.improves(blocks, before, wanted)
   }
 
   batches.parallel_each((number, edit batch) => {
-    own_first = min(first + number * blocks_per_batch, layout.strip_size)
-    span = layout.span(own_first, min(blocks_per_batch, layout.strip_size - own_first))
-    batch.refine(layout, span, tiles, positions)
+    own_first = min(first + number * blocks_per_batch, blocks.strip_size)
+    span = blocks.span(own_first, min(blocks_per_batch, blocks.strip_size - own_first))
+    batch.refine(blocks, span, tiles, positions)
   })
 }
 
 // With one region, every block reaches across the whole array, so no core can have a part to
 // itself. Instead the cores refine copies of some blocks, and then each stores some strips.
 fn refine_one_region(
-  layout: Blocks,
+  blocks: Blocks,
   edit front: [Swatch],
   edit back: [Swatch],
   positions: Stretch,
@@ -333,23 +333,23 @@ fn refine_one_region(
   require batches_at_once > 0
   spec size = (old front).size + (old back).size
   spec wanted = positions.items()
-  proved require is_part_of(positions, layout, 0, size) and size == wanted.size
-  proved require size <= layout.strip_size * block_size
+  proved require is_part_of(positions, blocks, 0, size) and size == wanted.size
+  proved require size <= blocks.strip_size * block_size
   claim is_improved(front + back, old front + old back, wanted, result)
 
-  batch_count = min(batches_at_once, layout.strip_size.ceil_div(blocks_per_batch))
+  batch_count = min(batches_at_once, blocks.strip_size.ceil_div(blocks_per_batch))
   var made = 0
   var batches = List.filled_by(batch_count, _ => {
-    Batch { span: layout.span(0, 0), tiles: List.filled(blocks_per_batch * block_size, Swatch(0)) }
+    Batch { span: blocks.span(0, 0), tiles: List.filled(blocks_per_batch * block_size, Swatch(0)) }
   })
 
-  for first in 0..layout.strip_size by blocks_per_batch * batches_at_once {
+  for first in 0..blocks.strip_size by blocks_per_batch * batches_at_once {
     spec before = front + back
-    refine_batches(edit batches, layout, first, Stretch { start: 0, front, back }, positions)
-    store_batches(layout, batches, 0, edit front)
-    store_batches(layout, batches, front.size, edit back)
-    prove front + back == with_batches(layout, batches, before)
-    proof batches_improve(layout, batches, first, before, wanted)
+    refine_batches(edit batches, blocks, first, Stretch { start: 0, front, back }, positions)
+    store_batches(blocks, batches, 0, edit front)
+    store_batches(blocks, batches, front.size, edit back)
+    prove front + back == with_batches(blocks, batches, before)
+    proof batches_improve(blocks, batches, first, before, wanted)
     made += batches.sum(batch => batch.swaps)
   }
 
@@ -357,17 +357,17 @@ fn refine_one_region(
 }
 
 // Visits every tile once, and returns the number of swaps that it made.
-fn refine_round(layout: Blocks, edit tiles: [Swatch], positions: [Swatch]) -> Int {
-  require tiles.size == positions.size == layout.item_count
+fn refine_round(blocks: Blocks, edit tiles: [Swatch], positions: [Swatch]) -> Int {
+  require tiles.size == positions.size == blocks.item_count
   claim is_improved(tiles, old tiles, positions, result)
 
   (wanted, regions, turn) =
-    (whole_stretch(positions, layout), layout.region_count(), layout.rotation)
+    (whole_stretch(positions, blocks), blocks.region_count(), blocks.rotation)
   made = tiles.edit_split(turn, (edit back, edit front) => {
-    if regions == 1 and layout.strip_size > blocks_per_batch {
-      refine_one_region(layout, edit front, edit back, wanted)
+    if regions == 1 and blocks.strip_size > blocks_per_batch {
+      refine_one_region(blocks, edit front, edit back, wanted)
     } else {
-      refine_regions(layout, edit front, edit back, wanted, 0, regions)
+      refine_regions(blocks, edit front, edit back, wanted, 0, regions)
     }
   })
 

@@ -25,10 +25,10 @@ test "it makes them when one region takes several turns of batches" {
   var tiles = samples.swatches(1, block_size * (blocks_per_batch * 2 + 5) - 70, 500)
   var expected = copy tiles
   positions = samples.swatches(2, tiles.size, 500)
-  layout = Blocks.for_round(tiles.size, 0)
-  (turn, wanted) = (layout.rotation, whole_stretch(positions, layout))
-  expect refine_one_region(layout, edit tiles[turn..], edit tiles[..turn], wanted, 2)
-    == plain_refine.refine_round(layout, edit expected, positions)
+  blocks = Blocks.for_round(tiles.size, 0)
+  (turn, wanted) = (blocks.rotation, whole_stretch(positions, blocks))
+  expect refine_one_region(blocks, edit tiles[turn..], edit tiles[..turn], wanted, 2)
+    == plain_refine.refine_round(blocks, edit expected, positions)
   expect tiles == expected
 }
 

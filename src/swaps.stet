@@ -10,7 +10,7 @@
 part proofs/swaps
 
 import masks
-import ./blocks { Blocks, Place, Run, Span, block_size }
+import ./blocks { Blocks, Place, Run, Span, block_size, blocks_are_apart }
 import ./color { Swatch, wall_error }
 
 pub const lanes = 16
@@ -64,7 +64,7 @@ pub spec fn is_improved(
 // For proofs, the part of the wall that a bundle's blocks come from. It starts at the place
 // `start`.
 pub spec data Scene {
-  layout: Blocks,
+  blocks: Blocks,
   span: Span,
   start: Place,
   tiles: List<Swatch>,
@@ -232,7 +232,7 @@ fn Stretch.fetch(self, place: Place, size: Place, edit row: Row, lane: Place) ->
 // Fetches the items that a span's blocks take from a strip. Returns a bit for each lane that has
 // one, and the place that follows them.
 inline fn fetch_strip(
-  layout: Blocks,
+  blocks: Blocks,
   span: Span,
   strip: Number,
   tiles: Stretch,
@@ -240,12 +240,12 @@ inline fn fetch_strip(
   edit tile_row: Row,
   edit position_row: Row,
 ) -> (u32, Place) {
-  spec scene = scene_of(layout, span, tiles, positions)
-  proved require fits(layout, span, tiles, positions)
+  spec scene = scene_of(blocks, span, tiles, positions)
+  proved require fits(blocks, span, tiles, positions)
   claim every k in 0..lanes { scene.is_fetched(strip, k, result.0, tile_row, position_row) }
 
   var present: u32 = 0, following: Place = 0
-  for Run { done: lane, place, size } in layout.runs(span, strip) {
+  for Run { done: lane, place, size } in blocks.runs(span, strip) {
     invariant every k in 0.._rest.done {
       scene.is_fetched(strip, k, present, tile_row, position_row)
     }
@@ -275,24 +275,24 @@ inline fn fetch_strip(
 // Fetches a span's blocks, and returns the place that follows them in each strip.
 simd fn Bundle.load(
   edit self,
-  layout: Blocks,
+  blocks: Blocks,
   span: Span,
   tiles: Stretch,
   positions: Stretch,
 ) -> [Place; block_size] {
-  spec scene = scene_of(layout, span, tiles, positions)
-  proved require fits(layout, span, tiles, positions)
+  spec scene = scene_of(blocks, span, tiles, positions)
+  proved require fits(blocks, span, tiles, positions)
   claim @describes(scene) and scene.with_rows(@tiles) == scene.tiles
 
   var following: [Place; block_size] = [0; block_size], wanted = [Swatch(0); lanes]
-  used = layout.strips_used(span)
+  used = blocks.strips_used(span)
   for strip in 0..used {
     invariant every done in 0..strip {
       every k in 0..lanes { scene.is_loaded(@terms[done], @tiles[done][k], done, k) }
     }
 
     (present, next) =
-      fetch_strip(layout, span, strip, tiles, positions, edit @tiles[strip], edit wanted)
+      fetch_strip(blocks, span, strip, tiles, positions, edit @tiles[strip], edit wanted)
     following[strip] = next
     @terms[strip].load(@tiles[strip], wanted, present)
   }
@@ -453,19 +453,19 @@ inline fn partner_of(offer: i32) -> Number { Int(~offer & (block_size - 1)) }
 // swaps.
 pub simd fn Bundle.improve(
   edit self,
-  layout: Blocks,
+  blocks: Blocks,
   span: Span,
   tiles: Stretch,
   positions: Stretch,
 ) -> Int {
   require span.count <= lanes
-  spec scene = scene_of(layout, span, tiles, positions)
-  proved require fits(layout, span, tiles, positions)
+  spec scene = scene_of(blocks, span, tiles, positions)
+  proved require fits(blocks, span, tiles, positions)
   claim is_improved(scene.with_rows(@tiles), scene.tiles, scene.positions, result)
 
-  following = @load(layout, span, tiles, positions)
+  following = @load(blocks, span, tiles, positions)
   var swaps = 0
-  for number in 0..layout.strips_used(span) {
+  for number in 0..blocks.strips_used(span) {
     // The terms still describe the rows, and the swaps so far have each lowered the wall's error.
     invariant @describes(scene)
     invariant is_improved(scene.with_rows(@tiles), scene.tiles, scene.positions, swaps)
@@ -480,16 +480,16 @@ pub simd fn Bundle.improve(
 }
 
 // The positions' stretch is the whole array, and the tiles' is some part of it.
-pub spec fn fits(layout: Blocks, span: Span, tiles: Stretch, positions: Stretch) -> Bool {
+pub spec fn fits(blocks: Blocks, span: Span, tiles: Stretch, positions: Stretch) -> Bool {
   positions.start == 0
-    and tiles.start + tiles.items().size <= positions.items().size == layout.item_count
-    and layout.has_span(span)
+    and tiles.start + tiles.items().size <= positions.items().size == blocks.item_count
+    and blocks.has_span(span)
     and span.count <= lanes
 }
 
-pub spec fn scene_of(layout: Blocks, span: Span, tiles: Stretch, positions: Stretch) -> Scene {
+pub spec fn scene_of(blocks: Blocks, span: Span, tiles: Stretch, positions: Stretch) -> Scene {
   Scene {
-    layout,
+    blocks,
     span,
     start: tiles.start,
     tiles: tiles.items(),
@@ -509,9 +509,9 @@ pub spec fn Scene.with_rows(self, rows: [Row; block_size]) -> [Swatch] {
 }
 
 pub spec fn Scene.tile_at(self, rows: [Row; block_size], at: Int) -> Swatch {
-  lane = @layout.block_of(@start + at) - @span.first
+  lane = @blocks.block_of(@start + at) - @span.first
   if 0 <= lane < min(@span.count, lanes) {
-    rows[@layout.strip_of(@start + at)][lane]
+    rows[@blocks.strip_of(@start + at)][lane]
   } else {
     @tiles.get(at) else Swatch(0)
   }
@@ -519,7 +519,7 @@ pub spec fn Scene.tile_at(self, rows: [Row; block_size], at: Int) -> Swatch {
 
 // Where a block's item is among the scene's tiles.
 spec fn Scene.index(self, number: Number, lane: Int) -> Int {
-  @layout.place_of(@span.first + lane, number) - @start
+  @blocks.place_of(@span.first + lane, number) - @start
 }
 
 spec fn Scene.has(self, number: Number, lane: Int) -> Bool {

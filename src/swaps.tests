@@ -22,18 +22,18 @@ fn plain_improve(edit tiles: [Swatch], positions: [Swatch]) -> Int {
   made
 }
 
-fn stretch_of(items: [Swatch], layout: Blocks) -> Stretch {
-  Stretch { start: 0, front: items[layout.rotation..], back: items[..layout.rotation] }
+fn stretch_of(items: [Swatch], blocks: Blocks) -> Stretch {
+  Stretch { start: 0, front: items[blocks.rotation..], back: items[..blocks.rotation] }
 }
 
 // Returns the number of swaps.
 fn expect_plain_swaps(tiles: [Swatch], positions: [Swatch], round: Int) -> Int {
-  layout = Blocks.for_round(tiles.size, round)
-  span = layout.span(0, plain_refine.block_count(layout))
+  blocks = Blocks.for_round(tiles.size, round)
+  span = blocks.span(0, plain_refine.block_count(blocks))
   var bundle = Bundle(), expected = 0
-  made = bundle.improve(layout, span, stretch_of(tiles, layout), stretch_of(positions, layout))
+  made = bundle.improve(blocks, span, stretch_of(tiles, blocks), stretch_of(positions, blocks))
   for lane in 0..span.count {
-    indexes = plain_refine.members(layout, lane)
+    indexes = plain_refine.members(blocks, lane)
     var block = indexes.map(index => tiles[index])
     expected += plain_improve(edit block, indexes.map(index => positions[index]))
     expect List.filled_by(block.size, number => bundle.tiles[number][lane]) == block

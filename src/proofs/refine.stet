@@ -2,8 +2,8 @@
 part of refine
 
 // `positions` is the whole array, and has `size` items from the place `start` on.
-spec fn is_part_of(positions: Stretch, layout: Blocks, start: Int, size: Int) -> Bool {
-  positions.start == 0 and start + size <= positions.items().size == layout.item_count
+spec fn is_part_of(positions: Stretch, blocks: Blocks, start: Int, size: Int) -> Bool {
+  positions.start == 0 and start + size <= positions.items().size == blocks.item_count
 }
 
 // `piece` starts at the place `start`. It has `items` where the blocks from `first` on take their
@@ -12,15 +12,15 @@ spec fn has_strip(
   piece: [Swatch],
   before: [Swatch],
   start: Int,
-  layout: Blocks,
+  blocks: Blocks,
   first: Int,
   strip: Int,
   items: [Swatch],
 ) -> Bool {
   piece.size == before.size and every at, tile in piece {
     tile
-      == if layout.strip_of(start + at) == strip {
-        items.get(layout.block_of(start + at) - first) else before[at]
+      == if blocks.strip_of(start + at) == strip {
+        items.get(blocks.block_of(start + at) - first) else before[at]
       } else {
         before[at]
       }
@@ -32,7 +32,7 @@ proof fn run_is_stored(
   earlier: [Swatch],
   before: [Swatch],
   start: Int,
-  layout: Blocks,
+  blocks: Blocks,
   first: Int,
   strip: Int,
   items: [Swatch],
@@ -41,14 +41,14 @@ proof fn run_is_stored(
   spec end = run.done + run.size
 
   require start >= 0, 0 <= strip < block_size, end <= items.size, piece.size == earlier.size
-  require has_strip(earlier, before, start, layout, first, strip, items[..run.done])
+  require has_strip(earlier, before, start, blocks, first, strip, items[..run.done])
   require every taken in run.done..end {
-    layout.place_of(first + taken, strip) == run.place + taken - run.done
+    blocks.place_of(first + taken, strip) == run.place + taken - run.done
   }
 
   require every place in run.place..run.place + run.size {
-    layout.strip_of(place) == strip
-      and layout.block_of(place) == first + run.done + place - run.place
+    blocks.strip_of(place) == strip
+      and blocks.block_of(place) == first + run.done + place - run.place
   }
 
   require every at, tile in piece {
@@ -60,7 +60,7 @@ proof fn run_is_stored(
       }
   }
 
-  claim has_strip(piece, before, start, layout, first, strip, items[..end])
+  claim has_strip(piece, before, start, blocks, first, strip, items[..end])
 }
 
 proof fn improved_by_halves(
@@ -173,20 +173,20 @@ proof fn improvements_merge(
 
 // The tile for a place, if it's in one of these `count` blocks, and otherwise the one that's there.
 spec fn saved_tile(
-  layout: Blocks,
+  blocks: Blocks,
   first: Int,
   count: Int,
   saved: [Swatch],
   place: Int,
   there: Swatch,
 ) -> Swatch {
-  block = layout.block_of(place) - first
+  block = blocks.block_of(place) - first
   if not (0 <= block < count) { return there }
-  saved.get(layout.strip_of(place) * blocks_per_batch + block) else there
+  saved.get(blocks.strip_of(place) * blocks_per_batch + block) else there
 }
 
 spec fn with_saved(
-  layout: Blocks,
+  blocks: Blocks,
   first: Int,
   count: Int,
   saved: [Swatch],
@@ -196,12 +196,12 @@ spec fn with_saved(
 
   claim result.size == tiles.size
   claim every at, tile in result {
-    tile == saved_tile(layout, first, count, saved, at, tiles[at])
+    tile == saved_tile(blocks, first, count, saved, at, tiles[at])
   }
 
   claim if count == 0 { result == tiles }
 
-  range_list(0, tiles.size).map(at => saved_tile(layout, first, count, saved, at, tiles[at]))
+  range_list(0, tiles.size).map(at => saved_tile(blocks, first, count, saved, at, tiles[at]))
 }
 
 spec fn has_rows(saved: [Swatch], earlier: [Swatch], rows: [Row], done: Int) -> Bool {
@@ -221,17 +221,17 @@ proof fn bundle_is_saved(
   earlier_swaps: Int,
   made: Int,
 ) {
-  spec layout = scene.layout
+  spec blocks = scene.blocks
   spec tiles = scene.tiles
   spec done = scene.span.first - first
-  spec before = with_saved(layout, first, done, earlier, tiles)
-  spec after = with_saved(layout, first, done + scene.span.count, saved, tiles)
+  spec before = with_saved(blocks, first, done, earlier, tiles)
+  spec after = with_saved(blocks, first, done + scene.span.count, saved, tiles)
 
   require scene.start == 0, scene.positions.size == tiles.size, scene.span.count <= lanes
   require 0 <= done <= blocks_per_batch - lanes, 0 <= used <= block_size
   require saved.size == blocks_per_batch * block_size, has_rows(saved, earlier, rows[..used], done)
   require every place in 0..tiles.size {
-    layout.block_of(place) < scene.span.first or layout.strip_of(place) < used
+    blocks.block_of(place) < scene.span.first or blocks.strip_of(place) < used
   }
 
   require is_improved(before, tiles, scene.positions, earlier_swaps)
@@ -250,51 +250,51 @@ proof fn bundle_is_saved(
   )
 }
 
-spec fn Batch.tile_at(self, layout: Blocks, place: Int, there: Swatch) -> Swatch {
-  saved_tile(layout, @span.first, @span.count, @tiles, place, there)
+spec fn Batch.tile_at(self, blocks: Blocks, place: Int, there: Swatch) -> Swatch {
+  saved_tile(blocks, @span.first, @span.count, @tiles, place, there)
 }
 
-spec fn Batch.improves(self, layout: Blocks, tiles: [Swatch], wanted: [Swatch]) -> Bool {
-  is_improved(with_saved(layout, @span.first, @span.count, @tiles, tiles), tiles, wanted, @swaps)
+spec fn Batch.improves(self, blocks: Blocks, tiles: [Swatch], wanted: [Swatch]) -> Bool {
+  is_improved(with_saved(blocks, @span.first, @span.count, @tiles, tiles), tiles, wanted, @swaps)
 }
 
-spec fn Batch.is_numbered(self, layout: Blocks, first: Int, number: Int) -> Bool {
-  layout.has_span(@span) and (@span.count == 0 or @span.first == first + number * blocks_per_batch)
+spec fn Batch.is_numbered(self, blocks: Blocks, first: Int, number: Int) -> Bool {
+  blocks.has_span(@span) and (@span.count == 0 or @span.first == first + number * blocks_per_batch)
 }
 
-spec fn stored_tile(layout: Blocks, batches: [Batch], place: Int, there: Swatch) -> Swatch {
+spec fn stored_tile(blocks: Blocks, batches: [Batch], place: Int, there: Swatch) -> Swatch {
   last = batches.last() else return there
-  last.tile_at(layout, place, stored_tile(layout, batches[..batches.size - 1], place, there))
+  last.tile_at(blocks, place, stored_tile(blocks, batches[..batches.size - 1], place, there))
 }
 
-spec fn with_batches(layout: Blocks, batches: [Batch], tiles: [Swatch]) -> [Swatch] {
+spec fn with_batches(blocks: Blocks, batches: [Batch], tiles: [Swatch]) -> [Swatch] {
   opaque
 
   claim result.size == tiles.size
-  claim every at, tile in result { tile == stored_tile(layout, batches, at, tiles[at]) }
+  claim every at, tile in result { tile == stored_tile(blocks, batches, at, tiles[at]) }
 
-  range_list(0, tiles.size).map(at => stored_tile(layout, batches, at, tiles[at]))
+  range_list(0, tiles.size).map(at => stored_tile(blocks, batches, at, tiles[at]))
 }
 
 proof fn later_blocks_are_left(
-  layout: Blocks,
+  blocks: Blocks,
   batches: [Batch],
   first: Int,
   place: Int,
   there: Swatch,
 ) {
-  require every number, batch in batches { batch.is_numbered(layout, first, number) }
-  claim if layout.block_of(place) >= first + batches.size * blocks_per_batch {
-    stored_tile(layout, batches, place, there) == there
+  require every number, batch in batches { batch.is_numbered(blocks, first, number) }
+  claim if blocks.block_of(place) >= first + batches.size * blocks_per_batch {
+    stored_tile(blocks, batches, place, there) == there
   }
 
   if batches.size > 0 {
-    later_blocks_are_left(layout, batches[..batches.size - 1], first, place, there)
+    later_blocks_are_left(blocks, batches[..batches.size - 1], first, place, there)
   }
 }
 
 proof fn batches_improve(
-  layout: Blocks,
+  blocks: Blocks,
   batches: [Batch],
   first: Int,
   tiles: [Swatch],
@@ -302,11 +302,11 @@ proof fn batches_improve(
 ) {
   require tiles.size == wanted.size
   require every number, batch in batches {
-    batch.is_numbered(layout, first, number) and batch.improves(layout, tiles, wanted)
+    batch.is_numbered(blocks, first, number) and batch.improves(blocks, tiles, wanted)
   }
 
   claim is_improved(
-    with_batches(layout, batches, tiles),
+    with_batches(blocks, batches, tiles),
     tiles,
     wanted,
     batches.sum(batch => batch.swaps),
@@ -314,13 +314,13 @@ proof fn batches_improve(
 
   if batches.last() is some(last) {
     earlier = batches[..batches.size - 1]
-    batches_improve(layout, earlier, first, tiles, wanted)
-    (both, before) = (with_batches(layout, batches, tiles), with_batches(layout, earlier, tiles))
-    own = with_saved(layout, last.span.first, last.span.count, last.tiles, tiles)
+    batches_improve(blocks, earlier, first, tiles, wanted)
+    (both, before) = (with_batches(blocks, batches, tiles), with_batches(blocks, earlier, tiles))
+    own = with_saved(blocks, last.span.first, last.span.count, last.tiles, tiles)
     prove every at, tile in both {
       (tile == before[at] and own[at] == tiles[at]) or (tile == own[at] and before[at] == tiles[at])
     } by {
-      later_blocks_are_left(layout, earlier, first, at, tiles[at])
+      later_blocks_are_left(blocks, earlier, first, at, tiles[at])
     }
 
     improvements_merge(
@@ -333,6 +333,6 @@ proof fn batches_improve(
       last.swaps,
     )
   } else {
-    prove with_batches(layout, batches, tiles) == tiles
+    prove with_batches(blocks, batches, tiles) == tiles
   }
 }

@@ -141,7 +141,7 @@ proof fn tile_after_swapping(
   claim scene.tile_at(after, at)
     == scene.tile_at(before, if at == first { second } else if at == second { first } else { at })
 
-  k = scene.layout.block_of(scene.start + at) - scene.span.first
+  k = scene.blocks.block_of(scene.start + at) - scene.span.first
   if 0 <= k < lanes {
     prove is_swapped(after, before, i, if k == lane { j } else { i }, k)
   }
@@ -178,8 +178,8 @@ proof fn lowering_is_local(scene: Scene, rows: [Row; block_size], i: Number, j: 
     == (scene.has(i, k) and scene.has(j, k) and scene.saving(rows, i, j, k) > 0)
 
   if scene.has(i, k) and scene.has(j, k) {
-    blocks.blocks_are_apart(scene.layout, scene.span.first + k, i)
-    blocks.blocks_are_apart(scene.layout, scene.span.first + k, j)
+    blocks_are_apart(scene.blocks, scene.span.first + k, i)
+    blocks_are_apart(scene.blocks, scene.span.first + k, j)
     color.error_after_swapping(
       scene.with_rows(rows),
       scene.positions,
