@@ -109,7 +109,7 @@ test "the swaps are made in order on the usual plan, and the error is the finish
   (width, height) = each((across, down), (across + 30, down + 30))
   var rng = random.new(seed)
   drawing = samples.drawing(seed, width, height)
-  (site, target) = (Layout.of_drawing(drawing), samples.noise(Int(seed) + 1, width, height))
+  (layout, target) = (Layout.of_drawing(drawing), samples.noise(Int(seed) + 1, width, height))
   cells = List.filled_by(width * height, cell => cell).filter(cell => drawing.pixels[cell] != 0)
   var counts = List<(Rgb, u32)>.filled_by(1 + rng.below(20), _ => (u32(rng.below(1 << 24)), 0))
   for _ in cells { counts[rng.below(counts.size)].1 += 1 }
@@ -119,7 +119,7 @@ test "the swaps are made in order on the usual plan, and the error is the finish
     fixed.add(lots, u32(rng.below(cells.size)), u32(rng.below(counts.size))) catch _ { continue }
   }
 
-  usual = wall.arrange(lots, site, target, fixed, 2)
+  usual = wall.arrange(lots, layout, target, fixed, 2)
   names = cells.map(cell => "{cell / width + 1},{cell % width + 1}")
   var tiles = copy usual.tiles, swaps = List<HandSwap>()
   for wish in wishes {
@@ -128,7 +128,7 @@ test "the swaps are made in order on the usual plan, and the error is the finish
     var next = copy tiles
     (next[first], next[second]) = (tiles[second], tiles[first])
     if any at, tile in next { fixed.lot_at(at) is some(pin) and tile != pin } {
-      expect arrange_and_swap(lots, site, target, fixed, 2, swaps + [asked]) fails Problem {
+      expect arrange_and_swap(lots, layout, target, fixed, 2, swaps + [asked]) fails Problem {
         message: moves_pin(asked.given),
       }
     } else {
@@ -137,7 +137,7 @@ test "the swaps are made in order on the usual plan, and the error is the finish
     }
   }
 
-  (plan, error) = arrange_and_swap(lots, site, target, fixed, 2, swaps)
+  (plan, error) = arrange_and_swap(lots, layout, target, fixed, 2, swaps)
   expect (plan.tiles, plan.progress, plan.pinned) == (tiles, usual.progress, usual.pinned)
   errors = List.filled_by(cells.size, at => {
     measured = plain_color.of_rgb(counts[tiles[at]].0)

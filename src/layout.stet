@@ -24,14 +24,16 @@ pub spec fn Layout.has_opening_at(self, cell: Int) -> Bool { bit_list.has(@openi
 pub spec fn Layout.position_of(self, cell: Int) -> Int { cell - count_before(@openings, cell) }
 
 // The cells that aren't openings get the positions' numbers in order, with none left out.
-pub proof fn positions_are_in_order(site: Layout, cell: Int, end: Int) {
+pub proof fn positions_are_in_order(layout: Layout, cell: Int, end: Int) {
   require 0 <= cell <= end
   decreases end
-  claim 0 <= site.position_of(cell) <= site.position_of(end)
-  claim site.position_of(end + 1) == site.position_of(end) + Int(not site.has_opening_at(end))
-  claim cell == end or site.has_opening_at(cell) or site.position_of(cell) < site.position_of(end)
+  claim 0 <= layout.position_of(cell) <= layout.position_of(end)
+  claim layout.position_of(end + 1) == layout.position_of(end) + Int(not layout.has_opening_at(end))
+  claim cell == end
+    or layout.has_opening_at(cell)
+    or layout.position_of(cell) < layout.position_of(end)
 
-  if cell < end { positions_are_in_order(site, cell, end - 1) }
+  if cell < end { positions_are_in_order(layout, cell, end - 1) }
 }
 
 // A wall with no openings.
@@ -120,18 +122,18 @@ pub spec fn Layout.colors_before(self, pixels: [Rgb], end: Int) -> [Rgb] {
 }
 
 // Each position has the color of its own cell, so that no other cell's matters.
-pub proof fn colors_are_their_cells(site: Layout, pixels: [Rgb], cell: Int, end: Int) {
-  require 0 <= cell < end <= pixels.size, not site.has_opening_at(cell)
+pub proof fn colors_are_their_cells(layout: Layout, pixels: [Rgb], cell: Int, end: Int) {
+  require 0 <= cell < end <= pixels.size, not layout.has_opening_at(cell)
   decreases end
-  claim site.colors_before(pixels, end).size == site.position_of(end)
-  claim site.colors_before(pixels, end).get(site.position_of(cell)) == pixels[cell]
+  claim layout.colors_before(pixels, end).size == layout.position_of(end)
+  claim layout.colors_before(pixels, end).get(layout.position_of(cell)) == pixels[cell]
 
-  prove site.colors_before(pixels, cell).size == site.position_of(cell)
-  prove site.colors_before(pixels, end)
-    == site.colors_before(pixels, end - 1)
-      + if site.has_opening_at(end - 1) { [] } else { [pixels[end - 1]] }
+  prove layout.colors_before(pixels, cell).size == layout.position_of(cell)
+  prove layout.colors_before(pixels, end)
+    == layout.colors_before(pixels, end - 1)
+      + if layout.has_opening_at(end - 1) { [] } else { [pixels[end - 1]] }
 
-  if cell < end - 1 { colors_are_their_cells(site, pixels, cell, end - 1) }
+  if cell < end - 1 { colors_are_their_cells(layout, pixels, cell, end - 1) }
 }
 
 // Returns a color for each position, and drops those under openings.

@@ -82,16 +82,16 @@ const gray: Rgb = 0x808080
 fn read_target(options: Options) -> (Layout, Picture) {
   art = reading(options.picture, () => decode_picture(io.read(options.picture.path())))
   file = options.wall else return (Layout.full(art.shape), art)
-  site =
+  layout =
     reading(file, () => Layout.of_drawing(decode_picture(io.read(file.path()), stand_in: gray)))
-  target = scaling.cover(art, site.shape)
-  (site, target)
+  target = scaling.cover(art, layout.shape)
+  (layout, target)
 }
 
 // Even with no pins, indexing the names checks that each is listed once.
-fn read_pins(options: Options, lots: Stock, site: Layout) -> Pins {
+fn read_pins(options: Options, lots: Stock, layout: Layout) -> Pins {
   index = reading(options.stock, () => NameIndex(lots))
-  pin_files.read_pins(options.pins.map(file => file.path()), lots, index, site) catch bad {
+  pin_files.read_pins(options.pins.map(file => file.path()), lots, index, layout) catch bad {
     fail match bad.cause {
       :refused(found) => refused(options.pins[bad.file], found)
       :unreadable(cause) => unreadable(cause)
@@ -139,12 +139,12 @@ fn print_summary(plan: Wall, grid: Grid, swaps_by_hand: Size, final_error: Int) 
 
 fn run(options: Options) {
   lots = reading(options.stock, () => stock.read_stock(io.reader(options.stock.path())))
-  (site, target) = read_target(options)
-  fixed = read_pins(options, lots, site)
+  (layout, target) = read_target(options)
+  fixed = read_pins(options, lots, layout)
   (plan, final_error) = hand_swaps.arrange_and_swap(
-    lots, site, target, fixed, options.rounds, options.swaps,
+    lots, layout, target, fixed, options.rounds, options.swaps,
   ) catch e {
-    subject = "{site.shape} {if options.wall is none { "picture" } else { "wall" }}"
+    subject = "{layout.shape} {if options.wall is none { "picture" } else { "wall" }}"
     message = match e {
       Mismatch(mismatch) => describe(mismatch, subject, lots)
       Problem(found) => found.message
@@ -153,7 +153,7 @@ fn run(options: Options) {
     fail Failure { reason: :refused, message }
   }
 
-  grid = Grid { wall: site.shape, panel: options.panel }
+  grid = Grid { wall: layout.shape, panel: options.panel }
   output.save(options.out.path(), plan, lots, grid) catch e {
     fail Failure { reason: :not_saved, message: "{options.out.text()}: {e.text()}" }
   }

@@ -47,24 +47,24 @@ pub proof fn panels_cover_once(grid: Grid, y: Size, x: Size, row: Size, column: 
 }
 
 // A panel gets a list unless it's all openings.
-pub fn Panel.has_position(self, site: Layout) -> Bool {
+pub fn Panel.has_position(self, layout: Layout) -> Bool {
   claim result == any y in @top..@bottom {
-    any x in @left..@right { not site.has_opening_at(y * site.shape.width + x) }
+    any x in @left..@right { not layout.has_opening_at(y * layout.shape.width + x) }
   }
 
   for y in @top..@bottom {
     for x in @left..@right {
-      if not site.is_opening(y * site.shape.width + x) { return true }
+      if not layout.is_opening(y * layout.shape.width + x) { return true }
     }
   }
 
   false
 }
 
-pub fn Grid.list_count(self, site: Layout) -> Int {
+pub fn Grid.list_count(self, layout: Layout) -> Int {
   var count = 0
   for row in 0..@down() {
-    for column in 0..@across() { count += Int(@panel_at(row, column).has_position(site)) }
+    for column in 0..@across() { count += Int(@panel_at(row, column).has_position(layout)) }
   }
 
   count
@@ -122,8 +122,8 @@ fn Panel.width(self) -> Int { @right - @left }
 fn Panel.area(self) -> Int { @width() * (@bottom - @top) }
 
 // The wall's cell that one of this panel's lines is for.
-inline fn Panel.cell_for(self, line: Size, site: Layout) -> Size {
-  (@top + line / @width()) * site.shape.width + @left + line % @width()
+inline fn Panel.cell_for(self, line: Size, layout: Layout) -> Size {
+  (@top + line / @width()) * layout.shape.width + @left + line % @width()
 }
 
 const header = "row,column,panel_row,panel_column,tile,color,pinned\n"

@@ -60,12 +60,12 @@ test "a list skips openings, and still counts from its panel's corner" {
   (opening, white) = (u32(0), u32(0xffffff))
   shape = Shape { width: 4, height: 2 }
   pixels: List<Rgb> = [opening, opening, opening, white, opening, opening, white, white]
-  (site, lots) = (Layout.of_drawing(Picture { shape, pixels }), samples.stock_of([(0x123456, 3)]))
+  (layout, lots) = (Layout.of_drawing(Picture { shape, pixels }), samples.stock_of([(0x123456, 3)]))
   var fixed = Pins(lots, 3), written = List<u8>(), formatter = Formatter()
   fixed.add(lots, 1, 0)
-  plan = wall.arrange(lots, site, samples.noise(1, 4, 2), fixed, 0)
+  plan = wall.arrange(lots, layout, samples.noise(1, 4, 2), fixed, 0)
   grid = Grid { wall: shape, panel: Shape { width: 2, height: 2 } }
-  expect not grid.panel_at(0, 0).has_position(site) and grid.list_count(site) == 1
+  expect not grid.panel_at(0, 0).has_position(layout) and grid.list_count(layout) == 1
   formatter.write_lines(plan, lots, grid, 4, 8, (piece, _) => written.extend(piece))
   expect written.utf8_lossy()
     == "{header}1,4,1,2,t0,#123456,no\n2,3,2,1,t0,#123456,yes\n2,4,2,2,t0,#123456,no\n"

@@ -40,12 +40,12 @@ inline fn coordinate(text: [u8], kind: Str, last: Int) -> Int {
   refuse("\"{text.utf8_lossy()}\" isn't a {kind} from 1 to {last}")
 }
 
-inline fn position_at(site: Layout, row: [u8], column: [u8]) -> Size {
-  y = coordinate(row, "row", site.shape.height)
-  x = coordinate(column, "column", site.shape.width)
-  cell = y * site.shape.width + x
-  if site.is_opening(cell) { refuse("row {y + 1}, column {x + 1} is an opening") }
-  site.positions_before(cell)
+inline fn position_at(layout: Layout, row: [u8], column: [u8]) -> Size {
+  y = coordinate(row, "row", layout.shape.height)
+  x = coordinate(column, "column", layout.shape.width)
+  cell = y * layout.shape.width + x
+  if layout.is_opening(cell) { refuse("row {y + 1}, column {x + 1} is an opening") }
+  layout.positions_before(cell)
 }
 
 // Reads up to eight digits, faster than `to_int` does.
@@ -82,14 +82,14 @@ simd fn find_pins(
   piece: Piece<4>,
   lots: Stock,
   names: NameIndex,
-  site: Layout,
+  layout: Layout,
 ) -> Found {
   // `text` has each pin's name and then its color.
   var found = Found { file }, text = List<u8>(), bounds: List<Size> = [0]
   text.reserve(piece.size())
   piece.each_row(columns(), each => {
     [row, column, name, hex] = each.cells
-    position = position_at(site, row, column)
+    position = position_at(layout, row, column)
     found.places.push(Place { position: u32(position), line_number: each.line_number })
     for cell in [name, hex] {
       text.extend(cell)
@@ -168,15 +168,15 @@ fn regular_size(path: Path) -> Int? {
   if stat.kind is :file { stat.size } else { none }
 }
 
-fn Job.run(self, paths: [Path], lots: Stock, names: NameIndex, site: Layout) -> List<Found> {
+fn Job.run(self, paths: [Path], lots: Stock, names: NameIndex, layout: Layout) -> List<Found> {
   var found = List<Found>()
   match self {
-    :piece(file, piece) => found.push(find_pins(file, piece, lots, names, site))
+    :piece(file, piece) => found.push(find_pins(file, piece, lots, names, layout))
     :small_files(from, to) => for file in from..to {
       in_file(file, () => {
         var source = Sheet(io.reader(paths[file]), columns())
         while source.next_piece() is some(piece) {
-          found.push(find_pins(file, piece, lots, names, site))
+          found.push(find_pins(file, piece, lots, names, layout))
         }
       }) catch bad {
         found.push(Found { file, mistake: bad.cause })
@@ -191,17 +191,17 @@ pub fn read_pins(
   paths: [Path],
   lots: Stock,
   names: NameIndex,
-  site: Layout,
+  layout: Layout,
   piece_size: Size = sheet.piece_size,
 ) -> Pins {
-  claim if succeeds { result.are_for(lots, site.position_count) }
+  claim if succeeds { result.are_for(lots, layout.position_count) }
 
   (fixed, _) = cores.fold_stream(
     Source { piece_size },
     (edit source) => source.next(paths),
     :in_order,
-    Pins(lots, site.position_count),
-    job => job.run(paths, lots, names, site),
+    Pins(lots, layout.position_count),
+    job => job.run(paths, lots, names, layout),
     (edit fixed, take found) => {
       for each in found { add_found(edit fixed, lots, each) }
     },

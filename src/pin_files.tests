@@ -9,7 +9,7 @@ with Fs, Disk, FileInfo, FileControl = FakeDisk.new()
 fn describe_files(
   files: [Text],
   lots: Stock,
-  site: Layout,
+  layout: Layout,
   piece_size: Size,
   header: Str = "row,column,tile",
 ) -> Text {
@@ -19,7 +19,7 @@ fn describe_files(
     if lines != "missing" { io.save("pins{i}.csv", "{header}\n{lines}") }
   }
 
-  pins = read_pins(paths, lots, NameIndex(lots), site, piece_size) catch BadFile(bad) {
+  pins = read_pins(paths, lots, NameIndex(lots), layout, piece_size) catch BadFile(bad) {
     :refused(problem) = bad.cause else return "file {bad.file} is unreadable"
     return if files.size > 1 { "file {bad.file}: {problem.message}" } else { problem.message }
   }
@@ -60,29 +60,29 @@ test describe {
 test "pins count over the whole rectangle, and can't be on an opening" {
   (lots, size) = (samples.stock_of([(0, 4)]), each(8, 1000))
   pixels: List<Rgb> = [0, 0xffffff, 0xffffff, 0xffffff, 0, 0xffffff]
-  site = Layout.of_drawing(Picture { shape: Shape { width: 3, height: 2 }, pixels })
-  expect describe_files(["1,2,t0\n2,3,t0"], lots, site, size) == "0=0 3=0"
-  expect describe_files(["2,3,t0\n\n2,2,t0"], lots, site, size)
+  layout = Layout.of_drawing(Picture { shape: Shape { width: 3, height: 2 }, pixels })
+  expect describe_files(["1,2,t0\n2,3,t0"], lots, layout, size) == "0=0 3=0"
+  expect describe_files(["2,3,t0\n\n2,2,t0"], lots, layout, size)
     == "line 4: row 2, column 2 is an opening"
 }
 
 test "of several files, the first mistake is reported" {
   lots = samples.stock_of([(0, 1), (0, 5)])
-  (site, size) = (samples.full_wall(3, 2), each(8, 30, 1000))
-  expect describe_files(["1,1,t0", "", "1,1,t0\n2,2,t1"], lots, site, size) == "0=0 4=1"
-  expect describe_files(["1,1,t0", "1,1,t1", "\"", "missing"], lots, site, size)
+  (layout, size) = (samples.full_wall(3, 2), each(8, 30, 1000))
+  expect describe_files(["1,1,t0", "", "1,1,t0\n2,2,t1"], lots, layout, size) == "0=0 4=1"
+  expect describe_files(["1,1,t0", "1,1,t1", "\"", "missing"], lots, layout, size)
     == "file 1: line 2: \"t0\" is already pinned there"
-  expect describe_files(["", "", "", "", "missing", "\""], lots, site, size)
+  expect describe_files(["", "", "", "", "missing", "\""], lots, layout, size)
     == "file 4 is unreadable"
 }
 
 test "many pins are all found, up to a name that isn't in the stock" {
   lots = samples.stock_of(List<(Rgb, u32)>.filled(600, (0, 1)))
-  (site, size) = (samples.full_wall(30, 20), each(100, 100_000))
+  (layout, size) = (samples.full_wall(30, 20), each(100, 100_000))
   lines = List.filled_by(600, i => "{i / 30 + 1},{i % 30 + 1},t{i * 7 % 600}").join("\n")
-  expect describe_files([lines], lots, site, size)
+  expect describe_files([lines], lots, layout, size)
     == List.filled_by(600, i => "{i}={i * 7 % 600}").join(" ")
-  expect describe_files([lines.replace(",t300\n", ",t600\n")], lots, site, size)
+  expect describe_files([lines.replace(",t300\n", ",t600\n")], lots, layout, size)
     == "line 302: the stock has no tile \"t600\""
 }
 

@@ -47,17 +47,19 @@ pub fn colors_of_rows(plan: Wall, lots: Stock, first_row: Size, rows: Size) -> L
     shows_cell(result, x, plan, lots, start + x)
   }
 
-  site = plan.layout
-  (first, cells) = (first_row * site.shape.width, rows * site.shape.width)
-  packed =
-    colors_of(plan.tiles[site.positions_before(first)..site.positions_before(first + cells)], lots)
-  if not site.has_openings() { return packed }
+  layout = plan.layout
+  (first, cells) = (first_row * layout.shape.width, rows * layout.shape.width)
+  packed = colors_of(
+    plan.tiles[layout.positions_before(first)..layout.positions_before(first + cells)],
+    lots,
+  )
+  if not layout.has_openings() { return packed }
   var colors = List.filled(cells * 3, u8(0)), next: Size = 0
   for x in 0..cells {
     invariant colors.size == cells * 3
-      and next == site.position_of(first + x) - site.position_of(first)
+      and next == layout.position_of(first + x) - layout.position_of(first)
 
-    if site.is_opening(first + x) { continue }
+    if layout.is_opening(first + x) { continue }
     colors[x * 3..x * 3 + 3].copy_from(packed[next * 3..next * 3 + 3])
     next += 1
   }
@@ -97,23 +99,23 @@ inline fn store_color(edit colors: [u8], x: Size, measured: Rgb) {
 }
 
 // Passes `add` a PNG file in pieces. `next_row` fills in the colors of each of the wall's rows.
-pub fn write<E>(site: Layout, next_row: fn(edit [u8]) fails E, add: fn([u8]) fails E) {
-  cell = cell_size(site.shape)
-  if cell == 1 and not site.has_openings() {
-    return png.write(site.shape, :rgb, (_, edit line) => next_row(edit line), add)
+pub fn write<E>(layout: Layout, next_row: fn(edit [u8]) fails E, add: fn([u8]) fails E) {
+  cell = cell_size(layout.shape)
+  if cell == 1 and not layout.has_openings() {
+    return png.write(layout.shape, :rgb, (_, edit line) => next_row(edit line), add)
   }
 
-  shape = Shape { width: site.shape.width * cell, height: site.shape.height * cell }
-  var colors = List.filled(site.shape.width * 3, u8(0))
+  shape = Shape { width: layout.shape.width * cell, height: layout.shape.height * cell }
+  var colors = List.filled(layout.shape.width * 3, u8(0))
   var opaque_line = List.filled(shape.width * 3, u8(0))
   png.write(
     shape,
-    if site.has_openings() { :rgb_alpha } else { :rgb },
+    if layout.has_openings() { :rgb_alpha } else { :rgb },
     (y, edit line) => {
       if y % cell == 0 { next_row(edit colors) }
-      if not site.has_openings() { return paint_line(colors, cell, y, edit line) }
+      if not layout.has_openings() { return paint_line(colors, cell, y, edit line) }
       paint_line(colors, cell, y, edit opaque_line)
-      cut_openings(opaque_line, site, cell, y, edit line)
+      cut_openings(opaque_line, layout, cell, y, edit line)
     },
     add,
   )
@@ -150,12 +152,12 @@ fn paint_line(colors: [u8], cell: Int, y: Size, edit line: [u8]) {
   }
 }
 
-spec fn is_cut(line: [u8], painted: [u8], site: Layout, cell: Int, y: Int, x: Int) -> Bool {
+spec fn is_cut(line: [u8], painted: [u8], layout: Layout, cell: Int, y: Int, x: Int) -> Bool {
   require cell > 0
 
   0 <= x
     and x * 4 + 4 <= line.size
-    and if site.has_opening_at(y / cell * site.shape.width + x / cell) {
+    and if layout.has_opening_at(y / cell * layout.shape.width + x / cell) {
       line[x * 4 + 3] == 0
     } else {
       line[x * 4 + 3] == 255 and has_pixel(painted, x, line[x * 4..x * 4 + 3])
@@ -163,15 +165,15 @@ spec fn is_cut(line: [u8], painted: [u8], site: Layout, cell: Int, y: Int, x: In
 }
 
 // Copies a painted line into one that has a fourth byte, the alpha, for each pixel.
-fn cut_openings(painted: [u8], site: Layout, cell: Int, y: Size, edit line: [u8]) {
+fn cut_openings(painted: [u8], layout: Layout, cell: Int, y: Size, edit line: [u8]) {
   require cell > 0
 
   // An opening's whole cell is transparent, and every other pixel is opaque and as it was painted.
-  claim every x in 0..site.shape.width * cell { is_cut(line, painted, site, cell, y, x) }
+  claim every x in 0..layout.shape.width * cell { is_cut(line, painted, layout, cell, y, x) }
 
-  first = y / cell * site.shape.width
-  for x in 0..site.shape.width * cell {
-    pixel: [u8; 4] = if site.is_opening(first + x / cell) {
+  first = y / cell * layout.shape.width
+  for x in 0..layout.shape.width * cell {
+    pixel: [u8; 4] = if layout.is_opening(first + x / cell) {
       [0, 0, 0, 0]
     } else {
       [painted[x * 3], painted[x * 3 + 1], painted[x * 3 + 2], 255]

@@ -30,8 +30,8 @@ test "tiles are drawn where they go, with grout only between large ones" {
 
 test "an opening is fully transparent, and the rest is opaque" {
   shape = Shape { width: 2, height: 2 }
-  site = Layout.of_drawing(Picture { shape, pixels: [0xffffff, 0xffffff, 0, 0xffffff] })
+  layout = Layout.of_drawing(Picture { shape, pixels: [0xffffff, 0xffffff, 0, 0xffffff] })
   var line = List.filled(16, u8(7))
-  cut_openings([1, 2, 3, 4, 5, 6, 7, 8, 9, 10, 11, 12], site, 2, 2, edit line)
+  cut_openings([1, 2, 3, 4, 5, 6, 7, 8, 9, 10, 11, 12], layout, 2, 2, edit line)
   expect line == [0, 0, 0, 0, 0, 0, 0, 0, 7, 8, 9, 255, 10, 11, 12, 255]
 }

@@ -96,14 +96,20 @@ spec fn is_best(tiles: [u32], lots: Stock, pixels: [Rgb], fixed: Pins) -> Bool {
   }
 }
 
-pub fn arrange(lots: Stock, site: Layout, take target: Picture, fixed: Pins, rounds: Size) -> Wall {
-  require target.shape == site.shape
-  proved require fixed.are_for(lots, site.position_count)
+pub fn arrange(
+  lots: Stock,
+  layout: Layout,
+  take target: Picture,
+  fixed: Pins,
+  rounds: Size,
+) -> Wall {
+  require target.shape == layout.shape
+  proved require fixed.are_for(lots, layout.position_count)
 
   // A stock is refused exactly when its lots' counts don't add up to the number of positions.
-  claim fails == (lots.all_counts().sum() != site.position_count)
+  claim fails == (lots.all_counts().sum() != layout.position_count)
   claim if succeeds {
-    result.layout == site and result.tiles.size == site.position_count
+    result.layout == layout and result.tiles.size == layout.position_count
   }
 
   // Every tile is used exactly once, and each pinned tile is at its pin.
@@ -117,7 +123,7 @@ pub fn arrange(lots: Stock, site: Layout, take target: Picture, fixed: Pins, rou
     result.progress.error_after_refining == picture_error(
       result.tiles,
       lots,
-      site.colors_before(old target.pixels, site.shape.area()),
+      layout.colors_before(old target.pixels, layout.shape.area()),
     )
       and 0
         <= result.progress.swaps
@@ -130,16 +136,16 @@ pub fn arrange(lots: Stock, site: Layout, take target: Picture, fixed: Pins, rou
   }
 
   // Within the limits, the wall has the least possible error, and has it before any refining.
-  spec shown = site.colors_before(old target.pixels, site.shape.area())
+  spec shown = layout.colors_before(old target.pixels, layout.shape.area())
   claim if succeeds and is_within_limits(lots, shown, fixed) {
     is_best(result.tiles, lots, shown, fixed) and result.progress.is_unrefined()
   }
 
-  if lots.tile_count != site.position_count {
-    fail Mismatch { tiles: lots.tile_count, positions: site.position_count }
+  if lots.tile_count != layout.position_count {
+    fail Mismatch { tiles: lots.tile_count, positions: layout.position_count }
   }
 
-  wanted = site.wanted_colors(target)
+  wanted = layout.wanted_colors(target)
 
   // The main arrays leave out the pinned pairs, so splitting and refining can't move those.
   spec pixels = wanted
@@ -156,7 +162,7 @@ pub fn arrange(lots: Stock, site: Layout, take target: Picture, fixed: Pins, rou
   proof limits_are_the_arrays(listed_positions, lots, pixels, fixed)
   proof wall_is_best(placed, matched_tiles, matched_positions, lots, pixels, fixed)
   check_wall(placed, lots, fixed)
-  Wall { layout: site, tiles: placed, progress, pinned: fixed.pinned }
+  Wall { layout, tiles: placed, progress, pinned: fixed.pinned }
 }
 
 // A right wall passes, and the caller has to prove that it's right. So this is only a defense

@@ -152,7 +152,7 @@ fn whole_plan(
 }
 
 // Writes a drawing, a stock of single tiles for it, and a pin at its last position.
-fn write_drawn_site(seed: Int, drawing: Picture) {
+fn write_drawn_wall(seed: Int, drawing: Picture) {
   write_single_tiles(samples.noise(seed, drawing.pixels.count(pixel => pixel != 0), 1).pixels)
   last = drawing.pixels.find_last_where(pixel => pixel != 0) else panic("it has a position")
   width = drawing.shape.width
@@ -168,7 +168,7 @@ test "an all-white drawing of the picture's size changes nothing" (
   with_tool(() => {
     (width, height) = each_size(columns, rows)
     art = samples.noise(Int(seed) + 1, width, height)
-    write_drawn_site(seed, grays(width, List.filled(width * height, 0xff)))
+    write_drawn_wall(seed, grays(width, List.filled(width * height, 0xff)))
 
     expect whole_plan(width, height, art, "drawn", " --wall drawing.ppm")
       == whole_plan(width, height, art, "plain", "")
@@ -185,7 +185,7 @@ test "colors that are under openings or cut off change nothing" (
   with_tool(() => {
     (width, height) = each_size(columns, rows)
     drawing = samples.drawing(seed, width, height)
-    write_drawn_site(seed, drawing)
+    write_drawn_wall(seed, drawing)
     art = samples.noise(Int(seed) + 1, art_width * 3, art_height * 3)
 
     // Lengths are in cells. A pixel overlaps a cell if their centers are within `reach` both ways.

@@ -1,11 +1,16 @@
 // What a swap by hand does to the wall's tiles, and to its error.
 part of hand_swaps
 
-spec fn are_located(pairs: [(Spot, Spot)], swaps: [HandSwap], site: Layout, wanted: [Rgb]) -> Bool {
+spec fn are_located(
+  pairs: [(Spot, Spot)],
+  swaps: [HandSwap],
+  layout: Layout,
+  wanted: [Rgb],
+) -> Bool {
   pairs.size == swaps.size and every i, each in swaps {
-    each.names_positions(site)
-      and pairs[i].0.is_at(each.first, site, wanted)
-      and pairs[i].1.is_at(each.second, site, wanted)
+    each.names_positions(layout)
+      and pairs[i].0.is_at(each.first, layout, wanted)
+      and pairs[i].1.is_at(each.second, layout, wanted)
   }
 }
 
@@ -47,12 +52,12 @@ proof fn error_after_swap(tiles: [u32], lots: Stock, wanted: [Rgb], first: Spot,
   error_after_replacing(tiles.with_item_at(first.position, other), lots, wanted, second, one)
 }
 
-proof fn others_stay(tiles: [u32], site: Layout, swaps: [HandSwap], count: Int) {
+proof fn others_stay(tiles: [u32], layout: Layout, swaps: [HandSwap], count: Int) {
   require count >= 0
   decreases count
-  claim every position, tile in after_swaps(tiles, site, swaps, count) {
-    is_named(position, site, swaps) or tile == tiles[position]
+  claim every position, tile in after_swaps(tiles, layout, swaps, count) {
+    is_named(position, layout, swaps) or tile == tiles[position]
   }
 
-  if count > 0 { others_stay(tiles, site, swaps, count - 1) }
+  if count > 0 { others_stay(tiles, layout, swaps, count - 1) }
 }
