@@ -33,13 +33,13 @@ fn plain_list(plan: Wall, lots: Stock, panel: panels.Panel) -> Text {
 // Saves a wall whose lots have these names, and checks its lists.
 fn expect_listed(names: [Text], layout: Layout, grid: Grid, lines_per_job: Size) -> (Wall, Stock) {
   var lots = Stock(), rng = random.new(lines_per_job)
-  area = layout.position_count
+  position_count = layout.position_count
   for i, name in names {
-    lots.add(name, u32(rng.below(1 << 24)), u32((area + i) / names.size))
+    lots.add(name, u32(rng.below(1 << 24)), u32((position_count + i) / names.size))
   }
 
-  var fixed = Pins(lots, area)
-  fixed.add(lots, u32(rng.below(area)), u32(names.size - 1))
+  var fixed = Pins(lots, position_count)
+  fixed.add(lots, u32(rng.below(position_count)), u32(names.size - 1))
   plan = wall.arrange(lots, layout, samples.noise(1, grid.wall.width, grid.wall.height), fixed, 0)
   save("plan", plan, lots, grid, lines_per_job)
   var lists = 0

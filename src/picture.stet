@@ -1,17 +1,18 @@
-// The target picture, which has one pixel for each position on the wall.
+// A rectangle of pixels: the artwork, as it was read or once it's scaled, or a drawing of the wall.
 import ./color { Rgb }
 import ./problem { refuse }
 
-// Positions are numbered in 32 bits, and no side of the preview, as a PNG file, can be longer.
-pub const max_positions = (1 << 31) - 1
+// The most pixels in a picture, or cells in a wall or a panel. Cells are numbered in 32 bits, and
+// no side of the preview, as a PNG file, can be longer.
+pub const max_area = (1 << 31) - 1
 
-pub type Side = Int where 1 <= it <= max_positions
+pub type Side = Int where 1 <= it <= max_area
 
 // The width and height of a picture, a wall or a panel.
-pub data Shape { width: Side, height: Side } where height <= max_positions / width
+pub data Shape { width: Side, height: Side } where height <= max_area / width
 
 pub fn Shape.of(width: Int, height: Int) -> Shape? {
-  if width < 1 or height < 1 or height > max_positions / width { return none }
+  if width < 1 or height < 1 or height > max_area / width { return none }
   Shape { width, height }
 }
 
@@ -28,6 +29,7 @@ pub Shape is FromText {
   }
 }
 
+// How many pixels or cells it has. A wall's cells include its openings.
 pub fn Shape.area(self) -> Int { @width * @height }
 
 // The pixels are row by row, from the top left.

@@ -122,8 +122,10 @@ simd fn find_pins(
 }
 
 fn add_found(edit fixed: Pins, lots: Stock, found: Found) {
-  claim fixed.area == old fixed.area
-  claim if (old fixed).are_for(lots, old fixed.area) { fixed.are_for(lots, old fixed.area) }
+  claim fixed.position_count == old fixed.position_count
+  claim if (old fixed).are_for(lots, old fixed.position_count) {
+    fixed.are_for(lots, old fixed.position_count)
+  }
 
   for i, lot in found.lots {
     place = found.places[i]

@@ -8,15 +8,17 @@ import ./tally { Tally }
 pub const page_size = 64
 
 pub type Pins {
-  pub readonly area: Size,  // how many positions the wall has
+  pub readonly position_count: Size,
   pub readonly count: Size = 0,
   pub readonly pinned: List<u64>,  // a bit for each position
   pub readonly used: Tally,        // the pinned tiles of each lot
   page_starts: List<u32>,          // where each page is in `lots`
   lots: List<u32> = [],
 }
-  claim @pinned.size == @page_starts.size == @area.ceil_div(page_size)
-  claim every position in @area..@pinned.size * page_size { not bit_list.has(@pinned, position) }
+  claim @pinned.size == @page_starts.size == @position_count.ceil_div(page_size)
+  claim every position in @position_count..@pinned.size * page_size {
+    not bit_list.has(@pinned, position)
+  }
   // Each page that's in use has a part of `lots` to itself.
   claim every page, start in @page_starts { @pinned[page] == 0 or start + page_size <= @lots.size }
   claim every page, start in @page_starts {
@@ -27,10 +29,11 @@ pub type Pins {
     }
   }
   // The counts are those of the pins.
-  claim @count == bit_list.count_before(@pinned, @area)
-  claim every position in 0..@area { @pin_at(position) < @used.lot_count() }
+  claim @count == bit_list.count_before(@pinned, @position_count)
+  claim every position in 0..@position_count { @pin_at(position) < @used.lot_count() }
   claim every lot in 0..@used.lot_count() {
-    @used.tiles_of(lot) == range_list(0, @area).count(position => @pin_at(position) == lot)
+    @used.tiles_of(lot)
+      == range_list(0, @position_count).count(position => @pin_at(position) == lot)
   }
 
 // The lot whose tile is pinned here, or else -1.
@@ -42,23 +45,23 @@ pub spec fn Pins.pin_at(self, position: Int) -> Int {
 
 // The positions that aren't pinned, in wall order.
 pub spec fn Pins.free_positions(self) -> [Int] {
-  range_list(0, @area).filter(position => not bit_list.has(@pinned, position))
+  range_list(0, @position_count).filter(position => not bit_list.has(@pinned, position))
 }
 
-// They're for a wall of this size, and the stock has all the tiles that they need.
-pub spec fn Pins.are_for(self, lots: Stock, area: Int) -> Bool {
-  @area == area
+// They're for a wall with this many positions, and the stock has all the tiles that they need.
+pub spec fn Pins.are_for(self, lots: Stock, position_count: Int) -> Bool {
+  @position_count == position_count
     and @used.lot_count() == lots.lot_count
     and every lot, count in lots.all_counts() { @used.tiles_of(lot) <= count }
 }
 
-pub fn Pins.new(lots: Stock, area: Size) -> Pins {
-  claim result.are_for(lots, area)
-  claim every position in 0..area { result.pin_at(position) == -1 }
+pub fn Pins.new(lots: Stock, position_count: Size) -> Pins {
+  claim result.are_for(lots, position_count)
+  claim every position in 0..position_count { result.pin_at(position) == -1 }
 
-  pages = area.ceil_div(page_size)
+  pages = position_count.ceil_div(page_size)
   Pins {
-    area,
+    position_count,
     pinned: List.filled(pages, 0),
     used: Tally(lots.lot_count),
     page_starts: List.filled(pages, 0),
@@ -82,7 +85,7 @@ pub inline fn Pins.pinned_lot(self, position: Size) -> u32 {
 
 // How many of a lot's tiles aren't pinned.
 pub inline fn Pins.left_of(self, lots: Stock, lot: u32) -> u32 {
-  claim if @are_for(lots, @area) and lot < lots.lot_count {
+  claim if @are_for(lots, @position_count) and lot < lots.lot_count {
     result == lots.all_counts()[lot] - @used.tiles_of(lot)
   }
 
@@ -100,19 +103,19 @@ pub inline fn Pins.in_pages(self, from: Size, to: Size) -> SetBits {
 
 // Repeating a pin changes nothing, so that the artists' file can overlap a finished panel's list.
 pub inline fn Pins.add(edit self, lots: Stock, position: u32, lot: u32) {
-  require position < @area, lot < @used.lot_count()
+  require position < @position_count, lot < @used.lot_count()
   spec earlier_pin = (old self).pin_at(position)
-  claim if (old self).are_for(lots, old @area) { @are_for(lots, old @area) }
+  claim if (old self).are_for(lots, old @position_count) { @are_for(lots, old @position_count) }
 
   // A pin is refused only if another tile is pinned there, or the lot has no tile left.
-  claim if (old self).are_for(lots, old @area) and earlier_pin != lot {
+  claim if (old self).are_for(lots, old @position_count) and earlier_pin != lot {
     fails == (earlier_pin != -1 or (old @used).tiles_of(lot) == lots.all_counts()[lot])
   }
 
   claim if earlier_pin == lot { succeeds }
 
   // No pin is ever moved or lost.
-  claim every other in 0..@area {
+  claim every other in 0..@position_count {
     @pin_at(other)
       == if succeeds and other == position { Int(lot) } else { (old self).pin_at(other) }
   }
@@ -137,22 +140,23 @@ pub inline fn Pins.add(edit self, lots: Stock, position: u32, lot: u32) {
   @lots[@page_starts[page] + offset] = lot
   @used.add(lot)
   @count += 1
-  prove every other in 0..@area {
+  prove every other in 0..@position_count {
     @pin_at(other) == if other == position { Int(lot) } else { (old self).pin_at(other) }
   }
 
   proof count_differs_at(
-    range_list(0, @area),
+    range_list(0, @position_count),
     position,
     other => bit_list.has(@pinned, other),
     other => bit_list.has(old @pinned, other),
   )
 
   prove every counted in 0..@used.lot_count() {
-    @used.tiles_of(counted) == range_list(0, @area).count(other => @pin_at(other) == counted)
+    @used.tiles_of(counted)
+      == range_list(0, @position_count).count(other => @pin_at(other) == counted)
   } by {
     count_differs_at(
-      range_list(0, @area),
+      range_list(0, @position_count),
       position,
       other => @pin_at(other) == counted,
       other => (old self).pin_at(other) == counted,

@@ -4,7 +4,7 @@ part proofs/scaling
 import ./color { Rgb }
 import ./picture { Picture, Shape }
 
-type Length = Int where 2 <= it <= 2 * picture.max_positions
+type Length = Int where 2 <= it <= 2 * picture.max_area
 
 // How the grid lies on the picture, in a unit that puts every edge at a whole number. `pixel` and
 // `cell` are the sides of those squares, and `left` and `top` are what's cut off there.

@@ -55,7 +55,7 @@ test "each channel is rounded once, with halves going up" {
 }
 
 test "the longest picture and wall don't overflow" {
-  longest = picture.max_positions
+  longest = picture.max_area
   fit = Fit(Shape { width: longest - 1, height: 1 }, Shape { width: longest, height: 1 })
   white = Picture { shape: Shape { width: 1, height: 1 }, pixels: [0xffffff] }
   expect fit.mean(white, 0, 0) == 0xffffff  // The first cell is within the first pixel.

@@ -57,7 +57,7 @@ pub spec fn swatch_at(pixels: [Rgb], position: Int) -> Swatch {
 }
 
 pub fn list_positions(pixels: [Rgb], fixed: Pins) -> List<Swatch> {
-  require pixels.size == fixed.area
+  require pixels.size == fixed.position_count
   claim are_the_free_positions(result, pixels, fixed)
 
   ranks = PinRanks(fixed)
@@ -160,7 +160,7 @@ pub spec fn free_tiles(lots: Stock, fixed: Pins) -> [Swatch] {
 }
 
 pub fn list_tiles(lots: Stock, fixed: Pins) -> List<Swatch> {
-  proved require fixed.are_for(lots, fixed.area)
+  proved require fixed.are_for(lots, fixed.position_count)
   claim are_the_free_tiles(result, lots, fixed) and result == free_tiles(lots, fixed)
 
   lots_per_task = lots.lot_count / most_tasks + 1
@@ -193,7 +193,7 @@ pub fn list_tiles(lots: Stock, fixed: Pins) -> List<Swatch> {
 }
 
 fn count_left(lots: Stock, fixed: Pins, from: Size, to: Size) -> Int {
-  proved require fixed.are_for(lots, fixed.area) and from <= to <= lots.lot_count
+  proved require fixed.are_for(lots, fixed.position_count) and from <= to <= lots.lot_count
   claim result == tiles_left(lots, fixed, from, to).size
 
   var size = 0
@@ -207,7 +207,7 @@ fn count_left(lots: Stock, fixed: Pins, from: Size, to: Size) -> Int {
 }
 
 simd fn fill_tiles(lots: Stock, fixed: Pins, from: Size, to: Size, edit tiles: [Swatch]) {
-  proved require fixed.are_for(lots, fixed.area) and from <= to <= lots.lot_count
+  proved require fixed.are_for(lots, fixed.position_count) and from <= to <= lots.lot_count
   claim tiles_left(lots, fixed, from, to).is_prefix_of(tiles)
 
   var measured: [Rgb; batch_size] = [0; batch_size], ids = [u32(0); batch_size]
@@ -232,7 +232,7 @@ inline fn find_lots(
   edit ids: [u32; batch_size],
   edit measured: [Rgb; batch_size],
 ) -> Size {
-  proved require fixed.are_for(lots, fixed.area)
+  proved require fixed.are_for(lots, fixed.position_count)
     and from <= to <= min(from + batch_size, lots.lot_count)
   claim are_found(lots, fixed, ids, measured, result)
   claim tiles_of_lots(lots, fixed, ids[..result]) == tiles_left(lots, fixed, from, to)
@@ -262,7 +262,8 @@ inline fn put_tiles(
   size: Size,
   edit tiles: [Swatch],
 ) -> Size {
-  proved require fixed.are_for(lots, fixed.area) and are_found(lots, fixed, ids, measured, size)
+  proved require fixed.are_for(lots, fixed.position_count)
+    and are_found(lots, fixed, ids, measured, size)
   claim result <= tiles.size and tiles[..result] == tiles_of_lots(lots, fixed, ids[..size])
 
   if lots.has_only_single_tiles() {
@@ -307,7 +308,7 @@ pub spec fn error_at_pins(pixels: [Rgb], lots: Stock, fixed: Pins, from: Int, to
 }
 
 pub fn pinned_error(pixels: [Rgb], lots: Stock, fixed: Pins) -> Int {
-  claim result == error_at_pins(pixels, lots, fixed, 0, fixed.area)
+  claim result == error_at_pins(pixels, lots, fixed, 0, fixed.position_count)
 
   (pages, pages_per_task) = (fixed.pinned.size, positions_per_task / page_size)
   errors = parallel.filled_by(pages.ceil_div(pages_per_task), task => {
@@ -328,7 +329,7 @@ pub fn pinned_error(pixels: [Rgb], lots: Stock, fixed: Pins) -> Int {
     total += error
   }
 
-  proof no_pins_no_error(pixels, lots, fixed, 0, fixed.area, pages * page_size)
+  proof no_pins_no_error(pixels, lots, fixed, 0, fixed.position_count, pages * page_size)
   total
 }
 

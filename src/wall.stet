@@ -69,7 +69,7 @@ pub spec fn is_kept(tiles: [u32], fixed: Pins, position: Int) -> Bool {
 }
 
 pub spec fn has_every_pin(tiles: [u32], fixed: Pins) -> Bool {
-  every position in 0..fixed.area { is_kept(tiles, fixed, position) }
+  every position in 0..fixed.position_count { is_kept(tiles, fixed, position) }
 }
 
 // The sum, over the positions, of each one's squared distance from the color of the tile there.
@@ -169,7 +169,7 @@ pub fn arrange(
 // against what no proof covers, such as a faulty compiler or memory.
 pub fn check_wall(tiles: [u32], lots: Stock, fixed: Pins) {
   proved require is_exactly_the_stock(tiles, lots) and has_every_pin(tiles, fixed)
-  proved require tiles.size <= picture.max_positions
+  proved require tiles.size <= picture.max_area
   claim never panics
 
   if not uses_every_tile_once(tiles, lots) { panic("the arranged wall doesn't match the stock") }
@@ -208,7 +208,7 @@ fn match_tiles(
 const counted_parts = 4
 
 fn uses_every_tile_once(tiles: [u32], lots: Stock) -> Bool {
-  proved require tiles.size <= picture.max_positions
+  proved require tiles.size <= picture.max_area
   claim never panics
   claim result == is_exactly_the_stock(tiles, lots)
 
@@ -243,7 +243,7 @@ spec fn is_tally_of(used: Tally, tiles: [u32], lot_count: Int) -> Bool {
 
 // Returns none if a tile isn't from any lot.
 fn tally_of(tiles: [u32], lot_count: Size) -> Tally? {
-  proved require tiles.size <= picture.max_positions
+  proved require tiles.size <= picture.max_area
   claim never panics
   claim if result is some(used) {
     is_tally_of(used, tiles, lot_count)
@@ -273,7 +273,7 @@ fn keeps_every_pin(tiles: [u32], fixed: Pins) -> Bool {
     keeps_pins_in(tiles, fixed, task * pages_per_task, min((task + 1) * pages_per_task, pages))
   })
 
-  prove every position in 0..fixed.area {
+  prove every position in 0..fixed.position_count {
     verdicts[position / page_size / pages_per_task] == false or is_kept(tiles, fixed, position)
   }
 

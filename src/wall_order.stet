@@ -143,7 +143,7 @@ fn collect_section(
   proved require section < most_sections
     and first % page_size == 0
     and first + part.size <= wall.size
-  proved require wall.size == fixed.area and has_pins(wall, fixed)
+  proved require wall.size == fixed.position_count and has_pins(wall, fixed)
   proved require has_pairs_for(pairs, starts, section, first, first + part.size, wall, fixed)
   claim every i, lot in part { lot == wall[first + i] }
 
@@ -174,7 +174,7 @@ fn collect_section(
 
 // The wall has each pinned tile at its pin, and each other tile in the position that had its index.
 pub spec fn is_placed(wall: [u32], tiles: [Swatch], positions: [Swatch], fixed: Pins) -> Bool {
-  wall.size == fixed.area
+  wall.size == fixed.position_count
     and tiles.size == positions.size
     and has_pins(wall, fixed)
     and every i, position in positions { wall.get(position.id()) == tiles[i].id() }
@@ -199,10 +199,10 @@ pub fn place_lots(
   wall: ProofOnly<List<u32>> = proof_only(wall_of(tiles, positions, fixed))
   spec made = pairs_of(tiles, positions)
   proof wall_is_placed(tiles, positions, fixed)
-  section_bits: SectionBits = max((fixed.area / most_sections).bit_width(), 6)
+  section_bits: SectionBits = max((fixed.position_count / most_sections).bit_width(), 6)
   var pairs = tiles
   starts = sort_chunks(edit pairs, positions, section_bits)
-  var lots = List.filled(fixed.area, u32(0))
+  var lots = List.filled(fixed.position_count, u32(0))
   lots.parallel_chunks(1 << section_bits, (first, edit part) => {
     invariant every i in 0..min(first, lots.size) { lots[i] == wall[i] }
 

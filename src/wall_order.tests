@@ -3,11 +3,16 @@ import ./color { Color }
 import ./samples
 
 test "ordering the wall keeps each tile with its position, and puts in the pins" {
-  area = each(1, 63, 64, 200, 128 * 64, 128 * 64 + 1, chunk_size * 2)
-  lots = samples.stock_of([(0, u32(area))])
-  var fixed = Pins(lots, area), positions = List<Swatch>(), rng = random.new(area)
-  expected = List.filled_by(area, position => u32(if position % 7 == 3 { 0 } else { position * 3 }))
-  for position in 0..area {
+  position_count = each(1, 63, 64, 200, 128 * 64, 128 * 64 + 1, chunk_size * 2)
+  lots = samples.stock_of([(0, u32(position_count))])
+  var fixed = Pins(lots, position_count)
+  var positions = List<Swatch>()
+  var rng = random.new(position_count)
+  expected = List.filled_by(
+    position_count,
+    position => u32(if position % 7 == 3 { 0 } else { position * 3 }),
+  )
+  for position in 0..position_count {
     if position % 7 == 3 {
       fixed.add(lots, u32(position), 0)
     } else {

@@ -42,12 +42,12 @@ proof fn swapping_leaves_the_rest(pinned: [u64], end: Int) {
 }
 
 proof fn free_positions_are_left(fixed: Pins, ids: [Int]) {
-  require ids.size == fixed.area - fixed.count
+  require ids.size == fixed.position_count - fixed.count
   require every i, id in ids { id == position_left_at(fixed.pinned, fixed.count + i) }
   claim is_permutation(ids, fixed.free_positions())
 
-  swapping_leaves_the_rest(fixed.pinned, fixed.area)
-  prove ids == left_behind(fixed.pinned, fixed.area)
+  swapping_leaves_the_rest(fixed.pinned, fixed.position_count)
+  prove ids == left_behind(fixed.pinned, fixed.position_count)
 }
 
 spec fn tiles_of_lot(lots: Stock, fixed: Pins, lot: Int) -> [Swatch] {

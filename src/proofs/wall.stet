@@ -80,7 +80,7 @@ proof fn wall_has_the_error(
   require swatches.are_the_free_tiles(tiles, lots, fixed),
     swatches.are_the_free_positions(positions, pixels, fixed)
   claim picture_error(wall, lots, pixels)
-    == swatches.error_at_pins(pixels, lots, fixed, 0, fixed.area)
+    == swatches.error_at_pins(pixels, lots, fixed, 0, fixed.position_count)
       + color.wall_error(tiles, positions)
 
   sum_over_wall(

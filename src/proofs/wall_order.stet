@@ -158,7 +158,7 @@ spec fn has_pairs_for(
 
 spec fn are_pairs_of(pairs: [Swatch], wall: [u32], fixed: Pins) -> Bool {
   (every pair in pairs { wall.get(pair.id()) == lot_in(pair) })
-    and every position in 0..fixed.area {
+    and every position in 0..fixed.position_count {
       bit_list.has(fixed.pinned, position) or any pair in pairs { pair.id() == position }
     }
 }
@@ -192,7 +192,7 @@ proof fn section_is_found(
   require is_sorted(sorted, starts, pairs, bits), are_pairs_of(pairs, wall, fixed)
   require 0 <= section < most_sections,
     first == section * (1 << bits),
-    end <= min(first + (1 << bits), fixed.area)
+    end <= min(first + (1 << bits), fixed.position_count)
   claim has_pairs_for(sorted, starts, section, first, end, wall, fixed)
 
   prove every chunk in 0..starts.size {
@@ -214,10 +214,10 @@ proof fn section_is_found(
 spec fn wall_of(tiles: [Swatch], positions: [Swatch], fixed: Pins) -> [u32] {
   opaque
 
-  claim result.size == fixed.area
+  claim result.size == fixed.position_count
   claim every position, lot in result { lot == lot_for(tiles, positions, fixed, position) }
 
-  range_list(0, fixed.area).map(position => lot_for(tiles, positions, fixed, position))
+  range_list(0, fixed.position_count).map(position => lot_for(tiles, positions, fixed, position))
 }
 
 spec fn lot_for(tiles: [Swatch], positions: [Swatch], fixed: Pins, position: Int) -> u32 {
@@ -250,7 +250,7 @@ proof fn wall_is_placed(tiles: [Swatch], positions: [Swatch], fixed: Pins) {
   claim is_placed(wall, tiles, positions, fixed)
   claim are_pairs_of(pairs_of(tiles, positions), wall, fixed)
 
-  free_positions_are_distinct(fixed, fixed.area)
+  free_positions_are_distinct(fixed, fixed.position_count)
   permutation_distinct(ids, fixed.free_positions(), id => id)
   prove every i, position in positions {
     ids[i] == position.id() and pairs_of(tiles, positions)[i].id() == ids[i]
@@ -261,7 +261,7 @@ proof fn wall_is_placed(tiles: [Swatch], positions: [Swatch], fixed: Pins) {
   }
 
   prove every i, position in positions { wall.get(position.id()) == tiles[i].id() }
-  prove every position in 0..fixed.area {
+  prove every position in 0..fixed.position_count {
     bit_list.has(fixed.pinned, position) or ids.has(position)
   }
 }
