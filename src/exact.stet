@@ -1,5 +1,6 @@
 // The best matching that there is, for tiles in only a few colors. Here those are called *glazes*,
-// and the positions' colors are *shades*.
+// and the positions' colors are *shades*. The *supply* is how many tiles have each glaze, and the
+// *demand* is how many positions have each shade.
 //
 // Both arrays are dealt into piles, one for each glaze. A pile's tiles are those of its glaze, and
 // its positions are the ones that are to get them.
@@ -120,41 +121,41 @@ fn count_all_nearest(glazes: Glazes, positions: [Swatch]) -> List<Int>? {
 }
 
 // The shares that send each kind to the pile that has its number.
-fn own_piles(stock: Palette) -> List<List<Size>> {
+fn own_piles(supply: Palette) -> List<List<Size>> {
   claim every kind, row in result {
     every pile, share in row { pile == kind or share == 0 }
   }
 
-  sizes = stock.counts.values()
+  sizes = supply.counts.values()
   List.filled_by(sizes.size, kind => {
     List<Size>.filled_by(sizes.size, pile => if pile == kind { sizes[pile] } else { 0 })
   })
 }
 
-fn deal_tiles(edit tiles: [Swatch], places: Piles, stock: Palette) {
-  claim is_permutation(tiles, old tiles) and are_in_piles(tiles, places, stock.counts.keys())
+fn deal_tiles(edit tiles: [Swatch], places: Piles, supply: Palette) {
+  claim is_permutation(tiles, old tiles) and are_in_piles(tiles, places, supply.counts.keys())
 
-  places.deal(edit tiles, own_piles(stock), tile => stock.counts.position(tile.color()))
+  places.deal(edit tiles, own_piles(supply), tile => supply.counts.position(tile.color()))
 }
 
-simd fn deal_to_nearest(edit positions: [Swatch], places: Piles, stock: Palette) {
+simd fn deal_to_nearest(edit positions: [Swatch], places: Piles, supply: Palette) {
   claim is_permutation(positions, old positions)
   claim every i, position in positions {
-    beats_the_rest(stock.counts.keys(), places.pile_at(i), position.color())
+    beats_the_rest(supply.counts.keys(), places.pile_at(i), position.color())
   }
 
   simd512.enable()
-  glazes: Glazes = stock.counts.keys()
-  places.deal(edit positions, own_piles(stock), position => nearest(glazes, position.color()))
+  glazes: Glazes = supply.counts.keys()
+  places.deal(edit positions, own_piles(supply), position => nearest(glazes, position.color()))
 }
 
-fn deal_by_shares(edit positions: [Swatch], places: Piles, wanted: Palette, shares: [List<Size>]) {
+fn deal_by_shares(edit positions: [Swatch], places: Piles, demand: Palette, shares: [List<Size>]) {
   claim is_permutation(positions, old positions)
   claim every i, position in positions {
-    piles.has_share(shares, wanted.counts.position(position.color()), places.pile_at(i))
+    piles.has_share(shares, demand.counts.position(position.color()), places.pile_at(i))
   }
 
-  places.deal(edit positions, shares, position => wanted.counts.position(position.color()))
+  places.deal(edit positions, shares, position => demand.counts.position(position.color()))
 }
 
 // In the order that they were listed, a flat area would get its glazes and lots in bands.
@@ -168,42 +169,42 @@ fn scatter(edit swatches: [Swatch]) {
 fn match_by_shares(
   edit tiles: [Swatch],
   edit positions: [Swatch],
-  stock: Palette,
-  wanted: Palette,
+  supply: Palette,
+  demand: Palette,
 ) {
   require tiles.size == positions.size
   claim is_permutation(tiles, old tiles) and is_permutation(positions, old positions)
   claim has_least_error(tiles, positions)
 
-  (places, cheapest) = (Piles(stock.counts.values()), Sharing.cheapest(stock, wanted))
+  (places, cheapest) = (Piles(supply.counts.values()), Sharing.cheapest(supply, demand))
   _ = parallel.both_complete(
-    () => deal_tiles(edit tiles, places, stock),
+    () => deal_tiles(edit tiles, places, supply),
     () => {
       scatter(edit positions)
-      deal_by_shares(edit positions, places, wanted, cheapest.shares)
+      deal_by_shares(edit positions, places, demand, cheapest.shares)
     },
   )
 
-  proof shares_are_best(tiles, positions, places, stock, wanted, cheapest)
+  proof shares_are_best(tiles, positions, places, supply, demand, cheapest)
 }
 
 // A flat area gets only one glaze here, so it's enough to scatter the tiles, whose core has less
 // to do.
-fn match_to_nearest(edit tiles: [Swatch], edit positions: [Swatch], stock: Palette) {
+fn match_to_nearest(edit tiles: [Swatch], edit positions: [Swatch], supply: Palette) {
   require tiles.size == positions.size
   claim is_permutation(tiles, old tiles) and is_permutation(positions, old positions)
   claim has_least_error(tiles, positions)
 
-  places = Piles(stock.counts.values())
+  places = Piles(supply.counts.values())
   _ = parallel.both_complete(
     () => {
       scatter(edit tiles)
-      deal_tiles(edit tiles, places, stock)
+      deal_tiles(edit tiles, places, supply)
     },
-    () => deal_to_nearest(edit positions, places, stock),
+    () => deal_to_nearest(edit positions, places, supply),
   )
 
-  proof nearest_is_best(tiles, positions, places, stock.counts.keys())
+  proof nearest_is_best(tiles, positions, places, supply.counts.keys())
 }
 
 // Returns whether they're within the limits. If so, it has reordered both arrays.
@@ -217,15 +218,15 @@ pub fn try_match(edit tiles: [Swatch], edit positions: [Swatch]) -> Bool {
     tiles == old tiles and positions == old positions
   }
 
-  stock = Palette.of(tiles, most_glazes) else return false
-  if Palette.of(positions, most_shades) is some(wanted) {
-    match_by_shares(edit tiles, edit positions, stock, wanted)
+  supply = Palette.of(tiles, most_glazes) else return false
+  if Palette.of(positions, most_shades) is some(demand) {
+    match_by_shares(edit tiles, edit positions, supply, demand)
     return true
   }
 
-  counts = count_all_nearest(stock.counts.keys(), positions)
-  proof counts_decide(tiles, positions, stock, counts)
-  if counts != stock.counts.values() { return false }
-  match_to_nearest(edit tiles, edit positions, stock)
+  counts = count_all_nearest(supply.counts.keys(), positions)
+  proof counts_decide(tiles, positions, supply, counts)
+  if counts != supply.counts.values() { return false }
+  match_to_nearest(edit tiles, edit positions, supply)
   true
 }

@@ -61,10 +61,10 @@ fn expect_saved(names: [Text], grid: Grid, lines_per_job: Size) {
   (plan, lots) = expect_listed(names, Layout.full(grid.wall), grid, lines_per_job)
   expect grid.list_count(plan.layout) == grid.down() * grid.across()
   shown = png_reader.decode(io.read("plan/preview.png"))
-  cell = shown.shape.width / grid.wall.width
+  cell_side = shown.shape.width / grid.wall.width
   for position, lot in plan.tiles {
     (row, column) = (position / grid.wall.width, position % grid.wall.width)
-    expect shown.pixels[(row * shown.shape.width + column) * cell] == lots.record(lot).color()
+    expect shown.pixels[(row * shown.shape.width + column) * cell_side] == lots.record(lot).color()
   }
 }
 
@@ -88,11 +88,11 @@ fn expect_saved_with_openings(seed: Int, grid: Grid, lines_per_job: Size) {
   drawing = samples.drawing(seed, grid.wall.width, grid.wall.height)
   (plan, lots) = expect_listed(["a", "b, c"], Layout.of_drawing(drawing), grid, lines_per_job)
   shown = png_reader.decode(io.read("plan/preview.png"), stand_in: clear)
-  cell = shown.shape.width / grid.wall.width
+  cell_side = shown.shape.width / grid.wall.width
   var next = 0
   for at, drawn in drawing.pixels {
-    first = (at / grid.wall.width * shown.shape.width + at % grid.wall.width) * cell
-    last = first + (cell - 1) * (shown.shape.width + 1)
+    first = (at / grid.wall.width * shown.shape.width + at % grid.wall.width) * cell_side
+    last = first + (cell_side - 1) * (shown.shape.width + 1)
     expect shown.pixels[first]
       == if drawn == 0 { clear } else { lots.record(plan.tiles[next]).color() }
     expect (shown.pixels[last] == clear) == (drawn == 0)

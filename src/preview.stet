@@ -9,15 +9,15 @@ import ./wall { Wall }
 
 // A small wall is enlarged toward this many pixels on its longer side.
 const preferred_side = 1600
-const largest_cell = 24
+const longest_cell_side = 24
 
 // In smaller cells, a line of grout would darken the picture more than real grout does.
-const smallest_cell_with_grout = 8
+const shortest_side_with_grout = 8
 const grout = color.channels(0x46423e)
 
-// The side of a tile's square, in pixels.
-fn cell_size(shape: Shape) -> Int {
-  (preferred_side / max(shape.width, shape.height)).clamp(1, largest_cell)
+// The side of each cell's square, in pixels.
+fn cell_side_for(shape: Shape) -> Int {
+  (preferred_side / max(shape.width, shape.height)).clamp(1, longest_cell_side)
 }
 
 const batch_size = 256
@@ -100,64 +100,70 @@ inline fn store_color(edit colors: [u8], x: Size, measured: Rgb) {
 
 // Passes `add` a PNG file in pieces. `next_row` fills in the colors of each of the wall's rows.
 pub fn write<E>(layout: Layout, next_row: fn(edit [u8]) fails E, add: fn([u8]) fails E) {
-  cell = cell_size(layout.shape)
-  if cell == 1 and not layout.has_openings() {
+  cell_side = cell_side_for(layout.shape)
+  if cell_side == 1 and not layout.has_openings() {
     return png.write(layout.shape, :rgb, (_, edit line) => next_row(edit line), add)
   }
 
-  shape = Shape { width: layout.shape.width * cell, height: layout.shape.height * cell }
+  shape = Shape { width: layout.shape.width * cell_side, height: layout.shape.height * cell_side }
   var colors = List.filled(layout.shape.width * 3, u8(0))
   var opaque_line = List.filled(shape.width * 3, u8(0))
   png.write(
     shape,
     if layout.has_openings() { :rgb_alpha } else { :rgb },
     (y, edit line) => {
-      if y % cell == 0 { next_row(edit colors) }
-      if not layout.has_openings() { return paint_line(colors, cell, y, edit line) }
-      paint_line(colors, cell, y, edit opaque_line)
-      cut_openings(opaque_line, layout, cell, y, edit line)
+      if y % cell_side == 0 { next_row(edit colors) }
+      if not layout.has_openings() { return paint_line(colors, cell_side, y, edit line) }
+      paint_line(colors, cell_side, y, edit opaque_line)
+      cut_openings(opaque_line, layout, cell_side, y, edit line)
     },
     add,
   )
 }
 
 // Any grout runs along the right and the bottom of each cell. `offset` is within the cell.
-spec fn is_grout(cell: Int, offset: Int) -> Bool {
-  cell >= smallest_cell_with_grout and offset == cell - 1
+spec fn is_grout(cell_side: Int, offset: Int) -> Bool {
+  cell_side >= shortest_side_with_grout and offset == cell_side - 1
 }
 
-spec fn is_painted(line: [u8], colors: [u8], cell: Int, y: Int, x: Int) -> Bool {
-  require cell > 0
+spec fn is_painted(line: [u8], colors: [u8], cell_side: Int, y: Int, x: Int) -> Bool {
+  require cell_side > 0
 
-  if is_grout(cell, x % cell) or is_grout(cell, y % cell) { return has_pixel(line, x, grout) }
-  0 <= x / cell < colors.size / 3 and has_pixel(line, x, colors[x / cell * 3..x / cell * 3 + 3])
+  if is_grout(cell_side, x % cell_side) or is_grout(cell_side, y % cell_side) {
+    return has_pixel(line, x, grout)
+  }
+
+  0 <= x / cell_side < colors.size / 3
+    and has_pixel(line, x, colors[x / cell_side * 3..x / cell_side * 3 + 3])
 }
 
-fn paint_line(colors: [u8], cell: Int, y: Size, edit line: [u8]) {
-  require cell > 0
+fn paint_line(colors: [u8], cell_side: Int, y: Size, edit line: [u8]) {
+  require cell_side > 0
 
   // Each pixel is grout, or else has the color of the tile whose cell it's in.
-  claim every x in 0..colors.size / 3 * cell { is_painted(line, colors, cell, y, x) }
+  claim every x in 0..colors.size / 3 * cell_side { is_painted(line, colors, cell_side, y, x) }
 
-  face = if cell >= smallest_cell_with_grout { cell - 1 } else { cell }
-  is_below_face = y % cell >= face
+  face = if cell_side >= shortest_side_with_grout { cell_side - 1 } else { cell_side }
+  is_below_face = y % cell_side >= face
   for column in 0..colors.size / 3 {
     tile = colors[column * 3..column * 3 + 3]
-    for offset in 0..cell {
-      invariant every x in 0..column * cell + offset { is_painted(line, colors, cell, y, x) }
+    for offset in 0..cell_side {
+      invariant every x in 0..column * cell_side + offset {
+        is_painted(line, colors, cell_side, y, x)
+      }
 
-      at = (column * cell + offset) * 3
+      at = (column * cell_side + offset) * 3
       line[at..at + 3].copy_from(if is_below_face or offset >= face { grout[..] } else { tile })
     }
   }
 }
 
-spec fn is_cut(line: [u8], painted: [u8], layout: Layout, cell: Int, y: Int, x: Int) -> Bool {
-  require cell > 0
+spec fn is_cut(line: [u8], painted: [u8], layout: Layout, cell_side: Int, y: Int, x: Int) -> Bool {
+  require cell_side > 0
 
   0 <= x
     and x * 4 + 4 <= line.size
-    and if layout.has_opening_at(y / cell * layout.shape.width + x / cell) {
+    and if layout.has_opening_at(y / cell_side * layout.shape.width + x / cell_side) {
       line[x * 4 + 3] == 0
     } else {
       line[x * 4 + 3] == 255 and has_pixel(painted, x, line[x * 4..x * 4 + 3])
@@ -165,15 +171,17 @@ spec fn is_cut(line: [u8], painted: [u8], layout: Layout, cell: Int, y: Int, x: 
 }
 
 // Copies a painted line into one that has a fourth byte, the alpha, for each pixel.
-fn cut_openings(painted: [u8], layout: Layout, cell: Int, y: Size, edit line: [u8]) {
-  require cell > 0
+fn cut_openings(painted: [u8], layout: Layout, cell_side: Int, y: Size, edit line: [u8]) {
+  require cell_side > 0
 
   // An opening's whole cell is transparent, and every other pixel is opaque and as it was painted.
-  claim every x in 0..layout.shape.width * cell { is_cut(line, painted, layout, cell, y, x) }
+  claim every x in 0..layout.shape.width * cell_side {
+    is_cut(line, painted, layout, cell_side, y, x)
+  }
 
-  first = y / cell * layout.shape.width
-  for x in 0..layout.shape.width * cell {
-    pixel: [u8; 4] = if layout.is_opening(first + x / cell) {
+  first = y / cell_side * layout.shape.width
+  for x in 0..layout.shape.width * cell_side {
+    pixel: [u8; 4] = if layout.is_opening(first + x / cell_side) {
       [0, 0, 0, 0]
     } else {
       [painted[x * 3], painted[x * 3 + 1], painted[x * 3 + 2], 255]

@@ -3,21 +3,21 @@ import ./pins { Pins }
 import ./samples
 
 test "a small wall is enlarged, and a large one has a pixel for each tile" {
-  expect cell_size(Shape { width: 3, height: 2 }) == 24
-  expect cell_size(Shape { width: 100, height: 200 }) == 8
-  expect cell_size(Shape { width: 4000, height: 1 }) == 1
+  expect cell_side_for(Shape { width: 3, height: 2 }) == 24
+  expect cell_side_for(Shape { width: 100, height: 200 }) == 8
+  expect cell_side_for(Shape { width: 4000, height: 1 }) == 1
 }
 
-fn painted(cell: Int, y: Size) -> List<u32> {
+fn painted(cell_side: Int, y: Size) -> List<u32> {
   lots = samples.stock_of([(0x0000aa, 2), (0xbb0000, 2)])
   target = Picture {
     shape: Shape { width: 2, height: 2 },
     pixels: [0xff, 0xff0000, 0xff0000, 0xff],
   }
 
-  var line = List.filled(2 * cell * 3, u8(0))
+  var line = List.filled(2 * cell_side * 3, u8(0))
   plan = wall.arrange(lots, samples.full_wall(2, 2), target, Pins(lots, 4), 0)
-  paint_line(colors_of_rows(plan, lots, y / cell, 1), cell, y, edit line)
+  paint_line(colors_of_rows(plan, lots, y / cell_side, 1), cell_side, y, edit line)
   line.chunks(3).map(pixel => color.rgb(pixel[0], pixel[1], pixel[2]))
 }
 

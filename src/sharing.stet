@@ -8,19 +8,20 @@ import ./palette { Palette }
 // change, and yet every arrangement pays the same in prices, since it uses the same tiles.
 pub data Sharing { shares: List<List<Size>>, prices: List<Int> }
 
-pub fn Sharing.cheapest(stock: Palette, wanted: Palette) -> Sharing {
-  claim result.has_best_buys(stock.counts.keys(), wanted.counts.keys())
+// `supply` counts the tiles of each glaze, and `demand` the positions of each shade.
+pub fn Sharing.cheapest(supply: Palette, demand: Palette) -> Sharing {
+  claim result.has_best_buys(supply.counts.keys(), demand.counts.keys())
 
-  (glazes, shades) = (stock.counts.keys(), wanted.counts.keys())
-  shares = cheapest_flow(stock, wanted)
+  (glazes, shades) = (supply.counts.keys(), demand.counts.keys())
+  shares = cheapest_flow(supply, demand)
   found = Sharing { prices: find_prices(glazes, shades, shares), shares }
   if not found.has_best_buys(glazes, shades) { panic("the flow isn't the cheapest") }
   found
 }
 
 // The positions flow from a source to their shades, on to the glazes, and into a sink.
-fn cheapest_flow(stock: Palette, wanted: Palette) -> List<List<Size>> {
-  (glazes, shades) = (stock.counts.entry_list(), wanted.counts.entry_list())
+fn cheapest_flow(supply: Palette, demand: Palette) -> List<List<Size>> {
+  (glazes, shades) = (supply.counts.entry_list(), demand.counts.entry_list())
   source = shades.size + glazes.size
   sink = source + 1
   var edges = List<(Int, Int)>(), capacities = List<u32>(), costs = List<u32>()

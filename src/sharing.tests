@@ -15,12 +15,12 @@ test "the most colors and tiles are all shared out, and pass the check" {
   colors = samples.lots_of_tiles(2, 64 + 256, 100_000, spread).map(tile => tile.color())
   grays = List.filled_by(64 + 256, i => Color(i32(i * 3), 512, 512))
   chosen = each(colors, grays)
-  stock = palette_of(chosen[..64], (1 << 31) - 1, edit rng)
-  wanted = palette_of(chosen[64..], (1 << 31) - 1, edit rng)
-  shares = Sharing.cheapest(stock, wanted).shares
-  expect shares.map(row => row.sum()) == wanted.counts.values()
-  expect List.filled_by(stock.counts.size, glaze => shares.sum(row => row[glaze]))
-    == stock.counts.values()
+  supply = palette_of(chosen[..64], (1 << 31) - 1, edit rng)
+  demand = palette_of(chosen[64..], (1 << 31) - 1, edit rng)
+  shares = Sharing.cheapest(supply, demand).shares
+  expect shares.map(row => row.sum()) == demand.counts.values()
+  expect List.filled_by(supply.counts.size, glaze => shares.sum(row => row[glaze]))
+    == supply.counts.values()
 }
 
 test "the check refuses shares that aren't the cheapest" {

@@ -37,13 +37,13 @@ def check_plan(folder, stock_path, width, height, pins_path=None, drawing_path=N
         is_position = pathlib.Path(drawing_path).read_bytes()[-3 * width * height :: 3]
     pixel_size = 3 if all(is_position) else 4
     preview_width, preview_height, lines = read_preview(f"{folder}/preview.png", pixel_size)
-    cell = preview_width // width
-    assert (preview_width, preview_height) == (width * cell, height * cell)
+    side = preview_width // width  # of each cell, in pixels
+    assert (preview_width, preview_height) == (width * side, height * side)
     if pixel_size == 4:
         for row in range(height):
             drawn = is_position[row * width : (row + 1) * width]
-            alphas = bytes(a for a in drawn for _ in range(cell))
-            assert all(line[3::4] == alphas for line in lines[row * cell : (row + 1) * cell]), row
+            alphas = bytes(a for a in drawn for _ in range(side))
+            assert all(line[3::4] == alphas for line in lines[row * side : (row + 1) * side]), row
 
     colors, counts = {}, {}
     for lot in read_rows(stock_path):
@@ -60,8 +60,8 @@ def check_plan(folder, stock_path, width, height, pins_path=None, drawing_path=N
             assert 0 <= row < height and 0 <= column < width, line
             assert wall[row * width + column] is None, f"listed twice: {line}"
             wall[row * width + column] = line["tile"]
-            start = column * cell * pixel_size
-            shown = lines[row * cell][start : start + 3]
+            start = column * side * pixel_size
+            shown = lines[row * side][start : start + 3]
             assert line["color"] == colors[line["tile"]] == "#" + shown.hex(), line
             pin = pins.get((line["row"], line["column"]))
             assert pin == (line["tile"] if line["pinned"] == "yes" else None), line

@@ -38,19 +38,19 @@ spec fn are_nearest_counts(counts: [Int], glazes: [Color], positions: [Swatch]) 
 }
 
 // The counts by a glaze's number say what the rule does by a tile's color.
-proof fn counts_decide(tiles: [Swatch], positions: [Swatch], stock: Palette, found: List<Int>?) {
-  spec glazes = stock.counts.keys()
+proof fn counts_decide(tiles: [Swatch], positions: [Swatch], supply: Palette, found: List<Int>?) {
+  spec glazes = supply.counts.keys()
 
-  require are_counts_of(stock.counts, tiles)
+  require are_counts_of(supply.counts, tiles)
   require if found is some(counts) {
     are_nearest_counts(counts, glazes, positions)
   } else {
     has_tie(glazes, positions)
   }
 
-  claim (found == stock.counts.values()) == can_all_get_nearest(tiles, positions)
+  claim (found == supply.counts.values()) == can_all_get_nearest(tiles, positions)
 
-  prove every tile in tiles { stock.counts.has(tile.color()) }
+  prove every tile in tiles { supply.counts.has(tile.color()) }
   prove every glaze in glazes {
     any tile in tiles { tile.color() == glaze }
   }
@@ -115,25 +115,25 @@ proof fn shares_are_best(
   tiles: [Swatch],
   positions: [Swatch],
   places: Piles,
-  stock: Palette,
-  wanted: Palette,
+  supply: Palette,
+  demand: Palette,
   cheapest: Sharing,
 ) {
-  spec glazes = stock.counts.keys()
+  spec glazes = supply.counts.keys()
 
   require tiles.size == positions.size, are_in_piles(tiles, places, glazes)
-  require cheapest.has_best_buys(glazes, wanted.counts.keys())
+  require cheapest.has_best_buys(glazes, demand.counts.keys())
   require every i, position in positions {
-    piles.has_share(cheapest.shares, wanted.counts.position(position.color()), places.pile_at(i))
+    piles.has_share(cheapest.shares, demand.counts.position(position.color()), places.pile_at(i))
   }
 
   claim has_least_error(tiles, positions)
 
-  prove every i, tile in tiles { stock.counts.position(tile.color()) == places.pile_at(i) }
+  prove every i, tile in tiles { supply.counts.position(tile.color()) == places.pile_at(i) }
   best_buys_are_best(
     tiles,
     positions,
-    tile => cheapest.prices.get(stock.counts.position(tile.color()) else 0) else 0,
+    tile => cheapest.prices.get(supply.counts.position(tile.color()) else 0) else 0,
   )
 }
 
