@@ -1,6 +1,6 @@
 // mosaic STOCK PICTURE OUT
 //
-// Reads the inputs, has the wall module arrange the tiles, and saves the plan.
+// Reads the inputs, has the wall planned and any swaps by hand made, and saves the plan.
 import cli
 import io
 import system

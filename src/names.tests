@@ -40,7 +40,7 @@ test "names that share a hash are told apart" {
 // A small stock has two sections, so one bit of the hash's top half counts.
 fn bits_used(name: Str) -> u64 { hash_of(name) & 0x8000_0000_ffff_ffff }
 
-// How a repeated name was found before tuning.
+// A plain model of which repeated name is reported, with no hash table.
 fn plain_repeat(names: [Text]) -> Text? {
   in_order = names.sorted_by(name => u32.wrap(xxh.xxh64(name, 0)))
   repeated = try in_order.first_where(name => names.count(other => other == name) > 1)

@@ -10,7 +10,7 @@ import ./samples
 
 with Fs, Disk, FileInfo, FileControl = FakeDisk.new(), Process = unix.FakeProcess.new()
 
-// A setting list, written a line at a time as it was before tuning.
+// A plain model of a setting list, written a line at a time.
 fn plain_list(plan: Wall, lots: Stock, panel: panels.Panel) -> Text {
   var list = "row,column,panel_row,panel_column,tile,color,pinned\n"
   for row in panel.top..panel.bottom {

@@ -1,4 +1,4 @@
-// Converting to Oklab as it was before tuning, a color at a time.
+// Converting to Oklab a color at a time. The fast code has to give exactly these colors.
 import ./color { Color, Level, Rgb }
 
 fn linear_light(channel: u8) -> F32 {

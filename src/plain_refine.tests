@@ -1,5 +1,5 @@
-// Refining as it was before tuning: one block at a time, and one pair of tiles at a time. The fast
-// code has to make exactly these swaps.
+// Refining one block at a time, and one pair of tiles at a time. The fast code has to make exactly
+// these swaps.
 import ./blocks { Blocks, block_size }
 import ./color { Swatch, error_between }
 

@@ -1,4 +1,5 @@
-// Turns a stock and a picture into a finished wall.
+// Turns a stock and a picture into the *planned* wall. Once the hand_swaps module has made any
+// swaps by hand in that, it's the *finished* wall.
 part proofs/wall
 
 import parallel

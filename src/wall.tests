@@ -55,7 +55,8 @@ test "every tile is set once, pins stay, and the error reported is the wall's" (
   expect error == wall.progress.error_after_refining <= wall.progress.error_after_split
 }
 
-// Arranging as it was before tuning, with the pinned pairs at the start of both arrays.
+// A plain model of arranging a wall that's beyond the limits. It keeps the pinned pairs at the
+// start of both arrays.
 fn plain_arrange(lots: Stock, target: Picture, fixed: Pins, rounds: Int) -> (List<u32>, Progress) {
   var positions = List.filled_by(target.pixels.size, i => {
     plain_color.of_rgb(target.pixels[i]).with_id(u32(i))
@@ -193,7 +194,7 @@ fn expect_scattered(tiles: [u32], lot_count: Size) {
   }
 }
 
-test "on the finished wall, each flat area's tiles are scattered, down and across" (seed: u16) {
+test "on the planned wall, each flat area's tiles are scattered, down and across" (seed: u16) {
   set_time_limit(120s)
   var rng = random.new(seed)
   (width, height) = (100 + rng.below(100), 100 + rng.below(100))

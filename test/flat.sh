@@ -63,7 +63,8 @@ expect_least grainy 1.16
 python3 -c 'from check_plan import *; check_plan("few", "few.csv", 2000, 1000)'
 
 # Just beyond the limits, the plan is the one from splitting and refining. These checksums are of
-# what the program wrote before it could match exactly.
+# what those two steps give by themselves, so they catch an exact matching that disturbs the arrays
+# before it gives up.
 expect_checksum() {
   "$PROGRAM" $1.csv $1.ppm $1 > summary
   [ "$(cat summary $1/preview.png $1/panels/* | cksum)" = "$2" ]

@@ -15,7 +15,8 @@ awk 'NR == 2 { split_error = $NF } NR == 3 { exit !($NF < split_error && $NF < 6
 STET_CORES=1 "$PROGRAM" stock.csv sunset.ppm one_core --pins pins.csv --panel 48x64 | diff - summary
 diff -rq plan one_core
 
-# Nor does it depend on the version. This is the checksum of what the program wrote before tuning.
+# Nor does it depend on the version. Work on speed has to leave this checksum as it is, and only a
+# deliberate change to the matching or to the files may alter it.
 export LC_ALL=C
 grep -q 'after 5,879,349 swaps' summary
 [ "$(cat plan/preview.png plan/panels/* | cksum)" = "4160029205 72943989" ]
@@ -45,7 +46,7 @@ done
 "$PROGRAM" gaps_stock.csv sunset.ppm gaps --pins gaps_pins.csv --panel 48x64 | diff - summary
 diff -rq plan gaps
 
-# Pinning the upper half's lists keeps those panels as they were. This checksum is the old one too.
+# Pinning the upper half's lists keeps those panels as they were. The checksum covers the rest.
 "$PROGRAM" stock.csv sunset.png again --panel 48x64 $(printf -- '--pins %s ' plan/panels/r0[1-8]-*)
 [ "$(cat again/panels/r0[1-8]-* | cut -d, -f1-6)" = "$(cat plan/panels/r0[1-8]-* | cut -d, -f1-6)" ]
 [ "$(cat again/preview.png again/panels/* | cksum)" = "411638588 73967988" ]
