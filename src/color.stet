@@ -1,6 +1,6 @@
-// Colors as people write them (sRGB), and as the matching compares them (Oklab).
+// Colors as people write them (sRGB), and as the matching compares them (Oklab), by themselves or
+// in a Swatch.
 import masks
-import parallel
 
 // An sRGB color, as 0xRRGGBB.
 pub type Rgb = u32 where it < 1 << 24
@@ -164,22 +164,6 @@ pub simd fn convert_all(colors: [Rgb; batch_size], count: Size) -> [u32; batch_s
   converted
 }
 
-pub spec fn squared_distance(first: Color, second: Color) -> Int {
-  (first.lightness() - second.lightness()) * (first.lightness() - second.lightness())
-    + (first.a() - second.a()) * (first.a() - second.a())
-    + (first.b() - second.b()) * (first.b() - second.b())
-}
-
-// The color error of showing one color in place of the other.
-pub fn error_between(first: Color, second: Color) -> Int {
-  claim result == squared_distance(first, second)
-
-  lightness = first.lightness() - second.lightness()
-  a = first.a() - second.a()
-  b = first.b() - second.b()
-  Int(lightness * lightness + a * a + b * b)
-}
-
 // An item of either main array. A tile has its own color and the number of its lot in the stock. A
 // position has the color that the picture wants there, and its number in the wall's layout.
 // It's one word, so that vector code can move it as one lane.
@@ -195,108 +179,3 @@ pub fn Swatch.color(self) -> Color { Color { bits: u32(u64(self) >> 32) } }
 pub fn Swatch.id(self) -> u32 { u32.wrap(u64(self)) }
 
 pub spec fn ids_of(swatches: [Swatch]) -> [Int] { swatches.map(swatch => Int(swatch.id())) }
-
-// The wall's color error, when each tile is set in the position that has the same index.
-pub spec fn wall_error(tiles: [Swatch], positions: [Swatch]) -> Int {
-  range_list(0, min(tiles.size, positions.size))
-    .sum(i => squared_distance(tiles[i].color(), positions[i].color()))
-}
-
-// A wall's error is that of its two parts.
-pub proof fn error_adds_up(tiles: [Swatch], positions: [Swatch], middle: Int, end: Int) {
-  require 0 <= middle <= end <= tiles.size, end <= positions.size
-  decreases end
-  claim wall_error(tiles[..end], positions[..end])
-    == wall_error(tiles[..middle], positions[..middle])
-      + wall_error(tiles[middle..end], positions[middle..end])
-
-  if middle < end {
-    error_adds_up(tiles, positions, middle, end - 1)
-    error_of_last(tiles[..end], positions[..end])
-  }
-}
-
-// Replacing one tile changes the wall's error only by that position's share.
-proof fn error_after_replacing(tiles: [Swatch], positions: [Swatch], at: Int, tile: Swatch) {
-  require tiles.size == positions.size, 0 <= at < tiles.size
-  claim wall_error(tiles.with_item_at(at, tile), positions) - error_at(tile, positions[at])
-    == wall_error(tiles, positions) - error_at(tiles[at], positions[at])
-
-  sum_differs_at(
-    range_list(0, tiles.size),
-    at,
-    i => squared_distance(tiles.with_item_at(at, tile)[i].color(), positions[i].color()),
-    i => squared_distance(tiles[i].color(), positions[i].color()),
-  )
-}
-
-pub spec fn error_at(tile: Swatch, position: Swatch) -> Int {
-  squared_distance(tile.color(), position.color())
-}
-
-// How much lower the error is at two positions, once their tiles have changed places.
-pub spec fn saving(
-  tile: Swatch,
-  position: Swatch,
-  other_tile: Swatch,
-  other_position: Swatch,
-) -> Int {
-  opaque
-
-  error_at(tile, position)
-    + error_at(other_tile, other_position)
-    - error_at(other_tile, position)
-    - error_at(tile, other_position)
-}
-
-// The whole wall's error falls by just that much.
-pub proof fn error_after_swapping(tiles: [Swatch], positions: [Swatch], i: Int, j: Int) {
-  require tiles.size == positions.size, 0 <= i < tiles.size, 0 <= j < tiles.size
-  claim wall_error(tiles, positions) - wall_error(tiles.swapped(i, j), positions)
-    == saving(tiles[i], positions[i], tiles[j], positions[j])
-
-  error_after_replacing(tiles, positions, i, tiles[j])
-
-  // A swap is two replacements.
-  error_after_replacing(tiles.with_item_at(i, tiles[j]), positions, j, tiles[i])
-}
-
-pub proof fn error_of_last(tiles: [Swatch], positions: [Swatch]) {
-  require tiles.size == positions.size > 0
-
-  spec last = tiles.size - 1
-  claim wall_error(tiles, positions)
-    == wall_error(tiles[..last], positions[..last])
-      + squared_distance(tiles[last].color(), positions[last].color())
-}
-
-pub fn total_error(tiles: [Swatch], positions: [Swatch]) -> Int {
-  require tiles.size == positions.size
-  claim result == wall_error(tiles, positions)
-
-  size = 1 << 14
-  errors = parallel.filled_by(tiles.size.ceil_div(size), chunk => {
-    chunk_error(tiles.chunk_up_to(chunk, size), positions.chunk_up_to(chunk, size))
-  })
-
-  var total = 0
-  for chunk, error in errors {
-    spec done = min(chunk * size, tiles.size)
-
-    invariant total == wall_error(tiles[..done], positions[..done])
-
-    proof error_adds_up(tiles, positions, chunk * size, min((chunk + 1) * size, tiles.size))
-    total += error
-  }
-
-  total
-}
-
-simd fn chunk_error(tiles: [Swatch], positions: [Swatch]) -> Int {
-  require tiles.size == positions.size <= 1 << 14
-  claim result == wall_error(tiles, positions)
-
-  var total = 0
-  for i, tile in tiles { total += error_between(tile.color(), positions[i].color()) }
-  total
-}

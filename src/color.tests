@@ -52,9 +52,3 @@ test "a color is the standard library's Oklab, to the nearest thousandth" (value
   expect (F64(color.a() - 512) - a * 1000.0).abs() < 0.51
   expect (F64(color.b() - 512) - b * 1000.0).abs() < 0.51
 }
-
-test "the total error adds up squared distances" {
-  tiles = [Color(1, 2, 3).with_id(0), Color(1000, 0, 0).with_id(1)]
-  positions = [Color(3, 5, 9).with_id(0), Color(0, 0, 0).with_id(1)]
-  expect total_error(tiles, positions) == 4 + 9 + 36 + 1_000_000
-}

@@ -9,7 +9,8 @@ part proofs/exact
 import parallel
 import random
 import cpu/simd512
-import ./color { Color, Swatch, squared_distance, wall_error }
+import ./color { Color, Swatch }
+import ./color_error { squared_distance, wall_error }
 import ./palette { Palette, are_counts_of, chunk_size, colors_in, count_in }
 import ./piles { Piles }
 import ./sharing { Sharing }
@@ -67,7 +68,7 @@ inline fn nearest(glazes: Glazes, shade: Color) -> Int? {
   for number, glaze in glazes {
     invariant are_least_keys(glazes[..number], shade, first, last)
 
-    key = i32(color.error_between(glaze, shade)) * most_glazes
+    key = i32(color_error.error_between(glaze, shade)) * most_glazes
     first = min(first, key + i32(number))
     last = min(last, key + i32(most_glazes - 1 - number))
   }

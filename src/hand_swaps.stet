@@ -2,12 +2,12 @@
 part proofs/hand_swaps
 
 import ./color { Rgb }
+import ./color_error { picture_error }
 import ./layout { Layout, colors_are_their_cells }
 import ./picture { Picture }
 import ./pins { Pins }
 import ./problem
 import ./stock { Stock }
-import ./swatches
 import ./wall { Wall }
 
 // Both count from 1, as in the lists. It may be off the wall.
@@ -165,7 +165,7 @@ pub fn arrange_and_swap(
     wall.has_every_pin(result.0.tiles, fixed) and result.0.pinned == fixed.pinned
   }
 
-  claim if succeeds { result.1 == wall.picture_error(result.0.tiles, lots, wanted) }
+  claim if succeeds { result.1 == picture_error(result.0.tiles, lots, wanted) }
 
   // Apart from a stock that doesn't match, it only refuses a swap that names something other than
   // a position, or would leave a pin without its tile.
@@ -199,7 +199,7 @@ pub fn arrange_and_swap(
     invariant keeps_pins(usual.tiles, layout, fixed, swaps, i)
 
     // The total is kept up to date from just the two positions that a swap names.
-    invariant error == wall.picture_error(plan.tiles, lots, wanted)
+    invariant error == picture_error(plan.tiles, lots, wanted)
 
     proof error_after_swap(plan.tiles, lots, wanted, first, second)
     before = first.error(plan, lots) + second.error(plan, lots)
@@ -219,5 +219,5 @@ pub fn arrange_and_swap(
 }
 
 fn Spot.error(self, plan: Wall, lots: Stock) -> Int {
-  swatches.tile_error(lots, plan.tiles[@position], @wanted)
+  color_error.tile_error(lots, plan.tiles[@position], @wanted)
 }

@@ -1,6 +1,7 @@
 // Which walls have to get the least possible error, and what that is, worked out plainly.
 import graph
 import ./color { Color, Rgb }
+import ./color_error
 import ./pins { Pins }
 import ./plain_color
 import ./stock { Stock }
@@ -31,8 +32,9 @@ pub fn Free.is_within_limits(self) -> Bool {
   if Set.of(@positions).size <= 256 { return true }
   var nearest = List<Color>()
   for position in @positions {
-    least = glazes.map(glaze => color.error_between(glaze, position)).min()
-    [only] = glazes.filter(glaze => color.error_between(glaze, position) == least) else return false
+    least = glazes.map(glaze => color_error.error_between(glaze, position)).min()
+    [only] =
+      glazes.filter(glaze => color_error.error_between(glaze, position) == least) else return false
     nearest.push(only)
   }
 
@@ -42,7 +44,7 @@ pub fn Free.is_within_limits(self) -> Bool {
 // It takes each tile and each position by itself, which the program never does.
 pub fn Free.least_error(self) -> Int {
   size = @tiles.size
-  costs = @tiles.flat_map(tile => @positions.map(x => u32(color.error_between(tile, x))))
+  costs = @tiles.flat_map(tile => @positions.map(x => u32(color_error.error_between(tile, x))))
   chosen = graph.min_cost_assignment(size, size, costs)
   List
     .filled_by(size, tile => {

@@ -1,7 +1,8 @@
 // Refining one block at a time, and one pair of tiles at a time. The fast code has to make exactly
 // these swaps.
 import ./blocks { Blocks, block_size }
-import ./color { Swatch, error_between }
+import ./color { Swatch }
+import ./color_error { error_between }
 
 pub fn block_count(blocks: Blocks) -> Int {
   blocks.item_count.ceil_div(blocks.strip_size * block_size) * blocks.strip_size

@@ -4,7 +4,8 @@ part proofs/refine
 
 import parallel
 import ./blocks { Blocks, Place, Run, Span, block_size, strip_in_first_region }
-import ./color { Swatch, wall_error }
+import ./color { Swatch }
+import ./color_error { wall_error }
 import ./swaps { Bundle, Row, Stretch, is_improved, lanes }
 
 // A batch is the least work that's worth handing to another core.

@@ -1,4 +1,5 @@
-import ./color { Color, error_between, total_error }
+import ./color { Color }
+import ./color_error { total_error }
 import ./plain_refine
 import ./samples
 import ./split
@@ -62,7 +63,8 @@ fn least_error(tiles: [Swatch], positions: [Swatch]) -> Int {
     for i, tile in tiles {
       next = used | (1 << i)
       if next == used { continue }
-      least[next] = min(least[next], least[used] + error_between(tile.color(), position.color()))
+      least[next] =
+        min(least[next], least[used] + color_error.error_between(tile.color(), position.color()))
     }
   }
 

@@ -1,5 +1,6 @@
 import random
-import ./color { Color, total_error }
+import ./color { Color }
+import ./color_error { total_error }
 import ./plain_split
 import ./samples
 

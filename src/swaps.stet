@@ -11,7 +11,8 @@ part proofs/swaps
 
 import masks
 import ./blocks { Blocks, Place, Run, Span, block_size, blocks_are_apart }
-import ./color { Swatch, wall_error }
+import ./color { Swatch }
+import ./color_error { wall_error }
 
 pub const lanes = 16
 

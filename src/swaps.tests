@@ -1,4 +1,5 @@
-import ./color { Color, total_error }
+import ./color { Color }
+import ./color_error { total_error }
 import ./plain_refine
 import ./samples
 

@@ -285,117 +285,3 @@ inline fn put_tiles(
 
   filled
 }
-
-// The color error of a tile from this lot, at this position.
-pub spec fn error_of_tile(lots: Stock, lot: Int, pixels: [Rgb], position: Int) -> Int {
-  opaque
-
-  color.squared_distance(
-    color.of_rgb(lots.color_of(lot)),
-    color.of_rgb(pixels.get(position) else 0),
-  )
-}
-
-// The color error at the pinned positions among `from..to`.
-pub spec fn error_at_pins(pixels: [Rgb], lots: Stock, fixed: Pins, from: Int, to: Int) -> Int {
-  range_list(from, to).sum(position => {
-    if fixed.pin_at(position) == -1 {
-      0
-    } else {
-      error_of_tile(lots, fixed.pin_at(position), pixels, position)
-    }
-  })
-}
-
-pub fn pinned_error(pixels: [Rgb], lots: Stock, fixed: Pins) -> Int {
-  claim result == error_at_pins(pixels, lots, fixed, 0, fixed.position_count)
-
-  (pages, pages_per_task) = (fixed.pinned.size, positions_per_task / page_size)
-  errors = parallel.filled_by(pages.ceil_div(pages_per_task), task => {
-    error_in_pages(
-      pixels,
-      lots,
-      fixed,
-      task * pages_per_task,
-      min((task + 1) * pages_per_task, pages),
-    )
-  })
-
-  var total = 0
-  for task, error in errors {
-    invariant total
-      == error_at_pins(pixels, lots, fixed, 0, min(task * pages_per_task, pages) * page_size)
-
-    total += error
-  }
-
-  proof no_pins_no_error(pixels, lots, fixed, 0, fixed.position_count, pages * page_size)
-  total
-}
-
-fn error_in_pages(pixels: [Rgb], lots: Stock, fixed: Pins, from: Size, to: Size) -> Int {
-  claim result == error_at_pins(pixels, lots, fixed, from * page_size, to * page_size)
-
-  var wanted = List<Rgb>(), pinned_lots = List<u32>()
-  spec var done = from * page_size
-  for position in fixed.in_pages(from, to) {
-    invariant done == _rest.reached
-      and from * page_size <= done <= to * page_size
-      and wanted.size == pinned_lots.size
-    invariant error_of_pairs(lots, pinned_lots, wanted, wanted.size)
-      == error_at_pins(pixels, lots, fixed, from * page_size, done)
-
-    proof no_pins_no_error(pixels, lots, fixed, from * page_size, done, position)
-    proof error_of_next_pair(
-      lots,
-      pinned_lots,
-      wanted,
-      fixed.pinned_lot(position),
-      pixels,
-      position,
-    )
-    wanted.push(pixels[position])
-    pinned_lots.push(fixed.pinned_lot(position))
-    spec done = position + 1
-  }
-
-  proof no_pins_no_error(pixels, lots, fixed, from * page_size, done, to * page_size)
-  error_of(lots, pinned_lots, wanted)
-}
-
-// The color error of one tile from this lot, where the picture has this color.
-pub fn tile_error(lots: Stock, lot: u32, wanted: Rgb) -> Int {
-  claim result == error_of_tile(lots, lot, [wanted], 0)
-
-  error_of(lots, [lot], [wanted])
-}
-
-simd fn error_of(lots: Stock, tiles: [u32], pixels: [Rgb]) -> Int {
-  require tiles.size == pixels.size
-  claim result == error_of_pairs(lots, tiles, pixels, tiles.size)
-
-  var wanted: [Rgb; batch_size] = [0; batch_size], measured: [Rgb; batch_size] = [0; batch_size]
-  var total = 0
-  for number in 0..tiles.size.ceil_div(batch_size) {
-    spec first = number * batch_size
-
-    invariant total == error_of_pairs(lots, tiles, pixels, min(first, tiles.size))
-
-    records = lots.fetch(tiles.chunk_up_to(number, batch_size))
-    wanted[..records.size].copy_from(pixels.chunk_up_to(number, batch_size))
-    wanted_colors = color.convert_all(wanted, records.size)
-    for i, record in records { measured[i] = record.color() }
-    prove every i in 0..records.size {
-      measured[i] == lots.color_of(tiles[number * batch_size + i])
-    }
-
-    colors = color.convert_all(measured, records.size)
-    for i in 0..records.size {
-      invariant total == error_of_pairs(lots, tiles, pixels, number * batch_size + i)
-
-      total += color.error_between(Color { bits: colors[i] }, Color { bits: wanted_colors[i] })
-    }
-  }
-
-  total
-}

@@ -5,6 +5,7 @@ part proofs/wall
 import parallel
 import ./bit_list
 import ./color { Rgb, Swatch }
+import ./color_error { picture_error }
 import ./exact
 import ./layout { Layout }
 import ./picture { Picture }
@@ -71,12 +72,6 @@ pub spec fn is_kept(tiles: [u32], fixed: Pins, position: Int) -> Bool {
 
 pub spec fn has_every_pin(tiles: [u32], fixed: Pins) -> Bool {
   every position in 0..fixed.position_count { is_kept(tiles, fixed, position) }
-}
-
-// The sum, over the positions, of each one's squared distance from the color of the tile there.
-pub spec fn picture_error(tiles: [u32], lots: Stock, pixels: [Rgb]) -> Int {
-  range_list(0, tiles.size)
-    .sum(position => swatches.error_of_tile(lots, tiles[position], pixels, position))
 }
 
 // The limits are on the tiles and the positions that aren't pinned.
@@ -150,7 +145,7 @@ pub fn arrange(
 
   // The main arrays leave out the pinned pairs, so splitting and refining can't move those.
   spec pixels = wanted
-  pinned_error = swatches.pinned_error(wanted, lots, fixed)
+  pinned_error = color_error.pinned_error(wanted, lots, fixed)
   var positions = list_positions(wanted, fixed)
   var tiles = swatches.list_tiles(lots, fixed)
   spec (listed_tiles, listed_positions) = (tiles, positions)
@@ -190,7 +185,7 @@ fn match_tiles(
 ) -> Progress {
   require tiles.size == positions.size
   claim is_permutation(tiles, old tiles) and is_permutation(positions, old positions)
-  claim result.error_after_refining == pinned_error + color.wall_error(tiles, positions)
+  claim result.error_after_refining == pinned_error + color_error.wall_error(tiles, positions)
   claim 0 <= result.swaps <= result.error_after_split - result.error_after_refining
   claim if rounds == 0 { result.error_after_split == result.error_after_refining }
   claim if exact.is_within_limits(old tiles, old positions) {
@@ -199,9 +194,9 @@ fn match_tiles(
 
   is_exact = exact.try_match(edit tiles, edit positions)
   if not is_exact { split.match_by_medians(edit tiles, edit positions) }
-  error_after_split = pinned_error + color.total_error(tiles, positions)
+  error_after_split = pinned_error + color_error.total_error(tiles, positions)
   swaps = if is_exact { 0 } else { refine.refine(edit tiles, positions, rounds) }
-  error_after_refining = pinned_error + color.total_error(tiles, positions)
+  error_after_refining = pinned_error + color_error.total_error(tiles, positions)
   Progress { error_after_split, error_after_refining, swaps }
 }
 

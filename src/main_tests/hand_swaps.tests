@@ -2,6 +2,7 @@
 import random
 import server/scenarios { CommandResult, read_file, run_command, write_file }
 import ../color { Rgb }
+import ../color_error
 import ../main {
   expect_no_plan, failure, setting_list, summary, with_tool, with_wall, write_black_and_white,
   write_drawing, write_picture, write_pins, write_stock,
@@ -139,7 +140,7 @@ test "the lists, the preview and the last error are all of the wall after the sw
     expect_previewed(laid, target.shape, palette, "swapped")
     errors = List.filled_by(laid.size, at => {
       measured = plain_color.of_rgb(palette[laid[at].lot])
-      color.error_between(measured, plain_color.of_rgb(target.pixels[at]))
+      color_error.error_between(measured, plain_color.of_rgb(target.pixels[at]))
     })
 
     typical = (F64(errors.sum()) / F64(laid.size)).sqrt() / 10.0

@@ -2,6 +2,7 @@
 import random
 import server/scenarios { check_all_or_nothing, check_concurrent, read_file, run_command }
 import ../color { Rgb }
+import ../color_error
 import ../main { failure, setting_list, stock_file, summary, with_tool }
 import ../picture { Shape }
 import ../plain_color
@@ -57,7 +58,7 @@ test "the saved plan has the stock and the pins that were read, and the error th
         not setting.is_pinned
       }
 
-      error += color.error_between(
+      error += color_error.error_between(
         plain_color.of_rgb(palette[setting.lot]),
         plain_color.of_rgb(target.pixels[position]),
       )

@@ -69,7 +69,8 @@ spec fn are_in_piles(tiles: [Swatch], places: Piles, glazes: [Color]) -> Bool {
 
 proof fn priced_error(tiles: [Swatch], positions: [Swatch], price: fn(Swatch) -> Int) {
   require tiles.size == positions.size
-  claim range_list(0, tiles.size).sum(i => color.error_at(tiles[i], positions[i]) + price(tiles[i]))
+  claim range_list(0, tiles.size)
+      .sum(i => color_error.error_at(tiles[i], positions[i]) + price(tiles[i]))
     == wall_error(tiles, positions) + tiles.sum(price)
 }
 
@@ -79,8 +80,8 @@ proof fn best_buys_are_best(tiles: [Swatch], positions: [Swatch], price: fn(Swat
   require tiles.size == positions.size
   require every i, position in positions {
     every rival in tiles {
-      color.error_at(tiles[i], position) + price(tiles[i])
-        <= color.error_at(rival, position) + price(rival)
+      color_error.error_at(tiles[i], position) + price(tiles[i])
+        <= color_error.error_at(rival, position) + price(rival)
     }
   }
 
@@ -94,8 +95,8 @@ proof fn best_buys_are_best(tiles: [Swatch], positions: [Swatch], price: fn(Swat
     priced_error(other, positions, price)
     sum_le(
       range_list(0, tiles.size),
-      i => color.error_at(tiles[i], positions[i]) + price(tiles[i]),
-      i => color.error_at(other[i], positions[i]) + price(other[i]),
+      i => color_error.error_at(tiles[i], positions[i]) + price(tiles[i]),
+      i => color_error.error_at(other[i], positions[i]) + price(other[i]),
     )
   }
 }

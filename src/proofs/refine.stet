@@ -76,8 +76,8 @@ proof fn improved_by_halves(
   require is_improved(after[half..], before[half..], wanted[half..], late)
   claim is_improved(after, before, wanted, early + late)
 
-  color.error_adds_up(after, wanted, half, wanted.size)
-  color.error_adds_up(before, wanted, half, wanted.size)
+  color_error.error_adds_up(after, wanted, half, wanted.size)
+  color_error.error_adds_up(before, wanted, half, wanted.size)
 }
 
 spec fn rotated(items: [Swatch], turn: Int) -> [Swatch] {
@@ -91,8 +91,13 @@ proof fn error_when_rotated(tiles: [Swatch], wanted: [Swatch], turn: Int) {
   claim wall_error(rotated(tiles, turn), rotated(wanted, turn)) == wall_error(tiles, wanted)
   claim is_permutation(rotated(tiles, turn), tiles)
 
-  color.error_adds_up(tiles, wanted, turn, tiles.size)
-  color.error_adds_up(rotated(tiles, turn), rotated(wanted, turn), tiles.size - turn, tiles.size)
+  color_error.error_adds_up(tiles, wanted, turn, tiles.size)
+  color_error.error_adds_up(
+    rotated(tiles, turn),
+    rotated(wanted, turn),
+    tiles.size - turn,
+    tiles.size,
+  )
 }
 
 proof fn improved_when_rotated(

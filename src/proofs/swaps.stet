@@ -92,7 +92,7 @@ spec fn Bundle.describes(self, scene: Scene) -> Bool {
 }
 
 spec fn Scene.saving(self, rows: [Row; block_size], number: Number, other: Number, k: Lane) -> Int {
-  color.saving(rows[number][k], @position(number, k), rows[other][k], @position(other, k))
+  color_error.saving(rows[number][k], @position(number, k), rows[other][k], @position(other, k))
 }
 
 spec fn Scene.is_best_offer(
@@ -180,7 +180,7 @@ proof fn lowering_is_local(scene: Scene, rows: [Row; block_size], i: Number, j: 
   if scene.has(i, k) and scene.has(j, k) {
     blocks_are_apart(scene.blocks, scene.span.first + k, i)
     blocks_are_apart(scene.blocks, scene.span.first + k, j)
-    color.error_after_swapping(
+    color_error.error_after_swapping(
       scene.with_rows(rows),
       scene.positions,
       scene.index(i, k),
@@ -199,7 +199,7 @@ spec fn gain(t: Swatch, p: Swatch, u: Swatch, q: Swatch) -> Int {
 }
 
 proof fn gain_is_half_the_saving(t: Swatch, p: Swatch, u: Swatch, q: Swatch) {
-  claim color.saving(t, p, u, q) == 2 * gain(t, p, u, q)
+  claim color_error.saving(t, p, u, q) == 2 * gain(t, p, u, q)
   claim 64 * gain(t, p, u, q)
     == product(levels_of(t), levels_of(q))
       + product(levels_of(p), levels_of(u))

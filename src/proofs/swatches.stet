@@ -117,40 +117,3 @@ proof fn tiles_left_are_right(lots: Stock, fixed: Pins, end: Int) {
     prove tile_from(lots, end - 1).id() == end - 1
   }
 }
-
-spec fn error_of_pairs(lots: Stock, tiles: [u32], pixels: [Rgb], end: Int) -> Int {
-  range_list(0, end).sum(i => error_of_tile(lots, tiles.get(i) else 0, pixels, i))
-}
-
-proof fn error_of_next_pair(
-  lots: Stock,
-  tiles: [u32],
-  wanted: [Rgb],
-  lot: u32,
-  pixels: [Rgb],
-  position: Int,
-) {
-  require tiles.size == wanted.size
-  claim if pixels.get(position) is some(pixel) {
-    error_of_pairs(lots, tiles + [lot], wanted + [pixel], tiles.size + 1)
-      == error_of_pairs(lots, tiles, wanted, tiles.size)
-        + error_of_tile(lots, lot, pixels, position)
-  }
-}
-
-proof fn no_pins_no_error(
-  pixels: [Rgb],
-  lots: Stock,
-  fixed: Pins,
-  from: Int,
-  middle: Int,
-  to: Int,
-) {
-  require from <= middle <= to,
-    every position in middle..to { not bit_list.has(fixed.pinned, position) }
-  decreases to - middle
-  claim error_at_pins(pixels, lots, fixed, from, to)
-    == error_at_pins(pixels, lots, fixed, from, middle)
-
-  if middle < to { no_pins_no_error(pixels, lots, fixed, from, middle, to - 1) }
-}

@@ -80,19 +80,19 @@ proof fn wall_has_the_error(
   require swatches.are_the_free_tiles(tiles, lots, fixed),
     swatches.are_the_free_positions(positions, pixels, fixed)
   claim picture_error(wall, lots, pixels)
-    == swatches.error_at_pins(pixels, lots, fixed, 0, fixed.position_count)
-      + color.wall_error(tiles, positions)
+    == color_error.error_at_pins(pixels, lots, fixed, 0, fixed.position_count)
+      + color_error.wall_error(tiles, positions)
 
   sum_over_wall(
     wall,
     tiles,
     positions,
     fixed,
-    (lot, at) => swatches.error_of_tile(lots, lot, pixels, at),
+    (lot, at) => color_error.error_of_tile(lots, lot, pixels, at),
   )
   prove every i, tile in tiles {
-    swatches.error_of_tile(lots, tile.id(), pixels, positions[i].id())
-      == color.squared_distance(tile.color(), positions[i].color())
+    color_error.error_of_tile(lots, tile.id(), pixels, positions[i].id())
+      == color_error.squared_distance(tile.color(), positions[i].color())
   }
 }
 
@@ -196,8 +196,8 @@ proof fn wall_is_best(
       wall_has_the_error(other, tiles_at(other, positions, lots), positions, lots, pixels, fixed)
 
       // The pins add the same error to both walls.
-      prove color.wall_error(tiles, positions)
-        <= color.wall_error(tiles_at(other, positions, lots), positions)
+      prove color_error.wall_error(tiles, positions)
+        <= color_error.wall_error(tiles_at(other, positions, lots), positions)
     }
   }
 }
