@@ -10,7 +10,7 @@ import parallel
 import random
 import cpu/simd512
 import ./color { Color, Swatch }
-import ./color_error { squared_distance, wall_error }
+import ./color_error { arrays_error, squared_distance }
 import ./palette { Palette, are_counts_of, chunk_size, colors_in, count_in }
 import ./piles { Piles }
 import ./sharing { Sharing }
@@ -48,7 +48,9 @@ pub spec fn has_least_error(tiles: [Swatch], positions: [Swatch]) -> Bool {
   opaque
 
   every other: List<Swatch> {
-    if is_permutation(other, tiles) { wall_error(tiles, positions) <= wall_error(other, positions) }
+    if is_permutation(other, tiles) {
+      arrays_error(tiles, positions) <= arrays_error(other, positions)
+    }
   }
 }
 
@@ -68,7 +70,7 @@ inline fn nearest(glazes: Glazes, shade: Color) -> Int? {
   for number, glaze in glazes {
     invariant are_least_keys(glazes[..number], shade, first, last)
 
-    key = i32(color_error.error_between(glaze, shade)) * most_glazes
+    key = i32(color_error.measure_colors(glaze, shade)) * most_glazes
     first = min(first, key + i32(number))
     last = min(last, key + i32(most_glazes - 1 - number))
   }

@@ -4,7 +4,7 @@ test "the nearest glaze is found, unless there's a tie" (seed: u16, count: u8) {
   spread = each(4, 1024)
   glazes = samples.lots_of_tiles(seed, 1 + count % 64, 200, spread).map(tile => tile.color())
   for position in samples.lots_of_tiles(Int(seed) + 1, 20, 200, spread) {
-    errors = glazes.map(glaze => color_error.error_between(glaze, position.color()))
+    errors = glazes.map(glaze => color_error.measure_colors(glaze, position.color()))
     is_tie = errors.count(error => error == errors.min()) > 1
     expect nearest(glazes, position.color())
       == if is_tie { none } else { errors.find_min_by(x => x) }

@@ -2,7 +2,7 @@
 part proofs/hand_swaps
 
 import ./color { Rgb }
-import ./color_error { picture_error }
+import ./color_error { whole_wall_error }
 import ./layout { Layout, colors_are_their_cells }
 import ./picture { Picture }
 import ./pins { Pins }
@@ -165,7 +165,7 @@ pub fn arrange_and_swap(
     wall.has_every_pin(result.0.tiles, fixed) and result.0.pinned == fixed.pinned
   }
 
-  claim if succeeds { result.1 == picture_error(result.0.tiles, lots, wanted) }
+  claim if succeeds { result.1 == whole_wall_error(result.0.tiles, lots, wanted) }
 
   // Apart from a stock that doesn't match, it only refuses a swap that names something other than
   // a position, or would leave a pin without its tile.
@@ -199,7 +199,7 @@ pub fn arrange_and_swap(
     invariant keeps_pins(usual.tiles, layout, fixed, swaps, i)
 
     // The total is kept up to date from just the two positions that a swap names.
-    invariant error == picture_error(plan.tiles, lots, wanted)
+    invariant error == whole_wall_error(plan.tiles, lots, wanted)
 
     proof error_after_swap(plan.tiles, lots, wanted, first, second)
     before = first.error(plan, lots) + second.error(plan, lots)
@@ -219,5 +219,5 @@ pub fn arrange_and_swap(
 }
 
 fn Spot.error(self, plan: Wall, lots: Stock) -> Int {
-  color_error.tile_error(lots, plan.tiles[@position], @wanted)
+  color_error.measure_placement(lots, plan.tiles[@position], @wanted)
 }

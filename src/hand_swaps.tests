@@ -141,7 +141,7 @@ test "the swaps are made in order on the usual plan, and the error is the finish
   expect (plan.tiles, plan.progress, plan.pinned) == (tiles, usual.progress, usual.pinned)
   errors = List.filled_by(cells.size, at => {
     measured = plain_color.of_rgb(counts[tiles[at]].0)
-    color_error.error_between(measured, plain_color.of_rgb(target.pixels[cells[at]]))
+    color_error.measure_colors(measured, plain_color.of_rgb(target.pixels[cells[at]]))
   })
 
   expect error == errors.sum()

@@ -32,9 +32,9 @@ pub fn Free.is_within_limits(self) -> Bool {
   if Set.of(@positions).size <= 256 { return true }
   var nearest = List<Color>()
   for position in @positions {
-    least = glazes.map(glaze => color_error.error_between(glaze, position)).min()
+    least = glazes.map(glaze => color_error.measure_colors(glaze, position)).min()
     [only] =
-      glazes.filter(glaze => color_error.error_between(glaze, position) == least) else return false
+      glazes.filter(glaze => color_error.measure_colors(glaze, position) == least) else return false
     nearest.push(only)
   }
 
@@ -44,7 +44,7 @@ pub fn Free.is_within_limits(self) -> Bool {
 // It takes each tile and each position by itself, which the program never does.
 pub fn Free.least_error(self) -> Int {
   size = @tiles.size
-  costs = @tiles.flat_map(tile => @positions.map(x => u32(color_error.error_between(tile, x))))
+  costs = @tiles.flat_map(tile => @positions.map(x => u32(color_error.measure_colors(tile, x))))
   chosen = graph.min_cost_assignment(size, size, costs)
   List
     .filled_by(size, tile => {

@@ -2,7 +2,7 @@
 // these swaps.
 import ./blocks { Blocks, block_size }
 import ./color { Swatch }
-import ./color_error { error_between }
+import ./color_error { measure_colors }
 
 pub fn block_count(blocks: Blocks) -> Int {
   blocks.item_count.ceil_div(blocks.strip_size * block_size) * blocks.strip_size
@@ -24,10 +24,10 @@ pub fn members(blocks: Blocks, block: Int) -> List<Int> {
 
 // How much lower the error would be if these two tiles changed places.
 pub fn gain(tiles: [Swatch], positions: [Swatch], first: Int, second: Int) -> Int {
-  error_between(tiles[first].color(), positions[first].color())
-    + error_between(tiles[second].color(), positions[second].color())
-    - error_between(tiles[second].color(), positions[first].color())
-    - error_between(tiles[first].color(), positions[second].color())
+  measure_colors(tiles[first].color(), positions[first].color())
+    + measure_colors(tiles[second].color(), positions[second].color())
+    - measure_colors(tiles[second].color(), positions[first].color())
+    - measure_colors(tiles[first].color(), positions[second].color())
 }
 
 pub fn refine_round(blocks: Blocks, edit tiles: [Swatch], positions: [Swatch]) -> Int {

@@ -5,7 +5,7 @@ part proofs/refine
 import parallel
 import ./blocks { Blocks, Place, Run, Span, block_size, strip_in_first_region }
 import ./color { Swatch }
-import ./color_error { wall_error }
+import ./color_error { arrays_error }
 import ./swaps { Bundle, Row, Stretch, is_improved, lanes }
 
 // A batch is the least work that's worth handing to another core.
@@ -380,7 +380,7 @@ fn refine_round(blocks: Blocks, edit tiles: [Swatch], positions: [Swatch]) -> In
 pub fn refine(edit tiles: [Swatch], positions: [Swatch], rounds: Size) -> Int {
   require tiles.size == positions.size
   claim is_permutation(tiles, old tiles)
-  claim 0 <= result <= wall_error(old tiles, positions) - wall_error(tiles, positions)
+  claim 0 <= result <= arrays_error(old tiles, positions) - arrays_error(tiles, positions)
   claim if rounds == 0 { tiles == old tiles }
 
   if tiles.size < 2 { return 0 }

@@ -1,5 +1,5 @@
 import ./color { Color }
-import ./color_error { total_error }
+import ./color_error { measure_arrays }
 import ./plain_refine
 import ./samples
 import ./split
@@ -39,7 +39,7 @@ test "refining keeps every tile, and each swap lowers the error" (seed: u16, cou
   var tiles = copy stock
   swaps = refine(edit tiles, positions, 5)
   expect samples.by_id(tiles) == stock
-  expect total_error(tiles, positions) <= total_error(stock, positions) - swaps
+  expect measure_arrays(tiles, positions) <= measure_arrays(stock, positions) - swaps
   expect (swaps == 0) == (tiles == stock)
 }
 
@@ -49,9 +49,9 @@ test "every batch of blocks is refined" {
   shade = [Color(0, 512, 512), Color(1000, 512, 512)]
   var tiles = List.filled_by(size, i => shade[i * 2 / size].with_id(0))
   positions = tiles.reversed()
-  before = total_error(tiles, positions)
+  before = measure_arrays(tiles, positions)
   _ = refine(edit tiles, positions, 1)
-  expect total_error(tiles, positions) < before / 30
+  expect measure_arrays(tiles, positions) < before / 30
 }
 
 // The least error of any matching, by trying every subset of tiles on the first few positions.
@@ -64,7 +64,7 @@ fn least_error(tiles: [Swatch], positions: [Swatch]) -> Int {
       next = used | (1 << i)
       if next == used { continue }
       least[next] =
-        min(least[next], least[used] + color_error.error_between(tile.color(), position.color()))
+        min(least[next], least[used] + color_error.measure_colors(tile.color(), position.color()))
     }
   }
 
@@ -78,7 +78,7 @@ test "small walls come within 2% of the best matching, on average" {
     best += least_error(tiles, positions)
     split.match_by_medians(edit tiles, edit positions)
     _ = refine(edit tiles, positions, 12)
-    found += total_error(tiles, positions)
+    found += measure_arrays(tiles, positions)
   }
 
   expect best <= found <= best * 102 / 100

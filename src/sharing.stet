@@ -30,7 +30,7 @@ fn cheapest_flow(supply: Palette, demand: Palette) -> List<List<Size>> {
     for to, glaze in glazes {
       edges.push((from, shades.size + to))
       capacities.push(u32(shade.value))
-      costs.push(u32(color_error.error_between(glaze.key, shade.key)))
+      costs.push(u32(color_error.measure_colors(glaze.key, shade.key)))
     }
   }
 
@@ -53,7 +53,7 @@ fn find_prices(glazes: [Color], shades: [Color], shares: [List<Size>]) -> List<I
   var prices = List.filled(glazes.size, 0)
   for _ in glazes {
     for number, shade in shades {
-      errors = glazes.map(glaze => color_error.error_between(glaze, shade))
+      errors = glazes.map(glaze => color_error.measure_colors(glaze, shade))
       for given, share in shares[number] {
         if share == 0 { continue }
         for other, error in errors {
@@ -71,8 +71,8 @@ pub fn Sharing.has_best_buys(self, glazes: [Color], shades: [Color]) -> Bool {
   @prices.size == glazes.size and @shares.size == shades.size and every number, shade in shades {
     @shares[number].size == glazes.size and every given, glaze in glazes {
       @shares[number][given] == 0 or every other, rival in glazes {
-        i128(@prices[given]) + color_error.error_between(glaze, shade)
-          <= i128(@prices[other]) + color_error.error_between(rival, shade)
+        i128(@prices[given]) + color_error.measure_colors(glaze, shade)
+          <= i128(@prices[other]) + color_error.measure_colors(rival, shade)
       }
     }
   }

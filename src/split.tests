@@ -1,6 +1,6 @@
 import random
 import ./color { Color }
-import ./color_error { total_error }
+import ./color_error { measure_arrays }
 import ./plain_split
 import ./samples
 
@@ -25,13 +25,13 @@ test "both arrays end up in the plain version's order" (seed: u16, extra: u16) {
 test "grays are matched in order of lightness, which is the best there is" (pairs: [(u8, u8)]) {
   var tiles = pairs.map(((level, _)) => Color(level, 512, 512).with_id(0))
   var positions = pairs.map(((_, level)) => Color(level, 512, 512).with_id(0))
-  best = total_error(
+  best = measure_arrays(
     tiles.sorted_by(tile => tile.color().lightness()),
     positions.sorted_by(position => position.color().lightness()),
   )
 
   match_by_medians(edit tiles, edit positions)
-  expect total_error(tiles, positions) == best
+  expect measure_arrays(tiles, positions) == best
 }
 
 test "a picture is rebuilt exactly from its own shuffled pixels" {
@@ -39,7 +39,7 @@ test "a picture is rebuilt exactly from its own shuffled pixels" {
   var tiles = copy positions, rng = random.new(2)
   rng.shuffle(edit tiles)
   match_by_medians(edit tiles, edit positions, smallest_shared: 1 << 13)
-  expect total_error(tiles, positions) == 0
+  expect measure_arrays(tiles, positions) == 0
 }
 
 test "where the picture is flat, two colors are mixed and not banded" {

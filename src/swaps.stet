@@ -12,7 +12,7 @@ part proofs/swaps
 import masks
 import ./blocks { Blocks, Place, Run, Span, block_size, blocks_are_apart }
 import ./color { Swatch }
-import ./color_error { wall_error }
+import ./color_error { arrays_error }
 
 pub const lanes = 16
 
@@ -59,7 +59,7 @@ pub spec fn is_improved(
 ) -> Bool {
   after.size == before.size
     and is_permutation(after, before)
-    and 0 <= swaps <= wall_error(before, positions) - wall_error(after, positions)
+    and 0 <= swaps <= arrays_error(before, positions) - arrays_error(after, positions)
 }
 
 // For proofs, the part of the wall that a bundle's blocks come from. It starts at the place
@@ -540,8 +540,8 @@ spec fn Scene.lowers_error(
   wall = @with_rows(rows)
   @has(number, lane)
     and @has(other, lane)
-    and wall_error(wall.swapped(@index(number, lane), @index(other, lane)), @positions)
-      < wall_error(wall, @positions)
+    and arrays_error(wall.swapped(@index(number, lane), @index(other, lane)), @positions)
+      < arrays_error(wall, @positions)
 }
 
 // In this lane, two items' tiles have changed places, and the rest haven't moved.

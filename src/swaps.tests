@@ -1,5 +1,5 @@
 import ./color { Color }
-import ./color_error { total_error }
+import ./color_error { measure_arrays }
 import ./plain_refine
 import ./samples
 
@@ -8,10 +8,10 @@ import ./samples
 fn plain_improve(edit tiles: [Swatch], positions: [Swatch]) -> Int {
   var made = 0
   for number in 0..tiles.size {
-    var best = number, least = total_error(tiles, positions)
+    var best = number, least = measure_arrays(tiles, positions)
     for other in 0..tiles.size {
       tiles.swap(number, other)
-      error = total_error(tiles, positions)
+      error = measure_arrays(tiles, positions)
       if error < least { (best, least) = (other, error) }
       tiles.swap(number, other)
     }
@@ -53,7 +53,7 @@ test "the vector search makes the swaps that a plain one does" {
 test "a swap is accepted exactly when it lowers the total error" (seed: u16) {
   stock = samples.swatches(seed, 2, 3)
   positions = samples.swatches(Int(seed) + 1, 2, 3)
-  is_better = total_error(stock.reversed(), positions) < total_error(stock, positions)
+  is_better = measure_arrays(stock.reversed(), positions) < measure_arrays(stock, positions)
   expect expect_plain_swaps(stock, positions, 0) == Int(is_better)
 }
 

@@ -5,7 +5,7 @@ part proofs/wall
 import parallel
 import ./bit_list
 import ./color { Rgb, Swatch }
-import ./color_error { picture_error }
+import ./color_error { whole_wall_error }
 import ./exact
 import ./layout { Layout }
 import ./picture { Picture }
@@ -87,7 +87,7 @@ spec fn is_best(tiles: [u32], lots: Stock, pixels: [Rgb], fixed: Pins) -> Bool {
     if other.size == tiles.size
         and is_exactly_the_stock(other, lots)
         and has_every_pin(other, fixed) {
-      picture_error(tiles, lots, pixels) <= picture_error(other, lots, pixels)
+      whole_wall_error(tiles, lots, pixels) <= whole_wall_error(other, lots, pixels)
     }
   }
 }
@@ -116,7 +116,7 @@ pub fn arrange(
 
   // The error that's reported is the wall's, and it fell by at least one for each swap.
   claim if succeeds {
-    result.progress.error_after_refining == picture_error(
+    result.progress.error_after_refining == whole_wall_error(
       result.tiles,
       lots,
       layout.colors_before(old target.pixels, layout.shape.area()),
@@ -145,7 +145,7 @@ pub fn arrange(
 
   // The main arrays leave out the pinned pairs, so splitting and refining can't move those.
   spec pixels = wanted
-  pinned_error = color_error.pinned_error(wanted, lots, fixed)
+  pinned_error = color_error.measure_pins(wanted, lots, fixed)
   var positions = list_positions(wanted, fixed)
   var tiles = swatches.list_tiles(lots, fixed)
   spec (listed_tiles, listed_positions) = (tiles, positions)
@@ -185,7 +185,7 @@ fn match_tiles(
 ) -> Progress {
   require tiles.size == positions.size
   claim is_permutation(tiles, old tiles) and is_permutation(positions, old positions)
-  claim result.error_after_refining == pinned_error + color_error.wall_error(tiles, positions)
+  claim result.error_after_refining == pinned_error + color_error.arrays_error(tiles, positions)
   claim 0 <= result.swaps <= result.error_after_split - result.error_after_refining
   claim if rounds == 0 { result.error_after_split == result.error_after_refining }
   claim if exact.is_within_limits(old tiles, old positions) {
@@ -194,9 +194,9 @@ fn match_tiles(
 
   is_exact = exact.try_match(edit tiles, edit positions)
   if not is_exact { split.match_by_medians(edit tiles, edit positions) }
-  error_after_split = pinned_error + color_error.total_error(tiles, positions)
+  error_after_split = pinned_error + color_error.measure_arrays(tiles, positions)
   swaps = if is_exact { 0 } else { refine.refine(edit tiles, positions, rounds) }
-  error_after_refining = pinned_error + color_error.total_error(tiles, positions)
+  error_after_refining = pinned_error + color_error.measure_arrays(tiles, positions)
   Progress { error_after_split, error_after_refining, swaps }
 }
 

@@ -47,7 +47,7 @@ test "every tile is set once, pins stay, and the error reported is the wall's" (
       pin = expected_pins[row * width + column]
       expect pin == if wall.is_pinned(row * width + column) { lot } else { none }
       wanted = plain_color.of_rgb(target.pixels[row * width + column])
-      error += color_error.error_between(plain_color.of_rgb(lots.record(lot).color()), wanted)
+      error += color_error.measure_colors(plain_color.of_rgb(lots.record(lot).color()), wanted)
     }
   }
 
@@ -76,14 +76,14 @@ fn plain_arrange(lots: Stock, target: Picture, fixed: Pins, rounds: Int) -> (Lis
 
   var tiles = ids.map(id => plain_color.of_rgb(lots.record(id).color()).with_id(id))
   plain_split.match_by_medians(edit tiles[pinned..], edit positions[pinned..])
-  error_after_split = color_error.total_error(tiles, positions)
+  error_after_split = color_error.measure_arrays(tiles, positions)
   swaps = plain_refine.refine(edit tiles[pinned..], positions[pinned..], rounds)
   for i, position in positions { ids[position.id()] = tiles[i].id() }
   (
     ids,
     Progress {
       error_after_split,
-      error_after_refining: color_error.total_error(tiles, positions),
+      error_after_refining: color_error.measure_arrays(tiles, positions),
       swaps,
     },
   )
@@ -313,7 +313,7 @@ fn unrefined(error: Int) -> Progress {
 }
 
 fn error_of_rgb(measured: Rgb, wanted: Rgb) -> Int {
-  color_error.error_between(plain_color.of_rgb(measured), plain_color.of_rgb(wanted))
+  color_error.measure_colors(plain_color.of_rgb(measured), plain_color.of_rgb(wanted))
 }
 
 test "if there are just enough tiles for it, each position gets its nearest color" (seed: u16) {

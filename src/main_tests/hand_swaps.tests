@@ -140,7 +140,7 @@ test "the lists, the preview and the last error are all of the wall after the sw
     expect_previewed(laid, target.shape, palette, "swapped")
     errors = List.filled_by(laid.size, at => {
       measured = plain_color.of_rgb(palette[laid[at].lot])
-      color_error.error_between(measured, plain_color.of_rgb(target.pixels[at]))
+      color_error.measure_colors(measured, plain_color.of_rgb(target.pixels[at]))
     })
 
     typical = (F64(errors.sum()) / F64(laid.size)).sqrt() / 10.0

@@ -58,7 +58,7 @@ test "the saved plan has the stock and the pins that were read, and the error th
         not setting.is_pinned
       }
 
-      error += color_error.error_between(
+      error += color_error.measure_colors(
         plain_color.of_rgb(palette[setting.lot]),
         plain_color.of_rgb(target.pixels[position]),
       )

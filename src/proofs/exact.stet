@@ -70,8 +70,8 @@ spec fn are_in_piles(tiles: [Swatch], places: Piles, glazes: [Color]) -> Bool {
 proof fn priced_error(tiles: [Swatch], positions: [Swatch], price: fn(Swatch) -> Int) {
   require tiles.size == positions.size
   claim range_list(0, tiles.size)
-      .sum(i => color_error.error_at(tiles[i], positions[i]) + price(tiles[i]))
-    == wall_error(tiles, positions) + tiles.sum(price)
+      .sum(i => color_error.pair_error(tiles[i], positions[i]) + price(tiles[i]))
+    == arrays_error(tiles, positions) + tiles.sum(price)
 }
 
 // Any order of the tiles pays the same in prices. So if no position could get a tile for less, in
@@ -80,23 +80,25 @@ proof fn best_buys_are_best(tiles: [Swatch], positions: [Swatch], price: fn(Swat
   require tiles.size == positions.size
   require every i, position in positions {
     every rival in tiles {
-      color_error.error_at(tiles[i], position) + price(tiles[i])
-        <= color_error.error_at(rival, position) + price(rival)
+      color_error.pair_error(tiles[i], position) + price(tiles[i])
+        <= color_error.pair_error(rival, position) + price(rival)
     }
   }
 
   claim has_least_error(tiles, positions)
 
   prove every other: List<Swatch> {
-    if is_permutation(other, tiles) { wall_error(tiles, positions) <= wall_error(other, positions) }
+    if is_permutation(other, tiles) {
+      arrays_error(tiles, positions) <= arrays_error(other, positions)
+    }
   } by {
     permutation_sum(other, tiles, price)
     priced_error(tiles, positions, price)
     priced_error(other, positions, price)
     sum_le(
       range_list(0, tiles.size),
-      i => color_error.error_at(tiles[i], positions[i]) + price(tiles[i]),
-      i => color_error.error_at(other[i], positions[i]) + price(other[i]),
+      i => color_error.pair_error(tiles[i], positions[i]) + price(tiles[i]),
+      i => color_error.pair_error(other[i], positions[i]) + price(other[i]),
     )
   }
 }

@@ -15,21 +15,21 @@ spec fn are_located(
 }
 
 spec fn Spot.error_with(self, lots: Stock, lot: Int) -> Int {
-  color_error.error_of_tile(lots, lot, [@wanted], 0)
+  color_error.placement_error(lots, lot, [@wanted], 0)
 }
 
 proof fn error_after_replacing(tiles: [u32], lots: Stock, wanted: [Rgb], spot: Spot, lot: u32) {
   require spot.position < tiles.size, wanted.get(spot.position) == spot.wanted
 
   spec replaced = tiles.with_item_at(spot.position, lot)
-  claim picture_error(replaced, lots, wanted) - spot.error_with(lots, lot)
-    == picture_error(tiles, lots, wanted) - spot.error_with(lots, tiles[spot.position])
+  claim whole_wall_error(replaced, lots, wanted) - spot.error_with(lots, lot)
+    == whole_wall_error(tiles, lots, wanted) - spot.error_with(lots, tiles[spot.position])
 
   sum_differs_at(
     range_list(0, tiles.size),
     spot.position,
-    at => color_error.error_of_tile(lots, replaced[at], wanted, at),
-    at => color_error.error_of_tile(lots, tiles[at], wanted, at),
+    at => color_error.placement_error(lots, replaced[at], wanted, at),
+    at => color_error.placement_error(lots, tiles[at], wanted, at),
   )
 }
 
@@ -39,8 +39,8 @@ proof fn error_after_swap(tiles: [u32], lots: Stock, wanted: [Rgb], first: Spot,
   require second.position < tiles.size, wanted.get(second.position) == second.wanted
 
   spec (one, other) = (tiles[first.position], tiles[second.position])
-  claim picture_error(tiles.swapped(first.position, second.position), lots, wanted)
-    == picture_error(tiles, lots, wanted)
+  claim whole_wall_error(tiles.swapped(first.position, second.position), lots, wanted)
+    == whole_wall_error(tiles, lots, wanted)
       + first.error_with(lots, other)
       + second.error_with(lots, one)
       - first.error_with(lots, one)

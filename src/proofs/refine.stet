@@ -88,7 +88,7 @@ spec fn rotated(items: [Swatch], turn: Int) -> [Swatch] {
 
 proof fn error_when_rotated(tiles: [Swatch], wanted: [Swatch], turn: Int) {
   require 0 <= turn <= tiles.size == wanted.size
-  claim wall_error(rotated(tiles, turn), rotated(wanted, turn)) == wall_error(tiles, wanted)
+  claim arrays_error(rotated(tiles, turn), rotated(wanted, turn)) == arrays_error(tiles, wanted)
   claim is_permutation(rotated(tiles, turn), tiles)
 
   color_error.error_adds_up(tiles, wanted, turn, tiles.size)
@@ -149,8 +149,8 @@ proof fn merged_errors(
 ) {
   require is_merged(both, first, second, before), 0 <= end <= both.size == wanted.size
   decreases end
-  claim wall_error(both[..end], wanted[..end]) + wall_error(before[..end], wanted[..end])
-    == wall_error(first[..end], wanted[..end]) + wall_error(second[..end], wanted[..end])
+  claim arrays_error(both[..end], wanted[..end]) + arrays_error(before[..end], wanted[..end])
+    == arrays_error(first[..end], wanted[..end]) + arrays_error(second[..end], wanted[..end])
 
   if end > 0 { merged_errors(both, first, second, before, wanted, end - 1) }
 }

@@ -79,19 +79,19 @@ proof fn wall_has_the_error(
   require wall_order.is_placed(wall, tiles, positions, fixed)
   require swatches.are_the_free_tiles(tiles, lots, fixed),
     swatches.are_the_free_positions(positions, pixels, fixed)
-  claim picture_error(wall, lots, pixels)
-    == color_error.error_at_pins(pixels, lots, fixed, 0, fixed.position_count)
-      + color_error.wall_error(tiles, positions)
+  claim whole_wall_error(wall, lots, pixels)
+    == color_error.pins_error(pixels, lots, fixed, 0, fixed.position_count)
+      + color_error.arrays_error(tiles, positions)
 
   sum_over_wall(
     wall,
     tiles,
     positions,
     fixed,
-    (lot, at) => color_error.error_of_tile(lots, lot, pixels, at),
+    (lot, at) => color_error.placement_error(lots, lot, pixels, at),
   )
   prove every i, tile in tiles {
-    color_error.error_of_tile(lots, tile.id(), pixels, positions[i].id())
+    color_error.placement_error(lots, tile.id(), pixels, positions[i].id())
       == color_error.squared_distance(tile.color(), positions[i].color())
   }
 }
@@ -188,7 +188,7 @@ proof fn wall_is_best(
       if other.size == wall.size
           and is_exactly_the_stock(other, lots)
           and has_every_pin(other, fixed) {
-        picture_error(wall, lots, pixels) <= picture_error(other, lots, pixels)
+        whole_wall_error(wall, lots, pixels) <= whole_wall_error(other, lots, pixels)
       }
     } by {
       wall_has_the_free_tiles(other, positions, lots, fixed)
@@ -196,8 +196,8 @@ proof fn wall_is_best(
       wall_has_the_error(other, tiles_at(other, positions, lots), positions, lots, pixels, fixed)
 
       // The pins add the same error to both walls.
-      prove color_error.wall_error(tiles, positions)
-        <= color_error.wall_error(tiles_at(other, positions, lots), positions)
+      prove color_error.arrays_error(tiles, positions)
+        <= color_error.arrays_error(tiles_at(other, positions, lots), positions)
     }
   }
 }
