@@ -5,9 +5,9 @@ import ./color { Rgb }
 import ./color_error { whole_wall_error }
 import ./layout { Layout, colors_are_their_cells }
 import ./picture { Picture }
-import ./pins { Pins }
+import ./pins { Pins, has_every_pin, is_kept }
 import ./problem
-import ./stock { Stock }
+import ./stock { Stock, is_exactly_the_stock }
 import ./wall { Wall }
 
 // Both count from 1, as in the lists. It may be off the wall.
@@ -128,7 +128,7 @@ spec fn keeps_pins(
   count: Int,
 ) -> Bool {
   every i in 0..count {
-    wall.has_every_pin(after_swaps(tiles, layout, swaps, i + 1), fixed)
+    has_every_pin(after_swaps(tiles, layout, swaps, i + 1), fixed)
   }
 }
 
@@ -158,11 +158,11 @@ pub fn arrange_and_swap(
 
   // No swap loses a tile or moves a pin, and the error is the finished wall's.
   claim if succeeds {
-    result.0.layout == layout and wall.is_exactly_the_stock(result.0.tiles, lots)
+    result.0.layout == layout and is_exactly_the_stock(result.0.tiles, lots)
   }
 
   claim if succeeds {
-    wall.has_every_pin(result.0.tiles, fixed) and result.0.pinned == fixed.pinned
+    has_every_pin(result.0.tiles, fixed) and result.0.pinned == fixed.pinned
   }
 
   claim if succeeds { result.1 == whole_wall_error(result.0.tiles, lots, wanted) }
@@ -205,8 +205,7 @@ pub fn arrange_and_swap(
     before = first.error(plan, lots) + second.error(plan, lots)
     if not plan.try_swap(first.position, second.position) {
       spec moved = after_swaps(usual.tiles, layout, swaps, i + 1)
-      prove not (wall.is_kept(moved, fixed, first.position)
-        and wall.is_kept(moved, fixed, second.position))
+      prove not (is_kept(moved, fixed, first.position) and is_kept(moved, fixed, second.position))
       swaps[i].refuse("it would move a pinned tile")
     }
 

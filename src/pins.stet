@@ -55,6 +55,16 @@ pub spec fn Pins.are_for(self, lots: Stock, position_count: Int) -> Bool {
     and every lot, count in lots.all_counts() { @used.tiles_of(lot) <= count }
 }
 
+// Any tile that's pinned at this position is there. `tiles` has the lot at each position.
+pub spec fn is_kept(tiles: [u32], fixed: Pins, position: Int) -> Bool {
+  fixed.pin_at(position) == -1
+    or (0 <= position < tiles.size and tiles[position] == fixed.pin_at(position))
+}
+
+pub spec fn has_every_pin(tiles: [u32], fixed: Pins) -> Bool {
+  every position in 0..fixed.position_count { is_kept(tiles, fixed, position) }
+}
+
 pub fn Pins.new(lots: Stock, position_count: Size) -> Pins {
   claim result.are_for(lots, position_count)
   claim every position in 0..position_count { result.pin_at(position) == -1 }

@@ -135,6 +135,13 @@ pub spec fn Stock.all_counts(self) -> [u32] {
   if @counts.is_empty() { range_list(0, @lot_count).map(_ => u32(1)) } else { @counts }
 }
 
+// Each lot has as many tiles among these as it has in the stock, and there are no others.
+pub spec fn is_exactly_the_stock(tiles: [u32], lots: Stock) -> Bool {
+  (every tile in tiles { tile < lots.lot_count }) and every lot in 0..lots.lot_count {
+    tiles.count(tile => tile == lot) == lots.all_counts()[lot]
+  }
+}
+
 pub fn Stock.new(has_count_column: Bool = true) -> Stock { Stock { has_count_column } }
 
 pub fn Stock.add(edit self, name: Str, measured: Rgb, count: u32) {

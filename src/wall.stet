@@ -9,10 +9,10 @@ import ./color_error { whole_wall_error }
 import ./exact
 import ./layout { Layout }
 import ./picture { Picture }
-import ./pins { Pins, page_size }
+import ./pins { Pins, has_every_pin, is_kept, page_size }
 import ./refine
 import ./split
-import ./stock { Stock }
+import ./stock { Stock, is_exactly_the_stock }
 import ./swatches
 import ./tally { Tally }
 import ./wall_order
@@ -55,23 +55,6 @@ pub fn Wall.try_swap(edit self, first: Size, second: Size) -> Bool {
   if @tiles[first] != @tiles[second] and (@is_pinned(first) or @is_pinned(second)) { return false }
   @tiles.swap(first, second)
   true
-}
-
-// Each lot has as many tiles among these as it has in the stock, and there are no others.
-pub spec fn is_exactly_the_stock(tiles: [u32], lots: Stock) -> Bool {
-  (every tile in tiles { tile < lots.lot_count }) and every lot in 0..lots.lot_count {
-    tiles.count(tile => tile == lot) == lots.all_counts()[lot]
-  }
-}
-
-// Any tile that's pinned at this position is there.
-pub spec fn is_kept(tiles: [u32], fixed: Pins, position: Int) -> Bool {
-  fixed.pin_at(position) == -1
-    or (0 <= position < tiles.size and tiles[position] == fixed.pin_at(position))
-}
-
-pub spec fn has_every_pin(tiles: [u32], fixed: Pins) -> Bool {
-  every position in 0..fixed.position_count { is_kept(tiles, fixed, position) }
 }
 
 // The limits are on the tiles and the positions that aren't pinned.

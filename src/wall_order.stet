@@ -8,7 +8,7 @@ part proofs/wall_order
 import parallel
 import ./bit_list
 import ./color { Swatch }
-import ./pins { Pins, page_size }
+import ./pins { Pins, has_every_pin, page_size }
 
 const chunk_size = 1 << 15
 const most_sections = 128
@@ -143,7 +143,7 @@ fn collect_section(
   proved require section < most_sections
     and first % page_size == 0
     and first + part.size <= wall.size
-  proved require wall.size == fixed.position_count and has_pins(wall, fixed)
+  proved require wall.size == fixed.position_count and has_every_pin(wall, fixed)
   proved require has_pairs_for(pairs, starts, section, first, first + part.size, wall, fixed)
   claim every i, lot in part { lot == wall[first + i] }
 
@@ -176,14 +176,8 @@ fn collect_section(
 pub spec fn is_placed(wall: [u32], tiles: [Swatch], positions: [Swatch], fixed: Pins) -> Bool {
   wall.size == fixed.position_count
     and tiles.size == positions.size
-    and has_pins(wall, fixed)
+    and has_every_pin(wall, fixed)
     and every i, position in positions { wall.get(position.id()) == tiles[i].id() }
-}
-
-pub spec fn has_pins(wall: [u32], fixed: Pins) -> Bool {
-  every position, lot in wall {
-    fixed.pin_at(position) == -1 or lot == fixed.pin_at(position)
-  }
 }
 
 // The positions' memory is free again before the result takes any.
