@@ -3,6 +3,7 @@ part proofs/hand_swaps
 
 import ./color { Rgb }
 import ./color_error { whole_wall_error }
+import ./final_check
 import ./layout { Layout, colors_are_their_cells }
 import ./picture { Picture }
 import ./pins { Pins, has_every_pin, is_kept }
@@ -213,7 +214,7 @@ pub fn arrange_and_swap(
   }
 
   proof others_stay(usual.tiles, layout, swaps, swaps.size)
-  if not swaps.is_empty() { wall.check_wall(plan.tiles, lots, fixed) }
+  if not swaps.is_empty() { final_check.check_wall(plan.tiles, lots, fixed) }
   (plan, error)
 }
 
