@@ -45,7 +45,7 @@ test "a long list with awkward names reads back as the wall has it" {
   expect written.size > flush_size and rows.size == 1 + 48 * 59
   for i, cells in rows[1..] {
     (row, column) = (i / 59, i % 59)
-    tile: List<Text> = if plan.row(row + 2)[column + 1] == 0 {
+    tile: List<Text> = if plan.tiles[(row + 2) * 60 + column + 1] == 0 {
       ["blue, \"deep\"", "#0000aa", "no"]
     } else {
       ["grès", "#c0b0a0", "no"]

@@ -34,12 +34,6 @@ pub type Wall {
 }
   claim @tiles.size == @layout.position_count
 
-// The tiles in a row, which counts from 0.
-pub fn Wall.row(self, row: Size) -> [u32] {
-  width = @layout.shape.width
-  @tiles[@layout.positions_before(row * width)..@layout.positions_before((row + 1) * width)]
-}
-
 pub inline fn Wall.is_pinned(self, position: Size) -> Bool { bit_list.is_set(@pinned, position) }
 
 // Returns false, and changes nothing, if that would put another tile at a pin.
@@ -148,6 +142,8 @@ fn list_positions(take wanted: List<Rgb>, fixed: Pins) -> List<Swatch> {
   swatches.list_positions(wanted, fixed)
 }
 
+// Matches the main arrays exactly if they're within the limits, and otherwise splits and refines
+// them.
 fn match_tiles(
   edit tiles: [Swatch],
   edit positions: [Swatch],
@@ -163,10 +159,14 @@ fn match_tiles(
     exact.has_least_error(tiles, positions) and result.is_unrefined()
   }
 
-  is_exact = exact.try_match(edit tiles, edit positions)
-  if not is_exact { split.match_by_medians(edit tiles, edit positions) }
+  if exact.try_match(edit tiles, edit positions) {
+    least = pinned_error + color_error.measure_arrays(tiles, positions)
+    return Progress { error_after_split: least, error_after_refining: least, swaps: 0 }
+  }
+
+  split.match_by_medians(edit tiles, edit positions)
   error_after_split = pinned_error + color_error.measure_arrays(tiles, positions)
-  swaps = if is_exact { 0 } else { refine.refine(edit tiles, positions, rounds) }
+  swaps = refine.refine(edit tiles, positions, rounds)
   error_after_refining = pinned_error + color_error.measure_arrays(tiles, positions)
   Progress { error_after_split, error_after_refining, swaps }
 }

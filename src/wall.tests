@@ -42,7 +42,7 @@ test "every tile is set once, pins stay, and the error reported is the wall's" (
   var used = [0; 5], error = 0
   for row in 0..height {
     for column in 0..width {
-      lot = wall.row(row)[column]
+      lot = wall.tiles[row * width + column]
       used[lot] += 1
       pin = expected_pins[row * width + column]
       expect pin == if wall.is_pinned(row * width + column) { lot } else { none }
