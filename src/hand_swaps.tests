@@ -1,7 +1,6 @@
 import random
-import ./color
 import ./picture { Shape }
-import ./plain_color
+import ./plain_error
 import ./problem { Problem }
 import ./samples
 
@@ -139,10 +138,6 @@ test "the swaps are made in order on the usual plan, and the error is the finish
 
   (plan, error) = arrange_and_swap(lots, layout, target, fixed, 2, swaps)
   expect (plan.tiles, plan.progress, plan.pinned) == (tiles, usual.progress, usual.pinned)
-  errors = List.filled_by(cells.size, at => {
-    measured = plain_color.of_rgb(counts[tiles[at]].0)
-    color_error.measure_colors(measured, plain_color.of_rgb(target.pixels[cells[at]]))
-  })
-
-  expect error == errors.sum()
+  measured = tiles.map(lot => counts[lot].0)
+  expect error == plain_error.of_wall(measured, cells.map(cell => target.pixels[cell]))
 }

@@ -2,6 +2,7 @@ import random
 import ./color { Rgb }
 import ./picture { Shape }
 import ./plain_color
+import ./plain_error
 import ./plain_limits { Free }
 import ./plain_refine
 import ./plain_split
@@ -22,6 +23,10 @@ fn random_stock(seed: Int, size: Int, color_count: Int = 5) -> Stock {
   samples.stock_of(lots)
 }
 
+fn laid_colors(wall: Wall, lots: Stock) -> List<Rgb> {
+  wall.tiles.map(lot => lots.record(lot).color())
+}
+
 test "every tile is set once, pins stay, and the error reported is the wall's" (
   seed: u16,
   across: Small,
@@ -39,19 +44,14 @@ test "every tile is set once, pins stay, and the error reported is the wall's" (
   }
 
   wall = arrange(lots, Layout.full(target.shape), target, fixed, 4)
-  var used = [0; 5], error = 0
-  for row in 0..height {
-    for column in 0..width {
-      lot = wall.tiles[row * width + column]
-      used[lot] += 1
-      pin = expected_pins[row * width + column]
-      expect pin == if wall.is_pinned(row * width + column) { lot } else { none }
-      wanted = plain_color.of_rgb(target.pixels[row * width + column])
-      error += color_error.measure_colors(plain_color.of_rgb(lots.record(lot).color()), wanted)
-    }
+  var used = [0; 5]
+  for position, lot in wall.tiles {
+    used[lot] += 1
+    expect expected_pins[position] == if wall.is_pinned(position) { lot } else { none }
   }
 
   expect used == List.filled_by(5, lot => Int(lots.count(u32(lot))))
+  error = plain_error.of_wall(laid_colors(wall, lots), target.pixels)
   expect error == wall.progress.error_after_refining <= wall.progress.error_after_split
 }
 
@@ -89,6 +89,10 @@ fn plain_arrange(lots: Stock, target: Picture, fixed: Pins, rounds: Int) -> (Lis
   )
 }
 
+fn unrefined(error: Int) -> Progress {
+  Progress { error_after_split: error, error_after_refining: error, swaps: 0 }
+}
+
 // Within the limits, it has the least error before any refining. Otherwise it's the plain
 // version's.
 fn expect_planned(wall: Wall, lots: Stock, target: Picture, fixed: Pins, rounds: Int) {
@@ -98,15 +102,15 @@ fn expect_planned(wall: Wall, lots: Stock, target: Picture, fixed: Pins, rounds:
     return
   }
 
-  var least = free.least_error(), error = 0
+  var least = free.least_error()
   for position, pixel in target.pixels {
-    error += error_of_rgb(lots.record(wall.tiles[position]).color(), pixel)
     if fixed.lot_at(position) is some(lot) {
-      least += error_of_rgb(lots.record(lot).color(), pixel)
+      least += plain_error.between(lots.record(lot).color(), pixel)
     }
   }
 
-  expect error == least and wall.progress == unrefined(least)
+  expect plain_error.of_wall(laid_colors(wall, lots), target.pixels) == least
+  expect wall.progress == unrefined(least)
 }
 
 test "the wall is the plain version's" (seed: u16, width: Small, height: Small, pin_count: u16) {
@@ -286,14 +290,6 @@ fn arrange_beside_pins(seed: Int, free_lots: [(Rgb, u32)], pixels: [Rgb], rounds
   arrange(lots, Layout.full(target.shape), target, fixed, rounds)
 }
 
-fn unrefined(error: Int) -> Progress {
-  Progress { error_after_split: error, error_after_refining: error, swaps: 0 }
-}
-
-fn error_of_rgb(measured: Rgb, wanted: Rgb) -> Int {
-  color_error.measure_colors(plain_color.of_rgb(measured), plain_color.of_rgb(wanted))
-}
-
 test "if there are just enough tiles for it, each position gets its nearest color" (seed: u16) {
   var rng = random.new(seed)
   glazes = samples.noise(Int(seed) + 1, each(1 + rng.below(8), 64), 1).pixels
@@ -301,7 +297,7 @@ test "if there are just enough tiles for it, each position gets its nearest colo
   var pixels = List<Rgb>(), least_errors = List<Int>()
   longest_run = each(1, 12)
   for wanted in samples.noise(Int(seed) + 2, 1 + rng.below(600 / longest_run), 1).pixels {
-    errors = glazes.map(measured => error_of_rgb(measured, wanted))
+    errors = glazes.map(measured => plain_error.between(measured, wanted))
     least = errors.min() else panic("there's a glaze")
     if errors.count(error => error == least) > 1 { continue }
     for _ in 0..1 + rng.below(longest_run) {
@@ -312,7 +308,7 @@ test "if there are just enough tiles for it, each position gets its nearest colo
   }
 
   wall = arrange_beside_pins(seed, lots, pixels, rng.below(3))
-  expect List.filled_by(pixels.size, at => error_of_rgb(lots[wall.tiles[at]].0, pixels[at]))
+  expect List.filled_by(pixels.size, at => plain_error.between(lots[wall.tiles[at]].0, pixels[at]))
     == least_errors
   expect wall.progress == unrefined(least_errors.sum())
 }

@@ -2,16 +2,15 @@
 import random
 import server/scenarios { CommandResult, read_file, run_command, write_file }
 import ../color { Rgb }
-import ../color_error
 import ../main {
   expect_no_plan, failure, setting_list, summary, with_tool, with_wall, write_black_and_white,
   write_drawing, write_picture, write_pins, write_stock,
 }
 import ../picture { Shape }
-import ../plain_color
 import ../samples { drawing_of, grays, picture_of }
 import ./read_back {
-  Setting, Small, each_size, expect_previewed, read_lists, sample_names, write_inputs,
+  Setting, Small, each_size, expect_previewed, printed_error, read_lists, sample_names,
+  write_inputs,
 }
 
 const five_tiles = "coal,#18161a\nbrick,#b03428\nmoss,#54a048\nnavy,#203096\nstraw,#e2cc60\n"
@@ -138,13 +137,8 @@ test "the lists, the preview and the last error are all of the wall after the sw
     outcome = run_command(command.replace("plan", "swapped") + options)
     expect read_lists(target.shape, panel, palette, "swapped") == laid
     expect_previewed(laid, target.shape, palette, "swapped")
-    errors = List.filled_by(laid.size, at => {
-      measured = plain_color.of_rgb(palette[laid[at].lot])
-      color_error.measure_colors(measured, plain_color.of_rgb(target.pixels[at]))
-    })
-
-    typical = (F64(errors.sum()) / F64(laid.size)).sqrt() / 10.0
+    error = printed_error(laid, palette, target)
     noun = if swap_count == 1 { "swap" } else { "swaps" }
-    expect outcome == with_last_line(usual, "{swap_count} {noun} by hand: {typical.to_fixed(2)}")
+    expect outcome == with_last_line(usual, "{swap_count} {noun} by hand: {error}")
   })
 }

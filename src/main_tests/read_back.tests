@@ -4,6 +4,7 @@ import server/scenarios { read_file, read_file_bytes }
 import ../color { Rgb }
 import ../main { write_picture, write_pins, write_stock }
 import ../picture { Picture, Shape }
+import ../plain_error
 import ../png_reader
 
 pub type Small = Int where 1 <= it <= 5
@@ -75,4 +76,10 @@ pub fn expect_previewed(laid: [Setting], shape: Shape, palette: [Rgb], out: Str 
     is_grout = y % 24 == 23 or x % 24 == 23
     if is_grout { u32(0x46423e) } else { palette[laid[y / 24 * shape.width + x / 24].lot] }
   })
+}
+
+// This wall's error, as the summary should give it.
+pub fn printed_error(laid: [Setting], palette: [Rgb], target: Picture) -> Text {
+  total = plain_error.of_wall(laid.map(setting => palette[setting.lot]), target.pixels)
+  ((F64(total) / F64(laid.size)).sqrt() / 10.0).to_fixed(2)
 }

@@ -2,13 +2,12 @@
 import random
 import server/scenarios { check_all_or_nothing, check_concurrent, read_file, run_command }
 import ../color { Rgb }
-import ../color_error
 import ../main { failure, setting_list, stock_file, summary, with_tool }
 import ../picture { Shape }
-import ../plain_color
 import ../samples
 import ./read_back {
-  Setting, Small, each_size, expect_previewed, read_lists, sample_names, write_inputs,
+  Setting, Small, each_size, expect_previewed, printed_error, read_lists, sample_names,
+  write_inputs,
 }
 
 test "it writes a setting list for each panel" with scenarios {
@@ -50,22 +49,15 @@ test "the saved plan has the stock and the pins that were read, and the error th
     expect laid.map(x => x.lot).sorted() == example.map(x => x.lot).sorted()
     expect_previewed(laid, target.shape, palette)
 
-    var error = 0
     for position, setting in laid {
       expect if example[position].is_pinned {
         setting == example[position]
       } else {
         not setting.is_pinned
       }
-
-      error += color_error.measure_colors(
-        plain_color.of_rgb(palette[setting.lot]),
-        plain_color.of_rgb(target.pixels[position]),
-      )
     }
 
-    typical = (F64(error) / F64(width * height)).sqrt() / 10.0
-    expect outcome.stdout.ends_with(": {typical.to_fixed(2)}\n")
+    expect outcome.stdout.ends_with(": {printed_error(laid, palette, target)}\n")
   })
 }
 
