@@ -104,8 +104,7 @@ test "the swaps are made in order on the usual plan, and the error is the finish
   down: Small,
   wishes: [(u8, u8)],
 ) {
-  // Only a larger wall has enough colors to be split and refined.
-  (width, height) = each((across, down), (across + 30, down + 30))
+  (width, height) = samples.each_size(across, down, has_openings: true)
   var rng = random.new(seed)
   drawing = samples.drawing(seed, width, height)
   (layout, target) = (Layout.of_drawing(drawing), samples.noise(Int(seed) + 1, width, height))
@@ -113,11 +112,7 @@ test "the swaps are made in order on the usual plan, and the error is the finish
   var counts = List<(Rgb, u32)>.filled_by(1 + rng.below(20), _ => (u32(rng.below(1 << 24)), 0))
   for _ in cells { counts[rng.below(counts.size)].1 += 1 }
   lots = samples.stock_of(counts)
-  var fixed = Pins(lots, cells.size)
-  for _ in 0..rng.below(cells.size) {
-    fixed.add(lots, u32(rng.below(cells.size)), u32(rng.below(counts.size))) catch _ { continue }
-  }
-
+  fixed = samples.random_pins(lots, rng.below(cells.size), edit rng)
   usual = wall.arrange(lots, layout, target, fixed, 2)
   names = cells.map(cell => "{cell / width + 1},{cell % width + 1}")
   var tiles = copy usual.tiles, swaps = List<HandSwap>()

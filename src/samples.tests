@@ -3,6 +3,7 @@ import random
 import ./color { Color, Rgb, Swatch }
 import ./layout { Layout }
 import ./picture { Picture, Shape }
+import ./pins { Pins }
 import ./plain_color
 import ./stock { Stock }
 
@@ -20,6 +21,25 @@ pub fn stock_of(lots: [(Rgb, u32)]) -> Stock {
   var result = Stock()
   for i, (measured, count) in lots { result.add("t{i}", measured, count) }
   result
+}
+
+// Draws this many pins for a wall that the stock matches, and leaves out any that are refused.
+pub fn random_pins(lots: Stock, tries: Int, edit rng: random.Rng) -> Pins {
+  var fixed = Pins(lots, lots.tile_count)
+  for _ in 0..tries {
+    (position, lot) = (rng.below(lots.tile_count), rng.below(lots.lot_count))
+    fixed.add(lots, u32(position), u32(lot)) catch _ { continue }
+  }
+
+  fixed
+}
+
+// A small wall has few colors, so it's matched exactly. This tries the given width and height, and
+// then a wall with enough positions for `noise` to put it beyond the limits, so that it's split and
+// refined. That takes more cells if many may be openings.
+pub fn each_size(width: Int, height: Int, has_openings: Bool = false) -> (Int, Int) {
+  margin = each(0, if has_openings { 40 } else { 21 })
+  (width + margin, height + margin)
 }
 
 // Returns a picture that's this wide, from its pixels row by row.

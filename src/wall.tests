@@ -10,10 +10,6 @@ import ./samples
 
 type Small = Int where 1 <= it <= 12
 
-// A small wall has few colors, so it's matched exactly. With this many more rows and columns of
-// noise, it's split and refined.
-const margin = 20
-
 // Shares out this many tiles among five lots, at random. Some lots may be of one color.
 fn random_stock(seed: Int, size: Int, color_count: Int = 5) -> Stock {
   var rng = random.new(seed)
@@ -33,7 +29,7 @@ test "every tile is set once, pins stay, and the error reported is the wall's" (
   down: Small,
   wishes: [(u8, u8)],
 ) {
-  (width, height) = each((across, down), (across + margin, down + margin))
+  (width, height) = samples.each_size(across, down)
   lots = random_stock(seed, width * height)
   target = samples.noise(Int(seed) + 1, width, height)
   var fixed = Pins(lots, width * height), expected_pins = List<u32?>.filled(width * height, none)
@@ -113,18 +109,14 @@ fn expect_planned(wall: Wall, lots: Stock, target: Picture, fixed: Pins, rounds:
   expect wall.progress == unrefined(least)
 }
 
-test "the wall is the plain version's" (seed: u16, width: Small, height: Small, pin_count: u16) {
+test "the wall is the plain version's" (seed: u16, across: Small, down: Small, pin_count: u16) {
   var rng = random.new(seed)
-  columns = width * 5 + each(0, 400 / height)
-  size = columns * height
+  (width, height) = samples.each_size(across * 5, down)
+  size = width * height
   singles = List<(Rgb, u32)>.filled_by(size, _ => (u32(rng.below(1 << 24)) & 0xe0e0c0, 1))
   lots = if each(true, false) { samples.stock_of(singles) } else { random_stock(seed, size) }
-  target = samples.noise(Int(seed) + 1, columns, height)
-  var fixed = Pins(lots, size)
-  for _ in 0..Int(pin_count) % (size * 2) {
-    fixed.add(lots, u32(rng.below(size)), u32(rng.below(lots.lot_count))) catch _ { continue }
-  }
-
+  target = samples.noise(Int(seed) + 1, width, height)
+  fixed = samples.random_pins(lots, Int(pin_count) % (size * 2), edit rng)
   wall = arrange(lots, Layout.full(target.shape), target, fixed, 2)
   expect_planned(wall, lots, target, fixed, 2)
 }
@@ -134,7 +126,7 @@ test "a wall with openings is arranged as its positions alone would be" (
   across: Small,
   down: Small,
 ) {
-  (width, height) = each((across, down), (across + 2 * margin, down + 2 * margin))
+  (width, height) = samples.each_size(across, down, has_openings: true)
   (drawing, target) =
     (samples.drawing(seed, width, height), samples.noise(Int(seed) + 1, width, height))
   var pixels = List<Rgb>()
@@ -143,11 +135,8 @@ test "a wall with openings is arranged as its positions alone would be" (
   }
 
   lots = random_stock(seed, pixels.size)
-  var fixed = Pins(lots, pixels.size), rng = random.new(seed)
-  for _ in 0..rng.below(pixels.size) {
-    fixed.add(lots, u32(rng.below(pixels.size)), u32(rng.below(5))) catch _ { continue }
-  }
-
+  var rng = random.new(seed)
+  fixed = samples.random_pins(lots, rng.below(pixels.size), edit rng)
   wall = arrange(lots, Layout.of_drawing(drawing), target, fixed, 2)
   strip = Picture { shape: Shape { width: pixels.size, height: 1 }, pixels }
   alone = arrange(lots, Layout.full(strip.shape), strip, fixed, 2)
@@ -210,11 +199,7 @@ test "on the planned wall, each flat area's tiles are scattered, down and across
   // With noise, five glazes are beyond the limits, and one is every position's nearest.
   (glaze_count, has_noise) = each((5, true), (1 + seed % 2, true), (1 + seed % 5, false))
   lots = random_stock(Int(seed) + 1, size, glaze_count)
-  var fixed = Pins(lots, size)
-  for _ in 0..rng.below(2) * rng.below(size / 2) {
-    fixed.add(lots, u32(rng.below(size)), u32(rng.below(lots.lot_count))) catch _ { continue }
-  }
-
+  fixed = samples.random_pins(lots, rng.below(2) * rng.below(size / 2), edit rng)
   var target = Picture { shape: Shape { width, height }, pixels }
   if has_noise { samples.add_noisy_edge(edit target) }
   wall = arrange(lots, Layout.full(target.shape), target, fixed, rng.below(13))

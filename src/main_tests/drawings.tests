@@ -7,7 +7,7 @@ import ../main {
 import ../picture { Picture, Shape }
 import ../png
 import ../samples { drawing_of, grays, picture_of }
-import ./read_back { Small, each_size }
+import ./read_back { Small }
 
 test "a door gets no tile, and its wall's list works as pins" with scenarios {
   with_tool(() => {
@@ -166,7 +166,7 @@ test "an all-white drawing of the picture's size changes nothing" (
   rows: Small,
 ) with scenarios {
   with_tool(() => {
-    (width, height) = each_size(columns, rows)
+    (width, height) = samples.each_size(columns, rows)
     art = samples.noise(Int(seed) + 1, width, height)
     write_drawn_wall(seed, grays(width, List.filled(width * height, 0xff)))
 
@@ -183,7 +183,7 @@ test "colors that are under openings or cut off change nothing" (
   art_height: Small,
 ) with scenarios {
   with_tool(() => {
-    (width, height) = each_size(columns, rows)
+    (width, height) = samples.each_size(columns, rows, has_openings: true)
     drawing = samples.drawing(seed, width, height)
     write_drawn_wall(seed, drawing)
     art = samples.noise(Int(seed) + 1, art_width * 3, art_height * 3)

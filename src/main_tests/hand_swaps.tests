@@ -9,8 +9,7 @@ import ../main {
 import ../picture { Shape }
 import ../samples { drawing_of, grays, picture_of }
 import ./read_back {
-  Setting, Small, each_size, expect_previewed, printed_error, read_lists, sample_names,
-  write_inputs,
+  Setting, Small, expect_previewed, printed_error, read_lists, sample_names, write_inputs,
 }
 
 const five_tiles = "coal,#18161a\nbrick,#b03428\nmoss,#54a048\nnavy,#203096\nstraw,#e2cc60\n"
@@ -114,7 +113,7 @@ test "the lists, the preview and the last error are all of the wall after the sw
   swap_count: Small,
 ) with scenarios {
   with_tool(() => {
-    (width, height) = each_size(columns, rows)
+    (width, height) = samples.each_size(columns, rows)
     var rng = random.new(seed)
     palette = List<Rgb>.filled_by(sample_names.size, _ => u32(rng.below(1 << 24)))
     target = samples.noise(Int(seed) + 1, width, height)

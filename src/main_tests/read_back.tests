@@ -9,13 +9,6 @@ import ../png_reader
 
 pub type Small = Int where 1 <= it <= 5
 
-// A small wall has few colors, so it's matched exactly. This also tries one that's large enough to
-// be split and refined.
-pub fn each_size(width: Small, height: Small) -> (Int, Int) {
-  margin = each(0, 21)
-  (width + margin, height + margin)
-}
-
 // Each name, and how a CSV file has it.
 pub const sample_names = [
   ("ash", "ash"),

@@ -6,8 +6,7 @@ import ../main { failure, setting_list, stock_file, summary, with_tool }
 import ../picture { Shape }
 import ../samples
 import ./read_back {
-  Setting, Small, each_size, expect_previewed, printed_error, read_lists, sample_names,
-  write_inputs,
+  Setting, Small, expect_previewed, printed_error, read_lists, sample_names, write_inputs,
 }
 
 test "it writes a setting list for each panel" with scenarios {
@@ -33,7 +32,7 @@ test "the saved plan has the stock and the pins that were read, and the error th
   panel_rows: Small,
 ) with scenarios {
   with_tool(() => {
-    (width, height) = each_size(columns, rows)
+    (width, height) = samples.each_size(columns, rows)
     (across, down) = (panel_columns + width / 9, panel_rows + height / 9)
     var rng = random.new(seed)
     palette = List<Rgb>.filled_by(1 + rng.below(sample_names.size), _ => u32(rng.below(1 << 24)))
