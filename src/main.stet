@@ -5,6 +5,7 @@ import cli
 import io
 import system
 import ./color { Rgb }
+import ./failure { Failure, reading }
 import ./hand_swaps { HandSwap }
 import ./layout { Layout }
 import ./names { NameIndex }
@@ -43,32 +44,6 @@ Options is cli.Cli {
   swaps as "--swap ROW,COLUMN:ROW,COLUMN"
 }
 
-table Reason | exit_code: u8 {
-  refused    | 1
-  unreadable | 2
-  not_saved  | 3
-}
-
-type Failure { reason: Reason, message: Text }
-
-fn refused(file: cli.File, problem: Problem) -> Failure {
-  Failure { reason: :refused, message: "{file.text()}: {problem.message}" }
-}
-
-fn unreadable(cause: io.Error) -> Failure {
-  Failure { reason: :unreadable, message: cause.unquoted() }
-}
-
-// Runs `work`, and names the file in any failure.
-fn reading<T: Owned>(file: cli.File, work: fn() -> T fails Problem | io.Error) -> T {
-  work() catch e {
-    fail match e {
-      Problem(found) => refused(file, found)
-      io.Error(cause) => unreadable(cause)
-    }
-  }
-}
-
 fn decode_picture(file: [u8], stand_in: Rgb? = none) -> Picture {
   if file.starts_with(png.signature) { return png_reader.decode(file, stand_in) }
   if file.starts_with(ppm.signature) { return ppm.decode(file) }
@@ -91,12 +66,7 @@ fn read_target(options: Options) -> (Layout, Picture) {
 // Even with no pins, indexing the names checks that each is listed once.
 fn read_pins(options: Options, lots: Stock, layout: Layout) -> Pins {
   index = reading(options.stock, () => NameIndex(lots))
-  pin_files.read_pins(options.pins.map(file => file.path()), lots, index, layout) catch bad {
-    fail match bad.cause {
-      :refused(found) => refused(options.pins[bad.file], found)
-      :unreadable(cause) => unreadable(cause)
-    }
-  }
+  pin_files.read_pins(options.pins, lots, index, layout)
 }
 
 fn describe(mismatch: Mismatch, subject: Str, lots: Stock) -> Text {

@@ -1,26 +1,15 @@
 // Reads files of pins. All cores parse them and look up the tiles, and the pins are added in order.
+import cli
 import cores
 import io
 import ./color
+import ./failure { Failure, reading, refused }
 import ./layout { Layout }
 import ./names { NameIndex }
 import ./pins { Pins }
-import ./problem { Problem, refuse }
+import ./problem { refuse }
 import ./sheet { Column, Piece, Sheet }
 import ./stock { Stock }
-
-// What went wrong, and in which of the files.
-pub data BadFile { file: Size, cause: Cause }
-pub type Cause = refused(Problem) | unreadable(io.Error)
-
-fn in_file<T: Owned>(file: Size, work: fn() -> T fails Problem | io.Error) -> T {
-  work() catch e {
-    fail match e {
-      Problem(found) => BadFile { file, cause: :refused(found) }
-      io.Error(cause) => BadFile { file, cause: :unreadable(cause) }
-    }
-  }
-}
 
 fn columns() -> [Column; 4] {
   [
@@ -72,13 +61,19 @@ inline fn check_color(lots: Stock, lot: u32, cell: [u8]) {
 }
 
 // A piece's pins, up to its first mistake. There may be more places than lots.
-type Found { file: Size, places: List<Place> = [], lots: List<u32> = [], mistake: Cause? = none }
+type Found {
+  file: cli.File,
+  places: List<Place> = [],
+  lots: List<u32> = [],
+  mistake: Failure? = none,
+}
+
 data Place { position: u32, line_number: Size }
 
 const names_at_once = 128
 
 simd fn find_pins(
-  file: Size,
+  file: cli.File,
   piece: Piece<4>,
   lots: Stock,
   names: NameIndex,
@@ -96,7 +91,7 @@ simd fn find_pins(
       bounds.push(text.size)
     }
   }) catch e {
-    found.mistake = :refused(e)
+    found.mistake = refused(file, e)
   }
 
   var named = List<u32>()
@@ -112,7 +107,7 @@ simd fn find_pins(
         check_color(lots, lot, text[starts[2 * i + 1]..starts[2 * i + 2]])
         found.lots.push(lot)
       } catch e {
-        found.mistake = :refused(sheet.on_line(found.places[first + i].line_number, e))
+        found.mistake = refused(file, sheet.on_line(found.places[first + i].line_number, e))
         return found
       }
     }
@@ -130,58 +125,58 @@ fn add_found(edit fixed: Pins, lots: Stock, found: Found) {
   for i, lot in found.lots {
     place = found.places[i]
     fixed.add(lots, place.position, lot) catch e {
-      fail BadFile { file: found.file, cause: :refused(sheet.on_line(place.line_number, e)) }
+      fail refused(found.file, sheet.on_line(place.line_number, e))
     }
   }
 
-  if found.mistake is some(cause) { fail BadFile { file: found.file, cause } }
+  if found.mistake is some(mistake) { fail mistake }
 }
 
 // One core's work at a time. There may be thousands of setting lists, so the cores open those too.
-type Job = piece(file: Size, Piece<4>) | small_files(from: Size, to: Size)
+type Job = piece(file: cli.File, Piece<4>) | small_files(from: Size, to: Size)
 
 // How many of the files have been handed out, and any that's partly read.
 type Source { piece_size: Size, started: Size = 0, current: Sheet<4>? = none }
 
-fn Source.next(edit self, paths: [Path]) -> Job? {
+fn Source.next(edit self, files: [cli.File]) -> Job? {
   loop {
     if edit @current is some(current) {
-      file = @started - 1
-      if in_file(file, () => current.next_piece()) is some(piece) { return :piece(file, piece) }
+      file = files[@started - 1]
+      if reading(file, () => current.next_piece()) is some(piece) { return :piece(file, piece) }
       @current = none
     }
 
     first = @started
     var room = @piece_size
-    while paths.get(@started) is some(path) and regular_size(path) is some(size) and size <= room {
+    while files.get(@started) is some(file) and regular_size(file) is some(size) and size <= room {
       (@started, room) = (@started + 1, room - size)
     }
 
     if @started > first { return :small_files(first, @started) }
-    path = try paths.get(first)
-    @current = in_file(first, () => Sheet(io.reader(path), columns(), @piece_size))
+    file = try files.get(first)
+    @current = reading(file, () => Sheet(io.reader(file.path()), columns(), @piece_size))
     @started += 1
   }
 }
 
 // If the file can't be looked at, opening it will say why.
-fn regular_size(path: Path) -> Int? {
-  stat = try (io.stat(path) catch _ { none })
+fn regular_size(file: cli.File) -> Int? {
+  stat = try (io.stat(file.path()) catch _ { none })
   if stat.kind is :file { stat.size } else { none }
 }
 
-fn Job.run(self, paths: [Path], lots: Stock, names: NameIndex, layout: Layout) -> List<Found> {
+fn Job.run(self, files: [cli.File], lots: Stock, names: NameIndex, layout: Layout) -> List<Found> {
   var found = List<Found>()
   match self {
     :piece(file, piece) => found.push(find_pins(file, piece, lots, names, layout))
-    :small_files(from, to) => for file in from..to {
-      in_file(file, () => {
-        var source = Sheet(io.reader(paths[file]), columns())
+    :small_files(from, to) => for file in files[from..to] {
+      reading(file, () => {
+        var source = Sheet(io.reader(file.path()), columns())
         while source.next_piece() is some(piece) {
           found.push(find_pins(file, piece, lots, names, layout))
         }
-      }) catch bad {
-        found.push(Found { file, mistake: bad.cause })
+      }) catch mistake {
+        found.push(Found { file, mistake })
       }
     }
   }
@@ -190,7 +185,7 @@ fn Job.run(self, paths: [Path], lots: Stock, names: NameIndex, layout: Layout) -
 }
 
 pub fn read_pins(
-  paths: [Path],
+  files: [cli.File],
   lots: Stock,
   names: NameIndex,
   layout: Layout,
@@ -200,10 +195,10 @@ pub fn read_pins(
 
   (fixed, _) = cores.fold_stream(
     Source { piece_size },
-    (edit source) => source.next(paths),
+    (edit source) => source.next(files),
     :in_order,
     Pins(lots, layout.position_count),
-    job => job.run(paths, lots, names, layout),
+    job => job.run(files, lots, names, layout),
     (edit fixed, take found) => {
       for each in found { add_found(edit fixed, lots, each) }
     },

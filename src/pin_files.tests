@@ -1,10 +1,19 @@
 import random
-import system { FakeDisk }
+import system { FakeDisk, FakeEnv }
 import ./color { Rgb }
 import ./picture { Picture, Shape }
 import ./samples
 
 with Fs, Disk, FileInfo, FileControl = FakeDisk.new()
+
+data CommandLine { files: List<cli.File> }
+
+CommandLine is cli.Cli { files as "FILE" }
+
+// A cli.File can only come from a command line.
+fn files_named(arguments: [Text]) -> List<cli.File> {
+  with Env = FakeEnv { arguments, trusts_arguments: true } { cli.given<CommandLine>().files }
+}
 
 fn describe_files(
   files: [Text],
@@ -13,15 +22,14 @@ fn describe_files(
   piece_size: Size,
   header: Str = "row,column,tile",
 ) -> Text {
-  var paths = List<Path>()
   for i, lines in files {
-    paths.push("pins{i}.csv")
     if lines != "missing" { io.save("pins{i}.csv", "{header}\n{lines}") }
   }
 
-  pins = read_pins(paths, lots, NameIndex(lots), layout, piece_size) catch BadFile(bad) {
-    :refused(problem) = bad.cause else return "file {bad.file} is unreadable"
-    return if files.size > 1 { "file {bad.file}: {problem.message}" } else { problem.message }
+  named = files_named(List.filled_by(files.size, i => "pins{i}.csv"))
+  pins = read_pins(named, lots, NameIndex(lots), layout, piece_size) catch Failure(e) {
+    if e.reason is not :refused { return "{e.reason}: {e.message}" }
+    return if files.size > 1 { e.message } else { e.message.trim_prefix("pins0.csv: ") }
   }
 
   var listed = List<Text>()
@@ -71,9 +79,9 @@ test "of several files, the first mistake is reported" {
   (layout, size) = (samples.full_wall(3, 2), each(8, 30, 1000))
   expect describe_files(["1,1,t0", "", "1,1,t0\n2,2,t1"], lots, layout, size) == "0=0 4=1"
   expect describe_files(["1,1,t0", "1,1,t1", "\"", "missing"], lots, layout, size)
-    == "file 1: line 2: \"t0\" is already pinned there"
+    == "pins1.csv: line 2: \"t0\" is already pinned there"
   expect describe_files(["", "", "", "", "missing", "\""], lots, layout, size)
-    == "file 4 is unreadable"
+    == "unreadable: pins4.csv: no such file or folder"
 }
 
 test "many pins are all found, up to a name that isn't in the stock" {
@@ -118,7 +126,7 @@ test "pins are accepted just when each color that's given is the stock's" (seed:
           reason = "\"{given}\" isn't a color such as #1a2b3c"
         }
 
-        if refusal is none { refusal = "file {file}: line {line}: {reason}" }
+        if refusal is none { refusal = "pins{file}.csv: line {line}: {reason}" }
       }
 
       cell = [given, " {given} ", "\"{given}\""][rng.below(3)]
