@@ -70,8 +70,23 @@ type Found {
 
 data Place { position: u32, line_number: Size }
 
-const names_at_once = 128
+// Copies of one column's cells, end to end.
+type Cells { text: List<u8> = [], bounds: List<Size> = [0] }
 
+fn Cells.new(room: Size) -> Cells {
+  var cells = Cells {}
+  cells.text.reserve(room)
+  cells
+}
+
+inline fn Cells.push(edit self, cell: [u8]) {
+  @text.extend(cell)
+  @bounds.push(@text.size)
+}
+
+inline fn Cells.at(self, index: Size) -> [u8] { @text[@bounds[index]..@bounds[index + 1]] }
+
+// It reads all the rows before it looks up their tiles, since that's faster for many names at once.
 simd fn find_pins(
   file: cli.File,
   piece: Piece<4>,
@@ -79,41 +94,41 @@ simd fn find_pins(
   names: NameIndex,
   layout: Layout,
 ) -> Found {
-  // `text` has each pin's name and then its color.
-  var found = Found { file }, text = List<u8>(), bounds: List<Size> = [0]
-  text.reserve(piece.size())
+  var found = Found { file }, tiles = Cells(piece.size()), colors = Cells(piece.size())
   piece.each_row(columns(), each => {
-    [row, column, name, hex] = each.cells
+    [row, column, tile, hex] = each.cells
     position = position_at(layout, row, column)
     found.places.push(Place { position: u32(position), line_number: each.line_number })
-    for cell in [name, hex] {
-      text.extend(cell)
-      bounds.push(text.size)
-    }
+    tiles.push(tile)
+    colors.push(hex)
   }) catch e {
     found.mistake = refused(file, e)
   }
 
+  // A mistake here is on an earlier line than one that stopped the reading, so it replaces that.
+  found.look_up(tiles, colors, lots, names) catch e { found.mistake = refused(file, e) }
+  found
+}
+
+const names_at_once = 128
+
+// Adds each place's lot, until a tile isn't in the stock or has another color there.
+inline fn Found.look_up(edit self, tiles: Cells, colors: Cells, lots: Stock, names: NameIndex) {
   var named = List<u32>()
-  for first in 0..found.places.size by names_at_once {
-    count = min(names_at_once, found.places.size - first)
-    starts = bounds[2 * first..]
-    wanted = List.filled_by(count, i => text[starts[2 * i]..starts[2 * i + 1]])
+  for first in 0..@places.size by names_at_once {
+    wanted = List.filled_by(min(names_at_once, @places.size - first), i => tiles.at(first + i))
     named.clear()
     names.find_all(lots, wanted, edit named)
     for i, name in wanted {
       {
         lot = named.get(i) else refuse("the stock has no tile \"{name.utf8_lossy()}\"")
-        check_color(lots, lot, text[starts[2 * i + 1]..starts[2 * i + 2]])
-        found.lots.push(lot)
+        check_color(lots, lot, colors.at(first + i))
+        @lots.push(lot)
       } catch e {
-        found.mistake = refused(file, sheet.on_line(found.places[first + i].line_number, e))
-        return found
+        fail sheet.on_line(@places[first + i].line_number, e)
       }
     }
   }
-
-  found
 }
 
 fn add_found(edit fixed: Pins, lots: Stock, found: Found) {
