@@ -39,12 +39,20 @@ inline fn scale(number: u32, count: Int) -> Int { Int((u64(number) * u64(u32(cou
 
 inline fn section_of(hash: u64, sections: Int) -> Int { scale(u32(hash >> 32), sections) }
 
+// The part of a hash that an entry keeps: its low bits, since the high ones picked the bucket,
+// shifted to just above the lot's number. If that number needs all 32 bits, the tag is 0.
+inline fn tag_of(hash: u32, lot_mask: u32) -> u32 { hash *% (lot_mask +% 1) }
+
 // Returns a bit for each entry in use that has these bits under the mask.
 inline fn matches(bucket: Bucket, count: u32, bits: u32, mask: u32) -> u64 {
   u64(masks.bitmask_x16(k => (bucket[k] ^ bits) & mask == 0)) & ((u64(1) << (count & 15)) - 1)
 }
 
 // Fills in a chunk's hashes and lots in order of section, and returns where each section starts.
+//
+// It's a counting sort that needs only one list. A section is counted at `starts[section + 2]`, so
+// the running sums put its start at `section + 1`. Placing its lots advances that to its end, which
+// is the next section's start. That leaves each start at `starts[section]`.
 fn sort_chunk(
   stock: Stock,
   first: Size,
@@ -72,7 +80,8 @@ fn sort_chunk(
 // Every lot, sorted by chunk and then by section.
 type Sorted { hashes: List<u32>, lots: List<u16>, starts: List<List<u32>> }
 
-// Of the names that are listed twice, the one that's reported is the least in this order.
+// Of the names that are listed twice, the one that's reported is the least in this order. It uses a
+// standard hash, and not `hash_of`, so that a change to the table can't change the message.
 fn repeat_order(stock: Stock, lot: u32) -> (u32, u32) {
   (u32.wrap(xxh.xxh64(stock.record(lot).name(), 0)), lot)
 }
@@ -174,8 +183,6 @@ inline fn NameIndex.home(self, hash: u64) -> ([Bucket], Int) {
 inline fn NameIndex.candidates(self, bucket: Bucket, hash: u64) -> u64 {
   matches(bucket, bucket[capacity], tag_of(u32.wrap(hash), @lot_mask), ~@lot_mask)
 }
-
-inline fn tag_of(hash: u32, lot_mask: u32) -> u32 { hash *% (lot_mask +% 1) }
 
 pub simd fn NameIndex.find(self, stock: Stock, name: [u8]) -> u32? {
   hash = hash_of(name)

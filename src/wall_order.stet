@@ -26,6 +26,8 @@ inline fn pair_of(tile: Swatch, position: Swatch) -> Swatch {
 inline fn lot_in(pair: Swatch) -> u32 { u32(u64(pair) >> 32) }
 
 // Overwrites the tiles with pairs, in order of section. Returns where each section's pairs start.
+// It's the same counting sort as `sort_chunk` in names.stet, which explains the offsets in
+// `starts`.
 fn sort_chunk(edit tiles: [Swatch], edit positions: [Swatch], section_bits: SectionBits) -> Starts {
   require tiles.size == positions.size
   claim is_sorted_chunk(tiles, result, pairs_of(old tiles, old positions), section_bits)
