@@ -1,22 +1,61 @@
 # mosaic
 
-Arranges a fixed stock of colored tiles into a picture, using every tile exactly once. It writes a
-preview of the wall and a setting list for each panel.
+mosaic plans a mural that has to use up a fixed stock of colored tiles. You give it the tiles'
+measured colors and a picture, and it decides where each tile goes, so that the wall looks like the
+picture and every tile is used exactly once. It writes a preview of the wall, and a *setting list*
+for each panel, which tells the people who set the tiles what goes where.
+
+## A first plan
+
+From the project's folder, build the program and make some sample inputs:
 
     stet build && cp tmp/main tmp/mosaic
     python3 demo/make_demo.py tmp/demo
+
+The stock, tmp/demo/stock.csv, begins like this. Each row is a *lot*, which is some tiles that share
+a name and a color. The first lot is 25 white tiles called t1.
+
+    tile,color,count
+    t1,#ffffff,25
+    t2,#0e2458,25
+
+The picture is a sunset of 150 by 100 pixels, so the wall has 15,000 *positions*, and the stock has
+just that many tiles. The artists have *pinned* some white tiles in the sky as stars, which means
+that those have to go just where tmp/demo/pins.csv says:
+
+    row,column,tile
+    1,94,t1
+    2,24,t1
+
+Now plan the wall, into a folder that doesn't exist yet:
+
     tmp/mosaic tmp/demo/stock.csv tmp/demo/sunset.ppm tmp/demo/plan --pins tmp/demo/pins.csv
 
-That prints the following, and tmp/demo/plan/preview.png shows the wall.
+That prints this summary:
 
     15,000 tiles on a 150x100 wall, in 20 panels
     color error after splitting: 6.28
     color error after 26,763 swaps: 5.94
 
-The error is the root mean square distance in Oklab, on a scale where black to white is 100.
+The program first matches tiles to positions by *splitting* both by color, and then *refines* that by
+swapping tiles. The *color error* says how far a typical tile is from the picture's color, on a scale
+where black to white is 100. It's the root mean square distance in the Oklab color space.
 
-A real wall has doors and windows. Draw it, and give the artwork at any size. This one has an arched
-door and a round window, and its picture is 800x600:
+Open tmp/demo/plan/preview.png to see the wall. The setting list for the second row of panels and the
+third column is tmp/demo/plan/panels/r2-c3.csv, which begins like this:
+
+    row,column,panel_row,panel_column,tile,color,pinned
+    33,65,1,1,t329,#d07353,no
+    33,66,1,2,t329,#d07353,no
+
+So a tile from the lot t329 goes at row 33, column 65 of the wall, which is that panel's top left
+corner. Rows and columns always count from 1, at the top left.
+
+### A wall with a door
+
+A real wall has *openings*, such as doors and windows. Give a drawing of it with `--wall`, and the
+picture can then be of any size. This wall has an arched door and a round window, and its picture is
+800 by 600 pixels:
 
     python3 demo/make_door.py tmp/door
     tmp/mosaic tmp/door/stock.csv tmp/door/sunset.ppm tmp/door/plan --wall tmp/door/wall.ppm
@@ -33,48 +72,67 @@ That prints the following, and the door and the window are transparent in the pr
            [--swap ROW,COLUMN:ROW,COLUMN]
 
 - **STOCK** is a CSV file with the columns `tile` (a name), `color` (sRGB, as `#1a2b3c`) and `count`.
-  Leave `count` out if each line is one tile. The tiles have to add up to the number of positions.
+  Leave `count` out if each row is one tile. The tiles have to add up to the number of positions.
+  Blank rows, such as a spreadsheet's `,,`, are skipped, here and in pins files.
 - **PICTURE** is an opaque PNG or a binary PPM, with one pixel for each position on the wall, or of
   any size with `--wall`. Save it upright and in sRGB, since a PNG's profile, gamma and orientation
   tag are ignored.
-- **OUT** is a new folder. It gets preview.png, and lists such as panels/r2-c3.csv for the second
-  row of panels and the third column. A list's columns are `row`, `column`, `panel_row`,
-  `panel_column`, `tile`, `color` and `pinned`. Rows and columns count from 1, at the top left.
-  - Lists give names as written, so a spreadsheet may show `007` as 7, or run `=1+1` as a formula.
-  - If OUT is an empty folder, it's replaced, so it may lose its permissions.
-- `--wall` names a drawing: a PNG or PPM file with one pixel for each cell of the wall's grid. White
-  (`#ffffff`) is a position, and black (`#000000`) is an opening, which gets no tile. Any other color
-  is refused, and so is transparency, so draw without smoothing.
-  - It can only be given once, so put all the openings in one drawing.
-  - The picture is scaled, keeping its proportions, until it just covers the drawing. It's centered,
-    and what overhangs is cut off. A cell's color is the mean of the pixels under it.
-  - The stock has to match the positions, and the errors are taken over those alone.
-  - Rows, columns and panels count over the whole rectangle. An opening is on no list and can't be
-    pinned. A panel with no position gets no list, so r1-c3.csv may follow r1-c1.csv.
-  - Openings are transparent in the preview, so you can lay it over a photograph of the building.
-- `--pins` names a CSV file with the columns `row`, `column` and `tile`, and may be repeated. A
-  setting list will do, so you can pin the panels that are already set and plan the rest again.
-  - If it has a `color` column, as a setting list does, each color has to be exactly the stock's for
-    that tile, with its letters in either case, or the run is refused. An empty cell isn't checked.
-  - Without colors, a wrong name that's in the stock can't be noticed, so keep that column.
-- `--panel` is a panel's width and height in tiles, 32x32 by default.
-- `--rounds` is the number of rounds of refining, 12 by default. More gain a little.
-- `--swap 12,40:87,3` has the tile at row 12, column 40 trade places with the one at row 87,
-  column 3. Rows and columns count as in the lists. The wall is first planned just as without the
-  option, so keep the other inputs as they were, and no other tile moves.
-  - It may be repeated. The swaps are made in order, each on the wall that the one before left, and
-    the preview and the lists show the wall after them. Swapping a position with itself changes
-    nothing.
-  - The summary's three lines stay the same. A fourth counts the swaps and gives the finished wall's
-    error, which may be higher: `color error after 2 swaps by hand: 6.01`.
-  - A swap is refused if it names a cell off the wall or an opening, or would put another tile at a
-    pin. That includes a setting list that's given as `--pins`. To move a pinned tile, change its
-    pin.
+- **OUT** is a new folder for the preview and the lists. If it's an empty folder, it's replaced, so it
+  may lose its permissions. The lists give names as they're written in the stock, so a spreadsheet
+  may show `007` as 7, or run `=1+1` as a formula.
+- `--panel` is a panel's width and height in tiles, which is 32x32 by default.
+- `--rounds` is the number of rounds of refining, which is 12 by default. More gain a little.
 
-Blank rows in the stock and in pins files, such as a spreadsheet's `,,`, are skipped.
+### Drawing the wall
 
-It exits with 1 if an input or a swap is refused, 2 for a wrong option or a file that can't be read,
-and 3 if the plan can't be saved.
+`--wall` names a PNG or PPM file with one pixel for each *cell* of the wall's grid. White (`#ffffff`)
+is a position, and black (`#000000`) is an opening, which gets no tile. Any other color is refused,
+and so is transparency, so draw without smoothing.
+
+- It can only be given once, so put all the openings in one drawing.
+- The picture is scaled, keeping its proportions, until it just covers the drawing. It's centered,
+  and what overhangs is cut off. A cell's color is the mean of the pixels under it.
+- The stock has to match the positions, and the errors are taken over those alone.
+- Rows, columns and panels count over the whole rectangle. An opening is on no list and can't be
+  pinned. A panel with no position gets no list, so r1-c3.csv may follow r1-c1.csv.
+- Openings are transparent in the preview, so you can lay it over a photograph of the building.
+
+### Pinning tiles
+
+`--pins` names a CSV file with the columns `row`, `column` and `tile`, and may be repeated. A setting
+list will do, so you can pin the panels that are already set and plan the rest again.
+
+- **Pinning a finished panel plans all the rest afresh,** so other lists that you've printed, and
+  your swaps by hand, may no longer hold.
+- If the file has a `color` column, as a setting list does, each color has to be exactly the stock's
+  for that tile, with its letters in either case, or the run is refused. An empty one isn't checked.
+- Without colors, a wrong name that's in the stock can't be noticed, so keep that column.
+
+### Swapping tiles by hand
+
+`--swap 12,40:87,3` has the tile at row 12, column 40 trade places with the one at row 87, column 3.
+The wall is first *planned* just as without the option, so keep the other inputs as they were, and no
+other tile moves. The preview and the lists show the *finished* wall, after the swaps.
+
+- It may be repeated. The swaps are made in order, each on the wall that the one before left.
+  Swapping a position with itself changes nothing.
+- The summary's three lines stay the same. A fourth counts the swaps and gives the finished wall's
+  error, which may be higher: `color error after 2 swaps by hand: 6.01`.
+- A swap is refused if it names a cell off the wall or an opening, or would put another tile at a
+  pin, even if a later swap would put it back. That includes a setting list that's given as `--pins`.
+  To move a pinned tile, change its pin.
+
+### If a run fails
+
+| Exit code | What happened |
+|-|-|
+| 1 | An input or a swap was refused. |
+| 2 | An option was wrong, or a file couldn't be read. |
+| 3 | The plan couldn't be saved. |
+| 101 | The summary couldn't be printed, but the plan is still saved. A crash has this code too. |
+
+When a message says "this is blocking a save", the thing to remove may be .partial-tree-of-OUT,
+beside OUT, even though the message names OUT itself.
 
 ## When the wall is the best possible
 
