@@ -151,6 +151,68 @@ Such a wall needs no refining, so whatever `--rounds` is, the summary gives its 
 other's colors or be speckled, and a small shape can dissolve. A summary with `0 swaps` doesn't show
 that a wall is within the limits.
 
+## What's proved
+
+`stet prove` proves these promises for every stock, picture, drawing, pin and swap, as the program
+has read them. Reading the files and saving the plan are only tested.
+
+- **Every tile is used exactly once.** The wall has exactly the stock's tiles, one at each position
+  and none in an opening, before and after any swaps by hand.
+- **A stock that doesn't match is refused,** exactly when its counts don't add up to the number of
+  positions.
+- **Pinned tiles never move.** Each is at its pin, before and after any swaps by hand.
+- **Refining never makes the wall worse.** A refining swap is made only if it lowers the total color
+  error, though the printed figures may round alike.
+- **The error is the wall's own.** The total after refining is the planned wall's, and the total
+  after swaps by hand is the finished wall's. Both cover every position, pins included.
+- **Within the limits above, the planned wall is the best possible,** and no refining swap is made.
+  No other arrangement of the same stock with the same pins has a lower error. Where the positions
+  have at most 256 colors, this is checked on every run, which would stop if the check failed.
+- **Swaps by hand do just what you asked.** They're made in order on the planned wall, and a position
+  that none names keeps its tile. They're refused exactly when one names a cell off the wall or an
+  opening, or would leave a pin without its tile.
+
+These details are proved too:
+
+- A drawing is refused exactly when it has a color other than white and black, or no white. Otherwise
+  its openings are just its black cells.
+- The scaled picture covers the wall's rectangle, is centered on it exactly, and can't be smaller. A
+  cell's red, green and blue are the exact means of the pixels under it, weighted by area, with
+  halves rounded up. Only the positions' own cells are matched, and never an opening's.
+- A new pin that names a position and a known tile is refused exactly when another tile is pinned
+  there, or its lot has no tile left. The separate check of its color passes exactly when that's
+  empty or the stock's.
+- The panels cover each cell exactly once, and a panel is judged to need a list exactly when it has a
+  position. A list's text has one line for each of its panel's positions, with the right rows and
+  columns, the tile's name and color, and whether it's pinned.
+- Each step of drawing the preview gives a pixel its own tile's color, except that the grout is gray
+  and the openings are fully transparent.
+
+The proofs are about runs that get to the end, so they don't rule out a crash or a hang. As a defense
+against a faulty compiler or memory, every run also checks the wall's tiles and pins before it writes
+anything. The proofs don't rely on that check.
+
+## What's only tested
+
+- **Reading the inputs** is only tested. That covers the CSV, PNG and PPM files and the options,
+  skipping just the blank rows, refusing transparency, and noticing names that need quotes. It also
+  covers finding each pin's tile and position, and that every pin is checked and passed on.
+- **Saving the plan** is only tested. That covers encoding the preview, naming the lists and leaving
+  out the empty ones, and that OUT appears whole or not at all and overwrites nothing.
+- **That the preview, the lists and the summary all show one wall** is only tested. Scaling,
+  arranging, a list's text and each step of the preview are proved separately, but not that each is
+  handed the right input. So it's also only tested that colors under openings or cut off change
+  nothing in a whole run, and that an all-white drawing of the picture's size is the same as none.
+- **How good the wall looks beyond the limits** is only tested, and a poor matching would meet every
+  proof. That covers the choice of each split's direction, and that refining looks at every tile and
+  picks its best partner. Scattering a flat area's tiles is only tested on either side of the limits.
+- **The conversion to Oklab** is only tested. The proofs take the color error from the program's own
+  conversion and its own way of storing a color.
+- **What's printed** is only tested. That covers the refusals' messages, the counts of panels and
+  swaps, the error after splitting when refining follows, and turning the totals into figures.
+- It's only tested that the check of the best possible wall always passes, and that the plan is the
+  same on any number of cores.
+
 ## How it works
 
 src/layout.stet numbers the positions, skipping any openings, and src/scaling.stet gives the picture
@@ -168,15 +230,32 @@ index goes in the position at that index.
    color, and shuffles a large group's positions, so that refining leaves no bands.
 4. src/refine.stet has src/swaps.stet search blocks of 64 tiles, and make the swaps that lower the
    error.
-5. src/wall_order.stet turns the pairs into a list of tiles in wall order, and src/wall.stet checks
-   that list.
+5. src/wall_order.stet turns the pairs into a list of tiles in wall order, and src/final_check.stet
+   checks that list.
 6. src/hand_swaps.stet makes any swaps by hand in that list, and brings the error up to date.
 
-Reading, matching and formatting use all cores, and vector instructions that work on sixteen
-colors, groups or blocks at once. The files src/plain_*.tests have simple versions of those steps,
-and the tests check that the answers are the same.
+src/wall.stet runs the first five steps, and src/color_error.stet defines and measures the error. The
+main claims are on `arrange` in src/wall.stet and `arrange_and_swap` in src/hand_swaps.stet. Each step
+has its own claims beside its code, and the longer arguments are in src/proofs/.
 
-On four cores, a whole run on a 4000x3000 PNG photograph took:
+### Tests
+
+`stet test --thorough --scripts` runs all of these:
+
+- Each module's tests are beside it. The files src/plain_*.tests have simple versions of the fast
+  steps, and the tests check that the answers are the same.
+- The tests in src/main_tests/ run the whole command on a simulated machine, with a file for each
+  subject. Some generate their inputs and read the plan back.
+- The scripts in test/ run the built program, and check its plans with a separate reader. large.sh
+  plans two million tiles, and door.sh does so with openings, scaling and 5,000 swaps by hand.
+  flat.sh plans flat artwork and walls on either side of the limits, and run.sh tries small cases.
+
+### Speed
+
+Reading, matching and formatting use all cores, and vector instructions that work on sixteen colors,
+groups or blocks at once.
+
+On four cores, a whole run on a 4000x3000 PNG photograph took this much time and memory:
 
 | Stock | Pins | Time | Memory |
 |-|-|-|-|
@@ -188,117 +267,3 @@ About 0.8 s of each goes on saving the plan, which one core does. With `--wall`,
 wall with a door took 1.2 s from a PPM picture of 800x600, and 1.9 s and 720 MB from one of
 12000x9000. A 4000x3000 wall with 64 lots that's matched exactly took about 1 s and 190 MB from a PPM
 file.
-
-## What's proved
-
-`stet prove` proves these rules for every input. They're about the stock, pictures, pins and swaps as
-the program has read them. Reading the files and saving the plan are only tested. The claims are
-beside the code, and the longer arguments are in src/proofs/. Below, a *lot* is one row of the stock.
-
-**The drawing and the picture** (src/layout.stet and src/scaling.stet):
-
-- A drawing is refused exactly when it has a color other than white and black, or no white. Otherwise
-  its openings are just its black cells, and the other cells are the positions, in order.
-- The scaled picture covers the wall's rectangle, is centered on it exactly, and can't be smaller.
-- A cell's red, green and blue are the exact means of the picture's, weighted by the area that each
-  pixel covers, and rounded with halves going up.
-- The colors that are matched are just those of the positions' own cells, so none from an opening.
-
-**The planned wall,** before any swaps by hand (`arrange` in src/wall.stet):
-
-- A stock is refused exactly when its lots' counts don't add up to the number of positions.
-- Otherwise the wall has one tile for each position and none for an opening, exactly the stock's
-  tiles, and each pinned tile at its pin.
-- The total error after refining is that of the planned wall against the picture, over all the
-  positions, pins included.
-- That total is never above the one given for splitting, and is below it if any refining swap is
-  counted, though the printed figures may round alike. With `--rounds 0`, the two are equal.
-- Within the limits on colors above, no other arrangement of the same stock with the same pins has a
-  lower error. The two totals are then equal, and no refining swap is counted. Where the positions
-  have at most 256 colors, this rests on a check that's made on every run, which would stop the
-  program if the flow weren't the cheapest. That the check passes is only tested.
-
-**The steps,** from which that follows:
-
-- A pin that has been accepted is never moved or lost. A new pin that names a position and a known
-  tile is refused exactly when another tile is pinned there, or its lot has no tile left.
-- A pin's color passes its check exactly when the cell is empty, or reads as the stock's color for
-  that tile. That every pin's cell gets this check is only tested.
-- The two arrays start with just the unpinned tiles and positions, each in its own color. Exact
-  matching, splitting and refining only reorder them, and each tile stays with its position as the
-  wall is put in order.
-- Exact matching takes just the walls that are within the limits, and leaves any other wall's arrays
-  as they were.
-- When a group of more than 32 is halved, it's cut at its median along the chosen direction. Smaller
-  groups go through other code, which is only proved to reorder them.
-- A refining swap is made only if it lowers the wall's error.
-- In each round, every unpinned tile is in just one block. When refining looks at a tile, it swaps
-  it if any partner in its block would lower the error. That it looks at every tile, and picks the
-  best partner, is only tested.
-
-**The finished wall** (`arrange_and_swap` in src/hand_swaps.stet):
-
-- It's the planned wall with the swaps by hand made in order, so a position that no swap names keeps
-  its tile. The totals for splitting and refining, and the count of refining swaps, are unchanged.
-- It still has exactly the stock's tiles, and each pinned tile at its pin.
-- The last total error is that of the finished wall against the picture.
-- If the stock matches, the swaps are refused exactly when one names a cell off the wall or an
-  opening, or would leave a pin without its tile, even if a later swap would put it back.
-
-**The lists and the preview:**
-
-- The panels cover each cell exactly once, and a panel is judged to need a list exactly when it has
-  a position.
-- A list's text is the header and then one line for each of its panel's positions, with the right
-  rows and columns, the tile's name and color, and whether it's pinned. An opening has no line. A
-  name with a comma or a quote is quoted, provided that such a name was noticed as the stock was read.
-- Each row of the preview starts with the colors of the wall's tiles. Enlarging it gives each pixel
-  its own tile's color, except for the grout. Cutting out its openings makes them fully transparent,
-  and leaves the rest opaque and unchanged.
-
-**Blank rows** (`is_blank` in src/sheet.stet): a line of only spaces and commas is judged to be
-blank, and one with anything but ASCII whitespace, commas and quotes never is. How other lines are
-judged, and that the reader skips just the blank ones, is only tested.
-
-**Where the proofs stop:**
-
-- Beyond the limits, they don't say that the wall looks like the picture. A poor matching would meet
-  them all, so look at the preview.
-- Scaling, arranging the wall, a list's text and each step of the preview are proved separately.
-  That each is handed the right input, and that just their results reach the right files, is only
-  tested. So it's tested, and not proved, that the saved preview, the saved lists and the printed
-  error all describe the same wall.
-- They're about runs that get to the end, so they don't rule out a crash or a hang.
-- They take "color error" from the program's own conversion to Oklab and its own way of storing a
-  color, so a slip in those is for the tests to catch.
-
-**Also checked on every run,** before anything is written: the finished wall has exactly the stock's
-tiles, and each pinned tile is at its pin. The proofs don't rely on these checks, which are a
-defense against a faulty compiler or memory. They're proved to pass just the right walls, and never
-to stop a run.
-
-**Only tested:**
-
-- Reading the CSV, PNG and PPM files. That includes finding a tile by its name, passing on every pin
-  in a file, turning its row and column into a position or refusing it on an opening, and noticing
-  names that need quotes.
-- Reading a `--swap` value, which swap a refusal quotes and why, and that a second `--wall` is
-  refused.
-- Which cell a drawing's refusal names, and that a transparent cell is refused.
-- That, over a whole run, colors under openings or cut off change nothing, and an all-white drawing
-  of the picture's size gives the same files as none.
-- That the conversion is Oklab, the choice of direction, and how good the matching is beyond the
-  limits.
-- That a refusal says when the stock has no `count` column.
-- That a flat area's tiles are scattered.
-- That the error after splitting is right when refining follows, that every swap is counted, and
-  turning the totals into the printed figures.
-- Sharing the output among the cores, naming and counting the lists, dropping those of panels with
-  no position, and encoding the preview as a PNG file.
-- That OUT appears whole or not at all, and that nothing is overwritten.
-- That the plan is the same on any number of cores.
-
-src/main.tests runs the whole program on generated inputs and reads the plan back. test/large.sh
-checks a plan of two million tiles with a separate reader. test/door.sh does the same for walls with
-openings, compares the scaling with one in exact fractions, and compares 5,000 swaps by hand with
-editing the lists. test/flat.sh plans flat artwork, and large walls on either side of the limits.
