@@ -5,8 +5,8 @@ import ../main { summary, with_tool, write_picture, write_single_tiles, write_st
 import ../picture { Picture }
 import ../samples { picture_of }
 
-// These pictures were reported as ASCII text, so their levels stop at 127, which stands for 255.
-// They're kept that way, since a slightly different picture may not show the same fault.
+// The flat artwork here comes from bug reports, whose PPM files had to be ASCII text. So its levels
+// stop at 127, which stands for 255. A slightly different picture may not show the same fault.
 const ascii_white: u8 = 127
 
 // Writes a picture from runs of pixels, each a color and a length.
